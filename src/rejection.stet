@@ -1,0 +1,15 @@
+// Why a request was rejected. The client gets "ERR", the reason's name and what it's about.
+
+pub type Reason =
+  | unknown  // There's no such command.
+  | args     // It has the wrong number of arguments.
+  | bad      // An argument is malformed or out of range.
+  | full     // A quota has been reached.
+
+pub data Rejection { reason: Reason, about: Text }
+
+pub fn Rejection.new(reason: Reason, about: Str = "") -> Rejection { Rejection { reason, about } }
+
+pub fn Rejection.reply(self) -> Text {
+  if @about.is_empty() { "ERR {@reason.name}" } else { "ERR {@reason.name} {@about}" }
+}

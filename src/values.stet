@@ -1,0 +1,20 @@
+// The values that requests are made of. Each one's range is part of its type, so it's checked once,
+// where it's read from a request or from the disk.
+
+// Names an interpreter, a client, a job, a place or a skill.
+pub type Name = Text where is_name(it)
+
+fn is_name(text: Str) -> Bool {
+  1 <= text.size <= 64
+    and text != "-"
+    and text.bytes.all(c => c is 'a'..='z' | '0'..='9' | '-' | '_' | '.')
+}
+
+pub const max_rest_minutes = 12 * 60
+
+pub type RestMinutes = Int where 0 <= it <= max_rest_minutes
+
+// Writes names as one word: with commas between them, or as "-" if there are none.
+pub fn list_text(names: [Name]) -> Text {
+  if names.is_empty() { "-" } else { names.join(",") }
+}
