@@ -1,6 +1,8 @@
 // Handles one connection. A write gets its reply only once it's on disk.
 import error
 import net
+import server/auth_throttle
+import server/config
 import server/listener
 import server/rules
 import ./commands
@@ -11,13 +13,16 @@ import ./roster { database }
 
 const max_line_size = 8_192
 
+// A coordinator is silent while they wait for people to call back.
+const signed_in_idle_timeout = 4h
+
 pub const options: listener.Options = listener.Options {
-  idle_timeout: 4h,  // A coordinator is silent while they wait for people to call back.
   request_read_timeout: 30s,
   shutdown_timeout: 4s,
 }
 
-pub fn handle_connection(edit connection: listener.Connection) {
+pub fn handle_connection(edit connection: listener.Connection, tokens: config.Tokens) {
+  if sign_in(edit connection, tokens) is none { return }
   loop {
     connection.mark_idle()  // A shutdown doesn't wait for a connection that is between requests.
     line = connection.read_line(max_line_size)
@@ -35,6 +40,27 @@ pub fn handle_connection(edit connection: listener.Connection) {
 
     connection.send("{reply}\n")
   }
+}
+
+// Reads the first line, and returns the name of the coordinator whose token it has.
+fn sign_in(edit connection: listener.Connection, tokens: config.Tokens) -> Text? {
+  line = connection.read_line(max_line_size).utf8_lossy()
+  outcome: auth_throttle.Outcome<Text> = match line.words().list()[..] {
+    ["AUTH", token] => auth_throttle.verify_token_text(connection.socket, token, tokens)
+    else => :invalid
+  }
+
+  match outcome {
+    :valid(coordinator) => {
+      connection.send("OK {coordinator}\n")
+      connection.idle_timeout = signed_in_idle_timeout
+      return coordinator
+    }
+    :invalid => connection.send("ERR auth\n")
+    :try_later => connection.send("ERR busy\n")
+  }
+
+  none
 }
 
 pub fn send_goodbye(socket: net.Conn, reason: listener.EndReason) {
