@@ -68,3 +68,12 @@ test "a bad argument keeps the connection open, and a line that isn't a command 
     expect send("other", "x".repeat(9_000)) == "ERR bad line"
   })
 }
+
+test "the operator chooses which jobs are long enough to need a pair" {
+  settings = ["TOKENS=dana:{token}", "--listen", "127.0.0.1:8090", "--pair-after", "120"]
+  scenarios.run(main, settings: settings.map(setting => setting[..]), () => {
+    sign_in("desk")
+    expect send("desk", "JOB a - hall 2040-03-01T09:00Z 2040-03-01T11:00Z -") == "OK 1"
+    expect send("desk", "JOB b - hall 2040-03-01T09:00Z 2040-03-01T11:01Z -") == "OK 2"
+  })
+}

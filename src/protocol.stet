@@ -1,5 +1,7 @@
 // Parses a line into a request. README.md describes the commands.
+import ./jobs { JobSpan }
 import ./rejection { Rejection }
+import ./spans { Minute, Span }
 import ./values { Name, RestMinutes }
 
 const max_names_in_list = 32
@@ -7,23 +9,42 @@ const max_names_in_list = 32
 pub type Request = query(Query) | command(Command)
 
 // A request that reads the roster.
-pub type Query = | interpreters
+pub type Query = interpreters | show(job: Name) | vacancies(Span)
 
 // A request that changes the roster.
-pub type Command = | set_interpreter(name: Name, skills: List<Name>, rest: RestMinutes)
+pub type Command =
+  | set_interpreter(name: Name, skills: List<Name>, rest: RestMinutes)
+  | add_client(name: Name)
+  | add_job(name: Name, clients: List<Name>, place: Name, span: JobSpan, skills: List<Name>)
+  | cancel_job(name: Name)
 
 pub fn parse(line: [u8]) -> Request {
   text = line.utf8() else fail Rejection(:unknown)
   match text.words().list()[..] {
     ["INTERPRETER", name, skills, rest] =>
       :command(:set_interpreter(parse_name(name), parse_names(skills), parse_rest(rest)))
+    ["CLIENT", name] => :command(:add_client(parse_name(name)))
+    ["JOB", name, clients, place, start, end, skills] => :command(
+      :add_job(
+        parse_name(name),
+        parse_names(clients),
+        parse_name(place),
+        parse_job_span(start, end),
+        parse_names(skills),
+      )
+    )
+    ["CANCEL", job] => :command(:cancel_job(parse_name(job)))
     ["INTERPRETERS"] => :query(:interpreters)
+    ["SHOW", job] => :query(:show(parse_name(job)))
+    ["VACANCIES", start, end] => :query(:vacancies(parse_span(start, end)))
     [word, ..] if is_command(word) => fail Rejection(:args)
     else => fail Rejection(:unknown)
   }
 }
 
-fn is_command(word: Str) -> Bool { word is "INTERPRETER" | "INTERPRETERS" }
+fn is_command(word: Str) -> Bool {
+  word is "INTERPRETER" | "CLIENT" | "JOB" | "CANCEL" | "INTERPRETERS" | "SHOW" | "VACANCIES"
+}
 
 fn parse_name(word: Str) -> Name { Name.of(word) else fail Rejection(:bad, "name") }
 
@@ -43,4 +64,16 @@ fn parse_number(word: Str) -> Int { word.parse_digits(10) else fail Rejection(:b
 
 fn parse_rest(word: Str) -> RestMinutes {
   RestMinutes.of(parse_number(word)) else fail Rejection(:bad, "rest")
+}
+
+fn parse_time(word: Str) -> Minute { spans.parse_minute(word) else fail Rejection(:bad, "time") }
+
+fn parse_span(start_word: Str, end_word: Str) -> Span {
+  (start, end) = (parse_time(start_word), parse_time(end_word))
+  if start >= end { fail Rejection(:bad, "span") }
+  Span { start, end }
+}
+
+fn parse_job_span(start: Str, end: Str) -> JobSpan {
+  JobSpan.of(parse_span(start, end)) else fail Rejection(:bad, "span")
 }

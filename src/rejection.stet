@@ -4,6 +4,9 @@ pub type Reason =
   | unknown  // There's no such command.
   | args     // It has the wrong number of arguments.
   | bad      // An argument is malformed or out of range.
+  | missing  // There's no such interpreter, client or job.
+  | exists   // A job already has that name.
+  | long     // The listing would have too many lines.
   | full     // A quota has been reached.
 
 pub data Rejection { reason: Reason, about: Text }

@@ -21,12 +21,14 @@ pub const options: listener.Options = listener.Options {
   shutdown_timeout: 4s,
 }
 
-pub fn handle_connection(edit connection: listener.Connection, tokens: config.Tokens) {
-  if sign_in(edit connection, tokens) is none { return }
+pub data Settings { tokens: config.Tokens, pair_after_minutes: Int }
+
+pub fn handle_connection(edit connection: listener.Connection, settings: Settings) {
+  if sign_in(edit connection, settings.tokens) is none { return }
   loop {
     connection.mark_idle()  // A shutdown doesn't wait for a connection that is between requests.
     line = connection.read_line(max_line_size)
-    reply = respond(line) catch e {
+    reply = respond(line, settings) catch e {
       match e {
         // The client may be speaking another protocol, so its later lines mustn't run as commands.
         Rejection { reason: :unknown, .. } => return connection.send("ERR unknown\n")
@@ -71,10 +73,11 @@ pub fn send_goodbye(socket: net.Conn, reason: listener.EndReason) {
   }
 }
 
-fn respond(line: [u8]) -> Text {
+fn respond(line: [u8], settings: Settings) -> Text {
   match protocol.parse(line) {
     :query(query) => queries.run(database.state(), query)
-    :command(command) =>
-      database.change(rules.no_caller(), (roster, _) => commands.run(edit roster, command))
+    :command(command) => database.change(rules.no_caller(), (roster, _) => {
+      commands.run(edit roster, command, settings.pair_after_minutes)
+    })
   }
 }

@@ -1,0 +1,35 @@
+// Helpers for tests that send requests straight to a roster, with no server and no disk.
+import ./commands
+import ./protocol
+import ./queries
+import ./roster { Roster }
+
+// Most tests take place on one day, and write a time on it as @09:30.
+pub fn with_dates(line: Str) -> Text {
+  line.split(' ')
+    .map(word => {
+      if word.strip_prefix("@") is some(time) { "2040-03-01T{time}Z" } else { "{word}" }
+    })
+    .join(" ")
+}
+
+// Handles a request as talk.stet does. A rejected request's draft is discarded.
+pub fn send(edit roster: Roster, line: Str) -> Text {
+  var draft = copy roster
+  reply = respond(edit draft, with_dates(line)) catch rejection { return rejection.reply() }
+  roster = draft
+  reply
+}
+
+fn respond(edit roster: Roster, line: Str) -> Text {
+  match protocol.parse(line) {
+    :query(query) => queries.run(roster, query)
+    :command(command) => commands.run(edit roster, command, 60)
+  }
+}
+
+pub fn roster_after(lines: [Str]) -> Roster {
+  var roster = Roster()
+  for line in lines { expect send(edit roster, line).starts_with("OK") }
+  roster
+}

@@ -1,0 +1,27 @@
+// One job, and who works it.
+import ./spans { Minute, Span }
+import ./values { Name }
+
+pub const max_job_minutes = 24 * 60
+
+pub type JobSpan = Span where it.minutes() <= max_job_minutes
+pub type Seats = Int where 1 <= it <= 2
+
+pub data Job {
+  clients: List<Name>,
+  place: Name,
+  span: JobSpan,
+  skills: List<Name>,  // Each interpreter on the team needs all of these.
+  seats: Seats,
+  team: List<Name> = [],
+} where team.size <= seats
+
+// A long job needs a pair of interpreters, who take turns.
+pub fn seats_for(span: Span, pair_after_minutes: Int) -> Seats {
+  if span.minutes() > pair_after_minutes { 2 } else { 1 }
+}
+
+pub fn Job.is_covered(self) -> Bool { @team.size == @seats }
+
+// No job that starts before this can overlap the span.
+pub fn earliest_start(span: Span) -> Minute { max(span.start - max_job_minutes, 0) }
