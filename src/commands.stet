@@ -2,11 +2,12 @@
 import ./jobs { Job }
 import ./protocol { Command }
 import ./roster { Roster }
+import ./spans { Minute }
 
 // Returns the reply.
-pub fn run(edit roster: Roster, command: Command, pair_after_minutes: Int) -> Text {
+pub fn run(edit roster: Roster, command: Command, now: Minute, pair_after_minutes: Int) -> Text {
   match command {
-    :set_interpreter(name, skills, rest) => roster.set_interpreter(name, skills, rest)
+    :set_interpreter(name, skills, rest) => roster.set_interpreter(name, skills, rest, now)
     :add_client(name) => roster.add_client(name)
     :add_job(name, clients, place, span, skills) => {
       seats = jobs.seats_for(span, pair_after_minutes)
@@ -14,6 +15,9 @@ pub fn run(edit roster: Roster, command: Command, pair_after_minutes: Int) -> Te
       return "OK {seats}"
     }
     :cancel_job(name) => roster.cancel_job(name)
+    :set_travel(one, other, minutes) => roster.set_travel(one, other, minutes, now)
+    :assign(job, interpreter) => roster.assign(job, interpreter)
+    :unassign(job, interpreter) => roster.unassign(job, interpreter)
   }
 
   "OK"

@@ -16,6 +16,11 @@ test "a rejected request is told why" {
     ("JOB talk kim hall 11:00 12:00 asl", "bad time"),
     ("JOB talk kim hall @11:00 @11:00 asl", "bad span"),
     ("JOB talk kim hall @11:00 2040-03-02T11:01Z asl", "bad span"),
+    ("TRAVEL hall hall 5", "bad route"),
+    ("TRAVEL hall clinic 721", "bad travel"),
+    ("ASSIGN exam ann", "missing ann"),
+    ("UNASSIGN exam ann", "unassigned ann exam"),
+    ("SCHEDULE ann @09:00 @10:00", "missing ann"),
     ("CANCEL talk", "missing talk"),
     ("SHOW talk", "missing talk"),
   ] {
@@ -48,4 +53,81 @@ test "the vacancies that overlap a span are listed in the order that they start"
   expect listed(edit roster, "VACANCIES @09:00 @12:00") == ["overnight", "middle"]
   expect send(edit roster, "CANCEL middle") == "OK"
   expect listed(edit roster, "VACANCIES @08:59 @12:01") == ["overnight", "early", "late"]
+}
+
+test "a long job is covered once it has two different interpreters with its skills" {
+  var roster = roster_after([
+    "INTERPRETER ann asl,legal 0",
+    "INTERPRETER bob legal,asl,medical 0",
+    "INTERPRETER cy asl,legal 0",
+    "INTERPRETER di asl 0",
+    "JOB trial - court @09:00 @12:00 asl,legal",
+    "ASSIGN trial ann",
+  ])
+  expect send(edit roster, "ASSIGN trial ann") == "ERR assigned ann trial"
+  expect send(edit roster, "ASSIGN trial di") == "ERR unskilled di trial"
+  expect listed(edit roster, "VACANCIES @09:00 @12:00") == ["trial"]
+
+  expect send(edit roster, "ASSIGN trial bob") == "OK"
+  expect send(edit roster, "ASSIGN trial cy") == "ERR covered trial"
+  expect listed(edit roster, "VACANCIES @09:00 @12:00") == []
+  expect listed(edit roster, "SCHEDULE bob @11:59 @12:00") == ["trial"]
+
+  expect send(edit roster, "UNASSIGN trial ann") == "OK"
+  expect send(edit roster, "SHOW trial").ends_with(" 1/2 bob")
+  expect listed(edit roster, "SCHEDULE ann @09:00 @12:00") == []
+}
+
+test "the gap between two jobs has to hold the travel and the rest, to the minute" {
+  (job, is_allowed) = each(
+    ("hall @12:45 @13:00", true),
+    ("hall @12:44 @13:00", false),
+    ("hall @10:00 @10:15", true),
+    ("hall @10:00 @10:16", false),
+    ("clinic @12:15 @13:00", true),
+    ("clinic @12:14 @13:00", false),
+    ("clinic @11:15 @11:45", false),
+    ("unknown 2040-03-02T00:15Z 2040-03-02T01:00Z", true),
+    ("unknown 2040-03-02T00:14Z 2040-03-02T01:00Z", false),
+    ("unknown 2040-02-28T22:45Z 2040-02-29T22:45Z", true),
+    ("unknown 2040-02-28T22:46Z 2040-02-29T22:46Z", false),
+  )
+  (first, second) = each(("exam", "other"), ("other", "exam"))
+  var roster = roster_after([
+    "INTERPRETER ann - 15",
+    "TRAVEL clinic hall 30",
+    "JOB exam - clinic @11:00 @12:00 -",
+    "JOB other - {job} -",
+    "ASSIGN {first} ann",
+  ])
+  reply = send(edit roster, "ASSIGN {second} ann")
+  expect reply == if is_allowed { "OK" } else { "ERR clash ann {second} {first}" }
+}
+
+// Ann has half an hour between a job at the clinic and one at the hall.
+fn roster_with_tight_gap(hours: (Str, Str)) -> Roster {
+  roster_after([
+    "INTERPRETER ann asl 10",
+    "TRAVEL clinic hall 20",
+    "JOB exam - clinic @{hours.0}:00 @{hours.0}:30 asl",
+    "JOB talk - hall @{hours.1}:00 @{hours.1}:30 asl",
+    "ASSIGN exam ann",
+    "ASSIGN talk ann",
+  ])
+}
+
+test "a change to travel, rest or skills is rejected if it breaks a job that hasn't ended" {
+  var roster = roster_with_tight_gap(("05", "06"))
+  expect send(edit roster, each("TRAVEL clinic hall 21", "TRAVEL hall clinic 21"))
+    == "ERR clash ann talk exam"
+  expect send(edit roster, "INTERPRETER ann asl 11") == "ERR clash ann talk exam"
+  expect send(edit roster, "INTERPRETER ann bsl 10") == "ERR unskilled ann talk"
+  expect send(edit roster, "INTERPRETER ann asl,bsl 9") == "OK"
+  expect send(edit roster, "TRAVEL hall clinic 21") == "OK"
+}
+
+test "jobs that have ended don't stand in the way of a change" {
+  var roster = roster_with_tight_gap(("04", "05"))
+  expect send(edit roster, "TRAVEL clinic hall 60") == "OK"
+  expect send(edit roster, "INTERPRETER ann bsl 60") == "OK"
 }

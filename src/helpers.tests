@@ -3,6 +3,7 @@ import ./commands
 import ./protocol
 import ./queries
 import ./roster { Roster }
+import ./spans { Minute }
 
 // Most tests take place on one day, and write a time on it as @09:30.
 pub fn with_dates(line: Str) -> Text {
@@ -12,6 +13,13 @@ pub fn with_dates(line: Str) -> Text {
     })
     .join(" ")
 }
+
+pub fn at(time: Str) -> Minute {
+  spans.parse_minute(with_dates("@{time}")) else panic("bad time")
+}
+
+// These helpers send every request at 06:00 on that day.
+pub fn now() -> Minute { at("06:00") }
 
 // Handles a request as talk.stet does. A rejected request's draft is discarded.
 pub fn send(edit roster: Roster, line: Str) -> Text {
@@ -24,7 +32,7 @@ pub fn send(edit roster: Roster, line: Str) -> Text {
 fn respond(edit roster: Roster, line: Str) -> Text {
   match protocol.parse(line) {
     :query(query) => queries.run(roster, query)
-    :command(command) => commands.run(edit roster, command, 60)
+    :command(command) => commands.run(edit roster, command, now(), 60)
   }
 }
 

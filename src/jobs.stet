@@ -23,5 +23,7 @@ pub fn seats_for(span: Span, pair_after_minutes: Int) -> Seats {
 
 pub fn Job.is_covered(self) -> Bool { @team.size == @seats }
 
+pub fn Job.has_ended(self, now: Minute) -> Bool { @span.end <= now }
+
 // No job that starts before this can overlap the span.
 pub fn earliest_start(span: Span) -> Minute { max(span.start - max_job_minutes, 0) }

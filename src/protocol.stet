@@ -2,14 +2,18 @@
 import ./jobs { JobSpan }
 import ./rejection { Rejection }
 import ./spans { Minute, Span }
-import ./values { Name, RestMinutes }
+import ./values { Name, RestMinutes, TravelMinutes }
 
 const max_names_in_list = 32
 
 pub type Request = query(Query) | command(Command)
 
 // A request that reads the roster.
-pub type Query = interpreters | show(job: Name) | vacancies(Span)
+pub type Query =
+  | interpreters
+  | show(job: Name)
+  | vacancies(Span)
+  | schedule(interpreter: Name, span: Span)
 
 // A request that changes the roster.
 pub type Command =
@@ -17,6 +21,9 @@ pub type Command =
   | add_client(name: Name)
   | add_job(name: Name, clients: List<Name>, place: Name, span: JobSpan, skills: List<Name>)
   | cancel_job(name: Name)
+  | set_travel(one: Name, other: Name, minutes: TravelMinutes)
+  | assign(job: Name, interpreter: Name)
+  | unassign(job: Name, interpreter: Name)
 
 pub fn parse(line: [u8]) -> Request {
   text = line.utf8() else fail Rejection(:unknown)
@@ -34,16 +41,23 @@ pub fn parse(line: [u8]) -> Request {
       )
     )
     ["CANCEL", job] => :command(:cancel_job(parse_name(job)))
+    ["TRAVEL", one, other, minutes] =>
+      :command(:set_travel(parse_name(one), parse_name(other), parse_travel(minutes)))
+    ["ASSIGN", job, interpreter] => :command(:assign(parse_name(job), parse_name(interpreter)))
+    ["UNASSIGN", job, interpreter] => :command(:unassign(parse_name(job), parse_name(interpreter)))
     ["INTERPRETERS"] => :query(:interpreters)
     ["SHOW", job] => :query(:show(parse_name(job)))
     ["VACANCIES", start, end] => :query(:vacancies(parse_span(start, end)))
+    ["SCHEDULE", interpreter, start, end] =>
+      :query(:schedule(parse_name(interpreter), parse_span(start, end)))
     [word, ..] if is_command(word) => fail Rejection(:args)
     else => fail Rejection(:unknown)
   }
 }
 
 fn is_command(word: Str) -> Bool {
-  word is "INTERPRETER" | "CLIENT" | "JOB" | "CANCEL" | "INTERPRETERS" | "SHOW" | "VACANCIES"
+  word is "INTERPRETER" | "CLIENT" | "JOB" | "CANCEL" | "TRAVEL" | "ASSIGN" | "UNASSIGN"
+    | "INTERPRETERS" | "SHOW" | "VACANCIES" | "SCHEDULE"
 }
 
 fn parse_name(word: Str) -> Name { Name.of(word) else fail Rejection(:bad, "name") }
@@ -64,6 +78,10 @@ fn parse_number(word: Str) -> Int { word.parse_digits(10) else fail Rejection(:b
 
 fn parse_rest(word: Str) -> RestMinutes {
   RestMinutes.of(parse_number(word)) else fail Rejection(:bad, "rest")
+}
+
+fn parse_travel(word: Str) -> TravelMinutes {
+  TravelMinutes.of(parse_number(word)) else fail Rejection(:bad, "travel")
 }
 
 fn parse_time(word: Str) -> Minute { spans.parse_minute(word) else fail Rejection(:bad, "time") }

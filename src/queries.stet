@@ -6,14 +6,18 @@ import ./roster { Roster }
 import ./spans { Span }
 import ./values { list_text, Name }
 
-const max_vacancies_listed = 10_000
+const max_jobs_listed = 10_000
 
 // Returns the reply.
 pub fn run(roster: Roster, query: Query) -> Text {
   match query {
     :interpreters => listing(interpreter_lines(roster))
     :show(name) => "OK {job_line(name, roster.job(name))}"
-    :vacancies(span) => listing(vacancy_lines(roster, span))
+    :vacancies(span) => job_listing(vacancies(roster, span))
+    :schedule(name, span) => {
+      _ = roster.interpreter(name)
+      job_listing(roster.jobs_during(name, span))
+    }
   }
 }
 
@@ -35,14 +39,19 @@ fn job_line(name: Name, job: Job) -> Text {
   "{name} {what} {job.team.size}/{job.seats} {list_text(job.team)}"
 }
 
-fn vacancy_lines(roster: Roster, span: Span) -> List<Text> {
-  var lines = List<Text>()
+fn job_listing(found: [(Name, Job)]) -> Text {
+  if found.size > max_jobs_listed { fail Rejection(:long) }
+  listing(found.map(((name, job)) => job_line(name, job)))
+}
+
+// Stops once it has found too many to list.
+fn vacancies(roster: Roster, span: Span) -> List<(Name, Job)> {
+  var found = List<(Name, Job)>()
   for row in roster.jobs.all_by(it => it.vacant).from(jobs.earliest_start(span)).before(span.end) {
     job = row.value()
-    if not job.span.overlaps(span) { continue }
-    if lines.size == max_vacancies_listed { fail Rejection(:long) }
-    lines.push(job_line(row.key(), job))
+    if job.span.overlaps(span) { found.push((row.key(), job)) }
+    if found.size > max_jobs_listed { break }
   }
 
-  lines
+  found
 }

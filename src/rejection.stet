@@ -1,13 +1,18 @@
 // Why a request was rejected. The client gets "ERR", the reason's name and what it's about.
 
 pub type Reason =
-  | unknown  // There's no such command.
-  | args     // It has the wrong number of arguments.
-  | bad      // An argument is malformed or out of range.
-  | missing  // There's no such interpreter, client or job.
-  | exists   // A job already has that name.
-  | long     // The listing would have too many lines.
-  | full     // A quota has been reached.
+  | unknown     // There's no such command.
+  | args        // It has the wrong number of arguments.
+  | bad         // An argument is malformed or out of range.
+  | missing     // There's no such interpreter, client or job.
+  | exists      // A job already has that name.
+  | covered     // The job has no open seat.
+  | assigned    // The interpreter is already on the job.
+  | unassigned  // The interpreter isn't on the job.
+  | unskilled   // The interpreter would lack a skill that the job needs.
+  | clash       // The interpreter would have too little time to travel and rest between two jobs.
+  | long        // The listing would have too many lines.
+  | full        // A quota has been reached.
 
 pub data Rejection { reason: Reason, about: Text }
 

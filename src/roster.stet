@@ -1,15 +1,19 @@
 // The saved data. Other modules can read it, but can only change it through the methods here, and
-// each of those makes its own checks.
+// each of those makes its own checks. One that fails may have made some of its edits, so discard
+// the draft that it was called on.
+part staffing
+
 import server/saved_state
 import server/store
-import ./jobs { Job }
-import ./rejection { Rejection }
-import ./spans { Minute }
-import ./values { Name, RestMinutes }
+import ./jobs { Job, max_job_minutes }
+import ./rejection { Reason, Rejection }
+import ./spans { Minute, Span }
+import ./values { max_travel_minutes, Name, RestMinutes, TravelMinutes }
 
 const max_interpreters = 2_000
 const max_clients = 100_000
 const max_jobs = 500_000
+const max_routes = 1_000_000
 
 pub data Interpreter {
   skills: List<Name>,
@@ -20,12 +24,17 @@ pub data Interpreter {
 pub data Client {}
 
 pub data JobIndexes {
-  vacant: store.Index<Minute>,  // The jobs that aren't covered, by their start.
+  vacant: store.Index<Minute>,        // The jobs that aren't covered, by their start.
+  booked: store.Index<(Name, Int)>,   // By each member of the team, and then by start.
+  located: store.Index<(Name, Int)>,  // By place, and then by start.
 }
 
 pub JobIndexes is store.Indexes<Name, Job> {
   fn add_keys(edit self, _name: Name, job: Job) {
     if not job.is_covered() { @vacant.add(job.span.start) }
+    if job.team.size >= 1 { @booked.add((job.team[0], job.span.start)) }
+    if job.team.size == 2 { @booked.add((job.team[1], job.span.start)) }
+    @located.add((job.place, job.span.start))
   }
 }
 
@@ -33,6 +42,8 @@ pub type Roster {
   pub readonly interpreters: store.Table<Name, Interpreter> = store.Table(),
   clients: store.Table<Name, Client> = store.Table(),
   pub readonly jobs: store.Table<Name, Job, store.InMemory, JobIndexes> = store.Table(),
+  // Has a row for each direction.
+  routes: store.Table<(Name, Name), TravelMinutes> = store.Table(),
 }
 
 pub Roster is store.Tables
@@ -47,13 +58,25 @@ pub fn Roster.new() -> Roster { Roster {} }
 
 // ## People
 
-// Adds an interpreter, or replaces the skills and rest time of one who is already known.
-pub fn Roster.set_interpreter(edit self, name: Name, skills: List<Name>, rest: RestMinutes) {
+pub fn Roster.interpreter(self, name: Name) -> Interpreter {
+  @interpreters.get(name) else fail Rejection(:missing, name)
+}
+
+// Adds an interpreter, or replaces the skills and rest time of one who is already known. Fails
+// if they could no longer work a job of theirs that hasn't ended.
+pub fn Roster.set_interpreter(
+  edit self,
+  name: Name,
+  skills: List<Name>,
+  rest: RestMinutes,
+  now: Minute,
+) {
   if @interpreters.size() >= max_interpreters and not @interpreters.has(name) {
     fail Rejection(:full, "interpreters")
   }
 
   @interpreters.put(name, Interpreter { skills, rest })
+  for (job_name, job) in @jobs_ahead(name, now) { @check_can_work(name, job_name, job) }
 }
 
 pub fn Roster.add_client(edit self, name: Name) {
@@ -63,6 +86,38 @@ pub fn Roster.add_client(edit self, name: Name) {
 
 fn Roster.check_client(self, name: Name) {
   if not @clients.has(name) { fail Rejection(:missing, name) }
+}
+
+// ## Travel
+
+// A route that hasn't been loaded counts as the longest that could be.
+pub fn Roster.travel_minutes(self, from: Name, to: Name) -> TravelMinutes {
+  if from == to { 0 } else { @routes.get((from, to)) else max_travel_minutes }
+}
+
+// Sets the time in both directions. Fails if someone could then no longer reach a job that hasn't
+// ended.
+pub fn Roster.set_travel(edit self, one: Name, other: Name, minutes: TravelMinutes, now: Minute) {
+  if one == other { fail Rejection(:bad, "route") }
+  if @routes.size() >= 2 * max_routes and not @routes.has((one, other)) {
+    fail Rejection(:full, "routes")
+  }
+
+  is_slower = minutes > min(@travel_minutes(one, other), @travel_minutes(other, one))
+  @routes.put((one, other), minutes)
+  @routes.put((other, one), minutes)
+  if is_slower {
+    @check_teams_at(one, now)
+    @check_teams_at(other, now)
+  }
+}
+
+fn Roster.check_teams_at(self, place: Name, now: Minute) {
+  for row in @jobs.all_by(it => it.located).under(place).from((place, now - max_job_minutes)) {
+    job = row.value()
+    if job.has_ended(now) { continue }
+    for member in job.team { @check_can_work(member, row.key(), job) }
+  }
 }
 
 // ## Jobs

@@ -13,6 +13,10 @@ pub fn Span.overlaps(self, other: Span) -> Bool { @start < other.end and other.s
 
 pub fn Span.text(self) -> Text { "{minute_text(@start)} {minute_text(@end)}" }
 
+pub fn minute_of(moment: Moment) -> Minute {
+  Minute.of(moment.seconds() / 60) else panic("the clock is between 1970 and 9999")
+}
+
 const date_and_minute_size = 16  // as in 2040-03-01T09:30
 
 // Reads an RFC 3339 time without its seconds, as in 2040-03-01T09:30Z or 2040-03-01T09:30-05:00.

@@ -10,6 +10,7 @@ import ./protocol
 import ./queries
 import ./rejection { Rejection }
 import ./roster { database }
+import ./spans { minute_of }
 
 const max_line_size = 8_192
 
@@ -76,8 +77,8 @@ pub fn send_goodbye(socket: net.Conn, reason: listener.EndReason) {
 fn respond(line: [u8], settings: Settings) -> Text {
   match protocol.parse(line) {
     :query(query) => queries.run(database.state(), query)
-    :command(command) => database.change(rules.no_caller(), (roster, _) => {
-      commands.run(edit roster, command, settings.pair_after_minutes)
+    :command(command) => database.change(rules.no_caller(), (roster, tx) => {
+      commands.run(edit roster, command, minute_of(tx.now), settings.pair_after_minutes)
     })
   }
 }

@@ -11,7 +11,9 @@ fn is_name(text: Str) -> Bool {
 }
 
 pub const max_rest_minutes = 12 * 60
+pub const max_travel_minutes = 12 * 60
 
+pub type TravelMinutes = Int where 0 <= it <= max_travel_minutes
 pub type RestMinutes = Int where 0 <= it <= max_rest_minutes
 
 // Writes names as one word: with commas between them, or as "-" if there are none.

@@ -1,0 +1,76 @@
+// Who may work which job, and putting them on it or taking them off.
+part of roster
+
+// ## Schedules
+
+// Returns the interpreter's jobs that start in this range of minutes, in order.
+fn Roster.jobs_starting(self, name: Name, from: Int, before: Int) -> List<(Name, Job)> {
+  @jobs.all_by(it => it.booked).from((name, from)).before((name, before)).to_list()
+}
+
+pub fn Roster.jobs_during(self, name: Name, span: Span) -> List<(Name, Job)> {
+  @jobs_starting(name, span.start - max_job_minutes, span.end)
+    .filter(((_, job)) => job.span.overlaps(span))
+}
+
+// Returns the interpreter's jobs that haven't ended.
+fn Roster.jobs_ahead(self, name: Name, now: Minute) -> List<(Name, Job)> {
+  @jobs_starting(name, now - max_job_minutes, Int.max_value())
+    .filter(((_, job)) => not job.has_ended(now))
+}
+
+// ## Travel and rest
+
+fn Roster.can_follow(self, first: Job, second: Job, rest: RestMinutes) -> Bool {
+  spare = second.span.start - first.span.end - rest
+
+  // Most jobs overlap or are far apart, and then the route needn't be looked up.
+  if spare < 0 { return false }
+  spare >= max_travel_minutes or spare >= @travel_minutes(first.place, second.place)
+}
+
+pub fn Roster.can_work_both(self, one: Job, other: Job, rest: RestMinutes) -> Bool {
+  @can_follow(one, other, rest) or @can_follow(other, one, rest)
+}
+
+// Returns the interpreter's jobs that they couldn't work as well as this one. It has the job itself
+// if they're on it.
+pub fn Roster.clashes(self, name: Name, rest: RestMinutes, job: Job) -> List<(Name, Job)> {
+  reach = max_travel_minutes + rest
+  @jobs_starting(name, job.span.start - reach - max_job_minutes, job.span.end + reach)
+    .filter(((_, other)) => not @can_work_both(job, other, rest))
+}
+
+// ## Assignments
+
+// Says why the interpreter couldn't work the job even if they had no others.
+pub fn Roster.obstacle(self, interpreter: Interpreter, job: Job) -> Reason? {
+  if not job.skills.all(skill => interpreter.skills.has(skill)) { return :unskilled }
+  none
+}
+
+fn Roster.check_can_work(self, name: Name, job_name: Name, job: Job) {
+  interpreter = @interpreter(name)
+  if @obstacle(interpreter, job) is some(reason) { fail Rejection(reason, "{name} {job_name}") }
+  for (other_name, _) in @clashes(name, interpreter.rest, job) {
+    if other_name != job_name { fail Rejection(:clash, "{name} {job_name} {other_name}") }
+  }
+}
+
+// This is the only way onto a job's team.
+pub fn Roster.assign(edit self, job_name: Name, name: Name) {
+  var job = @job(job_name)
+  if job.team.has(name) { fail Rejection(:assigned, "{name} {job_name}") }
+  if job.is_covered() { fail Rejection(:covered, job_name) }
+  @check_can_work(name, job_name, job)
+
+  job.team.push(name)
+  @jobs.put(job_name, job)
+}
+
+pub fn Roster.unassign(edit self, job_name: Name, name: Name) {
+  var job = @job(job_name)
+  seat = job.team.find(name) else fail Rejection(:unassigned, "{name} {job_name}")
+  _ = job.team.remove(seat)
+  @jobs.put(job_name, job)
+}
