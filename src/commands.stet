@@ -1,6 +1,7 @@
 // The requests that write. Each edits a draft of the roster, which is discarded if it's rejected.
 import ./jobs { Job }
 import ./protocol { Command }
+import ./queries { listing }
 import ./roster { Roster }
 import ./spans { Minute }
 
@@ -8,7 +9,11 @@ import ./spans { Minute }
 pub fn run(edit roster: Roster, command: Command, now: Minute, pair_after_minutes: Int) -> Text {
   match command {
     :set_interpreter(name, skills, rest) => roster.set_interpreter(name, skills, rest, now)
+    :mark_absent(name, span) => return listing(roster.mark_absent(name, span, now))
+    :mark_present(name, span) => roster.mark_present(name, span)
     :add_client(name) => roster.add_client(name)
+    :set_stance(client, name, stance) =>
+      return listing(roster.set_stance(client, name, stance, now))
     :add_job(name, clients, place, span, skills) => {
       seats = jobs.seats_for(span, pair_after_minutes)
       roster.add_job(name, Job { clients, place, span, skills, seats })

@@ -21,6 +21,11 @@ test "a rejected request is told why" {
     ("ASSIGN exam ann", "missing ann"),
     ("UNASSIGN exam ann", "unassigned ann exam"),
     ("SCHEDULE ann @09:00 @10:00", "missing ann"),
+    ("ABSENT ann @09:00 @10:00", "missing ann"),
+    ("PREFERENCE kim ann excluded", "missing ann"),
+    ("PREFERENCE kin ann excluded", "missing kin"),
+    ("PREFERENCE kim ann banned", "bad preference"),
+    ("PREFERENCES kin", "missing kin"),
     ("CANCEL talk", "missing talk"),
     ("SHOW talk", "missing talk"),
   ] {
@@ -130,4 +135,50 @@ test "jobs that have ended don't stand in the way of a change" {
   var roster = roster_with_tight_gap(("04", "05"))
   expect send(edit roster, "TRAVEL clinic hall 60") == "OK"
   expect send(edit roster, "INTERPRETER ann bsl 60") == "OK"
+}
+
+fn roster_with_busy_day() -> Roster {
+  roster_after([
+    "INTERPRETER ann - 0",
+    "CLIENT kim",
+    "CLIENT lee",
+    "JOB over kim hall @05:00 @06:00 -",
+    "JOB running kim hall @06:00 @07:00 -",
+    "JOB lees lee hall @09:00 @10:00 -",
+    "JOB shared lee,kim hall @10:00 @11:00 -",
+    "ASSIGN over ann",
+    "ASSIGN running ann",
+    "ASSIGN lees ann",
+    "ASSIGN shared ann",
+  ])
+}
+
+test "an exclusion frees the client's jobs that haven't ended, and holds until it's lifted" {
+  var roster = roster_with_busy_day()
+  expect send(edit roster, "PREFERENCE lee ann preferred") == "OK 0"
+  expect listed(edit roster, "PREFERENCE kim ann excluded") == ["running", "shared"]
+  expect listed(edit roster, "SCHEDULE ann @00:00 @23:00") == ["over", "lees"]
+
+  expect send(edit roster, "CLIENT kim") == "OK"
+  expect send(edit roster, "PREFERENCES kim") == "OK 1\nann excluded"
+  expect send(edit roster, "ASSIGN shared ann") == "ERR excluded ann shared"
+
+  expect send(edit roster, "PREFERENCE kim ann neutral") == "OK 0"
+  expect send(edit roster, "PREFERENCES kim") == "OK 0"
+  expect send(edit roster, "ASSIGN shared ann") == "OK"
+}
+
+test "calling in sick frees the jobs in that time, and keeps the interpreter off them" {
+  var roster = roster_with_busy_day()
+  expect listed(edit roster, "ABSENT ann @05:00 @10:00") == ["running", "lees"]
+  expect send(edit roster, "INTERPRETER ann asl 0") == "OK"
+  expect send(edit roster, "ASSIGN lees ann") == "ERR absent ann lees"
+
+  expect send(edit roster, "PRESENT ann @09:00 @09:59") == "OK"
+  expect send(edit roster, "ABSENCES ann")
+    == "OK 2\n2040-03-01T05:00Z 2040-03-01T09:00Z\n2040-03-01T09:59Z 2040-03-01T10:00Z"
+  expect send(edit roster, "ASSIGN lees ann") == "ERR absent ann lees"
+
+  expect send(edit roster, "PRESENT ann @09:30 @12:00") == "OK"
+  expect send(edit roster, "ASSIGN lees ann") == "OK"
 }

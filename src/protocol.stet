@@ -2,7 +2,7 @@
 import ./jobs { JobSpan }
 import ./rejection { Rejection }
 import ./spans { Minute, Span }
-import ./values { Name, RestMinutes, TravelMinutes }
+import ./values { Name, RestMinutes, Stance, TravelMinutes }
 
 const max_names_in_list = 32
 
@@ -14,11 +14,16 @@ pub type Query =
   | show(job: Name)
   | vacancies(Span)
   | schedule(interpreter: Name, span: Span)
+  | absences(interpreter: Name)
+  | preferences(client: Name)
 
 // A request that changes the roster.
 pub type Command =
   | set_interpreter(name: Name, skills: List<Name>, rest: RestMinutes)
+  | mark_absent(name: Name, span: Span)
+  | mark_present(name: Name, span: Span)
   | add_client(name: Name)
+  | set_stance(client: Name, interpreter: Name, stance: Stance)
   | add_job(name: Name, clients: List<Name>, place: Name, span: JobSpan, skills: List<Name>)
   | cancel_job(name: Name)
   | set_travel(one: Name, other: Name, minutes: TravelMinutes)
@@ -30,7 +35,12 @@ pub fn parse(line: [u8]) -> Request {
   match text.words().list()[..] {
     ["INTERPRETER", name, skills, rest] =>
       :command(:set_interpreter(parse_name(name), parse_names(skills), parse_rest(rest)))
+    ["ABSENT", name, start, end] => :command(:mark_absent(parse_name(name), parse_span(start, end)))
+    ["PRESENT", name, start, end] =>
+      :command(:mark_present(parse_name(name), parse_span(start, end)))
     ["CLIENT", name] => :command(:add_client(parse_name(name)))
+    ["PREFERENCE", client, interpreter, stance] =>
+      :command(:set_stance(parse_name(client), parse_name(interpreter), parse_stance(stance)))
     ["JOB", name, clients, place, start, end, skills] => :command(
       :add_job(
         parse_name(name),
@@ -50,14 +60,17 @@ pub fn parse(line: [u8]) -> Request {
     ["VACANCIES", start, end] => :query(:vacancies(parse_span(start, end)))
     ["SCHEDULE", interpreter, start, end] =>
       :query(:schedule(parse_name(interpreter), parse_span(start, end)))
+    ["ABSENCES", interpreter] => :query(:absences(parse_name(interpreter)))
+    ["PREFERENCES", client] => :query(:preferences(parse_name(client)))
     [word, ..] if is_command(word) => fail Rejection(:args)
     else => fail Rejection(:unknown)
   }
 }
 
 fn is_command(word: Str) -> Bool {
-  word is "INTERPRETER" | "CLIENT" | "JOB" | "CANCEL" | "TRAVEL" | "ASSIGN" | "UNASSIGN"
-    | "INTERPRETERS" | "SHOW" | "VACANCIES" | "SCHEDULE"
+  word is "INTERPRETER" | "ABSENT" | "PRESENT" | "CLIENT" | "PREFERENCE" | "JOB" | "CANCEL"
+    | "TRAVEL" | "ASSIGN" | "UNASSIGN" | "INTERPRETERS" | "SHOW" | "VACANCIES" | "SCHEDULE"
+    | "ABSENCES" | "PREFERENCES"
 }
 
 fn parse_name(word: Str) -> Name { Name.of(word) else fail Rejection(:bad, "name") }
@@ -82,6 +95,10 @@ fn parse_rest(word: Str) -> RestMinutes {
 
 fn parse_travel(word: Str) -> TravelMinutes {
   TravelMinutes.of(parse_number(word)) else fail Rejection(:bad, "travel")
+}
+
+fn parse_stance(word: Str) -> Stance {
+  Stance.from_name(word) else fail Rejection(:bad, "preference")
 }
 
 fn parse_time(word: Str) -> Minute { spans.parse_minute(word) else fail Rejection(:bad, "time") }

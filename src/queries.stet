@@ -15,9 +15,15 @@ pub fn run(roster: Roster, query: Query) -> Text {
     :show(name) => "OK {job_line(name, roster.job(name))}"
     :vacancies(span) => job_listing(vacancies(roster, span))
     :schedule(name, span) => {
-      _ = roster.interpreter(name)
+      roster.check_interpreter(name)
       job_listing(roster.jobs_during(name, span))
     }
+    :absences(name) => {
+      absences = roster.interpreter(name).absences.sorted_by(absence => absence.start)
+      listing(absences.map(absence => absence.text()))
+    }
+    :preferences(client) =>
+      listing(roster.stances_of(client).map(((name, stance)) => "{name} {stance.name}"))
   }
 }
 

@@ -10,6 +10,8 @@ pub type Reason =
   | assigned    // The interpreter is already on the job.
   | unassigned  // The interpreter isn't on the job.
   | unskilled   // The interpreter would lack a skill that the job needs.
+  | excluded    // One of the job's clients has excluded the interpreter.
+  | absent      // The interpreter is away for some of the job.
   | clash       // The interpreter would have too little time to travel and rest between two jobs.
   | long        // The listing would have too many lines.
   | full        // A quota has been reached.

@@ -8,16 +8,19 @@ import server/store
 import ./jobs { Job, max_job_minutes }
 import ./rejection { Reason, Rejection }
 import ./spans { Minute, Span }
-import ./values { max_travel_minutes, Name, RestMinutes, TravelMinutes }
+import ./values { max_travel_minutes, Name, RestMinutes, Stance, TravelMinutes }
 
 const max_interpreters = 2_000
+const max_absences = 1_000  // For each interpreter.
 const max_clients = 100_000
+const max_stances = 1_000_000
 const max_jobs = 500_000
 const max_routes = 1_000_000
 
 pub data Interpreter {
   skills: List<Name>,
   rest: RestMinutes,  // The break that they need between two jobs, on top of the travel.
+  absences: List<Span> = [],
 }
 
 // Clients have to be added before they're named, so that a misspelled name is noticed.
@@ -41,6 +44,10 @@ pub JobIndexes is store.Indexes<Name, Job> {
 pub type Roster {
   pub readonly interpreters: store.Table<Name, Interpreter> = store.Table(),
   clients: store.Table<Name, Client> = store.Table(),
+
+  // By client, and then by interpreter. There's no row for :neutral.
+  stances: store.Table<(Name, Name), Stance> = store.Table(),
+
   pub readonly jobs: store.Table<Name, Job, store.InMemory, JobIndexes> = store.Table(),
   // Has a row for each direction.
   routes: store.Table<(Name, Name), TravelMinutes> = store.Table(),
@@ -56,10 +63,14 @@ pub Roster is saved_state.Stored {
 
 pub fn Roster.new() -> Roster { Roster {} }
 
-// ## People
+// ## Interpreters
 
 pub fn Roster.interpreter(self, name: Name) -> Interpreter {
   @interpreters.get(name) else fail Rejection(:missing, name)
+}
+
+pub fn Roster.check_interpreter(self, name: Name) {
+  if not @interpreters.has(name) { fail Rejection(:missing, name) }
 }
 
 // Adds an interpreter, or replaces the skills and rest time of one who is already known. Fails
@@ -75,9 +86,31 @@ pub fn Roster.set_interpreter(
     fail Rejection(:full, "interpreters")
   }
 
-  @interpreters.put(name, Interpreter { skills, rest })
+  absences = @interpreters.get(name)?.absences else []
+  @interpreters.put(name, Interpreter { skills, rest, absences })
   for (job_name, job) in @jobs_ahead(name, now) { @check_can_work(name, job_name, job) }
 }
+
+// Takes the interpreter off each job in that time that hasn't ended, and returns those jobs.
+pub fn Roster.mark_absent(edit self, name: Name, span: Span, now: Minute) -> List<Name> {
+  @set_absences(name, @absences_outside(name, span) + [span])
+  @release(name, now, job => job.span.overlaps(span))
+}
+
+pub fn Roster.mark_present(edit self, name: Name, span: Span) {
+  @set_absences(name, @absences_outside(name, span))
+}
+
+fn Roster.absences_outside(self, name: Name, span: Span) -> List<Span> {
+  @interpreter(name).absences.flat_map(absence => absence.without(span))
+}
+
+fn Roster.set_absences(edit self, name: Name, absences: List<Span>) {
+  if absences.size > max_absences { fail Rejection(:full, "absences") }
+  @interpreters.put(name, Interpreter { ..@interpreter(name), absences })
+}
+
+// ## Clients
 
 pub fn Roster.add_client(edit self, name: Name) {
   if @clients.size() >= max_clients and not @clients.has(name) { fail Rejection(:full, "clients") }
@@ -86,6 +119,40 @@ pub fn Roster.add_client(edit self, name: Name) {
 
 fn Roster.check_client(self, name: Name) {
   if not @clients.has(name) { fail Rejection(:missing, name) }
+}
+
+pub fn Roster.stance(self, client: Name, interpreter: Name) -> Stance {
+  @stances.get((client, interpreter)) else :neutral
+}
+
+// Returns each interpreter whom the client prefers or has excluded.
+pub fn Roster.stances_of(self, client: Name) -> List<(Name, Stance)> {
+  @check_client(client)
+  @stances.all().under(client).map(row => (row.key().1, row.value()))
+}
+
+// An exclusion takes the interpreter off each of the client's jobs that hasn't ended. Returns those
+// jobs.
+pub fn Roster.set_stance(
+  edit self,
+  client: Name,
+  name: Name,
+  stance: Stance,
+  now: Minute,
+) -> List<Name> {
+  @check_client(client)
+  @check_interpreter(name)
+  if stance is :neutral {
+    @stances.remove((client, name))
+    return []
+  }
+
+  if @stances.size() >= max_stances and not @stances.has((client, name)) {
+    fail Rejection(:full, "preferences")
+  }
+
+  @stances.put((client, name), stance)
+  if stance is :excluded { @release(name, now, job => job.clients.has(client)) } else { [] }
 }
 
 // ## Travel

@@ -11,6 +11,20 @@ pub fn Span.minutes(self) -> Int { @end - @start }
 
 pub fn Span.overlaps(self, other: Span) -> Bool { @start < other.end and other.start < @end }
 
+// Returns what's left before and after the other span.
+pub fn Span.without(self, other: Span) -> List<Span> {
+  var parts = List<Span>()
+  if @start < other.start {
+    parts.push(Span { start: @start, end: min(@end, other.start) })
+  }
+
+  if other.end < @end {
+    parts.push(Span { start: max(@start, other.end), end: @end })
+  }
+
+  parts
+}
+
 pub fn Span.text(self) -> Text { "{minute_text(@start)} {minute_text(@end)}" }
 
 pub fn minute_of(moment: Moment) -> Minute {
@@ -49,4 +63,14 @@ test "a time needs a real date, an offset and no seconds" {
 
 test "a time reads back as it was written" (minute: Minute) {
   expect parse_minute(minute_text(minute)) == minute
+}
+
+test "taking one span from another leaves exactly the minutes that it didn't have" {
+  (start, cut_start) = (each(0..4), each(0..4))
+  span = Span { start, end: start + each(1..4) }
+  cut = Span { start: cut_start, end: cut_start + each(1..4) }
+  for minute in 0..8 {
+    is_left = span.start <= minute < span.end and not (cut.start <= minute < cut.end)
+    expect span.without(cut).any(part => part.start <= minute < part.end) == is_left
+  }
 }

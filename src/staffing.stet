@@ -44,14 +44,19 @@ pub fn Roster.clashes(self, name: Name, rest: RestMinutes, job: Job) -> List<(Na
 // ## Assignments
 
 // Says why the interpreter couldn't work the job even if they had no others.
-pub fn Roster.obstacle(self, interpreter: Interpreter, job: Job) -> Reason? {
+pub fn Roster.obstacle(self, name: Name, interpreter: Interpreter, job: Job) -> Reason? {
   if not job.skills.all(skill => interpreter.skills.has(skill)) { return :unskilled }
+  if interpreter.absences.any(absence => absence.overlaps(job.span)) { return :absent }
+  if job.clients.any(client => @stance(client, name) is :excluded) { return :excluded }
   none
 }
 
 fn Roster.check_can_work(self, name: Name, job_name: Name, job: Job) {
   interpreter = @interpreter(name)
-  if @obstacle(interpreter, job) is some(reason) { fail Rejection(reason, "{name} {job_name}") }
+  if @obstacle(name, interpreter, job) is some(reason) {
+    fail Rejection(reason, "{name} {job_name}")
+  }
+
   for (other_name, _) in @clashes(name, interpreter.rest, job) {
     if other_name != job_name { fail Rejection(:clash, "{name} {job_name} {other_name}") }
   }
@@ -73,4 +78,13 @@ pub fn Roster.unassign(edit self, job_name: Name, name: Name) {
   seat = job.team.find(name) else fail Rejection(:unassigned, "{name} {job_name}")
   _ = job.team.remove(seat)
   @jobs.put(job_name, job)
+}
+
+// Takes the interpreter off the chosen jobs among those that haven't ended, and returns their
+// names.
+fn Roster.release(edit self, name: Name, now: Minute, is_chosen: fn(Job) -> Bool) -> List<Name> {
+  chosen =
+    @jobs_ahead(name, now).filter(((_, job)) => is_chosen(job)).map(((job_name, _)) => job_name)
+  for job_name in chosen { @unassign(job_name, name) }
+  chosen
 }

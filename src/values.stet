@@ -16,6 +16,9 @@ pub const max_travel_minutes = 12 * 60
 pub type TravelMinutes = Int where 0 <= it <= max_travel_minutes
 pub type RestMinutes = Int where 0 <= it <= max_rest_minutes
 
+// What a client thinks of an interpreter.
+pub type Stance = preferred | neutral | excluded
+
 // Writes names as one word: with commas between them, or as "-" if there are none.
 pub fn list_text(names: [Name]) -> Text {
   if names.is_empty() { "-" } else { names.join(",") }
