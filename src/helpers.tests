@@ -41,3 +41,19 @@ pub fn roster_after(lines: [Str]) -> Roster {
   for line in lines { expect send(edit roster, line).starts_with("OK") }
   roster
 }
+
+// Only Ann can work the trial, and only Bob can take her exam. Cy and Di can both take his talk.
+pub const ladder: List<Text> = [
+  "INTERPRETER ann legal,medical 10",
+  "INTERPRETER bob medical 10",
+  "INTERPRETER cy - 10",
+  "INTERPRETER di - 10",
+  "CLIENT kim",
+  "JOB trial kim court @09:00 @10:00 legal",
+  "JOB exam kim clinic @09:00 @10:00 medical",
+  "JOB talk kim hall @09:00 @10:00 -",
+  "ASSIGN exam ann",
+  "ASSIGN talk bob",
+]
+
+pub fn ladder_roster() -> Roster { roster_after(ladder.map(line => line[..])) }

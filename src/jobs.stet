@@ -1,6 +1,6 @@
 // One job, and who works it.
 import ./spans { Minute, Span }
-import ./values { Name }
+import ./values { Name, Revision }
 
 pub const max_job_minutes = 24 * 60
 
@@ -14,6 +14,7 @@ pub data Job {
   skills: List<Name>,  // Each interpreter on the team needs all of these.
   seats: Seats,
   team: List<Name> = [],
+  changed_at: Revision = 0,  // When it was added, or its team last changed.
 } where team.size <= seats
 
 // A long job needs a pair of interpreters, who take turns.
@@ -22,6 +23,8 @@ pub fn seats_for(span: Span, pair_after_minutes: Int) -> Seats {
 }
 
 pub fn Job.is_covered(self) -> Bool { @team.size == @seats }
+
+pub fn Job.has_begun(self, now: Minute) -> Bool { @span.start <= now }
 
 pub fn Job.has_ended(self, now: Minute) -> Bool { @span.end <= now }
 

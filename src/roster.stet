@@ -8,7 +8,7 @@ import server/store
 import ./jobs { Job, max_job_minutes }
 import ./rejection { Reason, Rejection }
 import ./spans { Minute, Span }
-import ./values { max_travel_minutes, Name, RestMinutes, Stance, TravelMinutes }
+import ./values { max_travel_minutes, Name, RestMinutes, Revision, Stance, TravelMinutes }
 
 const max_interpreters = 2_000
 const max_absences = 1_000  // For each interpreter.
@@ -21,6 +21,7 @@ pub data Interpreter {
   skills: List<Name>,
   rest: RestMinutes,  // The break that they need between two jobs, on top of the travel.
   absences: List<Span> = [],
+  changed_at: Revision = 0,  // When their jobs or absences last changed.
 }
 
 // Clients have to be added before they're named, so that a misspelled name is noticed.
@@ -42,6 +43,7 @@ pub JobIndexes is store.Indexes<Name, Job> {
 }
 
 pub type Roster {
+  pub readonly revision: Revision = 0,
   pub readonly interpreters: store.Table<Name, Interpreter> = store.Table(),
   clients: store.Table<Name, Client> = store.Table(),
 
@@ -62,6 +64,11 @@ pub Roster is saved_state.Stored {
 }
 
 pub fn Roster.new() -> Roster { Roster {} }
+
+fn Roster.next_revision(edit self) -> Revision {
+  @revision += 1
+  @revision
+}
 
 // ## Interpreters
 
@@ -86,8 +93,8 @@ pub fn Roster.set_interpreter(
     fail Rejection(:full, "interpreters")
   }
 
-  absences = @interpreters.get(name)?.absences else []
-  @interpreters.put(name, Interpreter { skills, rest, absences })
+  known = @interpreters.get(name) else Interpreter { skills, rest }
+  @interpreters.put(name, Interpreter { ..known, skills, rest })
   for (job_name, job) in @jobs_ahead(name, now) { @check_can_work(name, job_name, job) }
 }
 
@@ -108,6 +115,12 @@ fn Roster.absences_outside(self, name: Name, span: Span) -> List<Span> {
 fn Roster.set_absences(edit self, name: Name, absences: List<Span>) {
   if absences.size > max_absences { fail Rejection(:full, "absences") }
   @interpreters.put(name, Interpreter { ..@interpreter(name), absences })
+  @note_schedule_change(name)
+}
+
+fn Roster.note_schedule_change(edit self, name: Name) {
+  changed_at = @next_revision()
+  @interpreters.put(name, Interpreter { ..@interpreter(name), changed_at })
 }
 
 // ## Clients
@@ -197,10 +210,15 @@ pub fn Roster.add_job(edit self, name: Name, job: Job) {
   if @jobs.has(name) { fail Rejection(:exists, name) }
   if @jobs.size() >= max_jobs { fail Rejection(:full, "jobs") }
   for client in job.clients { @check_client(client) }
-  @jobs.insert(name, job)
+  @save_job(name, job)
 }
 
 pub fn Roster.cancel_job(edit self, name: Name) {
-  if not @jobs.has(name) { fail Rejection(:missing, name) }
+  for member in @job(name).team { @note_schedule_change(member) }
   @jobs.remove(name)
+}
+
+fn Roster.save_job(edit self, name: Name, job: Job) {
+  changed_at = @next_revision()
+  @jobs.put(name, Job { ..job, changed_at })
 }

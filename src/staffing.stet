@@ -70,14 +70,16 @@ pub fn Roster.assign(edit self, job_name: Name, name: Name) {
   @check_can_work(name, job_name, job)
 
   job.team.push(name)
-  @jobs.put(job_name, job)
+  @save_job(job_name, job)
+  @note_schedule_change(name)
 }
 
 pub fn Roster.unassign(edit self, job_name: Name, name: Name) {
   var job = @job(job_name)
   seat = job.team.find(name) else fail Rejection(:unassigned, "{name} {job_name}")
   _ = job.team.remove(seat)
-  @jobs.put(job_name, job)
+  @save_job(job_name, job)
+  @note_schedule_change(name)
 }
 
 // Takes the interpreter off the chosen jobs among those that haven't ended, and returns their
