@@ -18,6 +18,8 @@ pub fn Move.text(self) -> Text { "{@interpreter}:{@takes}:{list_text(@leaves)}" 
 
 pub fn Chain.text(self) -> Text { @moves.map(move => move.text()).join(" ") }
 
+pub fn Chain.involves(self, name: Name) -> Bool { @moves.any(move => move.interpreter == name) }
+
 // Returns the roster as it is after the whole chain. It works on a copy, so a failure leaves
 // nothing behind, and a caller can look at the result without saving it.
 pub fn applied(roster: Roster, chain: Chain, now: Minute) -> Roster {

@@ -1,0 +1,73 @@
+// Finds who could take a seat on a job, and what they'd have to give up for it.
+import ./jobs { Job }
+import ./roster { Interpreter, Roster }
+import ./spans { Minute }
+import ./values { Name, RestMinutes }
+
+const max_cached_candidates = 100_000
+
+pub data Candidate {
+  interpreter: Name,
+  rest: RestMinutes,
+  clashes: List<Name>,  // Their jobs that are in the way, in order of time.
+}
+
+// The people that one search can call on, in a roster that never changes.
+pub type Pool {
+  pub readonly roster: Frozen<Roster>,
+  pub readonly now: Minute,
+  pub readonly interpreters: List<(Name, Interpreter)>,
+  cache: Map<Name, Frozen<List<Candidate>>> = Map(),
+  cached_candidates: Int = 0,
+  pub readonly schedules_read: Int = 0,
+}
+
+pub fn Pool.new(roster: Frozen<Roster>, now: Minute) -> Pool {
+  Pool { roster, now, interpreters: roster.interpreters.all().to_list() }
+}
+
+pub fn Pool.job(self, name: Name) -> Job {
+  @roster.jobs.get(name) else panic("a search only names jobs that are in its roster")
+}
+
+pub fn Pool.rule_out(edit self, name: Name) {
+  @interpreters.retain(((other, _)) => other != name)
+  @cache.clear()
+  @cached_candidates = 0
+}
+
+// Those whom more of the job's clients prefer come first, and ties are in order of name.
+pub fn Pool.candidates(edit self, job_name: Name) -> Frozen<List<Candidate>> {
+  if @cache.get(job_name) is some(known) { return known }
+
+  job = @job(job_name)
+  found = Frozen.of(
+    @interpreters
+      .filter_map(((name, interpreter)) => @candidate(name, interpreter, job))
+      .sorted_by(candidate => -@times_preferred(candidate.interpreter, job))
+  )
+  @schedules_read += @interpreters.size
+
+  // An empty list takes room too.
+  if @cached_candidates < max_cached_candidates {
+    @cache[job_name] = found
+    @cached_candidates += found.size + 1
+  }
+
+  found
+}
+
+fn Pool.candidate(self, name: Name, interpreter: Interpreter, job: Job) -> Candidate? {
+  if job.team.has(name) or @roster.obstacle(name, interpreter, job) is not none { return none }
+  clashes = @roster.clashes(name, interpreter.rest, job)
+  if clashes.any(((_, other)) => other.has_begun(@now)) { return none }
+  Candidate {
+    interpreter: name,
+    rest: interpreter.rest,
+    clashes: clashes.map(((other_name, _)) => other_name),
+  }
+}
+
+fn Pool.times_preferred(self, name: Name, job: Job) -> Int {
+  job.clients.count(client => @roster.stance(client, name) is :preferred)
+}

@@ -1,0 +1,62 @@
+// Numbers the chains that a search finds, and keeps them so that they can be tried later.
+import ./candidates { Pool }
+import ./chains { Chain }
+import ./rejection { Rejection }
+import ./roster { Roster }
+import ./search { Search }
+import ./spans { Minute }
+import ./values { Depth, Name }
+
+pub const max_offers = 10_000
+
+pub data Offer { number: Int, chain: Chain }
+
+pub type Cursor {
+  pub readonly search: Search,
+  pub readonly offers: List<Offer> = [],  // Those that haven't been ruled out.
+  last_number: Int = 0,
+}
+
+// The cursor sees the roster as it is now, whatever happens to it later.
+pub fn Cursor.new(roster: Frozen<Roster>, vacancy: Name, depth: Depth, now: Minute) -> Cursor {
+  job = roster.job(vacancy)
+  if job.is_covered() { fail Rejection(:covered, vacancy) }
+  if job.has_ended(now) { fail Rejection(:ended, vacancy) }
+  Cursor { search: Search(Pool(roster, now), vacancy, depth) }
+}
+
+// Returns up to `count` more offers. It returns fewer if the search ends, if the cursor is full, or
+// once it has done about `work` steps.
+pub fn Cursor.fetch(edit self, count: Int, work: Int) -> List<Offer> {
+  var found = List<Offer>(), comparisons = 0
+  limit = @search.work_done() + work
+  while found.size < count and @can_go_on() and @search.work_done() + comparisons < limit {
+    chain = @search.step() else continue
+
+    // This skips a repeat in another order. Since shorter chains come first, it also skips a chain
+    // that would work without some of its moves.
+    comparisons += @offers.size
+    if @offers.any(offer => includes(chain, offer.chain)) { continue }
+
+    @last_number += 1
+    offer = Offer { number: @last_number, chain }
+    @offers.push(offer)
+    found.push(offer)
+  }
+
+  found
+}
+
+pub fn Cursor.can_go_on(self) -> Bool { not @search.is_finished() and @offers.size < max_offers }
+
+// Withdraws the offers that move this interpreter, and makes no more of them.
+pub fn Cursor.rule_out(edit self, name: Name) {
+  @offers.retain(offer => not offer.chain.involves(name))
+  @search.rule_out(name)
+}
+
+fn includes(whole: Chain, part: Chain) -> Bool {
+  part.moves.all(move => {
+    whole.moves.any(other => other.interpreter == move.interpreter and other.takes == move.takes)
+  })
+}

@@ -1,0 +1,101 @@
+// Searches for the chains that cover a vacancy, shortest first, one small step at a time.
+//
+// The vacancy's open seats start a queue. Each move fills the next seat in the queue, and adds the
+// seats that its interpreter gives up, so a chain is complete when it has as many moves as seats.
+// The search is depth first, and is run again for each length, so it holds one chain at a time.
+import ./candidates { Candidate, Pool }
+import ./chains { Chain, Move }
+import ./values { Depth, Name }
+
+// Reading someone's schedule takes about as long as this many steps.
+const steps_per_schedule = 50
+
+// The candidates for one seat, and how many of them have been tried.
+type Choice { candidates: Frozen<List<Candidate>>, tried: Size = 0 }
+
+pub type Search {
+  pool: Pool,
+  pub readonly vacancy: Name,
+  depth: Depth,
+  pub readonly length: Int = 1,  // Every shorter chain has been found.
+  seats: List<Name>,
+  moves: List<Move> = [],
+  choices: List<Choice> = [],  // One for each move, and then one for the seat that's being filled.
+  steps: Int = 0,
+}
+
+pub fn Search.new(take pool: Pool, vacancy: Name, depth: Depth) -> Search {
+  job = pool.job(vacancy)
+  Search { pool, vacancy, depth, seats: List.filled(job.seats - job.team.size, vacancy) }
+}
+
+pub fn Search.is_finished(self) -> Bool { @length > @depth }
+
+// Measures the work so far in steps, which take a fraction of a microsecond each.
+pub fn Search.work_done(self) -> Int { @steps + @pool.schedules_read * steps_per_schedule }
+
+// Goes back to the start of the current length, so some chains will be found again.
+pub fn Search.rule_out(edit self, name: Name) {
+  @pool.rule_out(name)
+  while not @moves.is_empty() { @undo_move() }
+  @choices.clear()
+}
+
+// Tries one candidate for one seat, and returns the chain if that completes one. The same moves may
+// be found in more than one order.
+pub fn Search.step(edit self) -> Chain? {
+  require not @is_finished()
+
+  @steps += 1
+  position = @moves.size
+  if @choices.size == position {
+    @choices.push(Choice { candidates: @pool.candidates(@seats[position]) })
+  }
+
+  tried = @choices[position].tried
+  if tried == @choices[position].candidates.size {
+    _ = @choices.pop()
+    if position == 0 { @length += 1 } else { @undo_move() }
+    return none
+  }
+
+  @choices[position].tried += 1
+  move = try @move_onto(@seats[position], @choices[position].candidates[tried])
+  @seats.extend(move.leaves)
+  @moves.push(move)
+  if @moves.size < @seats.size { return none }
+
+  // A shorter chain was found when that length was searched.
+  chain: Chain? = if @moves.size == @length { @chain() } else { none }
+  @undo_move()
+  chain
+}
+
+fn Search.chain(self) -> Chain {
+  Chain { vacancy: @vacancy, moves: @moves, found_at: @pool.roster.revision }
+}
+
+fn Search.undo_move(edit self) {
+  move = @moves.pop() else panic("there's a move to undo")
+  @seats.truncate(@seats.size - move.leaves.size)
+}
+
+// Returns none if the move would make the chain too long, or clashes with an earlier one.
+fn Search.move_onto(self, job_name: Name, candidate: Candidate) -> Move? {
+  name = candidate.interpreter
+  opened = candidate.clashes.count(other => not @has_left(name, other))
+  if @seats.size + opened > @length { return none }
+
+  for earlier in @moves {
+    if earlier.interpreter != name { continue }
+    (one, other) = (@pool.job(earlier.takes), @pool.job(job_name))
+    if not @pool.roster.can_work_both(one, other, candidate.rest) { return none }
+  }
+
+  leaves = candidate.clashes.filter(other => not @has_left(name, other))
+  Move { interpreter: name, takes: job_name, leaves }
+}
+
+fn Search.has_left(self, name: Name, job_name: Name) -> Bool {
+  @moves.any(move => move.interpreter == name and move.leaves.has(job_name))
+}
