@@ -1,4 +1,5 @@
 import ./helpers { at, ladder_roster, now, roster_after, send }
+import ./model { Placement, World }
 
 const plenty = 1_000_000
 
@@ -76,4 +77,76 @@ test "two people can trade jobs to make room, with nobody else called in" {
     "ASSIGN early bob",
   ])
   expect chains_for(roster, "trial", 8) == ["ann:trial:late bob:late:early ann:early:-"]
+}
+
+// ## Against the model
+
+fn roster_of(world: World) -> Roster { roster_after(world.requests().map(line => line[..])) }
+
+fn number(name: Name) -> Int { name.to_int() else panic("the model's names are numbers") }
+
+fn placements(offer: Offer) -> List<Placement> {
+  offer.chain.moves.map(move => (number(move.interpreter), number(move.takes))).sorted()
+}
+
+// Fetches with so little work at a time that the search is resumed at every step.
+fn fetch_all(edit cursor: Cursor) -> List<Offer> {
+  var offers = List<Offer>()
+  while cursor.can_go_on() { offers.append(cursor.fetch(2, 1)) }
+  offers
+}
+
+// Returns the chains that were offered.
+fn compare_with_model(seed: Int, depth: Depth) -> List<Chain> {
+  world = World(seed)
+  roster = Frozen.of(roster_of(world))
+  var cursor = Cursor(roster, "0", depth, now())
+  offers = fetch_all(edit cursor)
+
+  expect offers.map(placements).sorted() == world.solutions(depth)
+  expect offers.map(offer => offer.chain.moves.size).is_sorted()
+  for offer in offers { _ = chains.applied(roster, offer.chain, now()) }
+  offers.map(offer => offer.chain)
+}
+
+test "the cursor offers just the model's chains, once each, shortest first" {
+  set_time_limit(120s)
+  var offered = List<Chain>()
+  for seed in 0..1_000 { offered.append(compare_with_model(seed, 5)) }
+
+  // The worlds have to be crowded enough to call for the harder kinds of chain.
+  expect offered.count(chain => chain.moves.size == 5) >= 20
+  expect offered.count(chain => chain.moves.any(move => move.leaves.size > 1)) >= 20
+  expect offered.count(has_trade) >= 20
+}
+
+// Whether someone gives up a job, and later in the chain takes another.
+fn has_trade(chain: Chain) -> Bool {
+  for i, move in chain.moves {
+    is_back = chain.moves[i + 1..].any(later => later.interpreter == move.interpreter)
+    if is_back and not move.leaves.is_empty() { return true }
+  }
+
+  false
+}
+
+test "it agrees with the model in other worlds and at other depths" (seed: Int, depth: u8) {
+  _ = compare_with_model(seed, 1 + Int(depth) % 4)
+}
+
+test "after someone declines, the cursor offers just the remaining chains that don't move them" {
+  set_time_limit(120s)
+  for seed in 0..500 {
+    (world, decliner) = (World(seed), seed % 4)
+    var cursor = Cursor(Frozen.of(roster_of(world)), "0", 4, now())
+    earlier = cursor.fetch(1 + seed % 3, plenty)
+    cursor.rule_out(Name.of("{decliner}") else panic("it's a name"))
+    later = fetch_all(edit cursor)
+
+    expect (earlier + later).map(offer => offer.chain.moves.size).is_sorted()
+    expect (earlier + later).map(offer => offer.number)
+      == List.filled_by(earlier.size + later.size, i => i + 1)
+    expect cursor.offers.map(placements).sorted()
+      == world.solutions(4).filter(set => set.all(((who, _)) => who != decliner))
+  }
 }
