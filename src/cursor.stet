@@ -7,7 +7,7 @@ import ./search { Search }
 import ./spans { Minute }
 import ./values { Depth, Name }
 
-pub const max_offers = 10_000
+const max_offers = 10_000
 
 pub data Offer { number: Int, chain: Chain }
 
@@ -47,7 +47,9 @@ pub fn Cursor.fetch(edit self, count: Int, work: Int) -> List<Offer> {
   found
 }
 
-pub fn Cursor.can_go_on(self) -> Bool { not @search.is_finished() and @offers.size < max_offers }
+pub fn Cursor.is_full(self) -> Bool { @offers.size >= max_offers }
+
+pub fn Cursor.can_go_on(self) -> Bool { not @search.is_finished() and not @is_full() }
 
 // Withdraws the offers that move this interpreter, and makes no more of them.
 pub fn Cursor.rule_out(edit self, name: Name) {

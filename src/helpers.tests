@@ -33,6 +33,7 @@ fn respond(edit roster: Roster, line: Str) -> Text {
   match protocol.parse(line) {
     :query(query) => queries.run(roster, query)
     :command(command) => commands.run(edit roster, command, now(), 60)
+    :session(_) => panic("a session needs a server")
   }
 }
 

@@ -1,5 +1,6 @@
 // These tests run the real main on a simulated network, disk and clock.
 import server/scenarios { power_loss, set_disk_fault, start, wait, write_bytes }
+import ./helpers { ladder, with_dates }
 
 with scenarios
 
@@ -12,7 +13,7 @@ fn with_server(scenario: fn()) {
 // Sends a request on the named connection, which stays open. Returns the reply, which is empty if
 // there wasn't one.
 fn send(connection: Str, request: Str) -> Text {
-  write_bytes(connection, "{request}\n", 10s).bytes().utf8_lossy().trim_end()
+  write_bytes(connection, "{with_dates(request)}\n", 10s).bytes().utf8_lossy().trim_end()
 }
 
 fn sign_in(connection: Str) { expect send(connection, "AUTH {token}") == "OK dana" }
@@ -75,5 +76,69 @@ test "the operator chooses which jobs are long enough to need a pair" {
     sign_in("desk")
     expect send("desk", "JOB a - hall 2040-03-01T09:00Z 2040-03-01T11:00Z -") == "OK 1"
     expect send("desk", "JOB b - hall 2040-03-01T09:00Z 2040-03-01T11:01Z -") == "OK 2"
+  })
+}
+
+// ## Sessions
+
+// Runs a scene with the ladder's roster loaded, and two coordinators signed in.
+fn with_ladder(scenario: fn()) {
+  with_server(() => {
+    for connection in ["desk", "other"] { sign_in(connection) }
+    for request in ladder { expect send("desk", request).starts_with("OK") }
+    scenario()
+  })
+}
+
+const by_cy = "ann:trial:exam bob:exam:talk cy:talk:-"
+const by_di = "ann:trial:exam bob:exam:talk di:talk:-"
+
+test "a cursor goes on from where it stopped, in the roster as it was when the session began" {
+  with_ladder(() => {
+    expect send("desk", "COVER trial 3") == "OK"
+    expect send("desk", "FETCH 1") == "OK 1 more 3\n1 {by_cy}"
+    expect send("other", "INTERPRETER zoe legal 0") == "OK"
+    expect send("desk", "FETCH 5") == "OK 1 end\n2 {by_di}"
+    expect send("desk", "FETCH 5") == "OK 0 end"
+
+    expect send("desk", "COVER trial 1") == "OK"
+    expect send("desk", "FETCH 5") == "OK 1 end\n1 zoe:trial:-"
+  })
+}
+
+test "whoever declines is ruled out for that vacancy, in that session only" {
+  with_ladder(() => {
+    for connection in ["desk", "other"] { expect send(connection, "COVER trial 3") == "OK" }
+    expect send("desk", "DECLINE cy") == "OK"
+    expect send("desk", "FETCH 5") == "OK 1 end\n1 {by_di}"
+    expect send("other", "FETCH 5") == "OK 2 end\n1 {by_cy}\n2 {by_di}"
+
+    expect send("desk", "COVER exam 4") == "ERR covered exam"
+    expect send("desk", "COVER trial 4") == "OK"
+    expect send("desk", "FETCH 5") == "OK 1 end\n1 {by_di}"
+
+    expect send("desk", "JOB late - hall @20:00 @21:00 -") == "OK 1"
+    expect send("desk", "COVER late 1") == "OK"
+    expect send("desk", "FETCH 5") == "OK 3 end\n1 bob:late:-\n2 cy:late:-\n3 di:late:-"
+  })
+}
+
+test "a rejected request about a session is told why" {
+  with_ladder(() => {
+    for (request, reply) in [
+      ("FETCH 1", "ERR no_session"),
+      ("DECLINE ann", "ERR no_session"),
+      ("COVER party 3", "ERR missing party"),
+      ("COVER trial 0", "ERR bad depth"),
+      ("COVER trial 17", "ERR bad depth"),
+      ("COVER trial 16", "OK"),
+      ("FETCH 0", "ERR bad count"),
+      ("FETCH 1001", "ERR bad count"),
+      ("DECLINE anne", "ERR missing anne"),
+      ("CLOSE", "OK"),
+      ("FETCH 1", "ERR no_session"),
+    ] {
+      expect send("desk", request) == reply
+    }
   })
 }

@@ -2,11 +2,13 @@
 import ./jobs { JobSpan }
 import ./rejection { Rejection }
 import ./spans { Minute, Span }
-import ./values { Name, RestMinutes, Stance, TravelMinutes }
+import ./values { Depth, Name, RestMinutes, Stance, TravelMinutes }
 
 const max_names_in_list = 32
 
-pub type Request = query(Query) | command(Command)
+pub type FetchCount = Int where 1 <= it <= 1_000
+
+pub type Request = query(Query) | command(Command) | session(SessionRequest)
 
 // A request that reads the roster.
 pub type Query =
@@ -29,6 +31,13 @@ pub type Command =
   | set_travel(one: Name, other: Name, minutes: TravelMinutes)
   | assign(job: Name, interpreter: Name)
   | unassign(job: Name, interpreter: Name)
+
+// A request about the connection's own session.
+pub type SessionRequest =
+  | cover(vacancy: Name, depth: Depth)
+  | fetch(count: FetchCount)
+  | decline(interpreter: Name)
+  | close
 
 pub fn parse(line: [u8]) -> Request {
   text = line.utf8() else fail Rejection(:unknown)
@@ -62,6 +71,10 @@ pub fn parse(line: [u8]) -> Request {
       :query(:schedule(parse_name(interpreter), parse_span(start, end)))
     ["ABSENCES", interpreter] => :query(:absences(parse_name(interpreter)))
     ["PREFERENCES", client] => :query(:preferences(parse_name(client)))
+    ["COVER", job, depth] => :session(:cover(parse_name(job), parse_depth(depth)))
+    ["FETCH", count] => :session(:fetch(parse_count(count)))
+    ["DECLINE", interpreter] => :session(:decline(parse_name(interpreter)))
+    ["CLOSE"] => :session(:close)
     [word, ..] if is_command(word) => fail Rejection(:args)
     else => fail Rejection(:unknown)
   }
@@ -70,7 +83,7 @@ pub fn parse(line: [u8]) -> Request {
 fn is_command(word: Str) -> Bool {
   word is "INTERPRETER" | "ABSENT" | "PRESENT" | "CLIENT" | "PREFERENCE" | "JOB" | "CANCEL"
     | "TRAVEL" | "ASSIGN" | "UNASSIGN" | "INTERPRETERS" | "SHOW" | "VACANCIES" | "SCHEDULE"
-    | "ABSENCES" | "PREFERENCES"
+    | "ABSENCES" | "PREFERENCES" | "COVER" | "FETCH" | "DECLINE" | "CLOSE"
 }
 
 fn parse_name(word: Str) -> Name { Name.of(word) else fail Rejection(:bad, "name") }
@@ -95,6 +108,14 @@ fn parse_rest(word: Str) -> RestMinutes {
 
 fn parse_travel(word: Str) -> TravelMinutes {
   TravelMinutes.of(parse_number(word)) else fail Rejection(:bad, "travel")
+}
+
+fn parse_depth(word: Str) -> Depth {
+  Depth.of(parse_number(word)) else fail Rejection(:bad, "depth")
+}
+
+fn parse_count(word: Str) -> FetchCount {
+  FetchCount.of(parse_number(word)) else fail Rejection(:bad, "count")
 }
 
 fn parse_stance(word: Str) -> Stance {

@@ -17,6 +17,7 @@ pub type Reason =
   | begun       // The chain would take someone off a job that has begun.
   | ended       // The vacancy's job has ended.
   | uncovered   // The chain would leave a seat open.
+  | no_session  // The request has to follow a COVER.
   | long        // The listing would have too many lines.
   | full        // A quota has been reached.
 

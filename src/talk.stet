@@ -6,6 +6,7 @@ import server/config
 import server/listener
 import server/rules
 import ./commands
+import ./desk { Desk }
 import ./protocol
 import ./queries
 import ./rejection { Rejection }
@@ -20,16 +21,19 @@ const signed_in_idle_timeout = 4h
 pub const options: listener.Options = listener.Options {
   request_read_timeout: 30s,
   shutdown_timeout: 4s,
+  memory_per_connection: 16 << 20,  // for a session's search
 }
 
 pub data Settings { tokens: config.Tokens, pair_after_minutes: Int }
 
 pub fn handle_connection(edit connection: listener.Connection, settings: Settings) {
   if sign_in(edit connection, settings.tokens) is none { return }
+
+  var desk = Desk()
   loop {
     connection.mark_idle()  // A shutdown doesn't wait for a connection that is between requests.
     line = connection.read_line(max_line_size)
-    reply = respond(line, settings) catch e {
+    reply = respond(edit desk, line, settings) catch e {
       match e {
         // The client may be speaking another protocol, so its later lines mustn't run as commands.
         Rejection { reason: :unknown, .. } => return connection.send("ERR unknown\n")
@@ -74,9 +78,10 @@ pub fn send_goodbye(socket: net.Conn, reason: listener.EndReason) {
   }
 }
 
-fn respond(line: [u8], settings: Settings) -> Text {
+fn respond(edit desk: Desk, line: [u8], settings: Settings) -> Text {
   match protocol.parse(line) {
     :query(query) => queries.run(database.state(), query)
+    :session(request) => desk.run(request)
     :command(command) => database.change(rules.no_caller(), (roster, tx) => {
       commands.run(edit roster, command, minute_of(tx.now), settings.pair_after_minutes)
     })

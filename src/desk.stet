@@ -1,0 +1,55 @@
+// Carries out one coordinator's requests about their session.
+import tasks
+import ./cursor { Offer }
+import ./protocol { SessionRequest }
+import ./rejection { Rejection }
+import ./roster { database }
+import ./session { Session }
+import ./spans { minute_of }
+
+// A search can take very long, so a FETCH does about a second of it, and lets the other connections
+// run between slices.
+const steps_per_slice = 50_000
+const slices_per_fetch = 200
+
+pub type Desk { session: Session? = none }
+
+pub fn Desk.new() -> Desk { Desk {} }
+
+// Returns the reply.
+pub fn Desk.run(edit self, request: SessionRequest) -> Text {
+  match request {
+    :cover(vacancy, depth) =>
+      @session = Session(database.state(), vacancy, depth, minute_of(Clock.now()), @session)
+    :fetch(count) => return fetch(edit @open_session(), count)
+    :decline(name) => {
+      edit session = @open_session()
+      database.state().check_interpreter(name)
+      session.decline(name)
+    }
+    :close => @session = none
+  }
+
+  "OK"
+}
+
+fn Desk.open_session(edit self) -> edit Session fails Rejection {
+  edit session = @session else fail Rejection(:no_session)
+  session
+}
+
+fn fetch(edit session: Session, count: Int) -> Text {
+  if session.cursor.is_full() { fail Rejection(:full, "chains") }
+
+  var offers = List<Offer>()
+  for _ in 0..slices_per_fetch {
+    offers.append(session.fetch(count - offers.size, steps_per_slice))
+    if offers.size == count or not session.cursor.can_go_on() or not tasks.yield_now() { break }
+  }
+
+  search = session.cursor.search
+  var reply = "OK {offers.size} "
+  reply.add(if search.is_finished() { "end" } else { "more {search.length}" })
+  for offer in offers { reply.add("\n{offer.number} {offer.chain.text()}") }
+  reply
+}
