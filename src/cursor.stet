@@ -51,6 +51,12 @@ pub fn Cursor.is_full(self) -> Bool { @offers.size >= max_offers }
 
 pub fn Cursor.can_go_on(self) -> Bool { not @search.is_finished() and not @is_full() }
 
+pub fn Cursor.chain(self, number: Int) -> Chain {
+  offer =
+    @offers.first_where(offer => offer.number == number) else fail Rejection(:missing, "{number}")
+  offer.chain
+}
+
 // Withdraws the offers that move this interpreter, and makes no more of them.
 pub fn Cursor.rule_out(edit self, name: Name) {
   @offers.retain(offer => not offer.chain.involves(name))

@@ -1,7 +1,9 @@
 // Carries out one coordinator's requests about their session.
 import tasks
+import ./chains
 import ./cursor { Offer }
 import ./protocol { SessionRequest }
+import ./queries
 import ./rejection { Rejection }
 import ./roster { database }
 import ./session { Session }
@@ -18,14 +20,19 @@ pub fn Desk.new() -> Desk { Desk {} }
 
 // Returns the reply.
 pub fn Desk.run(edit self, request: SessionRequest) -> Text {
+  now = minute_of(Clock.now())
   match request {
-    :cover(vacancy, depth) =>
-      @session = Session(database.state(), vacancy, depth, minute_of(Clock.now()), @session)
+    :cover(vacancy, depth) => @session = Session(database.state(), vacancy, depth, now, @session)
     :fetch(count) => return fetch(edit @open_session(), count)
     :decline(name) => {
       edit session = @open_session()
       database.state().check_interpreter(name)
       session.decline(name)
+    }
+    :try_chain(number) => @open_session().try_chain(number, database.state(), now)
+    :preview(query) => {
+      chain = @open_session().tried_chain()
+      return queries.run(chains.applied(database.state(), chain, now), query)
     }
     :close => @session = none
   }

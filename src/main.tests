@@ -135,10 +135,69 @@ test "a rejected request about a session is told why" {
       ("FETCH 0", "ERR bad count"),
       ("FETCH 1001", "ERR bad count"),
       ("DECLINE anne", "ERR missing anne"),
+      ("TRY 1", "ERR missing 1"),
+      ("PREVIEW SHOW trial", "ERR no_trial"),
+      ("PREVIEW CANCEL trial", "ERR args"),
+      ("PREVIEW nonsense", "ERR args"),
       ("CLOSE", "OK"),
       ("FETCH 1", "ERR no_session"),
     ] {
       expect send("desk", request) == reply
     }
+  })
+}
+
+// Returns the teams of the ladder's three jobs. The request is SHOW or PREVIEW SHOW.
+fn teams(connection: Str, request: Str = "SHOW") -> Text {
+  ["trial", "exam", "talk"]
+    .map(job => {
+      reply = send(connection, "{request} {job}")
+      expect reply.starts_with("OK ")
+      "{reply.cut_last(' ').1 else ""}"
+    })
+    .join(" ")
+}
+
+const unchanged = "- ann bob"
+
+// Leaves the connection trying one of the ladder's two chains.
+fn try_chain(connection: Str, number: Int) {
+  expect send(connection, "COVER trial 3") == "OK"
+  expect send(connection, "FETCH 5") == "OK 2 end\n1 {by_cy}\n2 {by_di}"
+  expect send(connection, "TRY {number}").starts_with("OK")
+}
+
+test "a chain that's being tried shows only in its own session's previews, and is never saved" {
+  with_ladder(() => {
+    try_chain("desk", 1)
+    try_chain("other", 2)
+    expect teams("desk", "PREVIEW SHOW") == "ann bob cy"
+    expect teams("other", "PREVIEW SHOW") == "ann bob di"
+    expect send("desk", "PREVIEW VACANCIES @00:00 @23:00") == "OK 0"
+    expect teams("desk") == unchanged and teams("other") == unchanged
+
+    expect send("desk", "CLIENT lee") == "OK"
+    power_loss()
+    start([])
+    sign_in("after")
+    expect teams("after") == unchanged
+  })
+}
+
+test "a decline ends the trial of a chain that moves that person, and so does a failed TRY" {
+  with_ladder(() => {
+    try_chain("desk", 1)
+    expect send("desk", "DECLINE cy") == "OK"
+    expect send("desk", "PREVIEW SHOW talk") == "ERR no_trial"
+    expect send("desk", "TRY 1") == "ERR missing 1"
+
+    expect send("desk", "TRY 2").starts_with("OK")
+    expect send("desk", "DECLINE cy") == "OK"
+    expect teams("desk", "PREVIEW SHOW") == "ann bob di"
+
+    expect send("other", "ABSENT di @20:00 @21:00") == "OK 0"
+    expect send("desk", "PREVIEW SHOW talk") == "ERR stale di"
+    expect send("desk", "TRY 2") == "ERR stale di"
+    expect send("desk", "PREVIEW SHOW talk") == "ERR no_trial"
   })
 }

@@ -37,11 +37,14 @@ pub type SessionRequest =
   | cover(vacancy: Name, depth: Depth)
   | fetch(count: FetchCount)
   | decline(interpreter: Name)
+  | try_chain(number: Int)
+  | preview(Query)
   | close
 
 pub fn parse(line: [u8]) -> Request {
   text = line.utf8() else fail Rejection(:unknown)
-  match text.words().list()[..] {
+  words = text.words().list()
+  match words[..] {
     ["INTERPRETER", name, skills, rest] =>
       :command(:set_interpreter(parse_name(name), parse_names(skills), parse_rest(rest)))
     ["ABSENT", name, start, end] => :command(:mark_absent(parse_name(name), parse_span(start, end)))
@@ -64,17 +67,25 @@ pub fn parse(line: [u8]) -> Request {
       :command(:set_travel(parse_name(one), parse_name(other), parse_travel(minutes)))
     ["ASSIGN", job, interpreter] => :command(:assign(parse_name(job), parse_name(interpreter)))
     ["UNASSIGN", job, interpreter] => :command(:unassign(parse_name(job), parse_name(interpreter)))
-    ["INTERPRETERS"] => :query(:interpreters)
-    ["SHOW", job] => :query(:show(parse_name(job)))
-    ["VACANCIES", start, end] => :query(:vacancies(parse_span(start, end)))
-    ["SCHEDULE", interpreter, start, end] =>
-      :query(:schedule(parse_name(interpreter), parse_span(start, end)))
-    ["ABSENCES", interpreter] => :query(:absences(parse_name(interpreter)))
-    ["PREFERENCES", client] => :query(:preferences(parse_name(client)))
     ["COVER", job, depth] => :session(:cover(parse_name(job), parse_depth(depth)))
     ["FETCH", count] => :session(:fetch(parse_count(count)))
     ["DECLINE", interpreter] => :session(:decline(parse_name(interpreter)))
+    ["TRY", number] => :session(:try_chain(parse_number(number)))
+    ["PREVIEW", word, ..] if is_command(word) => :session(:preview(parse_query(words[1..])))
     ["CLOSE"] => :session(:close)
+    else => :query(parse_query(words))
+  }
+}
+
+fn parse_query(words: [Str]) -> Query {
+  match words {
+    ["INTERPRETERS"] => :interpreters
+    ["SHOW", job] => :show(parse_name(job))
+    ["VACANCIES", start, end] => :vacancies(parse_span(start, end))
+    ["SCHEDULE", interpreter, start, end] =>
+      :schedule(parse_name(interpreter), parse_span(start, end))
+    ["ABSENCES", interpreter] => :absences(parse_name(interpreter))
+    ["PREFERENCES", client] => :preferences(parse_name(client))
     [word, ..] if is_command(word) => fail Rejection(:args)
     else => fail Rejection(:unknown)
   }
@@ -83,7 +94,7 @@ pub fn parse(line: [u8]) -> Request {
 fn is_command(word: Str) -> Bool {
   word is "INTERPRETER" | "ABSENT" | "PRESENT" | "CLIENT" | "PREFERENCE" | "JOB" | "CANCEL"
     | "TRAVEL" | "ASSIGN" | "UNASSIGN" | "INTERPRETERS" | "SHOW" | "VACANCIES" | "SCHEDULE"
-    | "ABSENCES" | "PREFERENCES" | "COVER" | "FETCH" | "DECLINE" | "CLOSE"
+    | "ABSENCES" | "PREFERENCES" | "COVER" | "FETCH" | "DECLINE" | "TRY" | "PREVIEW" | "CLOSE"
 }
 
 fn parse_name(word: Str) -> Name { Name.of(word) else fail Rejection(:bad, "name") }

@@ -4,7 +4,7 @@ pub type Reason =
   | unknown     // There's no such command.
   | args        // It has the wrong number of arguments.
   | bad         // An argument is malformed or out of range.
-  | missing     // There's no such interpreter, client or job.
+  | missing     // There's no such interpreter, client, job or chain.
   | exists      // A job already has that name.
   | covered     // The job has no open seat.
   | assigned    // The interpreter is already on the job.
@@ -18,6 +18,7 @@ pub type Reason =
   | ended       // The vacancy's job has ended.
   | uncovered   // The chain would leave a seat open.
   | no_session  // The request has to follow a COVER.
+  | no_trial    // The request has to follow a TRY.
   | long        // The listing would have too many lines.
   | full        // A quota has been reached.
 

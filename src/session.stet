@@ -1,10 +1,12 @@
 // One coordinator's work on one vacancy. It belongs to their connection, and isn't saved.
+import ./chains { Chain }
 import ./cursor { Cursor, Offer }
+import ./rejection { Rejection }
 import ./roster { Roster }
 import ./spans { Minute }
 import ./values { Depth, Name }
 
-pub type Session { pub readonly cursor: Cursor, declined: Set<Name> = Set() }
+pub type Session { pub readonly cursor: Cursor, declined: Set<Name> = Set(), trial: Chain? = none }
 
 // If the previous session was for the same vacancy, whoever declined then is still ruled out.
 pub fn Session.new(
@@ -26,4 +28,16 @@ pub fn Session.fetch(edit self, count: Int, work: Int) -> List<Offer> { @cursor.
 
 pub fn Session.decline(edit self, name: Name) {
   if @declined.add(name) { @cursor.rule_out(name) }
+  if @trial is some(chain) and chain.involves(name) { @trial = none }
 }
+
+// Checks an offered chain against the roster as it is now, and makes it the one that's being tried.
+// If that fails, none is, so that later requests can't act on an earlier chain by mistake.
+pub fn Session.try_chain(edit self, number: Int, roster: Roster, now: Minute) {
+  @trial = none
+  chain = @cursor.chain(number)
+  _ = chains.applied(roster, chain, now)
+  @trial = chain
+}
+
+pub fn Session.tried_chain(self) -> Chain { @trial else fail Rejection(:no_trial) }
