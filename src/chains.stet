@@ -20,6 +20,10 @@ pub fn Chain.text(self) -> Text { @moves.map(move => move.text()).join(" ") }
 
 pub fn Chain.involves(self, name: Name) -> Bool { @moves.any(move => move.interpreter == name) }
 
+pub fn Chain.moves_of(self, name: Name) -> List<Move> {
+  @moves.filter(move => move.interpreter == name)
+}
+
 // Returns the roster as it is after the whole chain. It works on a copy, so a failure leaves
 // nothing behind, and a caller can look at the result without saving it.
 pub fn applied(roster: Roster, chain: Chain, now: Minute) -> Roster {

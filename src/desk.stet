@@ -1,6 +1,7 @@
 // Carries out one coordinator's requests about their session.
 import tasks
-import ./chains
+import server/rules
+import ./chains { Chain }
 import ./cursor { Offer }
 import ./protocol { SessionRequest }
 import ./queries
@@ -8,6 +9,7 @@ import ./rejection { Rejection }
 import ./roster { database }
 import ./session { Session }
 import ./spans { minute_of }
+import ./values { list_text }
 
 // A search can take very long, so a FETCH does about a second of it, and lets the other connections
 // run between slices.
@@ -29,10 +31,23 @@ pub fn Desk.run(edit self, request: SessionRequest) -> Text {
       database.state().check_interpreter(name)
       session.decline(name)
     }
-    :try_chain(number) => @open_session().try_chain(number, database.state(), now)
+    :try_chain(number) => {
+      edit session = @open_session()
+      session.try_chain(number, database.state(), now)
+      return "OK {list_text(session.awaited())}"
+    }
     :preview(query) => {
       chain = @open_session().tried_chain()
       return queries.run(chains.applied(database.state(), chain, now), query)
+    }
+    :agree(name) => {
+      edit session = @open_session()
+      session.agree(name)
+      return "OK {list_text(session.awaited())}"
+    }
+    :commit => {
+      commit(@open_session().agreed_chain())
+      @session = none
     }
     :close => @session = none
   }
@@ -59,4 +74,11 @@ fn fetch(edit session: Session, count: Int) -> Text {
   reply.add(if search.is_finished() { "end" } else { "more {search.length}" })
   for offer in offers { reply.add("\n{offer.number} {offer.chain.text()}") }
   reply
+}
+
+// The chain is checked and applied in one change, so nothing can come between the two.
+fn commit(chain: Chain) {
+  database.change(rules.no_caller(), (roster, tx) => {
+    roster = chains.applied(roster, chain, minute_of(tx.now))
+  })
 }

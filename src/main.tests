@@ -1,5 +1,7 @@
 // These tests run the real main on a simulated network, disk and clock.
-import server/scenarios { power_loss, set_disk_fault, start, wait, write_bytes }
+import tasks
+import time
+import server/scenarios { move_clock, power_loss, set_disk_fault, start, wait, write_bytes }
 import ./helpers { ladder, with_dates }
 
 with scenarios
@@ -139,6 +141,8 @@ test "a rejected request about a session is told why" {
       ("PREVIEW SHOW trial", "ERR no_trial"),
       ("PREVIEW CANCEL trial", "ERR args"),
       ("PREVIEW nonsense", "ERR args"),
+      ("AGREE ann", "ERR no_trial"),
+      ("COMMIT", "ERR no_trial"),
       ("CLOSE", "OK"),
       ("FETCH 1", "ERR no_session"),
     ] {
@@ -199,5 +203,119 @@ test "a decline ends the trial of a chain that moves that person, and so does a 
     expect send("desk", "PREVIEW SHOW talk") == "ERR stale di"
     expect send("desk", "TRY 2") == "ERR stale di"
     expect send("desk", "PREVIEW SHOW talk") == "ERR no_trial"
+  })
+}
+
+// ## Commits
+
+// Leaves the connection ready to commit.
+fn agree_to_chain(connection: Str, number: Int) {
+  try_chain(connection, number)
+  for name in ["ann", "bob"] { expect send(connection, "AGREE {name}").starts_with("OK") }
+  expect send(connection, "AGREE {if number == 1 { "cy" } else { "di" }}") == "OK -"
+}
+
+test "a chain is committed only once everyone in it has agreed" {
+  with_ladder(() => {
+    try_chain("desk", 1)
+    expect send("desk", "AGREE di") == "ERR uninvolved di"
+    expect send("desk", "AGREE bob") == "OK ann,cy"
+    expect send("desk", "COMMIT") == "ERR waiting ann,cy"
+    expect send("desk", "AGREE ann") == "OK cy"
+
+    expect send("desk", "DECLINE cy") == "OK"
+    expect send("desk", "COMMIT") == "ERR no_trial"
+    expect send("desk", "TRY 2") == "OK di"
+    expect send("desk", "COMMIT") == "ERR waiting di"
+    expect teams("other") == unchanged
+
+    expect send("desk", "AGREE di") == "OK -"
+    expect send("desk", "COMMIT") == "OK"
+    expect send("desk", "COMMIT") == "ERR no_session"
+
+    power_loss()
+    start([])
+    sign_in("after")
+    expect teams("after") == "ann bob di"
+    expect send("after", "SCHEDULE di @00:00 @23:00").starts_with("OK 1\ntalk ")
+  })
+}
+
+test "agreeing to one move isn't agreeing to another, and can be taken back" {
+  with_ladder(() => {
+    expect send("desk", "INTERPRETER zoe legal,medical 0") == "OK"
+    expect send("desk", "COVER trial 2") == "OK"
+    expect send("desk", "FETCH 5") == "OK 2 end\n1 zoe:trial:-\n2 ann:trial:exam zoe:exam:-"
+    expect send("desk", "TRY 1") == "OK zoe"
+    expect send("desk", "AGREE zoe") == "OK -"
+    expect send("desk", "TRY 2") == "OK ann,zoe"
+    expect send("desk", "TRY 1") == "OK -"
+    expect send("desk", "DECLINE zoe") == "OK"
+    expect send("desk", "COMMIT") == "ERR no_trial"
+  })
+}
+
+test "if the last schedule in a chain changes during the phone calls, none of the chain is applied" {
+  with_ladder(() => {
+    agree_to_chain("desk", 1)
+    expect send("other", "JOB late - hall @20:00 @21:00 -") == "OK 1"
+    expect send("other", "ASSIGN late cy") == "OK"
+    expect send("desk", "COMMIT") == "ERR stale cy"
+    expect teams("other") == unchanged
+
+    agree_to_chain("desk", 1)
+    expect send("desk", "COMMIT") == "OK"
+    expect teams("other") == "ann bob cy"
+  })
+}
+
+test "a chain isn't applied if one of its jobs begins during the phone calls" {
+  with_ladder(() => {
+    agree_to_chain("desk", 1)
+    start_of_jobs = time.parse("2040-03-01T09:00:00Z") else panic("it's a time")
+    move_clock(start_of_jobs - Clock.now())
+    expect send("desk", "COMMIT") == "ERR begun exam"
+    expect teams("other") == unchanged
+  })
+}
+
+test "when two coordinators commit at once, exactly one chain is applied" {
+  with_ladder(() => {
+    agree_to_chain("desk", 1)
+    agree_to_chain("other", 2)
+    replies = simulate(only: [], () => {
+      tasks.map(["desk", "other"], connection => send(connection, "COMMIT"))
+    })
+
+    expect replies.sorted() == ["ERR stale trial", "OK"]
+    expect teams("desk") == if replies[0] == "OK" { "ann bob cy" } else { "ann bob di" }
+  })
+}
+
+test "a commit that races with a booking never gives someone both jobs" {
+  with_ladder(() => {
+    expect send("other", "JOB rival - hall @09:00 @10:00 -") == "OK 1"
+    agree_to_chain("desk", 1)
+    replies = simulate(only: [], () => {
+      tasks.all(() => send("desk", "COMMIT"), () => send("other", "ASSIGN rival cy"))
+    })
+
+    if replies.0 == "OK" {
+      expect replies.1 == "ERR clash cy rival talk" and teams("desk") == "ann bob cy"
+    } else {
+      expect replies == ("ERR stale cy", "OK") and teams("desk") == unchanged
+    }
+  })
+}
+
+// This runs many times, with a crash, a power loss, a full disk or a failed sync at each write.
+test "whatever fails, a chain is saved whole or not at all, and a confirmed one is kept" {
+  with_ladder(() => {
+    agree_to_chain("desk", 1)
+    reply = simulate(() => send("desk", "COMMIT"))
+
+    sign_in("after")
+    saved = teams("after")
+    expect saved == "ann bob cy" or (saved == unchanged and reply != "OK")
   })
 }

@@ -39,6 +39,8 @@ pub type SessionRequest =
   | decline(interpreter: Name)
   | try_chain(number: Int)
   | preview(Query)
+  | agree(interpreter: Name)
+  | commit
   | close
 
 pub fn parse(line: [u8]) -> Request {
@@ -72,6 +74,8 @@ pub fn parse(line: [u8]) -> Request {
     ["DECLINE", interpreter] => :session(:decline(parse_name(interpreter)))
     ["TRY", number] => :session(:try_chain(parse_number(number)))
     ["PREVIEW", word, ..] if is_command(word) => :session(:preview(parse_query(words[1..])))
+    ["AGREE", interpreter] => :session(:agree(parse_name(interpreter)))
+    ["COMMIT"] => :session(:commit)
     ["CLOSE"] => :session(:close)
     else => :query(parse_query(words))
   }
@@ -94,7 +98,8 @@ fn parse_query(words: [Str]) -> Query {
 fn is_command(word: Str) -> Bool {
   word is "INTERPRETER" | "ABSENT" | "PRESENT" | "CLIENT" | "PREFERENCE" | "JOB" | "CANCEL"
     | "TRAVEL" | "ASSIGN" | "UNASSIGN" | "INTERPRETERS" | "SHOW" | "VACANCIES" | "SCHEDULE"
-    | "ABSENCES" | "PREFERENCES" | "COVER" | "FETCH" | "DECLINE" | "TRY" | "PREVIEW" | "CLOSE"
+    | "ABSENCES" | "PREFERENCES" | "COVER" | "FETCH" | "DECLINE" | "TRY" | "PREVIEW" | "AGREE"
+    | "COMMIT" | "CLOSE"
 }
 
 fn parse_name(word: Str) -> Name { Name.of(word) else fail Rejection(:bad, "name") }

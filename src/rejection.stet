@@ -19,6 +19,8 @@ pub type Reason =
   | uncovered   // The chain would leave a seat open.
   | no_session  // The request has to follow a COVER.
   | no_trial    // The request has to follow a TRY.
+  | uninvolved  // The chain that's being tried doesn't move this interpreter.
+  | waiting     // These interpreters haven't agreed yet.
   | long        // The listing would have too many lines.
   | full        // A quota has been reached.
 

@@ -1,12 +1,20 @@
 // One coordinator's work on one vacancy. It belongs to their connection, and isn't saved.
-import ./chains { Chain }
+import ./chains { Chain, Move }
 import ./cursor { Cursor, Offer }
 import ./rejection { Rejection }
 import ./roster { Roster }
 import ./spans { Minute }
-import ./values { Depth, Name }
+import ./values { Depth, list_text, Name }
 
-pub type Session { pub readonly cursor: Cursor, declined: Set<Name> = Set(), trial: Chain? = none }
+pub type Session {
+  pub readonly cursor: Cursor,
+  declined: Set<Name> = Set(),
+  trial: Chain? = none,
+
+  // The moves that each interpreter last agreed to. That holds in any chain that asks the same of
+  // them.
+  agreed: Map<Name, List<Move>> = Map(),
+}
 
 // If the previous session was for the same vacancy, whoever declined then is still ruled out.
 pub fn Session.new(
@@ -27,6 +35,7 @@ pub fn Session.new(
 pub fn Session.fetch(edit self, count: Int, work: Int) -> List<Offer> { @cursor.fetch(count, work) }
 
 pub fn Session.decline(edit self, name: Name) {
+  @agreed.swap_remove(name)
   if @declined.add(name) { @cursor.rule_out(name) }
   if @trial is some(chain) and chain.involves(name) { @trial = none }
 }
@@ -41,3 +50,27 @@ pub fn Session.try_chain(edit self, number: Int, roster: Roster, now: Minute) {
 }
 
 pub fn Session.tried_chain(self) -> Chain { @trial else fail Rejection(:no_trial) }
+
+pub fn Session.agree(edit self, name: Name) {
+  chain = @tried_chain()
+  if not chain.involves(name) { fail Rejection(:uninvolved, name) }
+  @agreed[name] = chain.moves_of(name)
+}
+
+// Returns those who have yet to agree to the chain that's being tried.
+pub fn Session.awaited(self) -> List<Name> {
+  chain = @tried_chain()
+  var names = List<Name>()
+  for move in chain.moves {
+    name = move.interpreter
+    if @agreed.get(name) != chain.moves_of(name) { names.push_unique(name) }
+  }
+
+  names
+}
+
+pub fn Session.agreed_chain(self) -> Chain {
+  awaited = @awaited()
+  if not awaited.is_empty() { fail Rejection(:waiting, list_text(awaited)) }
+  @tried_chain()
+}

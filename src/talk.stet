@@ -27,7 +27,7 @@ pub const options: listener.Options = listener.Options {
 pub data Settings { tokens: config.Tokens, pair_after_minutes: Int }
 
 pub fn handle_connection(edit connection: listener.Connection, settings: Settings) {
-  if sign_in(edit connection, settings.tokens) is none { return }
+  if not sign_in(edit connection, settings.tokens) { return }
 
   var desk = Desk()
   loop {
@@ -49,8 +49,8 @@ pub fn handle_connection(edit connection: listener.Connection, settings: Setting
   }
 }
 
-// Reads the first line, and returns the name of the coordinator whose token it has.
-fn sign_in(edit connection: listener.Connection, tokens: config.Tokens) -> Text? {
+// Reads the first line, and returns whether it has a coordinator's token.
+fn sign_in(edit connection: listener.Connection, tokens: config.Tokens) -> Bool {
   line = connection.read_line(max_line_size).utf8_lossy()
   outcome: auth_throttle.Outcome<Text> = match line.words().list()[..] {
     ["AUTH", token] => auth_throttle.verify_token_text(connection.socket, token, tokens)
@@ -61,13 +61,13 @@ fn sign_in(edit connection: listener.Connection, tokens: config.Tokens) -> Text?
     :valid(coordinator) => {
       connection.send("OK {coordinator}\n")
       connection.idle_timeout = signed_in_idle_timeout
-      return coordinator
+      return true
     }
     :invalid => connection.send("ERR auth\n")
     :try_later => connection.send("ERR busy\n")
   }
 
-  none
+  false
 }
 
 pub fn send_goodbye(socket: net.Conn, reason: listener.EndReason) {
