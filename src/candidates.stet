@@ -22,8 +22,9 @@ pub type Pool {
   pub readonly schedules_read: Int = 0,
 }
 
-pub fn Pool.new(roster: Frozen<Roster>, now: Minute) -> Pool {
-  Pool { roster, now, interpreters: roster.interpreters.all().to_list() }
+pub fn Pool.new(roster: Frozen<Roster>, now: Minute, ruled_out: Set<Name>) -> Pool {
+  interpreters = roster.interpreters.all().to_list().filter(((name, _)) => not ruled_out.has(name))
+  Pool { roster, now, interpreters }
 }
 
 pub fn Pool.job(self, name: Name) -> Job {
@@ -57,8 +58,13 @@ pub fn Pool.candidates(edit self, job_name: Name) -> Frozen<List<Candidate>> {
   found
 }
 
+// Whether the interpreter could join the job's team if they had no other jobs.
+pub fn Pool.is_eligible(self, name: Name, interpreter: Interpreter, job: Job) -> Bool {
+  not job.team.has(name) and @roster.obstacle(name, interpreter, job) is none
+}
+
 fn Pool.candidate(self, name: Name, interpreter: Interpreter, job: Job) -> Candidate? {
-  if job.team.has(name) or @roster.obstacle(name, interpreter, job) is not none { return none }
+  if not @is_eligible(name, interpreter, job) { return none }
   clashes = @roster.clashes(name, interpreter.rest, job)
   if clashes.any(((_, other)) => other.has_begun(@now)) { return none }
   Candidate {

@@ -18,11 +18,17 @@ pub type Cursor {
 }
 
 // The cursor sees the roster as it is now, whatever happens to it later.
-pub fn Cursor.new(roster: Frozen<Roster>, vacancy: Name, depth: Depth, now: Minute) -> Cursor {
+pub fn Cursor.new(
+  roster: Frozen<Roster>,
+  vacancy: Name,
+  depth: Depth,
+  now: Minute,
+  ruled_out: Set<Name> = Set(),
+) -> Cursor {
   job = roster.job(vacancy)
   if job.is_covered() { fail Rejection(:covered, vacancy) }
   if job.has_ended(now) { fail Rejection(:ended, vacancy) }
-  Cursor { search: Search(Pool(roster, now), vacancy, depth) }
+  Cursor { search: Search(Pool(roster, now, ruled_out), vacancy, depth) }
 }
 
 // Returns up to `count` more offers. It returns fewer if the search ends, if the cursor is full, or

@@ -79,6 +79,45 @@ test "two people can trade jobs to make room, with nobody else called in" {
   expect chains_for(roster, "trial", 8) == ["ann:trial:late bob:late:early ann:early:-"]
 }
 
+// Everyone but `free` of the 60 has a job from 09:00, and any of them could do any job.
+fn crowded_roster(free: Int) -> Roster {
+  var lines: List<Text> = ["JOB short - hall @09:00 @10:00 -", "JOB long - hall @08:00 @10:00 -"]
+  for i in 0..60 {
+    lines.push("INTERPRETER p{i} - 0")
+    if i >= free {
+      lines.extend(["JOB j{i} - hall @09:00 @10:00 -", "ASSIGN j{i} p{i}"])
+    }
+  }
+
+  roster_after(lines.map(line => line[..]))
+}
+
+test "when too few people are free, even the deepest search ends at once" {
+  expect chains_for(crowded_roster(0), "short", 16) == []
+  expect chains_for(crowded_roster(1), "long", 16) == []
+
+  var cursor = Cursor(Frozen.of(crowded_roster(1)), "short", 16, now())
+  expect cursor.fetch(100, plenty).size == 100
+  cursor.rule_out("p0")
+  expect cursor.fetch(100, plenty).is_empty() and cursor.search.is_finished()
+}
+
+test "a fetch stops when its work is used up, and the next goes on from there" {
+  var cursor = Cursor(Frozen.of(crowded_roster(1)), "short", 2, now())
+  first = cursor.fetch(100, 10_000)
+  expect 0 < first.size < 60 and cursor.can_go_on()
+  expect first.size + cursor.fetch(100, plenty).size == 60
+}
+
+test "a cursor stops at 10,000 offers, and a decline makes room for more" {
+  set_time_limit(120s)
+  var cursor = Cursor(Frozen.of(crowded_roster(1)), "short", 4, now())
+  expect cursor.fetch(plenty, 1_000 * plenty).size == 10_000
+  expect cursor.is_full() and not cursor.search.is_finished()
+  cursor.rule_out("p1")
+  expect cursor.fetch(1, 1_000 * plenty).map(offer => offer.number) == [10_001]
+}
+
 // ## Against the model
 
 fn roster_of(world: World) -> Roster { roster_after(world.requests().map(line => line[..])) }

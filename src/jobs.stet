@@ -22,6 +22,8 @@ pub fn seats_for(span: Span, pair_after_minutes: Int) -> Seats {
   if span.minutes() > pair_after_minutes { 2 } else { 1 }
 }
 
+pub fn Job.open_seats(self) -> Int { @seats - @team.size }
+
 pub fn Job.is_covered(self) -> Bool { @team.size == @seats }
 
 pub fn Job.has_begun(self, now: Minute) -> Bool { @span.start <= now }

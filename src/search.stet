@@ -3,6 +3,7 @@
 // The vacancy's open seats start a queue. Each move fills the next seat in the queue, and adds the
 // seats that its interpreter gives up, so a chain is complete when it has as many moves as seats.
 // The search is depth first, and is run again for each length, so it holds one chain at a time.
+import ./bottleneck { Bottleneck }
 import ./candidates { Candidate, Pool }
 import ./chains { Chain, Move }
 import ./values { Depth, Name }
@@ -15,18 +16,21 @@ type Choice { candidates: Frozen<List<Candidate>>, tried: Size = 0 }
 
 pub type Search {
   pool: Pool,
+  bottleneck: Bottleneck,
   pub readonly vacancy: Name,
   depth: Depth,
   pub readonly length: Int = 1,  // Every shorter chain has been found.
   seats: List<Name>,
   moves: List<Move> = [],
+  detours: Int = 0,            // The total for those moves.
   choices: List<Choice> = [],  // One for each move, and then one for the seat that's being filled.
   steps: Int = 0,
 }
 
 pub fn Search.new(take pool: Pool, vacancy: Name, depth: Depth) -> Search {
-  job = pool.job(vacancy)
-  Search { pool, vacancy, depth, seats: List.filled(job.seats - job.team.size, vacancy) }
+  seats = List.filled(pool.job(vacancy).open_seats(), vacancy)
+  bottleneck = Bottleneck(pool, vacancy, depth)
+  Search { pool, bottleneck, vacancy, depth, seats }
 }
 
 pub fn Search.is_finished(self) -> Bool { @length > @depth }
@@ -36,9 +40,10 @@ pub fn Search.work_done(self) -> Int { @steps + @pool.schedules_read * steps_per
 
 // Goes back to the start of the current length, so some chains will be found again.
 pub fn Search.rule_out(edit self, name: Name) {
-  @pool.rule_out(name)
   while not @moves.is_empty() { @undo_move() }
   @choices.clear()
+  @pool.rule_out(name)
+  @bottleneck = Bottleneck(@pool, @vacancy, @depth)
 }
 
 // Tries one candidate for one seat, and returns the chain if that completes one. The same moves may
@@ -61,8 +66,7 @@ pub fn Search.step(edit self) -> Chain? {
 
   @choices[position].tried += 1
   move = try @move_onto(@seats[position], @choices[position].candidates[tried])
-  @seats.extend(move.leaves)
-  @moves.push(move)
+  @make_move(move)
   if @moves.size < @seats.size { return none }
 
   // A shorter chain was found when that length was searched.
@@ -75,9 +79,16 @@ fn Search.chain(self) -> Chain {
   Chain { vacancy: @vacancy, moves: @moves, found_at: @pool.roster.revision }
 }
 
+fn Search.make_move(edit self, take move: Move) {
+  @seats.extend(move.leaves)
+  @detours += @bottleneck.detour(move.interpreter, move.takes)
+  @moves.push(move)
+}
+
 fn Search.undo_move(edit self) {
   move = @moves.pop() else panic("there's a move to undo")
   @seats.truncate(@seats.size - move.leaves.size)
+  @detours -= @bottleneck.detour(move.interpreter, move.takes)
 }
 
 // Returns none if the move would make the chain too long, or clashes with an earlier one.
@@ -85,6 +96,9 @@ fn Search.move_onto(self, job_name: Name, candidate: Candidate) -> Move? {
   name = candidate.interpreter
   opened = candidate.clashes.count(other => not @has_left(name, other))
   if @seats.size + opened > @length { return none }
+  if @bottleneck.fewest_moves + @detours + @bottleneck.detour(name, job_name) > @length {
+    return none
+  }
 
   for earlier in @moves {
     if earlier.interpreter != name { continue }

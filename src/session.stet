@@ -24,12 +24,12 @@ pub fn Session.new(
   now: Minute,
   previous: Session?,
 ) -> Session {
-  var session = Session { cursor: Cursor(roster, vacancy, depth, now) }
-  if previous is some(earlier) and earlier.cursor.search.vacancy == vacancy {
-    for name in earlier.declined { session.decline(name) }
+  declined: Set<Name> = match previous {
+    some(earlier) if earlier.cursor.search.vacancy == vacancy => copy earlier.declined
+    else => Set()
   }
 
-  session
+  Session { cursor: Cursor(roster, vacancy, depth, now, declined), declined }
 }
 
 pub fn Session.fetch(edit self, count: Int, work: Int) -> List<Offer> { @cursor.fetch(count, work) }
