@@ -1,0 +1,159 @@
+#!/usr/bin/env python3
+"""Runs the built server with its full quota of interpreters, all booked in the same hours.
+
+The test runner sets PROGRAM and PORT. JOBS is how many jobs to load, three a day for each person.
+"""
+import datetime
+import os
+import socket
+import subprocess
+import time
+from concurrent.futures import ThreadPoolExecutor
+
+TOKEN = "0123456789abcdef0123"
+PORT = int(os.environ["PORT"])
+JOBS = int(os.environ.get("JOBS", 6_000))
+RUNGS = 16  # The deepest chain, which only these specialists can make.
+GENERALISTS = 2_000 - RUNGS
+PLACES = 20
+
+
+class Client:
+    def __init__(self):
+        self.file = socket.create_connection(("127.0.0.1", PORT), timeout=120).makefile("rw")
+        assert self.ask(f"AUTH {TOKEN}") == "OK dana"
+
+    def ask(self, request):
+        self.file.write(request + "\n")
+        self.file.flush()
+        return self.file.readline().strip()
+
+    def timed(self, request):
+        began = time.monotonic()
+        reply = self.ask(request)
+        print(f"{time.monotonic() - began:7.3f}s  {request[:60]} -> {reply[:40]}", flush=True)
+        return reply
+
+    def listing(self, request):
+        head = self.timed(request)
+        return head, [self.file.readline().strip() for _ in range(int(head.split()[1]))]
+
+
+def start_server():
+    server = subprocess.Popen(
+        [os.environ["PROGRAM"], "--listen", f"127.0.0.1:{PORT}"],
+        env={**os.environ, "TOKENS": f"dana:{TOKEN}"},
+        stdout=subprocess.PIPE,
+    )
+    assert server.stdout.readline().startswith(b"listening")
+    return server
+
+
+def load(requests):
+    """Sends the requests over many connections, so that they share their disk syncs."""
+
+    def send_share(share):
+        client = Client()
+        for request in requests[share::16]:
+            reply = client.ask(request)
+            assert reply.startswith("OK"), (request, reply)
+
+    with ThreadPoolExecutor(16) as pool:
+        list(pool.map(send_share, range(16)))
+
+
+def hours(day, start, end):
+    date = datetime.date(2090, 3, 1) + datetime.timedelta(day)
+    return f"{date}T{start:02}:00Z {date}T{end:02}:00Z"
+
+
+def load_roster():
+    load(["CLIENT kim"])
+    load([f"TRAVEL s{a} s{b} {10 + a + b}" for a in range(PLACES) for b in range(a)])
+    load([f"INTERPRETER p{i} asl 10" for i in range(GENERALISTS)])
+    load([f"INTERPRETER r{i} asl,k{i},k{i + 1} 10" for i in range(RUNGS)])
+
+    # The last specialist is the only person who is free.
+    booked = [(f"rung{i + 1}", f"r{i}", "s0", hours(0, 9, 10), f"k{i + 1}") for i in range(RUNGS - 1)]
+    for n in range(JOBS - RUNGS - 2):
+        turn, person = divmod(n, GENERALISTS)
+        start = 9 + 2 * (turn % 3)
+        booked.append((f"j{n}", f"p{person}", f"s{n % PLACES}", hours(turn // 3, start, start + 1), "asl"))
+
+    load([f"JOB {job} kim {place} {span} {skill}" for job, _, place, span, skill in booked])
+    load([f"ASSIGN {job} {person}" for job, person, *_ in booked])
+    load([
+        f"JOB rung0 kim s0 {hours(0, 9, 10)} k0",
+        f"JOB plain kim s0 {hours(0, 9, 10)} asl",
+        f"JOB long kim s0 {hours(0, 9, 14)} asl",
+    ])
+
+
+def search_and_commit():
+    desk = Client()
+    assert desk.timed("COVER long 16") == "OK"
+    assert desk.listing("FETCH 1000") == ("OK 0 end", [])
+
+    assert desk.timed("COVER plain 16") == "OK"
+    chains = []
+    while len(chains) < 2_000:
+        chains += desk.listing("FETCH 1000")[1]
+    lengths = [len(chain.split()) - 1 for chain in chains]
+    # The free specialist can stand in for any generalist, and for one other specialist.
+    assert lengths[:2_000] == [1] + [2] * (GENERALISTS + 1) + [3] * (2_000 - GENERALISTS - 2)
+    assert desk.timed(f"DECLINE r{RUNGS - 1}") == "OK"
+    assert desk.listing("FETCH 1000") == ("OK 0 end", [])
+
+    assert desk.timed("COVER rung0 16") == "OK"
+    head, chains = desk.listing("FETCH 1000")
+    assert head == "OK 1 end" and len(chains[0].split()) == 1 + RUNGS
+    assert desk.timed("TRY 1").startswith("OK r0,r1,")
+    assert desk.timed("PREVIEW SHOW rung0").endswith(" 1/1 r0")
+    for i in range(RUNGS):
+        assert desk.ask(f"AGREE r{i}").startswith("OK")
+    assert desk.timed("COMMIT") == "OK"
+
+
+def search_in_vain():
+    """The free person is too far from every job, which the search can only learn by trying."""
+    desk, other = Client(), Client()
+    for request in [f"JOB far - island {hours(0, 7, 8)} k16", "ASSIGN far r15"]:
+        assert desk.ask(request).startswith("OK")
+
+    assert desk.timed("COVER plain 16") == "OK"
+    with ThreadPoolExecutor(1) as pool:
+        fetch = pool.submit(desk.listing, "FETCH 1")
+        time.sleep(0.05)
+        assert other.timed("SHOW plain").endswith(" 0/1 -")
+        assert not fetch.done(), "a long search held up another coordinator"
+        assert fetch.result()[0].startswith("OK 0 more ")
+    assert desk.ask("CANCEL far") == "OK"
+
+
+def change_schedules():
+    desk, always = Client(), "1970-01-01T00:00Z 9999-12-31T23:59Z"
+    assert desk.ask("INTERPRETER one-too-many - 0") == "ERR full interpreters"
+    assert desk.listing("INTERPRETERS")[0] == "OK 2000"
+    assert desk.timed("TRAVEL s0 s4 20") == "OK"
+    assert desk.timed("INTERPRETER p0 asl 11") == "OK"
+    assert desk.listing(f"VACANCIES {always}")[0] == "OK 2"
+    booked = desk.listing(f"SCHEDULE p0 {always}")[0]
+    assert desk.listing(f"ABSENT p0 {always}")[0] == booked
+    assert len(desk.listing("PREFERENCE kim p1 excluded")[1]) >= 3
+
+
+server = start_server()
+try:
+    load_roster()
+    search_in_vain()
+    search_and_commit()
+    server.kill()
+    server.wait()
+
+    server = start_server()
+    assert Client().ask("SHOW rung15").endswith(" 1/1 r15")
+    change_schedules()
+    server.terminate()
+    assert server.wait(30) == 0
+finally:
+    server.kill()
