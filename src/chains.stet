@@ -27,6 +27,8 @@ pub fn Chain.moves_of(self, name: Name) -> List<Move> {
 // Returns the roster as it is after the whole chain. It works on a copy, so a failure leaves
 // nothing behind, and a caller can look at the result without saving it.
 pub fn applied(roster: Roster, chain: Chain, now: Minute) -> Roster {
+  claim if succeeds and roster.is_sound(now) { result.is_sound(now) }
+
   check_current(roster, chain)
   check_in_time(roster, chain, now)
 

@@ -7,6 +7,8 @@ import ./spans { Minute }
 
 // Returns the reply.
 pub fn run(edit roster: Roster, command: Command, now: Minute, pair_after_minutes: Int) -> Text {
+  claim if succeeds and (old roster).is_sound(now) { roster.is_sound(now) }
+
   match command {
     :set_interpreter(name, skills, rest) => roster.set_interpreter(name, skills, rest, now)
     :mark_absent(name, span) => return listing(roster.mark_absent(name, span, now))

@@ -15,7 +15,7 @@ pub data Job {
   seats: Seats,
   team: List<Name> = [],
   changed_at: Revision = 0,  // When it was added, or its team last changed.
-} where team.size <= seats
+} where team.size <= seats and (team.size < 2 or team[0] != team[1])
 
 // A long job needs a pair of interpreters, who take turns.
 pub fn seats_for(span: Span, pair_after_minutes: Int) -> Seats {

@@ -1,7 +1,7 @@
 // The saved data. Other modules can read it, but can only change it through the methods here, and
 // each of those makes its own checks. One that fails may have made some of its edits, so discard
 // the draft that it was called on.
-part staffing
+part soundness, staffing
 
 import server/saved_state
 import server/store
@@ -60,7 +60,13 @@ pub Roster is store.Tables
 pub const database = saved_state.Database<Roster>.new()
 
 pub Roster is saved_state.Stored {
-  fn rules(_before: Roster, _after: Roster, edit _tx: saved_state.Tx) {}
+  fn rules(before: Roster, after: Roster, edit tx: saved_state.Tx) {
+    // Every change that the server can make keeps the roster sound.
+    if not tx.skips_proof {
+      spec now = tx.now.seconds() / 60
+      proved require if before.is_sound(now) { after.is_sound(now) }
+    }
+  }
 }
 
 pub fn Roster.new() -> Roster { Roster {} }
@@ -89,6 +95,8 @@ pub fn Roster.set_interpreter(
   rest: RestMinutes,
   now: Minute,
 ) {
+  claim if succeeds and (old self).is_sound(now) { @is_sound(now) }
+
   if @interpreters.size() >= max_interpreters and not @interpreters.has(name) {
     fail Rejection(:full, "interpreters")
   }
@@ -100,11 +108,21 @@ pub fn Roster.set_interpreter(
 
 // Takes the interpreter off each job in that time that hasn't ended, and returns those jobs.
 pub fn Roster.mark_absent(edit self, name: Name, span: Span, now: Minute) -> List<Name> {
+  claim if succeeds and (old self).is_sound(now) { @is_sound(now) }
+
+  missed = @jobs_ahead(name, now).filter(found => found.1.span.overlaps(span)).map(found => found.0)
+  @release(name, missed)
   @set_absences(name, @absences_outside(name, span) + [span])
-  @release(name, now, job => job.span.overlaps(span))
+  missed
 }
 
 pub fn Roster.mark_present(edit self, name: Name, span: Span) {
+  claim if succeeds {
+    every now: Int {
+      if (old self).is_sound(now) { @is_sound(now) }
+    }
+  }
+
   @set_absences(name, @absences_outside(name, span))
 }
 
@@ -153,6 +171,8 @@ pub fn Roster.set_stance(
   stance: Stance,
   now: Minute,
 ) -> List<Name> {
+  claim if succeeds and (old self).is_sound(now) { @is_sound(now) }
+
   @check_client(client)
   @check_interpreter(name)
   if stance is :neutral {
@@ -164,8 +184,12 @@ pub fn Roster.set_stance(
     fail Rejection(:full, "preferences")
   }
 
+  lost = @jobs_ahead(name, now)
+    .filter(found => stance is :excluded and found.1.clients.has(client))
+    .map(found => found.0)
+  @release(name, lost)
   @stances.put((client, name), stance)
-  if stance is :excluded { @release(name, now, job => job.clients.has(client)) } else { [] }
+  lost
 }
 
 // ## Travel
@@ -178,6 +202,8 @@ pub fn Roster.travel_minutes(self, from: Name, to: Name) -> TravelMinutes {
 // Sets the time in both directions. Fails if someone could then no longer reach a job that hasn't
 // ended.
 pub fn Roster.set_travel(edit self, one: Name, other: Name, minutes: TravelMinutes, now: Minute) {
+  claim if succeeds and (old self).is_sound(now) { @is_sound(now) }
+
   if one == other { fail Rejection(:bad, "route") }
   if @routes.size() >= 2 * max_routes and not @routes.has((one, other)) {
     fail Rejection(:full, "routes")
@@ -193,11 +219,33 @@ pub fn Roster.set_travel(edit self, one: Name, other: Name, minutes: TravelMinut
 }
 
 fn Roster.check_teams_at(self, place: Name, now: Minute) {
-  for row in @jobs.all_by(it => it.located).under(place).from((place, now - max_job_minutes)) {
-    job = row.value()
-    if job.has_ended(now) { continue }
-    for member in job.team { @check_can_work(member, row.key(), job) }
+  claim if succeeds {
+    every job_name: Name, name: Name {
+      if @jobs.row(job_name) is some(job)
+          and job.place == place
+          and now < job.span.end
+          and job.team.has(name) {
+        @can_work(name, job_name, job)
+      }
+    }
   }
+
+  for job_name in @jobs_at(place, now - max_job_minutes) {
+    job = @job(job_name)
+    if job.has_ended(now) { continue }
+    for member in job.team { @check_can_work(member, job_name, job) }
+  }
+}
+
+// Returns the jobs at the place that start in this minute or later.
+fn Roster.jobs_at(self, place: Name, from: Int) -> List<Name> {
+  claim every job_name: Name {
+    if @jobs.row(job_name) is some(job) and job.place == place and from <= job.span.start {
+      result.has(job_name)
+    }
+  }
+
+  @jobs.all_by(it => it.located).from((place, from)).before((place, Int.max_value())).keys()
 }
 
 // ## Jobs
@@ -206,6 +254,11 @@ pub fn Roster.job(self, name: Name) -> Job { @jobs.get(name) else fail Rejection
 
 pub fn Roster.add_job(edit self, name: Name, job: Job) {
   require job.team.is_empty()
+  claim if succeeds {
+    every now: Int {
+      if (old self).is_sound(now) { @is_sound(now) }
+    }
+  }
 
   if @jobs.has(name) { fail Rejection(:exists, name) }
   if @jobs.size() >= max_jobs { fail Rejection(:full, "jobs") }
@@ -214,6 +267,12 @@ pub fn Roster.add_job(edit self, name: Name, job: Job) {
 }
 
 pub fn Roster.cancel_job(edit self, name: Name) {
+  claim if succeeds {
+    every now: Int {
+      if (old self).is_sound(now) { @is_sound(now) }
+    }
+  }
+
   for member in @job(name).team { @note_schedule_change(member) }
   @jobs.remove(name)
 }

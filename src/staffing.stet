@@ -5,6 +5,16 @@ part of roster
 
 // Returns the interpreter's jobs that start in this range of minutes, in order.
 fn Roster.jobs_starting(self, name: Name, from: Int, before: Int) -> List<(Name, Job)> {
+  claim every found in result {
+    @jobs.row(found.0) == some(found.1) and found.1.team.has(name)
+  }
+
+  claim every job_name: Name {
+    if @jobs.row(job_name) is some(job) and job.team.has(name) and from <= job.span.start < before {
+      result.has((job_name, job))
+    }
+  }
+
   @jobs.all_by(it => it.booked).from((name, from)).before((name, before)).to_list()
 }
 
@@ -15,6 +25,12 @@ pub fn Roster.jobs_during(self, name: Name, span: Span) -> List<(Name, Job)> {
 
 // Returns the interpreter's jobs that haven't ended.
 fn Roster.jobs_ahead(self, name: Name, now: Minute) -> List<(Name, Job)> {
+  claim every job_name: Name {
+    if @jobs.row(job_name) is some(job) and job.team.has(name) and now < job.span.end {
+      result.has((job_name, job))
+    }
+  }
+
   @jobs_starting(name, now - max_job_minutes, Int.max_value())
     .filter(((_, job)) => not job.has_ended(now))
 }
@@ -52,6 +68,8 @@ pub fn Roster.obstacle(self, name: Name, interpreter: Interpreter, job: Job) -> 
 }
 
 fn Roster.check_can_work(self, name: Name, job_name: Name, job: Job) {
+  claim if succeeds { @can_work(name, job_name, job) }
+
   interpreter = @interpreter(name)
   if @obstacle(name, interpreter, job) is some(reason) {
     fail Rejection(reason, "{name} {job_name}")
@@ -64,6 +82,12 @@ fn Roster.check_can_work(self, name: Name, job_name: Name, job: Job) {
 
 // This is the only way onto a job's team.
 pub fn Roster.assign(edit self, job_name: Name, name: Name) {
+  claim if succeeds {
+    every now: Int {
+      if (old self).is_sound(now) { @is_sound(now) }
+    }
+  }
+
   var job = @job(job_name)
   if job.team.has(name) { fail Rejection(:assigned, "{name} {job_name}") }
   if job.is_covered() { fail Rejection(:covered, job_name) }
@@ -75,6 +99,12 @@ pub fn Roster.assign(edit self, job_name: Name, name: Name) {
 }
 
 pub fn Roster.unassign(edit self, job_name: Name, name: Name) {
+  claim if succeeds {
+    every now: Int {
+      if (old self).is_sound(now) { @is_sound(now) }
+    }
+  }
+
   var job = @job(job_name)
   seat = job.team.find(name) else fail Rejection(:unassigned, "{name} {job_name}")
   _ = job.team.remove(seat)
@@ -82,11 +112,21 @@ pub fn Roster.unassign(edit self, job_name: Name, name: Name) {
   @note_schedule_change(name)
 }
 
-// Takes the interpreter off the chosen jobs among those that haven't ended, and returns their
-// names.
-fn Roster.release(edit self, name: Name, now: Minute, is_chosen: fn(Job) -> Bool) -> List<Name> {
-  chosen =
-    @jobs_ahead(name, now).filter(((_, job)) => is_chosen(job)).map(((job_name, _)) => job_name)
-  for job_name in chosen { @unassign(job_name, name) }
-  chosen
+// Takes the interpreter off these jobs.
+fn Roster.release(edit self, name: Name, job_names: [Name]) {
+  claim if succeeds {
+    every now: Int {
+      if (old self).is_sound(now) { @is_sound(now) }
+    }
+  }
+
+  claim if succeeds {
+    every job_name: Name {
+      if @jobs.row(job_name) is some(job) and job.team.has(name) {
+        not job_names.has(job_name) and (old self).jobs.row(job_name) == some(job)
+      }
+    }
+  }
+
+  for job_name in job_names { @unassign(job_name, name) }
 }

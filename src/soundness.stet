@@ -1,0 +1,53 @@
+// What it means for a roster to be sound. This is only for proofs, and is written from the rules in
+// NOTES.md, so it shares no functions with the code that it judges.
+part of roster
+
+pub spec fn Roster.is_on(self, name: Name, job_name: Name) -> Bool {
+  @jobs.row(job_name) is some(job) and job.team.has(name)
+}
+
+// They have the job's skills, aren't absent for any of it, and none of its clients has excluded
+// them.
+pub spec fn Roster.is_fit(self, name: Name, job: Job) -> Bool {
+  @interpreters.row(name) is some(interpreter)
+    and (every skill in job.skills { interpreter.skills.has(skill) })
+    and (every absence in interpreter.absences {
+      absence.end <= job.span.start or job.span.end <= absence.start
+    })
+    and (every client in job.clients { @stances.row((client, name)) is not some(:excluded) })
+}
+
+spec fn Roster.trip(self, from: Name, to: Name) -> Int {
+  if from == to { 0 } else { @routes.row((from, to)) else 720 }
+}
+
+// They can finish one of the jobs, travel, rest and start the other.
+pub spec fn Roster.has_time(self, name: Name, a: Job, b: Job) -> Bool {
+  @interpreters.row(name) is some(interpreter)
+    and (a.span.end + @trip(a.place, b.place) + interpreter.rest <= b.span.start
+      or b.span.end + @trip(b.place, a.place) + interpreter.rest <= a.span.start)
+}
+
+// They're fit for this job, and have time for it beside each of their others.
+pub spec fn Roster.can_work(self, name: Name, job_name: Name, job: Job) -> Bool {
+  @is_fit(name, job) and every other_name: Name {
+    if other_name != job_name and @jobs.row(other_name) is some(other) and other.team.has(name) {
+      @has_time(name, job, other)
+    }
+  }
+}
+
+// Everyone on a job that hasn't ended can work it.
+pub spec fn Roster.is_sound(self, now: Int) -> Bool {
+  every job_name: Name, name: Name {
+    if @jobs.row(job_name) is some(job) and now < job.span.end and job.team.has(name) {
+      @can_work(name, job_name, job)
+    }
+  }
+}
+
+pub proof fn new_roster_is_sound(now: Int) { claim Roster {}.is_sound(now) }
+
+pub proof fn stays_sound_as_time_passes(roster: Roster, now: Int, later: Int) {
+  claim if roster.is_sound(now) and now <= later { roster.is_sound(later) }
+}
