@@ -24,27 +24,122 @@ pub fn Chain.moves_of(self, name: Name) -> List<Move> {
   @moves.filter(move => move.interpreter == name)
 }
 
+spec fn puts_on(moves: [Move], name: Name, job_name: Name) -> Bool {
+  any move in moves { move.interpreter == name and move.takes == job_name }
+}
+
+spec fn takes_off(moves: [Move], name: Name, job_name: Name) -> Bool {
+  any move in moves { move.interpreter == name and move.leaves.has(job_name) }
+}
+
+spec fn is_current(roster: Roster, move: Move, found_at: Revision) -> Bool {
+  roster.interpreters.row(move.interpreter) is some(mover)
+    and mover.changed_at <= found_at
+    and roster.jobs.row(move.takes) is some(taken)
+    and taken.changed_at <= found_at
+    and every name in move.leaves {
+      roster.jobs.row(name) is some(left) and left.changed_at <= found_at
+    }
+}
+
 // Returns the roster as it is after the whole chain. It works on a copy, so a failure leaves
 // nothing behind, and a caller can look at the result without saving it.
 pub fn applied(roster: Roster, chain: Chain, now: Minute) -> Roster {
   claim if succeeds and roster.is_sound(now) { result.is_sound(now) }
+
+  // Every job needs as many people as before and has no fewer, and the vacancy is covered.
+  claim if succeeds {
+    every name: Name {
+      result.seats_on(name) == roster.seats_on(name)
+        and result.team_size(name) >= roster.team_size(name)
+    }
+  }
+
+  claim if succeeds {
+    result.team_size(chain.vacancy) == result.seats_on(chain.vacancy) > 0
+  }
+
+  // Every move is made, and nothing else is.
+  claim if succeeds {
+    every name: Name, job_name: Name {
+      result.is_on(name, job_name)
+        == (puts_on(chain.moves, name, job_name)
+          or (roster.is_on(name, job_name) and not takes_off(chain.moves, name, job_name)))
+    }
+  }
+
+  // Nothing that the chain affects has changed since it was found.
+  claim if succeeds {
+    every move in chain.moves { is_current(roster, move, chain.found_at) }
+  }
 
   check_current(roster, chain)
   check_in_time(roster, chain, now)
 
   // Everyone leaves before anyone arrives, so that two people can trade places.
   var after = copy roster
-  for move in chain.moves {
-    for job_name in move.leaves { after.unassign(job_name, move.interpreter) }
-  }
-
-  for move in chain.moves { after.assign(move.takes, move.interpreter) }
+  leave_jobs(edit after, chain.moves)
+  take_jobs(edit after, chain.moves)
 
   check_refilled(roster, after, chain)
   after
 }
 
+fn leave_jobs(edit roster: Roster, moves: [Move]) {
+  claim if succeeds {
+    every now: Int {
+      if (old roster).is_sound(now) { roster.is_sound(now) }
+    }
+  }
+
+  claim if succeeds {
+    every job: Name { roster.seats_on(job) == (old roster).seats_on(job) }
+  }
+
+  claim if succeeds {
+    every job: Name {
+      roster.team_size(job) == (old roster).team_size(job)
+        or any move in moves { move.leaves.has(job) }
+    }
+  }
+
+  claim if succeeds {
+    every name: Name, job: Name {
+      roster.is_on(name, job) == ((old roster).is_on(name, job) and not takes_off(moves, name, job))
+    }
+  }
+
+  for move in moves { roster.release(move.interpreter, move.leaves) }
+}
+
+fn take_jobs(edit roster: Roster, moves: [Move]) {
+  claim if succeeds {
+    every now: Int {
+      if (old roster).is_sound(now) { roster.is_sound(now) }
+    }
+  }
+
+  claim if succeeds {
+    every job: Name {
+      roster.seats_on(job) == (old roster).seats_on(job)
+        and roster.team_size(job) >= (old roster).team_size(job)
+    }
+  }
+
+  claim if succeeds {
+    every name: Name, job: Name {
+      roster.is_on(name, job) == ((old roster).is_on(name, job) or puts_on(moves, name, job))
+    }
+  }
+
+  for move in moves { roster.assign(move.takes, move.interpreter) }
+}
+
 fn check_current(roster: Roster, chain: Chain) {
+  claim if succeeds {
+    every move in chain.moves { is_current(roster, move, chain.found_at) }
+  }
+
   check_job_current(roster, chain.vacancy, chain.found_at)
   for move in chain.moves {
     if roster.interpreter(move.interpreter).changed_at > chain.found_at {
@@ -71,6 +166,16 @@ fn check_in_time(roster: Roster, chain: Chain, now: Minute) {
 }
 
 fn check_refilled(before: Roster, after: Roster, chain: Chain) {
+  claim if succeeds {
+    after.team_size(chain.vacancy) == after.seats_on(chain.vacancy) > 0
+  }
+
+  claim if succeeds {
+    every move in chain.moves {
+      every name in move.leaves { after.team_size(name) >= before.team_size(name) }
+    }
+  }
+
   if not after.job(chain.vacancy).is_covered() { fail Rejection(:uncovered, chain.vacancy) }
   for move in chain.moves {
     for name in move.leaves {

@@ -35,6 +35,8 @@ pub fn Session.new(
 pub fn Session.fetch(edit self, count: Int, work: Int) -> List<Offer> { @cursor.fetch(count, work) }
 
 pub fn Session.decline(edit self, name: Name) {
+  claim not @agreed.has(name)
+
   @agreed.swap_remove(name)
   if @declined.add(name) { @cursor.rule_out(name) }
   if @trial is some(chain) and chain.involves(name) { @trial = none }
@@ -70,6 +72,13 @@ pub fn Session.awaited(self) -> List<Name> {
 }
 
 pub fn Session.agreed_chain(self) -> Chain {
+  // It's the chain that's being tried, and each of its moves is one that was agreed to.
+  claim if succeeds {
+    @trial == some(result) and every move in result.moves {
+      @agreed.get(move.interpreter) is some(moves) and moves.has(move)
+    }
+  }
+
   awaited = @awaited()
   if not awaited.is_empty() { fail Rejection(:waiting, list_text(awaited)) }
   @tried_chain()

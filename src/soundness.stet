@@ -6,6 +6,13 @@ pub spec fn Roster.is_on(self, name: Name, job_name: Name) -> Bool {
   @jobs.row(job_name) is some(job) and job.team.has(name)
 }
 
+// These two are 0 if there's no such job.
+pub spec fn Roster.seats_on(self, job_name: Name) -> Int { @jobs.row(job_name)?.seats else 0 }
+
+pub spec fn Roster.team_size(self, job_name: Name) -> Int {
+  if @jobs.row(job_name) is some(job) { job.team.size } else { 0 }
+}
+
 // They have the job's skills, aren't absent for any of it, and none of its clients has excluded
 // them.
 pub spec fn Roster.is_fit(self, name: Name, job: Job) -> Bool {

@@ -88,6 +88,19 @@ pub fn Roster.assign(edit self, job_name: Name, name: Name) {
     }
   }
 
+  claim if succeeds {
+    every other: Name {
+      @seats_on(other) == (old self).seats_on(other)
+        and @team_size(other) >= (old self).team_size(other)
+    }
+  }
+
+  claim if succeeds {
+    every who: Name, other: Name {
+      @is_on(who, other) == ((old self).is_on(who, other) or (who == name and other == job_name))
+    }
+  }
+
   var job = @job(job_name)
   if job.team.has(name) { fail Rejection(:assigned, "{name} {job_name}") }
   if job.is_covered() { fail Rejection(:covered, job_name) }
@@ -105,6 +118,14 @@ pub fn Roster.unassign(edit self, job_name: Name, name: Name) {
     }
   }
 
+  claim if succeeds { @jobs.differs_only_at(old @jobs, job_name) }
+  claim if succeeds { @seats_on(job_name) == (old self).seats_on(job_name) }
+  claim if succeeds {
+    every who: Name {
+      @is_on(who, job_name) == ((old self).is_on(who, job_name) and who != name)
+    }
+  }
+
   var job = @job(job_name)
   seat = job.team.find(name) else fail Rejection(:unassigned, "{name} {job_name}")
   _ = job.team.remove(seat)
@@ -113,7 +134,7 @@ pub fn Roster.unassign(edit self, job_name: Name, name: Name) {
 }
 
 // Takes the interpreter off these jobs.
-fn Roster.release(edit self, name: Name, job_names: [Name]) {
+pub fn Roster.release(edit self, name: Name, job_names: [Name]) {
   claim if succeeds {
     every now: Int {
       if (old self).is_sound(now) { @is_sound(now) }
@@ -122,9 +143,15 @@ fn Roster.release(edit self, name: Name, job_names: [Name]) {
 
   claim if succeeds {
     every job_name: Name {
-      if @jobs.row(job_name) is some(job) and job.team.has(name) {
-        not job_names.has(job_name) and (old self).jobs.row(job_name) == some(job)
-      }
+      @seats_on(job_name) == (old self).seats_on(job_name)
+        and (job_names.has(job_name) or @jobs.row(job_name) == (old self).jobs.row(job_name))
+    }
+  }
+
+  claim if succeeds {
+    every who: Name, job_name: Name {
+      @is_on(who, job_name)
+        == ((old self).is_on(who, job_name) and not (who == name and job_names.has(job_name)))
     }
   }
 
