@@ -1,4 +1,5 @@
 // Helpers for tests that send requests straight to a roster, with no server and no disk.
+import server/saved_state
 import ./commands
 import ./protocol
 import ./queries
@@ -25,8 +26,16 @@ pub fn now() -> Minute { at("06:00") }
 pub fn send(edit roster: Roster, line: Str) -> Text {
   var draft = copy roster
   reply = respond(edit draft, with_dates(line)) catch rejection { return rejection.reply() }
+  expect keeps_rules(roster, draft)
   roster = draft
   reply
+}
+
+// Whether the store would save this change.
+pub fn keeps_rules(before: Roster, after: Roster) -> Bool {
+  var tx = saved_state.fake_tx("", Moment.epoch())
+  saved_state.run_rules(before, after, edit tx)
+  tx.broken_rule is none
 }
 
 fn respond(edit roster: Roster, line: Str) -> Text {

@@ -61,12 +61,43 @@ pub const database = saved_state.Database<Roster>.new()
 
 pub Roster is saved_state.Stored {
   fn rules(before: Roster, after: Roster, edit tx: saved_state.Tx) {
+    // A chain is known to be stale by these marks, so no change may leave them out.
+    tx.guard_rule("the revision never goes back", after.revision >= before.revision)
+    tx.guard_rule(
+      "a change to a job is marked on it, and on whoever joins or leaves it",
+      after.jobs.all_changes(
+        before.jobs,
+        (_, was, job) => after.marks_job_change(before, was, job),
+      ),
+    )
+    tx.guard_rule(
+      "a change to an interpreter's absences is marked on them",
+      after.interpreters.all_changes(before.interpreters, (name, was, now) => {
+        was is none
+          or (was?.absences == now?.absences and was?.changed_at == now?.changed_at)
+          or after.is_marked_since(before, name)
+      }),
+    )
+
     // Every change that the server can make keeps the roster sound.
     if not tx.skips_proof {
       spec now = tx.now.seconds() / 60
       proved require if before.is_sound(now) { after.is_sound(now) }
     }
   }
+}
+
+fn Roster.marks_job_change(self, before: Roster, was: Job?, now: Job?) -> Bool {
+  if now is some(job) and job.changed_at <= before.revision { return false }
+  old_team = was?.team else []
+  new_team = now?.team else []
+  (old_team + new_team).all(name => {
+    old_team.has(name) == new_team.has(name) or @is_marked_since(before, name)
+  })
+}
+
+fn Roster.is_marked_since(self, before: Roster, name: Name) -> Bool {
+  @interpreters.get(name) is some(interpreter) and interpreter.changed_at > before.revision
 }
 
 pub fn Roster.new() -> Roster { Roster {} }
