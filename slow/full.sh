@@ -1,9 +1,9 @@
 #!/bin/sh
-# Runs test/largest.py with the full quota of jobs, which takes minutes. Set PROGRAM to the built
+# Runs test/largest.py with nearly the full quota of jobs, which takes minutes. Set PROGRAM to the built
 # server's absolute path, and PORT to a free port.
 set -e
 script=$(cd "$(dirname "$0")/../test" && pwd)/largest.py
 folder=$(mktemp -d)
 trap 'rm -r "$folder"' EXIT
 cd "$folder"
-JOBS=499999 "$script"
+JOBS=499000 "$script"

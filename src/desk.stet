@@ -1,4 +1,5 @@
 // Carries out one coordinator's requests about their session.
+import cores
 import tasks
 import server/rules
 import ./chains { Chain }
@@ -24,12 +25,19 @@ pub fn Desk.new() -> Desk { Desk {} }
 pub fn Desk.run(edit self, request: SessionRequest) -> Text {
   now = minute_of(Clock.now())
   match request {
-    :cover(vacancy, depth) => @session = Session(database.state(), vacancy, depth, now, @session)
+    :cover(vacancy, depth) => {
+      roster = database.state()
+      @session = prepare(() => Session(roster, vacancy, depth, now, @session))
+    }
     :fetch(count) => return fetch(edit @open_session(), count)
     :decline(name) => {
-      edit session = @open_session()
+      session = @open_session()
       database.state().check_interpreter(name)
-      session.decline(name)
+      @session = prepare(() => {
+        var changed = copy session
+        changed.decline(name)
+        changed
+      })
     }
     :try_chain(number) => {
       edit session = @open_session()
@@ -58,6 +66,12 @@ pub fn Desk.run(edit self, request: SessionRequest) -> Text {
 fn Desk.open_session(edit self) -> edit Session fails Rejection {
   edit session = @session else fail Rejection(:no_session)
   session
+}
+
+// Starting or restarting a search can compare every interpreter with every job in one minute. That
+// takes seconds at the quotas, so the other connections have to run meanwhile.
+fn prepare(make_session: pure fn() -> Session fails Rejection) -> Session {
+  cores.compute(make_session) else fail Rejection(:busy)
 }
 
 fn fetch(edit session: Session, count: Int) -> Text {

@@ -22,6 +22,7 @@ pub type Reason =
   | uninvolved  // The chain that's being tried doesn't move this interpreter.
   | waiting     // These interpreters haven't agreed yet.
   | long        // The listing would have too many lines.
+  | busy        // The server is overloaded or stopping, and did nothing.
   | full        // A quota has been reached.
 
 pub data Rejection { reason: Reason, about: Text }

@@ -130,12 +130,32 @@ def search_in_vain():
     assert desk.ask("CANCEL far") == "OK"
 
 
+def prepare_slowly():
+    """Half of the people are free, and each lacks only the last of the jobs' 32 long skills."""
+    common = ["asl"] + [f"skill{i}".ljust(64, "x") for i in range(30)]
+    needed, lacking = ",".join(common + ["rare"]), ",".join(common + ["other"])
+    half = GENERALISTS // 2
+    load([f"INTERPRETER p{i} {needed if i < half else lacking} 10" for i in range(GENERALISTS)])
+    load([f"JOB wide{i} kim s0 {hours(365, 9, 10)} {needed}" for i in range(half + 1)])
+    load([f"ASSIGN wide{i} p{i}" for i in range(half)])
+
+    desk, other = Client(), Client()
+    with ThreadPoolExecutor(1) as pool:
+        cover = pool.submit(desk.timed, f"COVER wide{half} 16")
+        time.sleep(0.05)
+        assert other.timed("SHOW plain").endswith(" 0/1 -")
+        assert not cover.done(), "a slow start to a search held up another coordinator"
+        assert cover.result() == "OK"
+    assert desk.listing("FETCH 1") == ("OK 0 end", [])
+    assert desk.ask(f"CANCEL wide{half}") == "OK"
+
+
 def change_schedules():
     desk, always = Client(), "1970-01-01T00:00Z 9999-12-31T23:59Z"
     assert desk.ask("INTERPRETER one-too-many - 0") == "ERR full interpreters"
     assert desk.listing("INTERPRETERS")[0] == "OK 2000"
     assert desk.timed("TRAVEL s0 s4 20") == "OK"
-    assert desk.timed("INTERPRETER p0 asl 11") == "OK"
+    assert desk.timed(f"INTERPRETER p{GENERALISTS - 1} asl 11") == "OK"
     assert desk.listing(f"VACANCIES {always}")[0] == "OK 2"
     booked = desk.listing(f"SCHEDULE p0 {always}")[0]
     assert desk.listing(f"ABSENT p0 {always}")[0] == booked
@@ -152,6 +172,7 @@ try:
 
     server = start_server()
     assert Client().ask("SHOW rung15").endswith(" 1/1 r15")
+    prepare_slowly()
     change_schedules()
     server.terminate()
     assert server.wait(30) == 0
