@@ -10,6 +10,8 @@ SPEC.md is a short brief. These are the guesses that its owner should confirm.
   that can be loaded, so a missing route never sends someone on a trip that they can't make.
 - **What if a client excludes someone who is already booked for them?** The exclusion wins. The
   interpreter comes off that client's jobs that haven't ended, and those become vacancies.
+- **Does a pair have to be found together?** Yes: a chain fills both open seats of a long job, or
+  isn't offered. A coordinator who can find only one person uses ASSIGN.
 
 ## Rules that must always hold
 1. A chain never uncovers a job that was covered, and it covers the vacancy that it was offered for.
@@ -21,3 +23,26 @@ SPEC.md is a short brief. These are the guesses that its owner should confirm.
 5. Nobody is moved by a chain unless they agreed to that move, and whoever declines isn't offered again.
 6. Trying a chain changes nothing that another coordinator can see.
 7. The cursor offers every chain up to the chosen depth, once each, shortest first.
+
+## Other rules
+- A chain never takes someone off a job that has begun. A vacancy can be covered until it ends.
+- Among chains of one length, each seat in turn goes first to whoever more of that job's clients prefer,
+  and then by name. A preference never makes a longer chain come first.
+- A schedule has changed if the interpreter gained or lost any job, or had an absence set or cleared,
+  or if a job in the chain was canceled or had its team changed. That holds even if it was then undone.
+- A change to skills, rest, travel or preferences doesn't make a chain stale, but the chain still has
+  to keep every rule when it's committed.
+- An agreement carries over to another chain that asks exactly the same of that person. A new COVER
+  forgets agreements and numbers its chains from 1, but keeps the declines if it's for the same job.
+- A decline rules the person out of every move in that session. They keep the jobs that they have.
+- A TRY that fails leaves no chain being tried.
+- A session isn't saved and reserves nobody. It ends with its connection, which may be idle for 4 hours.
+- A change to skills, rest or travel is rejected if it would break a job that hasn't ended. Jobs that
+  have ended are left as they were, by absences and exclusions too.
+- A job can't be edited, so cancel it and add it again. Its number of seats is fixed when it's added.
+- Interpreters and clients can't be removed. Mark someone who has left as absent.
+- Every coordinator may do everything.
+- Sizes: a job lasts up to 24 hours, travel and rest up to 12 hours each, a list has up to 32 names, a
+  line 8,192 bytes, a chain 16 moves, a FETCH 1,000 chains and a listing 10,000 jobs.
+- Quotas: 2,000 interpreters with 1,000 absences each, 100,000 clients, 500,000 jobs (ended ones count
+  until they're canceled), a million routes, a million preferences, and 10,000 chains in a session.

@@ -1,2 +1,109 @@
 # Interpreter reassignment chains
-A scheduling server for sign language interpreters, with a line protocol over TCP. SPEC.md says what it's for.
+A scheduling server for sign language interpreters. When a job has nobody, it offers chains of reassignments that would cover it, shortest first. A coordinator tries one privately, rules out anyone who declines, and commits it whole once everyone has agreed.
+
+    stet build
+    TOKENS=dana:change-this-to-a-random-token tmp/main --listen 127.0.0.1:7000
+
+`TOKENS` has a `name:token` pair for each coordinator, with commas between them. The roster is saved in `--data DIR` (./data by default). A job of more than `--pair-after MINUTES` (60 by default) needs two interpreters. The protocol is plain TCP, so put a TLS tunnel in front of it if it leaves the machine.
+
+## A sick call
+Connect with `nc 127.0.0.1 7000`, and type the lines that begin with `>`.
+
+```
+> AUTH change-this-to-a-random-token
+OK dana
+> INTERPRETER ann asl,legal 15
+OK
+> INTERPRETER bob asl 15
+OK
+> INTERPRETER cy asl 15
+OK
+> INTERPRETER sam asl,legal 15
+OK
+> CLIENT kim
+OK
+> PREFERENCE kim cy preferred
+OK 0
+> TRAVEL court clinic 30
+OK
+> JOB hearing kim court 2040-03-01T09:00Z 2040-03-01T10:00Z asl,legal
+OK 1
+> JOB checkup kim clinic 2040-03-01T10:30Z 2040-03-01T11:00Z asl
+OK 1
+> ASSIGN hearing sam
+OK
+> ASSIGN checkup ann
+OK
+> ABSENT sam 2040-03-01T00:00Z 2040-03-02T00:00Z
+OK 1
+hearing
+> ASSIGN hearing ann
+ERR clash ann hearing checkup
+> COVER hearing 3
+OK
+> FETCH 10
+OK 2 end
+1 ann:hearing:checkup cy:checkup:-
+2 ann:hearing:checkup bob:checkup:-
+> TRY 1
+OK ann,cy
+> AGREE ann
+OK cy
+> DECLINE cy
+OK
+> TRY 2
+OK bob
+> PREVIEW SHOW checkup
+OK checkup kim clinic 2040-03-01T10:30Z 2040-03-01T11:00Z asl 1/1 bob
+> COMMIT
+ERR waiting bob
+> AGREE bob
+OK -
+> COMMIT
+OK
+> SCHEDULE ann 2040-03-01T00:00Z 2040-03-02T00:00Z
+OK 1
+hearing kim court 2040-03-01T09:00Z 2040-03-01T10:00Z asl,legal 1/1 ann
+```
+
+## The protocol
+A request is one line of words, and the first has to be `AUTH token`. A name has up to 64 of `a-z 0-9 . _ -`. A list has commas between its names, or is `-` if it's empty. A time is `2040-03-01T09:00Z` or `2040-03-01T04:00-05:00`, and replies use UTC. A listing is `OK n`, followed by n lines.
+
+| To load the roster | |
+|-|-|
+| `INTERPRETER name skills rest` | Adds or updates one. They need `rest` minutes between jobs, on top of the travel. |
+| `ABSENT name start end` | Takes them off their jobs in that time, and lists those jobs. `PRESENT name start end` makes them available again. |
+| `CLIENT name` | Adds a client. |
+| `PREFERENCE client interpreter preferred\|neutral\|excluded` | Lists the jobs that an exclusion took them off. |
+| `TRAVEL place place minutes` | Sets the time in both directions. A route that isn't loaded counts as 12 hours. |
+| `JOB name clients place start end skills` | Adds a job, and replies with its number of seats. `CANCEL job` removes it. |
+| `ASSIGN job interpreter` | Fills one seat directly. `UNASSIGN job interpreter` empties it. |
+
+| To read it | |
+|-|-|
+| `SHOW job` | `OK name clients place start end skills filled/seats team` |
+| `VACANCIES start end`, `SCHEDULE interpreter start end` | List jobs in that form, by their start. |
+| `INTERPRETERS`, `ABSENCES interpreter`, `PREFERENCES client` | List what was loaded. |
+
+| To cover a vacancy | |
+|-|-|
+| `COVER job depth` | Opens this connection's session, for chains of up to `depth` moves. It searches the roster as it is now, so send it again to see later changes. |
+| `FETCH count` | `OK n end` or `OK n more length`, followed by n numbered chains. With `more`, every chain shorter than `length` has been offered. A hard search returns fewer than `count` after a second or so, perhaps none, and the next FETCH goes on with it. |
+| `TRY number` | Checks a chain against the current roster, and replies with who has yet to agree. |
+| `PREVIEW request` | Answers a reading request as if that chain had been applied. |
+| `AGREE interpreter` | Replies with who still has to agree. |
+| `DECLINE interpreter` | Withdraws every chain that moves them, and offers no more. |
+| `COMMIT` | Applies the chain and ends the session. `CLOSE` just ends it. |
+
+A move is written `interpreter:takes:leaves`. The interpreter takes a seat on one job, and leaves those of their jobs that are in its way, whose seats later moves fill. Someone may move more than once, so two people can trade jobs. A chain fills every open seat of the vacancy, and has no move that it could do without.
+
+A rejected request gets `ERR reason details` and changes nothing in the roster. src/rejection.stet explains each reason. After `ERR stale`, send COVER again. The server closes the connection after `ERR auth`, `ERR unknown`, `ERR bad line` and `ERR down`. After `ERR down` or no reply, a write may or may not have been saved, so look before you send it again.
+
+## What's proved
+These rely on the store library doing what it says.
+- **Every change** keeps this true of each job that hasn't ended, as long as the clock isn't set back: everyone on it has its skills, isn't absent, hasn't been excluded by one of its clients, and has time to travel and rest between it and each of their other jobs.
+- **A chain that's applied** makes all of its moves and no others. The vacancy is then covered, and no job has fewer people than before. The seats that it left are counted on every commit, and the proof covers the other jobs.
+- **A chain isn't applied** if an interpreter or a job in it is marked as changed since it was found. That each change leaves such a mark is checked before it's saved.
+- **A session hands over a chain to be committed** only if it has an agreement on record for each of its moves.
+
+The rest is only tested. That includes that valid requests are accepted, that the cursor offers every chain once and shortest first (against a model that tries every set of moves), that someone who declines isn't offered again, that a job which has begun isn't disturbed, that trials are private, and that commits survive races, crashes and power failures whole.
