@@ -102,7 +102,7 @@ A rejected request gets `ERR reason details` and changes nothing in the roster. 
 ## What's proved
 These rely on the store library doing what it says.
 - **Every change** keeps this true of each job that hasn't ended, as long as the clock isn't set back: everyone on it has its skills, isn't absent, hasn't been excluded by one of its clients, and has time to travel and rest between it and each of their other jobs.
-- **A chain that's applied** makes all of its moves and no others. The vacancy is then covered, and no job has fewer people than before. The seats that it left are counted on every commit, and the proof covers the other jobs.
+- **A chain that's applied** makes all of its moves and no others. The vacancy is then covered, and no job has fewer people than before. For the vacancy and the jobs that people leave, that rests on a count of their teams, which is checked on every commit.
 - **A chain isn't applied** if an interpreter or a job in it is marked as changed since it was found. That each change leaves such a mark is checked before it's saved.
 - **A session hands over a chain to be committed** only if it has an agreement on record for each of its moves.
 
