@@ -255,6 +255,33 @@ test "agreeing to one move isn't agreeing to another, and can be taken back" {
   })
 }
 
+test "a new COVER forgets the trial and every agreement, and a rejected one forgets nothing" {
+  with_ladder(() => {
+    agree_to_chain("desk", 1)
+    expect send("desk", "COVER exam 3") == "ERR covered exam"
+    expect send("desk", "TRY 1") == "OK -"
+
+    expect send("desk", "COVER trial 3") == "OK"
+    expect send("desk", "COMMIT") == "ERR no_trial"
+    expect send("desk", "FETCH 1") == "OK 1 more 3\n1 {by_cy}"
+    expect send("desk", "TRY 1") == "OK ann,bob,cy"
+    expect send("desk", "COMMIT") == "ERR waiting ann,bob,cy"
+    expect teams("other") == unchanged
+  })
+}
+
+test "agreeing to a job isn't agreeing to another one that's given its name" {
+  with_ladder(() => {
+    agree_to_chain("desk", 1)
+    expect send("other", "CANCEL trial") == "OK"
+    expect send("other", "JOB trial kim prison @09:00 @10:00 legal") == "OK 1"
+    expect send("desk", "COMMIT") == "ERR stale trial"
+
+    try_chain("desk", 1)
+    expect send("desk", "COMMIT") == "ERR waiting ann,bob,cy"
+  })
+}
+
 test "if the last schedule in a chain changes during the phone calls, none of the chain is applied" {
   with_ladder(() => {
     agree_to_chain("desk", 1)

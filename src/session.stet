@@ -15,6 +15,10 @@ pub type Session {
   // them.
   agreed: Map<Name, List<Move>> = Map(),
 }
+  // `agree` is the only way to record an agreement.
+  claim every method except [agree] {
+    every name, moves in @agreed { (old @agreed).get(name) == moves }
+  }
 
 // If the previous session was for the same vacancy, whoever declined then is still ruled out.
 pub fn Session.new(
@@ -24,6 +28,8 @@ pub fn Session.new(
   now: Minute,
   previous: Session?,
 ) -> Session {
+  claim if succeeds { result.agreed.is_empty() and result.trial is none }
+
   declined: Set<Name> = match previous {
     some(earlier) if earlier.cursor.search.vacancy == vacancy => copy earlier.declined
     else => Set()
@@ -54,6 +60,18 @@ pub fn Session.try_chain(edit self, number: Int, roster: Roster, now: Minute) {
 pub fn Session.tried_chain(self) -> Chain { @trial else fail Rejection(:no_trial) }
 
 pub fn Session.agree(edit self, name: Name) {
+  // It records only what the chain that's being tried asks of that one person.
+  claim every other: Name {
+    other == name or @agreed.get(other) == (old @agreed).get(other)
+  }
+
+  claim if fails { @agreed == old @agreed }
+  claim if succeeds {
+    @trial is some(tried)
+      and @agreed.get(name) is some(moves)
+      and every move in moves { move.interpreter == name and tried.moves.has(move) }
+  }
+
   chain = @tried_chain()
   if not chain.involves(name) { fail Rejection(:uninvolved, name) }
   @agreed[name] = chain.moves_of(name)
