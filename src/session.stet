@@ -66,15 +66,26 @@ pub fn Session.agree(edit self, name: Name) {
   }
 
   claim if fails { @agreed == old @agreed }
-  claim if succeeds {
-    @trial is some(tried)
-      and @agreed.get(name) is some(moves)
-      and every move in moves { move.interpreter == name and tried.moves.has(move) }
-  }
+  claim if succeeds { @trial is some(tried) and @has_agreement(name, tried) }
 
   chain = @tried_chain()
   if not chain.involves(name) { fail Rejection(:uninvolved, name) }
   @agreed[name] = chain.moves_of(name)
+}
+
+// What they last agreed to is just what the chain asks of them, in any order.
+spec fn Session.has_agreement(self, name: Name, chain: Chain) -> Bool {
+  @agreed.get(name) is some(moves)
+    and (every move in moves { move.interpreter == name and chain.moves.has(move) })
+    and (every move in chain.moves { move.interpreter != name or moves.has(move) })
+}
+
+fn Session.has_agreed(self, name: Name, chain: Chain) -> Bool {
+  claim result == @has_agreement(name, chain)
+
+  agreed = @agreed.get(name) else return false
+  asked = chain.moves_of(name)
+  agreed.all(move => asked.has(move)) and asked.all(move => agreed.has(move))
 }
 
 // Returns those who have yet to agree to the chain that's being tried.
@@ -82,8 +93,7 @@ pub fn Session.awaited(self) -> List<Name> {
   chain = @tried_chain()
   var names = List<Name>()
   for move in chain.moves {
-    name = move.interpreter
-    if @agreed.get(name) != chain.moves_of(name) { names.push_unique(name) }
+    if not @has_agreed(move.interpreter, chain) { names.push_unique(move.interpreter) }
   }
 
   names
@@ -96,6 +106,11 @@ pub fn Session.agreed_chain(self) -> Chain {
       @agreed.get(move.interpreter) is some(moves) and moves.has(move)
     }
   }
+
+  // It's handed over exactly when everyone in it has agreed to all that it asks of them.
+  claim succeeds
+    == (@trial is some(chain)
+      and every move in chain.moves { @has_agreement(move.interpreter, chain) })
 
   awaited = @awaited()
   if not awaited.is_empty() { fail Rejection(:waiting, list_text(awaited)) }

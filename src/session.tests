@@ -1,0 +1,38 @@
+import ./helpers { now, roster_after }
+
+fn session_on(roster: Roster, vacancy: Name, depth: Depth) -> Session {
+  var session = Session(Frozen.of(copy roster), vacancy, depth, now(), none)
+  _ = session.fetch(1_000, 1_000_000)
+  session
+}
+
+// Tries the offered chain that reads like this, and returns who has yet to agree.
+fn Session.try_text(edit self, roster: Roster, text: Str) -> Text {
+  offer = @cursor.offers.first_where(offer => offer.chain.text() == text) else panic("it's offered")
+  @try_chain(offer.number, roster, now())
+  list_text(@awaited())
+}
+
+test "an agreement carries over to a chain that asks for the same moves in another order" {
+  roster = roster_after([
+    "INTERPRETER ann legal 0",
+    "INTERPRETER bob - 0",
+    "INTERPRETER cy legal 0",
+    "INTERPRETER di legal 0",
+    "JOB trial - hall @09:00 @12:00 legal",
+    "JOB early - hall @09:00 @10:30 -",
+    "JOB late - hall @11:00 @12:00 -",
+    "ASSIGN early ann",
+    "ASSIGN early di",
+    "ASSIGN late cy",
+  ])
+  var session = session_on(roster, "trial", 4)
+  expect session.try_text(roster, "ann:trial:early cy:trial:late bob:early:- bob:late:-")
+    == "ann,cy,bob"
+  for name in ["bob", "cy"] { session.agree(name) }
+  expect session.try_text(roster, "cy:trial:late di:trial:early bob:late:- bob:early:-") == "di"
+
+  // Bob agreed to both jobs together, which isn't agreeing to one of them.
+  expect session.try_text(roster, "ann:trial:early cy:trial:late bob:early:- di:late:-")
+    == "ann,bob,di"
+}
