@@ -32,6 +32,39 @@ test "a preferred interpreter is offered first, and an excluded one never" {
   expect chains_for(roster, "trial", 3) == ["ann:trial:exam bob:exam:talk cy:talk:-"]
 }
 
+test "a seat goes first to whoever more of its clients prefer, unless that makes the chain longer" {
+  roster = roster_after([
+    "INTERPRETER ann - 0",
+    "INTERPRETER bob - 0",
+    "INTERPRETER cy - 0",
+    "INTERPRETER di - 0",
+    "INTERPRETER eve - 0",
+    "CLIENT kim",
+    "CLIENT lee",
+    "CLIENT max",
+    "JOB talk kim,lee hall @09:00 @10:00 -",
+    "JOB exam max clinic @09:00 @10:00 -",
+    "ASSIGN exam ann",
+    "PREFERENCE kim ann preferred",
+    "PREFERENCE lee ann preferred",
+    "PREFERENCE max bob preferred",
+    "PREFERENCE lee cy preferred",
+    "PREFERENCE kim di preferred",
+    "PREFERENCE kim eve preferred",
+    "PREFERENCE lee eve preferred",
+  ])
+  expect chains_for(roster, "talk", 2) == [
+    "eve:talk:-",
+    "cy:talk:-",
+    "di:talk:-",
+    "bob:talk:-",
+    "ann:talk:exam bob:exam:-",
+    "ann:talk:exam cy:exam:-",
+    "ann:talk:exam di:exam:-",
+    "ann:talk:exam eve:exam:-",
+  ]
+}
+
 test "once a job has begun, only someone who is free is offered it" {
   var roster = ladder_roster()
   expect send(edit roster, "INTERPRETER zoe legal,medical 0") == "OK"
@@ -142,13 +175,15 @@ fn compare_with_model(seed: Int, depth: Depth) -> List<Chain> {
   var cursor = Cursor(roster, "0", depth, now())
   offers = fetch_all(edit cursor)
 
-  expect offers.map(placements).sorted() == world.solutions(depth)
+  solutions = world.solutions(depth)
+  expect offers.map(placements).sorted() == solutions
+  expect offers.map(offer => offer.chain.text()) == world.offers(solutions)
   expect offers.map(offer => offer.chain.moves.size).is_sorted()
   for offer in offers { _ = chains.applied(roster, offer.chain, now()) }
   offers.map(offer => offer.chain)
 }
 
-test "the cursor offers just the model's chains, once each, shortest first" {
+test "the cursor offers just the model's chains, once each, by length and then preference" {
   set_time_limit(120s)
   var offered = List<Chain>()
   for seed in 0..1_000 { offered.append(compare_with_model(seed, 5)) }
@@ -185,7 +220,8 @@ test "after someone declines, the cursor offers just the remaining chains that d
     expect (earlier + later).map(offer => offer.chain.moves.size).is_sorted()
     expect (earlier + later).map(offer => offer.number)
       == List.filled_by(earlier.size + later.size, i => i + 1)
-    expect cursor.offers.map(placements).sorted()
-      == world.solutions(4).filter(set => set.all(((who, _)) => who != decliner))
+    remaining = world.solutions(4).filter(set => set.all(((who, _)) => who != decliner))
+    expect cursor.offers.map(placements).sorted() == remaining
+    expect cursor.offers.map(offer => offer.chain.text()) == world.offers(remaining)
   }
 }

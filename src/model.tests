@@ -1,23 +1,33 @@
-// A slow, plain model of which chains exist, written from the rules in README.md. It tries every
-// set of placements in a small world, and calls nothing of the server's.
+// A slow, plain model of which chains exist and in what order, written from the rules in README.md
+// and NOTES.md. It tries every set of placements in a small world, and calls nothing of the
+// server's.
 import random
 
 const people = 4
 const places = 3
+const clients = 3
 const job_count = 7
 const unloaded_travel = 720
 
-// The model's times are minutes after midnight, and its people, places and jobs are numbers.
+// The model's times are minutes after midnight, and its people, clients, places and jobs are
+// numbers.
 const now = 6 * 60
 
-data Person { rest: Int, is_certified: Bool, is_excluded: Bool, away_at: Int }
+type Opinion = preferred | neutral | excluded
+
+data Person {
+  rest: Int,
+  is_certified: Bool,
+  opinions: List<Opinion>,  // What each client thinks of them.
+  away_at: Int,
+}
 
 data Task {
   place: Int,
   start: Int,
   end: Int,
   needs_certificate: Bool,
-  has_client: Bool,
+  clients: List<Int>,
   team: List<Int> = [],
 }
 
@@ -34,7 +44,7 @@ fn seats(task: Task) -> Int {
 fn World.is_allowed(self, who: Int, job: Int) -> Bool {
   (person, task) = (@people[who], @tasks[job])
   (person.is_certified or not task.needs_certificate)
-    and not (person.is_excluded and task.has_client)
+    and task.clients.all(client => person.opinions[client] != :excluded)
     and not (task.start <= person.away_at < task.end)
 }
 
@@ -87,7 +97,58 @@ pub fn World.solutions(self, depth: Int) -> List<List<Placement>> {
     .sorted()
 }
 
+// ## The order of the chains
+
+data Step { who: Int, job: Int, leaves: List<Int> }
+
+// Whoever has the lower rank is offered a seat first.
+fn World.rank(self, who: Int, job: Int) -> (Int, Int) {
+  (-@tasks[job].clients.count(client => @people[who].opinions[client] == :preferred), who)
+}
+
+// Fills each seat in the order that it opens, with the best of those who are placed on its job.
+fn World.steps(self, placements: List<Placement>) -> List<Step> {
+  var steps = List<Step>(), waiting = copy placements
+  var open = List.filled(seats(@tasks[0]) - @tasks[0].team.size, 0)
+  while not open.is_empty() {
+    job = open.remove(0)
+    (who, _) = waiting.filter(((_, its)) => its == job).min_by(((one, _)) => @rank(one, job))
+      else panic("a solution fills every seat")
+    waiting.retain(placement => placement != (who, job))
+
+    leaves = List
+      .filled_by(job_count, other => other)
+      .filter(other => @tasks[other].team.has(who) and @is_too_close(who, job, other))
+      .filter(other => not steps.any(step => step.who == who and step.leaves.has(other)))
+      .sorted_by(other => @tasks[other].start)
+    open.extend(leaves)
+    steps.push(Step { who, job, leaves })
+  }
+
+  steps
+}
+
+fn list_word(numbers: [Int]) -> Text {
+  if numbers.is_empty() { "-" } else { numbers.map(number => "{number}").join(",") }
+}
+
+// Returns these solutions as a cursor has to offer them, word for word and in order.
+pub fn World.offers(self, solutions: [List<Placement>]) -> List<Text> {
+  solutions
+    .map(solution => @steps(solution))
+    .sorted_by(steps => (steps.size, steps.map(step => @rank(step.who, step.job))))
+    .map(steps => steps.map(step => "{step.who}:{step.job}:{list_word(step.leaves)}").join(" "))
+}
+
 // ## Making worlds
+
+fn draw_opinion(edit rng: random.Rng) -> Opinion {
+  match rng.below(12) {
+    0 => :excluded
+    1..=6 => :preferred
+    else => :neutral
+  }
+}
 
 pub fn World.new(seed: Int) -> World {
   var rng = random.new(seed), world = World { people: [], tasks: [], travel: Map() }
@@ -95,7 +156,7 @@ pub fn World.new(seed: Int) -> World {
     world.people.push(Person {
       rest: 15 * rng.below(3) / 2,
       is_certified: rng.below(2) == 0,
-      is_excluded: rng.below(3) == 0,
+      opinions: List.filled_by(clients, _ => draw_opinion(edit rng)),
       away_at: now + 15 * rng.below(80),
     })
   }
@@ -111,7 +172,7 @@ pub fn World.new(seed: Int) -> World {
       start,
       end: start + 15 * (1 + rng.below(5)),
       needs_certificate: rng.below(if job == 0 { 2 } else { 5 }) == 0,
-      has_client: rng.below(3) == 0,
+      clients: List.filled_by(clients, client => client).filter(_ => rng.below(2) == 0),
     })
   }
 
@@ -133,22 +194,25 @@ fn span_words(start: Int, end: Int) -> Text {
   [start, end].map(time => "@{(time / 60).zero_pad(2)}:{(time % 60).zero_pad(2)}").join(" ")
 }
 
-// Returns the requests that load this world. People and jobs are named by their numbers.
+// Returns the requests that load this world. People, clients and jobs are named by their numbers.
 pub fn World.requests(self) -> List<Text> {
-  var lines: List<Text> = ["CLIENT kim"]
+  var lines = List.filled_by(clients, client => "CLIENT {client}")
   for (one, other), minutes in @travel { lines.push("TRAVEL {one} {other} {minutes}") }
   for who, person in @people {
     lines.push("INTERPRETER {who} {if person.is_certified { "legal" } else { "-" }} {person.rest}")
-    lines.push("PREFERENCE kim {who} {if person.is_excluded { "excluded" } else { "preferred" }}")
+    for client, opinion in person.opinions {
+      lines.push("PREFERENCE {client} {who} {opinion.name}")
+    }
+
     if person.away_at < 23 * 60 {
       lines.push("ABSENT {who} {span_words(person.away_at, person.away_at + 1)}")
     }
   }
 
   for job, task in @tasks {
-    client = if task.has_client { "kim" } else { "-" }
     skill = if task.needs_certificate { "legal" } else { "-" }
-    lines.push("JOB {job} {client} {task.place} {span_words(task.start, task.end)} {skill}")
+    span = span_words(task.start, task.end)
+    lines.push("JOB {job} {list_word(task.clients)} {task.place} {span} {skill}")
     for who in task.team { lines.push("ASSIGN {job} {who}") }
   }
 
