@@ -59,12 +59,28 @@ pub fn applied(roster: Roster, chain: Chain, now: Minute) -> Roster {
     result.team_size(chain.vacancy) == result.seats_on(chain.vacancy) > 0
   }
 
+  // The vacancy hasn't ended, or changed since the chain was found.
+  claim if succeeds {
+    roster.jobs.row(chain.vacancy) is some(vacancy)
+      and now < vacancy.span.end
+      and vacancy.changed_at <= chain.found_at
+  }
+
   // Every move is made, and nothing else is.
   claim if succeeds {
     every name: Name, job_name: Name {
       result.is_on(name, job_name)
         == (puts_on(chain.moves, name, job_name)
           or (roster.is_on(name, job_name) and not takes_off(chain.moves, name, job_name)))
+    }
+  }
+
+  // Nobody is taken off a job that has begun.
+  claim if succeeds {
+    every name: Name, job_name: Name {
+      if roster.is_on(name, job_name) and not roster.starts_after(job_name, now) {
+        result.is_on(name, job_name)
+      }
     }
   }
 
@@ -157,6 +173,12 @@ fn check_job_current(roster: Roster, name: Name, found_at: Revision) {
 }
 
 fn check_in_time(roster: Roster, chain: Chain, now: Minute) {
+  claim if succeeds {
+    every move in chain.moves {
+      every name in move.leaves { roster.starts_after(name, now) }
+    }
+  }
+
   if roster.job(chain.vacancy).has_ended(now) { fail Rejection(:ended, chain.vacancy) }
   for move in chain.moves {
     for name in move.leaves {

@@ -13,6 +13,10 @@ pub spec fn Roster.team_size(self, job_name: Name) -> Int {
   if @jobs.row(job_name) is some(job) { job.team.size } else { 0 }
 }
 
+pub spec fn Roster.starts_after(self, job_name: Name, now: Int) -> Bool {
+  @jobs.row(job_name) is some(job) and now < job.span.start
+}
+
 // They have the job's skills, aren't absent for any of it, and none of its clients has excluded
 // them.
 pub spec fn Roster.is_fit(self, name: Name, job: Job) -> Bool {
