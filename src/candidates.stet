@@ -21,8 +21,22 @@ pub type Pool {
   cached_candidates: Int = 0,
   pub readonly schedules_read: Int = 0,
 }
+  claim every _, known in @cache {
+    every candidate in known { @may_move(candidate.interpreter, candidate.clashes) }
+  }
+
+pub spec fn Pool.has(self, name: Name) -> Bool {
+  any entry in @interpreters { entry.0 == name }
+}
+
+// They haven't been ruled out, and none of the jobs that they'd leave has begun.
+pub spec fn Pool.may_move(self, name: Name, leaves: [Name]) -> Bool {
+  @has(name) and every job_name in leaves { @roster.starts_after(job_name, @now) }
+}
 
 pub fn Pool.new(roster: Frozen<Roster>, now: Minute, ruled_out: Set<Name>) -> Pool {
+  claim every name in ruled_out { not result.has(name) }
+
   interpreters = roster.interpreters.all().to_list().filter(((name, _)) => not ruled_out.has(name))
   Pool { roster, now, interpreters }
 }
@@ -32,6 +46,8 @@ pub fn Pool.job(self, name: Name) -> Job {
 }
 
 pub fn Pool.rule_out(edit self, name: Name) {
+  claim every other: Name { @has(other) == ((old self).has(other) and other != name) }
+
   @interpreters.retain(((other, _)) => other != name)
   @cache.clear()
   @cached_candidates = 0
@@ -39,6 +55,8 @@ pub fn Pool.rule_out(edit self, name: Name) {
 
 // Those whom more of the job's clients prefer come first, and ties are in order of name.
 pub fn Pool.candidates(edit self, job_name: Name) -> Frozen<List<Candidate>> {
+  claim every candidate in result { @may_move(candidate.interpreter, candidate.clashes) }
+
   if @cache.get(job_name) is some(known) { return known }
 
   job = @job(job_name)
@@ -64,6 +82,10 @@ pub fn Pool.is_eligible(self, name: Name, interpreter: Interpreter, job: Job) ->
 }
 
 fn Pool.candidate(self, name: Name, interpreter: Interpreter, job: Job) -> Candidate? {
+  claim if result is some(found) {
+    found.interpreter == name and every other in found.clashes { @roster.starts_after(other, @now) }
+  }
+
   if not @is_eligible(name, interpreter, job) { return none }
   clashes = @roster.clashes(name, interpreter.rest, job)
   if clashes.any(((_, other)) => other.has_begun(@now)) { return none }

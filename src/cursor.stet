@@ -16,6 +16,7 @@ pub type Cursor {
   pub readonly offers: List<Offer> = [],  // Those that haven't been ruled out.
   last_number: Int = 0,
 }
+  claim every offer in @offers { @search.may_offer(offer.chain) }
 
 // The cursor sees the roster as it is now, whatever happens to it later.
 pub fn Cursor.new(
@@ -34,6 +35,8 @@ pub fn Cursor.new(
 // Returns up to `count` more offers. It returns fewer if the search ends, if the cursor is full, or
 // once it has done about `work` steps.
 pub fn Cursor.fetch(edit self, count: Int, work: Int) -> List<Offer> {
+  claim every offer in result { @search.may_offer(offer.chain) }
+
   var found = List<Offer>(), comparisons = 0
   limit = @search.work_done() + work
   while found.size < count and @can_go_on() and @search.work_done() + comparisons < limit {

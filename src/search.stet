@@ -15,7 +15,7 @@ const steps_per_schedule = 50
 type Choice { candidates: Frozen<List<Candidate>>, tried: Size = 0 }
 
 pub type Search {
-  pool: Pool,
+  pub readonly pool: Pool,
   bottleneck: Bottleneck,
   pub readonly vacancy: Name,
   depth: Depth,
@@ -25,6 +25,18 @@ pub type Search {
   detours: Int = 0,            // The total for those moves.
   choices: List<Choice> = [],  // One for each move, and then one for the seat that's being filled.
   steps: Int = 0,
+}
+  claim every move in @moves { @pool.may_move(move.interpreter, move.leaves) }
+  claim every choice in @choices {
+    every candidate in choice.candidates {
+      @pool.may_move(candidate.interpreter, candidate.clashes)
+    }
+  }
+
+pub spec fn Search.may_offer(self, chain: Chain) -> Bool {
+  chain.vacancy == @vacancy
+    and chain.found_at == @pool.roster.revision
+    and every move in chain.moves { @pool.may_move(move.interpreter, move.leaves) }
 }
 
 pub fn Search.new(take pool: Pool, vacancy: Name, depth: Depth) -> Search {
@@ -50,6 +62,7 @@ pub fn Search.rule_out(edit self, name: Name) {
 // be found in more than one order.
 pub fn Search.step(edit self) -> Chain? {
   require not @is_finished()
+  claim if result is some(chain) { @may_offer(chain) }
 
   @steps += 1
   position = @moves.size
@@ -80,6 +93,8 @@ fn Search.chain(self) -> Chain {
 }
 
 fn Search.make_move(edit self, take move: Move) {
+  proved require @pool.may_move(move.interpreter, move.leaves)
+
   @seats.extend(move.leaves)
   @detours += @bottleneck.detour(move.interpreter, move.takes)
   @moves.push(move)

@@ -15,10 +15,23 @@ pub type Session {
   // them.
   agreed: Map<Name, List<Move>> = Map(),
 }
+  claim every name in @declined { not @cursor.search.pool.has(name) }
+  claim if @trial is some(chain) { @cursor.search.may_offer(chain) }
+  claim every method { @cursor.search.pool.now == old @cursor.search.pool.now }
+
+  // A decline is never forgotten.
+  claim every method {
+    every name in old @declined { @declined.has(name) }
+  }
+
   // `agree` is the only way to record an agreement.
   claim every method except [agree] {
     every name, moves in @agreed { (old @agreed).get(name) == moves }
   }
+
+spec fn Session.spares_decliners(self, chain: Chain) -> Bool {
+  every move in chain.moves { not @declined.has(move.interpreter) }
+}
 
 // If the previous session was for the same vacancy, whoever declined then is still ruled out.
 pub fn Session.new(
@@ -29,6 +42,10 @@ pub fn Session.new(
   previous: Session?,
 ) -> Session {
   claim if succeeds { result.agreed.is_empty() and result.trial is none }
+  claim if succeeds { result.cursor.search.pool.now == now }
+  claim if succeeds and previous is some(earlier) and earlier.cursor.search.vacancy == vacancy {
+    result.declined == earlier.declined
+  }
 
   declined: Set<Name> = match previous {
     some(earlier) if earlier.cursor.search.vacancy == vacancy => copy earlier.declined
@@ -38,10 +55,23 @@ pub fn Session.new(
   Session { cursor: Cursor(roster, vacancy, depth, now, declined), declined }
 }
 
-pub fn Session.fetch(edit self, count: Int, work: Int) -> List<Offer> { @cursor.fetch(count, work) }
+pub fn Session.fetch(edit self, count: Int, work: Int) -> List<Offer> {
+  claim every offer in result { @spares_decliners(offer.chain) }
+
+  // No offer takes anyone off a job that had begun when the session did.
+  claim every offer in result {
+    every move in offer.chain.moves {
+      every name in move.leaves {
+        @cursor.search.pool.roster.starts_after(name, @cursor.search.pool.now)
+      }
+    }
+  }
+
+  @cursor.fetch(count, work)
+}
 
 pub fn Session.decline(edit self, name: Name) {
-  claim not @agreed.has(name)
+  claim @declined.has(name) and not @agreed.has(name)
 
   @agreed.swap_remove(name)
   if @declined.add(name) { @cursor.rule_out(name) }
@@ -106,6 +136,8 @@ pub fn Session.agreed_chain(self) -> Chain {
       @agreed.get(move.interpreter) is some(moves) and moves.has(move)
     }
   }
+
+  claim if succeeds { @spares_decliners(result) }
 
   // It's handed over exactly when everyone in it has agreed to all that it asks of them.
   claim succeeds
