@@ -2,6 +2,7 @@
 import cores
 import tasks
 import server/rules
+import server/saved_state
 import ./chains { Chain }
 import ./cursor { Offer }
 import ./protocol { SessionRequest }
@@ -23,6 +24,16 @@ pub fn Desk.new() -> Desk { Desk {} }
 
 // Returns the reply.
 pub fn Desk.run(edit self, request: SessionRequest) -> Text {
+  // Only a COMMIT writes, and only the chain that the session has just handed over.
+  claim never uses saved_state.Store except [commit, saved_state.Database.state]
+  claim before commit(chain) {
+    request is :commit and last Session.agreed_chain returned chain
+  }
+
+  // An agreement is recorded only when it's asked for, and a decline is never left out.
+  claim before Session.agree(_, name) { request == :agree(name) }
+  claim if succeeds and request is :decline(name) { Session.decline(_, name) returned _ }
+
   now = minute_of(Clock.now())
   match request {
     :cover(vacancy, depth) => {
@@ -92,7 +103,13 @@ fn fetch(edit session: Session, count: Int) -> Text {
 
 // The chain is checked and applied in one change, so nothing can come between the two.
 fn commit(chain: Chain) {
+  claim saved_state.Database.change.calls.size <= 1
+
   database.change(rules.no_caller(), (roster, tx) => {
+    claim if succeeds {
+      identical(roster, chains.applied(old roster, chain, minute_of(tx.now)))
+    }
+
     roster = chains.applied(roster, chain, minute_of(tx.now))
   })
 }

@@ -188,6 +188,52 @@ test "a chain that's being tried shows only in its own session's previews, and i
   })
 }
 
+// Returns what a coordinator on a new connection can learn, even from a refusal.
+fn replies_to_onlooker(connection: Str) -> List<Text> {
+  sign_in(connection)
+  [
+    "FETCH 5",
+    "COMMIT",
+    "INTERPRETERS",
+    "VACANCIES @00:00 @23:00",
+    "SCHEDULE cy @00:00 @23:00",
+    "ABSENCES di",
+    "PREFERENCES kim",
+    "SHOW exam",
+    "ASSIGN trial ann",
+    "UNASSIGN talk cy",
+    "COVER trial 3",
+    "FETCH 5",
+    "PREVIEW SHOW trial",
+    "TRY 1",
+    "COMMIT",
+    "TRY 2",
+    "PREVIEW SHOW talk",
+  ].map(request => send(connection, request))
+}
+
+test "until a COMMIT, nothing in a session changes any reply to another coordinator" {
+  with_ladder(() => {
+    try_chain("other", 1)
+    at_first = replies_to_onlooker("onlooker")
+    for i, request in [
+      "COVER trial 3",
+      "FETCH 5",
+      "TRY 1",
+      "PREVIEW SHOW talk",
+      "DECLINE di",
+      "AGREE ann",
+      "AGREE bob",
+      "AGREE cy",
+      "CLOSE",
+    ] {
+      expect send("desk", request).starts_with("OK")
+      expect replies_to_onlooker("onlooker {i}") == at_first
+      expect send("other", "TRY 1") == "OK ann,bob,cy"
+    }
+  })
+}
+
 test "a decline ends the trial of a chain that moves that person, and so does a failed TRY" {
   with_ladder(() => {
     try_chain("desk", 1)

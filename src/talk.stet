@@ -5,6 +5,7 @@ import server/auth_throttle
 import server/config
 import server/listener
 import server/rules
+import server/saved_state
 import ./commands
 import ./desk { Desk }
 import ./protocol
@@ -27,6 +28,10 @@ pub const options: listener.Options = listener.Options {
 pub data Settings { tokens: config.Tokens, pair_after_minutes: Int }
 
 pub fn handle_connection(edit connection: listener.Connection, settings: Settings) {
+  // Nothing is read or written for a connection until it has signed in.
+  claim never uses saved_state.Store except [respond]
+  claim before respond { sign_in returned true }
+
   if not sign_in(edit connection, settings.tokens) { return }
 
   var desk = Desk()
@@ -51,6 +56,8 @@ pub fn handle_connection(edit connection: listener.Connection, settings: Setting
 
 // Reads the first line, and returns whether it has a coordinator's token.
 fn sign_in(edit connection: listener.Connection, tokens: config.Tokens) -> Bool {
+  claim if succeeds and result { auth_throttle.verify_token_text returned :valid(_) }
+
   line = connection.read_line(max_line_size).utf8_lossy()
   outcome: auth_throttle.Outcome<Text> = match line.words().list()[..] {
     ["AUTH", token] => auth_throttle.verify_token_text(connection.socket, token, tokens)
