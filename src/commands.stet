@@ -1,13 +1,26 @@
 // The requests that write. Each edits a draft of the roster, which is discarded if it's rejected.
+part effects
+
 import ./jobs { Job }
 import ./protocol { Command }
 import ./queries { listing }
 import ./roster { Roster }
 import ./spans { Minute }
+import ./values { Name }
 
 // Returns the reply.
 pub fn run(edit roster: Roster, command: Command, now: Minute, pair_after_minutes: Int) -> Text {
   claim if succeeds and (old roster).is_sound(now) { roster.is_sound(now) }
+  claim if succeeds { changes_teams(command, old roster, roster, now) }
+
+  // The reply lists the jobs that the interpreter came off.
+  claim if succeeds and command is :mark_absent(_, _) {
+    last Roster.mark_absent returned missed and result == listing(missed)
+  }
+
+  claim if succeeds and command is :set_stance(_, _, _) {
+    last Roster.set_stance returned lost and result == listing(lost)
+  }
 
   match command {
     :set_interpreter(name, skills, rest) => roster.set_interpreter(name, skills, rest, now)

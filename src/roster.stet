@@ -140,6 +140,13 @@ pub fn Roster.set_interpreter(
 // Takes the interpreter off each job in that time that hasn't ended, and returns those jobs.
 pub fn Roster.mark_absent(edit self, name: Name, span: Span, now: Minute) -> List<Name> {
   claim if succeeds and (old self).is_sound(now) { @is_sound(now) }
+  claim if succeeds { @has_released(old self, name, result) }
+  claim if succeeds {
+    every job_name: Name {
+      result.has(job_name)
+        == ((old self).is_on(name, job_name) and (old self).is_ahead_in(job_name, span, now))
+    }
+  }
 
   missed = @jobs_ahead(name, now).filter(found => found.1.span.overlaps(span)).map(found => found.0)
   @release(name, missed)
@@ -203,6 +210,15 @@ pub fn Roster.set_stance(
   now: Minute,
 ) -> List<Name> {
   claim if succeeds and (old self).is_sound(now) { @is_sound(now) }
+  claim if succeeds { @has_released(old self, name, result) }
+  claim if succeeds {
+    every job_name: Name {
+      result.has(job_name)
+        == (stance is :excluded
+          and (old self).is_on(name, job_name)
+          and (old self).is_ahead_for(job_name, client, now))
+    }
+  }
 
   @check_client(client)
   @check_interpreter(name)

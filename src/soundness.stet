@@ -17,6 +17,27 @@ pub spec fn Roster.starts_after(self, job_name: Name, now: Int) -> Bool {
   @jobs.row(job_name) is some(job) and now < job.span.start
 }
 
+// Whether the job has yet to end, and some of it falls in the span.
+pub spec fn Roster.is_ahead_in(self, job_name: Name, span: Span, now: Int) -> Bool {
+  @jobs.row(job_name) is some(job)
+    and now < job.span.end
+    and job.span.start < span.end
+    and span.start < job.span.end
+}
+
+// Whether the job has yet to end, and is for this client.
+pub spec fn Roster.is_ahead_for(self, job_name: Name, client: Name, now: Int) -> Bool {
+  @jobs.row(job_name) is some(job) and now < job.span.end and job.clients.has(client)
+}
+
+// The interpreter has come off just these jobs, and everyone else is where they were.
+pub spec fn Roster.has_released(self, before: Roster, name: Name, job_names: [Name]) -> Bool {
+  every who: Name, job_name: Name {
+    @is_on(who, job_name)
+      == (before.is_on(who, job_name) and not (who == name and job_names.has(job_name)))
+  }
+}
+
 // They have the job's skills, aren't absent for any of it, and none of its clients has excluded
 // them.
 pub spec fn Roster.is_fit(self, name: Name, job: Job) -> Bool {

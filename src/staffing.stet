@@ -25,6 +25,10 @@ pub fn Roster.jobs_during(self, name: Name, span: Span) -> List<(Name, Job)> {
 
 // Returns the interpreter's jobs that haven't ended.
 fn Roster.jobs_ahead(self, name: Name, now: Minute) -> List<(Name, Job)> {
+  claim every found in result {
+    @jobs.row(found.0) == some(found.1) and found.1.team.has(name) and now < found.1.span.end
+  }
+
   claim every job_name: Name {
     if @jobs.row(job_name) is some(job) and job.team.has(name) and now < job.span.end {
       result.has((job_name, job))
@@ -148,12 +152,7 @@ pub fn Roster.release(edit self, name: Name, job_names: [Name]) {
     }
   }
 
-  claim if succeeds {
-    every who: Name, job_name: Name {
-      @is_on(who, job_name)
-        == ((old self).is_on(who, job_name) and not (who == name and job_names.has(job_name)))
-    }
-  }
+  claim if succeeds { @has_released(old self, name, job_names) }
 
   for job_name in job_names { @unassign(job_name, name) }
 }
