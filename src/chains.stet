@@ -46,6 +46,7 @@ spec fn is_current(roster: Roster, move: Move, found_at: Revision) -> Bool {
 // nothing behind, and a caller can look at the result without saving it.
 pub fn applied(roster: Roster, chain: Chain, now: Minute) -> Roster {
   claim if succeeds and roster.is_sound(now) { result.is_sound(now) }
+  claim if succeeds { result.has_same_facts(roster) }
 
   // Every job needs as many people as before and has no fewer, and the vacancy is covered.
   claim if succeeds {
@@ -102,6 +103,7 @@ pub fn applied(roster: Roster, chain: Chain, now: Minute) -> Roster {
 }
 
 fn leave_jobs(edit roster: Roster, moves: [Move]) {
+  claim if succeeds { roster.has_same_facts(old roster) }
   claim if succeeds {
     every now: Int {
       if (old roster).is_sound(now) { roster.is_sound(now) }
@@ -129,6 +131,7 @@ fn leave_jobs(edit roster: Roster, moves: [Move]) {
 }
 
 fn take_jobs(edit roster: Roster, moves: [Move]) {
+  claim if succeeds { roster.has_same_facts(old roster) }
   claim if succeeds {
     every now: Int {
       if (old roster).is_sound(now) { roster.is_sound(now) }

@@ -12,6 +12,13 @@ import ./values { Name }
 pub fn run(edit roster: Roster, command: Command, now: Minute, pair_after_minutes: Int) -> Text {
   claim if succeeds and (old roster).is_sound(now) { roster.is_sound(now) }
   claim if succeeds { changes_teams(command, old roster, roster, now) }
+  claim if succeeds { changes_stances(command, old roster, roster) }
+  claim if succeeds { changes_absences(command, old roster, roster) }
+  claim if succeeds { changes_terms(command, old roster, roster) }
+  claim if succeeds { changes_trips(command, old roster, roster) }
+  claim if succeeds {
+    changes_bookings(command, old roster, roster, pair_after_minutes)
+  }
 
   // The reply lists the jobs that the interpreter came off.
   claim if succeeds and command is :mark_absent(_, _) {

@@ -148,6 +148,15 @@ pub fn Roster.mark_absent(edit self, name: Name, span: Span, now: Minute) -> Lis
     }
   }
 
+  claim if succeeds {
+    every who: Name, minute: Int {
+      @is_absent(who, minute)
+        == ((old self).is_absent(who, minute) or (who == name and span.has(minute)))
+    }
+  }
+
+  claim if succeeds { @has_same_terms(old self) and @has_same_bookings(old self) }
+
   missed = @jobs_ahead(name, now).filter(found => found.1.span.overlaps(span)).map(found => found.0)
   @release(name, missed)
   @set_absences(name, @absences_outside(name, span) + [span])
@@ -161,10 +170,29 @@ pub fn Roster.mark_present(edit self, name: Name, span: Span) {
     }
   }
 
+  claim if succeeds {
+    every who: Name, minute: Int {
+      @is_absent(who, minute)
+        == ((old self).is_absent(who, minute) and not (who == name and span.has(minute)))
+    }
+  }
+
   @set_absences(name, @absences_outside(name, span))
 }
 
 fn Roster.absences_outside(self, name: Name, span: Span) -> List<Span> {
+  claim if succeeds {
+    every minute: Int {
+      spans.any_has(result, minute) == (@is_absent(name, minute) and not span.has(minute))
+    }
+  }
+
+  claim if succeeds {
+    @interpreters.row(name) is some(interpreter) and every part in result {
+      any whole in interpreter.absences { whole.start <= part.start and part.end <= whole.end }
+    }
+  }
+
   @interpreter(name).absences.flat_map(absence => absence.without(span))
 }
 
@@ -319,6 +347,12 @@ pub fn Roster.cancel_job(edit self, name: Name) {
       if (old self).is_sound(now) { @is_sound(now) }
     }
   }
+
+  claim if succeeds {
+    @jobs.row(name) is none and @jobs.differs_only_at(old @jobs, name)
+  }
+
+  claim if succeeds { @has_same_terms(old self) and @has_same_absences(old self) }
 
   for member in @job(name).team { @note_schedule_change(member) }
   @jobs.remove(name)

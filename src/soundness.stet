@@ -49,7 +49,7 @@ pub spec fn Roster.is_fit(self, name: Name, job: Job) -> Bool {
     and (every client in job.clients { @stances.row((client, name)) is not some(:excluded) })
 }
 
-spec fn Roster.trip(self, from: Name, to: Name) -> Int {
+pub spec fn Roster.trip(self, from: Name, to: Name) -> Int {
   if from == to { 0 } else { @routes.row((from, to)) else 720 }
 }
 
@@ -76,6 +76,48 @@ pub spec fn Roster.is_sound(self, now: Int) -> Bool {
       @can_work(name, job_name, job)
     }
   }
+}
+
+// ## What coordinators have loaded, which soundness is judged by
+
+pub spec fn Roster.stance_on(self, client: Name, name: Name) -> Stance {
+  @stances.row((client, name)) else :neutral
+}
+
+pub spec fn Roster.is_absent(self, name: Name, minute: Int) -> Bool {
+  @interpreters.row(name) is some(interpreter) and spans.any_has(interpreter.absences, minute)
+}
+
+pub spec fn Roster.terms_of(self, name: Name) -> (List<Name>, RestMinutes)? {
+  if @interpreters.row(name) is some(found) { (found.skills, found.rest) } else { none }
+}
+
+// A job without its team or its mark.
+pub spec fn Roster.booking(self, job_name: Name) -> Job? {
+  if @jobs.row(job_name) is some(job) { Job { ..job, team: [], changed_at: 0 } } else { none }
+}
+
+spec fn Roster.has_same_terms(self, before: Roster) -> Bool {
+  every name: Name { @terms_of(name) == before.terms_of(name) }
+}
+
+spec fn Roster.has_same_absences(self, before: Roster) -> Bool {
+  every name: Name {
+    @interpreters.row(name)?.absences == before.interpreters.row(name)?.absences
+  }
+}
+
+spec fn Roster.has_same_bookings(self, before: Roster) -> Bool {
+  every job_name: Name { @booking(job_name) == before.booking(job_name) }
+}
+
+// Only teams and marks differ.
+pub spec fn Roster.has_same_facts(self, before: Roster) -> Bool {
+  identical(@stances, before.stances)
+    and identical(@routes, before.routes)
+    and @has_same_terms(before)
+    and @has_same_absences(before)
+    and @has_same_bookings(before)
 }
 
 pub proof fn new_roster_is_sound(now: Int) { claim Roster {}.is_sound(now) }

@@ -11,8 +11,20 @@ pub fn Span.minutes(self) -> Int { @end - @start }
 
 pub fn Span.overlaps(self, other: Span) -> Bool { @start < other.end and other.start < @end }
 
+pub spec fn Span.has(self, minute: Int) -> Bool { @start <= minute < @end }
+
+pub spec fn any_has(spans: [Span], minute: Int) -> Bool {
+  any span in spans { span.has(minute) }
+}
+
 // Returns what's left before and after the other span.
 pub fn Span.without(self, other: Span) -> List<Span> {
+  claim every minute: Int {
+    any_has(result, minute) == (@has(minute) and not other.has(minute))
+  }
+
+  claim every part in result { @start <= part.start and part.end <= @end }
+
   var parts = List<Span>()
   if @start < other.start {
     parts.push(Span { start: @start, end: min(@end, other.start) })
