@@ -1,4 +1,6 @@
+import random
 import ./helpers { roster_after, send }
+import ./roster_model { Exchange, Model }
 
 test "a rejected request is told why" {
   var roster = roster_after(["CLIENT kim", "JOB exam kim clinic @09:00 @10:00 asl"])
@@ -181,4 +183,51 @@ test "calling in sick frees the jobs in that time, and keeps the interpreter off
 
   expect send(edit roster, "PRESENT ann @09:30 @12:00") == "OK"
   expect send(edit roster, "ASSIGN lees ann") == "OK"
+}
+
+// ## Against the model
+
+// Returns the first word of the request and the first two of the reply.
+fn play(edit roster: Roster, exchange: Exchange) -> Text {
+  reply = send(edit roster, exchange.request)
+  accepted: Text? = if reply.starts_with("ERR ") { none } else { reply }
+  expect (exchange.request, accepted) == (exchange.request, exchange.reply)
+  "{exchange.request.cut(' ').0} {reply.words().list().first_items(2).join(" ")}"
+}
+
+// Returns how many commands had each outcome.
+fn compare_with_model(seed: Int, steps: Int) -> Map<Text, Int> {
+  var rng = random.new(seed), model = Model(), outcomes = Map<Text, Int>()
+  var roster = roster_after(roster_model.first_requests().map(line => line[..]))
+  for _ in 0..steps {
+    outcomes.increment(play(edit roster, model.command(edit rng)))
+    for query in model.queries(edit rng) { _ = play(edit roster, query) }
+  }
+
+  outcomes
+}
+
+test "just the commands that the model allows are accepted, and the listings agree with it" {
+  set_time_limit(120s)
+  outcomes = compare_with_model(1, 10_000)
+
+  // The run has to reach each of the harder outcomes.
+  for outcome in [
+    "ABSENT OK 2",
+    "PREFERENCE OK 2",
+    "ASSIGN ERR absent",
+    "ASSIGN ERR clash",
+    "ASSIGN ERR covered",
+    "ASSIGN ERR excluded",
+    "ASSIGN ERR unskilled",
+    "INTERPRETER ERR clash",
+    "INTERPRETER ERR unskilled",
+    "TRAVEL ERR clash",
+  ] {
+    expect (outcomes.get(outcome) else 0) >= 2
+  }
+}
+
+test "the commands agree with the model in other runs" (seed: Int) {
+  _ = compare_with_model(seed, 100)
 }

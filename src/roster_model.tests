@@ -1,0 +1,213 @@
+// A slow, plain model of the commands, written from the rules in README.md and NOTES.md. It calls
+// nothing of the server's. The claims say what an accepted command does, and this says which ones
+// have to be accepted.
+import random
+
+const people = 3
+const clients = 2
+const places = 3
+const job_count = 6
+
+// Times are hours, counted so that the day of the tests begins at 48. The rest are numbers too.
+const now = 48 + 6
+const hours_in_all = 120
+
+data Hours { start: Int, end: Int }
+data Person { is_certified: Bool = true, rest: Int = 0, away: Set<Int> = Set() }
+
+data Task {
+  clients: List<Int>,
+  place: Int,
+  hours: Hours,
+  needs_certificate: Bool,
+  team: List<Int> = [],
+}
+
+pub type Model {
+  people: List<Person> = List.filled(people, Person {}),
+  tasks: Map<Int, Task> = Map(),
+  exclusions: Set<(Int, Int)> = Set(),
+  travel: Map<(Int, Int), Int> = Map(),
+}
+
+// The reply is none if the request has to be rejected.
+pub data Exchange { request: Text, reply: Text? }
+
+pub fn Model.new() -> Model { Model {} }
+
+pub fn first_requests() -> List<Text> {
+  List.filled_by(people, who => "INTERPRETER {who} legal 0")
+    + List.filled_by(clients, client => "CLIENT {client}")
+}
+
+// ## The rules
+
+fn Hours.overlaps(self, other: Hours) -> Bool { max(@start, other.start) < min(@end, other.end) }
+
+fn Task.seats(self) -> Int {
+  if @hours.end - @hours.start > 1 { 2 } else { 1 }
+}
+
+fn Model.can_work(self, who: Int, job: Int) -> Bool {
+  (person, task) = (@people[who], @tasks[job])
+  (person.is_certified or not task.needs_certificate)
+    and not person.away.any(hour => task.hours.start <= hour < task.hours.end)
+    and not task.clients.any(client => @exclusions.has((client, who)))
+    and @tasks.all((other_job, other) => {
+      gap = max(task.hours.start, other.hours.start) - min(task.hours.end, other.hours.end)
+      trip = if task.place == other.place {
+        0
+      } else {
+        @travel.get((task.place, other.place)) else 12
+      }
+
+      other_job == job or not other.team.has(who) or gap >= trip + person.rest
+    })
+}
+
+fn Model.is_sound(self) -> Bool {
+  @tasks.all((job, task) => task.hours.end <= now or task.team.all(who => @can_work(who, job)))
+}
+
+// Returns the jobs that pass the test, by their start and then by name.
+fn Model.jobs(self, is_wanted: fn(Task) -> Bool) -> List<Int> {
+  @tasks.keys()
+    .filter(job => is_wanted(@tasks[job]))
+    .sorted_by(job => (@tasks[job].hours.start, job))
+}
+
+fn Model.release(edit self, who: Int, is_lost: fn(Task) -> Bool) -> Text {
+  lost = @jobs(task => task.team.has(who) and now < task.hours.end and is_lost(task))
+  for job in lost { @tasks[job].team.retain(member => member != who) }
+  listing(lost.map(job => "{job}"))
+}
+
+// ## Words
+
+fn listing(lines: List<Text>) -> Text { "OK {lines.size}{lines.map(line => "\n{line}").join("")}" }
+
+fn list_word(numbers: [Int]) -> Text {
+  if numbers.is_empty() { "-" } else { numbers.map(number => "{number}").join(",") }
+}
+
+fn skill_word(is_certified: Bool) -> Str {
+  if is_certified { "legal" } else { "-" }
+}
+
+fn Hours.words(self) -> Text {
+  days = ["02-28", "02-29", "03-01", "03-02", "03-03"]
+  [@start, @end].map(hour => "2040-{days[hour / 24]}T{(hour % 24).zero_pad(2)}:00Z").join(" ")
+}
+
+fn Task.words(self) -> Text {
+  "{list_word(@clients)} {@place} {@hours.words()} {skill_word(@needs_certificate)}"
+}
+
+fn Model.job_listing(self, is_wanted: fn(Task) -> Bool) -> Text {
+  listing(@jobs(is_wanted).map(job => {
+    task = @tasks[job]
+    "{job} {task.words()} {task.team.size}/{task.seats()} {list_word(task.team)}"
+  }))
+}
+
+// ## Drawing requests
+
+// Most spans are short and close to now. The others reach the limits of a job, a trip and a rest.
+fn draw_hours(edit rng: random.Rng) -> Hours {
+  start = if rng.below(4) > 0 { now - 4 + rng.below(12) } else { rng.below(hours_in_all - 24) }
+  Hours { start, end: start + if rng.below(8) > 0 { 1 + rng.below(2) } else { 24 } }
+}
+
+fn draw_gap(edit rng: random.Rng) -> Int {
+  if rng.below(5) > 0 { rng.below(3) } else { 12 }
+}
+
+// Draws a command, and carries it out if the rules allow it.
+pub fn Model.command(edit self, edit rng: random.Rng) -> Exchange {
+  var draft = copy self
+  exchange = draft.try_command(edit rng)
+  if exchange.reply is none or not draft.is_sound() { return Exchange { ..exchange, reply: none } }
+  self = draft
+  exchange
+}
+
+fn answer(request: Text, is_allowed: Bool, reply: Text = "OK") -> Exchange {
+  Exchange { request, reply: if is_allowed { reply } else { none } }
+}
+
+fn Model.try_command(edit self, edit rng: random.Rng) -> Exchange {
+  (who, job, client) = (rng.below(people), rng.below(job_count), rng.below(clients))
+  (place, hours, has_job) = (rng.below(places), draw_hours(edit rng), @tasks.has(job))
+  match rng.below(24) {
+    0 | 1 => {
+      (is_certified, rest) = (rng.below(3) > 0, draw_gap(edit rng))
+      @people[who] = Person { ..@people[who], is_certified, rest }
+      answer("INTERPRETER {who} {skill_word(is_certified)} {60 * rest}", true)
+    }
+    2 => {
+      for hour in hours.start..hours.end { @people[who].away.add(hour) }
+      answer(
+        "ABSENT {who} {hours.words()}",
+        true,
+        @release(who, task => task.hours.overlaps(hours)),
+      )
+    }
+    3 | 4 => {
+      @people[who].away.retain(hour => not (hours.start <= hour < hours.end))
+      answer("PRESENT {who} {hours.words()}", true)
+    }
+    5 => {
+      @exclusions.add((client, who))
+      reply = @release(who, task => task.clients.has(client))
+      answer("PREFERENCE {client} {who} excluded", true, reply)
+    }
+    6 | 7 => {
+      @exclusions.swap_remove((client, who))
+      stance = if rng.below(2) == 0 { "preferred" } else { "neutral" }
+      answer("PREFERENCE {client} {who} {stance}", true, "OK 0")
+    }
+    8..=10 => {
+      (other, trip) = (rng.below(places), draw_gap(edit rng))
+      for route in [(place, other), (other, place)] { @travel[route] = trip }
+      answer("TRAVEL {place} {other} {60 * trip}", place != other)
+    }
+    11..=13 => {
+      served = List.filled_by(clients, each => each).filter(_ => rng.below(2) == 0)
+      task = Task { clients: served, place, hours, needs_certificate: rng.below(3) == 0 }
+      @tasks[job] = task
+      answer("JOB {job} {task.words()}", not has_job, "OK {task.seats()}")
+    }
+    14 => answer("CANCEL {job}", @tasks.swap_remove(job) is not none)
+    15 => {
+      is_on = has_job and @tasks[job].team.has(who)
+      if is_on { @tasks[job].team.retain(member => member != who) }
+      answer("UNASSIGN {job} {who}", is_on)
+    }
+    else => {
+      fits = has_job
+        and not @tasks[job].team.has(who)
+        and @tasks[job].team.size < @tasks[job].seats()
+        and @can_work(who, job)
+      if fits { @tasks[job].team.push(who) }
+      answer("ASSIGN {job} {who}", fits)
+    }
+  }
+}
+
+// Draws a span, and returns each listing of the jobs in it.
+pub fn Model.queries(self, edit rng: random.Rng) -> List<Exchange> {
+  hours = if rng.below(2) == 0 {
+    draw_hours(edit rng)
+  } else {
+    Hours { start: 0, end: hours_in_all - 1 }
+  }
+
+  vacancies = @job_listing(task => task.team.size < task.seats() and task.hours.overlaps(hours))
+  var exchanges: List<Exchange> = [answer("VACANCIES {hours.words()}", true, vacancies)]
+  for who in 0..people {
+    schedule = @job_listing(task => task.team.has(who) and task.hours.overlaps(hours))
+    exchanges.push(answer("SCHEDULE {who} {hours.words()}", true, schedule))
+  }
+
+  exchanges
+}
