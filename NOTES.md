@@ -48,3 +48,8 @@ SPEC.md is a short brief. These are the guesses that its owner should confirm.
   line 8,192 bytes, a chain 16 moves, a FETCH 1,000 chains and a listing 10,000 jobs.
 - Quotas: 2,000 interpreters with 1,000 absences each, 100,000 clients, 500,000 jobs (ended ones count
   until they're canceled), a million routes, a million preferences, and 10,000 chains in a session.
+- ABSENT and an exclusion list every job that they free, even if that's over 10,000. Like any change,
+  each may save up to 64 MiB, which is some 15,000 of the largest jobs. Past that it gets `ERR down` and
+  changes nothing, so send ABSENT for shorter spans first.
+- A full quota refuses whatever needs one more entry, even a sick call, an exclusion, or a PRESENT that
+  would split an absence in two.

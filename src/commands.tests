@@ -35,6 +35,21 @@ test "a rejected request is told why" {
   }
 }
 
+test "a name, a list, a job, a trip and a rest may each be as large as its limit" {
+  var roster = Roster()
+  skills = List.filled_by(33, i => "s{i}")
+  for (line, reply) in [
+    ("CLIENT {"x".repeat(64)}", "OK"),
+    ("CLIENT {"x".repeat(65)}", "ERR bad name"),
+    ("INTERPRETER ann {skills[..32].join(",")} 720", "OK"),
+    ("INTERPRETER ann {skills.join(",")} 720", "ERR bad list"),
+    ("TRAVEL hall clinic 720", "OK"),
+    ("JOB vigil - hall @11:00 2040-03-02T11:00Z -", "OK 2"),
+  ] {
+    expect send(edit roster, line) == reply
+  }
+}
+
 test "a job of over an hour needs a pair" {
   var roster = roster_after(["CLIENT kim", "CLIENT lee"])
   expect send(edit roster, "JOB exam kim clinic @09:00 @10:00 asl") == "OK 1"

@@ -72,6 +72,14 @@ test "a bad argument keeps the connection open, and a line that isn't a command 
   })
 }
 
+test "a line may have 8,192 bytes" {
+  with_server(() => {
+    sign_in("desk")
+    expect send("desk", "INTERPRETERS".pad_end(8_192)) == "OK 0"
+    expect send("desk", "INTERPRETERS".pad_end(8_193)) == "ERR bad line"
+  })
+}
+
 test "the operator chooses which jobs are long enough to need a pair" {
   settings = ["TOKENS=dana:{token}", "--listen", "127.0.0.1:8090", "--pair-after", "120"]
   scenarios.run(main, settings: settings.map(setting => setting[..]), () => {

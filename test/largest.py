@@ -5,61 +5,15 @@ The test runner sets PROGRAM and PORT. JOBS is how many jobs to load, three a da
 """
 import datetime
 import os
-import socket
-import subprocess
 import time
 from concurrent.futures import ThreadPoolExecutor
 
-TOKEN = "0123456789abcdef0123"
-PORT = int(os.environ["PORT"])
+from harness import ALWAYS, Client, load, start_server
+
 JOBS = int(os.environ.get("JOBS", 6_000))
 RUNGS = 16  # The deepest chain, which only these specialists can make.
 GENERALISTS = 2_000 - RUNGS
 PLACES = 20
-
-
-class Client:
-    def __init__(self):
-        self.file = socket.create_connection(("127.0.0.1", PORT), timeout=120).makefile("rw")
-        assert self.ask(f"AUTH {TOKEN}") == "OK dana"
-
-    def ask(self, request):
-        self.file.write(request + "\n")
-        self.file.flush()
-        return self.file.readline().strip()
-
-    def timed(self, request):
-        began = time.monotonic()
-        reply = self.ask(request)
-        print(f"{time.monotonic() - began:7.3f}s  {request[:60]} -> {reply[:40]}", flush=True)
-        return reply
-
-    def listing(self, request):
-        head = self.timed(request)
-        return head, [self.file.readline().strip() for _ in range(int(head.split()[1]))]
-
-
-def start_server():
-    server = subprocess.Popen(
-        [os.environ["PROGRAM"], "--listen", f"127.0.0.1:{PORT}"],
-        env={**os.environ, "TOKENS": f"dana:{TOKEN}"},
-        stdout=subprocess.PIPE,
-    )
-    assert server.stdout.readline().startswith(b"listening")
-    return server
-
-
-def load(requests):
-    """Sends the requests over many connections, so that they share their disk syncs."""
-
-    def send_share(share):
-        client = Client()
-        for request in requests[share::16]:
-            reply = client.ask(request)
-            assert reply.startswith("OK"), (request, reply)
-
-    with ThreadPoolExecutor(16) as pool:
-        list(pool.map(send_share, range(16)))
 
 
 def hours(day, start, end):
@@ -151,14 +105,14 @@ def prepare_slowly():
 
 
 def change_schedules():
-    desk, always = Client(), "1970-01-01T00:00Z 9999-12-31T23:59Z"
+    desk = Client()
     assert desk.ask("INTERPRETER one-too-many - 0") == "ERR full interpreters"
     assert desk.listing("INTERPRETERS")[0] == "OK 2000"
     assert desk.timed("TRAVEL s0 s4 20") == "OK"
     assert desk.timed(f"INTERPRETER p{GENERALISTS - 1} asl 11") == "OK"
-    assert desk.listing(f"VACANCIES {always}")[0] == "OK 2"
-    booked = desk.listing(f"SCHEDULE p0 {always}")[0]
-    assert desk.listing(f"ABSENT p0 {always}")[0] == booked
+    assert desk.listing(f"VACANCIES {ALWAYS}")[0] == "OK 2"
+    booked = desk.listing(f"SCHEDULE p0 {ALWAYS}")[0]
+    assert desk.listing(f"ABSENT p0 {ALWAYS}")[0] == booked
     assert len(desk.listing("PREFERENCE kim p1 excluded")[1]) >= 3
 
 
