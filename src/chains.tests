@@ -71,6 +71,30 @@ test "a change to other schedules doesn't stop the chain" {
   expect outcome(roster, chain, now()) == "ann bob cy"
 }
 
+test "new rest, travel or preferences don't make a chain stale, but it has to keep their rules" {
+  (request, expected) = each(
+    ("INTERPRETER cy - 30", "ann bob cy"),
+    ("INTERPRETER cy - 31", "ERR clash cy talk lunch"),
+    ("TRAVEL hall cafe 50", "ann bob cy"),
+    ("TRAVEL hall cafe 51", "ERR clash cy talk lunch"),
+    ("PREFERENCE kim cy preferred", "ann bob cy"),
+    ("UNASSIGN lunch di", "ann bob cy"),  // Only Cy's partner has a new schedule.
+  )
+  var roster = ladder_roster()
+  for line in [
+    "TRAVEL hall cafe 30",
+    "JOB lunch - cafe @11:00 @13:00 -",
+    "ASSIGN lunch cy",
+    "ASSIGN lunch di",
+  ] {
+    expect send(edit roster, line).starts_with("OK")
+  }
+
+  chain = whole_chain(roster)
+  expect send(edit roster, request).starts_with("OK")
+  expect outcome(roster, chain, now()) == expected
+}
+
 test "nobody is taken off a job that has begun, and a job that has ended can't be covered" {
   roster = ladder_roster()
   expect outcome(roster, whole_chain(roster), at("08:59")) == "ann bob cy"

@@ -41,6 +41,14 @@ test "only a client that has signed in may stay silent for long" {
   })
 }
 
+test "a coordinator's connection is closed after four silent hours" {
+  with_server(() => {
+    sign_in("desk")
+    expect not write_bytes("desk", "", 4h - 1m).is_closed()
+    expect write_bytes("desk", "", 2m).is_closed()
+  })
+}
+
 test "confirmed writes survive a power failure" {
   with_server(() => {
     sign_in("before")
@@ -350,11 +358,58 @@ test "if the last schedule in a chain changes during the phone calls, none of th
   })
 }
 
+// Sets the server's clock to this time on the day of the jobs.
+fn set_clock(time_of_day: Str) {
+  moment = time.parse("2040-03-01T{time_of_day}Z") else panic("it's a time")
+  move_clock(moment - Clock.now())
+}
+
+test "from the minute that a job begins, no chain that empties it is offered, tried or previewed" {
+  with_ladder(() => {
+    set_clock("08:59:30")
+    try_chain("desk", 1)
+    expect teams("desk", "PREVIEW SHOW") == "ann bob cy"
+
+    set_clock("09:00:00")
+    expect send("desk", "PREVIEW SHOW trial") == "ERR begun exam"
+    expect send("desk", "TRY 2") == "ERR begun exam"
+    expect send("desk", "COVER trial 3") == "OK"
+    expect send("desk", "FETCH 5") == "OK 0 end"
+  })
+}
+
+test "a job can be covered or called off until the minute that it ends" {
+  with_ladder(() => {
+    expect send("desk", "INTERPRETER zoe legal 0") == "OK"
+    set_clock("09:59:30")
+    for (request, reply) in [
+      ("COVER trial 3", "OK"),
+      ("FETCH 5", "OK 1 end\n1 zoe:trial:-"),
+      ("TRY 1", "OK zoe"),
+      ("AGREE zoe", "OK -"),
+      ("ABSENT ann @00:00 @23:00", "OK 1\nexam"),
+    ] {
+      expect send("desk", request) == reply
+    }
+
+    set_clock("10:00:00")
+    for (request, reply) in [
+      ("COMMIT", "ERR ended trial"),
+      ("COVER trial 3", "ERR ended trial"),
+      ("ABSENT bob @00:00 @23:00", "OK 0"),
+      ("PREFERENCE kim bob excluded", "OK 0"),
+    ] {
+      expect send("desk", request) == reply
+    }
+
+    expect teams("other") == "- - bob"
+  })
+}
+
 test "a chain isn't applied if one of its jobs begins during the phone calls" {
   with_ladder(() => {
     agree_to_chain("desk", 1)
-    start_of_jobs = time.parse("2040-03-01T09:00:00Z") else panic("it's a time")
-    move_clock(start_of_jobs - Clock.now())
+    set_clock("09:00:00")
     expect send("desk", "COMMIT") == "ERR begun exam"
     expect teams("other") == unchanged
   })

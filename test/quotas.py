@@ -63,6 +63,24 @@ def fill_absences():
     expect(("CANCEL night", "OK"))
 
 
+def fill_session():
+    """Any two of the free people can work the job, which makes millions of chains."""
+    desk, numbers = Client(), []
+    assert desk.ask(f"JOB pair - hall {span(-600, 120)} -") == "OK 2"
+    assert desk.timed("COVER pair 2") == "OK"
+    while len(numbers) < 10_000:
+        chains = desk.listing("FETCH 700")[1]
+        assert len(chains) <= 700
+        numbers += [int(chain.split()[0]) for chain in chains]
+    assert numbers == list(range(1, 10_001))
+    assert desk.ask("FETCH 1") == "ERR full chains"
+    assert desk.ask("TRY 10000").startswith("OK ")
+
+    assert desk.timed("DECLINE p0") == "OK"
+    assert desk.ask("FETCH 1").startswith("OK ")
+    expect(("CANCEL pair", "OK"))
+
+
 def fill_listings():
     """Every name and list is as long as it can be, so a listing has over 40 MB."""
     names = [longest(f"j{i}") for i in range(10_001)]
@@ -125,6 +143,7 @@ server = start_server()
 try:
     fill_clients()
     fill_absences()
+    fill_session()
     fill_listings()
     if IS_FULL:
         fill_preferences()
