@@ -47,6 +47,7 @@ spec fn is_current(roster: Roster, move: Move, found_at: Revision) -> Bool {
 pub fn applied(roster: Roster, chain: Chain, now: Minute) -> Roster {
   claim if succeeds and roster.is_sound(now) { result.is_sound(now) }
   claim if succeeds { result.has_same_facts(roster) }
+  claim if succeeds { result.marks_changes(roster) }
 
   // Every job needs as many people as before and has no fewer, and the vacancy is covered.
   claim if succeeds {
@@ -104,6 +105,7 @@ pub fn applied(roster: Roster, chain: Chain, now: Minute) -> Roster {
 
 fn leave_jobs(edit roster: Roster, moves: [Move]) {
   claim if succeeds { roster.has_same_facts(old roster) }
+  claim if succeeds { roster.marks_changes(old roster) }
   claim if succeeds {
     every now: Int {
       if (old roster).is_sound(now) { roster.is_sound(now) }
@@ -132,6 +134,7 @@ fn leave_jobs(edit roster: Roster, moves: [Move]) {
 
 fn take_jobs(edit roster: Roster, moves: [Move]) {
   claim if succeeds { roster.has_same_facts(old roster) }
+  claim if succeeds { roster.marks_changes(old roster) }
   claim if succeeds {
     every now: Int {
       if (old roster).is_sound(now) { roster.is_sound(now) }

@@ -62,15 +62,17 @@ pub const database = saved_state.Database<Roster>.new()
 pub Roster is saved_state.Stored {
   fn rules(before: Roster, after: Roster, edit tx: saved_state.Tx) {
     // A chain is known to be stale by these marks, so no change may leave them out.
-    tx.guard_rule("the revision never goes back", after.revision >= before.revision)
-    tx.guard_rule(
+    kept_revision = tx.keeps_rule("the revision never goes back", after.revision >= before.revision)
+    proved require kept_revision
+    kept_job_marks = tx.keeps_rule(
       "a change to a job is marked on it, and on whoever joins or leaves it",
       after.jobs.all_changes(
         before.jobs,
         (_, was, job) => after.marks_job_change(before, was, job),
       ),
     )
-    tx.guard_rule(
+    proved require kept_job_marks
+    kept_absence_marks = tx.keeps_rule(
       "a change to an interpreter's absences is marked on them",
       after.interpreters.all_changes(before.interpreters, (name, was, now) => {
         was is none
@@ -78,6 +80,7 @@ pub Roster is saved_state.Stored {
           or after.is_marked_since(before, name)
       }),
     )
+    proved require kept_absence_marks
 
     // Every change that the server can make keeps the roster sound.
     if not tx.skips_proof {
@@ -156,6 +159,7 @@ pub fn Roster.mark_absent(edit self, name: Name, span: Span, now: Minute) -> Lis
   }
 
   claim if succeeds { @has_same_terms(old self) and @has_same_bookings(old self) }
+  claim if succeeds { @marks_changes(old self) }
 
   missed = @jobs_ahead(name, now).filter(found => found.1.span.overlaps(span)).map(found => found.0)
   @release(name, missed)
@@ -353,6 +357,7 @@ pub fn Roster.cancel_job(edit self, name: Name) {
   }
 
   claim if succeeds { @has_same_terms(old self) and @has_same_absences(old self) }
+  claim if succeeds { @marks_changes(old self) }
 
   for member in @job(name).team { @note_schedule_change(member) }
   @jobs.remove(name)

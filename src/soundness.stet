@@ -120,6 +120,27 @@ pub spec fn Roster.has_same_facts(self, before: Roster) -> Bool {
     and @has_same_bookings(before)
 }
 
+// Each job and schedule that differs from before is marked with a later revision.
+pub spec fn Roster.marks_changes(self, before: Roster) -> Bool {
+  @revision >= before.revision
+    and (every job_name: Name {
+      if @jobs.row(job_name) is some(job) {
+        before.jobs.row(job_name) == some(job) or job.changed_at > before.revision
+      }
+    })
+    and (every name: Name, job_name: Name {
+      @is_on(name, job_name) == before.is_on(name, job_name)
+        or (@interpreters.row(name) is some(mover) and mover.changed_at > before.revision)
+    })
+    and (every name: Name {
+      if before.interpreters.row(name) is some(was) {
+        @interpreters.row(name) is some(now)
+          and (now.changed_at > before.revision
+            or (now.changed_at == was.changed_at and now.absences == was.absences))
+      }
+    })
+}
+
 pub proof fn new_roster_is_sound(now: Int) { claim Roster {}.is_sound(now) }
 
 pub proof fn stays_sound_as_time_passes(roster: Roster, now: Int, later: Int) {

@@ -87,6 +87,7 @@ fn Roster.check_can_work(self, name: Name, job_name: Name, job: Job) {
 // This is the only way onto a job's team.
 pub fn Roster.assign(edit self, job_name: Name, name: Name) {
   claim if succeeds { @has_same_facts(old self) }
+  claim if succeeds { @marks_changes(old self) }
   claim if succeeds {
     every now: Int {
       if (old self).is_sound(now) { @is_sound(now) }
@@ -118,6 +119,7 @@ pub fn Roster.assign(edit self, job_name: Name, name: Name) {
 
 pub fn Roster.unassign(edit self, job_name: Name, name: Name) {
   claim if succeeds { @has_same_facts(old self) }
+  claim if succeeds { @marks_changes(old self) }
   claim if succeeds {
     every now: Int {
       if (old self).is_sound(now) { @is_sound(now) }
@@ -142,6 +144,7 @@ pub fn Roster.unassign(edit self, job_name: Name, name: Name) {
 // Takes the interpreter off these jobs.
 pub fn Roster.release(edit self, name: Name, job_names: [Name]) {
   claim if succeeds { @has_same_facts(old self) }
+  claim if succeeds { @marks_changes(old self) }
   claim if succeeds {
     every now: Int {
       if (old self).is_sound(now) { @is_sound(now) }
