@@ -24,6 +24,18 @@ pub type Pool {
   claim every _, known in @cache {
     every candidate in known { @may_move(candidate.interpreter, candidate.clashes) }
   }
+  claim every job_name, known in @cache { is_best_first(@roster, job_name, known) }
+
+spec fn votes(roster: Roster, name: Name, job: Job) -> Int {
+  job.clients.count(client => roster.stance_on(client, name) is :preferred)
+}
+
+// Nobody comes before someone whom more of the job's clients prefer.
+spec fn is_best_first(roster: Roster, job_name: Name, found: [Candidate]) -> Bool {
+  roster.jobs.row(job_name) is some(job) and every i in 1..found.size {
+    votes(roster, found[i - 1].interpreter, job) >= votes(roster, found[i].interpreter, job)
+  }
+}
 
 pub spec fn Pool.has(self, name: Name) -> Bool {
   any entry in @interpreters { entry.0 == name }
@@ -56,6 +68,7 @@ pub fn Pool.rule_out(edit self, name: Name) {
 // Those whom more of the job's clients prefer come first, and ties are in order of name.
 pub fn Pool.candidates(edit self, job_name: Name) -> Frozen<List<Candidate>> {
   claim every candidate in result { @may_move(candidate.interpreter, candidate.clashes) }
+  claim is_best_first(@roster, job_name, result)
 
   if @cache.get(job_name) is some(known) { return known }
 
@@ -97,5 +110,7 @@ fn Pool.candidate(self, name: Name, interpreter: Interpreter, job: Job) -> Candi
 }
 
 fn Pool.times_preferred(self, name: Name, job: Job) -> Int {
+  claim result == votes(@roster, name, job)
+
   job.clients.count(client => @roster.stance(client, name) is :preferred)
 }
