@@ -100,10 +100,32 @@ A move is written `interpreter:takes:leaves`. The interpreter takes a seat on on
 A rejected request gets `ERR reason details` and changes nothing in the roster. src/rejection.stet explains each reason. After `ERR stale`, send COVER again. The server closes the connection after `ERR auth`, `ERR unknown`, `ERR bad line` and `ERR down`. After `ERR down` or no reply, a write may or may not have been saved, so look before you send it again.
 
 ## What's proved
-These rely on the store library doing what it says.
-- **Every change** keeps this true of each job that hasn't ended, as long as the clock isn't set back: everyone on it has its skills, isn't absent, hasn't been excluded by one of its clients, and has time to travel and rest between it and each of their other jobs.
-- **A chain that's applied** makes all of its moves and no others. The vacancy is then covered, and no job has fewer people than before. For the vacancy and the jobs that people leave, that rests on a count of their teams, which is checked on every commit.
-- **A chain isn't applied** if an interpreter or a job in it is marked as changed since it was found. That each change leaves such a mark is checked before it's saved.
-- **A session hands over a chain to be committed** only if it has an agreement on record for each of its moves.
+These rely on the store library doing what it says. They begin with a request that has been parsed, and they say what happens if it's accepted.
 
-The rest is only tested. That includes that valid requests are accepted, that the cursor offers every chain once and shortest first (against a model that tries every set of moves), that someone who declines isn't offered again, that a job which has begun isn't disturbed, that trials are private, and that commits survive races, crashes and power failures whole.
+**The roster**
+- Every change keeps this true of each job that hasn't ended, as long as the clock isn't set back: everyone on it has its skills, isn't absent, hasn't been excluded by one of its clients, and has time to travel and rest between it and each of their other jobs.
+- ABSENT and an exclusion take that one person off just the jobs that they list. Those are all of the person's jobs in that time, or for that client, that haven't ended. ASSIGN and UNASSIGN change just the seat that they name, CANCEL just that job, and the other commands for loading change no team.
+- Each of those commands records the skills, rest, absence, preference, travel time or job that it was given, and changes no others. A chain changes none of them.
+- Every change to a team or to someone's absences marks the jobs and people that it affects as changed. That's also checked before each save.
+
+**A chain that's applied**
+- It makes all of its moves and no others, and takes nobody off a job that has begun.
+- The vacancy hasn't ended and is then covered, and no job has fewer people than before. For the vacancy and the jobs that people leave, that rests on a count of their teams, which is checked on every commit.
+- Neither the vacancy, nor any interpreter or job in its moves, is marked as changed since it was found.
+
+**A session**
+- No chain that it offers or hands over to be committed moves someone who has declined. Declines last for the session, and carry over to a new COVER of the same job. That the connection keeps the updated session after a DECLINE is only tested.
+- No chain that it offers takes someone off a job that had begun at the time of the COVER.
+- A seat's candidates are listed in order of how many of the job's clients prefer them. That the chains follow this order, with ties by name, is only tested.
+- It hands over a chain exactly when that's the one being tried, and each person in it has agreed to just the moves that it asks of them. Only AGREE records an agreement, for the person whom it names, and a new session has none.
+- Of its requests only COMMIT writes to the roster. It applies the chain that was handed over, in one change.
+
+**A connection** can't read or write the roster until its token has been accepted.
+
+## What's only tested
+- That valid requests are accepted. The commands and the listings of jobs are compared with a plain model.
+- That the cursor offers every chain once, shortest first and then by preference, and that each one can be applied. It's compared with a model that tries every set of moves.
+- Parsing, the wording of replies, and that the rules are given the current minute.
+- That nothing in a session changes a reply to another coordinator before it's committed.
+- That commits survive races, crashes and power failures whole.
+- The sizes and quotas in NOTES.md. The scripts in test/ run the built server at its limits on interpreters, clients, one person's absences, listings and chains. slow/quotas.sh fills every quota at once, and slow/full.sh searches among nearly 500,000 jobs. They take minutes, so `stet test --scripts` leaves them out.
