@@ -114,7 +114,7 @@ These rely on the store library doing what it says. They begin with a request th
 - Neither the vacancy, nor any interpreter or job in its moves, is marked as changed since it was found.
 
 **A session**
-- No chain that it offers or hands over to be committed moves someone who has declined. Declines last for the session, and carry over to a new COVER of the same job. That the connection keeps the updated session after a DECLINE is only tested.
+- No chain that it offers or hands over to be committed moves someone who has declined. Declines last for the session, and carry over to a new COVER of the same job. That the connection keeps the updated session after a COVER or a DECLINE is only tested.
 - No chain that it offers takes someone off a job that had begun at the time of the COVER.
 - A seat's candidates are listed in order of how many of the job's clients prefer them. That the chains follow this order, with ties by name, is only tested.
 - It hands over a chain exactly when that's the one being tried, and each person in it has agreed to just the moves that it asks of them. Only AGREE records an agreement, for the person whom it names, and a new session has none.
