@@ -36,3 +36,27 @@ test "an agreement carries over to a chain that asks for the same moves in anoth
   expect session.try_text(roster, "ann:trial:early cy:trial:late bob:early:- di:late:-")
     == "ann,bob,di"
 }
+
+test "an agreement carries over whichever of a person's moves lists the job that they give up" {
+  roster = roster_after([
+    "INTERPRETER ann asl,legal 0",
+    "INTERPRETER bob asl 0",
+    "INTERPRETER cy asl,legal 0",
+    "INTERPRETER di asl,legal 0",
+    "INTERPRETER eve - 0",
+    "JOB trial - hall @09:00 @12:00 legal",
+    "JOB early - hall @09:00 @10:30 asl",
+    "JOB late - hall @11:00 @12:00 asl",
+    "JOB own - hall @10:15 @11:15 -",
+    "ASSIGN early ann",
+    "ASSIGN early di",
+    "ASSIGN late cy",
+    "ASSIGN own bob",
+  ])
+  var session = session_on(roster, "trial", 5)
+  first = "ann:trial:early cy:trial:late bob:early:own bob:late:- eve:own:-"
+  second = "cy:trial:late di:trial:early bob:late:own bob:early:- eve:own:-"
+  expect session.try_text(roster, first) == "ann,cy,bob,eve"
+  for name in ["cy", "bob", "eve"] { session.agree(name) }
+  expect session.try_text(roster, second) == "di"
+}
