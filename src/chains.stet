@@ -24,11 +24,11 @@ pub fn Chain.moves_of(self, name: Name) -> List<Move> {
   @moves.filter(move => move.interpreter == name)
 }
 
-spec fn puts_on(moves: [Move], name: Name, job_name: Name) -> Bool {
+pub spec fn puts_on(moves: [Move], name: Name, job_name: Name) -> Bool {
   any move in moves { move.interpreter == name and move.takes == job_name }
 }
 
-spec fn takes_off(moves: [Move], name: Name, job_name: Name) -> Bool {
+pub spec fn takes_off(moves: [Move], name: Name, job_name: Name) -> Bool {
   any move in moves { move.interpreter == name and move.leaves.has(job_name) }
 }
 

@@ -1,5 +1,5 @@
 // One coordinator's work on one vacancy. It belongs to their connection, and isn't saved.
-import ./chains { Chain, Move }
+import ./chains { Chain, Move, puts_on, takes_off }
 import ./cursor { Cursor, Offer }
 import ./rejection { Rejection }
 import ./roster { Roster }
@@ -103,11 +103,12 @@ pub fn Session.agree(edit self, name: Name) {
   @agreed[name] = chain.moves_of(name)
 }
 
-// What they last agreed to is just what the chain asks of them, in any order.
+// The chain would put them on, and take them off, just the jobs that they last agreed to.
 spec fn Session.has_agreement(self, name: Name, chain: Chain) -> Bool {
-  @agreed.get(name) is some(moves)
-    and (every move in moves { move.interpreter == name and chain.moves.has(move) })
-    and (every move in chain.moves { move.interpreter != name or moves.has(move) })
+  @agreed.get(name) is some(moves) and every job_name: Name {
+    puts_on(chain.moves, name, job_name) == puts_on(moves, name, job_name)
+      and takes_off(chain.moves, name, job_name) == takes_off(moves, name, job_name)
+  }
 }
 
 fn Session.has_agreed(self, name: Name, chain: Chain) -> Bool {
@@ -130,14 +131,16 @@ pub fn Session.awaited(self) -> List<Name> {
 }
 
 pub fn Session.agreed_chain(self) -> Chain {
-  // It's the chain that's being tried, and each of its moves is one that was agreed to.
+  claim if succeeds { @trial == some(result) and @spares_decliners(result) }
+
+  // Nobody gains or loses a job without having agreed to that.
   claim if succeeds {
-    @trial == some(result) and every move in result.moves {
-      @agreed.get(move.interpreter) is some(moves) and moves.has(move)
+    every move in result.moves {
+      @agreed.get(move.interpreter) is some(moves)
+        and puts_on(moves, move.interpreter, move.takes)
+        and every job_name in move.leaves { takes_off(moves, move.interpreter, job_name) }
     }
   }
-
-  claim if succeeds { @spares_decliners(result) }
 
   // It's handed over exactly when everyone in it has agreed to all that it asks of them.
   claim succeeds
