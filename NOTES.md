@@ -32,7 +32,7 @@ SPEC.md is a short brief. These are the guesses that its owner should confirm.
   or if a job in the chain was canceled or had its team changed. That holds even if it was then undone.
 - A change to skills, rest, travel or preferences doesn't make a chain stale, but the chain still has
   to keep every rule when it's committed.
-- An agreement carries over to another chain that asks exactly the same of that person, in any order.
+- An agreement carries over to another chain in which that person gains and loses just the same jobs.
   It lasts until they agree to something else.
 - A new COVER forgets agreements and numbers its chains from 1, but keeps the declines if it's for the
   same job.

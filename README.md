@@ -117,7 +117,7 @@ These rely on the store library doing what it says. They begin with a request th
 - No chain that it offers or hands over to be committed moves someone who has declined. Declines last for the session, and carry over to a new COVER of the same job. That the connection keeps the updated session after a COVER or a DECLINE is only tested.
 - No chain that it offers takes someone off a job that had begun at the time of the COVER.
 - A seat's candidates are listed in order of how many of the job's clients prefer them. That the chains follow this order, with ties by name, is only tested.
-- It hands over a chain exactly when that's the one being tried, and each person in it has agreed to just the moves that it asks of them. Only AGREE records an agreement, for the person whom it names, and a new session has none.
+- It hands over a chain exactly when that's the one being tried, and each person in it has agreed to gain and lose just the jobs that it gives and takes from them. Only AGREE records an agreement, for the person whom it names, and a new session has none.
 - Of its requests only COMMIT writes to the roster. It applies the chain that was handed over, in one change.
 
 **A connection** can't read or write the roster until its token has been accepted.

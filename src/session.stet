@@ -1,5 +1,5 @@
 // One coordinator's work on one vacancy. It belongs to their connection, and isn't saved.
-import ./chains { Chain, Move, puts_on, takes_off }
+import ./chains { Chain, jobs_left, jobs_taken, Move, puts_on, takes_off }
 import ./cursor { Cursor, Offer }
 import ./rejection { Rejection }
 import ./roster { Roster }
@@ -115,8 +115,8 @@ fn Session.has_agreed(self, name: Name, chain: Chain) -> Bool {
   claim result == @has_agreement(name, chain)
 
   agreed = @agreed.get(name) else return false
-  asked = chain.moves_of(name)
-  agreed.all(move => asked.has(move)) and asked.all(move => agreed.has(move))
+  jobs_taken(agreed, name) == jobs_taken(chain.moves, name)
+    and jobs_left(agreed, name) == jobs_left(chain.moves, name)
 }
 
 // Returns those who have yet to agree to the chain that's being tried.
