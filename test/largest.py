@@ -104,6 +104,25 @@ def prepare_slowly():
     assert desk.ask(f"CANCEL wide{half}") == "OK"
 
 
+def fetch_in_time():
+    """It's another search in vain, and each candidate has to be checked against 32 clients."""
+    clients = [f"client{i}".rjust(64, "x") for i in range(32)]
+    people = [f"p{i}" for i in range(GENERALISTS)]
+    load([f"CLIENT {client}" for client in clients])
+    load([f"PREFERENCE {client} {person} preferred" for client in clients for person in people])
+    load([f"JOB forum-{job} {','.join(clients)} s0 {hours(366, 9, 10)} asl" for job in people + ["open"]])
+    load([f"ASSIGN forum-{person} {person}" for person in people])
+    load([f"JOB far{i} - island {hours(366, 7, 8)} -" for i in range(RUNGS)])
+    load([f"ASSIGN far{i} r{i}" for i in range(RUNGS)])
+
+    desk = Client()
+    assert desk.timed("COVER forum-open 16") == "OK"
+    began = time.monotonic()
+    assert desk.timed("FETCH 1").startswith("OK 0 more ")
+    assert time.monotonic() - began < 3, "a FETCH took much more than a second"
+    assert desk.ask("CANCEL forum-open") == "OK"
+
+
 def change_schedules():
     desk = Client()
     assert desk.ask("INTERPRETER one-too-many - 0") == "ERR full interpreters"
@@ -127,6 +146,7 @@ try:
     server = start_server()
     assert Client().ask("SHOW rung15").endswith(" 1/1 r15")
     prepare_slowly()
+    fetch_in_time()
     change_schedules()
     server.terminate()
     assert server.wait(30) == 0
