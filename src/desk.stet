@@ -86,6 +86,14 @@ fn prepare(make_session: pure fn() -> Session fails Rejection) -> Session {
 }
 
 fn fetch(edit session: Session, count: Int) -> Text {
+  // It looks at the clock before each slice of the search, and starts none after the first second.
+  claim before Session.fetch {
+    Clock.monotonic.calls.size > Session.fetch.calls.size
+      and Clock.monotonic.calls[0].result is some(began)
+      and last Clock.monotonic returned now
+      and now <= began + 1s
+  }
+
   if session.cursor.is_full() { fail Rejection(:full, "chains") }
 
   var offers = List<Offer>()
