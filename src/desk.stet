@@ -16,7 +16,7 @@ import ./values { list_text }
 // A search can take very long, so a FETCH does about a second of it, and lets the other connections
 // run between slices.
 const steps_per_slice = 50_000
-const slices_per_fetch = 200
+const fetch_time = 1s
 
 pub type Desk { session: Session? = none }
 
@@ -97,9 +97,11 @@ fn fetch(edit session: Session, count: Int) -> Text {
   if session.cursor.is_full() { fail Rejection(:full, "chains") }
 
   var offers = List<Offer>()
-  for _ in 0..slices_per_fetch {
+  deadline = Clock.monotonic() + fetch_time
+  loop {
     offers.append(session.fetch(count - offers.size, steps_per_slice))
-    if offers.size == count or not session.cursor.can_go_on() or not tasks.yield_now() { break }
+    if offers.size == count or not session.cursor.can_go_on() { break }
+    if not tasks.yield_now() or Clock.monotonic() >= deadline { break }
   }
 
   search = session.cursor.search
