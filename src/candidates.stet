@@ -26,6 +26,14 @@ pub type Pool {
   }
   claim every job_name, known in @cache { is_best_first(@roster, job_name, known) }
 
+  // What a session remembers is limited, whatever the roster holds.
+  claim @cache.values().sum(known => names_in(known)) <= 200_000
+
+// Counts the job's own name too.
+spec fn names_in(found: [Candidate]) -> Int {
+  1 + found.sum(candidate => 1 + candidate.clashes.size)
+}
+
 spec fn votes(roster: Roster, name: Name, job: Job) -> Int {
   job.clients.count(client => roster.stance_on(client, name) is :preferred)
 }
@@ -98,6 +106,9 @@ fn Pool.candidate(self, name: Name, interpreter: Interpreter, job: Job) -> Candi
   claim if result is some(found) {
     found.interpreter == name and every other in found.clashes { @roster.starts_after(other, @now) }
   }
+
+  // The search also holds a list of candidates for each move, which may not be in the cache.
+  claim if result is some(found) { found.clashes.size < 16 }
 
   if not @is_eligible(name, interpreter, job) { return none }
   clashes = @roster.clashes(name, interpreter.rest, job)
