@@ -118,6 +118,7 @@ These rely on the store library doing what it says. They begin with a request th
 - No chain that it offers takes someone off a job that had begun at the time of the COVER.
 - A seat's candidates are listed in order of how many of the job's clients prefer them. That the chains follow this order, with ties by name, is only tested.
 - It hands over a chain exactly when that's the one being tried, and each person in it has agreed to gain and lose just the jobs that it gives and takes from them. Only AGREE records an agreement, for the person whom it names, and a new session has none.
+- Its cache of candidates never holds over 200,000 names.
 - A FETCH looks at the clock between slices of its search, and starts none after the first second. That a slice is short is only tested.
 - Of its requests only COMMIT writes to the roster. It applies the chain that was handed over, in one change.
 

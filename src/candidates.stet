@@ -2,9 +2,9 @@
 import ./jobs { Job }
 import ./roster { Interpreter, Roster }
 import ./spans { Minute }
-import ./values { Name, RestMinutes }
+import ./values { max_depth, Name, RestMinutes }
 
-const max_cached_candidates = 100_000
+const max_cached_names = 200_000
 
 pub data Candidate {
   interpreter: Name,
@@ -18,7 +18,7 @@ pub type Pool {
   pub readonly now: Minute,
   pub readonly interpreters: List<(Name, Interpreter)>,
   cache: Map<Name, Frozen<List<Candidate>>> = Map(),
-  cached_candidates: Int = 0,
+  cached_names: Int = 0,
   pub readonly schedules_read: Int = 0,
 }
   claim every _, known in @cache {
@@ -27,7 +27,7 @@ pub type Pool {
   claim every job_name, known in @cache { is_best_first(@roster, job_name, known) }
 
   // What a session remembers is limited, whatever the roster holds.
-  claim @cache.values().sum(known => names_in(known)) <= 200_000
+  claim @cache.values().sum(known => names_in(known)) == @cached_names <= 200_000
 
 // Counts the job's own name too.
 spec fn names_in(found: [Candidate]) -> Int {
@@ -70,7 +70,7 @@ pub fn Pool.rule_out(edit self, name: Name) {
 
   @interpreters.retain(((other, _)) => other != name)
   @cache.clear()
-  @cached_candidates = 0
+  @cached_names = 0
 }
 
 // Those whom more of the job's clients prefer come first, and ties are in order of name.
@@ -88,10 +88,10 @@ pub fn Pool.candidates(edit self, job_name: Name) -> Frozen<List<Candidate>> {
   )
   @schedules_read += @interpreters.size
 
-  // An empty list takes room too.
-  if @cached_candidates < max_cached_candidates {
+  names = 1 + found.sum(candidate => 1 + candidate.clashes.size)
+  if names <= max_cached_names - @cached_names {
     @cache[job_name] = found
-    @cached_candidates += found.size + 1
+    @cached_names += names
   }
 
   found
@@ -113,6 +113,9 @@ fn Pool.candidate(self, name: Name, interpreter: Interpreter, job: Job) -> Candi
   if not @is_eligible(name, interpreter, job) { return none }
   clashes = @roster.clashes(name, interpreter.rest, job)
   if clashes.any(((_, other)) => other.has_begun(@now)) { return none }
+
+  // Each of those jobs would need a move of its own, besides this one.
+  if clashes.size >= max_depth { return none }
   Candidate {
     interpreter: name,
     rest: interpreter.rest,

@@ -99,6 +99,21 @@ test "one move may give up two jobs, and one person may take both" {
   expect chains_for(roster, "trial", 8) == ["ann:trial:first,second bob:first:- bob:second:-"]
 }
 
+test "one move may give up as many jobs as the deepest chain can fill" {
+  given_up = each(15, 16)
+  var lines: List<Text> = [
+    "INTERPRETER ann legal 0",
+    "INTERPRETER bob - 0",
+    "JOB trial - hall @09:00 @10:00 legal",
+  ]
+  for i in 10..10 + given_up {
+    lines.extend(["JOB j{i} - hall @09:{i} @09:{i + 1} -", "ASSIGN j{i} ann"])
+  }
+
+  offered = chains_for(roster_after(lines.map(line => line[..])), "trial", 16)
+  expect offered.map(chain => chain.words().count()) == if given_up == 15 { [16] } else { [] }
+}
+
 test "two people can trade jobs to make room, with nobody else called in" {
   roster = roster_after([
     "INTERPRETER ann legal 0",

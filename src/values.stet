@@ -16,8 +16,10 @@ pub const max_travel_minutes = 12 * 60
 pub type TravelMinutes = Int where 0 <= it <= max_travel_minutes
 pub type RestMinutes = Int where 0 <= it <= max_rest_minutes
 
+pub const max_depth = 16
+
 // The most moves that a chain may have.
-pub type Depth = Int where 1 <= it <= 16
+pub type Depth = Int where 1 <= it <= max_depth
 
 // Counts the changes to schedules. Each job and interpreter keeps the revision of its latest one.
 pub type Revision = Int where it >= 0
