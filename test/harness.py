@@ -1,4 +1,5 @@
 """Starts the built server and talks to it. The test runner sets PROGRAM and PORT."""
+import datetime
 import os
 import socket
 import subprocess
@@ -8,6 +9,12 @@ from concurrent.futures import ThreadPoolExecutor
 TOKEN = "0123456789abcdef0123"
 PORT = int(os.environ["PORT"])
 ALWAYS = "1970-01-01T00:00Z 9999-12-31T23:59Z"
+
+
+def span(start, minutes):
+    first = datetime.datetime(2090, 3, 1)
+    times = [first + datetime.timedelta(minutes=minute) for minute in (start, start + minutes)]
+    return " ".join(f"{moment:%Y-%m-%dT%H:%MZ}" for moment in times)
 
 
 class Client:

@@ -3,18 +3,11 @@
 
 The quotas on routes, preferences and jobs take minutes, and are only run if FULL is set.
 """
-import datetime
 import os
 
-from harness import ALWAYS, Client, load, start_server
+from harness import ALWAYS, Client, load, span, start_server
 
 IS_FULL = "FULL" in os.environ
-
-
-def span(start, minutes):
-    first = datetime.datetime(2090, 3, 1)
-    times = [first + datetime.timedelta(minutes=minute) for minute in (start, start + minutes)]
-    return " ".join(f"{time:%Y-%m-%dT%H:%MZ}" for time in times)
 
 
 def longest(name):
