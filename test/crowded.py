@@ -7,11 +7,12 @@ from harness import Client, load, span, start_server
 PEOPLE = 10
 
 
-def book(day, places):
-    """Gives everyone a job in each minute for which there's a place."""
-    jobs = [(f"j{day}.{i}.{minute}", i, minute, place) for i in range(PEOPLE) for minute, place in enumerate(places) if place]
-    load([f"JOB {job} - {place} {span(day * 1_440 + minute, 1)} -" for job, _, minute, place in jobs])
-    load([f"ASSIGN {job} p{i}" for job, i, *_ in jobs])
+def book(first_minute, places):
+    """Gives everyone a job of one minute at each place in turn. None is a minute off."""
+    stops = [(minute, place) for minute, place in enumerate(places, first_minute) if place]
+    jobs = [(f"j{minute}.p{i}", f"p{i}", place, span(minute, 1)) for minute, place in stops for i in range(PEOPLE)]
+    load([f"JOB {job} - {place} {times} -" for job, _, place, times in jobs])
+    load([f"ASSIGN {job} {person}" for job, person, _, _ in jobs])
 
 
 def expect_quickly(request, reply):
@@ -21,15 +22,28 @@ def expect_quickly(request, reply):
     assert time.monotonic() - began < 1, f"{request} held up every other write"
 
 
-def slow_a_route():
-    load(["TRAVEL hall clinic 5"])
-    book(0, ["hall"] * 1_440)
-    expect_quickly("TRAVEL hall clinic 6", "OK")
+def slow_routes():
+    """Each layout is a day's places, and the minutes that it leaves for a trip from a to b."""
+    layouts = [
+        (["a"] * 1_440, 720),
+        (["a"] * 720 + [None] * 6 + ["b"] * 720, 6),
+        (["a"] * 360 + ["c"] * 719 + ["b"] * 360, 719),
+        (["a", None, "b", None] * 360, 1),
+    ]
+    for n, (places, spare) in enumerate(layouts):
+        a, b, c = (f"{place}{n}" for place in "abc")
+        load([f"TRAVEL {route} 0" for route in (f"{a} {b}", f"{a} {c}", f"{b} {c}")])
+        book(n * 7 * 1_440, [place and f"{place}{n}" for place in places])
+        for route in (f"{a} {b}", f"{b} {a}"):
+            expect_quickly(f"TRAVEL {route} {spare}", "OK")
+            if spare < 720:
+                expect_quickly(f"TRAVEL {route} {spare + 1}", "ERR clash ")
+            expect_quickly(f"TRAVEL {route} 0", "OK")
 
 
 server = start_server()
 try:
     load([f"INTERPRETER p{i} - 0" for i in range(PEOPLE)])
-    slow_a_route()
+    slow_routes()
 finally:
     server.kill()
