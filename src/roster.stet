@@ -8,7 +8,9 @@ import server/store
 import ./jobs { Job, max_job_minutes }
 import ./rejection { Reason, Rejection }
 import ./spans { Minute, Span }
-import ./values { max_travel_minutes, Name, RestMinutes, Revision, Stance, TravelMinutes }
+import ./values {
+  max_rest_minutes, max_travel_minutes, Name, RestMinutes, Revision, Stance, TravelMinutes,
+}
 
 const max_interpreters = 2_000
 const max_absences = 1_000  // For each interpreter.
@@ -28,9 +30,11 @@ pub data Interpreter {
 pub data Client {}
 
 pub data JobIndexes {
-  vacant: store.Index<Minute>,        // The jobs that aren't covered, by their start.
-  booked: store.Index<(Name, Int)>,   // By each member of the team, and then by start.
-  located: store.Index<(Name, Int)>,  // By place, and then by start.
+  vacant: store.Index<Minute>,       // The jobs that aren't covered, by their start.
+  booked: store.Index<(Name, Int)>,  // By each member of the team, and then by start.
+
+  // By each member of the team, then by place, and then by end.
+  located: store.Index<(Text, Int)>,
 }
 
 pub JobIndexes is store.Indexes<Name, Job> {
@@ -38,9 +42,18 @@ pub JobIndexes is store.Indexes<Name, Job> {
     if not job.is_covered() { @vacant.add(job.span.start) }
     if job.team.size >= 1 { @booked.add((job.team[0], job.span.start)) }
     if job.team.size == 2 { @booked.add((job.team[1], job.span.start)) }
-    @located.add((job.place, job.span.start))
+    if job.team.size >= 1 {
+      @located.add((person_at(job.team[0], job.place), job.span.end))
+    }
+
+    if job.team.size == 2 {
+      @located.add((person_at(job.team[1], job.place), job.span.end))
+    }
   }
 }
+
+// The two names are joined, because the prover can't follow a range of keys that have three parts.
+fn person_at(name: Name, place: Name) -> Text { name + " " + place }
 
 pub type Roster {
   pub readonly revision: Revision = 0,
@@ -292,39 +305,52 @@ pub fn Roster.set_travel(edit self, one: Name, other: Name, minutes: TravelMinut
   @routes.put((one, other), minutes)
   @routes.put((other, one), minutes)
   if is_slower {
-    @check_teams_at(one, now)
-    @check_teams_at(other, now)
+    for (name, interpreter) in @interpreters.all().to_list() {
+      @check_trips(name, one, other, minutes + interpreter.rest, now)
+      @check_trips(name, other, one, minutes + interpreter.rest, now)
+    }
   }
 }
 
-fn Roster.check_teams_at(self, place: Name, now: Minute) {
+// Fails if the interpreter has less than this gap between a job at one place and a later job at the
+// other. Other writes wait for this, so it doesn't read the rest of their schedule for each job.
+fn Roster.check_trips(self, name: Name, from: Name, to: Name, gap: Int, now: Minute) {
   claim if succeeds {
-    every job_name: Name, name: Name {
-      if @jobs.row(job_name) is some(job)
-          and job.place == place
-          and now < job.span.end
-          and job.team.has(name) {
-        @can_work(name, job_name, job)
+    every first_name: Name, second_name: Name {
+      if @jobs.row(first_name) is some(first)
+          and @jobs.row(second_name) is some(second)
+          and first.team.has(name)
+          and second.team.has(name)
+          and first.place == from
+          and second.place == to
+          and first.span.end <= second.span.start
+          and now < second.span.end {
+        first.span.end + gap <= second.span.start
       }
     }
   }
 
-  for job_name in @jobs_at(place, now - max_job_minutes) {
-    job = @job(job_name)
-    if job.has_ended(now) { continue }
-    for member in job.team { @check_can_work(member, job_name, job) }
+  for second in @jobs_at(name, to, now + 1, Int.max_value()) {
+    start = @job(second).span.start
+    if @jobs_at(name, from, start - gap + 1, start + 1).first() is some(first) {
+      fail Rejection(:clash, "{name} {second} {first}")
+    }
   }
 }
 
-// Returns the jobs at the place that start in this minute or later.
-fn Roster.jobs_at(self, place: Name, from: Int) -> List<Name> {
+// Returns the interpreter's jobs at the place that end in this range of minutes.
+fn Roster.jobs_at(self, name: Name, place: Name, from: Int, before: Int) -> List<Name> {
   claim every job_name: Name {
-    if @jobs.row(job_name) is some(job) and job.place == place and from <= job.span.start {
+    if @jobs.row(job_name) is some(job)
+        and job.team.has(name)
+        and job.place == place
+        and from <= job.span.end < before {
       result.has(job_name)
     }
   }
 
-  @jobs.all_by(it => it.located).from((place, from)).before((place, Int.max_value())).keys()
+  key = person_at(name, place)
+  @jobs.all_by(it => it.located).from((key, from)).before((key, before)).keys()
 }
 
 // ## Jobs
