@@ -46,6 +46,9 @@ fn job_line(name: Name, job: Job) -> Text {
 }
 
 fn job_listing(found: [(Name, Job)]) -> Text {
+  // Whoever gathers the jobs has to stop once there are too many, since there may be 500,000.
+  proved require found.size <= max_jobs_listed + 1
+
   if found.size > max_jobs_listed { fail Rejection(:long) }
   listing(found.map(((name, job)) => job_line(name, job)))
 }
