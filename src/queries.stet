@@ -1,4 +1,5 @@
 // The requests that only read.
+import server/store
 import ./jobs { Job }
 import ./protocol { Query }
 import ./rejection { Rejection }
@@ -16,7 +17,7 @@ pub fn run(roster: Roster, query: Query) -> Text {
     :vacancies(span) => job_listing(vacancies(roster, span))
     :schedule(name, span) => {
       roster.check_interpreter(name)
-      job_listing(roster.jobs_during(name, span))
+      job_listing(schedule(roster, name, span))
     }
     :absences(name) => {
       absences = roster.interpreter(name).absences.sorted_by(absence => absence.start)
@@ -53,14 +54,27 @@ fn job_listing(found: [(Name, Job)]) -> Text {
   listing(found.map(((name, job)) => job_line(name, job)))
 }
 
-// Stops once it has found too many to list.
-fn vacancies(roster: Roster, span: Span) -> List<(Name, Job)> {
+// Takes jobs in order of their start, and stops once it has found too many to list.
+fn overlapping<I: store.SavedKey>(
+  take rows: store.Iter<Name, Job, store.InMemory, store.ByIndex<I>>,
+  span: Span,
+) -> List<(Name, Job)> {
   var found = List<(Name, Job)>()
-  for row in roster.jobs.all_by(it => it.vacant).from(jobs.earliest_start(span)).before(span.end) {
+  for row in take rows {
     job = row.value()
     if job.span.overlaps(span) { found.push((row.key(), job)) }
     if found.size > max_jobs_listed { break }
   }
 
   found
+}
+
+fn vacancies(roster: Roster, span: Span) -> List<(Name, Job)> {
+  vacant = roster.jobs.all_by(it => it.vacant)
+  overlapping(vacant.from(jobs.earliest_start(span)).before(span.end), span)
+}
+
+fn schedule(roster: Roster, name: Name, span: Span) -> List<(Name, Job)> {
+  booked = roster.jobs.all_by(it => it.booked)
+  overlapping(booked.from((name, jobs.earliest_start(span))).before((name, span.end)), span)
 }

@@ -174,7 +174,9 @@ pub fn Roster.mark_absent(edit self, name: Name, span: Span, now: Minute) -> Lis
   claim if succeeds { @has_same_terms(old self) and @has_same_bookings(old self) }
   claim if succeeds { @marks_changes(old self) }
 
-  missed = @jobs_ahead(name, now).filter(found => found.1.span.overlaps(span)).map(found => found.0)
+  missed = @jobs_starting(name, max(span.start, now) - max_job_minutes, span.end)
+    .filter(found => found.1.span.overlaps(span) and not found.1.has_ended(now))
+    .map(found => found.0)
   @release(name, missed)
   @set_absences(name, @absences_outside(name, span) + [span])
   missed
@@ -276,9 +278,8 @@ pub fn Roster.set_stance(
     fail Rejection(:full, "preferences")
   }
 
-  lost = @jobs_ahead(name, now)
-    .filter(found => stance is :excluded and found.1.clients.has(client))
-    .map(found => found.0)
+  at_risk: List<(Name, Job)> = if stance is :excluded { @jobs_ahead(name, now) } else { [] }
+  lost = at_risk.filter(found => found.1.clients.has(client)).map(found => found.0)
   @release(name, lost)
   @stances.put((client, name), stance)
   lost
