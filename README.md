@@ -114,13 +114,14 @@ These rely on the store library doing what it says. They begin with a request th
 - Neither the vacancy, nor any interpreter or job in its moves, is marked as changed since it was found.
 
 **A session**
-- No chain that it offers or hands over to be committed moves someone who has declined. Declines last for the session, and carry over to a new COVER of the same job. That the connection keeps the updated session after a COVER or a DECLINE is only tested.
+- No chain that it offers or hands over to be committed moves someone who has declined. Declines last for the session, and carry over to a new COVER of the same job. A connection keeps its session until a COMMIT, a CLOSE or another COVER.
 - No chain that it offers takes someone off a job that had begun at the time of the COVER.
 - A seat's candidates are listed in order of how many of the job's clients prefer them. That the chains follow this order, with ties by name, is only tested.
+- TRY picks the chain that was offered with that number.
 - It hands over a chain exactly when that's the one being tried, and each person in it has agreed to gain and lose just the jobs that it gives and takes from them. Only AGREE records an agreement, for the person whom it names, and a new session has none.
 - Its cache of candidates never holds over 200,000 names.
 - A FETCH looks at the clock between slices of its search, and starts none after the first second. That a slice is short is only tested.
-- Of its requests only COMMIT writes to the roster. It applies the chain that was handed over, in one change.
+- Of its requests only COMMIT writes to the roster. If it's accepted, it has applied the chain that was handed over, in one change.
 
 **A connection** can't read or write the roster until its token has been accepted.
 

@@ -32,7 +32,32 @@ pub fn Desk.run(edit self, request: SessionRequest) -> Text {
 
   // An agreement is recorded only when it's asked for, and a decline is never left out.
   claim before Session.agree(_, name) { request == :agree(name) }
-  claim if succeeds and request is :decline(name) { Session.decline(_, name) returned _ }
+  claim if succeeds and request is :decline(name) {
+    @session is some(session) and session.declined.has(name)
+  }
+
+  // The connection keeps its session until it's ended, and every decline for as long as it works on
+  // the same vacancy.
+  claim if succeeds and request is :cover(vacancy, _) {
+    @session is some(session) and session.cursor.search.vacancy == vacancy
+  }
+
+  claim if old @session is not none and @session is none {
+    succeeds and request is :commit | :close
+  }
+
+  claim if old @session is some(earlier)
+      and @session is some(later)
+      and later.cursor.search.vacancy == earlier.cursor.search.vacancy {
+    every name in earlier.declined { later.declined.has(name) }
+  }
+
+  // TRY picks the chain that was named, and an accepted COMMIT has saved its chain.
+  claim if succeeds and request is :try_chain(number) {
+    @session is some(session) and session.is_trying(number)
+  }
+
+  claim if succeeds and request is :commit { commit returned _ }
 
   now = minute_of(Clock.now())
   match request {
@@ -114,6 +139,7 @@ fn fetch(edit session: Session, count: Int) -> Text {
 // The chain is checked and applied in one change, so nothing can come between the two.
 fn commit(chain: Chain) {
   claim saved_state.Database.change.calls.size <= 1
+  claim if succeeds { saved_state.Database.change returned _ }
 
   database.change(rules.no_caller(), (roster, tx) => {
     claim if succeeds {

@@ -8,7 +8,7 @@ import ./values { Depth, list_text, Name }
 
 pub type Session {
   pub readonly cursor: Cursor,
-  declined: Set<Name> = Set(),
+  pub readonly declined: Set<Name> = Set(),
   trial: Chain? = none,
 
   // The moves that each interpreter last agreed to. That holds in any chain that asks the same of
@@ -31,6 +31,11 @@ pub type Session {
 
 spec fn Session.spares_decliners(self, chain: Chain) -> Bool {
   every move in chain.moves { not @declined.has(move.interpreter) }
+}
+
+// The chain that's being tried is the one that was offered with this number.
+pub spec fn Session.is_trying(self, number: Int) -> Bool {
+  any offer in @cursor.offers { offer.number == number and @trial == some(offer.chain) }
 }
 
 // If the previous session was for the same vacancy, whoever declined then is still ruled out.
@@ -81,6 +86,8 @@ pub fn Session.decline(edit self, name: Name) {
 // Checks an offered chain against the roster as it is now, and makes it the one that's being tried.
 // If that fails, none is, so that later requests can't act on an earlier chain by mistake.
 pub fn Session.try_chain(edit self, number: Int, roster: Roster, now: Minute) {
+  claim if succeeds { @is_trying(number) } else { @trial is none }
+
   @trial = none
   chain = @cursor.chain(number)
   _ = chains.applied(roster, chain, now)
