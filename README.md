@@ -97,7 +97,7 @@ A request is one line of words, and the first has to be `AUTH token`. A name has
 
 A move is written `interpreter:takes:leaves`. The interpreter takes a seat on one job, and leaves those of their jobs that are in its way, whose seats later moves fill. Someone may move more than once, so two people can trade jobs. A chain fills every open seat of the vacancy, and has no move that it could do without.
 
-A rejected request gets `ERR reason details` and changes nothing in the roster. src/rejection.stet explains each reason. After `ERR stale`, send COVER again. The server closes the connection after `ERR auth`, `ERR unknown`, `ERR bad line` and `ERR down`. After `ERR down` or no reply, a write may or may not have been saved, so look before you send it again.
+A rejected request gets `ERR reason details` and changes nothing in the roster. src/rejection.stet explains each reason. After `ERR stale`, send COVER again. The server closes the connection after `ERR auth`, `ERR unknown`, `ERR bad line` and `ERR down`. After `ERR down` or no reply, a write may or may not have been saved, or may still be on its way to the disk, so wait a moment and look before you send it again.
 
 ## What's proved
 These rely on the store library doing what it says. They begin with a request that has been parsed, and they say what happens if it's accepted.

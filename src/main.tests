@@ -450,6 +450,8 @@ test "whatever fails, a chain is saved whole or not at all, and a confirmed one 
     agree_to_chain("desk", 1)
     reply = simulate(() => send("desk", "COMMIT"))
 
+    // A commit whose connection was reset may still be syncing, and land between two of the reads.
+    wait(30s)
     sign_in("after")
     saved = teams("after")
     expect saved == "ann bob cy" or (saved == unchanged and reply != "OK")
