@@ -6,4 +6,4 @@ script=$(cd "$(dirname "$0")/../test" && pwd)/largest.py
 folder=$(mktemp -d)
 trap 'rm -r "$folder"' EXIT
 cd "$folder"
-JOBS=499000 "$script"
+JOBS=497000 "$script"
