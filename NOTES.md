@@ -12,6 +12,22 @@ SPEC.md is a short brief. These are the guesses that its owner should confirm.
   interpreter comes off that client's jobs that haven't ended, and those become vacancies.
 - **Does a pair have to be found together?** Yes: a chain fills both open seats of a long job, or
   isn't offered. A coordinator who can find only one person uses ASSIGN.
+- **Does travel count between jobs that have another one in between?** Yes. Someone who works at A, B
+  and then C is refused if the route from A to C isn't loaded, though they never take it. Checking only
+  neighbors would allow more chains, but then canceling B could leave a trip that can't be made.
+- **Does someone who comes off a job that's under way still need to travel and rest?** Not here. After
+  an exclusion, UNASSIGN or CANCEL, they can be offered a job across town that starts a minute later.
+  The alternative is to record where they were and when they left.
+- **Should a decline outlast its session?** It doesn't, so a coordinator who covers another job and
+  comes back, or who reconnects, is offered that person again. It could be saved with the job.
+- **Should someone be able to agree to several chains at once?** Only their latest agreement is kept,
+  so going back to an earlier chain means asking them again.
+- **Should a full quota refuse a sick call or an exclusion?** It does, and the person stays booked.
+  Absences that have ended count toward the 1,000 until a PRESENT clears them. They could be dropped
+  to make room, which would lose that history.
+- **Should there be a limit on one person's jobs?** There's none. With over 10,000 ahead of them,
+  INTERPRETER can hold up other writes for 10 seconds or more, and an exclusion can be too large to
+  save. A limit of a few thousand would prevent the second and shorten the first.
 
 ## Rules that must always hold
 1. A chain never uncovers a job that was covered, and it covers the vacancy that it was offered for.

@@ -131,4 +131,5 @@ These rely on the store library doing what it says. They begin with a request th
 - Parsing, the wording of replies, and that the rules are given the current minute.
 - That nothing in a session changes a reply to another coordinator before it's committed.
 - That commits survive races, crashes and power failures whole.
+- That a FETCH and a TRAVEL stay quick on crowded rosters.
 - The sizes and quotas in NOTES.md. The scripts in test/ run the built server at its limits on interpreters, clients, one person's absences, listings and chains. slow/quotas.sh fills every quota at once, and slow/full.sh searches among nearly 500,000 jobs. They take minutes, so `stet test --scripts` leaves them out.
