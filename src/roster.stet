@@ -8,9 +8,7 @@ import server/store
 import ./jobs { Job, max_job_minutes }
 import ./rejection { Reason, Rejection }
 import ./spans { Minute, Span }
-import ./values {
-  max_rest_minutes, max_travel_minutes, Name, RestMinutes, Revision, Stance, TravelMinutes,
-}
+import ./values { max_travel_minutes, Name, RestMinutes, Revision, Stance, TravelMinutes }
 
 const max_interpreters = 2_000
 const max_absences = 1_000  // For each interpreter.
