@@ -3,31 +3,9 @@
 ## Open questions
 SPEC.md is a short brief. These are the guesses that its owner should confirm.
 
-- **How long is a long job?** Over 60 minutes, unless the server is started with `--pair-after`.
-- **Who is "everyone" who has to agree?** Each interpreter whom the chain moves. Clients and the
-  partners who stay on a job aren't asked.
-- **What if nobody has loaded the travel time between two places?** It counts as 12 hours, the longest
-  that can be loaded, so a missing route never sends someone on a trip that they can't make.
-- **What if a client excludes someone who is already booked for them?** The exclusion wins. The
-  interpreter comes off that client's jobs that haven't ended, and those become vacancies.
-- **Does a pair have to be found together?** Yes: a chain fills both open seats of a long job, or
-  isn't offered. A coordinator who can find only one person uses ASSIGN.
-- **Does travel count between jobs that have another one in between?** Yes. Someone who works at A, B
-  and then C is refused if the route from A to C isn't loaded, though they never take it. Checking only
-  neighbors would allow more chains, but then canceling B could leave a trip that can't be made.
 - **Does someone who comes off a job that's under way still need to travel and rest?** Not here. After
   an exclusion, UNASSIGN or CANCEL, they can be offered a job across town that starts a minute later.
   The alternative is to record where they were and when they left.
-- **Should a decline outlast its session?** It doesn't, so a coordinator who covers another job and
-  comes back, or who reconnects, is offered that person again. It could be saved with the job.
-- **Should someone be able to agree to several chains at once?** Only their latest agreement is kept,
-  so going back to an earlier chain means asking them again.
-- **Should a full quota refuse a sick call or an exclusion?** It does, and the person stays booked.
-  Absences that have ended count toward the 1,000 until a PRESENT clears them. They could be dropped
-  to make room, which would lose that history.
-- **Should there be a limit on one person's jobs?** There's none. With over 10,000 ahead of them,
-  INTERPRETER can hold up other writes for 10 seconds or more, and an exclusion can be too large to
-  save. A limit of a few thousand would prevent the second and shorten the first.
 
 ## Rules that must always hold
 1. A chain never uncovers a job that was covered, and it covers the vacancy that it was offered for.
@@ -41,6 +19,11 @@ SPEC.md is a short brief. These are the guesses that its owner should confirm.
 7. The cursor offers every chain up to the chosen depth, once each, shortest first.
 
 ## Other rules
+- A long job is over 60 minutes, unless the server is started with `--pair-after`. A chain fills both of
+  its open seats, or isn't offered. A coordinator who can find only one person uses ASSIGN.
+- A route that isn't loaded counts as 12 hours. Travel counts between any two of a person's jobs, even
+  with another between them, so someone who works at A, B and then C needs time to go from A to C.
+- An exclusion takes the person off that client's jobs that haven't ended, and those become vacancies.
 - A chain never takes someone off a job that has begun. A vacancy can be covered until it ends.
 - Among chains of one length, each seat in turn goes first to whoever more of that job's clients prefer,
   and then by name. A preference never makes a longer chain come first.
@@ -48,10 +31,11 @@ SPEC.md is a short brief. These are the guesses that its owner should confirm.
   or if a job in the chain was canceled or had its team changed. That holds even if it was then undone.
 - A change to skills, rest, travel or preferences doesn't make a chain stale, but the chain still has
   to keep every rule when it's committed.
+- Only those whom a chain moves have to agree. Clients and the partners who stay on a job aren't asked.
 - An agreement carries over to another chain in which that person gains and loses just the same jobs.
-  It lasts until they agree to something else.
-- A new COVER forgets agreements and numbers its chains from 1, but keeps the declines if it's for the
-  same job.
+  Only their latest agreement is kept.
+- A new COVER forgets agreements and numbers its chains from 1. A decline doesn't outlast its session,
+  apart from a new COVER of the same job.
 - A decline rules the person out of every move in that session. They keep the jobs that they have.
 - A TRY that fails leaves no chain being tried.
 - A session isn't saved and reserves nobody. It ends with its connection, which may be idle for 4 hours.
@@ -64,8 +48,10 @@ SPEC.md is a short brief. These are the guesses that its owner should confirm.
   line 8,192 bytes, a chain 16 moves, a FETCH 1,000 chains and a listing 10,000 jobs.
 - Quotas: 2,000 interpreters with 1,000 absences each, 100,000 clients, 500,000 jobs (ended ones count
   until they're canceled), a million routes, a million preferences, and 10,000 chains in a session.
+- One person's jobs have no limit of their own. With over 10,000 ahead of them, INTERPRETER can hold up
+  other writes for 10 seconds or more.
 - ABSENT and an exclusion list every job that they free, even if that's over 10,000. Like any change,
   each may save up to 64 MiB, which is some 15,000 of the largest jobs. Past that it gets `ERR down` and
   changes nothing, so send ABSENT for shorter spans first.
 - A full quota refuses whatever needs one more entry, even a sick call, an exclusion, or a PRESENT that
-  would split an absence in two.
+  would split an absence in two. Absences that have ended count until a PRESENT clears them.
