@@ -457,3 +457,119 @@ test "whatever fails, a chain is saved whole or not at all, and a confirmed one 
     expect saved == "ann bob cy" or (saved == unchanged and reply != "OK")
   })
 }
+
+// ## Coming off a job that has begun
+
+fn expect_replies(connection: Str, exchanges: [(Str, Str)]) {
+  for (request, reply) in exchanges {
+    expect (request, send(connection, request)) == (request, "{reply}")
+  }
+}
+
+// Runs a scene at this time of day. Ann is on a hearing at the court, and nobody is on a checkup at
+// the clinic.
+fn with_hearing(time_of_day: Str, scenario: fn()) {
+  with_server(() => {
+    set_clock(time_of_day)
+    sign_in("desk")
+    for request in [
+      "INTERPRETER ann asl 15",
+      "INTERPRETER bob asl,legal 15",
+      "CLIENT kim",
+      "CLIENT lee",
+      "TRAVEL court clinic 30",
+      "JOB hearing kim court @09:30 @10:30 asl",
+      "JOB checkup lee clinic @10:05 @10:35 asl",
+      "ASSIGN hearing ann",
+    ] {
+      expect send("desk", request).starts_with("OK")
+    }
+
+    scenario()
+  })
+}
+
+test "someone who comes off a job isn't sent to one that they can't reach, even after a restart" {
+  with_hearing("10:00:00", () => {
+    expect_replies("desk", [
+      each(
+        ("CANCEL hearing", "OK"),
+        ("UNASSIGN hearing ann", "OK"),
+        ("ABSENT ann @10:00 @10:01", "OK 1\nhearing"),
+        ("PREFERENCE kim ann excluded", "OK 1\nhearing"),
+      ),
+    ])
+    exchanges = [
+      ("COVER checkup 3", "OK"),
+      ("FETCH 10", "OK 1 end\n1 bob:checkup:-"),
+      ("ASSIGN checkup ann", "ERR clash ann checkup hearing"),
+    ]
+    expect_replies("desk", exchanges)
+
+    power_loss()
+    start([])
+    sign_in("after")
+    expect_replies("after", exchanges)
+  })
+}
+
+test "the wait holds for a later move of a chain too" {
+  with_hearing("10:00:00", () => expect_replies("desk", [
+    ("ASSIGN checkup bob", "OK"),
+    ("JOB plea - clinic @10:10 @10:40 legal", "OK 1"),
+    ("CANCEL hearing", "OK"),
+    ("COVER plea 3", "OK"),
+    ("FETCH 10", "OK 0 end"),
+  ]))
+}
+
+test "the wait is the travel and the rest, to the minute, and neither may then grow" {
+  with_hearing("10:00:00", () => expect_replies("desk", [
+    ("CANCEL hearing", "OK"),
+    ("JOB early - clinic @10:44 @11:00 asl", "OK 1"),
+    ("JOB late - clinic @10:45 @11:00 asl", "OK 1"),
+    ("ASSIGN early ann", "ERR clash ann early hearing"),
+    ("ASSIGN late ann", "OK"),
+    ("TRAVEL court clinic 31", "ERR clash ann late hearing"),
+    ("TRAVEL clinic court 31", "ERR clash ann late hearing"),
+    ("INTERPRETER ann asl 16", "ERR clash ann late hearing"),
+  ]))
+}
+
+test "after a job that has ended, the wait runs from its end" {
+  with_hearing("10:40:00", () => expect_replies("desk", [
+    ("CANCEL hearing", "OK"),
+    ("JOB early - clinic @11:14 @11:30 asl", "OK 1"),
+    ("JOB late - clinic @11:15 @11:30 asl", "OK 1"),
+    ("ASSIGN early ann", "ERR clash ann early hearing"),
+    ("ASSIGN late ann", "OK"),
+  ]))
+}
+
+test "there's no wait after a job that hasn't begun" {
+  (time_of_day, reply) = each(("09:29:00", "OK"), ("09:30:00", "ERR clash ann checkup hearing"))
+  with_hearing(time_of_day, () => {
+    expect_replies("desk", [("CANCEL hearing", "OK"), ("ASSIGN checkup ann", reply)])
+  })
+}
+
+test "someone can go straight back on a job of the same name at the same place" {
+  with_hearing("10:00:00", () => expect_replies("desk", [
+    ("UNASSIGN hearing ann", "OK"),
+    ("ASSIGN hearing ann", "OK"),
+    ("CANCEL hearing", "OK"),
+    ("JOB hearing kim court @09:30 @10:45 asl", "OK 2"),
+    ("ASSIGN hearing ann", "OK"),
+  ]))
+}
+
+test "a PRESENT that includes the job's start says that they never went" {
+  with_hearing("10:00:00", () => expect_replies("desk", [
+    ("CANCEL hearing", "OK"),
+    ("PRESENT ann @09:31 @12:00", "OK"),
+    ("PRESENT ann @09:00 @09:30", "OK"),
+    ("ASSIGN checkup ann", "ERR clash ann checkup hearing"),
+    ("PRESENT ann @09:30 @09:31", "OK"),
+    ("ASSIGN checkup ann", "OK"),
+  ]))
+}
