@@ -1,5 +1,5 @@
 import random
-import ./helpers { roster_after, send }
+import ./helpers { now, roster_after, send }
 import ./roster_model { Exchange, Model }
 
 test "a rejected request is told why" {
@@ -202,21 +202,29 @@ test "calling in sick frees the jobs in that time, and keeps the interpreter off
 
 // ## Against the model
 
-// Returns the first word of the request and the first two of the reply.
-fn play(edit roster: Roster, exchange: Exchange) -> Text {
-  reply = send(edit roster, exchange.request)
+// Returns the first word of the request and the first two of the reply, or "wait" in their place
+// for a clash with a job that the person has left.
+fn play(edit roster: Roster, exchange: Exchange, time: Minute) -> Text {
+  reply = send(edit roster, exchange.request, time)
   accepted: Text? = if reply.starts_with("ERR ") { none } else { reply }
   expect (exchange.request, accepted) == (exchange.request, exchange.reply)
-  "{exchange.request.cut(' ').0} {reply.words().list().first_items(2).join(" ")}"
+  words = reply.words().list()
+  is_wait = words[..] is ["ERR", "clash", who, _, other]
+    and not roster.jobs.all()
+      .to_list()
+      .any(((name, job)) => name == other and job.team.any(member => member == who))
+  "{exchange.request.cut(' ').0} {if is_wait { "wait" } else { words.first_items(2).join(" ") }}"
 }
 
-// Returns how many commands had each outcome.
+// Returns how many commands had each outcome. A run has ten hours, whatever its length.
 fn compare_with_model(seed: Int, steps: Int) -> Map<Text, Int> {
   var rng = random.new(seed), model = Model(), outcomes = Map<Text, Int>()
   var roster = roster_after(roster_model.first_requests().map(line => line[..]))
-  for _ in 0..steps {
-    outcomes.increment(play(edit roster, model.command(edit rng)))
-    for query in model.queries(edit rng) { _ = play(edit roster, query) }
+  for step in 1..=steps {
+    time = now() + 60 * model.hours_passed()
+    outcomes.increment(play(edit roster, model.command(edit rng), time))
+    for query in model.queries(edit rng) { _ = play(edit roster, query, time) }
+    if step % (steps / 10) == 0 { model.pass_an_hour() }
   }
 
   outcomes
@@ -224,7 +232,7 @@ fn compare_with_model(seed: Int, steps: Int) -> Map<Text, Int> {
 
 test "just the commands that the model allows are accepted, and the listings agree with it" {
   set_time_limit(120s)
-  outcomes = compare_with_model(1, 10_000)
+  outcomes = compare_with_model(1, 20_000)
 
   // The run has to reach each of the harder outcomes.
   for outcome in [
@@ -235,9 +243,12 @@ test "just the commands that the model allows are accepted, and the listings agr
     "ASSIGN ERR covered",
     "ASSIGN ERR excluded",
     "ASSIGN ERR unskilled",
+    "ASSIGN wait",
     "INTERPRETER ERR clash",
     "INTERPRETER ERR unskilled",
+    "INTERPRETER wait",
     "TRAVEL ERR clash",
+    "TRAVEL wait",
   ] {
     expect (outcomes.get(outcome) else 0) >= 2
   }

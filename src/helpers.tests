@@ -19,13 +19,13 @@ pub fn at(time: Str) -> Minute {
   spans.parse_minute(with_dates("@{time}")) else panic("bad time")
 }
 
-// These helpers send every request at 06:00 on that day.
+// Unless they're given a time, these helpers send each request at 06:00 on that day.
 pub fn now() -> Minute { at("06:00") }
 
 // Handles a request as talk.stet does. A rejected request's draft is discarded.
-pub fn send(edit roster: Roster, line: Str) -> Text {
+pub fn send(edit roster: Roster, line: Str, time: Minute = now()) -> Text {
   var draft = copy roster
-  reply = respond(edit draft, with_dates(line)) catch rejection { return rejection.reply() }
+  reply = respond(edit draft, with_dates(line), time) catch rejection { return rejection.reply() }
   expect keeps_rules(roster, draft)
   roster = draft
   reply
@@ -38,10 +38,10 @@ pub fn keeps_rules(before: Roster, after: Roster) -> Bool {
   tx.broken_rule is none
 }
 
-fn respond(edit roster: Roster, line: Str) -> Text {
+fn respond(edit roster: Roster, line: Str, time: Minute) -> Text {
   match protocol.parse(line) {
     :query(query) => queries.run(roster, query)
-    :command(command) => commands.run(edit roster, command, now(), 60)
+    :command(command) => commands.run(edit roster, command, time, 60)
     :session(_) => panic("a session needs a server")
   }
 }

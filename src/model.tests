@@ -15,11 +15,15 @@ const now = 6 * 60
 
 type Opinion = preferred | neutral | excluded
 
+// Someone came off a job that had begun. It was canceled, so another may have its number.
+data Exit { job: Int, place: Int, minute: Int }
+
 data Person {
   rest: Int,
   is_certified: Bool,
   opinions: List<Opinion>,  // What each client thinks of them.
   away_at: Int,
+  exit: Exit? = none,
 }
 
 data Task {
@@ -41,18 +45,31 @@ fn seats(task: Task) -> Int {
   if task.end - task.start > 60 { 2 } else { 1 }
 }
 
+fn World.trip(self, from: Int, to: Int) -> Int {
+  if from == to {
+    0
+  } else {
+    @travel.get((min(from, to), max(from, to))) else unloaded_travel
+  }
+}
+
+fn World.has_waited(self, who: Int, job: Int, exit: Exit) -> Bool {
+  task = @tasks[job]
+  (exit.job == job and exit.place == task.place)
+    or task.start >= exit.minute + @trip(exit.place, task.place) + @people[who].rest
+}
+
 fn World.is_allowed(self, who: Int, job: Int) -> Bool {
   (person, task) = (@people[who], @tasks[job])
   (person.is_certified or not task.needs_certificate)
     and task.clients.all(client => person.opinions[client] != :excluded)
     and not (task.start <= person.away_at < task.end)
+    and (if person.exit is some(exit) { @has_waited(who, job, exit) } else { true })
 }
 
 fn World.is_too_close(self, who: Int, one: Int, other: Int) -> Bool {
   (a, b) = (@tasks[one], @tasks[other])
-  route = (min(a.place, b.place), max(a.place, b.place))
-  travel = if a.place == b.place { 0 } else { @travel.get(route) else unloaded_travel }
-  max(a.start, b.start) - min(a.end, b.end) < travel + @people[who].rest
+  max(a.start, b.start) - min(a.end, b.end) < @trip(a.place, b.place) + @people[who].rest
 }
 
 // Everyone who is placed drops the jobs that are in the way. Is every seat then filled?
@@ -177,7 +194,25 @@ pub fn World.new(seed: Int) -> World {
   }
 
   for _ in 0..40 { world.try_to_book(rng.below(people), rng.below(job_count)) }
+  for who in 0..people {
+    exit = Exit {
+      job: rng.below(job_count),
+      place: rng.below(places),
+      minute: now - 15 * rng.below(2),
+    }
+
+    if rng.below(2) == 0 { world.try_to_add_exit(who, exit) }
+  }
+
   world
+}
+
+fn World.try_to_add_exit(edit self, who: Int, exit: Exit) {
+  for job, task in @tasks {
+    if task.team.has(who) and not @has_waited(who, job, exit) { return }
+  }
+
+  @people[who].exit = exit
 }
 
 fn World.try_to_book(edit self, who: Int, job: Int) {
@@ -200,6 +235,13 @@ pub fn World.requests(self) -> List<Text> {
   for (one, other), minutes in @travel { lines.push("TRAVEL {one} {other} {minutes}") }
   for who, person in @people {
     lines.push("INTERPRETER {who} {if person.is_certified { "legal" } else { "-" }} {person.rest}")
+    if person.exit is some(exit) {
+      // They leave a job that's under way now, and one that has ended at its end.
+      span = span_words(now - 30, if exit.minute == now { now + 30 } else { exit.minute })
+      lines.push("JOB {exit.job} - {exit.place} {span} -")
+      lines.extend(["ASSIGN {exit.job} {who}", "CANCEL {exit.job}"])
+    }
+
     for client, opinion in person.opinions {
       lines.push("PREFERENCE {client} {who} {opinion.name}")
     }

@@ -9,11 +9,18 @@ const places = 3
 const job_count = 6
 
 // Times are hours, counted so that the day of the tests begins at 48. The rest are numbers too.
-const now = 48 + 6
+const first_hour = 48 + 6
 const hours_in_all = 120
 
 data Hours { start: Int, end: Int }
-data Person { is_certified: Bool = true, rest: Int = 0, away: Set<Int> = Set() }
+data Exit { job: Int, place: Int, began: Int, hour: Int }
+
+data Person {
+  is_certified: Bool = true,
+  rest: Int = 0,
+  away: Set<Int> = Set(),
+  exits: List<Exit> = [],  // Each time that they came off a job that had begun, oldest first.
+}
 
 data Task {
   clients: List<Int>,
@@ -24,6 +31,7 @@ data Task {
 }
 
 pub type Model {
+  now: Int = first_hour,
   people: List<Person> = List.filled(people, Person {}),
   tasks: Map<Int, Task> = Map(),
   exclusions: Set<(Int, Int)> = Set(),
@@ -34,6 +42,10 @@ pub type Model {
 pub data Exchange { request: Text, reply: Text? }
 
 pub fn Model.new() -> Model { Model {} }
+
+pub fn Model.pass_an_hour(edit self) { @now += 1 }
+
+pub fn Model.hours_passed(self) -> Int { @now - first_hour }
 
 pub fn first_requests() -> List<Text> {
   List.filled_by(people, who => "INTERPRETER {who} legal 0")
@@ -48,25 +60,36 @@ fn Task.seats(self) -> Int {
   if @hours.end - @hours.start > 1 { 2 } else { 1 }
 }
 
+fn Model.trip(self, from: Int, to: Int) -> Int {
+  if from == to { 0 } else { @travel.get((from, to)) else 12 }
+}
+
+// The sort is stable, so a tie goes to the newer one.
+fn Person.latest_exit(self) -> Exit? { @exits.sorted_by(exit => exit.hour).last() }
+
+fn Model.has_waited(self, who: Int, job: Int) -> Bool {
+  (person, task) = (@people[who], @tasks[job])
+  exit = person.latest_exit() else return true
+  task.hours.end <= @now
+    or (exit.job == job and exit.place == task.place)
+    or task.hours.start >= exit.hour + @trip(exit.place, task.place) + person.rest
+}
+
 fn Model.can_work(self, who: Int, job: Int) -> Bool {
   (person, task) = (@people[who], @tasks[job])
   (person.is_certified or not task.needs_certificate)
     and not person.away.any(hour => task.hours.start <= hour < task.hours.end)
     and not task.clients.any(client => @exclusions.has((client, who)))
+    and @has_waited(who, job)
     and @tasks.all((other_job, other) => {
       gap = max(task.hours.start, other.hours.start) - min(task.hours.end, other.hours.end)
-      trip = if task.place == other.place {
-        0
-      } else {
-        @travel.get((task.place, other.place)) else 12
-      }
-
+      trip = @trip(task.place, other.place)
       other_job == job or not other.team.has(who) or gap >= trip + person.rest
     })
 }
 
 fn Model.is_sound(self) -> Bool {
-  @tasks.all((job, task) => task.hours.end <= now or task.team.all(who => @can_work(who, job)))
+  @tasks.all((job, task) => task.hours.end <= @now or task.team.all(who => @can_work(who, job)))
 }
 
 // Returns the jobs that pass the test, by their start and then by name.
@@ -76,9 +99,17 @@ fn Model.jobs(self, is_wanted: fn(Task) -> Bool) -> List<Int> {
     .sorted_by(job => (@tasks[job].hours.start, job))
 }
 
+fn Model.take_off(edit self, who: Int, job: Int) {
+  @tasks[job].team.retain(member => member != who)
+  Task { place, hours, .. } = copy @tasks[job]
+  if hours.start <= @now {
+    @people[who].exits.push(Exit { job, place, began: hours.start, hour: min(@now, hours.end) })
+  }
+}
+
 fn Model.release(edit self, who: Int, is_lost: fn(Task) -> Bool) -> Text {
-  lost = @jobs(task => task.team.has(who) and now < task.hours.end and is_lost(task))
-  for job in lost { @tasks[job].team.retain(member => member != who) }
+  lost = @jobs(task => task.team.has(who) and @now < task.hours.end and is_lost(task))
+  for job in lost { @take_off(who, job) }
   listing(lost.map(job => "{job}"))
 }
 
@@ -113,7 +144,7 @@ fn Model.job_listing(self, is_wanted: fn(Task) -> Bool) -> Text {
 // ## Drawing requests
 
 // Most spans are short and close to now. The others reach the limits of a job, a trip and a rest.
-fn draw_hours(edit rng: random.Rng) -> Hours {
+fn draw_hours(edit rng: random.Rng, now: Int) -> Hours {
   start = if rng.below(4) > 0 { now - 4 + rng.below(12) } else { rng.below(hours_in_all - 24) }
   Hours { start, end: start + if rng.below(8) > 0 { 1 + rng.below(2) } else { 24 } }
 }
@@ -137,7 +168,7 @@ fn answer(request: Text, is_allowed: Bool, reply: Text = "OK") -> Exchange {
 
 fn Model.try_command(edit self, edit rng: random.Rng) -> Exchange {
   (who, job, client) = (rng.below(people), rng.below(job_count), rng.below(clients))
-  (place, hours, has_job) = (rng.below(places), draw_hours(edit rng), @tasks.has(job))
+  (place, hours, has_job) = (rng.below(places), draw_hours(edit rng, @now), @tasks.has(job))
   match rng.below(24) {
     0 | 1 => {
       (is_certified, rest) = (rng.below(3) > 0, draw_gap(edit rng))
@@ -154,6 +185,10 @@ fn Model.try_command(edit self, edit rng: random.Rng) -> Exchange {
     }
     3 | 4 => {
       @people[who].away.retain(hour => not (hours.start <= hour < hours.end))
+      if @people[who].latest_exit() is some(exit) and hours.start <= exit.began < hours.end {
+        @people[who].exits.clear()
+      }
+
       answer("PRESENT {who} {hours.words()}", true)
     }
     5 => {
@@ -177,10 +212,13 @@ fn Model.try_command(edit self, edit rng: random.Rng) -> Exchange {
       @tasks[job] = task
       answer("JOB {job} {task.words()}", not has_job, "OK {task.seats()}")
     }
-    14 => answer("CANCEL {job}", @tasks.swap_remove(job) is not none)
+    14 => {
+      for member in copy (@tasks.get(job)?.team else []) { @take_off(member, job) }
+      answer("CANCEL {job}", @tasks.swap_remove(job) is not none)
+    }
     15 => {
       is_on = has_job and @tasks[job].team.has(who)
-      if is_on { @tasks[job].team.retain(member => member != who) }
+      if is_on { @take_off(who, job) }
       answer("UNASSIGN {job} {who}", is_on)
     }
     else => {
@@ -197,7 +235,7 @@ fn Model.try_command(edit self, edit rng: random.Rng) -> Exchange {
 // Draws a span, and returns each listing of the jobs in it.
 pub fn Model.queries(self, edit rng: random.Rng) -> List<Exchange> {
   hours = if rng.below(2) == 0 {
-    draw_hours(edit rng)
+    draw_hours(edit rng, @now)
   } else {
     Hours { start: 0, end: hours_in_all - 1 }
   }
