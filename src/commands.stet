@@ -12,6 +12,7 @@ import ./values { Name }
 pub fn run(edit roster: Roster, command: Command, now: Minute, pair_after_minutes: Int) -> Text {
   claim if succeeds and (old roster).is_sound(now) { roster.is_sound(now) }
   claim if succeeds { roster.marks_changes(old roster) }
+  claim if succeeds { roster.holds_back_leavers(old roster, now) }
   claim if succeeds { changes_teams(command, old roster, roster, now) }
   claim if succeeds { changes_stances(command, old roster, roster) }
   claim if succeeds { changes_absences(command, old roster, roster) }

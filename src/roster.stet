@@ -17,11 +17,20 @@ const max_stances = 1_000_000
 const max_jobs = 500_000
 const max_routes = 1_000_000
 
+// Someone came off a job that had begun. The job may since have been canceled.
+pub data Departure {
+  job_name: Name,
+  place: Name,
+  job_start: Minute,
+  left_at: Minute,  // When they came off it, or its end if that's earlier.
+}
+
 pub data Interpreter {
   skills: List<Name>,
   rest: RestMinutes,  // The break that they need between two jobs, on top of the travel.
   absences: List<Span> = [],
-  changed_at: Revision = 0,  // When their jobs or absences last changed.
+  changed_at: Revision = 0,      // When their jobs or absences last changed.
+  departure: Departure? = none,  // Only the latest counts.
 }
 
 // Clients have to be added before they're named, so that a misspelled name is noticed.
@@ -97,6 +106,9 @@ pub Roster is saved_state.Stored {
     if not tx.skips_proof {
       spec now = tx.now.seconds() / 60
       proved require if before.is_sound(now) { after.is_sound(now) }
+
+      // And none takes someone off a job that has begun without giving them a wait.
+      proved require after.holds_back_leavers(before, now)
     }
   }
 }

@@ -69,11 +69,37 @@ pub spec fn Roster.can_work(self, name: Name, job_name: Name, job: Job) -> Bool 
   }
 }
 
-// Everyone on a job that hasn't ended can work it.
+// They can travel and rest between their latest departure and this job, or are going back to it.
+pub spec fn Roster.has_waited(self, name: Name, job_name: Name, job: Job) -> Bool {
+  if @interpreters.row(name) is some(interpreter) and interpreter.departure is some(left) {
+    (left.job_name == job_name and left.place == job.place)
+      or left.left_at + @trip(left.place, job.place) + interpreter.rest <= job.span.start
+  }
+}
+
+// Everyone on a job that hasn't ended can work it, and get to it from a job that they left.
 pub spec fn Roster.is_sound(self, now: Int) -> Bool {
   every job_name: Name, name: Name {
     if @jobs.row(job_name) is some(job) and now < job.span.end and job.team.has(name) {
-      @can_work(name, job_name, job)
+      @can_work(name, job_name, job) and @has_waited(name, job_name, job)
+    }
+  }
+}
+
+// ## Coming off a job that has begun
+
+pub spec fn Roster.departure_of(self, name: Name) -> Departure? {
+  @interpreters.row(name)?.departure
+}
+
+// Whoever has come off a job that had begun is held to a minute no earlier than when they left it.
+pub spec fn Roster.holds_back_leavers(self, before: Roster, now: Int) -> Bool {
+  every name: Name, job_name: Name {
+    if before.jobs.row(job_name) is some(job)
+        and job.span.start <= now
+        and job.team.has(name)
+        and not @is_on(name, job_name) {
+      @departure_of(name) is some(left) and left.left_at >= min(now, job.span.end)
     }
   }
 }
