@@ -4,7 +4,7 @@
 // It looks at just one minute of the vacancy, the busiest. Nobody can work two jobs in that minute,
 // so a seat can only be filled by someone who is free then, or by someone whose own seat is filled
 // in turn. A job's distance is the fewest such moves that reach a free person. This ignores travel
-// and rest, which can only add moves.
+// and rest between the jobs that someone is on, which can only add moves.
 import ./candidates { Pool }
 import ./jobs { Job }
 import ./roster { Interpreter }
@@ -35,7 +35,7 @@ pub fn Bottleneck.new(pool: Pool, vacancy: Name, depth: Depth) -> Bottleneck {
   // Each open seat needs a free person of its own.
   open_seats = target.open_seats()
   useful = free.count(((name, interpreter)) => {
-    running.any((_, job) => pool.is_eligible(name, interpreter, job))
+    running.any((job_name, job) => pool.is_eligible(name, interpreter, job_name, job))
   })
 
   fewest_moves = if useful < open_seats { depth + 1 } else { open_seats * distances[vacancy] }
@@ -75,7 +75,9 @@ fn measure_distances(
   for distance in 1..=depth {
     for job_name, job in running {
       if distances[job_name] < distance { continue }
-      if available.any(((name, interpreter)) => pool.is_eligible(name, interpreter, job)) {
+      if available.any(
+        ((name, interpreter)) => pool.is_eligible(name, interpreter, job_name, job)
+      ) {
         distances[job_name] = distance
       }
     }

@@ -83,7 +83,7 @@ pub fn Pool.candidates(edit self, job_name: Name) -> Frozen<List<Candidate>> {
   job = @job(job_name)
   found = Frozen.of(
     @interpreters
-      .filter_map(((name, interpreter)) => @candidate(name, interpreter, job))
+      .filter_map(((name, interpreter)) => @candidate(name, interpreter, job_name, job))
       .sorted_by(candidate => -@times_preferred(candidate.interpreter, job))
   )
   @schedules_read += @interpreters.size
@@ -98,11 +98,25 @@ pub fn Pool.candidates(edit self, job_name: Name) -> Frozen<List<Candidate>> {
 }
 
 // Whether the interpreter could join the job's team if they had no other jobs.
-pub fn Pool.is_eligible(self, name: Name, interpreter: Interpreter, job: Job) -> Bool {
-  not job.team.has(name) and @roster.obstacle(name, interpreter, job) is none
+pub fn Pool.is_eligible(
+  self,
+  name: Name,
+  interpreter: Interpreter,
+  job_name: Name,
+  job: Job,
+) -> Bool {
+  not job.team.has(name)
+    and @roster.obstacle(name, interpreter, job) is none
+    and @roster.departure_clash(interpreter, job_name, job, @now) is none
 }
 
-fn Pool.candidate(self, name: Name, interpreter: Interpreter, job: Job) -> Candidate? {
+fn Pool.candidate(
+  self,
+  name: Name,
+  interpreter: Interpreter,
+  job_name: Name,
+  job: Job,
+) -> Candidate? {
   claim if result is some(found) {
     found.interpreter == name and every other in found.clashes { @roster.starts_after(other, @now) }
   }
@@ -110,7 +124,7 @@ fn Pool.candidate(self, name: Name, interpreter: Interpreter, job: Job) -> Candi
   // The search also holds a list of candidates for each move, which may not be in the cache.
   claim if result is some(found) { found.clashes.size < 16 }
 
-  if not @is_eligible(name, interpreter, job) { return none }
+  if not @is_eligible(name, interpreter, job_name, job) { return none }
   clashes = @roster.clashes(name, interpreter.rest, job)
   if clashes.any(((_, other)) => other.has_begun(@now)) { return none }
 

@@ -60,7 +60,10 @@ spec fn is_current(roster: Roster, move: Move, found_at: Revision) -> Bool {
 // nothing behind, and a caller can look at the result without saving it.
 pub fn applied(roster: Roster, chain: Chain, now: Minute) -> Roster {
   claim if succeeds and roster.is_sound(now) { result.is_sound(now) }
-  claim if succeeds { result.has_same_facts(roster) }
+  claim if succeeds {
+    result.has_same_facts(roster) and result.has_same_departures(roster)
+  }
+
   claim if succeeds { result.marks_changes(roster) }
 
   // Every job needs as many people as before and has no fewer, and the vacancy is covered.
@@ -110,21 +113,22 @@ pub fn applied(roster: Roster, chain: Chain, now: Minute) -> Roster {
 
   // Everyone leaves before anyone arrives, so that two people can trade places.
   var after = copy roster
-  leave_jobs(edit after, chain.moves)
-  take_jobs(edit after, chain.moves)
+  leave_jobs(edit after, chain.moves, now)
+  take_jobs(edit after, chain.moves, now)
 
   check_refilled(roster, after, chain)
   after
 }
 
-fn leave_jobs(edit roster: Roster, moves: [Move]) {
+fn leave_jobs(edit roster: Roster, moves: [Move], now: Minute) {
+  proved require every move in moves {
+    every name in move.leaves { roster.starts_after(name, now) }
+  }
+
+  claim if succeeds { roster.has_same_departures(old roster) }
   claim if succeeds { roster.has_same_facts(old roster) }
   claim if succeeds { roster.marks_changes(old roster) }
-  claim if succeeds {
-    every now: Int {
-      if (old roster).is_sound(now) { roster.is_sound(now) }
-    }
-  }
+  claim if succeeds and (old roster).is_sound(now) { roster.is_sound(now) }
 
   claim if succeeds {
     every job: Name { roster.seats_on(job) == (old roster).seats_on(job) }
@@ -143,17 +147,16 @@ fn leave_jobs(edit roster: Roster, moves: [Move]) {
     }
   }
 
-  for move in moves { roster.release(move.interpreter, move.leaves) }
+  for move in moves { roster.release(move.interpreter, move.leaves, now) }
 }
 
-fn take_jobs(edit roster: Roster, moves: [Move]) {
-  claim if succeeds { roster.has_same_facts(old roster) }
-  claim if succeeds { roster.marks_changes(old roster) }
+fn take_jobs(edit roster: Roster, moves: [Move], now: Minute) {
   claim if succeeds {
-    every now: Int {
-      if (old roster).is_sound(now) { roster.is_sound(now) }
-    }
+    roster.has_same_facts(old roster) and roster.has_same_departures(old roster)
   }
+
+  claim if succeeds { roster.marks_changes(old roster) }
+  claim if succeeds and (old roster).is_sound(now) { roster.is_sound(now) }
 
   claim if succeeds {
     every job: Name {
@@ -168,7 +171,7 @@ fn take_jobs(edit roster: Roster, moves: [Move]) {
     }
   }
 
-  for move in moves { roster.assign(move.takes, move.interpreter) }
+  for move in moves { roster.assign(move.takes, move.interpreter, now) }
 }
 
 fn check_current(roster: Roster, chain: Chain) {

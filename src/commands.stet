@@ -14,6 +14,7 @@ pub fn run(edit roster: Roster, command: Command, now: Minute, pair_after_minute
   claim if succeeds { roster.marks_changes(old roster) }
   claim if succeeds { roster.holds_back_leavers(old roster, now) }
   claim if succeeds { changes_teams(command, old roster, roster, now) }
+  claim if succeeds { changes_departures(command, old roster, roster, now) }
   claim if succeeds { changes_stances(command, old roster, roster) }
   claim if succeeds { changes_absences(command, old roster, roster) }
   claim if succeeds { changes_terms(command, old roster, roster) }
@@ -43,10 +44,10 @@ pub fn run(edit roster: Roster, command: Command, now: Minute, pair_after_minute
       roster.add_job(name, Job { clients, place, span, skills, seats })
       return "OK {seats}"
     }
-    :cancel_job(name) => roster.cancel_job(name)
+    :cancel_job(name) => roster.cancel_job(name, now)
     :set_travel(one, other, minutes) => roster.set_travel(one, other, minutes, now)
-    :assign(job, interpreter) => roster.assign(job, interpreter)
-    :unassign(job, interpreter) => roster.unassign(job, interpreter)
+    :assign(job, interpreter) => roster.assign(job, interpreter, now)
+    :unassign(job, interpreter) => roster.unassign(job, interpreter, now)
   }
 
   "OK"

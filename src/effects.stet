@@ -23,6 +23,19 @@ spec fn takes_off(command: Command, roster: Roster, who: Name, job: Name, now: I
   }
 }
 
+spec fn changes_departures(command: Command, before: Roster, after: Roster, now: Int) -> Bool {
+  every who: Name {
+    if command is :mark_present(name, span)
+        and name == who
+        and before.departure_of(who) is some(left)
+        and span.has(left.job_start) {
+      after.departure_of(who) is none
+    } else {
+      after.records_departure(before, who, now)
+    }
+  }
+}
+
 spec fn changes_stances(command: Command, before: Roster, after: Roster) -> Bool {
   every client: Name, who: Name {
     after.stance_on(client, who) == match command {

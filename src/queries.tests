@@ -8,7 +8,7 @@ test "a listing that's too long is refused before all of its jobs are copied" {
     name = Name.of("j{day}") else panic("it's a name")
     span = Span { start: now() + day * 1_440, end: now() + day * 1_440 + 90 }
     roster.add_job(name, Job { clients: [], place: "hall", span, skills: [], seats: 2 })
-    roster.assign(name, "ann")
+    roster.assign(name, "ann", now())
   }
 
   always = Span { start: 0, end: now() + 80_000 * 1_440 }

@@ -13,6 +13,7 @@ pub type Reason =
   | excluded    // One of the job's clients has excluded the interpreter.
   | absent      // The interpreter is away for some of the job.
   | clash       // The interpreter would have too little time to travel and rest between two jobs.
+                // The last one named may be a job that they left after it began.
   | stale       // A job or an interpreter's schedule has changed since the chain was found.
   | begun       // The chain would take someone off a job that has begun.
   | ended       // The vacancy's job has ended.

@@ -160,13 +160,14 @@ pub fn Roster.set_interpreter(
 
   known = @interpreters.get(name) else Interpreter { skills, rest }
   @interpreters.put(name, Interpreter { ..known, skills, rest })
-  for (job_name, job) in @jobs_ahead(name, now) { @check_can_work(name, job_name, job) }
+  for (job_name, job) in @jobs_ahead(name, now) { @check_can_work(name, job_name, job, now) }
 }
 
 // Takes the interpreter off each job in that time that hasn't ended, and returns those jobs.
 pub fn Roster.mark_absent(edit self, name: Name, span: Span, now: Minute) -> List<Name> {
   claim if succeeds and (old self).is_sound(now) { @is_sound(now) }
   claim if succeeds { @has_released(old self, name, result) }
+  claim if succeeds { @records_departures(old self, now) }
   claim if succeeds {
     every job_name: Name {
       result.has(job_name)
@@ -187,11 +188,12 @@ pub fn Roster.mark_absent(edit self, name: Name, span: Span, now: Minute) -> Lis
   missed = @jobs_starting(name, max(span.start, now) - max_job_minutes, span.end)
     .filter(found => found.1.span.overlaps(span) and not found.1.has_ended(now))
     .map(found => found.0)
-  @release(name, missed)
+  @release(name, missed, now)
   @set_absences(name, @absences_outside(name, span) + [span])
   missed
 }
 
+// If the span has the start of the job that they last left, they never went, and have no wait.
 pub fn Roster.mark_present(edit self, name: Name, span: Span) {
   claim if succeeds {
     every now: Int {
@@ -207,6 +209,10 @@ pub fn Roster.mark_present(edit self, name: Name, span: Span) {
   }
 
   @set_absences(name, @absences_outside(name, span))
+  interpreter = @interpreter(name)
+  if interpreter.departure is some(left) and span.start <= left.job_start < span.end {
+    @interpreters.put(name, Interpreter { ..interpreter, departure: none })
+  }
 }
 
 fn Roster.absences_outside(self, name: Name, span: Span) -> List<Span> {
@@ -268,6 +274,7 @@ pub fn Roster.set_stance(
 ) -> List<Name> {
   claim if succeeds and (old self).is_sound(now) { @is_sound(now) }
   claim if succeeds { @has_released(old self, name, result) }
+  claim if succeeds { @records_departures(old self, now) }
   claim if succeeds {
     every job_name: Name {
       result.has(job_name)
@@ -290,7 +297,7 @@ pub fn Roster.set_stance(
 
   at_risk: List<(Name, Job)> = if stance is :excluded { @jobs_ahead(name, now) } else { [] }
   lost = at_risk.filter(found => found.1.clients.has(client)).map(found => found.0)
-  @release(name, lost)
+  @release(name, lost, now)
   @stances.put((client, name), stance)
   lost
 }
@@ -317,15 +324,25 @@ pub fn Roster.set_travel(edit self, one: Name, other: Name, minutes: TravelMinut
   @routes.put((other, one), minutes)
   if is_slower {
     for (name, interpreter) in @interpreters.all().to_list() {
-      @check_trips(name, one, other, minutes + interpreter.rest, now)
-      @check_trips(name, other, one, minutes + interpreter.rest, now)
+      @check_trips(name, interpreter, one, other, minutes, now)
+      @check_trips(name, interpreter, other, one, minutes, now)
     }
   }
 }
 
-// Fails if the interpreter has less than this gap between a job at one place and a later job at the
-// other. Other writes wait for this, so it doesn't read the rest of their schedule for each job.
-fn Roster.check_trips(self, name: Name, from: Name, to: Name, gap: Int, now: Minute) {
+// Fails if a job of the interpreter's at `to` starts too soon after one at `from`, or after the job
+// that they left. Other writes wait for this, so it doesn't read the rest of their schedule for
+// each job.
+fn Roster.check_trips(
+  self,
+  name: Name,
+  interpreter: Interpreter,
+  from: Name,
+  to: Name,
+  minutes: TravelMinutes,
+  now: Minute,
+) {
+  proved require @interpreters.row(name) == some(interpreter)
   claim if succeeds {
     every first_name: Name, second_name: Name {
       if @jobs.row(first_name) is some(first)
@@ -336,16 +353,31 @@ fn Roster.check_trips(self, name: Name, from: Name, to: Name, gap: Int, now: Min
           and second.place == to
           and first.span.end <= second.span.start
           and now < second.span.end {
-        first.span.end + gap <= second.span.start
+        first.span.end + minutes + interpreter.rest <= second.span.start
       }
     }
   }
 
+  claim if succeeds {
+    every job_name: Name {
+      if @jobs.row(job_name) is some(job)
+          and job.team.has(name)
+          and job.place == to
+          and now < job.span.end {
+        @has_waited(name, job_name, job)
+      }
+    }
+  }
+
+  gap = minutes + interpreter.rest
   for second in @jobs_at(name, to, now + 1, Int.max_value()) {
-    start = @job(second).span.start
+    job = @job(second)
+    start = job.span.start
     if @jobs_at(name, from, start - gap + 1, start + 1).first() is some(first) {
       fail Rejection(:clash, "{name} {second} {first}")
     }
+
+    @check_wait(name, interpreter, second, job, now)
   }
 }
 
@@ -382,21 +414,18 @@ pub fn Roster.add_job(edit self, name: Name, job: Job) {
   @save_job(name, job)
 }
 
-pub fn Roster.cancel_job(edit self, name: Name) {
-  claim if succeeds {
-    every now: Int {
-      if (old self).is_sound(now) { @is_sound(now) }
-    }
-  }
-
+pub fn Roster.cancel_job(edit self, name: Name, now: Minute) {
+  claim if succeeds and (old self).is_sound(now) { @is_sound(now) }
   claim if succeeds {
     @jobs.row(name) is none and @jobs.differs_only_at(old @jobs, name)
   }
 
   claim if succeeds { @has_same_terms(old self) and @has_same_absences(old self) }
+  claim if succeeds { @records_departures(old self, now) }
   claim if succeeds { @marks_changes(old self) }
 
-  for member in @job(name).team { @note_schedule_change(member) }
+  job = @job(name)
+  for member in job.team { @note_leaving(member, name, job, now) }
   @jobs.remove(name)
 }
 

@@ -1,5 +1,5 @@
 // These tests break the store's rules on purpose, which the commands never do.
-import ./helpers { keeps_rules, ladder_roster }
+import ./helpers { keeps_rules, ladder_roster, now }
 
 fn is_saved(make_edit: fn(edit Roster) fails Rejection) -> Bool {
   before = ladder_roster()
@@ -9,7 +9,7 @@ fn is_saved(make_edit: fn(edit Roster) fails Rejection) -> Bool {
 }
 
 test "a change to a team has to be marked on both the job and the interpreter" {
-  expect is_saved(roster => roster.unassign("exam", "ann"))
+  expect is_saved(roster => roster.unassign("exam", "ann", now()))
   expect not is_saved(roster => roster.save_job("exam", Job { ..roster.job("exam"), team: [] }))
   expect not is_saved(roster => roster.save_job("trial", Job {
     ..roster.job("trial"),

@@ -104,6 +104,50 @@ pub spec fn Roster.holds_back_leavers(self, before: Roster, now: Int) -> Bool {
   }
 }
 
+// The departure that coming off this job has given them, if it had begun.
+spec fn Roster.departure_from(
+  self,
+  before: Roster,
+  name: Name,
+  job_name: Name,
+  now: Int,
+) -> Departure? {
+  job = try before.jobs.row(job_name)
+  if job.span.start <= now and job.team.has(name) and not @is_on(name, job_name) {
+    Departure {
+      job_name,
+      place: job.place,
+      job_start: job.span.start,
+      left_at: if now < job.span.end { now } else { job.span.end },
+    }
+  } else {
+    none
+  }
+}
+
+// Each person has the latest of their earlier departure and their new ones. A new one wins a tie.
+pub spec fn Roster.records_departures(self, before: Roster, now: Int) -> Bool {
+  every name: Name { @records_departure(before, name, now) }
+}
+
+pub spec fn Roster.records_departure(self, before: Roster, name: Name, now: Int) -> Bool {
+  earlier = before.departure_of(name)?.left_at else -1
+  if @departure_of(name) is some(kept)
+      and @departure_from(before, name, kept.job_name, now) == some(kept) {
+    earlier <= kept.left_at and every job_name: Name {
+      if @departure_from(before, name, job_name, now) is some(left) { left.left_at <= kept.left_at }
+    }
+  } else {
+    @departure_of(name) == before.departure_of(name) and every job_name: Name {
+      if @departure_from(before, name, job_name, now) is some(left) { left.left_at < earlier }
+    }
+  }
+}
+
+pub spec fn Roster.has_same_departures(self, before: Roster) -> Bool {
+  every name: Name { @departure_of(name) == before.departure_of(name) }
+}
+
 // ## What coordinators have loaded, which soundness is judged by
 
 pub spec fn Roster.stance_on(self, client: Name, name: Name) -> Stance {
@@ -137,7 +181,7 @@ spec fn Roster.has_same_bookings(self, before: Roster) -> Bool {
   every job_name: Name { @booking(job_name) == before.booking(job_name) }
 }
 
-// Only teams and marks differ.
+// Only teams, departures and marks differ.
 pub spec fn Roster.has_same_facts(self, before: Roster) -> Bool {
   identical(@stances, before.stances)
     and identical(@routes, before.routes)

@@ -41,16 +41,18 @@ fn Roster.jobs_ahead(self, name: Name, now: Minute) -> List<(Name, Job)> {
 
 // ## Travel and rest
 
-fn Roster.can_follow(self, first: Job, second: Job, rest: RestMinutes) -> Bool {
-  spare = second.span.start - first.span.end - rest
+// Whether someone who leaves the place in that minute can travel, rest and start the job.
+fn Roster.can_reach(self, from: Name, left_at: Minute, job: Job, rest: RestMinutes) -> Bool {
+  spare = job.span.start - left_at - rest
 
   // Most jobs overlap or are far apart, and then the route needn't be looked up.
   if spare < 0 { return false }
-  spare >= max_travel_minutes or spare >= @travel_minutes(first.place, second.place)
+  spare >= max_travel_minutes or spare >= @travel_minutes(from, job.place)
 }
 
 pub fn Roster.can_work_both(self, one: Job, other: Job, rest: RestMinutes) -> Bool {
-  @can_follow(one, other, rest) or @can_follow(other, one, rest)
+  @can_reach(one.place, one.span.end, other, rest)
+    or @can_reach(other.place, other.span.end, one, rest)
 }
 
 // Returns the interpreter's jobs that they couldn't work as well as this one. It has the job itself
@@ -59,6 +61,50 @@ pub fn Roster.clashes(self, name: Name, rest: RestMinutes, job: Job) -> List<(Na
   reach = max_travel_minutes + rest
   @jobs_starting(name, job.span.start - reach - max_job_minutes, job.span.end + reach)
     .filter(((_, other)) => not @can_work_both(job, other, rest))
+}
+
+// ## Coming off a job that has begun
+
+// Returns the job that the interpreter has left, if this one starts too soon after that.
+pub fn Roster.departure_clash(
+  self,
+  interpreter: Interpreter,
+  job_name: Name,
+  job: Job,
+  now: Minute,
+) -> Name? {
+  left = try interpreter.departure
+  is_going_back = left.job_name == job_name and left.place == job.place
+  if is_going_back or job.has_ended(now) { return none }
+  if @can_reach(left.place, left.left_at, job, interpreter.rest) { none } else { left.job_name }
+}
+
+fn Roster.check_wait(
+  self,
+  name: Name,
+  interpreter: Interpreter,
+  job_name: Name,
+  job: Job,
+  now: Minute,
+) {
+  proved require @interpreters.row(name) == some(interpreter)
+  claim succeeds == (job.span.end <= now or @has_waited(name, job_name, job))
+
+  if @departure_clash(interpreter, job_name, job, now) is some(left) {
+    fail Rejection(:clash, "{name} {job_name} {left}")
+  }
+}
+
+// Every way off a job's team calls this.
+fn Roster.note_leaving(edit self, name: Name, job_name: Name, job: Job, now: Minute) {
+  @note_schedule_change(name)
+  if not job.has_begun(now) { return }
+
+  interpreter = @interpreter(name)
+  left_at = min(now, job.span.end)
+  if interpreter.departure is some(latest) and latest.left_at > left_at { return }
+  departure = Departure { job_name, place: job.place, job_start: job.span.start, left_at }
+  @interpreters.put(name, Interpreter { ..interpreter, departure })
 }
 
 // ## Assignments
@@ -71,8 +117,9 @@ pub fn Roster.obstacle(self, name: Name, interpreter: Interpreter, job: Job) -> 
   none
 }
 
-fn Roster.check_can_work(self, name: Name, job_name: Name, job: Job) {
+fn Roster.check_can_work(self, name: Name, job_name: Name, job: Job, now: Minute) {
   claim if succeeds { @can_work(name, job_name, job) }
+  claim if succeeds and now < job.span.end { @has_waited(name, job_name, job) }
 
   interpreter = @interpreter(name)
   if @obstacle(name, interpreter, job) is some(reason) {
@@ -82,17 +129,15 @@ fn Roster.check_can_work(self, name: Name, job_name: Name, job: Job) {
   for (other_name, _) in @clashes(name, interpreter.rest, job) {
     if other_name != job_name { fail Rejection(:clash, "{name} {job_name} {other_name}") }
   }
+
+  @check_wait(name, interpreter, job_name, job, now)
 }
 
 // This is the only way onto a job's team.
-pub fn Roster.assign(edit self, job_name: Name, name: Name) {
-  claim if succeeds { @has_same_facts(old self) }
+pub fn Roster.assign(edit self, job_name: Name, name: Name, now: Minute) {
+  claim if succeeds { @has_same_facts(old self) and @has_same_departures(old self) }
   claim if succeeds { @marks_changes(old self) }
-  claim if succeeds {
-    every now: Int {
-      if (old self).is_sound(now) { @is_sound(now) }
-    }
-  }
+  claim if succeeds and (old self).is_sound(now) { @is_sound(now) }
 
   claim if succeeds {
     every other: Name {
@@ -110,22 +155,19 @@ pub fn Roster.assign(edit self, job_name: Name, name: Name) {
   var job = @job(job_name)
   if job.team.has(name) { fail Rejection(:assigned, "{name} {job_name}") }
   if job.is_covered() { fail Rejection(:covered, job_name) }
-  @check_can_work(name, job_name, job)
+  @check_can_work(name, job_name, job, now)
 
   job.team.push(name)
   @save_job(job_name, job)
   @note_schedule_change(name)
 }
 
-pub fn Roster.unassign(edit self, job_name: Name, name: Name) {
+pub fn Roster.unassign(edit self, job_name: Name, name: Name, now: Minute) {
   claim if succeeds { @has_same_facts(old self) }
   claim if succeeds { @marks_changes(old self) }
-  claim if succeeds {
-    every now: Int {
-      if (old self).is_sound(now) { @is_sound(now) }
-    }
-  }
+  claim if succeeds and (old self).is_sound(now) { @is_sound(now) }
 
+  claim if succeeds { @records_departures(old self, now) }
   claim if succeeds { @jobs.differs_only_at(old @jobs, job_name) }
   claim if succeeds { @seats_on(job_name) == (old self).seats_on(job_name) }
   claim if succeeds {
@@ -138,18 +180,14 @@ pub fn Roster.unassign(edit self, job_name: Name, name: Name) {
   seat = job.team.find(name) else fail Rejection(:unassigned, "{name} {job_name}")
   _ = job.team.remove(seat)
   @save_job(job_name, job)
-  @note_schedule_change(name)
+  @note_leaving(name, job_name, job, now)
 }
 
 // Takes the interpreter off these jobs.
-pub fn Roster.release(edit self, name: Name, job_names: [Name]) {
+pub fn Roster.release(edit self, name: Name, job_names: [Name], now: Minute) {
   claim if succeeds { @has_same_facts(old self) }
   claim if succeeds { @marks_changes(old self) }
-  claim if succeeds {
-    every now: Int {
-      if (old self).is_sound(now) { @is_sound(now) }
-    }
-  }
+  claim if succeeds and (old self).is_sound(now) { @is_sound(now) }
 
   claim if succeeds {
     every job_name: Name {
@@ -159,6 +197,7 @@ pub fn Roster.release(edit self, name: Name, job_names: [Name]) {
   }
 
   claim if succeeds { @has_released(old self, name, job_names) }
+  claim if succeeds { @records_departures(old self, now) }
 
-  for job_name in job_names { @unassign(job_name, name) }
+  for job_name in job_names { @unassign(job_name, name, now) }
 }
