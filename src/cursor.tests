@@ -72,6 +72,18 @@ test "once a job has begun, only someone who is free is offered it" {
   expect chains_for(roster, "trial", 3, at("10:00")) fails Rejection { reason: :ended, .. }
 }
 
+test "someone who has just left a job is offered that one again" {
+  roster = roster_after([
+    "INTERPRETER ann - 15",
+    "JOB hearing - court @05:30 @06:30 -",
+    "JOB plea - court @05:30 @06:30 -",
+    "ASSIGN hearing ann",
+    "UNASSIGN hearing ann",
+  ])
+  expect chains_for(roster, "hearing", 3) == ["ann:hearing:-"]
+  expect chains_for(roster, "plea", 3) == []
+}
+
 test "a pair is offered once, and may be a team that another pair replaces" {
   roster = roster_after([
     "INTERPRETER ann legal 0",
@@ -148,6 +160,15 @@ test "when too few people are free, even the deepest search ends at once" {
   expect cursor.fetch(100, plenty).size == 100
   cursor.rule_out("p0")
   expect cursor.fetch(100, plenty).is_empty() and cursor.search.is_finished()
+}
+
+test "the deepest search also ends at once when the only free person has a wait" {
+  var roster = crowded_roster(1)
+  for request in ["JOB far - island @05:30 @06:30 -", "ASSIGN far p0", "CANCEL far"] {
+    expect send(edit roster, request).starts_with("OK")
+  }
+
+  expect chains_for(roster, "short", 16) == []
 }
 
 test "a fetch stops when its work is used up, and the next goes on from there" {

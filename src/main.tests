@@ -573,3 +573,27 @@ test "a PRESENT that includes the job's start says that they never went" {
     ("ASSIGN checkup ann", "OK"),
   ]))
 }
+
+test "a chain is checked against a wait that has grown since it was found" {
+  with_hearing("10:00:00", () => expect_replies("desk", [
+    ("CANCEL hearing", "OK"),
+    ("JOB late - clinic @10:45 @11:00 asl", "OK 1"),
+    ("COVER late 1", "OK"),
+    ("FETCH 1", "OK 1 more 1\n1 ann:late:-"),
+    ("TRY 1", "OK ann"),
+    ("AGREE ann", "OK -"),
+    ("TRAVEL court clinic 31", "OK"),
+    ("COMMIT", "ERR clash ann late hearing"),
+  ]))
+}
+
+test "a booking that races with a cancellation never sends someone who can't get there" {
+  with_hearing("10:00:00", () => {
+    sign_in("other")
+    replies = simulate(only: [], () => {
+      tasks.all(() => send("desk", "CANCEL hearing"), () => send("other", "ASSIGN checkup ann"))
+    })
+
+    expect replies == ("OK", "ERR clash ann checkup hearing")
+  })
+}
