@@ -84,6 +84,31 @@ def search_in_vain():
     assert desk.ask("CANCEL far") == "OK"
 
 
+def leave_begun_jobs():
+    """Everyone comes off a job at once, and those who are then free are too far from every job."""
+    began = datetime.datetime.now(datetime.timezone.utc)
+    under_way, soon = (
+        " ".join(f"{began + datetime.timedelta(hours=hour):%Y-%m-%dT%H:%MZ}" for hour in (start, start + 1))
+        for start in (0, 3)
+    )
+    people = [f"p{i}" for i in range(GENERALISTS)] + [f"r{i}" for i in range(RUNGS)]
+    near = people[:1_000]
+    load(["TRAVEL s0 annex 30"])
+    load([f"JOB left-{person} - {'annex' if person in near else 'island'} {under_way} -" for person in people])
+    load([f"ASSIGN left-{person} {person}" for person in people])
+    load([f"CANCEL left-{person}" for person in people])
+    load([f"JOB soon-{job} - s0 {soon} -" for job in near + ["open"]])
+    load([f"ASSIGN soon-{person} {person}" for person in near])
+
+    desk = Client()
+    assert desk.timed("COVER soon-open 16") == "OK"
+    assert desk.listing("FETCH 1") == ("OK 0 end", [])
+    assert desk.timed("ASSIGN soon-open r0") == "ERR clash r0 soon-open left-r0"
+    assert desk.timed("TRAVEL s0 annex 180") == "ERR clash p0 soon-p0 left-p0"
+    assert desk.timed("TRAVEL s0 annex 60") == "OK"
+    load([f"CANCEL soon-{job}" for job in near + ["open"]])
+
+
 def prepare_slowly():
     """Half of the people are free, and each lacks only the last of the jobs' 32 long skills."""
     common = ["asl"] + [f"skill{i}".ljust(64, "x") for i in range(30)]
@@ -145,6 +170,7 @@ try:
 
     server = start_server()
     assert Client().ask("SHOW rung15").endswith(" 1/1 r15")
+    leave_begun_jobs()
     prepare_slowly()
     fetch_in_time()
     change_schedules()
