@@ -1,22 +1,23 @@
 # Notes
 
 ## Open questions
-SPEC.md is a short brief. These are the guesses that its owner should confirm.
-
-- **Does someone who comes off a job that's under way still need to travel and rest?** Not here. After
-  an exclusion, UNASSIGN or CANCEL, they can be offered a job across town that starts a minute later.
-  The alternative is to record where they were and when they left.
+- **Should a PRESENT bring back an earlier wait?** It doesn't, since only the latest counts. Say that Ann
+  leaves the court at 10:00, is booked there again for 10:15, and is taken off that job at 10:16. After
+  a PRESENT that says she never went to it, she can be sent to a clinic 30 minutes away for 10:20.
+  Bringing the first wait back would prevent that, but could clash with a job that she has since taken.
 
 ## Rules that must always hold
 1. A chain never uncovers a job that was covered, and it covers the vacancy that it was offered for.
 2. Nobody is sent to a client who has excluded them, to a job that they lack a skill for, or to work
    while they're absent.
-3. Every interpreter has time to travel and rest between any two of their jobs.
+3. Every interpreter has time to travel and rest between any two of their jobs, and after a job that
+   they began, even if they came off it early or it was canceled. README.md gives that wait's terms.
 4. A chain is applied whole or not at all, even if the power fails. If a schedule that it affects has
    changed since it was found, none of it is applied.
 5. Nobody is moved by a chain unless they agreed to that move, and whoever declines isn't offered again.
 6. Trying a chain changes nothing that another coordinator can see.
-7. The cursor offers every chain up to the chosen depth, once each, shortest first.
+7. The cursor offers every chain up to the chosen depth that keeps these rules, once each and shortest
+   first, and no other.
 
 ## Other rules
 - A long job is over 60 minutes, unless the server is started with `--pair-after`. A chain fills both of
@@ -24,6 +25,8 @@ SPEC.md is a short brief. These are the guesses that its owner should confirm.
 - A route that isn't loaded counts as 12 hours. Travel counts between any two of a person's jobs, even
   with another between them, so someone who works at A, B and then C needs time to go from A to C.
 - An exclusion takes the person off that client's jobs that haven't ended, and those become vacancies.
+- Going back on a job doesn't end the wait for other jobs. ASSIGN to a job that has ended ignores it.
+- If a job clashes both with one that the person is on and with one that they left, ASSIGN names the first.
 - A chain never takes someone off a job that has begun. A vacancy can be covered until it ends.
 - Among chains of one length, each seat in turn goes first to whoever more of that job's clients prefer,
   and then by name. A preference never makes a longer chain come first.

@@ -72,7 +72,7 @@ A request is one line of words, and the first has to be `AUTH token`. A name has
 | To load the roster | |
 |-|-|
 | `INTERPRETER name skills rest` | Adds or updates one. They need `rest` minutes between jobs, on top of the travel. |
-| `ABSENT name start end` | Takes them off their jobs in that time, and lists those jobs. `PRESENT name start end` makes them available again. |
+| `ABSENT name start end` | Takes them off their jobs in that time, and lists those jobs. `PRESENT name start end` makes them available again, and can end a wait (see below). |
 | `CLIENT name` | Adds a client. |
 | `PREFERENCE client interpreter preferred\|neutral\|excluded` | Lists the jobs that an exclusion took them off. |
 | `TRAVEL place place minutes` | Sets the time in both directions. A route that isn't loaded counts as 12 hours. |
@@ -97,13 +97,20 @@ A request is one line of words, and the first has to be `AUTH token`. A name has
 
 A move is written `interpreter:takes:leaves`. The interpreter takes a seat on one job, and leaves those of their jobs that are in its way, whose seats later moves fill. Someone may move more than once, so two people can trade jobs. A chain fills every open seat of the vacancy, and has no move that it could do without.
 
+Someone who comes off a job that has begun, by CANCEL, UNASSIGN, ABSENT or an exclusion, has a *wait*. They leave its place in that minute, or at its end if that's earlier, and each job of theirs that hasn't ended must leave time to travel from there and rest. No chain is offered that breaks this, and an ASSIGN, a slower TRAVEL or a longer rest that would gets `ERR clash interpreter job job-they-left`.
+- Only their latest such minute counts, and on a tie the newer one.
+- They can go straight back on a job of the same name at the same place.
+- If they never went, send a PRESENT whose time includes the start of the job that they left. Then they have no wait.
+- A wait survives a restart, shows in no listing, and never stops anyone being taken off a job.
+
 A rejected request gets `ERR reason details` and changes nothing in the roster. src/rejection.stet explains each reason. After `ERR stale`, send COVER again. The server closes the connection after `ERR auth`, `ERR unknown`, `ERR bad line` and `ERR down`. After `ERR down` or no reply, a write may or may not have been saved, or may still be on its way to the disk, so wait a moment and look before you send it again.
 
 ## What's proved
 These rely on the store library doing what it says. They begin with a request that has been parsed, and they say what happens if it's accepted.
 
 **The roster**
-- Every change keeps this true of each job that hasn't ended, as long as the clock isn't set back: everyone on it has its skills, isn't absent, hasn't been excluded by one of its clients, and has time to travel and rest between it and each of their other jobs.
+- Every change keeps this true of each job that hasn't ended, as long as the clock isn't set back: everyone on it has its skills, isn't absent, hasn't been excluded by one of its clients, and has time to travel and rest between it and each of their other jobs. It also starts after their wait, unless it has the name and place of the job that they left.
+- No change takes someone off a job that has begun without leaving them a wait that runs from then, or from the job's end if that's earlier, or from a later minute. Each command keeps just a person's latest one, with its job and place, and the newer on a tie. Only a PRESENT that includes that job's start removes it, and a chain changes nobody's.
 - ABSENT and an exclusion take that one person off just the jobs that they list. Those are all of the person's jobs in that time, or for that client, that haven't ended. ASSIGN and UNASSIGN change just the seat that they name, CANCEL just that job, and the other commands for loading change no team.
 - Each of those commands records the skills, rest, absence, preference, travel time or job that it was given, and changes no others. A chain changes none of them.
 - Every change to a team or to someone's absences marks the jobs and people that it affects as changed. That's also checked before each save.
@@ -127,9 +134,9 @@ These rely on the store library doing what it says. They begin with a request th
 
 ## What's only tested
 - That valid requests are accepted. The commands and the listings of jobs are compared with a plain model.
-- That the cursor offers every chain once, shortest first and then by preference, and that each one can be applied. It's compared with a model that tries every set of moves.
+- That the cursor offers every chain once and none that breaks a wait, shortest first and then by preference, and that each one can be applied. It's compared with a model that tries every set of moves.
 - Parsing, the wording of replies, and that the rules are given the current minute.
 - That nothing in a session changes a reply to another coordinator before it's committed.
-- That commits survive races, crashes and power failures whole.
+- That commits survive races, crashes and power failures whole, and that a wait survives a restart and shows in no listing.
 - That a FETCH and a TRAVEL stay quick on crowded rosters.
 - The sizes and quotas in NOTES.md. The scripts in test/ run the built server at its limits on interpreters, clients, one person's absences, listings and chains. slow/quotas.sh fills every quota at once, and slow/full.sh searches among nearly 500,000 jobs. They take minutes, so `stet test --scripts` leaves them out.
