@@ -26,7 +26,8 @@
   with another between them, so someone who works at A, B and then C needs time to go from A to C.
 - An exclusion takes the person off that client's jobs that haven't ended, and those become vacancies.
 - Going back on a job doesn't end the wait for other jobs. ASSIGN to a job that has ended ignores it.
-- If a job clashes both with one that the person is on and with one that they left, ASSIGN names the first.
+- If a job clashes with one that the person is on and with one that they left, `ERR clash` names the
+  one that they're on.
 - A chain never takes someone off a job that has begun. A vacancy can be covered until it ends.
 - Among chains of one length, each seat in turn goes first to whoever more of that job's clients prefer,
   and then by name. A preference never makes a longer chain come first.
