@@ -1,23 +1,24 @@
 # Notes
 
 ## Open questions
-- **Should a PRESENT bring back an earlier wait?** It doesn't, since only the latest counts. Say that Ann
-  leaves the court at 10:00, is booked there again for 10:15, and is taken off that job at 10:16. After
-  a PRESENT that says she never went to it, she can be sent to a clinic 30 minutes away for 10:20.
-  Bringing the first wait back would prevent that, but could clash with a job that she has since taken.
+- **Should a decline of one job outlast a change to that job?** It does, since it goes by the job's name
+  and lasts like any decline. Say that Bob declines `lesson` at 14:00, and it's canceled and added again
+  for 16:00. He isn't offered it until the plan is committed or closed, though an agreement would have lapsed.
 
 ## Rules that must always hold
-1. A chain never uncovers a job that was covered, and it covers the vacancy that it was offered for.
+1. A chain or a plan never uncovers a job that was covered, and it covers each vacancy that it's for.
 2. Nobody is sent to a client who has excluded them, to a job that they lack a skill for, or to work
    while they're absent.
 3. Every interpreter has time to travel and rest between any two of their jobs, and after a job that
    they began, even if they came off it early or it was canceled. README.md gives that wait's terms.
-4. A chain is applied whole or not at all, even if the power fails. If a schedule that it affects has
-   changed since it was found, none of it is applied.
-5. Nobody is moved by a chain unless they agreed to that move, and whoever declines isn't offered again.
-6. Trying a chain changes nothing that another coordinator can see.
-7. The cursor offers every chain up to the chosen depth that keeps these rules, once each and shortest
-   first, and no other.
+4. A plan, with any chain that's being tried, is applied whole or not at all, even if the power fails,
+   and never while one of its chains is broken. If a schedule that a chain affects has changed since
+   that chain's COVER, none of it is applied. The plan's own moves don't count as changes.
+5. A chain or a plan changes a person's jobs only in the way that they last agreed to, and a move that
+   has been declined isn't offered again or made.
+6. Trying or keeping a chain changes nothing that another coordinator can see.
+7. The cursor offers every chain up to the chosen depth that keeps these rules after the plan, once each
+   and shortest first, and no other.
 
 ## Other rules
 - A long job is over 60 minutes, unless the server is started with `--pair-after`. A chain fills both of
@@ -26,6 +27,7 @@
   with another between them, so someone who works at A, B and then C needs time to go from A to C.
 - An exclusion takes the person off that client's jobs that haven't ended, and those become vacancies.
 - Going back on a job doesn't end the wait for other jobs. ASSIGN to a job that has ended ignores it.
+- A PRESENT that ends a wait doesn't bring back an earlier one.
 - If a job clashes with one that the person is on and with one that they left, `ERR clash` names the
   one that they're on.
 - A chain never takes someone off a job that has begun. A vacancy can be covered until it ends.
@@ -35,23 +37,36 @@
   or if a job in the chain was canceled or had its team changed. That holds even if it was then undone.
 - A change to skills, rest, travel or preferences doesn't make a chain stale, but the chain still has
   to keep every rule when it's committed.
-- Only those whom a chain moves have to agree. Clients and the partners who stay on a job aren't asked.
-- An agreement carries over to another chain in which that person gains and loses just the same jobs.
-  Only their latest agreement is kept.
-- A new COVER forgets agreements and numbers its chains from 1. A decline doesn't outlast its session,
-  apart from a new COVER of the same job.
-- A decline rules the person out of every move in that session. They keep the jobs that they have.
-- A TRY that fails leaves no chain being tried.
-- A session isn't saved and reserves nobody. It ends with its connection, which may be idle for 4 hours.
+- Only those whose jobs would end up different have to agree. Clients and the partners who stay on a job
+  aren't asked.
+- Only a person's latest agreement is kept. It counts whenever they'd gain and lose just the same jobs,
+  with the same clients (in any order), places and times. A job's skills aren't part of it.
+- CALLS and AGREE don't check the chain that's being tried again, so they go by its jobs as TRY saw them.
+- A new COVER numbers its chains from 1. Before the first KEEP, it forgets agreements, and also declines
+  unless it's for the same job. From then on it forgets neither, even if DROP has emptied the plan.
+- A decline rules the person out of every move in that session, or just of those onto the job that it
+  names. They keep the jobs that they have. A decline of one job leaves their agreement standing.
+- A declined move breaks its chain even if a later chain would take the person off that job again.
+- A TRY that fails leaves no chain being tried, even if it gets `ERR broken`. A KEEP or a DROP that fails
+  changes nothing.
+- `ERR broken` comes before any other refusal of a well-formed request. Next, COMMIT says who has yet to
+  agree, and only then what's wrong with the chain that's being tried.
+- A chain that's broken only by a rule is ok again once it keeps that rule. One that was found after a
+  broken or dropped chain is ok if it can still be made as written.
+- With no session, PLAN gives `OK 0`, DROP gives `ERR missing` and KEEP gives `ERR no_trial`. A plan that
+  DROP has emptied is still a session, so DECLINE works and COMMIT gives `ERR no_trial`.
+- A session and its plan aren't saved and reserve nobody. They end with their connection, which may be
+  idle for 4 hours.
 - A change to skills, rest or travel is rejected if it would break a job that hasn't ended. Jobs that
   have ended are left as they were, by absences and exclusions too.
 - A job can't be edited, so cancel it and add it again. Its number of seats is fixed when it's added.
 - Interpreters and clients can't be removed. Mark someone who has left as absent.
 - Every coordinator may do everything.
 - Sizes: a job lasts up to 24 hours, travel and rest up to 12 hours each, a list has up to 32 names, a
-  line 8,192 bytes, a chain 16 moves, a FETCH 1,000 chains and a listing 10,000 jobs.
+  line 8,192 bytes, a chain 16 moves, a FETCH 1,000 chains and a listing 10,000 jobs. A plan has up to
+  16 chains, and one more may be tried and committed with them.
 - Quotas: 2,000 interpreters with 1,000 absences each, 100,000 clients, 500,000 jobs (ended ones count
-  until they're canceled), a million routes, a million preferences, and 10,000 chains in a session.
+  until they're canceled), a million routes, a million preferences, and 10,000 chains in a search.
 - One person's jobs have no limit of their own. With over 10,000 ahead of them, INTERPRETER can hold up
   other writes for 10 seconds or more.
 - ABSENT and an exclusion list every job that they free, even if that's over 10,000. Like any change,
