@@ -103,7 +103,7 @@ Someone who comes off a job that has begun, by CANCEL, UNASSIGN, ABSENT or an ex
 - If they never went, send a PRESENT whose time includes the start of the job that they left. Then they have no wait.
 - A wait survives a restart, shows in no listing, and never stops anyone being taken off a job.
 
-A rejected request gets `ERR reason details` and changes nothing in the roster. src/rejection.stet explains each reason. After `ERR stale`, send COVER again. The server closes the connection after `ERR auth`, `ERR unknown`, `ERR bad line` and `ERR down`. After `ERR down` or no reply, a write may or may not have been saved, or may still be on its way to the disk, so wait a moment and look before you send it again.
+A rejected request gets `ERR reason details` and changes nothing in the roster. src/rejection.stet explains each reason. After `ERR stale`, send COVER again. The server closes the connection after `ERR auth`, `ERR bad line` and `ERR down`. After AUTH, a blank line or an unknown command gets `ERR unknown`, and the connection stays open. After `ERR down` or no reply, a write may or may not have been saved, or may still be on its way to the disk, so wait a moment and look before you send it again.
 
 ## What's proved
 These rely on the store library doing what it says. They begin with a request that has been parsed, and they say what happens if it's accepted.

@@ -69,14 +69,17 @@ test "a write that can't be saved isn't visible to later reads" {
   })
 }
 
-test "a bad argument keeps the connection open, and a line that isn't a command closes it" {
+test "a typo keeps the connection open, and a line that's too long closes it" {
   with_server(() => {
-    for connection in ["desk", "other"] { sign_in(connection) }
-    reply = write_bytes("desk", "INTERPRETER Ann asl 15\nHELLO\nINTERPRETER ann asl 15\n", 1s)
-    expect reply.bytes() == "ERR bad name\nERR unknown\n"
-    expect reply.is_closed()
-    expect send("other", "INTERPRETERS") == "OK 0"
-    expect send("other", "x".repeat(9_000)) == "ERR bad line"
+    sign_in("desk")
+    typos = concat(["INTERPRETER Ann asl 15\nHELLO\n\n \r\n", [0xff, '\n']])
+    reply = write_bytes("desk", concat([typos, "INTERPRETER ann asl 15\n"]), 1s)
+    expect reply.bytes() == "ERR bad name\n{"ERR unknown\n".repeat(4)}OK\n"
+    expect send("desk", "INTERPRETERS") == "OK 1\nann asl 15"
+
+    too_long = write_bytes("desk", "{"x".repeat(9_000)}\n", 1s)
+    expect too_long.bytes() == "ERR bad line\n"
+    expect too_long.is_closed()
   })
 }
 

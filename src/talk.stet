@@ -40,8 +40,6 @@ pub fn handle_connection(edit connection: listener.Connection, settings: Setting
     line = connection.read_line(max_line_size)
     reply = respond(edit desk, line, settings) catch e {
       match e {
-        // The client may be speaking another protocol, so its later lines mustn't run as commands.
-        Rejection { reason: :unknown, .. } => return connection.send("ERR unknown\n")
         Rejection(rejection) => rejection.reply()
         error.Error(failure) => {
           Log.line("can't save a change: {failure}")
