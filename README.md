@@ -93,6 +93,7 @@ A request is one line of words, and the first has to be `AUTH token`. A name has
 | `PREVIEW request` | Answers a reading request as if that chain had been applied. |
 | `AGREE interpreter` | Replies with who still has to agree. |
 | `DECLINE interpreter` | Withdraws every chain that moves them, and offers no more. |
+| `DECLINE interpreter job` | Does that just for the chains that put them on that job. |
 | `COMMIT` | Applies the chain and ends the session. `CLOSE` just ends it. |
 
 A move is written `interpreter:takes:leaves`. The interpreter takes a seat on one job, and leaves those of their jobs that are in its way, whose seats later moves fill. Someone may move more than once, so two people can trade jobs. A chain fills every open seat of the vacancy, and has no move that it could do without.

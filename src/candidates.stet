@@ -1,4 +1,5 @@
 // Finds who could take a seat on a job, and what they'd have to give up for it.
+import ./declines { Decline, Declines }
 import ./jobs { Job }
 import ./roster { Interpreter, Roster }
 import ./spans { Minute }
@@ -16,13 +17,16 @@ pub data Candidate {
 pub type Pool {
   pub readonly roster: Frozen<Roster>,
   pub readonly now: Minute,
-  pub readonly interpreters: List<(Name, Interpreter)>,
+  pub readonly declined: Declines,
+  pub readonly interpreters: List<(Name, Interpreter)>,  // Those who haven't declined every move.
   cache: Map<Name, Frozen<List<Candidate>>> = Map(),
   cached_names: Int = 0,
   pub readonly schedules_read: Int = 0,
 }
-  claim every _, known in @cache {
-    every candidate in known { @may_move(candidate.interpreter, candidate.clashes) }
+  claim every job_name, known in @cache {
+    every candidate in known {
+      @may_move(candidate.interpreter, job_name, candidate.clashes)
+    }
   }
   claim every job_name, known in @cache { is_best_first(@roster, job_name, known) }
 
@@ -45,37 +49,35 @@ spec fn is_best_first(roster: Roster, job_name: Name, found: [Candidate]) -> Boo
   }
 }
 
-pub spec fn Pool.has(self, name: Name) -> Bool {
-  any entry in @interpreters { entry.0 == name }
+// The move hasn't been declined, and none of the jobs that they'd leave has begun.
+pub spec fn Pool.may_move(self, name: Name, takes: Name, leaves: [Name]) -> Bool {
+  not @declined.rules_out(name, takes)
+    and every job_name in leaves { @roster.starts_after(job_name, @now) }
 }
 
-// They haven't been ruled out, and none of the jobs that they'd leave has begun.
-pub spec fn Pool.may_move(self, name: Name, leaves: [Name]) -> Bool {
-  @has(name) and every job_name in leaves { @roster.starts_after(job_name, @now) }
-}
-
-pub fn Pool.new(roster: Frozen<Roster>, now: Minute, ruled_out: Set<Name>) -> Pool {
-  claim every name in ruled_out { not result.has(name) }
-
-  interpreters = roster.interpreters.all().to_list().filter(((name, _)) => not ruled_out.has(name))
-  Pool { roster, now, interpreters }
+pub fn Pool.new(roster: Frozen<Roster>, now: Minute, declined: Declines) -> Pool {
+  interpreters =
+    roster.interpreters.all().to_list().filter(((name, _)) => not declined.rules_out_person(name))
+  Pool { roster, now, declined, interpreters }
 }
 
 pub fn Pool.job(self, name: Name) -> Job {
   @roster.jobs.get(name) else panic("a search only names jobs that are in its roster")
 }
 
-pub fn Pool.rule_out(edit self, name: Name) {
-  claim every other: Name { @has(other) == ((old self).has(other) and other != name) }
-
-  @interpreters.retain(((other, _)) => other != name)
+pub fn Pool.rule_out(edit self, decline: Decline) {
+  _ = @declined.add(decline)
+  @interpreters.retain(((name, _)) => not @declined.rules_out_person(name))
   @cache.clear()
   @cached_names = 0
 }
 
 // Those whom more of the job's clients prefer come first, and ties are in order of name.
 pub fn Pool.candidates(edit self, job_name: Name) -> Frozen<List<Candidate>> {
-  claim every candidate in result { @may_move(candidate.interpreter, candidate.clashes) }
+  claim every candidate in result {
+    @may_move(candidate.interpreter, job_name, candidate.clashes)
+  }
+
   claim is_best_first(@roster, job_name, result)
 
   if @cache.get(job_name) is some(known) { return known }
@@ -106,6 +108,7 @@ pub fn Pool.is_eligible(
   job: Job,
 ) -> Bool {
   not job.team.has(name)
+    and not @declined.rules_out(name, job_name)
     and @roster.obstacle(name, interpreter, job) is none
     and @roster.departure_clash(interpreter, job_name, job, @now) is none
 }
@@ -118,7 +121,7 @@ fn Pool.candidate(
   job: Job,
 ) -> Candidate? {
   claim if result is some(found) {
-    found.interpreter == name and every other in found.clashes { @roster.starts_after(other, @now) }
+    found.interpreter == name and @may_move(name, job_name, found.clashes)
   }
 
   // The search also holds a list of candidates for each move, which may not be in the cache.

@@ -18,7 +18,7 @@ fn roster_with_short_jobs(people: Int, jobs_each: Int, open_jobs: Int) -> Roster
 test "a search remembers only so many names, however many jobs are in each candidate's way" {
   set_time_limit(120s)
   (people, jobs_each) = each((10, 100), (70, 15))
-  var pool = Pool(Frozen.of(roster_with_short_jobs(people, jobs_each, 250)), now(), Set())
+  var pool = Pool(Frozen.of(roster_with_short_jobs(people, jobs_each, 250)), now(), Declines())
   for i in 0..250 {
     _ = pool.candidates(Name.of("open{i}") else panic("it's a name"))
   }

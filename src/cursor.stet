@@ -1,6 +1,7 @@
 // Numbers the chains that a search finds, and keeps them so that they can be tried later.
 import ./candidates { Pool }
 import ./chains { Chain }
+import ./declines { Decline, Declines }
 import ./rejection { Rejection }
 import ./roster { Roster }
 import ./search { Search }
@@ -24,12 +25,12 @@ pub fn Cursor.new(
   vacancy: Name,
   depth: Depth,
   now: Minute,
-  ruled_out: Set<Name> = Set(),
+  declined: Declines = Declines(),
 ) -> Cursor {
   job = roster.job(vacancy)
   if job.is_covered() { fail Rejection(:covered, vacancy) }
   if job.has_ended(now) { fail Rejection(:ended, vacancy) }
-  Cursor { search: Search(Pool(roster, now, ruled_out), vacancy, depth) }
+  Cursor { search: Search(Pool(roster, now, declined), vacancy, depth) }
 }
 
 // Returns up to `count` more offers. It returns fewer if the search ends, if the cursor is full, or
@@ -66,10 +67,10 @@ pub fn Cursor.chain(self, number: Int) -> Chain {
   offer.chain
 }
 
-// Withdraws the offers that move this interpreter, and makes no more of them.
-pub fn Cursor.rule_out(edit self, name: Name) {
-  @offers.retain(offer => not offer.chain.involves(name))
-  @search.rule_out(name)
+// Withdraws the offers that have a move that's declined, and makes no more of them.
+pub fn Cursor.rule_out(edit self, decline: Decline) {
+  @search.rule_out(decline)
+  @offers.retain(offer => @search.pool.declined.allows(offer.chain))
 }
 
 fn includes(whole: Chain, part: Chain) -> Bool {

@@ -158,7 +158,16 @@ test "when too few people are free, even the deepest search ends at once" {
 
   var cursor = Cursor(Frozen.of(crowded_roster(1)), "short", 16, now())
   expect cursor.fetch(100, plenty).size == 100
-  cursor.rule_out("p0")
+  cursor.rule_out(Decline { interpreter: "p0" })
+  expect cursor.fetch(100, plenty).is_empty() and cursor.search.is_finished()
+}
+
+test "the deepest search also ends at once when the only free person has declined every job" {
+  var cursor = Cursor(Frozen.of(crowded_roster(1)), "short", 16, now())
+  for job in ["short", "long"] + List.filled_by(59, i => "j{i + 1}") {
+    cursor.rule_out(Decline { interpreter: "p0", job: Name.of(job) else panic("it's a name") })
+  }
+
   expect cursor.fetch(100, plenty).is_empty() and cursor.search.is_finished()
 }
 
@@ -183,7 +192,7 @@ test "a cursor stops at 10,000 offers, and a decline makes room for more" {
   var cursor = Cursor(Frozen.of(crowded_roster(1)), "short", 4, now())
   expect cursor.fetch(plenty, 1_000 * plenty).size == 10_000
   expect cursor.is_full() and not cursor.search.is_finished()
-  cursor.rule_out("p1")
+  cursor.rule_out(Decline { interpreter: "p1" })
   expect cursor.fetch(1, 1_000 * plenty).map(offer => offer.number) == [10_001]
 }
 
@@ -244,19 +253,34 @@ test "it agrees with the model in other worlds and at other depths" (seed: Int, 
   _ = compare_with_model(seed, 1 + Int(depth) % 4)
 }
 
-test "after someone declines, the cursor offers just the remaining chains that don't move them" {
+fn name_of(index: Int) -> Name { Name.of("{index}") else panic("it's a name") }
+
+test "after a decline, the cursor offers just the remaining chains that have no declined move" {
   set_time_limit(120s)
+  is_for_one_job = each(false, true)
   for seed in 0..500 {
     (world, decliner) = (World(seed), seed % 4)
     var cursor = Cursor(Frozen.of(roster_of(world)), "0", 4, now())
     earlier = cursor.fetch(1 + seed % 3, plenty)
-    cursor.rule_out(Name.of("{decliner}") else panic("it's a name"))
+    solutions = world.solutions(4)
+
+    // It's a job that some chain would give them, if there's any.
+    theirs = solutions.flat_map(set => set.filter(((who, _)) => who == decliner))
+    job = if theirs.is_empty() { 0 } else { theirs[seed / 4 % theirs.size].1 }
+    cursor.rule_out(Decline {
+      interpreter: name_of(decliner),
+      job: if is_for_one_job { name_of(job) } else { none },
+    })
+
     later = fetch_all(edit cursor)
 
     expect (earlier + later).map(offer => offer.chain.moves.size).is_sorted()
     expect (earlier + later).map(offer => offer.number)
       == List.filled_by(earlier.size + later.size, i => i + 1)
-    remaining = world.solutions(4).filter(set => set.all(((who, _)) => who != decliner))
+    remaining = solutions.filter(set => {
+      set.all(((who, its)) => who != decliner or (is_for_one_job and its != job))
+    })
+
     expect cursor.offers.map(placements).sorted() == remaining
     expect cursor.offers.map(offer => offer.chain.text()) == world.offers(remaining)
   }

@@ -32,8 +32,8 @@ pub fn Desk.run(edit self, request: SessionRequest) -> Text {
 
   // An agreement is recorded only when it's asked for, and a decline is never left out.
   claim before Session.agree(_, name) { request == :agree(name) }
-  claim if succeeds and request is :decline(name) {
-    @session is some(session) and session.declined.has(name)
+  claim if succeeds and request is :decline(decline) {
+    @session is some(session) and session.declined.has(decline)
   }
 
   // The connection keeps its session until it's ended, and every decline for as long as it works on
@@ -49,7 +49,7 @@ pub fn Desk.run(edit self, request: SessionRequest) -> Text {
   claim if old @session is some(earlier)
       and @session is some(later)
       and later.cursor.search.vacancy == earlier.cursor.search.vacancy {
-    every name in earlier.declined { later.declined.has(name) }
+    later.declined.includes(earlier.declined)
   }
 
   // TRY picks the chain that was named, and an accepted COMMIT has saved its chain.
@@ -66,12 +66,13 @@ pub fn Desk.run(edit self, request: SessionRequest) -> Text {
       @session = prepare(() => Session(roster, vacancy, depth, now, @session))
     }
     :fetch(count) => return fetch(edit @open_session(), count)
-    :decline(name) => {
+    :decline(decline) => {
       session = @open_session()
-      database.state().check_interpreter(name)
+      database.state().check_interpreter(decline.interpreter)
+      if decline.job is some(job_name) { _ = database.state().job(job_name) }
       @session = prepare(() => {
         var changed = copy session
-        changed.decline(name)
+        changed.decline(decline)
         changed
       })
     }

@@ -149,6 +149,7 @@ test "a rejected request about a session is told why" {
     for (request, reply) in [
       ("FETCH 1", "ERR no_session"),
       ("DECLINE ann", "ERR no_session"),
+      ("DECLINE ann trial", "ERR no_session"),
       ("COVER party 3", "ERR missing party"),
       ("COVER trial 0", "ERR bad depth"),
       ("COVER trial 17", "ERR bad depth"),
@@ -156,6 +157,9 @@ test "a rejected request about a session is told why" {
       ("FETCH 0", "ERR bad count"),
       ("FETCH 1001", "ERR bad count"),
       ("DECLINE anne", "ERR missing anne"),
+      ("DECLINE anne party", "ERR missing anne"),
+      ("DECLINE ann party", "ERR missing party"),
+      ("DECLINE ann trial exam", "ERR args"),
       ("TRY 1", "ERR missing 1"),
       ("PREVIEW SHOW trial", "ERR no_trial"),
       ("PREVIEW CANCEL trial", "ERR args"),
@@ -268,6 +272,30 @@ test "a decline ends the trial of a chain that moves that person, and so does a 
     expect send("desk", "PREVIEW SHOW talk") == "ERR stale di"
     expect send("desk", "TRY 2") == "ERR stale di"
     expect send("desk", "PREVIEW SHOW talk") == "ERR no_trial"
+  })
+}
+
+test "a decline of one job rules out only that job, and lasts like any decline" {
+  with_ladder(() => {
+    expect send("desk", "INTERPRETER zoe legal,medical 0") == "OK"
+    expect_replies("desk", [
+      ("COVER trial 2", "OK"),
+      ("FETCH 5", "OK 2 end\n1 zoe:trial:-\n2 ann:trial:exam zoe:exam:-"),
+      ("TRY 2", "OK ann,zoe"),
+      ("AGREE zoe", "OK ann"),
+      ("DECLINE zoe trial", "OK"),
+      ("COMMIT", "ERR waiting ann"),
+      ("TRY 1", "ERR missing 1"),
+      ("COVER trial 2", "OK"),
+      ("FETCH 5", "OK 1 end\n1 ann:trial:exam zoe:exam:-"),
+      ("TRY 1", "OK ann,zoe"),
+      ("DECLINE zoe exam", "OK"),
+      ("COMMIT", "ERR no_trial"),
+      ("JOB late - hall @22:00 @23:00 legal", "OK 1"),
+      ("COVER late 1", "OK"),
+      ("COVER trial 1", "OK"),
+      ("FETCH 5", "OK 1 end\n1 zoe:trial:-"),
+    ])
   })
 }
 

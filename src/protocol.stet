@@ -1,4 +1,5 @@
 // Parses a line into a request. README.md describes the commands.
+import ./declines { Decline }
 import ./jobs { JobSpan }
 import ./rejection { Rejection }
 import ./spans { Minute, Span }
@@ -36,7 +37,7 @@ pub type Command =
 pub type SessionRequest =
   | cover(vacancy: Name, depth: Depth)
   | fetch(count: FetchCount)
-  | decline(interpreter: Name)
+  | decline(Decline)
   | try_chain(number: Int)
   | preview(Query)
   | agree(interpreter: Name)
@@ -71,7 +72,9 @@ pub fn parse(line: [u8]) -> Request {
     ["UNASSIGN", job, interpreter] => :command(:unassign(parse_name(job), parse_name(interpreter)))
     ["COVER", job, depth] => :session(:cover(parse_name(job), parse_depth(depth)))
     ["FETCH", count] => :session(:fetch(parse_count(count)))
-    ["DECLINE", interpreter] => :session(:decline(parse_name(interpreter)))
+    ["DECLINE", interpreter] => :session(:decline(Decline { interpreter: parse_name(interpreter) }))
+    ["DECLINE", interpreter, job] =>
+      :session(:decline(Decline { interpreter: parse_name(interpreter), job: parse_name(job) }))
     ["TRY", number] => :session(:try_chain(parse_number(number)))
     ["PREVIEW", word, ..] if is_command(word) => :session(:preview(parse_query(words[1..])))
     ["AGREE", interpreter] => :session(:agree(parse_name(interpreter)))

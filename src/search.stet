@@ -6,13 +6,14 @@
 import ./bottleneck { Bottleneck }
 import ./candidates { Candidate, Pool }
 import ./chains { Chain, Move }
+import ./declines { Decline }
 import ./values { Depth, Name }
 
 // Reading someone's schedule takes about as long as this many steps.
 const steps_per_schedule = 50
 
 // The candidates for one seat, and how many of them have been tried.
-type Choice { candidates: Frozen<List<Candidate>>, tried: Size = 0 }
+type Choice { job_name: Name, candidates: Frozen<List<Candidate>>, tried: Size = 0 }
 
 pub type Search {
   pub readonly pool: Pool,
@@ -26,17 +27,17 @@ pub type Search {
   choices: List<Choice> = [],  // One for each move, and then one for the seat that's being filled.
   steps: Int = 0,
 }
-  claim every move in @moves { @pool.may_move(move.interpreter, move.leaves) }
+  claim every move in @moves { @pool.may_move(move.interpreter, move.takes, move.leaves) }
   claim every choice in @choices {
     every candidate in choice.candidates {
-      @pool.may_move(candidate.interpreter, candidate.clashes)
+      @pool.may_move(candidate.interpreter, choice.job_name, candidate.clashes)
     }
   }
 
 pub spec fn Search.may_offer(self, chain: Chain) -> Bool {
   chain.vacancy == @vacancy
     and chain.found_at == @pool.roster.revision
-    and every move in chain.moves { @pool.may_move(move.interpreter, move.leaves) }
+    and every move in chain.moves { @pool.may_move(move.interpreter, move.takes, move.leaves) }
 }
 
 pub fn Search.new(take pool: Pool, vacancy: Name, depth: Depth) -> Search {
@@ -51,10 +52,10 @@ pub fn Search.is_finished(self) -> Bool { @length > @depth }
 pub fn Search.work_done(self) -> Int { @steps + @pool.schedules_read * steps_per_schedule }
 
 // Goes back to the start of the current length, so some chains will be found again.
-pub fn Search.rule_out(edit self, name: Name) {
+pub fn Search.rule_out(edit self, decline: Decline) {
   while not @moves.is_empty() { @undo_move() }
   @choices.clear()
-  @pool.rule_out(name)
+  @pool.rule_out(decline)
   @bottleneck = Bottleneck(@pool, @vacancy, @depth)
 }
 
@@ -67,7 +68,8 @@ pub fn Search.step(edit self) -> Chain? {
   @steps += 1
   position = @moves.size
   if @choices.size == position {
-    @choices.push(Choice { candidates: @pool.candidates(@seats[position]) })
+    job_name = @seats[position]
+    @choices.push(Choice { job_name, candidates: @pool.candidates(job_name) })
   }
 
   tried = @choices[position].tried
@@ -78,7 +80,7 @@ pub fn Search.step(edit self) -> Chain? {
   }
 
   @choices[position].tried += 1
-  move = try @move_onto(@seats[position], @choices[position].candidates[tried])
+  move = try @move_onto(@choices[position].job_name, @choices[position].candidates[tried])
   @make_move(move)
   if @moves.size < @seats.size { return none }
 
@@ -93,7 +95,7 @@ fn Search.chain(self) -> Chain {
 }
 
 fn Search.make_move(edit self, take move: Move) {
-  proved require @pool.may_move(move.interpreter, move.leaves)
+  proved require @pool.may_move(move.interpreter, move.takes, move.leaves)
 
   @seats.extend(move.leaves)
   @detours += @bottleneck.detour(move.interpreter, move.takes)

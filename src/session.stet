@@ -1,6 +1,7 @@
 // One coordinator's work on one vacancy. It belongs to their connection, and isn't saved.
 import ./chains { Chain, jobs_left, jobs_taken, Move, puts_on, takes_off }
 import ./cursor { Cursor, Offer }
+import ./declines { Decline, Declines }
 import ./rejection { Rejection }
 import ./roster { Roster }
 import ./spans { Minute }
@@ -8,21 +9,19 @@ import ./values { Depth, list_text, Name }
 
 pub type Session {
   pub readonly cursor: Cursor,
-  pub readonly declined: Set<Name> = Set(),
+  pub readonly declined: Declines = Declines(),
   trial: Chain? = none,
 
   // The moves that each interpreter last agreed to. That holds in any chain that asks the same of
   // them.
   agreed: Map<Name, List<Move>> = Map(),
 }
-  claim every name in @declined { not @cursor.search.pool.has(name) }
+  claim @cursor.search.pool.declined.includes(@declined)
   claim if @trial is some(chain) { @cursor.search.may_offer(chain) }
   claim every method { @cursor.search.pool.now == old @cursor.search.pool.now }
 
   // A decline is never forgotten.
-  claim every method {
-    every name in old @declined { @declined.has(name) }
-  }
+  claim every method { @declined.includes(old @declined) }
 
   // `agree` is the only way to record an agreement.
   claim every method except [agree] {
@@ -30,7 +29,7 @@ pub type Session {
   }
 
 spec fn Session.spares_decliners(self, chain: Chain) -> Bool {
-  every move in chain.moves { not @declined.has(move.interpreter) }
+  every move in chain.moves { not @declined.rules_out(move.interpreter, move.takes) }
 }
 
 // The chain that's being tried is the one that was offered with this number.
@@ -49,12 +48,12 @@ pub fn Session.new(
   claim if succeeds { result.agreed.is_empty() and result.trial is none }
   claim if succeeds { result.cursor.search.pool.now == now }
   claim if succeeds and previous is some(earlier) and earlier.cursor.search.vacancy == vacancy {
-    result.declined == earlier.declined
+    identical(result.declined, earlier.declined)
   }
 
-  declined: Set<Name> = match previous {
+  declined = match previous {
     some(earlier) if earlier.cursor.search.vacancy == vacancy => copy earlier.declined
-    else => Set()
+    else => Declines()
   }
 
   Session { cursor: Cursor(roster, vacancy, depth, now, declined), declined }
@@ -75,12 +74,13 @@ pub fn Session.fetch(edit self, count: Int, work: Int) -> List<Offer> {
   @cursor.fetch(count, work)
 }
 
-pub fn Session.decline(edit self, name: Name) {
-  claim @declined.has(name) and not @agreed.has(name)
+pub fn Session.decline(edit self, decline: Decline) {
+  claim @declined.has(decline)
+  claim if decline.job is none { not @agreed.has(decline.interpreter) }
 
-  @agreed.swap_remove(name)
-  if @declined.add(name) { @cursor.rule_out(name) }
-  if @trial is some(chain) and chain.involves(name) { @trial = none }
+  if decline.job is none { @agreed.swap_remove(decline.interpreter) }
+  if @declined.add(decline) { @cursor.rule_out(decline) }
+  if @trial is some(chain) and not @declined.allows(chain) { @trial = none }
 }
 
 // Checks an offered chain against the roster as it is now, and makes it the one that's being tried.
