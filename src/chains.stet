@@ -46,7 +46,7 @@ pub spec fn takes_off(moves: [Move], name: Name, job_name: Name) -> Bool {
   any move in moves { move.interpreter == name and move.leaves.has(job_name) }
 }
 
-spec fn is_current(roster: Roster, move: Move, found_at: Revision) -> Bool {
+pub spec fn is_current(roster: Roster, move: Move, found_at: Revision) -> Bool {
   roster.interpreters.row(move.interpreter) is some(mover)
     and mover.changed_at <= found_at
     and roster.jobs.row(move.takes) is some(taken)
@@ -57,7 +57,7 @@ spec fn is_current(roster: Roster, move: Move, found_at: Revision) -> Bool {
 }
 
 // Returns the roster as it is after the whole chain. It works on a copy, so a failure leaves
-// nothing behind, and a caller can look at the result without saving it.
+// nothing behind. `Draft.followed_by` calls it, after checking that the chain isn't stale.
 pub fn applied(roster: Roster, chain: Chain, now: Minute) -> Roster {
   claim if succeeds and roster.is_sound(now) { result.is_sound(now) }
   claim if succeeds {
@@ -78,11 +78,9 @@ pub fn applied(roster: Roster, chain: Chain, now: Minute) -> Roster {
     result.team_size(chain.vacancy) == result.seats_on(chain.vacancy) > 0
   }
 
-  // The vacancy hasn't ended, or changed since the chain was found.
+  // The vacancy hasn't ended.
   claim if succeeds {
-    roster.jobs.row(chain.vacancy) is some(vacancy)
-      and now < vacancy.span.end
-      and vacancy.changed_at <= chain.found_at
+    roster.jobs.row(chain.vacancy) is some(vacancy) and now < vacancy.span.end
   }
 
   // Every move is made, and nothing else is.
@@ -103,12 +101,6 @@ pub fn applied(roster: Roster, chain: Chain, now: Minute) -> Roster {
     }
   }
 
-  // Nothing that the chain affects has changed since it was found.
-  claim if succeeds {
-    every move in chain.moves { is_current(roster, move, chain.found_at) }
-  }
-
-  check_current(roster, chain)
   check_in_time(roster, chain, now)
 
   // Everyone leaves before anyone arrives, so that two people can trade places.
@@ -174,7 +166,11 @@ fn take_jobs(edit roster: Roster, moves: [Move], now: Minute) {
   for move in moves { roster.assign(move.takes, move.interpreter, now) }
 }
 
-fn check_current(roster: Roster, chain: Chain) {
+pub fn check_current(roster: Roster, chain: Chain) {
+  claim if succeeds {
+    roster.jobs.row(chain.vacancy) is some(vacancy) and vacancy.changed_at <= chain.found_at
+  }
+
   claim if succeeds {
     every move in chain.moves { is_current(roster, move, chain.found_at) }
   }

@@ -1,3 +1,4 @@
+import ./draft { Draft }
 import ./helpers { at, ladder_roster, now, send }
 
 const ann_to_trial = Move { interpreter: "ann", takes: "trial", leaves: ["exam"] }
@@ -14,7 +15,8 @@ fn whole_chain(roster: Roster) -> Chain {
 
 // Returns the teams of the three jobs after the chain, or else the rejection.
 fn outcome(roster: Roster, chain: Chain, time: Minute) -> Text {
-  after = applied(roster, chain, time) catch rejection { return rejection.reply() }
+  draft = Draft(roster, time).followed_by(chain) catch rejection { return rejection.reply() }
+  after = draft.roster
   teams: List<Name> = after.job("trial").team + after.job("exam").team + after.job("talk").team
   teams.join(" ")
 }

@@ -1,3 +1,4 @@
+import ./draft { Draft }
 import ./helpers { at, ladder_roster, now, roster_after, send }
 import ./model { Placement, World }
 
@@ -7,7 +8,7 @@ fn chains_for(roster: Roster, vacancy: Name, depth: Depth, time: Minute = now())
   var cursor = Cursor(Frozen.of(copy roster), vacancy, depth, time)
   offers = cursor.fetch(plenty, plenty)
   expect cursor.search.is_finished()
-  for offer in offers { _ = chains.applied(roster, offer.chain, time) }
+  for offer in offers { _ = Draft(roster, time).followed_by(offer.chain) }
   offers.map(offer => offer.chain.text())
 }
 
@@ -224,7 +225,7 @@ fn compare_with_model(seed: Int, depth: Depth) -> List<Chain> {
   expect offers.map(placements).sorted() == solutions
   expect offers.map(offer => offer.chain.text()) == world.offers(solutions)
   expect offers.map(offer => offer.chain.moves.size).is_sorted()
-  for offer in offers { _ = chains.applied(roster, offer.chain, now()) }
+  for offer in offers { _ = Draft(roster, now()).followed_by(offer.chain) }
   offers.map(offer => offer.chain)
 }
 

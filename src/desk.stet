@@ -5,6 +5,7 @@ import server/rules
 import server/saved_state
 import ./chains { Chain }
 import ./cursor { Offer }
+import ./draft { Draft }
 import ./protocol { SessionRequest }
 import ./queries
 import ./rejection { Rejection }
@@ -83,7 +84,7 @@ pub fn Desk.run(edit self, request: SessionRequest) -> Text {
     }
     :preview(query) => {
       chain = @open_session().tried_chain()
-      return queries.run(chains.applied(database.state(), chain, now), query)
+      return queries.run(Draft(database.state(), now).followed_by(chain).roster, query)
     }
     :agree(name) => {
       edit session = @open_session()
@@ -147,6 +148,6 @@ fn commit(chain: Chain) {
       identical(roster, chains.applied(old roster, chain, minute_of(tx.now)))
     }
 
-    roster = chains.applied(roster, chain, minute_of(tx.now))
+    roster = copy Draft(roster, minute_of(tx.now)).followed_by(chain).roster
   })
 }

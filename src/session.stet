@@ -2,6 +2,7 @@
 import ./chains { Chain, jobs_left, jobs_taken, Move, puts_on, takes_off }
 import ./cursor { Cursor, Offer }
 import ./declines { Decline, Declines }
+import ./draft { Draft }
 import ./rejection { Rejection }
 import ./roster { Roster }
 import ./spans { Minute }
@@ -90,7 +91,7 @@ pub fn Session.try_chain(edit self, number: Int, roster: Roster, now: Minute) {
 
   @trial = none
   chain = @cursor.chain(number)
-  _ = chains.applied(roster, chain, now)
+  _ = Draft(roster, now).followed_by(chain)
   @trial = chain
 }
 
