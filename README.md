@@ -91,6 +91,7 @@ A request is one line of words, and the first has to be `AUTH token`. A name has
 | `FETCH count` | `OK n end` or `OK n more length`, followed by n numbered chains. With `more`, every chain shorter than `length` has been offered. A hard search returns fewer than `count` after a second or so, perhaps none, and the next FETCH goes on with it. |
 | `TRY number` | Checks a chain against the current roster, and replies with who has yet to agree. |
 | `PREVIEW request` | Answers a reading request as if that chain had been applied. |
+| `CALLS` | Lists each person whose jobs would end up different, as `name gains loses agreed\|waiting`, in order of their first move. |
 | `AGREE interpreter` | Replies with who still has to agree. |
 | `DECLINE interpreter` | Withdraws every chain that moves them, and offers no more. |
 | `DECLINE interpreter job` | Does that just for the chains that put them on that job. |

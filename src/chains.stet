@@ -18,26 +18,6 @@ pub fn Move.text(self) -> Text { "{@interpreter}:{@takes}:{list_text(@leaves)}" 
 
 pub fn Chain.text(self) -> Text { @moves.map(move => move.text()).join(" ") }
 
-pub fn Chain.involves(self, name: Name) -> Bool { @moves.any(move => move.interpreter == name) }
-
-pub fn Chain.moves_of(self, name: Name) -> List<Move> {
-  @moves.filter(move => move.interpreter == name)
-}
-
-// Returns the jobs that these moves put the interpreter on.
-pub fn jobs_taken(moves: [Move], name: Name) -> Set<Name> {
-  claim every job_name: Name { result.has(job_name) == puts_on(moves, name, job_name) }
-
-  Set.of(moves.filter(move => move.interpreter == name).map(move => move.takes))
-}
-
-// A job that's in the way of two moves is listed under only the first of them.
-pub fn jobs_left(moves: [Move], name: Name) -> Set<Name> {
-  claim every job_name: Name { result.has(job_name) == takes_off(moves, name, job_name) }
-
-  Set.of(moves.filter(move => move.interpreter == name).flat_map(move => move.leaves))
-}
-
 pub spec fn puts_on(moves: [Move], name: Name, job_name: Name) -> Bool {
   any move in moves { move.interpreter == name and move.takes == job_name }
 }

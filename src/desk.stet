@@ -3,9 +3,7 @@ import cores
 import tasks
 import server/rules
 import server/saved_state
-import ./chains { Chain }
 import ./cursor { Offer }
-import ./draft { Draft }
 import ./protocol { SessionRequest }
 import ./queries
 import ./rejection { Rejection }
@@ -25,14 +23,14 @@ pub fn Desk.new() -> Desk { Desk {} }
 
 // Returns the reply.
 pub fn Desk.run(edit self, request: SessionRequest) -> Text {
-  // Only a COMMIT writes, and only the chain that the session has just handed over.
+  // Only a COMMIT writes, and only for this connection's session.
   claim never uses saved_state.Store except [commit, saved_state.Database.state]
-  claim before commit(chain) {
-    request is :commit and last Session.agreed_chain returned chain
+  claim before commit(session) {
+    request is :commit and identical(some(session), old @session)
   }
 
   // An agreement is recorded only when it's asked for, and a decline is never left out.
-  claim before Session.agree(_, name) { request == :agree(name) }
+  claim before Session.agree(_, name, _) { request == :agree(name) }
   claim if succeeds and request is :decline(decline) {
     @session is some(session) and session.declined.has(decline)
   }
@@ -80,19 +78,26 @@ pub fn Desk.run(edit self, request: SessionRequest) -> Text {
     :try_chain(number) => {
       edit session = @open_session()
       session.try_chain(number, database.state(), now)
-      return "OK {list_text(session.awaited())}"
+      return "OK {list_text(session.awaited(session.calls()))}"
     }
-    :preview(query) => {
-      chain = @open_session().tried_chain()
-      return queries.run(Draft(database.state(), now).followed_by(chain).roster, query)
+    :preview(query) =>
+      return queries.run(@open_session().draft(database.state(), now).roster, query)
+    :calls => {
+      session = @open_session()
+      return queries.listing(session.calls().map(call => {
+        "{call.text()} {if session.has_agreed(call) { "agreed" } else { "waiting" }}"
+      }))
     }
     :agree(name) => {
       edit session = @open_session()
-      session.agree(name)
-      return "OK {list_text(session.awaited())}"
+      calls = session.calls()
+      session.agree(name, calls)
+      return "OK {list_text(session.awaited(calls))}"
     }
     :commit => {
-      commit(@open_session().agreed_chain())
+      session = @open_session()
+      session.check_agreed(session.calls())
+      commit(session)
       @session = none
     }
     :close => @session = none
@@ -139,15 +144,15 @@ fn fetch(edit session: Session, count: Int) -> Text {
 }
 
 // The chain is checked and applied in one change, so nothing can come between the two.
-fn commit(chain: Chain) {
+fn commit(session: Session) {
   claim saved_state.Database.change.calls.size <= 1
   claim if succeeds { saved_state.Database.change returned _ }
 
   database.change(rules.no_caller(), (roster, tx) => {
     claim if succeeds {
-      identical(roster, chains.applied(old roster, chain, minute_of(tx.now)))
+      identical(roster, session.agreed_draft(old roster, minute_of(tx.now)).roster)
     }
 
-    roster = copy Draft(roster, minute_of(tx.now)).followed_by(chain).roster
+    roster = copy session.agreed_draft(roster, minute_of(tx.now)).roster
   })
 }

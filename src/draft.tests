@@ -1,3 +1,4 @@
+import ./calls { calls_for }
 import ./chains { Move }
 import ./helpers { keeps_rules, now, roster_after, send }
 import ./rejection { Rejection }
@@ -34,6 +35,8 @@ test "a chain may move someone whom an earlier one placed, and isn't stale becau
     .followed_by(passing_on("intake", "bob", "cy", roster))
   expect draft.teams() == "ann cy bob"
   expect keeps_rules(roster, draft.roster)
+  expect calls_for(draft).map(call => call.text())
+    == ["ann hearing checkup", "bob intake -", "cy checkup -"]
 }
 
 test "a later chain is stale after one change to the saved roster" {

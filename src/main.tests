@@ -148,6 +148,7 @@ test "a rejected request about a session is told why" {
   with_ladder(() => {
     for (request, reply) in [
       ("FETCH 1", "ERR no_session"),
+      ("CALLS", "ERR no_session"),
       ("DECLINE ann", "ERR no_session"),
       ("DECLINE ann trial", "ERR no_session"),
       ("COVER party 3", "ERR missing party"),
@@ -165,6 +166,8 @@ test "a rejected request about a session is told why" {
       ("PREVIEW CANCEL trial", "ERR args"),
       ("PREVIEW nonsense", "ERR args"),
       ("AGREE ann", "ERR no_trial"),
+      ("CALLS", "ERR no_trial"),
+      ("CALLS ann", "ERR args"),
       ("COMMIT", "ERR no_trial"),
       ("CLOSE", "OK"),
       ("FETCH 1", "ERR no_session"),
@@ -331,6 +334,22 @@ test "a chain is committed only once everyone in it has agreed" {
     sign_in("after")
     expect teams("after") == "ann bob di"
     expect send("after", "SCHEDULE di @00:00 @23:00").starts_with("OK 1\ntalk ")
+  })
+}
+
+test "CALLS says what each person gains and loses, even once the chain has gone stale" {
+  with_ladder(() => {
+    try_chain("desk", 1)
+    expect_replies("desk", [
+      ("AGREE bob", "OK ann,cy"),
+      ("CALLS", "OK 3\nann trial exam waiting\nbob exam talk agreed\ncy talk - waiting"),
+      ("CANCEL talk", "OK"),
+      ("AGREE cy", "OK ann"),
+      ("CALLS", "OK 3\nann trial exam waiting\nbob exam talk agreed\ncy talk - agreed"),
+      ("COMMIT", "ERR waiting ann"),
+      ("AGREE ann", "OK -"),
+      ("COMMIT", "ERR stale bob"),
+    ])
   })
 }
 

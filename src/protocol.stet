@@ -40,6 +40,7 @@ pub type SessionRequest =
   | decline(Decline)
   | try_chain(number: Int)
   | preview(Query)
+  | calls
   | agree(interpreter: Name)
   | commit
   | close
@@ -77,6 +78,7 @@ pub fn parse(line: [u8]) -> Request {
       :session(:decline(Decline { interpreter: parse_name(interpreter), job: parse_name(job) }))
     ["TRY", number] => :session(:try_chain(parse_number(number)))
     ["PREVIEW", word, ..] if is_command(word) => :session(:preview(parse_query(words[1..])))
+    ["CALLS"] => :session(:calls)
     ["AGREE", interpreter] => :session(:agree(parse_name(interpreter)))
     ["COMMIT"] => :session(:commit)
     ["CLOSE"] => :session(:close)
@@ -102,7 +104,7 @@ fn is_command(word: Str) -> Bool {
   word is "INTERPRETER" | "ABSENT" | "PRESENT" | "CLIENT" | "PREFERENCE" | "JOB" | "CANCEL"
     | "TRAVEL" | "ASSIGN" | "UNASSIGN" | "INTERPRETERS" | "SHOW" | "VACANCIES" | "SCHEDULE"
     | "ABSENCES" | "PREFERENCES" | "COVER" | "FETCH" | "DECLINE" | "TRY" | "PREVIEW" | "AGREE"
-    | "COMMIT" | "CLOSE"
+    | "CALLS" | "COMMIT" | "CLOSE"
 }
 
 fn parse_name(word: Str) -> Name { Name.of(word) else fail Rejection(:bad, "name") }

@@ -1,5 +1,6 @@
 // One coordinator's work on one vacancy. It belongs to their connection, and isn't saved.
-import ./chains { Chain, jobs_left, jobs_taken, Move, puts_on, takes_off }
+import ./calls { Call, calls_for }
+import ./chains { Chain }
 import ./cursor { Cursor, Offer }
 import ./declines { Decline, Declines }
 import ./draft { Draft }
@@ -8,17 +9,19 @@ import ./roster { Roster }
 import ./spans { Minute }
 import ./values { Depth, list_text, Name }
 
+// The chain that's being tried, and the calls that it needed when TRY checked it.
+data Trial { chain: Chain, calls: List<Call> }
+
 pub type Session {
   pub readonly cursor: Cursor,
   pub readonly declined: Declines = Declines(),
-  trial: Chain? = none,
+  trial: Trial? = none,
 
-  // The moves that each interpreter last agreed to. That holds in any chain that asks the same of
-  // them.
-  agreed: Map<Name, List<Move>> = Map(),
+  // What each interpreter last agreed to. That counts whenever they'd be asked just the same.
+  agreed: Map<Name, Call> = Map(),
 }
   claim @cursor.search.pool.declined.includes(@declined)
-  claim if @trial is some(chain) { @cursor.search.may_offer(chain) }
+  claim if @trial is some(trial) { @cursor.search.may_offer(trial.chain) }
   claim every method { @cursor.search.pool.now == old @cursor.search.pool.now }
 
   // A decline is never forgotten.
@@ -26,7 +29,7 @@ pub type Session {
 
   // `agree` is the only way to record an agreement.
   claim every method except [agree] {
-    every name, moves in @agreed { (old @agreed).get(name) == moves }
+    every name, call in @agreed { (old @agreed).get(name) == call }
   }
 
 spec fn Session.spares_decliners(self, chain: Chain) -> Bool {
@@ -35,7 +38,9 @@ spec fn Session.spares_decliners(self, chain: Chain) -> Bool {
 
 // The chain that's being tried is the one that was offered with this number.
 pub spec fn Session.is_trying(self, number: Int) -> Bool {
-  any offer in @cursor.offers { offer.number == number and @trial == some(offer.chain) }
+  any offer in @cursor.offers {
+    offer.number == number and @trial?.chain == some(offer.chain)
+  }
 }
 
 // If the previous session was for the same vacancy, whoever declined then is still ruled out.
@@ -81,7 +86,7 @@ pub fn Session.decline(edit self, decline: Decline) {
 
   if decline.job is none { @agreed.swap_remove(decline.interpreter) }
   if @declined.add(decline) { @cursor.rule_out(decline) }
-  if @trial is some(chain) and not @declined.allows(chain) { @trial = none }
+  if @trial is some(trial) and not @declined.allows(trial.chain) { @trial = none }
 }
 
 // Checks an offered chain against the roster as it is now, and makes it the one that's being tried.
@@ -91,71 +96,53 @@ pub fn Session.try_chain(edit self, number: Int, roster: Roster, now: Minute) {
 
   @trial = none
   chain = @cursor.chain(number)
-  _ = Draft(roster, now).followed_by(chain)
-  @trial = chain
+  @trial = Trial { chain, calls: calls_for(Draft(roster, now).followed_by(chain)) }
 }
 
-pub fn Session.tried_chain(self) -> Chain { @trial else fail Rejection(:no_trial) }
+fn Session.open_trial(self) -> read Trial { @trial else fail Rejection(:no_trial) }
 
-pub fn Session.agree(edit self, name: Name) {
-  // It records only what the chain that's being tried asks of that one person.
+// Returns the roster as a COMMIT would leave it, agreements aside.
+pub fn Session.draft(self, roster: Roster, now: Minute) -> Draft {
+  Draft(roster, now).followed_by(@open_trial().chain)
+}
+
+// ## Agreements
+
+pub fn Session.calls(self) -> List<Call> { @open_trial().calls }
+
+// Records that the interpreter agrees to their own call among these.
+pub fn Session.agree(edit self, name: Name, calls: [Call]) {
   claim every other: Name {
     other == name or @agreed.get(other) == (old @agreed).get(other)
   }
 
   claim if fails { @agreed == old @agreed }
-  claim if succeeds { @trial is some(tried) and @has_agreement(name, tried) }
-
-  chain = @tried_chain()
-  if not chain.involves(name) { fail Rejection(:uninvolved, name) }
-  @agreed[name] = chain.moves_of(name)
-}
-
-// The chain would put them on, and take them off, just the jobs that they last agreed to.
-spec fn Session.has_agreement(self, name: Name, chain: Chain) -> Bool {
-  @agreed.get(name) is some(moves) and every job_name: Name {
-    puts_on(chain.moves, name, job_name) == puts_on(moves, name, job_name)
-      and takes_off(chain.moves, name, job_name) == takes_off(moves, name, job_name)
-  }
-}
-
-fn Session.has_agreed(self, name: Name, chain: Chain) -> Bool {
-  claim result == @has_agreement(name, chain)
-
-  agreed = @agreed.get(name) else return false
-  jobs_taken(agreed, name) == jobs_taken(chain.moves, name)
-    and jobs_left(agreed, name) == jobs_left(chain.moves, name)
-}
-
-// Returns those who have yet to agree to the chain that's being tried.
-pub fn Session.awaited(self) -> List<Name> {
-  chain = @tried_chain()
-  var names = List<Name>()
-  for move in chain.moves {
-    if not @has_agreed(move.interpreter, chain) { names.push_unique(move.interpreter) }
-  }
-
-  names
-}
-
-pub fn Session.agreed_chain(self) -> Chain {
-  claim if succeeds { @trial == some(result) and @spares_decliners(result) }
-
-  // Nobody gains or loses a job without having agreed to that.
   claim if succeeds {
-    every move in result.moves {
-      @agreed.get(move.interpreter) is some(moves)
-        and puts_on(moves, move.interpreter, move.takes)
-        and every job_name in move.leaves { takes_off(moves, move.interpreter, job_name) }
-    }
+    any call in calls { call.interpreter == name and @agreed.get(name) == call }
   }
 
-  // It's handed over exactly when everyone in it has agreed to all that it asks of them.
-  claim succeeds
-    == (@trial is some(chain)
-      and every move in chain.moves { @has_agreement(move.interpreter, chain) })
+  call = calls.first_where(call => call.interpreter == name) else fail Rejection(:uninvolved, name)
+  @agreed[name] = call
+}
 
-  awaited = @awaited()
+pub fn Session.has_agreed(self, call: Call) -> Bool { @agreed.get(call.interpreter) == call }
+
+// Returns those who have yet to agree to their call.
+pub fn Session.awaited(self, calls: [Call]) -> List<Name> {
+  calls.filter(call => not @has_agreed(call)).map(call => call.interpreter)
+}
+
+pub fn Session.check_agreed(self, calls: [Call]) {
+  claim succeeds == every call in calls { @agreed.get(call.interpreter) == call }
+
+  awaited = @awaited(calls)
   if not awaited.is_empty() { fail Rejection(:waiting, list_text(awaited)) }
-  @tried_chain()
+}
+
+// Returns what a COMMIT saves. The calls are worked out again, from the very roster that it
+// changes.
+pub fn Session.agreed_draft(self, roster: Roster, now: Minute) -> Draft {
+  draft = @draft(roster, now)
+  @check_agreed(calls_for(draft))
+  draft
 }
