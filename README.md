@@ -97,6 +97,16 @@ A request is one line of words, and the first has to be `AUTH token`. A name has
 | `DECLINE interpreter job` | Does that just for the chains that put them on that job. |
 | `COMMIT` | Applies the chain and ends the session. `CLOSE` just ends it. |
 
+| To plan several vacancies | |
+|-|-|
+| `KEEP` | Checks the chain that's being tried, adds it to this connection's plan, and replies with the number kept, up to 16. |
+| `PLAN` | Lists the kept chains in order, as `vacancy ok\|broken moves`. |
+| `DROP vacancy` | Removes just that chain. Like KEEP, it ends the search and the trial. |
+
+COVER searches the roster as if the plan had been applied, so a chain may move someone whom the plan has placed. TRY, PREVIEW, CALLS, AGREE and COMMIT work on the plan followed by any chain that's being tried. From the first KEEP, declines and agreements outlast every COVER, so each person needs one call. An accepted COMMIT, a CLOSE or the connection's end discards the plan.
+
+A kept chain is *broken* while it couldn't be committed as written after the unbroken ones before it. It may have gone stale since its own COVER, have a declined move, break a rule, or depend on a chain that's broken or dropped. While any is, COVER, TRY, KEEP, PREVIEW, CALLS, AGREE and COMMIT get `ERR broken` with those vacancies. Drop them, and the rest of the plan stays.
+
 A move is written `interpreter:takes:leaves`. The interpreter takes a seat on one job, and leaves those of their jobs that are in its way, whose seats later moves fill. Someone may move more than once, so two people can trade jobs. A chain fills every open seat of the vacancy, and has no move that it could do without.
 
 Someone who comes off a job that has begun, by CANCEL, UNASSIGN, ABSENT or an exclusion, has a *wait*. They leave its place in that minute, or at its end if that's earlier, and each job of theirs that hasn't ended must leave time to travel from there and rest. No chain is offered that breaks this, and an ASSIGN, a slower TRAVEL or a longer rest that would gets `ERR clash interpreter job job-they-left`.

@@ -11,7 +11,7 @@ pub data Move { interpreter: Name, takes: Name, leaves: List<Name> }
 pub data Chain {
   vacancy: Name,
   moves: List<Move>,
-  found_at: Revision,  // The revision of the roster that was searched.
+  found_at: Revision,  // The saved roster's revision at the time of its COVER.
 }
 
 pub fn Move.text(self) -> Text { "{@interpreter}:{@takes}:{list_text(@leaves)}" }

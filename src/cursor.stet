@@ -2,10 +2,9 @@
 import ./candidates { Pool }
 import ./chains { Chain }
 import ./declines { Decline, Declines }
+import ./draft { Draft }
 import ./rejection { Rejection }
-import ./roster { Roster }
 import ./search { Search }
-import ./spans { Minute }
 import ./values { Depth, Name }
 
 const max_offers = 10_000
@@ -19,18 +18,20 @@ pub type Cursor {
 }
   claim every offer in @offers { @search.may_offer(offer.chain) }
 
-// The cursor sees the roster as it is now, whatever happens to it later.
+// The cursor sees the draft's roster, whatever happens to the saved one later.
 pub fn Cursor.new(
-  roster: Frozen<Roster>,
+  draft: Draft,
   vacancy: Name,
   depth: Depth,
-  now: Minute,
   declined: Declines = Declines(),
 ) -> Cursor {
-  job = roster.job(vacancy)
+  job = draft.roster.job(vacancy)
   if job.is_covered() { fail Rejection(:covered, vacancy) }
-  if job.has_ended(now) { fail Rejection(:ended, vacancy) }
-  Cursor { search: Search(Pool(roster, now, declined), vacancy, depth) }
+  if job.has_ended(draft.now) { fail Rejection(:ended, vacancy) }
+
+  // The draft's own revision counts moves that aren't saved, and would hide later changes.
+  pool = Pool(Frozen.of(copy draft.roster), draft.now, declined)
+  Cursor { search: Search(pool, vacancy, depth, draft.saved.revision) }
 }
 
 // Returns up to `count` more offers. It returns fewer if the search ends, if the cursor is full, or

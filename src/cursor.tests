@@ -1,11 +1,12 @@
-import ./draft { Draft }
 import ./helpers { at, ladder_roster, now, roster_after, send }
 import ./model { Placement, World }
+import ./roster { Roster }
+import ./spans { Minute }
 
 const plenty = 1_000_000
 
 fn chains_for(roster: Roster, vacancy: Name, depth: Depth, time: Minute = now()) -> List<Text> {
-  var cursor = Cursor(Frozen.of(copy roster), vacancy, depth, time)
+  var cursor = Cursor(Draft(roster, time), vacancy, depth)
   offers = cursor.fetch(plenty, plenty)
   expect cursor.search.is_finished()
   for offer in offers { _ = Draft(roster, time).followed_by(offer.chain) }
@@ -157,14 +158,14 @@ test "when too few people are free, even the deepest search ends at once" {
   expect chains_for(crowded_roster(0), "short", 16) == []
   expect chains_for(crowded_roster(1), "long", 16) == []
 
-  var cursor = Cursor(Frozen.of(crowded_roster(1)), "short", 16, now())
+  var cursor = Cursor(Draft(crowded_roster(1), now()), "short", 16)
   expect cursor.fetch(100, plenty).size == 100
   cursor.rule_out(Decline { interpreter: "p0" })
   expect cursor.fetch(100, plenty).is_empty() and cursor.search.is_finished()
 }
 
 test "the deepest search also ends at once when the only free person has declined every job" {
-  var cursor = Cursor(Frozen.of(crowded_roster(1)), "short", 16, now())
+  var cursor = Cursor(Draft(crowded_roster(1), now()), "short", 16)
   for job in ["short", "long"] + List.filled_by(59, i => "j{i + 1}") {
     cursor.rule_out(Decline { interpreter: "p0", job: Name.of(job) else panic("it's a name") })
   }
@@ -182,7 +183,7 @@ test "the deepest search also ends at once when the only free person has a wait"
 }
 
 test "a fetch stops when its work is used up, and the next goes on from there" {
-  var cursor = Cursor(Frozen.of(crowded_roster(1)), "short", 2, now())
+  var cursor = Cursor(Draft(crowded_roster(1), now()), "short", 2)
   first = cursor.fetch(100, 10_000)
   expect 0 < first.size < 60 and cursor.can_go_on()
   expect first.size + cursor.fetch(100, plenty).size == 60
@@ -190,7 +191,7 @@ test "a fetch stops when its work is used up, and the next goes on from there" {
 
 test "a cursor stops at 10,000 offers, and a decline makes room for more" {
   set_time_limit(120s)
-  var cursor = Cursor(Frozen.of(crowded_roster(1)), "short", 4, now())
+  var cursor = Cursor(Draft(crowded_roster(1), now()), "short", 4)
   expect cursor.fetch(plenty, 1_000 * plenty).size == 10_000
   expect cursor.is_full() and not cursor.search.is_finished()
   cursor.rule_out(Decline { interpreter: "p1" })
@@ -217,8 +218,8 @@ fn fetch_all(edit cursor: Cursor) -> List<Offer> {
 // Returns the chains that were offered.
 fn compare_with_model(seed: Int, depth: Depth) -> List<Chain> {
   world = World(seed)
-  roster = Frozen.of(roster_of(world))
-  var cursor = Cursor(roster, "0", depth, now())
+  roster = roster_of(world)
+  var cursor = Cursor(Draft(roster, now()), "0", depth)
   offers = fetch_all(edit cursor)
 
   solutions = world.solutions(depth)
@@ -261,7 +262,7 @@ test "after a decline, the cursor offers just the remaining chains that have no 
   is_for_one_job = each(false, true)
   for seed in 0..500 {
     (world, decliner) = (World(seed), seed % 4)
-    var cursor = Cursor(Frozen.of(roster_of(world)), "0", 4, now())
+    var cursor = Cursor(Draft(roster_of(world), now()), "0", 4)
     earlier = cursor.fetch(1 + seed % 3, plenty)
     solutions = world.solutions(4)
 

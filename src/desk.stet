@@ -35,10 +35,10 @@ pub fn Desk.run(edit self, request: SessionRequest) -> Text {
     @session is some(session) and session.declined.has(decline)
   }
 
-  // The connection keeps its session until it's ended, and every decline for as long as it works on
-  // the same vacancy.
+  // The connection keeps its session until it's ended, and every decline for as long as it has a
+  // plan or works on the same vacancy.
   claim if succeeds and request is :cover(vacancy, _) {
-    @session is some(session) and session.cursor.search.vacancy == vacancy
+    @session is some(session) and session.is_searching_for(vacancy)
   }
 
   claim if old @session is not none and @session is none {
@@ -47,7 +47,8 @@ pub fn Desk.run(edit self, request: SessionRequest) -> Text {
 
   claim if old @session is some(earlier)
       and @session is some(later)
-      and later.cursor.search.vacancy == earlier.cursor.search.vacancy {
+      and (earlier.plan.has_begun
+        or later.cursor?.search.vacancy == earlier.cursor?.search.vacancy) {
     later.declined.includes(earlier.declined)
   }
 
@@ -77,26 +78,42 @@ pub fn Desk.run(edit self, request: SessionRequest) -> Text {
     }
     :try_chain(number) => {
       edit session = @open_session()
-      session.try_chain(number, database.state(), now)
-      return "OK {list_text(session.awaited(session.calls()))}"
+      calls = session.try_chain(number, database.state(), now)
+      return "OK {list_text(session.awaited(calls))}"
     }
     :preview(query) =>
       return queries.run(@open_session().draft(database.state(), now).roster, query)
     :calls => {
       session = @open_session()
-      return queries.listing(session.calls().map(call => {
+      return queries.listing(session.calls(database.state(), now).map(call => {
         "{call.text()} {if session.has_agreed(call) { "agreed" } else { "waiting" }}"
       }))
     }
     :agree(name) => {
       edit session = @open_session()
-      calls = session.calls()
+      calls = session.calls(database.state(), now)
       session.agree(name, calls)
       return "OK {list_text(session.awaited(calls))}"
     }
+    :keep => {
+      edit session = @session else fail Rejection(:no_trial)
+      session.keep(database.state(), now)
+      return "OK {session.plan.chains.size}"
+    }
+    :plan => {
+      session = @session else return queries.listing([])
+      broken = session.plan.review(database.state(), session.declined, now).broken
+      return queries.listing(session.plan.chains.map(chain => {
+        "{chain.vacancy} {if broken.has(chain.vacancy) { "broken" } else { "ok" }} {chain.text()}"
+      }))
+    }
+    :drop(vacancy) => {
+      edit session = @session else fail Rejection(:missing, vacancy)
+      session.drop(vacancy)
+    }
     :commit => {
       session = @open_session()
-      session.check_agreed(session.calls())
+      session.check_agreed(session.calls(database.state(), now))
       commit(session)
       @session = none
     }
@@ -126,24 +143,24 @@ fn fetch(edit session: Session, count: Int) -> Text {
       and now <= began + 1s
   }
 
-  if session.cursor.is_full() { fail Rejection(:full, "chains") }
+  if session.open_cursor().is_full() { fail Rejection(:full, "chains") }
 
   var offers = List<Offer>()
   deadline = Clock.monotonic() + fetch_time
   loop {
     offers.append(session.fetch(count - offers.size, steps_per_slice))
-    if offers.size == count or not session.cursor.can_go_on() { break }
+    if offers.size == count or not session.open_cursor().can_go_on() { break }
     if not tasks.yield_now() or Clock.monotonic() >= deadline { break }
   }
 
-  search = session.cursor.search
+  search = session.open_cursor().search
   var reply = "OK {offers.size} "
   reply.add(if search.is_finished() { "end" } else { "more {search.length}" })
   for offer in offers { reply.add("\n{offer.number} {offer.chain.text()}") }
   reply
 }
 
-// The chain is checked and applied in one change, so nothing can come between the two.
+// The chains are checked and applied in one change, so nothing can come between the two.
 fn commit(session: Session) {
   claim saved_state.Database.change.calls.size <= 1
   claim if succeeds { saved_state.Database.change returned _ }

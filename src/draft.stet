@@ -67,7 +67,7 @@ pub fn Draft.followed_by(self, chain: Chain) -> Draft {
   Draft {
     saved: copy @saved,
     now: @now,
-    chains: @chains + [chain],
+    chains: (copy @chains) + [chain],
     roster: chains.applied(@roster, chain, @now),
   }
 }

@@ -177,9 +177,9 @@ test "a rejected request about a session is told why" {
   })
 }
 
-// Returns the teams of the ladder's three jobs. The request is SHOW or PREVIEW SHOW.
-fn teams(connection: Str, request: Str = "SHOW") -> Text {
-  ["trial", "exam", "talk"]
+// Returns the teams of the ladder's three jobs, or of others. The request is SHOW or PREVIEW SHOW.
+fn teams(connection: Str, request: Str = "SHOW", jobs: [Str] = ["trial", "exam", "talk"]) -> Text {
+  jobs
     .map(job => {
       reply = send(connection, "{request} {job}")
       expect reply.starts_with("OK ")
@@ -645,5 +645,195 @@ test "a booking that races with a cancellation never sends someone who can't get
     })
 
     expect replies == ("OK", "ERR clash ann checkup hearing")
+  })
+}
+
+// ## Plans
+
+// Runs a scene with Ann on the checkup, and nobody on the hearing or the lesson.
+fn with_sick_call(scenario: fn()) {
+  with_server(() => {
+    for connection in ["desk", "other"] { sign_in(connection) }
+    send_all("desk", [
+      "INTERPRETER ann asl,legal 15",
+      "INTERPRETER bob asl,medical 15",
+      "INTERPRETER cy asl 15",
+      "CLIENT kim",
+      "JOB hearing kim court @09:00 @10:00 legal",
+      "JOB checkup kim court @09:00 @10:00 asl",
+      "JOB lesson kim court @14:00 @15:00 asl",
+      "ASSIGN checkup ann",
+    ])
+    scenario()
+  })
+}
+
+fn send_all(connection: Str, requests: [Str]) {
+  for request in requests {
+    expect (request, send(connection, request).first_bytes(2)) == (request, "OK")
+  }
+}
+
+const first_chain = "ann:hearing:checkup bob:checkup:-"
+const usual_plan = "OK 2\nhearing ok {first_chain}\nlesson ok bob:lesson:-"
+
+fn keep_first_chain(connection: Str = "desk") {
+  send_all(connection, ["COVER hearing 3", "FETCH 10", "TRY 1"])
+  expect send(connection, "KEEP") == "OK 1"
+}
+
+fn keep_usual_plan(connection: Str = "desk") {
+  keep_first_chain(connection)
+  send_all(connection, ["COVER lesson 3", "FETCH 10"])
+  expect_replies(connection, [("TRY 2", "OK ann,bob"), ("KEEP", "OK 2")])
+}
+
+fn agree_to_usual_plan(connection: Str = "desk") {
+  keep_usual_plan(connection)
+  expect_replies(connection, [("AGREE ann", "OK bob"), ("AGREE bob", "OK -")])
+}
+
+// Returns who is on the hearing, the checkup and the lesson.
+fn day(connection: Str, request: Str = "SHOW") -> Text {
+  teams(connection, request, ["hearing", "checkup", "lesson"])
+}
+
+test "a plan is private until everyone has agreed once, and is then saved whole" {
+  with_sick_call(() => {
+    keep_usual_plan()
+    expect day("desk", "PREVIEW SHOW") == "ann bob bob" and day("other") == "- ann -"
+    expect_replies("desk", [
+      ("PLAN", usual_plan),
+      ("CALLS", "OK 2\nann hearing checkup waiting\nbob checkup,lesson - waiting"),
+      ("COMMIT", "ERR waiting ann,bob"),
+      ("AGREE cy", "ERR uninvolved cy"),
+      ("AGREE ann", "OK bob"),
+      ("AGREE bob", "OK -"),
+      ("COMMIT", "OK"),
+      ("PLAN", "OK 0"),
+    ])
+
+    power_loss()
+    start([])
+    sign_in("after")
+    expect day("after") == "ann bob bob"
+  })
+}
+
+test "a decline breaks just its chain, which can be replaced without asking everyone again" {
+  with_sick_call(() => {
+    agree_to_usual_plan()
+    expect_replies("desk", [
+      ("DECLINE bob checkup", "OK"),
+      ("PLAN", "OK 2\nhearing broken {first_chain}\nlesson ok bob:lesson:-"),
+      ("COMMIT", "ERR broken hearing"),
+      ("COVER hearing 3", "ERR broken hearing"),
+      ("DROP hearing", "OK"),
+      ("COVER hearing 3", "OK"),
+      ("FETCH 10", "OK 1 end\n1 ann:hearing:checkup cy:checkup:-"),
+      ("TRY 1", "OK bob,cy"),
+      ("CALLS", "OK 3\nbob lesson - waiting\nann hearing checkup agreed\ncy checkup - waiting"),
+      ("AGREE bob", "OK cy"),
+      ("AGREE cy", "OK -"),
+      ("COMMIT", "OK"),
+    ])
+    expect day("other") == "ann cy bob"
+  })
+}
+
+test "a change to a schedule breaks just the chains that affect it" {
+  with_sick_call(() => {
+    keep_usual_plan()
+    next_day = "2040-03-02T00:00Z 2040-03-03T00:00Z"
+    expect send("other", "ABSENT cy {next_day}") == "OK 0"
+    expect send("desk", "PLAN") == usual_plan
+    expect send("other", "ABSENT ann {next_day}") == "OK 0"
+    expect send("desk", "COMMIT") == "ERR broken hearing"
+    expect day("other") == "- ann -"
+
+    expect_replies("desk", [("DROP hearing", "OK"), ("AGREE bob", "OK -"), ("COMMIT", "OK")])
+    expect day("other") == "- ann bob"
+  })
+}
+
+test "a chain may move someone whom the plan has placed, and then depends on that chain" {
+  with_sick_call(() => {
+    expect send("desk", "JOB intake kim court @09:30 @10:30 medical") == "OK 1"
+    keep_first_chain()
+    expect_replies("desk", [
+      ("COVER hearing 3", "ERR covered hearing"),
+      ("COVER intake 3", "OK"),
+      ("FETCH 10", "OK 1 end\n1 bob:intake:checkup cy:checkup:-"),
+      ("TRY 1", "OK ann,bob,cy"),
+      ("KEEP", "OK 2"),
+      ("CALLS", "OK 3\nann hearing checkup waiting\nbob intake - waiting\ncy checkup - waiting"),
+      ("DROP hearing", "OK"),
+      ("PLAN", "OK 1\nintake broken bob:intake:checkup cy:checkup:-"),
+    ])
+  })
+}
+
+test "a search leaves rest around the plan's moves, and a decline of one job spares the others" {
+  with_sick_call(() => {
+    expect send("desk", "JOB visit kim court @15:10 @15:40 asl") == "OK 1"
+    keep_usual_plan()
+    longer = "3 bob:visit:lesson ann:lesson:-\n4 bob:visit:lesson cy:lesson:-"
+    expect_replies("desk", [
+      ("COVER visit 3", "OK"),
+      ("FETCH 10", "OK 4 end\n1 ann:visit:-\n2 cy:visit:-\n{longer}"),
+      ("DECLINE ann lesson", "OK"),
+      ("TRY 3", "ERR missing 3"),
+      ("TRY 1", "OK ann,bob"),
+    ])
+  })
+}
+
+test "declines and agreements last from before the first KEEP until the plan is discarded" {
+  with_sick_call(() => {
+    send_all("desk", ["COVER hearing 3", "FETCH 10", "DECLINE cy", "TRY 1", "AGREE ann", "KEEP"])
+    expect_replies("desk", [
+      ("COVER lesson 3", "OK"),
+      ("FETCH 10", "OK 2 end\n1 ann:lesson:-\n2 bob:lesson:-"),
+      ("TRY 2", "OK bob"),
+      ("TRY 1", "OK ann,bob"),
+      ("CLOSE", "OK"),
+      ("COVER lesson 3", "OK"),
+      ("FETCH 10", "OK 3 end\n1 ann:lesson:-\n2 bob:lesson:-\n3 cy:lesson:-"),
+    ])
+  })
+}
+
+test "an agreement counts for a job that's added again only with its clients, place and times" {
+  (job, reply) = each(
+    ("kim court @16:00 @17:00 asl", "OK bob"),
+    ("kim court @14:00 @14:59 asl", "OK bob"),
+    ("kim court @14:01 @15:00 asl", "OK bob"),
+    ("kim annex @14:00 @15:00 asl", "OK bob"),
+    ("kim,lee court @14:00 @15:00 asl", "OK bob"),
+    ("kim court @14:00 @15:00 asl", "OK -"),
+    ("kim court @14:00 @15:00 -", "OK -"),
+  )
+  with_sick_call(() => {
+    agree_to_usual_plan()
+    send_all("other", ["CLIENT lee", "TRAVEL court annex 5", "CANCEL lesson", "JOB lesson {job}"])
+    expect send("desk", "CALLS") == "ERR broken lesson"
+    send_all("desk", ["DROP lesson", "COVER lesson 3", "FETCH 10"])
+    expect send("desk", "TRY 2") == reply
+  })
+}
+
+test "a typo or a rejected request leaves the plan as it was" {
+  with_sick_call(() => {
+    keep_usual_plan()
+    expect_replies("desk", [
+      ("KEEP", "ERR no_trial"),
+      ("FETCH 10", "ERR no_session"),
+      ("TRY 1", "ERR no_session"),
+      ("DROP checkup", "ERR missing checkup"),
+      ("DECLINE bob lunch", "ERR missing lunch"),
+      ("", "ERR unknown"),
+      ("PLNA", "ERR unknown"),
+      ("PLAN", usual_plan),
+    ])
   })
 }

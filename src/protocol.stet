@@ -42,6 +42,9 @@ pub type SessionRequest =
   | preview(Query)
   | calls
   | agree(interpreter: Name)
+  | keep
+  | plan
+  | drop(vacancy: Name)
   | commit
   | close
 
@@ -80,6 +83,9 @@ pub fn parse(line: [u8]) -> Request {
     ["PREVIEW", word, ..] if is_command(word) => :session(:preview(parse_query(words[1..])))
     ["CALLS"] => :session(:calls)
     ["AGREE", interpreter] => :session(:agree(parse_name(interpreter)))
+    ["KEEP"] => :session(:keep)
+    ["PLAN"] => :session(:plan)
+    ["DROP", vacancy] => :session(:drop(parse_name(vacancy)))
     ["COMMIT"] => :session(:commit)
     ["CLOSE"] => :session(:close)
     else => :query(parse_query(words))
@@ -104,7 +110,7 @@ fn is_command(word: Str) -> Bool {
   word is "INTERPRETER" | "ABSENT" | "PRESENT" | "CLIENT" | "PREFERENCE" | "JOB" | "CANCEL"
     | "TRAVEL" | "ASSIGN" | "UNASSIGN" | "INTERPRETERS" | "SHOW" | "VACANCIES" | "SCHEDULE"
     | "ABSENCES" | "PREFERENCES" | "COVER" | "FETCH" | "DECLINE" | "TRY" | "PREVIEW" | "AGREE"
-    | "CALLS" | "COMMIT" | "CLOSE"
+    | "CALLS" | "KEEP" | "PLAN" | "DROP" | "COMMIT" | "CLOSE"
 }
 
 fn parse_name(word: Str) -> Name { Name.of(word) else fail Rejection(:bad, "name") }

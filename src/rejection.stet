@@ -15,12 +15,13 @@ pub type Reason =
   | clash       // The interpreter would have too little time to travel and rest between two jobs.
                 // The last one named may be a job that they left after it began.
   | stale       // A job or an interpreter's schedule has changed since the chain was found.
+  | broken      // The plan's chains for these vacancies can't be committed as they were kept.
   | begun       // The chain would take someone off a job that has begun.
   | ended       // The vacancy's job has ended.
   | uncovered   // The chain would leave a seat open.
   | no_session  // The request has to follow a COVER.
-  | no_trial    // The request has to follow a TRY.
-  | uninvolved  // The chain that's being tried doesn't move this interpreter.
+  | no_trial    // The request has to follow a TRY, or for some a KEEP.
+  | uninvolved  // This interpreter's jobs wouldn't end up any different.
   | waiting     // These interpreters haven't agreed yet.
   | long        // The listing would have too many lines.
   | busy        // The server is overloaded or stopping, and did nothing.

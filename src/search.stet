@@ -7,7 +7,7 @@ import ./bottleneck { Bottleneck }
 import ./candidates { Candidate, Pool }
 import ./chains { Chain, Move }
 import ./declines { Decline }
-import ./values { Depth, Name }
+import ./values { Depth, Name, Revision }
 
 // Reading someone's schedule takes about as long as this many steps.
 const steps_per_schedule = 50
@@ -20,6 +20,7 @@ pub type Search {
   bottleneck: Bottleneck,
   pub readonly vacancy: Name,
   depth: Depth,
+  pub readonly found_at: Revision,
   pub readonly length: Int = 1,  // Every shorter chain has been found.
   seats: List<Name>,
   moves: List<Move> = [],
@@ -36,14 +37,14 @@ pub type Search {
 
 pub spec fn Search.may_offer(self, chain: Chain) -> Bool {
   chain.vacancy == @vacancy
-    and chain.found_at == @pool.roster.revision
+    and chain.found_at == @found_at
     and every move in chain.moves { @pool.may_move(move.interpreter, move.takes, move.leaves) }
 }
 
-pub fn Search.new(take pool: Pool, vacancy: Name, depth: Depth) -> Search {
+pub fn Search.new(take pool: Pool, vacancy: Name, depth: Depth, found_at: Revision) -> Search {
   seats = List.filled(pool.job(vacancy).open_seats(), vacancy)
   bottleneck = Bottleneck(pool, vacancy, depth)
-  Search { pool, bottleneck, vacancy, depth, seats }
+  Search { pool, bottleneck, vacancy, depth, found_at, seats }
 }
 
 pub fn Search.is_finished(self) -> Bool { @length > @depth }
@@ -91,7 +92,7 @@ pub fn Search.step(edit self) -> Chain? {
 }
 
 fn Search.chain(self) -> Chain {
-  Chain { vacancy: @vacancy, moves: @moves, found_at: @pool.roster.revision }
+  Chain { vacancy: @vacancy, moves: @moves, found_at: @found_at }
 }
 
 fn Search.make_move(edit self, take move: Move) {

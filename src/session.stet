@@ -1,28 +1,35 @@
-// One coordinator's work on one vacancy. It belongs to their connection, and isn't saved.
+// One coordinator's work on a vacancy, or on a plan for several. It belongs to their connection,
+// and isn't saved.
 import ./calls { Call, calls_for }
 import ./chains { Chain }
 import ./cursor { Cursor, Offer }
 import ./declines { Decline, Declines }
 import ./draft { Draft }
+import ./plan { Plan }
 import ./rejection { Rejection }
 import ./roster { Roster }
 import ./spans { Minute }
 import ./values { Depth, list_text, Name }
 
-// The chain that's being tried, and the calls that it needed when TRY checked it.
+// The chain that's being tried, and the calls that it and the plan needed when TRY checked it.
 data Trial { chain: Chain, calls: List<Call> }
 
 pub type Session {
-  pub readonly cursor: Cursor,
+  pub readonly cursor: Cursor?,  // There's none from a KEEP or a DROP until the next COVER.
   pub readonly declined: Declines = Declines(),
+  pub readonly plan: Plan = Plan(),
   trial: Trial? = none,
 
   // What each interpreter last agreed to. That counts whenever they'd be asked just the same.
   agreed: Map<Name, Call> = Map(),
 }
-  claim @cursor.search.pool.declined.includes(@declined)
-  claim if @trial is some(trial) { @cursor.search.may_offer(trial.chain) }
-  claim every method { @cursor.search.pool.now == old @cursor.search.pool.now }
+  claim if @cursor is some(cursor) { cursor.search.pool.declined.includes(@declined) }
+  claim if @trial is some(trial) {
+    @cursor is some(cursor) and cursor.search.may_offer(trial.chain)
+  }
+  claim every method {
+    if @cursor is some(cursor) { (old @cursor)?.search.pool.now == cursor.search.pool.now }
+  }
 
   // A decline is never forgotten.
   claim every method { @declined.includes(old @declined) }
@@ -38,46 +45,66 @@ spec fn Session.spares_decliners(self, chain: Chain) -> Bool {
 
 // The chain that's being tried is the one that was offered with this number.
 pub spec fn Session.is_trying(self, number: Int) -> Bool {
-  any offer in @cursor.offers {
+  @cursor is some(cursor) and any offer in cursor.offers {
     offer.number == number and @trial?.chain == some(offer.chain)
   }
 }
 
-// If the previous session was for the same vacancy, whoever declined then is still ruled out.
+pub fn Session.is_searching_for(self, vacancy: Name) -> Bool { @cursor?.search.vacancy == vacancy }
+
+// A plan carries over from the previous session with its declines and agreements. Without one, just
+// the declines do, and only to the same vacancy.
 pub fn Session.new(
-  roster: Frozen<Roster>,
+  roster: Roster,
   vacancy: Name,
   depth: Depth,
   now: Minute,
   previous: Session?,
 ) -> Session {
-  claim if succeeds { result.agreed.is_empty() and result.trial is none }
-  claim if succeeds { result.cursor.search.pool.now == now }
-  claim if succeeds and previous is some(earlier) and earlier.cursor.search.vacancy == vacancy {
-    identical(result.declined, earlier.declined)
+  claim if succeeds {
+    result.trial is none and result.cursor?.search.pool.now == now
   }
 
-  declined = match previous {
-    some(earlier) if earlier.cursor.search.vacancy == vacancy => copy earlier.declined
-    else => Declines()
+  var session = match previous {
+    some(earlier) if earlier.plan.has_begun => Session {
+      cursor: none,
+      declined: earlier.declined,
+      plan: earlier.plan,
+      agreed: earlier.agreed,
+    }
+    some(earlier) if earlier.is_searching_for(vacancy) => Session {
+      cursor: none,
+      declined: earlier.declined,
+    }
+    else => Session { cursor: none }
   }
 
-  Session { cursor: Cursor(roster, vacancy, depth, now, declined), declined }
+  session.cursor = Cursor(session.planned(roster, now), vacancy, depth, session.declined)
+  session
 }
 
-pub fn Session.fetch(edit self, count: Int, work: Int) -> List<Offer> {
-  claim every offer in result { @spares_decliners(offer.chain) }
+// ## The search
 
-  // No offer takes anyone off a job that had begun when the session did.
-  claim every offer in result {
-    every move in offer.chain.moves {
-      every name in move.leaves {
-        @cursor.search.pool.roster.starts_after(name, @cursor.search.pool.now)
+pub fn Session.open_cursor(self) -> read Cursor { @cursor else fail Rejection(:no_session) }
+
+pub fn Session.fetch(edit self, count: Int, work: Int) -> List<Offer> {
+  claim if succeeds {
+    every offer in result { @spares_decliners(offer.chain) }
+  }
+
+  // No offer takes anyone off a job that had begun when the search did.
+  claim if succeeds {
+    @cursor is some(cursor) and every offer in result {
+      every move in offer.chain.moves {
+        every name in move.leaves {
+          cursor.search.pool.roster.starts_after(name, cursor.search.pool.now)
+        }
       }
     }
   }
 
-  @cursor.fetch(count, work)
+  edit cursor = @cursor else fail Rejection(:no_session)
+  cursor.fetch(count, work)
 }
 
 pub fn Session.decline(edit self, decline: Decline) {
@@ -85,30 +112,65 @@ pub fn Session.decline(edit self, decline: Decline) {
   claim if decline.job is none { not @agreed.has(decline.interpreter) }
 
   if decline.job is none { @agreed.swap_remove(decline.interpreter) }
-  if @declined.add(decline) { @cursor.rule_out(decline) }
+  if @declined.add(decline) and edit @cursor is some(cursor) { cursor.rule_out(decline) }
   if @trial is some(trial) and not @declined.allows(trial.chain) { @trial = none }
 }
 
-// Checks an offered chain against the roster as it is now, and makes it the one that's being tried.
-// If that fails, none is, so that later requests can't act on an earlier chain by mistake.
-pub fn Session.try_chain(edit self, number: Int, roster: Roster, now: Minute) {
+// Checks an offered chain against the plan and the roster as it is now, and makes it the one that's
+// being tried. If that fails, none is, so that later requests can't act on an earlier chain by
+// mistake.
+pub fn Session.try_chain(edit self, number: Int, roster: Roster, now: Minute) -> List<Call> {
   claim if succeeds { @is_trying(number) } else { @trial is none }
 
   @trial = none
-  chain = @cursor.chain(number)
-  @trial = Trial { chain, calls: calls_for(Draft(roster, now).followed_by(chain)) }
+  planned = @planned(roster, now)
+  chain = @open_cursor().chain(number)
+  calls = calls_for(planned.followed_by(chain))
+  @trial = Trial { chain, calls }
+  calls
 }
 
-fn Session.open_trial(self) -> read Trial { @trial else fail Rejection(:no_trial) }
+// ## The plan
+
+fn Session.planned(self, roster: Roster, now: Minute) -> Draft {
+  @plan.draft(roster, @declined, now)
+}
+
+pub fn Session.keep(edit self, roster: Roster, now: Minute) {
+  planned = @planned(roster, now)
+  trial = @trial else fail Rejection(:no_trial)
+  _ = planned.followed_by(trial.chain)
+  @plan.keep(trial.chain)
+  @end_search()
+}
+
+pub fn Session.drop(edit self, vacancy: Name) {
+  @plan.drop(vacancy)
+  @end_search()
+}
+
+// The offers were found for the plan as it was, so they can't outlast a change to it.
+fn Session.end_search(edit self) {
+  @trial = none
+  @cursor = none
+}
 
 // Returns the roster as a COMMIT would leave it, agreements aside.
 pub fn Session.draft(self, roster: Roster, now: Minute) -> Draft {
-  Draft(roster, now).followed_by(@open_trial().chain)
+  planned = @planned(roster, now)
+  if @trial is some(trial) { return planned.followed_by(trial.chain) }
+  if planned.chains.is_empty() { fail Rejection(:no_trial) }
+  planned
 }
 
 // ## Agreements
 
-pub fn Session.calls(self) -> List<Call> { @open_trial().calls }
+// It checks the plan, but not the chain that's being tried, so a stale one still has its calls.
+pub fn Session.calls(self, roster: Roster, now: Minute) -> List<Call> {
+  trial = @trial else return calls_for(@draft(roster, now))
+  _ = @planned(roster, now)
+  trial.calls
+}
 
 // Records that the interpreter agrees to their own call among these.
 pub fn Session.agree(edit self, name: Name, calls: [Call]) {

@@ -1,16 +1,17 @@
 import ./helpers { now, roster_after }
 
 fn session_on(roster: Roster, vacancy: Name, depth: Depth) -> Session {
-  var session = Session(Frozen.of(copy roster), vacancy, depth, now(), none)
+  var session = Session(roster, vacancy, depth, now(), none)
   _ = session.fetch(1_000, 1_000_000)
   session
 }
 
 // Tries the offered chain that reads like this, and returns who has yet to agree.
 fn Session.try_text(edit self, roster: Roster, text: Str) -> Text {
-  offer = @cursor.offers.first_where(offer => offer.chain.text() == text) else panic("it's offered")
-  @try_chain(offer.number, roster, now())
-  list_text(@awaited(@calls()))
+  offer = @open_cursor().offers.first_where(offer => offer.chain.text() == text)
+    else panic("it's offered")
+  calls = @try_chain(offer.number, roster, now())
+  list_text(@awaited(calls))
 }
 
 test "an agreement carries over to a chain that asks for the same moves in another order" {
@@ -29,7 +30,7 @@ test "an agreement carries over to a chain that asks for the same moves in anoth
   var session = session_on(roster, "trial", 4)
   expect session.try_text(roster, "ann:trial:early cy:trial:late bob:early:- bob:late:-")
     == "ann,cy,bob"
-  for name in ["bob", "cy"] { session.agree(name, session.calls()) }
+  for name in ["bob", "cy"] { session.agree(name, session.calls(roster, now())) }
   expect session.try_text(roster, "cy:trial:late di:trial:early bob:late:- bob:early:-") == "di"
 
   // Bob agreed to both jobs together, which isn't agreeing to one of them.
@@ -57,6 +58,6 @@ test "an agreement carries over whichever of a person's moves lists the job that
   first = "ann:trial:early cy:trial:late bob:early:own bob:late:- eve:own:-"
   second = "cy:trial:late di:trial:early bob:late:own bob:early:- eve:own:-"
   expect session.try_text(roster, first) == "ann,cy,bob,eve"
-  for name in ["cy", "bob", "eve"] { session.agree(name, session.calls()) }
+  for name in ["cy", "bob", "eve"] { session.agree(name, session.calls(roster, now())) }
   expect session.try_text(roster, second) == "di"
 }
