@@ -837,3 +837,186 @@ test "a typo or a rejected request leaves the plan as it was" {
     ])
   })
 }
+
+test "with no session there's no plan, and nothing to keep or drop" {
+  with_sick_call(() => expect_replies("desk", [
+    ("PLAN", "OK 0"),
+    ("KEEP", "ERR no_trial"),
+    ("DROP hearing", "ERR missing hearing"),
+    ("DROP", "ERR args"),
+    ("KEEP 1", "ERR args"),
+    ("PREVIEW PLAN", "ERR args"),
+  ]))
+}
+
+test "a plan that DROP has emptied still has its declines and agreements" {
+  with_sick_call(() => {
+    keep_first_chain()
+    send_all("desk", ["AGREE ann", "DROP hearing", "DECLINE bob"])
+    for request in ["CALLS", "AGREE ann", "PREVIEW SHOW lesson", "COMMIT"] {
+      expect send("desk", request) == "ERR no_trial"
+    }
+
+    expect_replies("desk", [
+      ("COVER lesson 1", "OK"),
+      ("COVER hearing 3", "OK"),
+      ("FETCH 10", "OK 1 end\n1 ann:hearing:checkup cy:checkup:-"),
+      ("TRY 1", "OK cy"),
+    ])
+  })
+}
+
+test "an agreement counts whatever the order of a job's clients" {
+  with_sick_call(() => {
+    send_all("other", ["CLIENT lee", "CANCEL lesson", "JOB lesson kim,lee court @14:00 @15:00 -"])
+    agree_to_usual_plan()
+    send_all("other", ["CANCEL lesson", "JOB lesson lee,kim court @14:00 @15:00 -"])
+    send_all("desk", ["DROP lesson", "COVER lesson 3", "FETCH 10"])
+    expect send("desk", "TRY 2") == "OK -"
+  })
+}
+
+test "someone who ends up with the jobs that they began with isn't asked" {
+  with_sick_call(() => {
+    keep_first_chain()
+    send_all("other", ["JOB intake kim court @09:30 @10:30 medical", "INTERPRETER eve legal 15"])
+
+    // Ann gives the hearing to Eve, and goes back to her checkup.
+    expect_replies("desk", [
+      ("COVER intake 3", "OK"),
+      ("DECLINE cy", "OK"),
+      ("FETCH 10", "OK 1 end\n1 bob:intake:checkup ann:checkup:hearing eve:hearing:-"),
+      ("TRY 1", "OK bob,eve"),
+      ("CALLS", "OK 2\nbob intake - waiting\neve hearing - waiting"),
+      ("AGREE ann", "ERR uninvolved ann"),
+    ])
+    send_all("desk", ["AGREE bob", "AGREE eve", "COMMIT"])
+    expect day("other") == "eve ann -"
+  })
+}
+
+test "while a chain is broken nothing goes on, and one that only broke a rule can recover" {
+  with_sick_call(() => {
+    agree_to_usual_plan()
+    send_all("desk", ["JOB visit kim court @18:00 @19:00 asl", "COVER visit 1", "FETCH 2", "TRY 1"])
+    expect send("other", "PREFERENCE kim bob excluded") == "OK 0"
+    for request in ["COVER party 1", "KEEP", "PREVIEW SHOW visit", "CALLS", "AGREE cy", "COMMIT"] {
+      expect send("desk", request) == "ERR broken hearing,lesson"
+    }
+
+    expect_replies("desk", [
+      ("TRY 1", "ERR broken hearing,lesson"),
+      ("FETCH 2", "OK 1 end\n3 cy:visit:-"),
+      ("PREFERENCE kim bob neutral", "OK 0"),
+      ("PLAN", usual_plan),
+      ("COMMIT", "OK"),
+    ])
+    expect day("other") == "ann bob bob" and teams("other", jobs: ["visit"]) == "-"
+  })
+}
+
+test "a chain breaks in the minute that a job that it empties begins, or that its vacancy ends" {
+  with_sick_call(() => {
+    set_clock("08:00:00")
+    agree_to_usual_plan()
+    set_clock("08:59:30")
+    expect send("desk", "PLAN") == usual_plan
+    set_clock("09:00:00")
+    expect send("desk", "COMMIT") == "ERR broken hearing"
+    set_clock("12:00:00")
+    expect send("desk", "COMMIT") == "ERR broken hearing"
+    set_clock("15:00:00")
+    expect send("desk", "COMMIT") == "ERR broken hearing,lesson"
+  })
+}
+
+test "each chain is stale only by changes since its own COVER" {
+  with_sick_call(() => {
+    keep_first_chain()
+    send_all("other", ["ABSENT cy @20:00 @21:00"])
+    send_all("desk", ["COVER lesson 3", "FETCH 10", "TRY 3", "AGREE ann", "AGREE bob", "AGREE cy"])
+    send_all("other", ["PRESENT cy @20:00 @21:00"])
+    expect_replies("desk", [
+      ("KEEP", "ERR stale cy"),
+      ("COMMIT", "ERR stale cy"),
+      ("PLAN", "OK 1\nhearing ok {first_chain}"),
+    ])
+    expect day("other") == "- ann -"
+
+    send_all("desk", ["COVER lesson 3", "FETCH 10", "TRY 3", "KEEP", "COMMIT"])
+    expect day("other") == "ann bob cy"
+  })
+}
+
+test "a plan holds 16 chains, and one more can be tried and committed with them" {
+  with_sick_call(() => {
+    for i in 0..17 {
+      times = "2040-04-{10 + i}T09:00Z 2040-04-{10 + i}T10:00Z"
+      send_all("desk", ["JOB j{i} - court {times} legal", "COVER j{i} 1", "FETCH 1", "TRY 1"])
+      expect send("desk", "KEEP") == if i < 16 { "OK {i + 1}" } else { "ERR full plan" }
+    }
+
+    expect_replies("desk", [("AGREE ann", "OK -"), ("COMMIT", "OK")])
+    expect send("other", "SCHEDULE ann 2040-04-01T00:00Z 2040-05-01T00:00Z").starts_with("OK 17\n")
+  })
+}
+
+fn replies_to_rival(connection: Str) -> List<Text> {
+  sign_in(connection)
+  [
+    "PLAN",
+    "CALLS",
+    "VACANCIES @00:00 @23:00",
+    "SCHEDULE bob @00:00 @23:00",
+    "COVER hearing 3",
+    "FETCH 10",
+    "TRY 1",
+    "KEEP",
+    "COVER lesson 3",
+    "FETCH 10",
+    "CALLS",
+  ].map(request => send(connection, request))
+}
+
+test "a plan changes no reply to another coordinator, and isn't saved" {
+  with_sick_call(() => {
+    at_first = replies_to_rival("rival")
+    agree_to_usual_plan()
+    expect send("desk", "DECLINE cy lesson") == "OK"
+    expect replies_to_rival("second rival") == at_first
+
+    expect send("desk", "CLIENT lee") == "OK"
+    power_loss()
+    start([])
+    expect replies_to_rival("after") == at_first
+  })
+}
+
+test "when two coordinators commit their plans at once, exactly one is applied" {
+  with_sick_call(() => {
+    agree_to_usual_plan()
+    send_all("other", ["COVER lesson 3", "FETCH 10", "TRY 3", "KEEP", "AGREE cy"])
+    replies = simulate(only: [], () => {
+      tasks.map(["desk", "other"], connection => send(connection, "COMMIT"))
+    })
+
+    if replies[0] == "OK" {
+      expect replies[1] == "ERR broken lesson" and day("desk") == "ann bob bob"
+    } else {
+      expect replies == ["ERR broken lesson", "OK"] and day("desk") == "- ann cy"
+    }
+  })
+}
+
+test "whatever fails, a plan is saved whole or not at all, and a confirmed one is kept" {
+  with_sick_call(() => {
+    agree_to_usual_plan()
+    reply = simulate(() => send("desk", "COMMIT"))
+
+    // A commit whose connection was reset may still be syncing.
+    wait(30s)
+    sign_in("after")
+    saved = day("after")
+    expect saved == "ann bob bob" or (saved == "- ann -" and reply != "OK")
+  })
+}
