@@ -1,8 +1,11 @@
 // These tests run the real main on a simulated network, disk and clock.
+import random
 import tasks
 import time
 import server/scenarios { move_clock, power_loss, set_disk_fault, start, wait, write_bytes }
 import ./helpers { ladder, with_dates }
+import ./model { job_count, World }
+import ./plan_model { Planner }
 
 with scenarios
 
@@ -1019,4 +1022,49 @@ test "whatever fails, a plan is saved whole or not at all, and a confirmed one i
     saved = day("after")
     expect saved == "ann bob bob" or (saved == "- ann -" and reply != "OK")
   })
+}
+
+// Returns each request and its reply.
+fn compare_with_planner(seed: Int) -> List<Text> {
+  var world = World(seed), rng = random.new(seed), log = List<Text>()
+  for edit task in world.tasks {
+    if rng.below(2) == 0 { task.team.clear() }
+  }
+
+  with_server(() => {
+    set_clock("06:00:00")
+    sign_in("desk")
+    send_all("desk", world.requests().map(request => request[..]))
+    var planner = Planner(world)
+    for i in 0..100 {
+      for exchange in planner.step(edit rng) + planner.views(i % job_count) {
+        reply = send("desk", exchange.request)
+        log.push("{exchange.request} -> {reply}")
+        if exchange.reply is some(expected) {
+          expect (seed, i, exchange.request, reply)
+            == (seed, i, exchange.request, with_dates(expected))
+        } else {
+          expect reply.words().get(1) is some("stale" | "clash" | "unskilled")
+        }
+      }
+    }
+  })
+
+  log
+}
+
+test "every reply about a plan is the model's" {
+  set_time_limit(120s)
+  log = List.filled_by(100, seed => seed).flat_map(seed => compare_with_planner(seed))
+
+  // The runs have to reach the harder cases.
+  for wanted in [
+    "KEEP -> OK 3",
+    "KEEP -> ERR stale",
+    "COMMIT -> OK",
+    "COMMIT -> ERR broken",
+    "TRY 1 -> ERR broken",
+  ] {
+    expect log.count(line => line.starts_with(wanted)) >= 5
+  }
 }

@@ -3,22 +3,22 @@
 // server's.
 import random
 
-const people = 4
+pub const people = 4
 const places = 3
 const clients = 3
-const job_count = 7
+pub const job_count = 7
 const unloaded_travel = 720
 
 // The model's times are minutes after midnight, and its people, clients, places and jobs are
 // numbers.
-const now = 6 * 60
+pub const now = 6 * 60
 
-type Opinion = preferred | neutral | excluded
+pub type Opinion = preferred | neutral | excluded
 
 // Someone came off a job that had begun. It was canceled, so another may have its number.
-data Exit { job: Int, place: Int, minute: Int }
+pub data Exit { job: Int, place: Int, minute: Int }
 
-data Person {
+pub data Person {
   rest: Int,
   is_certified: Bool,
   opinions: List<Opinion>,  // What each client thinks of them.
@@ -26,7 +26,7 @@ data Person {
   exit: Exit? = none,
 }
 
-data Task {
+pub data Task {
   place: Int,
   start: Int,
   end: Int,
@@ -38,11 +38,17 @@ data Task {
 // A person, and a job that they're given.
 pub type Placement = (Int, Int)
 
-// Job 0 is the vacancy.
-pub type World { people: List<Person>, tasks: List<Task>, travel: Map<(Int, Int), Int> }
+// Job 0 starts out as a vacancy.
+pub data World { people: List<Person>, tasks: List<Task>, travel: Map<(Int, Int), Int> }
 
 fn seats(task: Task) -> Int {
   if task.end - task.start > 60 { 2 } else { 1 }
+}
+
+pub fn World.open_seats(self, job: Int) -> Int { seats(@tasks[job]) - @tasks[job].team.size }
+
+pub fn World.jobs_of(self, who: Int) -> List<Int> {
+  List.filled_by(job_count, job => job).filter(job => @tasks[job].team.has(who))
 }
 
 fn World.trip(self, from: Int, to: Int) -> Int {
@@ -73,7 +79,7 @@ fn World.is_too_close(self, who: Int, one: Int, other: Int) -> Bool {
 }
 
 // Everyone who is placed drops the jobs that are in the way. Is every seat then filled?
-fn World.is_covered_by(self, placements: [Placement]) -> Bool {
+fn World.is_covered_by(self, vacancy: Int, placements: [Placement]) -> Bool {
   for i, (who, job) in placements {
     if placements[..i].any(((other, its)) => other == who and @is_too_close(who, job, its)) {
       return false
@@ -87,7 +93,7 @@ fn World.is_covered_by(self, placements: [Placement]) -> Bool {
 
     if leaving > 0 and task.start <= now { return false }
 
-    wanted = if job == 0 { seats(task) } else { task.team.size }
+    wanted = if job == vacancy { seats(task) } else { task.team.size }
     if task.team.size - leaving + placements.count(((_, its)) => its == job) != wanted {
       return false
     }
@@ -97,7 +103,7 @@ fn World.is_covered_by(self, placements: [Placement]) -> Bool {
 }
 
 // Returns each set of placements that covers the vacancy and has no needless part, sorted.
-pub fn World.solutions(self, depth: Int) -> List<List<Placement>> {
+pub fn World.solutions(self, depth: Int, vacancy: Int = 0) -> List<List<Placement>> {
   var sets: List<List<Placement>> = [[]]
   for who in 0..people {
     for job in 0..job_count {
@@ -106,7 +112,7 @@ pub fn World.solutions(self, depth: Int) -> List<List<Placement>> {
     }
   }
 
-  covers = sets.filter(set => @is_covered_by(set))
+  covers = sets.filter(set => @is_covered_by(vacancy, set))
   covers
     .filter(set => {
       not covers.any(smaller => smaller.size < set.size and smaller.all(item => set.has(item)))
@@ -116,7 +122,7 @@ pub fn World.solutions(self, depth: Int) -> List<List<Placement>> {
 
 // ## The order of the chains
 
-data Step { who: Int, job: Int, leaves: List<Int> }
+pub data Step { who: Int, job: Int, leaves: List<Int> }
 
 // Whoever has the lower rank is offered a seat first.
 fn World.rank(self, who: Int, job: Int) -> (Int, Int) {
@@ -124,9 +130,9 @@ fn World.rank(self, who: Int, job: Int) -> (Int, Int) {
 }
 
 // Fills each seat in the order that it opens, with the best of those who are placed on its job.
-fn World.steps(self, placements: List<Placement>) -> List<Step> {
+fn World.steps(self, vacancy: Int, placements: List<Placement>) -> List<Step> {
   var steps = List<Step>(), waiting = copy placements
-  var open = List.filled(seats(@tasks[0]) - @tasks[0].team.size, 0)
+  var open = List.filled(@open_seats(vacancy), vacancy)
   while not open.is_empty() {
     job = open.remove(0)
     (who, _) = waiting.filter(((_, its)) => its == job).min_by(((one, _)) => @rank(one, job))
@@ -145,16 +151,56 @@ fn World.steps(self, placements: List<Placement>) -> List<Step> {
   steps
 }
 
-fn list_word(numbers: [Int]) -> Text {
+pub fn list_word(numbers: [Int]) -> Text {
   if numbers.is_empty() { "-" } else { numbers.map(number => "{number}").join(",") }
 }
 
-// Returns these solutions as a cursor has to offer them, word for word and in order.
-pub fn World.offers(self, solutions: [List<Placement>]) -> List<Text> {
+pub fn steps_text(steps: [Step]) -> Text {
+  steps.map(step => "{step.who}:{step.job}:{list_word(step.leaves)}").join(" ")
+}
+
+// Returns these solutions in the order that a cursor has to offer them.
+pub fn World.ranked(self, solutions: [List<Placement>], vacancy: Int) -> List<List<Step>> {
   solutions
-    .map(solution => @steps(solution))
+    .map(solution => @steps(vacancy, solution))
     .sorted_by(steps => (steps.size, steps.map(step => @rank(step.who, step.job))))
-    .map(steps => steps.map(step => "{step.who}:{step.job}:{list_word(step.leaves)}").join(" "))
+}
+
+pub fn World.offers(self, solutions: [List<Placement>]) -> List<Text> {
+  @ranked(solutions, 0).map(steps => steps_text(steps))
+}
+
+// ## Making a chain's moves
+
+pub fn World.is_sound(self) -> Bool {
+  List.filled_by(people, who => who).all(who => {
+    own = @jobs_of(who)
+    own.all(job => {
+      @is_allowed(who, job) and own.all(other => other == job or not @is_too_close(who, job, other))
+    })
+  })
+}
+
+// Returns none if the moves can't be made as they're written.
+pub fn World.after(self, vacancy: Int, steps: [Step]) -> World? {
+  var world = copy self
+  for step in steps {
+    for job in step.leaves {
+      if not world.tasks[job].team.has(step.who) or @tasks[job].start <= now { return none }
+      world.tasks[job].team.retain(member => member != step.who)
+    }
+  }
+
+  for step in steps {
+    if world.tasks[step.job].team.has(step.who) { return none }
+    world.tasks[step.job].team.push(step.who)
+  }
+
+  for job in 0..job_count {
+    if not (0 <= world.open_seats(job) <= @open_seats(job)) { return none }
+  }
+
+  if world.open_seats(vacancy) == 0 and world.is_sound() { world } else { none }
 }
 
 // ## Making worlds
@@ -229,12 +275,35 @@ fn span_words(start: Int, end: Int) -> Text {
   [start, end].map(time => "@{(time / 60).zero_pad(2)}:{(time % 60).zero_pad(2)}").join(" ")
 }
 
+fn skill_word(is_legal: Bool) -> Str {
+  if is_legal { "legal" } else { "-" }
+}
+
+pub fn World.person_request(self, who: Int) -> Text {
+  "INTERPRETER {who} {skill_word(@people[who].is_certified)} {@people[who].rest}"
+}
+
+pub fn World.terms(self, job: Int) -> Text {
+  task = @tasks[job]
+  "{job} {list_word(task.clients)} {task.place} {span_words(task.start, task.end)}"
+}
+
+pub fn World.job_request(self, job: Int) -> Text {
+  "JOB {@terms(job)} {skill_word(@tasks[job].needs_certificate)}"
+}
+
+pub fn World.shown(self, job: Int) -> Text {
+  task = @tasks[job]
+  team = "{task.team.size}/{seats(task)} {list_word(task.team)}"
+  "OK {@terms(job)} {skill_word(task.needs_certificate)} {team}"
+}
+
 // Returns the requests that load this world. People, clients and jobs are named by their numbers.
 pub fn World.requests(self) -> List<Text> {
   var lines = List.filled_by(clients, client => "CLIENT {client}")
   for (one, other), minutes in @travel { lines.push("TRAVEL {one} {other} {minutes}") }
   for who, person in @people {
-    lines.push("INTERPRETER {who} {if person.is_certified { "legal" } else { "-" }} {person.rest}")
+    lines.push(@person_request(who))
     if person.exit is some(exit) {
       // They leave a job that's under way now, and one that has ended at its end.
       span = span_words(now - 30, if exit.minute == now { now + 30 } else { exit.minute })
@@ -252,9 +321,7 @@ pub fn World.requests(self) -> List<Text> {
   }
 
   for job, task in @tasks {
-    skill = if task.needs_certificate { "legal" } else { "-" }
-    span = span_words(task.start, task.end)
-    lines.push("JOB {job} {list_word(task.clients)} {task.place} {span} {skill}")
+    lines.push(@job_request(job))
     for who in task.team { lines.push("ASSIGN {job} {who}") }
   }
 
