@@ -69,6 +69,9 @@
   until they're canceled), a million routes, a million preferences, and 10,000 chains in a search.
 - One person's jobs have no limit of their own. With over 10,000 ahead of them, INTERPRETER can hold up
   other writes for 10 seconds or more.
+- Each request that checks a plan reads the schedules around all of its moves. If 16 people are booked
+  minute by minute for two days, a full plan holds up other requests for half a second, or for 3 seconds
+  if every job has 32 clients. COMMIT checks it twice.
 - ABSENT and an exclusion list every job that they free, even if that's over 10,000. Like any change,
   each may save up to 64 MiB, which is some 15,000 of the largest jobs. Past that it gets `ERR down` and
   changes nothing, so send ABSENT for shorter spans first.

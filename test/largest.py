@@ -68,6 +68,30 @@ def search_and_commit():
     assert desk.timed("COMMIT") == "OK"
 
 
+def plan_in_full():
+    """Keeps 16 of the deepest chains, and commits them with one more that's being tried."""
+    days = range(400, 417)
+    load([f"JOB d{day}.{i} kim s0 {hours(day, 9, 10)} k{i}" for day in days for i in range(RUNGS)])
+    load([f"ASSIGN d{day}.{i + 1} r{i}" for day in days for i in range(RUNGS - 1)])
+
+    desk = Client()
+    for kept, day in enumerate(days, 1):
+        ask = desk.timed if kept >= 16 else desk.ask
+        assert ask(f"COVER d{day}.0 16") == "OK"
+        assert desk.listing("FETCH 1000")[0] == "OK 1 end"
+        assert ask("TRY 1").startswith("OK r0,r1,")
+        assert ask("KEEP") == (f"OK {kept}" if kept <= 16 else "ERR full plan")
+
+    assert [line.split()[1] for line in desk.listing("PLAN")[1]] == ["ok"] * 16
+    gains, loses = (",".join(f"d{day}.{i}" for day in days) for i in (0, 1))
+    assert desk.listing("CALLS")[1][0] == f"r0 {gains} {loses} waiting"
+    assert desk.timed("PREVIEW SHOW d416.0").endswith(" 1/1 r0")
+    assert desk.timed("DECLINE p0 d416.0") == "OK"
+    for i in range(RUNGS):
+        assert desk.ask(f"AGREE r{i}").startswith("OK")
+    assert desk.timed("COMMIT") == "OK"
+
+
 def search_in_vain():
     """The free person is too far from every job, which the search can only learn by trying."""
     desk, other = Client(), Client()
@@ -165,11 +189,13 @@ try:
     load_roster()
     search_in_vain()
     search_and_commit()
+    plan_in_full()
     server.kill()
     server.wait()
 
     server = start_server()
     assert Client().ask("SHOW rung15").endswith(" 1/1 r15")
+    assert all(Client().ask(f"SHOW d{day}.15").endswith(" 1/1 r15") for day in range(400, 417))
     leave_begun_jobs()
     prepare_slowly()
     fetch_in_time()
