@@ -70,6 +70,17 @@ pub fn Cursor.chain(self, number: Int) -> Chain {
 
 // Withdraws the offers that have a move that's declined, and makes no more of them.
 pub fn Cursor.rule_out(edit self, decline: Decline) {
+  claim @search.pool.declined.has(decline)
+  claim @search.pool.declined.includes(old @search.pool.declined)
+
+  // It rules out no other chain.
+  claim every chain: Chain {
+    if (old @search).may_offer(chain)
+        and every move in chain.moves { not decline.is_of(move.interpreter, move.takes) } {
+      @search.may_offer(chain)
+    }
+  }
+
   @search.rule_out(decline)
   @offers.retain(offer => @search.pool.declined.allows(offer.chain))
 }

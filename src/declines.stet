@@ -5,6 +5,10 @@ import ./values { Name }
 // It rules out every move of the interpreter's, or else just those that put them on one job.
 pub data Decline { interpreter: Name, job: Name? = none }
 
+pub spec fn Decline.is_of(self, name: Name, job_name: Name) -> Bool {
+  name == @interpreter and (@job is none or @job == job_name)
+}
+
 pub type Declines { people: Set<Name> = Set(), jobs_by_person: Map<Name, Set<Name>> = Map() }
 
 pub fn Declines.new() -> Declines { Declines {} }
@@ -13,8 +17,7 @@ pub fn Declines.new() -> Declines { Declines {} }
 pub fn Declines.add(edit self, decline: Decline) -> Bool {
   claim every name: Name, job_name: Name {
     @rules_out(name, job_name)
-      == ((old self).rules_out(name, job_name)
-        or (name == decline.interpreter and (decline.job is none or decline.job == job_name)))
+      == ((old self).rules_out(name, job_name) or decline.is_of(name, job_name))
   }
 
   job_name = decline.job else return @people.add(decline.interpreter)
@@ -40,7 +43,7 @@ pub spec fn Declines.includes(self, other: Declines) -> Bool {
 }
 
 pub spec fn Declines.has(self, decline: Decline) -> Bool {
-  every job_name: Name {
-    if decline.job is none or decline.job == job_name { @rules_out(decline.interpreter, job_name) }
+  every name: Name, job_name: Name {
+    if decline.is_of(name, job_name) { @rules_out(name, job_name) }
   }
 }

@@ -30,7 +30,10 @@ pub fn Desk.run(edit self, request: SessionRequest) -> Text {
   }
 
   // An agreement is recorded only when it's asked for, and a decline is never left out.
-  claim before Session.agree(_, name, _) { request == :agree(name) }
+  claim before Session.agree(_, name, calls) {
+    request == :agree(name) and last Session.calls returned calls
+  }
+
   claim if succeeds and request is :decline(decline) {
     @session is some(session) and session.declined.has(decline)
   }
@@ -51,6 +54,23 @@ pub fn Desk.run(edit self, request: SessionRequest) -> Text {
         or later.cursor?.search.vacancy == earlier.cursor?.search.vacancy) {
     later.declined.includes(earlier.declined)
   }
+
+  // Only KEEP and DROP change the plan, and each does just that.
+  claim if @session is some(later) {
+    earlier = old @session
+    match request {
+      :keep if succeeds => earlier is some(was) and later.plan.chains == was.chains()
+      :drop(vacancy) if succeeds =>
+        earlier is some(was) and later.plan.has_dropped(was.plan, vacancy)
+      else => if earlier is some(was) {
+        later.plan.chains == was.plan.chains
+      } else {
+        later.plan.chains.is_empty()
+      }
+    }
+  }
+
+  claim if succeeds and request is :commit | :close { @session is none }
 
   // TRY picks the chain that was named, and an accepted COMMIT has saved its chain.
   claim if succeeds and request is :try_chain(number) {

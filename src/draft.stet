@@ -1,6 +1,6 @@
 // The roster as it would be after some chains, each made in turn. It's a private copy, so a caller
 // can look at it or search it without saving it.
-import ./chains { Chain, is_current, puts_on, takes_off }
+import ./chains { Chain, is_current, Move, puts_on, takes_off }
 import ./roster { Roster }
 import ./spans { Minute }
 import ./values { Name }
@@ -39,6 +39,17 @@ pub type Draft {
     @roster.is_on(name, job_name) == ends_up_on(@saved, @chains, name, job_name)
   }
 
+  claim every name: Name, job_name: Name {
+    if @roster.is_on(name, job_name) and not @saved.is_on(name, job_name) {
+      any chain in @chains { puts_on(chain.moves, name, job_name) }
+    }
+  }
+  claim every name: Name, job_name: Name {
+    if @saved.is_on(name, job_name) and not @roster.is_on(name, job_name) {
+      any chain in @chains { takes_off(chain.moves, name, job_name) }
+    }
+  }
+
   // Nobody is taken off a job that has begun.
   claim every name: Name, job_name: Name {
     if @saved.is_on(name, job_name) and not @saved.starts_after(job_name, @now) {
@@ -70,4 +81,21 @@ pub fn Draft.followed_by(self, chain: Chain) -> Draft {
     chains: (copy @chains) + [chain],
     roster: chains.applied(@roster, chain, @now),
   }
+}
+
+pub fn Draft.moves(self) -> List<Move> {
+  // They account for every difference from the saved roster.
+  claim every name: Name, job_name: Name {
+    if @roster.is_on(name, job_name) and not @saved.is_on(name, job_name) {
+      puts_on(result, name, job_name)
+    }
+  }
+
+  claim every name: Name, job_name: Name {
+    if @saved.is_on(name, job_name) and not @roster.is_on(name, job_name) {
+      takes_off(result, name, job_name)
+    }
+  }
+
+  @chains.flat_map(chain => chain.moves)
 }

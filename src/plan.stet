@@ -14,6 +14,7 @@ pub type Plan {
   pub readonly chains: List<Chain> = [],
   pub readonly has_begun: Bool = false,  // A chain has been kept, even if it was then dropped.
 }
+  claim @chains.size <= 16 and (@has_begun or @chains.is_empty())
 
 // The draft has the chains that aren't broken.
 pub data Review { draft: Draft, broken: List<Name> }
@@ -21,19 +22,36 @@ pub data Review { draft: Draft, broken: List<Name> }
 pub fn Plan.new() -> Plan { Plan {} }
 
 pub fn Plan.keep(edit self, chain: Chain) {
+  claim succeeds == ((old @chains).size < 16)
+  claim if succeeds { @chains == old @chains + [chain] } else { self == old self }
+
   if @chains.size >= max_kept { fail Rejection(:full, "plan") }
   @chains.push(chain)
   @has_begun = true
 }
 
 pub fn Plan.drop(edit self, vacancy: Name) {
+  claim succeeds == any chain in old @chains { chain.vacancy == vacancy }
+  claim if succeeds { @has_dropped(old self, vacancy) } else { self == old self }
+
   position =
     @chains.find_where(chain => chain.vacancy == vacancy) else fail Rejection(:missing, vacancy)
   _ = @chains.remove(position)
 }
 
+// One chain for that vacancy has gone, and the others are in the same order.
+pub spec fn Plan.has_dropped(self, before: Plan, vacancy: Name) -> Bool {
+  @has_begun and any i, chain in before.chains {
+    chain.vacancy == vacancy and @chains == before.chains[..i] + before.chains[i + 1..]
+  }
+}
+
 // A chain is broken if it can't be made after the unbroken ones before it.
 pub fn Plan.review(self, roster: Roster, declined: Declines, now: Minute) -> Review {
+  claim identical(result.draft.saved, roster) and result.draft.now == now
+  claim every chain in result.draft.chains { declined.allows(chain) }
+  claim if result.broken.is_empty() { result.draft.chains == @chains }
+
   var draft = Draft(roster, now), broken = List<Name>()
   for chain in @chains {
     if declined.allows(chain) {
@@ -51,6 +69,11 @@ pub fn Plan.review(self, roster: Roster, declined: Declines, now: Minute) -> Rev
 
 // Returns the roster as it is after the whole plan.
 pub fn Plan.draft(self, roster: Roster, declined: Declines, now: Minute) -> Draft {
+  claim if succeeds { identical(result.saved, roster) and result.now == now }
+  claim if succeeds {
+    result.chains == @chains and every chain in @chains { declined.allows(chain) }
+  }
+
   Review { draft, broken } = @review(roster, declined, now)
   if not broken.is_empty() { fail Rejection(:broken, list_text(broken)) }
   copy draft

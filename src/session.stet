@@ -1,6 +1,6 @@
 // One coordinator's work on a vacancy, or on a plan for several. It belongs to their connection,
 // and isn't saved.
-import ./calls { Call, calls_for }
+import ./calls { Call, calls_for, equal_calls_describe_the_same }
 import ./chains { Chain }
 import ./cursor { Cursor, Offer }
 import ./declines { Decline, Declines }
@@ -52,6 +52,11 @@ pub spec fn Session.is_trying(self, number: Int) -> Bool {
 
 pub fn Session.is_searching_for(self, vacancy: Name) -> Bool { @cursor?.search.vacancy == vacancy }
 
+// What a COMMIT has to make: the plan, and then any chain that's being tried.
+pub spec fn Session.chains(self) -> [Chain] {
+  if @trial is some(trial) { @plan.chains + [trial.chain] } else { @plan.chains }
+}
+
 // A plan carries over from the previous session with its declines and agreements. Without one, just
 // the declines do, and only to the same vacancy.
 pub fn Session.new(
@@ -63,6 +68,22 @@ pub fn Session.new(
 ) -> Session {
   claim if succeeds {
     result.trial is none and result.cursor?.search.pool.now == now
+  }
+
+  claim if succeeds { result.is_searching_for(vacancy) }
+  claim if succeeds { result.cursor?.search.found_at == roster.revision }
+  claim if succeeds {
+    if previous is some(earlier) and earlier.plan.has_begun {
+      result.plan == earlier.plan and identical(result.agreed, earlier.agreed)
+    } else {
+      not result.plan.has_begun and result.agreed.is_empty()
+    }
+  }
+
+  claim if succeeds
+      and previous is some(earlier)
+      and (earlier.plan.has_begun or earlier.is_searching_for(vacancy)) {
+    identical(result.declined, earlier.declined)
   }
 
   var session = match previous {
@@ -121,6 +142,12 @@ pub fn Session.decline(edit self, decline: Decline) {
 // mistake.
 pub fn Session.try_chain(edit self, number: Int, roster: Roster, now: Minute) -> List<Call> {
   claim if succeeds { @is_trying(number) } else { @trial is none }
+  claim if succeeds {
+    @trial?.calls == some(result)
+      and last Draft.followed_by returned draft
+      and draft.chains == @chains()
+      and every call in result { call.describes(call.interpreter, roster, draft.roster) }
+  }
 
   @trial = none
   planned = @planned(roster, now)
@@ -137,6 +164,12 @@ fn Session.planned(self, roster: Roster, now: Minute) -> Draft {
 }
 
 pub fn Session.keep(edit self, roster: Roster, now: Minute) {
+  claim if succeeds {
+    old @trial is not none and @plan.chains == (old self).chains()
+  }
+
+  claim if succeeds { @cursor is none } else { @plan == old @plan }
+
   planned = @planned(roster, now)
   trial = @trial else fail Rejection(:no_trial)
   _ = planned.followed_by(trial.chain)
@@ -145,6 +178,12 @@ pub fn Session.keep(edit self, roster: Roster, now: Minute) {
 }
 
 pub fn Session.drop(edit self, vacancy: Name) {
+  claim if succeeds {
+    @plan.has_dropped(old @plan, vacancy) and @cursor is none
+  } else {
+    @plan == old @plan
+  }
+
   @plan.drop(vacancy)
   @end_search()
 }
@@ -157,6 +196,12 @@ fn Session.end_search(edit self) {
 
 // Returns the roster as a COMMIT would leave it, agreements aside.
 pub fn Session.draft(self, roster: Roster, now: Minute) -> Draft {
+  claim if succeeds { identical(result.saved, roster) and result.now == now }
+  claim if succeeds { result.chains == @chains() and not result.chains.is_empty() }
+  claim if succeeds {
+    every chain in result.chains { @spares_decliners(chain) }
+  }
+
   planned = @planned(roster, now)
   if @trial is some(trial) { return planned.followed_by(trial.chain) }
   if planned.chains.is_empty() { fail Rejection(:no_trial) }
@@ -167,6 +212,12 @@ pub fn Session.draft(self, roster: Roster, now: Minute) -> Draft {
 
 // It checks the plan, but not the chain that's being tried, so a stale one still has its calls.
 pub fn Session.calls(self, roster: Roster, now: Minute) -> List<Call> {
+  claim if succeeds and @trial is some(trial) { result == trial.calls }
+  claim if succeeds and @trial is none {
+    last Session.draft returned draft
+      and every call in result { call.describes(call.interpreter, roster, draft.roster) }
+  }
+
   trial = @trial else return calls_for(@draft(roster, now))
   _ = @planned(roster, now)
   trial.calls
@@ -204,7 +255,38 @@ pub fn Session.check_agreed(self, calls: [Call]) {
 // Returns what a COMMIT saves. The calls are worked out again, from the very roster that it
 // changes.
 pub fn Session.agreed_draft(self, roster: Roster, now: Minute) -> Draft {
+  claim if succeeds { identical(result.saved, roster) and result.now == now }
+  claim if succeeds { result.chains == @chains() and not result.chains.is_empty() }
+  claim if succeeds {
+    every chain in result.chains { @spares_decliners(chain) }
+  }
+
+  // Nobody's jobs change, except in just the way that they last agreed to.
+  claim if succeeds {
+    every name: Name, job_name: Name {
+      if result.roster.is_on(name, job_name) != roster.is_on(name, job_name) {
+        @agreed.get(name) is some(call) and call.describes(name, roster, result.roster)
+      }
+    }
+  }
+
+  // Once the chains can be made, only a missing agreement stops it.
+  claim after Session.draft returned _ { calls_for returned _ }
+  claim if last calls_for returned calls {
+    succeeds == every call in calls { @agreed.get(call.interpreter) == call }
+  }
+
   draft = @draft(roster, now)
-  @check_agreed(calls_for(draft))
+  calls = calls_for(draft)
+  @check_agreed(calls)
+  prove every call in calls {
+    @agreed.get(call.interpreter) is some(agreed)
+      and agreed.describes(call.interpreter, roster, draft.roster)
+  } by {
+    if @agreed.get(call.interpreter) is some(agreed) {
+      equal_calls_describe_the_same(call, agreed, call.interpreter, roster, draft.roster)
+    }
+  }
+
   draft
 }
