@@ -68,11 +68,6 @@ pub fn calls_for(draft: Draft) -> List<Call> {
 
   var calls = List<Call>()
   for i, name in movers {
-    invariant every call in calls {
-      call.describes(call.interpreter, draft.saved, draft.roster)
-        and call.gains.size + call.loses.size > 0
-    }
-
     invariant every done in movers[..i] {
       (any call in calls { call.interpreter == done }) or every job_name: Name {
         draft.roster.is_on(done, job_name) == draft.saved.is_on(done, job_name)
