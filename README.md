@@ -1,5 +1,5 @@
 # Interpreter reassignment chains
-A scheduling server for sign language interpreters. When a job has nobody, it offers chains of reassignments that would cover it, shortest first. A coordinator tries one privately, rules out anyone who declines, and commits it whole once everyone has agreed.
+A scheduling server for sign language interpreters. When a job has nobody, it offers chains of reassignments that would cover it, shortest first. A coordinator tries one privately, rules out anyone who declines, and commits it whole once everyone has agreed. Chains for several jobs can be kept in a plan, and committed at once.
 
     stet build
     TOKENS=dana:change-this-to-a-random-token tmp/main --listen 127.0.0.1:7000
@@ -66,6 +66,41 @@ OK 1
 hearing kim court 2040-03-01T09:00Z 2040-03-01T10:00Z asl,legal 1/1 ann
 ```
 
+Now Bob calls in sick too, and there are two jobs to cover. With a plan, Cy gets one call about both.
+
+```
+> JOB lesson kim clinic 2040-03-01T14:00Z 2040-03-01T15:00Z asl
+OK 1
+> ABSENT bob 2040-03-01T00:00Z 2040-03-02T00:00Z
+OK 1
+checkup
+> COVER checkup 3
+OK
+> FETCH 1
+OK 1 more 1
+1 cy:checkup:-
+> TRY 1
+OK cy
+> KEEP
+OK 1
+> COVER lesson 3
+OK
+> FETCH 1
+OK 1 more 1
+1 cy:lesson:-
+> TRY 1
+OK cy
+> KEEP
+OK 2
+> CALLS
+OK 1
+cy checkup,lesson - waiting
+> AGREE cy
+OK -
+> COMMIT
+OK
+```
+
 ## The protocol
 A request is one line of words, and the first has to be `AUTH token`. A name has up to 64 of `a-z 0-9 . _ -`. A list has commas between its names, or is `-` if it's empty. A time is `2040-03-01T09:00Z` or `2040-03-01T04:00-05:00`, and replies use UTC. A listing is `OK n`, followed by n lines.
 
@@ -92,7 +127,7 @@ A request is one line of words, and the first has to be `AUTH token`. A name has
 | `TRY number` | Checks a chain against the current roster, and replies with who has yet to agree. |
 | `PREVIEW request` | Answers a reading request as if that chain had been applied. |
 | `CALLS` | Lists each person whose jobs would end up different, as `name gains loses agreed\|waiting`, in order of their first move. |
-| `AGREE interpreter` | Replies with who still has to agree. |
+| `AGREE interpreter` | Records that they agree to their line of CALLS, and replies with who still has to agree. |
 | `DECLINE interpreter` | Withdraws every chain that moves them, and offers no more. |
 | `DECLINE interpreter job` | Does that just for the chains that put them on that job. |
 | `COMMIT` | Applies the chain and ends the session. `CLOSE` just ends it. |
@@ -127,28 +162,31 @@ These rely on the store library doing what it says. They begin with a request th
 - Each of those commands records the skills, rest, absence, preference, travel time or job that it was given, and changes no others. A chain changes none of them.
 - Every change to a team or to someone's absences marks the jobs and people that it affects as changed. That's also checked before each save.
 
-**A chain that's applied**
-- It makes all of its moves and no others, and takes nobody off a job that has begun.
-- The vacancy hasn't ended and is then covered, and no job has fewer people than before. For the vacancy and the jobs that people leave, that rests on a count of their teams, which is checked on every commit.
-- Neither the vacancy, nor any interpreter or job in its moves, is marked as changed since it was found.
+**A commit**, which is of the plan and then any chain that's being tried
+- It makes all the moves of all of those chains, in order, and no others. It takes nobody off a job that has begun, and makes no move that has been declined.
+- No vacancy has ended, each is then covered, and no job has fewer people than before. For the vacancies and the jobs that people leave, that rests on a count of their teams, which is checked on every commit.
+- Neither a chain's vacancy, nor any interpreter or job in its moves, is marked as changed in the saved roster since that chain's COVER.
+- Whoever's jobs change has last agreed to gain and lose just those jobs, with those clients, places and times. That's checked on every commit, against the roster that it changes. If the chains can be made, only a missing agreement makes the session refuse them.
 
 **A session**
-- No chain that it offers or hands over to be committed moves someone who has declined. Declines last for the session, and carry over to a new COVER of the same job. A connection keeps its session until a COMMIT, a CLOSE or another COVER.
+- No chain that it offers has a declined move. Declines last for the session. They carry over to a new COVER of the same job, and from the first KEEP to any COVER. A connection keeps its session until a COMMIT, a CLOSE or another COVER.
 - No chain that it offers takes someone off a job that had begun at the time of the COVER.
 - A seat's candidates are listed in order of how many of the job's clients prefer them. That the chains follow this order, with ties by name, is only tested.
 - TRY picks the chain that was offered with that number.
-- It hands over a chain exactly when that's the one being tried, and each person in it has agreed to gain and lose just the jobs that it gives and takes from them. Only AGREE records an agreement, for the person whom it names, and a new session has none.
+- KEEP adds just the chain that's being tried to the end of the plan, and DROP removes just one for that vacancy. Both end the search. An accepted COMMIT or CLOSE discards the plan, and no other request changes it. It never has over 16 chains.
+- Only AGREE records an agreement, for the person whom it names, and it's to what the plan and the chain that's being tried would change for them. A COVER starts with no agreements, or from the first KEEP with just those that there were.
 - Its cache of candidates never holds over 200,000 names.
 - A FETCH looks at the clock between slices of its search, and starts none after the first second. That a slice is short is only tested.
-- Of its requests only COMMIT writes to the roster. If it's accepted, it has applied the chain that was handed over, in one change.
+- Of its requests only COMMIT writes to the roster. If it's accepted, it has applied all of the chains in one change.
 
 **A connection** can't read or write the roster until its token has been accepted.
 
 ## What's only tested
 - That valid requests are accepted. The commands and the listings of jobs are compared with a plain model.
 - That the cursor offers every chain once and none that breaks a wait, shortest first and then by preference, and that each one can be applied. It's compared with a model that tries every set of moves.
+- Which kept chains are called broken, which refusal comes first, that COVER searches the roster as the plan would leave it, and the order of CALLS. Random sessions are compared with a plain model of a plan.
 - Parsing, the wording of replies, and that the rules are given the current minute.
 - That nothing in a session changes a reply to another coordinator before it's committed.
-- That commits survive races, crashes and power failures whole, and that a wait survives a restart and shows in no listing.
+- That commits of chains and plans survive races, crashes and power failures whole, and that a wait survives a restart and shows in no listing.
 - That a FETCH and a TRAVEL stay quick on crowded rosters.
-- The sizes and quotas in NOTES.md. The scripts in test/ run the built server at its limits on interpreters, clients, one person's absences, listings and chains. slow/quotas.sh fills every quota at once, and slow/full.sh searches among nearly 500,000 jobs. They take minutes, so `stet test --scripts` leaves them out.
+- The sizes and quotas in NOTES.md. The scripts in test/ run the built server at its limits on interpreters, clients, one person's absences, listings, chains and plans. slow/quotas.sh fills every quota at once, and slow/full.sh searches among nearly 500,000 jobs. They take minutes, so `stet test --scripts` leaves them out.

@@ -72,7 +72,7 @@ pub fn Desk.run(edit self, request: SessionRequest) -> Text {
 
   claim if succeeds and request is :commit | :close { @session is none }
 
-  // TRY picks the chain that was named, and an accepted COMMIT has saved its chain.
+  // TRY picks the chain that was named, and an accepted COMMIT has saved its chains.
   claim if succeeds and request is :try_chain(number) {
     @session is some(session) and session.is_trying(number)
   }

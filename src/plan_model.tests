@@ -169,7 +169,8 @@ fn Planner.plan(self) -> Text {
   notes = @notes else return "OK 0"
   (_, broken) = @review(notes)
   listing("{notes.kept.size}", notes.kept.map(idea => {
-    "{idea.vacancy} {if broken.has(idea.vacancy) { "broken" } else { "ok" }} {steps_text(idea.steps)}"
+    state = if broken.has(idea.vacancy) { "broken" } else { "ok" }
+    "{idea.vacancy} {state} {steps_text(idea.steps)}"
   }))
 }
 
