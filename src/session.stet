@@ -31,6 +31,11 @@ pub type Session {
     if @cursor is some(cursor) { (old @cursor)?.search.pool.now == cursor.search.pool.now }
   }
 
+  // A trial's calls were worked out for one plan, so neither changes while it lasts.
+  claim every method except [try_chain] {
+    @trial is none or (@trial == old @trial and @plan == old @plan)
+  }
+
   // A decline is never forgotten.
   claim every method { @declined.includes(old @declined) }
 
