@@ -14,6 +14,7 @@ JOBS = int(os.environ.get("JOBS", 6_000))
 RUNGS = 16  # The deepest chain, which only these specialists can make.
 GENERALISTS = 2_000 - RUNGS
 PLACES = 20
+PLAN_DAYS = range(400, 417)
 
 
 def hours(day, start, end):
@@ -70,7 +71,7 @@ def search_and_commit():
 
 def plan_in_full():
     """Keeps 16 of the deepest chains, and commits them with one more that's being tried."""
-    days = range(400, 417)
+    days = PLAN_DAYS
     load([f"JOB d{day}.{i} kim s0 {hours(day, 9, 10)} k{i}" for day in days for i in range(RUNGS)])
     load([f"ASSIGN d{day}.{i + 1} r{i}" for day in days for i in range(RUNGS - 1)])
 
@@ -90,6 +91,14 @@ def plan_in_full():
     for i in range(RUNGS):
         assert desk.ask(f"AGREE r{i}").startswith("OK")
     assert desk.timed("COMMIT") == "OK"
+
+
+def check_and_clear_plan():
+    """Canceling the plan's jobs leaves room in the quota for those of the later steps."""
+    desk = Client()
+    seats = [(f"d{day}.{i}", f"r{i}") for day in PLAN_DAYS for i in range(RUNGS)]
+    assert all(desk.ask(f"SHOW {job}").endswith(f" 1/1 {person}") for job, person in seats)
+    load([f"CANCEL {job}" for job, _ in seats])
 
 
 def search_in_vain():
@@ -195,7 +204,7 @@ try:
 
     server = start_server()
     assert Client().ask("SHOW rung15").endswith(" 1/1 r15")
-    assert all(Client().ask(f"SHOW d{day}.15").endswith(" 1/1 r15") for day in range(400, 417))
+    check_and_clear_plan()
     leave_begun_jobs()
     prepare_slowly()
     fetch_in_time()
