@@ -1,16 +1,21 @@
 # Notes
 
 ## Open questions
-- **Should a decline of one job outlast a change to that job?** It does, since it goes by the job's name
-  and lasts like any decline. Say that Bob declines `lesson` at 14:00, and it's canceled and added again
-  for 16:00. He isn't offered it until the plan is committed or closed, though an agreement would have lapsed.
+- **Should RETIME record an overrun that leaves someone too little time for another job?** It doesn't,
+  since rules 2 and 3 outrank it and it may change no team. Say that Ann's hearing runs into her checkup.
+  RETIME gets `ERR clash ann hearing checkup` until the checkup is moved or she's taken off it, and until
+  then the roster has the old end. That holds even if both jobs have ended, as it does for ASSIGN.
+- **Did the team go to a job that's moved after it began?** The server assumes so, for rule 3. If a hearing
+  that's under way is put off until tomorrow, they stay on it, but have a wait as if it had been canceled.
+  A PRESENT for its old start says that they never went. If it's only cut short, its new end is believed.
 
 ## Rules that must always hold
 1. A chain or a plan never uncovers a job that was covered, and it covers each vacancy that it's for.
 2. Nobody is sent to a client who has excluded them, to a job that they lack a skill for, or to work
    while they're absent.
 3. Every interpreter has time to travel and rest between any two of their jobs, and after a job that
-   they began, even if they came off it early or it was canceled. README.md gives that wait's terms.
+   they began, even if they came off it early, or it was canceled or moved. README.md gives that wait's
+   terms.
 4. A plan, with any chain that's being tried, is applied whole or not at all, even if the power fails,
    and never while one of its chains is broken. If a schedule that a chain affects has changed since
    that chain's COVER, none of it is applied. The plan's own moves don't count as changes.
@@ -19,6 +24,8 @@
 6. Trying or keeping a chain changes nothing that another coordinator can see.
 7. The cursor offers every chain up to the chosen depth that keeps these rules after the plan, once each
    and shortest first, and no other.
+8. A RETIME changes no job's team, and no other job's times. One that's accepted survives a restart, and
+   one that's refused changes nothing.
 
 ## Other rules
 - A long job is over 60 minutes, unless the server is started with `--pair-after`. A chain fills both of
@@ -34,7 +41,8 @@
 - Among chains of one length, each seat in turn goes first to whoever more of that job's clients prefer,
   and then by name. A preference never makes a longer chain come first.
 - A schedule has changed if the interpreter gained or lost any job, or had an absence set or cleared,
-  or if a job in the chain was canceled or had its team changed. That holds even if it was then undone.
+  or if RETIME changed any job of theirs. So it has if a job in the chain was canceled, or had its team,
+  times or seats changed. That holds even if it was then undone.
 - A change to skills, rest, travel or preferences doesn't make a chain stale, but the chain still has
   to keep every rule when it's committed.
 - Only those whose jobs would end up different have to agree. Clients and the partners who stay on a job
@@ -46,6 +54,8 @@
   unless it's for the same job. From then on it forgets neither, even if DROP has emptied the plan.
 - A decline rules the person out of every move in that session, or just of those onto the job that it
   names. They keep the jobs that they have. A decline of one job leaves their agreement standing.
+- A decline of one job goes by the job's name, so it still holds if that job is given a new time, or is
+  canceled and added again.
 - A declined move breaks its chain even if a later chain would take the person off that job again.
 - A TRY that fails leaves no chain being tried, even if it gets `ERR broken`. A KEEP or a DROP that fails
   changes nothing.
@@ -59,7 +69,15 @@
   idle for 4 hours.
 - A change to skills, rest or travel is rejected if it would break a job that hasn't ended. Jobs that
   have ended are left as they were, by absences and exclusions too.
-- A job can't be edited, so cancel it and add it again. Its number of seats is fixed when it's added.
+- Only a job's times can be edited. For anything else, cancel it and add it again. Its seats are set by
+  JOB and RETIME alone, so a short job that kept its pair has two until the next RETIME, even if one leaves.
+- RETIME is refused, with ASSIGN's errors, if someone on the job couldn't work it at its new times. It
+  names the first of the team who couldn't.
+- If the new times have ended, nobody is being sent, so RETIME ignores skills, absences, exclusions and
+  waits. Two ended jobs that a longer rest or trip has left too close may stay so, but get no closer.
+- A RETIME of a job that has begun gives its team a wait if the job would then start after this minute,
+  or end by its old start. It doesn't alter the wait of someone who had already come off the job.
+- A RETIME that leaves the times and the seats as they were changes nothing, and makes no chain stale.
 - Interpreters and clients can't be removed. Mark someone who has left as absent.
 - Every coordinator may do everything.
 - Sizes: a job lasts up to 24 hours, travel and rest up to 12 hours each, a list has up to 32 names, a
