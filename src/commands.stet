@@ -44,6 +44,10 @@ pub fn run(edit roster: Roster, command: Command, now: Minute, pair_after_minute
       roster.add_job(name, Job { clients, place, span, skills, seats })
       return "OK {seats}"
     }
+    :retime_job(name, span) => {
+      roster.retime_job(name, span, jobs.seats_for(span, pair_after_minutes), now)
+      return "OK {roster.job(name).seats}"
+    }
     :cancel_job(name) => roster.cancel_job(name, now)
     :set_travel(one, other, minutes) => roster.set_travel(one, other, minutes, now)
     :assign(job, interpreter) => roster.assign(job, interpreter, now)

@@ -294,6 +294,65 @@ test "a wait shows in no listing" {
   expect send(edit left, query) == send(edit never_began, query)
 }
 
+// ## A new time for a job
+
+test "new times have to suit both of a pair, to the minute" {
+  (times, reply) = each(
+    ("@09:00 @12:15", "OK 2"),
+    ("@09:00 @12:16", "ERR clash bob trial exam"),
+    ("@14:45 @15:00", "OK 2"),
+    ("@14:44 @15:00", "ERR clash bob trial exam"),
+    ("@08:00 @11:00", "OK 2"),
+    ("@07:59 @11:00", "ERR absent ann trial"),
+    ("@07:59 @12:16", "ERR absent ann trial"),
+  )
+  var roster = roster_after([
+    "INTERPRETER ann - 0",
+    "INTERPRETER bob - 15",
+    "TRAVEL court clinic 30",
+    "JOB trial - court @09:00 @11:00 -",
+    "JOB exam - clinic @13:00 @14:00 -",
+    "ASSIGN trial ann",
+    "ASSIGN trial bob",
+    "ASSIGN exam bob",
+    "ABSENT ann @07:00 @08:00",
+  ])
+  expect send(edit roster, "RETIME trial {times}") == reply
+}
+
+test "a job can't be moved into someone's wait" {
+  var roster = roster_with_hearing()
+  for request in ["TRAVEL court clinic 30", "ASSIGN exam ann", "CANCEL hearing"] {
+    expect send(edit roster, request) == "OK"
+  }
+
+  expect send(edit roster, "RETIME exam @06:29 @07:00") == "ERR clash ann exam hearing"
+  expect send(edit roster, "RETIME exam @06:30 @07:00") == "OK 1"
+}
+
+// Ann's exam has ended, and each of these would now keep her off a job like it.
+const later_obstacles: List<(Text, Text)> = [
+  ("PREFERENCE kim ann excluded", "ERR excluded ann exam"),
+  ("INTERPRETER ann - 0", "ERR unskilled ann exam"),
+  ("ABSENT ann @00:00 @23:00", "ERR absent ann exam"),
+]
+
+fn roster_with_ended_exam(request: Str) -> Roster {
+  roster_after([
+    "INTERPRETER ann asl 0",
+    "CLIENT kim",
+    "JOB exam kim clinic @05:15 @05:45 asl",
+    "ASSIGN exam ann",
+    request,
+  ])
+}
+
+test "a job that had ended isn't brought back with someone who may no longer work it" {
+  (request, refusal) = each(later_obstacles)
+  var roster = roster_with_ended_exam(request)
+  expect send(edit roster, "RETIME exam {each("@05:15 @06:01", "@09:00 @10:00")}") == refusal
+}
+
 // ## Against the model
 
 // Returns the first word of the request and the first two of the reply, or "wait" in their place
@@ -341,6 +400,13 @@ test "just the commands that the model allows are accepted, and the listings agr
     "INTERPRETER ERR clash",
     "INTERPRETER ERR unskilled",
     "INTERPRETER wait",
+    "RETIME OK 1",
+    "RETIME OK 2",
+    "RETIME ERR absent",
+    "RETIME ERR clash",
+    "RETIME ERR excluded",
+    "RETIME ERR unskilled",
+    "RETIME wait",
     "TRAVEL ERR clash",
     "TRAVEL wait",
   ] {

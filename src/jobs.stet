@@ -14,7 +14,7 @@ pub data Job {
   skills: List<Name>,  // Each interpreter on the team needs all of these.
   seats: Seats,
   team: List<Name> = [],
-  changed_at: Revision = 0,  // When it was added, or its team last changed.
+  changed_at: Revision = 0,  // When it was added, or its team, times or seats last changed.
 } where team.size <= seats and (team.size < 2 or team[0] != team[1])
 
 // A long job needs a pair of interpreters, who take turns.

@@ -100,6 +100,8 @@ test "the operator chooses which jobs are long enough to need a pair" {
     sign_in("desk")
     expect send("desk", "JOB a - hall 2040-03-01T09:00Z 2040-03-01T11:00Z -") == "OK 1"
     expect send("desk", "JOB b - hall 2040-03-01T09:00Z 2040-03-01T11:01Z -") == "OK 2"
+    expect send("desk", "RETIME a @09:00 @11:01") == "OK 2"
+    expect send("desk", "RETIME b @09:00 @11:00") == "OK 1"
   })
 }
 
@@ -1067,4 +1069,121 @@ test "every reply about a plan is the model's" {
   ] {
     expect log.count(line => line.starts_with(wanted)) >= 5
   }
+}
+
+// ## A new time for a job
+
+// Runs a scene with Ann on a checkup, and Bob free.
+fn with_checkup(scenario: fn()) {
+  with_server(() => {
+    for connection in ["desk", "other"] { sign_in(connection) }
+    send_all("desk", [
+      "INTERPRETER ann asl 15",
+      "INTERPRETER bob asl 15",
+      "CLIENT kim",
+      "JOB checkup kim court @09:00 @10:00 asl",
+      "ASSIGN checkup ann",
+    ])
+    scenario()
+  })
+}
+
+// Returns how one of Kim's jobs at the court is listed.
+fn job_line(job: Str, times: Str, team: Str) -> Text {
+  with_dates("{job} kim court {times} asl {team}")
+}
+
+test "a job that's given a new time keeps all the rest, even after a restart" {
+  with_checkup(() => {
+    expect send("desk", "RETIME checkup @09:30 @10:30") == "OK 1"
+    moved = job_line("checkup", "@09:30 @10:30", "1/1 ann")
+    exchanges: List<(Str, Str)> = [
+      ("SHOW checkup", "OK {moved}"),
+      ("SCHEDULE ann @09:00 @09:30", "OK 0"),
+      ("SCHEDULE ann @10:15 @11:00", "OK 1\n{moved}"),
+    ]
+    expect_replies("desk", exchanges)
+
+    power_loss()
+    start([])
+    sign_in("after")
+    expect_replies("after", exchanges)
+  })
+}
+
+test "a job that becomes long has a seat to cover" {
+  with_checkup(() => expect_replies("desk", [
+    ("RETIME checkup @09:00 @10:01", "OK 2"),
+    ("VACANCIES @00:00 @23:59", "OK 1\n{job_line("checkup", "@09:00 @10:01", "1/2 ann")}"),
+    ("COVER checkup 3", "OK"),
+    ("FETCH 10", "OK 1 end\n1 bob:checkup:-"),
+  ]))
+}
+
+test "a job that becomes short loses its open seat" {
+  with_checkup(() => expect_replies("desk", [
+    ("RETIME checkup @09:00 @11:00", "OK 2"),
+    ("RETIME checkup @09:00 @10:00", "OK 1"),
+    ("VACANCIES @00:00 @23:59", "OK 0"),
+  ]))
+}
+
+test "a job that becomes short keeps its pair, and both seats until the next RETIME" {
+  with_checkup(() => expect_replies("desk", [
+    ("RETIME checkup @09:00 @11:00", "OK 2"),
+    ("ASSIGN checkup bob", "OK"),
+    ("RETIME checkup @09:00 @09:45", "OK 2"),
+    ("SHOW checkup", "OK {job_line("checkup", "@09:00 @09:45", "2/2 ann,bob")}"),
+    ("UNASSIGN checkup ann", "OK"),
+    ("SHOW checkup", "OK {job_line("checkup", "@09:00 @09:45", "1/2 bob")}"),
+    ("RETIME checkup @09:00 @09:45", "OK 1"),
+  ]))
+}
+
+test "a vacancy is listed at its new time" {
+  next_day = "2040-03-02T14:00Z 2040-03-02T15:00Z"
+  with_checkup(() => expect_replies("desk", [
+    ("JOB lesson kim court @14:00 @15:00 asl", "OK 1"),
+    ("RETIME lesson {next_day}", "OK 1"),
+    ("VACANCIES @00:00 @23:59", "OK 0"),
+    (
+      "VACANCIES 2040-03-02T00:00Z 2040-03-03T00:00Z",
+      "OK 1\n{job_line("lesson", next_day, "0/1 -")}",
+    ),
+  ]))
+}
+
+test "a job that has begun or ended can run over" {
+  with_checkup(() => {
+    set_clock("12:10:00")
+    send_all("desk", ["JOB intake kim court @12:00 @12:30 asl", "ASSIGN intake bob"])
+    expect_replies("desk", [
+      ("RETIME intake @12:00 @12:50", "OK 1"),
+      ("SHOW intake", "OK {job_line("intake", "@12:00 @12:50", "1/1 bob")}"),
+      ("RETIME checkup @09:00 @10:20", "OK 2"),
+      ("SHOW checkup", "OK {job_line("checkup", "@09:00 @10:20", "1/2 ann")}"),
+    ])
+  })
+}
+
+test "a refused RETIME is told why, and changes nothing" {
+  with_checkup(() => {
+    send_all("desk", [
+      "JOB lesson kim court @14:00 @15:00 asl",
+      "ASSIGN lesson ann",
+      "ABSENT ann @07:00 @08:00",
+    ])
+    expect_replies("desk", [
+      ("RETIME lunch @12:00 @13:00", "ERR missing lunch"),
+      ("RETIME checkup @10:00 @10:00", "ERR bad span"),
+      ("RETIME checkup @09:00 2040-03-02T09:01Z", "ERR bad span"),
+      ("RETIME checkup soon @10:00", "ERR bad time"),
+      ("RETIME checkup @09:30", "ERR args"),
+      ("PREVIEW RETIME checkup @09:30 @10:30", "ERR args"),
+      ("RETIME checkup @09:00 @14:00", "ERR clash ann checkup lesson"),
+      ("RETIME checkup @07:30 @10:00", "ERR absent ann checkup"),
+      ("SHOW checkup", "OK {job_line("checkup", "@09:00 @10:00", "1/1 ann")}"),
+      ("SHOW lesson", "OK {job_line("lesson", "@14:00 @15:00", "1/1 ann")}"),
+    ])
+  })
 }

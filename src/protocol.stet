@@ -28,6 +28,7 @@ pub type Command =
   | add_client(name: Name)
   | set_stance(client: Name, interpreter: Name, stance: Stance)
   | add_job(name: Name, clients: List<Name>, place: Name, span: JobSpan, skills: List<Name>)
+  | retime_job(name: Name, span: JobSpan)
   | cancel_job(name: Name)
   | set_travel(one: Name, other: Name, minutes: TravelMinutes)
   | assign(job: Name, interpreter: Name)
@@ -69,6 +70,8 @@ pub fn parse(line: [u8]) -> Request {
         parse_names(skills),
       )
     )
+    ["RETIME", job, start, end] =>
+      :command(:retime_job(parse_name(job), parse_job_span(start, end)))
     ["CANCEL", job] => :command(:cancel_job(parse_name(job)))
     ["TRAVEL", one, other, minutes] =>
       :command(:set_travel(parse_name(one), parse_name(other), parse_travel(minutes)))
@@ -110,7 +113,7 @@ fn is_command(word: Str) -> Bool {
   word is "INTERPRETER" | "ABSENT" | "PRESENT" | "CLIENT" | "PREFERENCE" | "JOB" | "CANCEL"
     | "TRAVEL" | "ASSIGN" | "UNASSIGN" | "INTERPRETERS" | "SHOW" | "VACANCIES" | "SCHEDULE"
     | "ABSENCES" | "PREFERENCES" | "COVER" | "FETCH" | "DECLINE" | "TRY" | "PREVIEW" | "AGREE"
-    | "CALLS" | "KEEP" | "PLAN" | "DROP" | "COMMIT" | "CLOSE"
+    | "CALLS" | "KEEP" | "PLAN" | "DROP" | "COMMIT" | "CLOSE" | "RETIME"
 }
 
 fn parse_name(word: Str) -> Name { Name.of(word) else fail Rejection(:bad, "name") }

@@ -5,7 +5,7 @@ part soundness, staffing
 
 import server/saved_state
 import server/store
-import ./jobs { Job, max_job_minutes }
+import ./jobs { Job, JobSpan, max_job_minutes, Seats }
 import ./rejection { Reason, Rejection }
 import ./spans { Minute, Span }
 import ./values { max_travel_minutes, Name, RestMinutes, Revision, Stance, TravelMinutes }
@@ -412,6 +412,20 @@ pub fn Roster.add_job(edit self, name: Name, job: Job) {
   if @jobs.size() >= max_jobs { fail Rejection(:full, "jobs") }
   for client in job.clients { @check_client(client) }
   @save_job(name, job)
+}
+
+// The job keeps its team, even if that takes more seats. Fails if one of them couldn't work the new
+// times.
+pub fn Roster.retime_job(edit self, name: Name, span: JobSpan, seats: Seats, now: Minute) {
+  was = @job(name)
+  job = Job { ..was, span, seats: max(seats, was.team.size) }
+  if job == was { return }
+
+  @save_job(name, job)
+  for member in job.team {
+    @note_schedule_change(member)
+    @check_can_work(member, name, job, now)
+  }
 }
 
 pub fn Roster.cancel_job(edit self, name: Name, now: Minute) {

@@ -27,6 +27,7 @@ data Task {
   place: Int,
   hours: Hours,
   needs_certificate: Bool,
+  seats: Int,
   team: List<Int> = [],
 }
 
@@ -56,8 +57,8 @@ pub fn first_requests() -> List<Text> {
 
 fn Hours.overlaps(self, other: Hours) -> Bool { max(@start, other.start) < min(@end, other.end) }
 
-fn Task.seats(self) -> Int {
-  if @hours.end - @hours.start > 1 { 2 } else { 1 }
+fn Hours.seats(self) -> Int {
+  if @end - @start > 1 { 2 } else { 1 }
 }
 
 fn Model.trip(self, from: Int, to: Int) -> Int {
@@ -113,6 +114,13 @@ fn Model.release(edit self, who: Int, is_lost: fn(Task) -> Bool) -> Text {
   listing(lost.map(job => "{job}"))
 }
 
+// Returns whether the team may stay on the job.
+fn Model.retime(edit self, job: Int, hours: Hours) -> Bool {
+  was = copy @tasks[job]
+  @tasks[job] = Task { ..was, hours, seats: max(hours.seats(), was.team.size) }
+  @tasks[job] == was or was.team.all(who => @can_work(who, job))
+}
+
 // ## Words
 
 fn listing(lines: List<Text>) -> Text { "OK {lines.size}{lines.map(line => "\n{line}").join("")}" }
@@ -137,7 +145,7 @@ fn Task.words(self) -> Text {
 fn Model.job_listing(self, is_wanted: fn(Task) -> Bool) -> Text {
   listing(@jobs(is_wanted).map(job => {
     task = @tasks[job]
-    "{job} {task.words()} {task.team.size}/{task.seats()} {list_word(task.team)}"
+    "{job} {task.words()} {task.team.size}/{task.seats} {list_word(task.team)}"
   }))
 }
 
@@ -147,6 +155,12 @@ fn Model.job_listing(self, is_wanted: fn(Task) -> Bool) -> Text {
 fn draw_hours(edit rng: random.Rng, now: Int) -> Hours {
   start = if rng.below(4) > 0 { now - 4 + rng.below(12) } else { rng.below(hours_in_all - 24) }
   Hours { start, end: start + if rng.below(8) > 0 { 1 + rng.below(2) } else { 24 } }
+}
+
+// Moves each end by up to an hour.
+fn draw_shift(edit rng: random.Rng, hours: Hours) -> Hours {
+  (start, end) = (hours.start - 1 + rng.below(3), hours.end - 1 + rng.below(3))
+  if 0 <= start < end <= min(start + 24, hours_in_all - 1) { Hours { start, end } } else { hours }
 }
 
 fn draw_gap(edit rng: random.Rng) -> Int {
@@ -168,8 +182,16 @@ fn answer(request: Text, is_allowed: Bool, reply: Text = "OK") -> Exchange {
 
 fn Model.try_command(edit self, edit rng: random.Rng) -> Exchange {
   (who, job, client) = (rng.below(people), rng.below(job_count), rng.below(clients))
-  (place, hours, has_job) = (rng.below(places), draw_hours(edit rng, @now), @tasks.has(job))
-  match rng.below(24) {
+  (place, has_job, kind) = (rng.below(places), @tasks.has(job), rng.below(27))
+
+  // Half of the absences and presences run from now on, like a sick call.
+  hours = if kind is 2..=4 and rng.below(2) == 0 {
+    Hours { start: @now, end: hours_in_all - 1 }
+  } else {
+    draw_hours(edit rng, @now)
+  }
+
+  match kind {
     0 | 1 => {
       (is_certified, rest) = (rng.below(3) > 0, draw_gap(edit rng))
       @people[who] = Person { ..@people[who], is_certified, rest }
@@ -208,9 +230,10 @@ fn Model.try_command(edit self, edit rng: random.Rng) -> Exchange {
     }
     11..=13 => {
       served = List.filled_by(clients, each => each).filter(_ => rng.below(2) == 0)
-      task = Task { clients: served, place, hours, needs_certificate: rng.below(3) == 0 }
+      needs_certificate = rng.below(3) == 0
+      task = Task { clients: served, place, hours, needs_certificate, seats: hours.seats() }
       @tasks[job] = task
-      answer("JOB {job} {task.words()}", not has_job, "OK {task.seats()}")
+      answer("JOB {job} {task.words()}", not has_job, "OK {task.seats}")
     }
     14 => {
       for member in copy (@tasks.get(job)?.team else []) { @take_off(member, job) }
@@ -221,10 +244,16 @@ fn Model.try_command(edit self, edit rng: random.Rng) -> Exchange {
       if is_on { @take_off(who, job) }
       answer("UNASSIGN {job} {who}", is_on)
     }
+    16..=18 => {
+      if not has_job { return answer("RETIME {job} {hours.words()}", false) }
+      moved = if rng.below(3) == 0 { hours } else { draw_shift(edit rng, @tasks[job].hours) }
+      is_allowed = @retime(job, moved)
+      answer("RETIME {job} {moved.words()}", is_allowed, "OK {@tasks[job].seats}")
+    }
     else => {
       fits = has_job
         and not @tasks[job].team.has(who)
-        and @tasks[job].team.size < @tasks[job].seats()
+        and @tasks[job].team.size < @tasks[job].seats
         and @can_work(who, job)
       if fits { @tasks[job].team.push(who) }
       answer("ASSIGN {job} {who}", fits)
@@ -240,7 +269,7 @@ pub fn Model.queries(self, edit rng: random.Rng) -> List<Exchange> {
     Hours { start: 0, end: hours_in_all - 1 }
   }
 
-  vacancies = @job_listing(task => task.team.size < task.seats() and task.hours.overlaps(hours))
+  vacancies = @job_listing(task => task.team.size < task.seats and task.hours.overlaps(hours))
   var exchanges: List<Exchange> = [answer("VACANCIES {hours.words()}", true, vacancies)]
   for who in 0..people {
     schedule = @job_listing(task => task.team.has(who) and task.hours.overlaps(hours))
