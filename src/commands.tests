@@ -353,6 +353,30 @@ test "a job that had ended isn't brought back with someone who may no longer wor
   expect send(edit roster, "RETIME exam {each("@05:15 @06:01", "@09:00 @10:00")}") == refusal
 }
 
+test "a job that's over can be corrected, whatever has become of its team since" {
+  var roster = roster_with_ended_exam(each(later_obstacles).0)
+  expect send(edit roster, "RETIME exam @05:15 @06:00") == "OK 1"
+}
+
+test "a job that's over can't run into the next one, whether or not that has ended" {
+  time = at(each("05:40", "06:10", "07:00"))
+  var roster = roster_with_tight_gap(("05", "06"))
+  expect send(edit roster, "RETIME exam @05:00 @05:31", time) == "ERR clash ann exam talk"
+  expect send(edit roster, "RETIME exam @04:50 @05:30", time) == "OK 1"
+}
+
+test "two ended jobs that are already too close may stay so, but get no closer" {
+  (request, reply) = each(
+    ("RETIME talk @05:00 @05:50", "OK 1"),
+    ("RETIME exam @04:00 @04:29", "OK 1"),
+    ("RETIME exam @04:00 @04:31", "ERR clash ann exam talk"),
+    ("RETIME talk @05:00 @06:01", "ERR clash ann talk exam"),  // It would no longer have ended.
+  )
+  var roster = roster_with_tight_gap(("04", "05"))
+  expect send(edit roster, "TRAVEL clinic hall 60") == "OK"
+  expect send(edit roster, request) == reply
+}
+
 // ## Against the model
 
 // Returns the first word of the request and the first two of the reply, or "wait" in their place

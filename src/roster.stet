@@ -424,7 +424,7 @@ pub fn Roster.retime_job(edit self, name: Name, span: JobSpan, seats: Seats, now
   @save_job(name, job)
   for member in job.team {
     @note_schedule_change(member)
-    @check_can_work(member, name, job, now)
+    @check_can_stay(member, name, was, job, now)
   }
 }
 

@@ -57,6 +57,8 @@ pub fn first_requests() -> List<Text> {
 
 fn Hours.overlaps(self, other: Hours) -> Bool { max(@start, other.start) < min(@end, other.end) }
 
+fn Hours.gap(self, other: Hours) -> Int { max(other.start - @end, @start - other.end) }
+
 fn Hours.seats(self) -> Int {
   if @end - @start > 1 { 2 } else { 1 }
 }
@@ -83,9 +85,8 @@ fn Model.can_work(self, who: Int, job: Int) -> Bool {
     and not task.clients.any(client => @exclusions.has((client, who)))
     and @has_waited(who, job)
     and @tasks.all((other_job, other) => {
-      gap = max(task.hours.start, other.hours.start) - min(task.hours.end, other.hours.end)
-      trip = @trip(task.place, other.place)
-      other_job == job or not other.team.has(who) or gap >= trip + person.rest
+      needed = @trip(task.place, other.place) + person.rest
+      other_job == job or not other.team.has(who) or task.hours.gap(other.hours) >= needed
     })
 }
 
@@ -114,11 +115,15 @@ fn Model.release(edit self, who: Int, is_lost: fn(Task) -> Bool) -> Text {
   listing(lost.map(job => "{job}"))
 }
 
-// Returns whether the team may stay on the job.
+// Returns false if that leaves someone too little time between two jobs, and less than they had.
+// `is_sound` has the other rules, which are only for jobs that haven't ended.
 fn Model.retime(edit self, job: Int, hours: Hours) -> Bool {
   was = copy @tasks[job]
   @tasks[job] = Task { ..was, hours, seats: max(hours.seats(), was.team.size) }
-  @tasks[job] == was or was.team.all(who => @can_work(who, job))
+  was.team.all(who => @tasks.all((other_job, other) => {
+    needed = min(@trip(was.place, other.place) + @people[who].rest, was.hours.gap(other.hours))
+    other_job == job or not other.team.has(who) or hours.gap(other.hours) >= needed
+  }))
 }
 
 // ## Words

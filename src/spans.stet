@@ -11,6 +11,9 @@ pub fn Span.minutes(self) -> Int { @end - @start }
 
 pub fn Span.overlaps(self, other: Span) -> Bool { @start < other.end and other.start < @end }
 
+// Returns the minutes between the two, which are negative if they overlap.
+pub fn Span.gap(self, other: Span) -> Int { max(@start, other.start) - min(@end, other.end) }
+
 pub spec fn Span.has(self, minute: Int) -> Bool { @start <= minute < @end }
 
 pub spec fn any_has(spans: [Span], minute: Int) -> Bool {

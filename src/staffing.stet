@@ -133,6 +133,20 @@ fn Roster.check_can_work(self, name: Name, job_name: Name, job: Job, now: Minute
   @check_wait(name, interpreter, job_name, job, now)
 }
 
+// Checks a member of a job's team against its new times. If those have ended, nobody is being sent,
+// and only the time between their jobs matters.
+fn Roster.check_can_stay(self, name: Name, job_name: Name, was: Job, job: Job, now: Minute) {
+  if not job.has_ended(now) { return @check_can_work(name, job_name, job, now) }
+
+  for (other_name, other) in @clashes(name, @interpreter(name).rest, job) {
+    // A longer rest or trip may have left two ended jobs too close already.
+    is_no_worse = other.has_ended(now) and job.span.gap(other.span) >= was.span.gap(other.span)
+    if other_name != job_name and not is_no_worse {
+      fail Rejection(:clash, "{name} {job_name} {other_name}")
+    }
+  }
+}
+
 // This is the only way onto a job's team.
 pub fn Roster.assign(edit self, job_name: Name, name: Name, now: Minute) {
   claim if succeeds { @has_same_facts(old self) and @has_same_departures(old self) }
