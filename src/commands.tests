@@ -377,6 +377,34 @@ test "two ended jobs that are already too close may stay so, but get no closer" 
   expect send(edit roster, request) == reply
 }
 
+test "a job that has begun gives its team a wait only if it's moved clear of the time spent on it" {
+  (times, has_wait) = each(
+    ("@06:01 @06:30", true),
+    ("@06:00 @06:30", false),
+    ("@05:30 @07:30", false),
+    ("@05:30 @05:45", false),
+    ("@05:00 @05:31", false),
+    ("@05:00 @05:30", true),
+  )
+  var roster = roster_with_hearing()
+  expect send(edit roster, "RETIME hearing {times}").starts_with("OK")
+  expect roster.interpreter("ann").departure?.left_at == if has_wait { some(now()) } else { none }
+}
+
+test "a RETIME doesn't alter the wait of someone who has already come off the job" {
+  var roster = roster_with_hearing()
+  for (request, reply) in [
+    ("UNASSIGN hearing ann", "OK"),
+    ("RETIME hearing @05:40 @05:50", "OK 1"),
+    ("PRESENT ann @05:40 @05:41", "OK"),
+    ("ASSIGN exam ann", "ERR clash ann exam hearing"),
+    ("PRESENT ann @05:30 @05:31", "OK"),
+    ("ASSIGN exam ann", "OK"),
+  ] {
+    expect send(edit roster, request) == reply
+  }
+}
+
 // ## Against the model
 
 // Returns the first word of the request and the first two of the reply, or "wait" in their place

@@ -1187,3 +1187,31 @@ test "a refused RETIME is told why, and changes nothing" {
     ])
   })
 }
+
+test "when a job is put off after it began, its team can't be sent where they can't get to" {
+  with_hearing("10:00:00", () => {
+    expect send("desk", "RETIME hearing @15:00 @16:00") == "OK 1"
+    power_loss()
+    start([])
+    sign_in("after")
+    expect teams("after", jobs: ["hearing"]) == "ann"
+    expect_replies("after", [
+      ("COVER checkup 3", "OK"),
+      ("FETCH 10", "OK 1 end\n1 bob:checkup:-"),
+      ("ASSIGN checkup ann", "ERR clash ann checkup hearing"),
+      ("PRESENT ann @09:30 @09:31", "OK"),
+      ("ASSIGN checkup ann", "OK"),
+    ])
+  })
+}
+
+test "a job that's moved before it begins, or is cut short, frees its team by its new times" {
+  (time_of_day, times) = each(("09:29:00", "@15:00 @16:00"), ("10:00:00", "@09:30 @09:35"))
+  with_hearing(time_of_day, () => expect_replies("desk", [
+    ("TRAVEL court clinic 15", "OK"),
+    ("RETIME hearing {times}", "OK 1"),
+    ("COVER checkup 3", "OK"),
+    ("FETCH 10", "OK 2 end\n1 ann:checkup:-\n2 bob:checkup:-"),
+    ("ASSIGN checkup ann", "OK"),
+  ]))
+}

@@ -17,7 +17,8 @@ const max_stances = 1_000_000
 const max_jobs = 500_000
 const max_routes = 1_000_000
 
-// Someone came off a job that had begun. The job may since have been canceled.
+// Someone came off a job that had begun, or it was moved to another time. The job may since have
+// been canceled.
 pub data Departure {
   job_name: Name,
   place: Name,
@@ -422,8 +423,16 @@ pub fn Roster.retime_job(edit self, name: Name, span: JobSpan, seats: Seats, now
   if job == was { return }
 
   @save_job(name, job)
+
+  // Those who went to the job need a wait, if its new times no longer show that they did.
+  is_moved_away = not job.has_begun(now) or span.end <= was.span.start
   for member in job.team {
-    @note_schedule_change(member)
+    if is_moved_away {
+      @note_leaving(member, name, was, now)
+    } else {
+      @note_schedule_change(member)
+    }
+
     @check_can_stay(member, name, was, job, now)
   }
 }

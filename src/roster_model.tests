@@ -103,6 +103,10 @@ fn Model.jobs(self, is_wanted: fn(Task) -> Bool) -> List<Int> {
 
 fn Model.take_off(edit self, who: Int, job: Int) {
   @tasks[job].team.retain(member => member != who)
+  @send_away(who, job)
+}
+
+fn Model.send_away(edit self, who: Int, job: Int) {
   Task { place, hours, .. } = copy @tasks[job]
   if hours.start <= @now {
     @people[who].exits.push(Exit { job, place, began: hours.start, hour: min(@now, hours.end) })
@@ -119,6 +123,10 @@ fn Model.release(edit self, who: Int, is_lost: fn(Task) -> Bool) -> Text {
 // `is_sound` has the other rules, which are only for jobs that haven't ended.
 fn Model.retime(edit self, job: Int, hours: Hours) -> Bool {
   was = copy @tasks[job]
+  if hours.start > @now or hours.end <= was.hours.start {
+    for who in was.team { @send_away(who, job) }
+  }
+
   @tasks[job] = Task { ..was, hours, seats: max(hours.seats(), was.team.size) }
   was.team.all(who => @tasks.all((other_job, other) => {
     needed = min(@trip(was.place, other.place) + @people[who].rest, was.hours.gap(other.hours))
