@@ -63,6 +63,26 @@ test "a change to an affected schedule stops the chain, even if it's harmless or
   }
 }
 
+test "a new time for any job of someone in the chain stops it, even if it was undone" {
+  (requests, expected) = each(
+    ("RETIME trial @09:00 @09:59", "ERR stale trial"),
+    ("RETIME talk @09:00 @09:59", "ERR stale bob"),
+    ("RETIME late @21:00 @22:00", "ERR stale cy"),
+    ("RETIME late @21:00 @22:00;RETIME late @20:00 @21:00", "ERR stale cy"),
+    ("RETIME late @20:00 @21:00;RETIME trial @09:00 @10:00", "ann bob cy"),
+    ("RETIME other @21:00 @22:00", "ann bob cy"),
+  )
+  var roster = ladder_roster()
+  for (job, name) in [("late", "cy"), ("other", "di")] {
+    expect send(edit roster, "JOB {job} - hall @20:00 @21:00 -") == "OK 1"
+    expect send(edit roster, "ASSIGN {job} {name}") == "OK"
+  }
+
+  chain = whole_chain(roster)
+  for request in requests.split(';') { expect send(edit roster, request) == "OK 1" }
+  expect outcome(roster, chain, now()) == expected
+}
+
 test "a change to other schedules doesn't stop the chain" {
   var roster = ladder_roster()
   chain = whole_chain(roster)

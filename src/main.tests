@@ -1063,6 +1063,7 @@ test "every reply about a plan is the model's" {
   for wanted in [
     "KEEP -> OK 3",
     "KEEP -> ERR stale",
+    "RETIME ",
     "COMMIT -> OK",
     "COMMIT -> ERR broken",
     "TRY 1 -> ERR broken",
@@ -1214,4 +1215,69 @@ test "a job that's moved before it begins, or is cut short, frees its team by it
     ("FETCH 10", "OK 2 end\n1 ann:checkup:-\n2 bob:checkup:-"),
     ("ASSIGN checkup ann", "OK"),
   ]))
+}
+
+test "a new time breaks a kept chain and ends an agreement, but a refused one does neither" {
+  with_sick_call(() => {
+    send_all("other", ["JOB visit kim court @20:00 @21:00 asl", "ASSIGN visit ann"])
+    agree_to_usual_plan()
+    expect send("other", "RETIME checkup @19:00 @20:00") == "ERR clash ann checkup visit"
+    expect send("desk", "PLAN") == usual_plan
+
+    expect send("other", "RETIME lesson @16:00 @17:00") == "OK 1"
+    expect send("desk", "COMMIT") == "ERR broken lesson"
+    send_all("desk", ["DROP lesson", "COVER lesson 3", "FETCH 10"])
+    expect send("desk", "TRY 2") == "OK bob"
+  })
+}
+
+test "a decline of one job holds at its new time" {
+  with_sick_call(() => {
+    send_all("desk", ["COVER lesson 1", "DECLINE bob lesson", "RETIME lesson @16:00 @17:00"])
+    expect_replies("desk", [
+      ("COVER lesson 1", "OK"),
+      ("FETCH 10", "OK 2 end\n1 ann:lesson:-\n2 cy:lesson:-"),
+    ])
+  })
+}
+
+test "a RETIME that races with a booking never gives someone two jobs at once" {
+  with_checkup(() => {
+    expect send("desk", "JOB lesson kim court @14:00 @15:00 asl") == "OK 1"
+    replies = simulate(
+      only: [],
+      () => tasks.all(
+        () => send("desk", "RETIME checkup @14:00 @15:00"),
+        () => send("other", "ASSIGN lesson ann"),
+      ),
+    )
+
+    expect replies == ("OK 1", "ERR clash ann lesson checkup")
+      or replies == ("ERR clash ann checkup lesson", "OK")
+  })
+}
+
+test "a commit that races with a RETIME comes wholly before it, or is stale" {
+  with_ladder(() => {
+    agree_to_chain("desk", 1)
+    replies = simulate(only: [], () => {
+      tasks.all(() => send("desk", "COMMIT"), () => send("other", "RETIME talk @09:30 @10:30"))
+    })
+
+    expect (replies, teams("desk")) == (("OK", "OK 1"), "ann bob cy")
+      or (replies, teams("desk")) == (("ERR stale bob", "OK 1"), unchanged)
+  })
+}
+
+test "whatever fails, a RETIME is saved whole or not at all, and a confirmed one is kept" {
+  with_checkup(() => {
+    reply = simulate(() => send("desk", "RETIME checkup @09:30 @11:00"))
+
+    // A change whose connection was reset may still be syncing.
+    wait(30s)
+    sign_in("after")
+    saved = send("after", "SCHEDULE ann @00:00 @23:59")
+    expect saved == "OK 1\n{job_line("checkup", "@09:30 @11:00", "1/2 ann")}"
+      or (saved == "OK 1\n{job_line("checkup", "@09:00 @10:00", "1/1 ann")}" and reply != "OK 2")
+  })
 }

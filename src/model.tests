@@ -271,7 +271,7 @@ fn World.try_to_book(edit self, who: Int, job: Int) {
   @tasks[job].team.push(who)
 }
 
-fn span_words(start: Int, end: Int) -> Text {
+pub fn span_words(start: Int, end: Int) -> Text {
   [start, end].map(time => "@{(time / 60).zero_pad(2)}:{(time % 60).zero_pad(2)}").join(" ")
 }
 

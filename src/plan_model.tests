@@ -1,7 +1,7 @@
 // A slow, plain model of one coordinator's plan, written from the rules in README.md and NOTES.md.
 // It works in the worlds of model.tests, and calls nothing of the server's.
 import random
-import ./model { job_count, list_word, now, people, Step, steps_text, World }
+import ./model { job_count, list_word, now, people, span_words, Step, steps_text, World }
 import ./roster_model { Exchange }
 
 const depth = 3
@@ -240,9 +240,9 @@ pub fn Planner.step(edit self, edit rng: random.Rng) -> List<Exchange> {
     return @search(rng.choice(open) else job)
   }
 
-  match rng.below(24) {
+  match rng.below(29) {
     0..=3 => @search(job)
-    4 => [exchange("TRY {who}", () => @try_offer(who))]
+    4 | 23 | 24 => [exchange("TRY {who}", () => @try_offer(who))]
     5 => [exchange("KEEP", () => @keep())]
     6 | 7 => [exchange("DROP {job}", () => @drop(job))]
     8 | 9 => [exchange("DECLINE {who} {job}", () => @decline(who, [job]))]
@@ -258,6 +258,7 @@ pub fn Planner.step(edit self, edit rng: random.Rng) -> List<Exchange> {
     14 => List.filled_by(people, one => exchange("AGREE {one}", () => @agree(one)))
       + [exchange("COMMIT", () => @commit())]
     15..=19 => @disturb(who, job, edit rng)
+    20..=22 => @retime(job, edit rng)
     else => [exchange("AGREE {who}", () => @agree(who))]
   }
 }
@@ -298,6 +299,25 @@ fn Planner.disturb(edit self, who: Int, job: Int, edit rng: random.Rng) -> List<
       [accepted("CANCEL {job}"), accepted(@world.job_request(job), "OK {@world.open_seats(job)}")]
     }
   }
+}
+
+// A world's seats go by a job's length, so this leaves out a pair whose job would become short.
+fn Planner.retime(edit self, job: Int, edit rng: random.Rng) -> List<Exchange> {
+  var world = copy @world
+  world.tasks[job].start += 15 * rng.below(2)
+  world.tasks[job].end += 15 * rng.below(3)
+  (was, task) = (copy @world.tasks[job], world.tasks[job])
+  if was.start <= now or task.start == task.end or world.open_seats(job) < 0 { return [] }
+  if not world.is_sound() { return [] }
+
+  if task != was {
+    @events.push(:job(job))
+    for member in task.team { @events.push(:schedule(member)) }
+  }
+
+  @world = world
+  seats = task.team.size + world.open_seats(job)
+  [accepted("RETIME {job} {span_words(task.start, task.end)}", "OK {seats}")]
 }
 
 // Returns the replies that show all of the plan, and one job of the saved roster.

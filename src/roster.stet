@@ -86,7 +86,7 @@ pub Roster is saved_state.Stored {
     kept_revision = tx.keeps_rule("the revision never goes back", after.revision >= before.revision)
     proved require kept_revision
     kept_job_marks = tx.keeps_rule(
-      "a change to a job is marked on it, and on whoever joins or leaves it",
+      "a change to a job is marked on it, and on whoever joins it, leaves it or has new times",
       after.jobs.all_changes(
         before.jobs,
         (_, was, job) => after.marks_job_change(before, was, job),
@@ -119,7 +119,8 @@ fn Roster.marks_job_change(self, before: Roster, was: Job?, now: Job?) -> Bool {
   old_team = was?.team else []
   new_team = now?.team else []
   (old_team + new_team).all(name => {
-    old_team.has(name) == new_team.has(name) or @is_marked_since(before, name)
+    (old_team.has(name) == new_team.has(name) and was?.span == now?.span)
+      or @is_marked_since(before, name)
   })
 }
 

@@ -23,6 +23,12 @@ test "a change to a team has to be marked on both the job and the interpreter" {
   })
 }
 
+test "a job's new times have to be marked on its team" {
+  span = Span { start: now() + 60, end: now() + 90 }
+  expect is_saved(roster => roster.retime_job("exam", span, 1, now()))
+  expect not is_saved(roster => roster.save_job("exam", Job { ..roster.job("exam"), span }))
+}
+
 test "a change to absences has to be marked, and a mark can't be taken back" {
   absences: List<Span> = [Span { start: 0, end: 1 }]
   expect is_saved(roster => roster.set_absences("ann", absences))
