@@ -7,10 +7,10 @@ from harness import Client, load, span, start_server
 PEOPLE = 10
 
 
-def book(first_minute, places):
-    """Gives everyone a job of one minute at each place in turn. None is a minute off."""
+def book(first_minute, places, people=PEOPLE):
+    """Gives each person a job of one minute at each place in turn. None is a minute off."""
     stops = [(minute, place) for minute, place in enumerate(places, first_minute) if place]
-    jobs = [(f"j{minute}.p{i}", f"p{i}", place, span(minute, 1)) for minute, place in stops for i in range(PEOPLE)]
+    jobs = [(f"j{minute}.p{i}", f"p{i}", place, span(minute, 1)) for minute, place in stops for i in range(people)]
     load([f"JOB {job} - {place} {times} -" for job, _, place, times in jobs])
     load([f"ASSIGN {job} {person}" for job, person, _, _ in jobs])
 
@@ -41,9 +41,22 @@ def slow_routes():
             expect_quickly(f"TRAVEL {route} 0", "OK")
 
 
+def retime_in_a_crowd():
+    """A pair's job of 24 hours is moved among their jobs of one minute, 36 hours of them each side."""
+    first, side, day = 100 * 1_440, 2_160, 1_440
+    book(first, ["hall"] * side + [None] * (day + 1) + ["hall"] * side, people=2)
+    start = first + side
+    load([f"JOB vigil - hall {span(start, day)} -"])
+    load(["ASSIGN vigil p0", "ASSIGN vigil p1"])
+    expect_quickly(f"RETIME vigil {span(start + 1, day)}", "OK 2")
+    expect_quickly(f"RETIME vigil {span(start + 2, day)}", f"ERR clash p0 vigil j{start + day + 1}.p0")
+    expect_quickly(f"RETIME vigil {span(first, day)}", f"ERR clash p0 vigil j{first}.p0")
+
+
 server = start_server()
 try:
     load([f"INTERPRETER p{i} - 0" for i in range(PEOPLE)])
     slow_routes()
+    retime_in_a_crowd()
 finally:
     server.kill()

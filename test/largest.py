@@ -187,6 +187,8 @@ def change_schedules():
     assert desk.listing("INTERPRETERS")[0] == "OK 2000"
     assert desk.timed("TRAVEL s0 s4 20") == "OK"
     assert desk.timed(f"INTERPRETER p{GENERALISTS - 1} asl 11") == "OK"
+    assert desk.timed(f"RETIME j0 {hours(0, 9, 12)}").startswith("ERR clash p0 j0 ")
+    assert desk.timed(f"RETIME j0 {hours(0, 8, 9)}") == "OK 1"
     assert desk.listing(f"VACANCIES {ALWAYS}")[0] == "OK 2"
     booked = desk.listing(f"SCHEDULE p0 {ALWAYS}")[0]
     assert desk.listing(f"ABSENT p0 {ALWAYS}")[0] == booked
