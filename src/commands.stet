@@ -32,6 +32,9 @@ pub fn run(edit roster: Roster, command: Command, now: Minute, pair_after_minute
     last Roster.set_stance returned lost and result == listing(lost)
   }
 
+  // A RETIME replies with the job's seats.
+  claim if succeeds and command is :retime_job(name, _) { result == "OK {roster.seats_on(name)}" }
+
   match command {
     :set_interpreter(name, skills, rest) => roster.set_interpreter(name, skills, rest, now)
     :mark_absent(name, span) => return listing(roster.mark_absent(name, span, now))

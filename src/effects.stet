@@ -83,6 +83,12 @@ spec fn changes_bookings(command: Command, before: Roster, after: Roster, pair_a
         and after.booking(name) is some(job)
         and (job.clients, job.place, job.span, job.skills) == (clients, place, span, skills)
         and job.seats == if span.end - span.start > pair_after { 2 } else { 1 }
+      :retime_job(name, span) if name == job_name => before.booking(name) is some(was)
+        and after.booking(name) is some(job)
+        and (job.clients, job.place, job.span, job.skills)
+          == (was.clients, was.place, span, was.skills)
+        and job.seats
+          == if span.end - span.start > pair_after or before.team_size(name) == 2 { 2 } else { 1 }
       :cancel_job(name) if name == job_name => after.booking(name) is none
       else => after.booking(job_name) == before.booking(job_name)
     }

@@ -419,23 +419,36 @@ pub fn Roster.add_job(edit self, name: Name, job: Job) {
 // The job keeps its team, even if that takes more seats. Fails if one of them couldn't work the new
 // times.
 pub fn Roster.retime_job(edit self, name: Name, span: JobSpan, seats: Seats, now: Minute) {
+  claim if succeeds and (old self).is_sound(now) { @is_sound(now) }
+  claim if succeeds {
+    (old @jobs).row(name) is some(was)
+      and @jobs.row(name) is some(job)
+      and job == Job { ..was, span, seats: max(seats, was.team.size), changed_at: job.changed_at }
+      and @jobs.differs_only_at(old @jobs, name)
+  }
+
+  claim if succeeds { @has_same_terms(old self) and @has_same_absences(old self) }
+  claim if succeeds { @records_departures(old self, now) }
+  claim if succeeds { @marks_changes(old self) }
+
+  // It never squeezes anyone's travel and rest, even between two jobs that have ended.
+  claim if succeeds and @has_two_way_routes() {
+    every who: Name, other: Name {
+      if other != name and (old self).has_time_between(who, name, other) {
+        @has_time_between(who, name, other)
+      }
+    }
+  }
+
   was = @job(name)
   job = Job { ..was, span, seats: max(seats, was.team.size) }
   if job == was { return }
 
-  @save_job(name, job)
-
   // Those who went to the job need a wait, if its new times no longer show that they did.
   is_moved_away = not job.has_begun(now) or span.end <= was.span.start
-  for member in job.team {
-    if is_moved_away {
-      @note_leaving(member, name, was, now)
-    } else {
-      @note_schedule_change(member)
-    }
-
-    @check_can_stay(member, name, was, job, now)
-  }
+  @note_new_times(name, was, is_moved_away, now)
+  @save_job(name, job)
+  for member in job.team { @check_can_stay(member, name, was, job, now) }
 }
 
 pub fn Roster.cancel_job(edit self, name: Name, now: Minute) {

@@ -53,11 +53,25 @@ pub spec fn Roster.trip(self, from: Name, to: Name) -> Int {
   if from == to { 0 } else { @routes.row((from, to)) else 720 }
 }
 
+// TRAVEL sets both directions at once.
+spec fn Roster.has_two_way_routes(self) -> Bool {
+  every from: Name, to: Name { @trip(from, to) == @trip(to, from) }
+}
+
 // They can finish one of the jobs, travel, rest and start the other.
 pub spec fn Roster.has_time(self, name: Name, a: Job, b: Job) -> Bool {
   @interpreters.row(name) is some(interpreter)
     and (a.span.end + @trip(a.place, b.place) + interpreter.rest <= b.span.start
       or b.span.end + @trip(b.place, a.place) + interpreter.rest <= a.span.start)
+}
+
+// They're on both jobs, and have time for both.
+spec fn Roster.has_time_between(self, name: Name, one: Name, other: Name) -> Bool {
+  @jobs.row(one) is some(a)
+    and @jobs.row(other) is some(b)
+    and a.team.has(name)
+    and b.team.has(name)
+    and @has_time(name, a, b)
 }
 
 // They're fit for this job, and have time for it beside each of their others.
@@ -92,19 +106,28 @@ pub spec fn Roster.departure_of(self, name: Name) -> Departure? {
   @interpreters.row(name)?.departure
 }
 
-// Whoever has come off a job that had begun is held to a minute no earlier than when they left it.
+// They were on a job that had begun. They've come off it, or it has been moved to start after now
+// or to end by its old start.
+spec fn Roster.has_left(self, before: Roster, name: Name, job_name: Name, now: Int) -> Bool {
+  before.jobs.row(job_name) is some(was)
+    and was.span.start <= now
+    and was.team.has(name)
+    and not (@jobs.row(job_name) is some(job)
+      and job.team.has(name)
+      and job.span.start <= now
+      and was.span.start < job.span.end)
+}
+
+// Whoever has left a job that had begun is held to a minute no earlier than when they left it.
 pub spec fn Roster.holds_back_leavers(self, before: Roster, now: Int) -> Bool {
   every name: Name, job_name: Name {
-    if before.jobs.row(job_name) is some(job)
-        and job.span.start <= now
-        and job.team.has(name)
-        and not @is_on(name, job_name) {
+    if before.jobs.row(job_name) is some(job) and @has_left(before, name, job_name, now) {
       @departure_of(name) is some(left) and left.left_at >= min(now, job.span.end)
     }
   }
 }
 
-// The departure that coming off this job has given them, if it had begun.
+// The departure that leaving this job has given them, if it had begun.
 spec fn Roster.departure_from(
   self,
   before: Roster,
@@ -113,7 +136,7 @@ spec fn Roster.departure_from(
   now: Int,
 ) -> Departure? {
   job = try before.jobs.row(job_name)
-  if job.span.start <= now and job.team.has(name) and not @is_on(name, job_name) {
+  if @has_left(before, name, job_name, now) {
     Departure {
       job_name,
       place: job.place,
@@ -144,6 +167,17 @@ pub spec fn Roster.records_departure(self, before: Roster, name: Name, now: Int)
   }
 }
 
+// Each of these people now has this departure, unless they had a later one. Nobody else's changes.
+spec fn Roster.gives_departure(self, before: Roster, names: [Name], left: Departure) -> Bool {
+  every name: Name {
+    if names.has(name) and (before.departure_of(name)?.left_at else -1) <= left.left_at {
+      @departure_of(name) == some(left)
+    } else {
+      @departure_of(name) == before.departure_of(name)
+    }
+  }
+}
+
 pub spec fn Roster.has_same_departures(self, before: Roster) -> Bool {
   every name: Name { @departure_of(name) == before.departure_of(name) }
 }
@@ -161,6 +195,8 @@ pub spec fn Roster.is_absent(self, name: Name, minute: Int) -> Bool {
 pub spec fn Roster.terms_of(self, name: Name) -> (List<Name>, RestMinutes)? {
   if @interpreters.row(name) is some(found) { (found.skills, found.rest) } else { none }
 }
+
+pub spec fn Roster.span_of(self, job_name: Name) -> JobSpan? { @jobs.row(job_name)?.span }
 
 // A job without its team or its mark.
 pub spec fn Roster.booking(self, job_name: Name) -> Job? {
@@ -199,7 +235,8 @@ pub spec fn Roster.marks_changes(self, before: Roster) -> Bool {
       }
     })
     and (every name: Name, job_name: Name {
-      @is_on(name, job_name) == before.is_on(name, job_name)
+      (@is_on(name, job_name) == before.is_on(name, job_name)
+          and (not @is_on(name, job_name) or @span_of(job_name) == before.span_of(job_name)))
         or (@interpreters.row(name) is some(mover) and mover.changed_at > before.revision)
     })
     and (every name: Name {

@@ -107,6 +107,40 @@ fn Roster.note_leaving(edit self, name: Name, job_name: Name, job: Job, now: Min
   @interpreters.put(name, Interpreter { ..interpreter, departure })
 }
 
+// `was` is the job at its old times.
+fn Roster.note_new_times(edit self, job_name: Name, was: Job, is_moved_away: Bool, now: Minute) {
+  spec left = Departure {
+    job_name,
+    place: was.place,
+    job_start: was.span.start,
+    left_at: min(now, was.span.end),
+  }
+
+  spec has_wait = is_moved_away and was.span.start <= now
+  claim if succeeds { identical(@jobs, old @jobs) and @has_same_facts(old self) }
+  claim if succeeds { @marks_changes(old self) }
+  claim if succeeds {
+    every member in was.team { @is_marked_since(old self, member) }
+  }
+
+  claim if succeeds {
+    @gives_departure(old self, if has_wait { was.team } else { [] }, left)
+  }
+
+  for i, member in was.team {
+    invariant identical(@jobs, old @jobs) and @has_same_facts(old self)
+    invariant @marks_changes(old self)
+    invariant every done in was.team[..i] { @is_marked_since(old self, done) }
+    invariant @gives_departure(old self, if has_wait { was.team[..i] } else { [] }, left)
+
+    if is_moved_away {
+      @note_leaving(member, job_name, was, now)
+    } else {
+      @note_schedule_change(member)
+    }
+  }
+}
+
 // ## Assignments
 
 // Says why the interpreter couldn't work the job even if they had no others.
@@ -136,6 +170,19 @@ fn Roster.check_can_work(self, name: Name, job_name: Name, job: Job, now: Minute
 // Checks a member of a job's team against its new times. If those have ended, nobody is being sent,
 // and only the time between their jobs matters.
 fn Roster.check_can_stay(self, name: Name, job_name: Name, was: Job, job: Job, now: Minute) {
+  claim if succeeds and now < job.span.end {
+    @can_work(name, job_name, job) and @has_waited(name, job_name, job)
+  }
+
+  claim if succeeds {
+    every other_name: Name {
+      if other_name != job_name and @jobs.row(other_name) is some(other) and other.team.has(name) {
+        @has_time(name, job, other)
+          or (other.span.end <= now and job.span.gap(other.span) >= was.span.gap(other.span))
+      }
+    }
+  }
+
   if not job.has_ended(now) { return @check_can_work(name, job_name, job, now) }
 
   for (other_name, other) in @clashes(name, @interpreter(name).rest, job) {
