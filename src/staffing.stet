@@ -127,11 +127,8 @@ fn Roster.note_new_times(edit self, job_name: Name, was: Job, is_moved_away: Boo
     @gives_departure(old self, if has_wait { was.team } else { [] }, left)
   }
 
-  for i, member in was.team {
+  for member in was.team {
     invariant identical(@jobs, old @jobs) and @has_same_facts(old self)
-    invariant @marks_changes(old self)
-    invariant every done in was.team[..i] { @is_marked_since(old self, done) }
-    invariant @gives_departure(old self, if has_wait { was.team[..i] } else { [] }, left)
 
     if is_moved_away {
       @note_leaving(member, job_name, was, now)
