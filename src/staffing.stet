@@ -257,5 +257,15 @@ pub fn Roster.release(edit self, name: Name, job_names: [Name], now: Minute) {
   claim if succeeds { @has_released(old self, name, job_names) }
   claim if succeeds { @records_departures(old self, now) }
 
-  for job_name in job_names { @unassign(job_name, name, now) }
+  for job_name in job_names {
+    spec earlier = self
+    @unassign(job_name, name, now)
+
+    // Each departure comes from an earlier turn or from this one. The proof is slow without this.
+    prove every who: Name, other: Name {
+      @departure_from(old self, who, other, now)
+        == (earlier.departure_from(old self, who, other, now)
+          else @departure_from(earlier, who, other, now))
+    }
+  }
 }
