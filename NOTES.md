@@ -41,8 +41,8 @@
 - Among chains of one length, each seat in turn goes first to whoever more of that job's clients prefer,
   and then by name. A preference never makes a longer chain come first.
 - A schedule has changed if the interpreter gained or lost any job, or had an absence set or cleared,
-  or if RETIME changed any job of theirs. So it has if a job in the chain was canceled, or had its team,
-  times or seats changed. That holds even if it was then undone.
+  or if RETIME changed any job of theirs, or if a job in the chain was canceled or had its team, times
+  or seats changed. That holds even if it was then undone.
 - A change to skills, rest, travel or preferences doesn't make a chain stale, but the chain still has
   to keep every rule when it's committed.
 - Only those whose jobs would end up different have to agree. Clients and the partners who stay on a job

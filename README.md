@@ -112,6 +112,7 @@ A request is one line of words, and the first has to be `AUTH token`. A name has
 | `PREFERENCE client interpreter preferred\|neutral\|excluded` | Lists the jobs that an exclusion took them off. |
 | `TRAVEL place place minutes` | Sets the time in both directions. A route that isn't loaded counts as 12 hours. |
 | `JOB name clients place start end skills` | Adds a job, and replies with its number of seats. `CANCEL job` removes it. |
+| `RETIME job start end` | Gives a job those times, even if it has begun or ended, and keeps its team. It replies with its seats, which are those of a new job of that length, but never fewer than the people on it. If one of them couldn't work those times, it's refused as an ASSIGN would be. |
 | `ASSIGN job interpreter` | Fills one seat directly. `UNASSIGN job interpreter` empties it. |
 
 | To read it | |
@@ -144,7 +145,8 @@ A kept chain is *broken* while it couldn't be committed as written after the unb
 
 A move is written `interpreter:takes:leaves`. The interpreter takes a seat on one job, and leaves those of their jobs that are in its way, whose seats later moves fill. Someone may move more than once, so two people can trade jobs. A chain fills every open seat of the vacancy, and has no move that it could do without.
 
-Someone who comes off a job that has begun, by CANCEL, UNASSIGN, ABSENT or an exclusion, has a *wait*. They leave its place in that minute, or at its end if that's earlier, and each job of theirs that hasn't ended must leave time to travel from there and rest. No chain is offered that breaks this, and an ASSIGN, a slower TRAVEL or a longer rest that would gets `ERR clash interpreter job job-they-left`.
+Someone who comes off a job that has begun, by CANCEL, UNASSIGN, ABSENT or an exclusion, has a *wait*. They leave its place in that minute, or at its end if that's earlier, and each job of theirs that hasn't ended must leave time to travel from there and rest. No chain is offered that breaks this, and an ASSIGN, a RETIME, a slower TRAVEL or a longer rest that would gets `ERR clash interpreter job job-they-left`.
+- If a job has begun, and RETIME moves it to start after this minute or to end by its old start, its team stays on it but has the same wait, by its old times.
 - Only their latest such minute counts, and on a tie the newer one.
 - They can go straight back on a job of the same name at the same place.
 - If they never went, send a PRESENT whose time includes the start of the job that they left. Then they have no wait.
@@ -157,10 +159,11 @@ These rely on the store library doing what it says. They begin with a request th
 
 **The roster**
 - Every change keeps this true of each job that hasn't ended, as long as the clock isn't set back: everyone on it has its skills, isn't absent, hasn't been excluded by one of its clients, and has time to travel and rest between it and each of their other jobs. It also starts after their wait, unless it has the name and place of the job that they left.
-- No change takes someone off a job that has begun without leaving them a wait that runs from then, or from the job's end if that's earlier, or from a later minute. Each command keeps just a person's latest one, with its job and place, and the newer on a tie. Only a PRESENT that includes that job's start removes it, and a chain changes nobody's.
-- ABSENT and an exclusion take that one person off just the jobs that they list. Those are all of the person's jobs in that time, or for that client, that haven't ended. ASSIGN and UNASSIGN change just the seat that they name, CANCEL just that job, and the other commands for loading change no team.
+- No change takes someone off a job that has begun, or moves it to start after now or end by its old start, without leaving them a wait that runs from then, or from the job's old end if that's earlier, or from a later minute. Each command keeps just a person's latest one, with its job and place, and the newer on a tie. Only a PRESENT that includes that job's start removes it, and a chain changes nobody's.
+- ABSENT and an exclusion take that one person off just the jobs that they list. Those are all of the person's jobs in that time, or for that client, that haven't ended. ASSIGN and UNASSIGN change just the seat that they name, CANCEL just that job, and RETIME and the other commands for loading change no team.
 - Each of those commands records the skills, rest, absence, preference, travel time or job that it was given, and changes no others. A chain changes none of them.
-- Every change to a team or to someone's absences marks the jobs and people that it affects as changed. That's also checked before each save.
+- RETIME gives that one job the times that were asked for and the right seats, and replies with those seats. It keeps the job's clients, place and skills, and changes no other job. Whoever had time to travel and rest between that job and another still has, even if both have ended, given that each route takes as long both ways.
+- Every change to a team, to a job's times or to someone's absences marks the jobs and people that it affects as changed. That's also checked before each save.
 
 **A commit**, which is of the plan and then any chain that's being tried
 - It makes all the moves of all of those chains, in order, and no others. It takes nobody off a job that has begun, and makes no move that has been declined.
@@ -187,6 +190,7 @@ These rely on the store library doing what it says. They begin with a request th
 - Which kept chains are called broken, which refusal comes first, that COVER searches the roster as the plan would leave it, and the order of CALLS. Random sessions are compared with a plain model of a plan.
 - Parsing, the wording of replies, and that the rules are given the current minute.
 - That nothing in a session changes a reply to another coordinator before it's committed.
-- That commits of chains and plans survive races, crashes and power failures whole, and that a wait survives a restart and shows in no listing.
-- That a FETCH and a TRAVEL stay quick on crowded rosters.
+- That a refused request, such as a RETIME, changes nothing.
+- That a RETIME and commits of chains and plans survive races, crashes and power failures whole, and that a wait survives a restart and shows in no listing.
+- That a FETCH, a TRAVEL and a RETIME stay quick on crowded rosters.
 - The sizes and quotas in NOTES.md. The scripts in test/ run the built server at its limits on interpreters, clients, one person's absences, listings, chains and plans. slow/quotas.sh fills every quota at once, and slow/full.sh searches among nearly 500,000 jobs. They take minutes, so `stet test --scripts` leaves them out.
