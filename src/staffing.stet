@@ -257,11 +257,18 @@ pub fn Roster.release(edit self, name: Name, job_names: [Name], now: Minute) {
   claim if succeeds { @has_released(old self, name, job_names) }
   claim if succeeds { @records_departures(old self, now) }
 
-  for job_name in job_names {
+  for i, job_name in job_names {
+    // The jobs keep their places and times, and only this person comes off any.
+    invariant @has_same_bookings(old self) and @has_released(old self, name, job_names[..i])
+
     spec earlier = self
     @unassign(job_name, name, now)
 
-    // Each departure comes from an earlier turn or from this one. The proof is slow without this.
+    // So each departure comes from an earlier turn or from this one.
+    prove every other: Name {
+      @span_of(other) == (old self).span_of(other) and earlier.span_of(other) == @span_of(other)
+    }
+
     prove every who: Name, other: Name {
       @departure_from(old self, who, other, now)
         == (earlier.departure_from(old self, who, other, now)
