@@ -155,32 +155,36 @@ Someone who comes off a job that has begun, by CANCEL, UNASSIGN, ABSENT or an ex
 A rejected request gets `ERR reason details` and changes nothing in the roster. src/rejection.stet explains each reason. After `ERR stale`, send COVER again. The server closes the connection after `ERR auth`, `ERR bad line` and `ERR down`. After AUTH, a blank line or an unknown command gets `ERR unknown`, and the connection stays open. After `ERR down` or no reply, a write may or may not have been saved, or may still be on its way to the disk, so wait a moment and look before you send it again.
 
 ## What's proved
-These rely on the store library doing what it says. They begin with a request that has been parsed, and they say what happens if it's accepted.
+These rely on the store library doing what it says, and they say what happens if a request is accepted. Some steps around all of them are only tested: parsing the request, handing it to the proved code with the current minute and the connection's session, and writing the reply.
 
 **The roster**
-- Every change keeps this true of each job that hasn't ended, as long as the clock isn't set back: everyone on it has its skills, isn't absent, hasn't been excluded by one of its clients, and has time to travel and rest between it and each of their other jobs. It also starts after their wait, unless it has the name and place of the job that they left.
-- No change takes someone off a job that has begun, or moves it to start after now or end by its old start, without leaving them a wait that runs from then, or from the job's old end if that's earlier, or from a later minute. Each command keeps just a person's latest one, with its job and place, and the newer on a tie. Only a PRESENT that includes that job's start removes it, and a chain changes nobody's.
-- ABSENT and an exclusion take that one person off just the jobs that they list. Those are all of the person's jobs in that time, or for that client, that haven't ended. ASSIGN and UNASSIGN change just the seat that they name, CANCEL just that job, and RETIME and the other commands for loading change no team.
-- Each of those commands records the skills, rest, absence, preference, travel time or job that it was given, and changes no others. A chain changes none of them.
-- RETIME gives that one job the times that were asked for and the right seats, and replies with those seats. It keeps the job's clients, place and skills, and changes no other job. Whoever had time to travel and rest between that job and another still has, even if both have ended, given that each route takes as long both ways.
+- Everyone on a job that hasn't ended can work it, as long as the clock isn't set back. They have its skills, aren't absent, and haven't been excluded by one of its clients. They have time to travel and rest between it and each of their other jobs. It starts after their wait, unless it has the name and place of the job that they left.
+- Whoever comes off a job that has begun has a wait, from that minute or from the job's end if that's earlier. So does its team if it's moved to start after now, or to end by its old start.
+- A person keeps just the wait that began last, or the newer on a tie, even if the one that it replaces had longer to run. Otherwise, only a PRESENT that includes the start of the job that they left removes it. A chain changes nobody's wait.
+- ABSENT and an exclusion take that one person off just the jobs that they list. Those are all of the person's jobs in that time, or for that client, that haven't ended. ASSIGN and UNASSIGN change just the seat that they name, and CANCEL just that job. The other commands for loading change no team.
+- Each command for loading records the skills, rest, absence, preference, travel time or job that it was given, and changes no others. A chain changes none of them.
+- RETIME gives the job the times that were asked for, and replies with its seats. Those are the seats of a new job of that length, but never fewer than the people on it. It keeps the job's team, clients, place and skills, and changes no other job.
+- Whoever had time to travel and rest between two jobs still has after a RETIME, even if both have ended. This assumes that a route takes as long both ways, which is how TRAVEL sets it.
 - Every change to a team, to a job's times or to someone's absences marks the jobs and people that it affects as changed. That's also checked before each save.
 
 **A commit**, which is of the plan and then any chain that's being tried
-- It makes all the moves of all of those chains, in order, and no others. It takes nobody off a job that has begun, and makes no move that has been declined.
-- No vacancy has ended, each is then covered, and no job has fewer people than before. For the vacancies and the jobs that people leave, that rests on a count of their teams, which is checked on every commit.
-- Neither a chain's vacancy, nor any interpreter or job in its moves, is marked as changed in the saved roster since that chain's COVER.
-- Whoever's jobs change has last agreed to gain and lose just those jobs, with those clients, places and times. That's checked on every commit, against the roster that it changes. If the chains can be made, only a missing agreement makes the session refuse them.
+- It makes all the moves of all of those chains, in order and in one change, and no others. It takes nobody off a job that has begun, and makes no move that has been declined.
+- None of its vacancies has ended, each is then covered, and no job has fewer people than before. For the vacancies and the jobs that people leave, that's checked on every commit, by counting their teams.
+- No chain is stale: neither its vacancy, nor any interpreter or job in its moves, has been marked as changed since its COVER.
+- Whoever's jobs change has last agreed to gain and lose just those jobs, with those clients, places and times. That's checked on every commit, against the roster that it changes.
+- That last check refuses a commit only if an agreement is missing. That a valid commit passes the earlier checks is only tested.
 
 **A session**
-- No chain that it offers has a declined move. Declines last for the session. They carry over to a new COVER of the same job, and from the first KEEP to any COVER. A connection keeps its session until a COMMIT, a CLOSE or another COVER.
-- No chain that it offers takes someone off a job that had begun at the time of the COVER.
-- A seat's candidates are listed in order of how many of the job's clients prefer them. That the chains follow this order, with ties by name, is only tested.
-- TRY picks the chain that was offered with that number.
+- It lasts until a COMMIT, a CLOSE or another COVER, or until the connection ends. Of its requests, only COMMIT writes to the roster.
+- No chain that it offers has a declined move, or takes someone off a job that had begun at the time of the COVER.
+- Declines last for the session. They carry over to a new COVER of the same job, and from the first KEEP to any COVER.
+- The people who could fill a seat are ranked by how many of the job's clients prefer them. That the chains follow this order, with ties by name, is only tested.
+- TRY picks a chain that the search has found and given that number. That it's the one that FETCH showed, and that no number is used twice in a search, is only tested.
 - KEEP adds just the chain that's being tried to the end of the plan, and DROP removes just one for that vacancy. Both end the search. An accepted COMMIT or CLOSE discards the plan, and no other request changes it. It never has over 16 chains.
-- Only AGREE records an agreement, for the person whom it names, and it's to what the plan and the chain that's being tried would change for them. A COVER starts with no agreements, or from the first KEEP with just those that there were.
-- Its cache of candidates never holds over 200,000 names.
-- A FETCH looks at the clock between slices of its search, and starts none after the first second. That a slice is short is only tested.
-- Of its requests only COMMIT writes to the roster. If it's accepted, it has applied all of the chains in one change.
+- Only AGREE records an agreement, and only for the person whom it names. They agree to what the plan and any chain that's being tried would change for them, going by the jobs as TRY saw them.
+- A COVER forgets every agreement until the first KEEP. From then on, it leaves them as they were.
+- Its cache of who could fill each seat never holds over 200,000 names.
+- A FETCH searches in slices, and starts none after its first second. That a slice is short is only tested. A whole search has no limit, and can take hundreds of FETCHes.
 
 **A connection** can't read or write the roster until its token has been accepted.
 
@@ -188,9 +192,9 @@ These rely on the store library doing what it says. They begin with a request th
 - That valid requests are accepted. The commands and the listings of jobs are compared with a plain model.
 - That the cursor offers every chain once and none that breaks a wait, shortest first and then by preference, and that each one can be applied. It's compared with a model that tries every set of moves.
 - Which kept chains are called broken, which refusal comes first, that COVER searches the roster as the plan would leave it, and the order of CALLS. Random sessions are compared with a plain model of a plan.
-- Parsing, the wording of replies, and that the rules are given the current minute.
+- Parsing and replies, including what CALLS and PREVIEW show.
 - That nothing in a session changes a reply to another coordinator before it's committed.
 - That a refused request, such as a RETIME, changes nothing.
 - That a RETIME and commits of chains and plans survive races, crashes and power failures whole, and that a wait survives a restart and shows in no listing.
-- That a FETCH, a TRAVEL and a RETIME stay quick on crowded rosters.
+- That a single FETCH, TRAVEL or RETIME stays quick on crowded rosters.
 - The sizes and quotas in NOTES.md. The scripts in test/ run the built server at its limits on interpreters, clients, one person's absences, listings, chains and plans. slow/quotas.sh fills every quota at once, and slow/full.sh searches among nearly 500,000 jobs. They take minutes, so `stet test --scripts` leaves them out.
