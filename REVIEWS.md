@@ -85,3 +85,89 @@ Each of these follows README.md or NOTES.md, and could still hurt someone. I saw
 - Strangers, a line cut short, the longest line, odd names, numbers and offsets, and the years 1970 and 9999.
 - test/largest.py and test/quotas.py. I didn't run slow/, or try the slowdowns and the 64 MiB limit that NOTES.md
   gives for very crowded schedules.
+
+## 2027-01-07, of 8ad4212
+A second look at the same code, where the first review didn't go. I saw two more bugs on the built server. Neither
+loses data or commits an unsafe chain. The numbers go on from those above.
+
+### Bug 3. A search for a long job takes minutes, though nearly everyone is free
+Times are on 2040-03-01, and are sent in full. An all-day trial has lost one of its pair. Load this, with i from
+0 to 99:
+
+    CLIENT kim
+    INTERPRETER ann asl,legal,tactile 15
+    INTERPRETER bea asl,legal 15
+    INTERPRETER cy asl,legal 15
+    INTERPRETER p{i} asl 15
+    JOB trial kim court 09:00 17:00 legal
+    ASSIGN trial cy
+
+Put Ann on `ann1` to `ann6`, and Bea on `bea1` to `bea6`. Each is an hour for Kim at the court, and they start at
+09:00, 10:15, 11:30, 12:45, 14:00 and 15:15. `ann6` needs `tactile`, and the rest need `asl`. Send
+`COVER trial 7`, and repeat `FETCH 1`.
+
+- **Right answer:** `1 bea:trial:bea1,bea2,bea3,bea4,bea5,bea6 p0:bea1:- … p0:bea6:-`, within seconds. Nobody else
+  can work `ann6`, so Ann can't move, and any free person can take Bea's day. That chain comes at once if Ann has
+  declined, or if her tactile job is `ann1` instead.
+- **What it did:** it replied `OK 0 more 7` 593 times in ten minutes, and I stopped. With 50 free people the chain
+  came after 52 s, and with 30 after 4 s.
+
+Unlike in bug 1, no hour is fully booked, so try both inputs on any fix. Long jobs are slow on ordinary days too.
+I had someone call in sick on each of 120 random days, mostly for a job of three or seven hours. On one, with 30
+people and 62 jobs, depth 8 took two minutes to reach `OK 0 end`.
+
+### Bug 4. A mistyped TRY leaves the earlier chain to be kept or committed
+This one is small. Ann and Bob are both free for the vacancy `a`.
+
+    > COVER a 1
+    OK
+    > FETCH 5
+    OK 2 end
+    1 ann:a:-
+    2 bob:a:-
+    > TRY 1
+    OK ann
+    > AGREE ann
+    OK -
+    > TRY 2.
+    ERR bad number
+    > COMMIT
+    OK
+
+- **Right answer:** `ERR no_trial` for the COMMIT, as it gets after `TRY 3`. NOTES.md says that "a TRY that fails
+  leaves no chain being tried".
+- **What it did:** it put Ann on the job, though the coordinator had gone on to Bob's chain. After `TRY 2 bob`, which
+  gets `ERR args`, KEEP likewise keeps Ann's chain. The owner may prefer NOTES.md to say "a well-formed TRY".
+
+### For the owner to decide
+Each of these follows README.md or NOTES.md, and could still hurt someone. I saw each one.
+
+10. **A DROP loses the chain that's being tried, and COMMIT then says `OK` without it.** Chains for `a` and `x` are
+    kept, Bob's for `b` is being tried, and all have agreed. Someone cancels `x`, so COMMIT gets `ERR broken x`.
+    `DROP x` and COMMIT both get `OK`. Bob expects to work `b`, but nobody is on it.
+11. **A job that's under way can only be covered by someone who was free from its start.** Ann leaves an
+    eight-hour trial halfway through. Bob's only job ended three hours ago, but it was in the trial's first hour.
+    FETCH gives `OK 0 end`, and ASSIGN gets `ERR clash`.
+12. **Any absence takes someone off a job that's under way, at once.** An hour into that trial, record that Ann
+    came ten minutes late, or that Bob has to miss its last hour. Either comes off it now, and ASSIGN won't put
+    Ann back.
+13. **`OK 0 end` can hide that someone is available.** It's the reply when a pair's job has two open seats and just
+    one person is free. It's also the reply when a job's place is misspelled and everyone works later that day,
+    since JOB accepts any place and its routes count as 12 hours.
+14. **An agreement outlasts a change to the job's skills.** In a plan, Ann agrees to a job that needs none. It's
+    canceled, and added again with a skill that she has. A new chain commits her without another call.
+15. **CALLS sends the coordinator to phone about a canceled job,** if it's in the chain that's being tried. AGREE is
+    accepted too, and it's COMMIT that says `ERR stale`.
+
+### What else I tried, and found right
+- 24,000 searches at depths 8 to 16, on 4,400 tight rosters of 5 to 8 people, against a solver of my own. They had
+  11,000 chains of over six moves, declines between FETCHes, and 2,000 commits of plans.
+- Data from the builds of 00569de and 59145bd, which have the two older layouts. Those builds refuse today's data.
+  A restart with another `--pair-after`.
+- A data file that can't grow, and then can. A data folder that's removed, moved or replaced while in use, or reached
+  through a link. A write that couldn't be saved always got `ERR down`.
+- 300 plans for one person committed at once, a session held open through 190,000 writes, and a kept chain whose
+  job began by the real clock.
+- 400,000 requests piped down one connection, CRLF with a half-close, and SIGTERM in the middle of a load.
+- slow/quotas.sh and slow/full.sh pass. The 64 MiB limit and the slowdowns on crowded schedules are as NOTES.md
+  says: INTERPRETER took 16 s with 25,000 jobs of one minute, and an AGREE in a full plan took 0.6 s.
