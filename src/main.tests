@@ -1281,3 +1281,64 @@ test "whatever fails, a RETIME is saved whole or not at all, and a confirmed one
       or (saved == "OK 1\n{job_line("checkup", "@09:00 @10:00", "1/1 ann")}" and reply != "OK 2")
   })
 }
+
+// ## Overruns
+
+// Runs a scene at noon. Ann is booked on a hearing that's due to have ended, and on a checkup that
+// began ten minutes ago.
+fn with_overrun(hearing_times: Str, checkup_place: Str, scenario: fn()) {
+  with_server(() => {
+    set_clock("12:00:00")
+    sign_in("desk")
+    send_all("desk", [
+      "INTERPRETER ann asl 15",
+      "CLIENT kim",
+      "TRAVEL court clinic 30",
+      "TRAVEL prison court 240",
+      "TRAVEL prison clinic 240",
+      "JOB hearing kim court {hearing_times} asl",
+      "JOB checkup kim {checkup_place} @11:50 @12:50 asl",
+      "ASSIGN hearing ann",
+      "ASSIGN checkup ann",
+    ])
+    scenario()
+  })
+}
+
+test "an overrun is recorded once the next job is out of its way, and then keeps that person busy" {
+  with_overrun("@10:30 @11:30", "court", () => {
+    expect_replies("desk", [
+      ("RETIME hearing @10:30 @12:30", "ERR clash ann hearing checkup"),
+      each(("UNASSIGN checkup ann", "OK"), ("RETIME checkup @15:00 @16:00", "OK 1")),
+      ("RETIME hearing @10:30 @12:30", "OK 2"),
+      ("INTERPRETER ann asl,legal 20", "OK"),
+    ])
+
+    power_loss()
+    start([])
+    sign_in("after")
+    expect_replies("after", [
+      ("SHOW hearing", "OK {job_line("hearing", "@10:30 @12:30", "1/2 ann")}"),
+      ("TRAVEL court clinic 31", "OK"),
+      ("JOB plea kim court @12:25 @13:00 asl", "OK 1"),
+      ("COVER plea 3", "OK"),
+      ("FETCH 10", "OK 0 end"),
+    ])
+  })
+}
+
+test "an overrun leaves the wait in force for a new start, for ASSIGN and for chains" {
+  with_overrun("@06:00 @07:00", "prison", () => expect_replies("desk", [
+    ("UNASSIGN checkup ann", "OK"),
+    ("RETIME hearing @06:01 @12:30", "ERR clash ann hearing checkup"),
+    ("RETIME hearing @06:00 @12:30", "OK 2"),
+    ("RETIME hearing @06:01 @12:30", "ERR clash ann hearing checkup"),
+    ("RETIME hearing @06:00 @07:00", "OK 1"),
+    ("JOB scan kim clinic @14:00 @15:00 asl", "OK 1"),
+    ("ASSIGN scan ann", "ERR clash ann scan checkup"),
+    ("JOB plea kim court @11:30 @12:30 asl", "OK 1"),
+    ("ASSIGN plea ann", "ERR clash ann plea checkup"),
+    ("COVER plea 3", "OK"),
+    ("FETCH 10", "OK 0 end"),
+  ]))
+}
