@@ -422,12 +422,16 @@ fn play(edit roster: Roster, exchange: Exchange, time: Minute) -> Text {
 }
 
 // Returns how many commands had each outcome. A run has ten hours, whatever its length.
-fn compare_with_model(seed: Int, steps: Int) -> Map<Text, Int> {
+fn compare_with_model(seed: Int, steps: Int, has_overruns: Bool = false) -> Map<Text, Int> {
   var rng = random.new(seed), model = Model(), outcomes = Map<Text, Int>()
-  var roster = roster_after(roster_model.first_requests().map(line => line[..]))
+  var requests = roster_model.first_requests()
+  if has_overruns { requests.append(model.set_up_overruns(edit rng)) }
+  var roster = roster_after(requests.map(line => line[..]))
   for step in 1..=steps {
     time = now() + 60 * model.hours_passed()
-    outcomes.increment(play(edit roster, model.command(edit rng), time))
+    outcome = play(edit roster, model.command(edit rng), time)
+    outcomes.increment(outcome)
+    if model.has_overrun() { outcomes.increment("{outcome} in an overrun") }
     for query in model.queries(edit rng) { _ = play(edit roster, query, time) }
     if step % (steps / 10) == 0 { model.pass_an_hour() }
   }
@@ -463,6 +467,14 @@ test "just the commands that the model allows are accepted, and the listings agr
     "TRAVEL wait",
   ] {
     expect (outcomes.get(outcome) else 0) >= 2
+  }
+}
+
+test "the commands agree with the model when jobs run over into a wait" {
+  set_time_limit(120s)
+  runs = List.filled_by(100, seed => compare_with_model(seed, 100, has_overruns: true))
+  for outcome in ["INTERPRETER OK", "RETIME OK 2", "RETIME wait", "TRAVEL OK"] {
+    expect runs.count(outcomes => outcomes.has("{outcome} in an overrun")) >= 2
   }
 }
 

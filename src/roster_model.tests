@@ -19,7 +19,8 @@ data Person {
   is_certified: Bool = true,
   rest: Int = 0,
   away: Set<Int> = Set(),
-  exits: List<Exit> = [],  // Each time that they came off a job that had begun, oldest first.
+  exits: List<Exit> = [],      // Each time that they came off a job that had begun, oldest first.
+  overruns: Set<Int> = Set(),  // The jobs of theirs that a RETIME has let clash with their wait.
 }
 
 data Task {
@@ -48,6 +49,11 @@ pub fn Model.pass_an_hour(edit self) { @now += 1 }
 
 pub fn Model.hours_passed(self) -> Int { @now - first_hour }
 
+// Whether someone is on a job that's still going on, and that clashes with their wait.
+pub fn Model.has_overrun(self) -> Bool {
+  @people.any(person => person.overruns.any(job => @now < @tasks[job].hours.end))
+}
+
 pub fn first_requests() -> List<Text> {
   List.filled_by(people, who => "INTERPRETER {who} legal 0")
     + List.filled_by(clients, client => "CLIENT {client}")
@@ -74,6 +80,7 @@ fn Model.has_waited(self, who: Int, job: Int) -> Bool {
   (person, task) = (@people[who], @tasks[job])
   exit = person.latest_exit() else return true
   task.hours.end <= @now
+    or person.overruns.has(job)
     or (exit.job == job and exit.place == task.place)
     or task.hours.start >= exit.hour + @trip(exit.place, task.place) + person.rest
 }
@@ -103,6 +110,7 @@ fn Model.jobs(self, is_wanted: fn(Task) -> Bool) -> List<Int> {
 
 fn Model.take_off(edit self, who: Int, job: Int) {
   @tasks[job].team.retain(member => member != who)
+  @people[who].overruns.swap_remove(job)
   @send_away(who, job)
 }
 
@@ -125,6 +133,15 @@ fn Model.retime(edit self, job: Int, hours: Hours) -> Bool {
   was = copy @tasks[job]
   if hours.start > @now or hours.end <= was.hours.start {
     for who in was.team { @send_away(who, job) }
+  }
+
+  for who in was.team {
+    edit person = @people[who]
+    if hours.start != was.hours.start {
+      person.overruns.swap_remove(job)
+    } else if person.latest_exit() is some(exit) and hours.start < exit.began {
+      person.overruns.add(job)
+    }
   }
 
   @tasks[job] = Task { ..was, hours, seats: max(hours.seats(), was.team.size) }
@@ -176,8 +193,34 @@ fn draw_shift(edit rng: random.Rng, hours: Hours) -> Hours {
   if 0 <= start < end <= min(start + 24, hours_in_all - 1) { Hours { start, end } } else { hours }
 }
 
+// Runs on past now, if a job can be that long. Most keep the start.
+fn draw_overrun(edit rng: random.Rng, hours: Hours, now: Int) -> Hours {
+  (start, end) = (hours.start + rng.below(3) / 2, now + 1 + rng.below(2))
+  if start < end <= start + 24 { Hours { start, end } } else { hours }
+}
+
 fn draw_gap(edit rng: random.Rng) -> Int {
   if rng.below(5) > 0 { rng.below(3) } else { 12 }
+}
+
+// Gives everyone a job that has ended and a wait from a later one. Returns the requests for that.
+pub fn Model.set_up_overruns(edit self, edit rng: random.Rng) -> List<Text> {
+  var requests = List<Text>()
+  for who in 0..people {
+    (place, later) = (rng.below(places), people + who)
+    (end, next) = (@now - 1 - rng.below(2), @now - rng.below(2))
+    for (job, start) in [(who, end - 1), (later, next)] {
+      hours = Hours { start, end: start + 1 }
+      task = Task { clients: [], place, hours, needs_certificate: false, seats: 1, team: [who] }
+      requests.extend(["JOB {job} {task.words()}", "ASSIGN {job} {who}"])
+      @tasks[job] = task
+    }
+
+    @take_off(who, later)
+    requests.push("UNASSIGN {later} {who}")
+  }
+
+  requests
 }
 
 // Draws a command, and carries it out if the rules allow it.
@@ -195,7 +238,7 @@ fn answer(request: Text, is_allowed: Bool, reply: Text = "OK") -> Exchange {
 
 fn Model.try_command(edit self, edit rng: random.Rng) -> Exchange {
   (who, job, client) = (rng.below(people), rng.below(job_count), rng.below(clients))
-  (place, has_job, kind) = (rng.below(places), @tasks.has(job), rng.below(27))
+  (place, has_job, kind) = (rng.below(places), @tasks.has(job), rng.below(28))
 
   // Half of the absences and presences run from now on, like a sick call.
   hours = if kind is 2..=4 and rng.below(2) == 0 {
@@ -257,9 +300,14 @@ fn Model.try_command(edit self, edit rng: random.Rng) -> Exchange {
       if is_on { @take_off(who, job) }
       answer("UNASSIGN {job} {who}", is_on)
     }
-    16..=18 => {
+    16..=19 => {
       if not has_job { return answer("RETIME {job} {hours.words()}", false) }
-      moved = if rng.below(3) == 0 { hours } else { draw_shift(edit rng, @tasks[job].hours) }
+      moved = match kind {
+        16 => hours
+        17 => draw_overrun(edit rng, @tasks[job].hours, @now)
+        else => draw_shift(edit rng, @tasks[job].hours)
+      }
+
       is_allowed = @retime(job, moved)
       answer("RETIME {job} {moved.words()}", is_allowed, "OK {@tasks[job].seats}")
     }
