@@ -1,21 +1,16 @@
 # Notes
 
 ## Open questions
-- **Should RETIME record an overrun that leaves someone too little time for another job?** It doesn't,
-  since rules 2 and 3 outrank it and it may change no team. Say that Ann's hearing runs into her checkup.
-  RETIME gets `ERR clash ann hearing checkup` until the checkup is moved or she's taken off it, and until
-  then the roster has the old end. That holds even if both jobs have ended, as it does for ASSIGN.
-- **Did the team go to a job that's moved after it began?** The server assumes so, for rule 3. If a hearing
-  that's under way is put off until tomorrow, they stay on it, but have a wait as if it had been canceled.
-  A PRESENT for its old start says that they never went. If it's only cut short, its new end is believed.
+None.
 
 ## Rules that must always hold
 1. A chain or a plan never uncovers a job that was covered, and it covers each vacancy that it's for.
 2. Nobody is sent to a client who has excluded them, to a job that they lack a skill for, or to work
    while they're absent.
 3. Every interpreter has time to travel and rest between any two of their jobs, and after a job that
-   they began, even if they came off it early, or it was canceled or moved. README.md gives that wait's
-   terms.
+   they began, even if they came off it early, or it was canceled or moved. Only an earlier job that runs
+   over may clash with that wait, and no ASSIGN or chain puts anyone on a job that does. README.md gives
+   the wait's terms.
 4. A plan, with any chain that's being tried, is applied whole or not at all, even if the power fails,
    and never while one of its chains is broken. If a schedule that a chain affects has changed since
    that chain's COVER, none of it is applied. The plan's own moves don't count as changes.
@@ -73,10 +68,13 @@
   JOB and RETIME alone, so a short job that kept its pair has two until the next RETIME, even if one leaves.
 - RETIME is refused, with ASSIGN's errors, if someone on the job couldn't work it at its new times. It
   names the first of the team who couldn't.
+- An overrun into another job of the person's is refused until that job is moved or they're taken off it,
+  even if both have ended. Until then the roster has the old end.
 - If the new times have ended, nobody is being sent, so RETIME ignores skills, absences, exclusions and
   waits. Two ended jobs that a longer rest or trip has left too close may stay so, but get no closer.
 - A RETIME of a job that has begun gives its team a wait if the job would then start after this minute,
-  or end by its old start. It doesn't alter the wait of someone who had already come off the job.
+  or end by its old start. If it's only cut short, its new end is believed. A RETIME doesn't alter the wait
+  of someone who had already come off the job.
 - A RETIME that leaves the times and the seats as they were changes nothing, and makes no chain stale.
 - Interpreters and clients can't be removed. Mark someone who has left as absent.
 - Every coordinator may do everything.

@@ -147,6 +147,7 @@ A move is written `interpreter:takes:leaves`. The interpreter takes a seat on on
 
 Someone who comes off a job that has begun, by CANCEL, UNASSIGN, ABSENT or an exclusion, has a *wait*. They leave its place in that minute, or at its end if that's earlier, and each job of theirs that hasn't ended must leave time to travel from there and rest. No chain is offered that breaks this, and an ASSIGN, a RETIME, a slower TRAVEL or a longer rest that would gets `ERR clash interpreter job job-they-left`.
 - If a job has begun, and RETIME moves it to start after this minute or to end by its old start, its team stays on it but has the same wait, by its old times.
+- An overrun can be recorded. The wait doesn't stop a RETIME that keeps a job's start, if that's before the start of the job that they left. While they stay on that job with that start, its clash with the wait refuses nothing. The wait still counts for their other jobs, for ASSIGN and for chains.
 - Only their latest such minute counts, and on a tie the newer one.
 - They can go straight back on a job of the same name at the same place.
 - If they never went, send a PRESENT whose time includes the start of the job that they left. Then they have no wait.
@@ -158,7 +159,8 @@ A rejected request gets `ERR reason details` and changes nothing in the roster. 
 These rely on the store library doing what it says, and they say what happens if a request is accepted. Some steps around all of them are only tested: parsing the request, handing it to the proved code with the current minute and the connection's session, and writing the reply.
 
 **The roster**
-- Everyone on a job that hasn't ended can work it, as long as the clock isn't set back. They have its skills, aren't absent, and haven't been excluded by one of its clients. They have time to travel and rest between it and each of their other jobs. It starts after their wait, unless it has the name and place of the job that they left.
+- Everyone on a job that hasn't ended can work it, as long as the clock isn't set back. They have its skills, aren't absent, and haven't been excluded by one of its clients. They have time to travel and rest between it and each of their other jobs. It starts after their wait, unless it has the name and place of the job that they left, or started before that job did.
+- No ASSIGN or chain puts someone on a job that hasn't ended and starts before their wait is over, and no RETIME gives a job of theirs such a start. The one exception is a job with the name and place of the one that they left.
 - Whoever comes off a job that has begun has a wait, from that minute or from the job's end if that's earlier. So does its team if it's moved to start after now, or to end by its old start.
 - A person keeps just the wait that began last, or the newer on a tie, even if the one that it replaces had longer to run. Otherwise, only a PRESENT that includes the start of the job that they left removes it. A chain changes nobody's wait.
 - ABSENT and an exclusion take that one person off just the jobs that they list. Those are all of the person's jobs in that time, or for that client, that haven't ended. ASSIGN and UNASSIGN change just the seat that they name, and CANCEL just that job. The other commands for loading change no team.
@@ -189,7 +191,7 @@ These rely on the store library doing what it says, and they say what happens if
 **A connection** can't read or write the roster until its token has been accepted.
 
 ## What's only tested
-- That valid requests are accepted. The commands and the listings of jobs are compared with a plain model.
+- That valid requests, such as an overrun, are accepted. The commands and the listings of jobs are compared with a plain model.
 - That the cursor offers every chain once and none that breaks a wait, shortest first and then by preference, and that each one can be applied. It's compared with a model that tries every set of moves.
 - Which kept chains are called broken, which refusal comes first, that COVER searches the roster as the plan would leave it, and the order of CALLS. Random sessions are compared with a plain model of a plan.
 - Parsing and replies, including what CALLS and PREVIEW show.

@@ -45,6 +45,7 @@ pub fn applied(roster: Roster, chain: Chain, now: Minute) -> Roster {
   }
 
   claim if succeeds { result.marks_changes(roster) }
+  claim if succeeds { result.sends_nobody_early(roster, now) }
 
   // Every job needs as many people as before and has no fewer, and the vacancy is covered.
   claim if succeeds {
@@ -129,6 +130,7 @@ fn take_jobs(edit roster: Roster, moves: [Move], now: Minute) {
 
   claim if succeeds { roster.marks_changes(old roster) }
   claim if succeeds and (old roster).is_sound(now) { roster.is_sound(now) }
+  claim if succeeds { roster.sends_nobody_early(old roster, now) }
 
   claim if succeeds {
     every job: Name {

@@ -14,6 +14,7 @@ pub type Draft {
   claim if @saved.is_sound(@now) { @roster.is_sound(@now) }
   claim @roster.has_same_facts(@saved) and @roster.has_same_departures(@saved)
   claim @roster.marks_changes(@saved)
+  claim @roster.sends_nobody_early(@saved, @now)
 
   // Every job needs as many people as before and has no fewer, and each vacancy is covered.
   claim every name: Name {

@@ -110,6 +110,9 @@ pub Roster is saved_state.Stored {
 
       // And none takes someone off a job that has begun without giving them a wait.
       proved require after.holds_back_leavers(before, now)
+
+      // Or sends someone to a job before their wait is over.
+      proved require after.sends_nobody_early(before, now)
     }
   }
 }
@@ -161,8 +164,12 @@ pub fn Roster.set_interpreter(
   }
 
   known = @interpreters.get(name) else Interpreter { skills, rest }
-  @interpreters.put(name, Interpreter { ..known, skills, rest })
-  for (job_name, job) in @jobs_ahead(name, now) { @check_can_work(name, job_name, job, now) }
+  interpreter = Interpreter { ..known, skills, rest }
+  @interpreters.put(name, interpreter)
+  for (job_name, job) in @jobs_ahead(name, now) {
+    @check_can_work(name, interpreter, job_name, job)
+    @check_wait_to_stay(name, interpreter, job_name, job, now)
+  }
 }
 
 // Takes the interpreter off each job in that time that hasn't ended, and returns those jobs.
@@ -366,7 +373,7 @@ fn Roster.check_trips(
           and job.team.has(name)
           and job.place == to
           and now < job.span.end {
-        @has_waited(name, job_name, job)
+        @may_stay(name, job_name, job)
       }
     }
   }
@@ -379,7 +386,7 @@ fn Roster.check_trips(
       fail Rejection(:clash, "{name} {second} {first}")
     }
 
-    @check_wait(name, interpreter, second, job, now)
+    @check_wait_to_stay(name, interpreter, second, job, now)
   }
 }
 
@@ -430,6 +437,7 @@ pub fn Roster.retime_job(edit self, name: Name, span: JobSpan, seats: Seats, now
   claim if succeeds { @has_same_terms(old self) and @has_same_absences(old self) }
   claim if succeeds { @records_departures(old self, now) }
   claim if succeeds { @marks_changes(old self) }
+  claim if succeeds { @sends_nobody_early(old self, now) }
 
   // It never squeezes anyone's travel and rest, even between two jobs that have ended.
   claim if succeeds and @has_two_way_routes() {

@@ -91,11 +91,31 @@ pub spec fn Roster.has_waited(self, name: Name, job_name: Name, job: Job) -> Boo
   }
 }
 
-// Everyone on a job that hasn't ended can work it, and get to it from a job that they left.
+// They've waited for this job, or it started before the one that they left.
+spec fn Roster.may_stay(self, name: Name, job_name: Name, job: Job) -> Bool {
+  @has_waited(name, job_name, job)
+    or (@departure_of(name) is some(left) and job.span.start < left.job_start)
+}
+
+// Everyone on a job that hasn't ended can work it, and get to it from an earlier job that they
+// left.
 pub spec fn Roster.is_sound(self, now: Int) -> Bool {
   every job_name: Name, name: Name {
     if @jobs.row(job_name) is some(job) and now < job.span.end and job.team.has(name) {
-      @can_work(name, job_name, job) and @has_waited(name, job_name, job)
+      @can_work(name, job_name, job) and @may_stay(name, job_name, job)
+    }
+  }
+}
+
+// Whoever is on a job that hasn't ended has waited for it, unless they were already on it and its
+// start is the same.
+pub spec fn Roster.sends_nobody_early(self, before: Roster, now: Int) -> Bool {
+  every job_name: Name, name: Name {
+    if @jobs.row(job_name) is some(job) and now < job.span.end and job.team.has(name) {
+      @has_waited(name, job_name, job)
+        or (before.jobs.row(job_name) is some(was)
+          and was.team.has(name)
+          and was.span.start == job.span.start)
     }
   }
 }

@@ -79,6 +79,7 @@ pub fn Roster.departure_clash(
   if @can_reach(left.place, left.left_at, job, interpreter.rest) { none } else { left.job_name }
 }
 
+// For a job that the interpreter is joining, or that's being given a new start.
 fn Roster.check_wait(
   self,
   name: Name,
@@ -93,6 +94,23 @@ fn Roster.check_wait(
   if @departure_clash(interpreter, job_name, job, now) is some(left) {
     fail Rejection(:clash, "{name} {job_name} {left}")
   }
+}
+
+// For a job that the interpreter stays on, with the start that it had. If that's before the start
+// of the job that they left, it's an overrun: they're already there, and aren't being sent.
+fn Roster.check_wait_to_stay(
+  self,
+  name: Name,
+  interpreter: Interpreter,
+  job_name: Name,
+  job: Job,
+  now: Minute,
+) {
+  proved require @interpreters.row(name) == some(interpreter)
+  claim succeeds == (job.span.end <= now or @may_stay(name, job_name, job))
+
+  is_overrun = interpreter.departure is some(left) and job.span.start < left.job_start
+  if not is_overrun { @check_wait(name, interpreter, job_name, job, now) }
 }
 
 // Every way off a job's team calls this.
@@ -148,11 +166,11 @@ pub fn Roster.obstacle(self, name: Name, interpreter: Interpreter, job: Job) -> 
   none
 }
 
-fn Roster.check_can_work(self, name: Name, job_name: Name, job: Job, now: Minute) {
+// Checks all but their wait.
+fn Roster.check_can_work(self, name: Name, interpreter: Interpreter, job_name: Name, job: Job) {
+  proved require @interpreters.row(name) == some(interpreter)
   claim if succeeds { @can_work(name, job_name, job) }
-  claim if succeeds and now < job.span.end { @has_waited(name, job_name, job) }
 
-  interpreter = @interpreter(name)
   if @obstacle(name, interpreter, job) is some(reason) {
     fail Rejection(reason, "{name} {job_name}")
   }
@@ -160,15 +178,15 @@ fn Roster.check_can_work(self, name: Name, job_name: Name, job: Job, now: Minute
   for (other_name, _) in @clashes(name, interpreter.rest, job) {
     if other_name != job_name { fail Rejection(:clash, "{name} {job_name} {other_name}") }
   }
-
-  @check_wait(name, interpreter, job_name, job, now)
 }
 
 // Checks a member of a job's team against its new times. If those have ended, nobody is being sent,
 // and only the time between their jobs matters.
 fn Roster.check_can_stay(self, name: Name, job_name: Name, was: Job, job: Job, now: Minute) {
   claim if succeeds and now < job.span.end {
-    @can_work(name, job_name, job) and @has_waited(name, job_name, job)
+    @can_work(name, job_name, job)
+      and @may_stay(name, job_name, job)
+      and (job.span.start == was.span.start or @has_waited(name, job_name, job))
   }
 
   claim if succeeds {
@@ -180,9 +198,17 @@ fn Roster.check_can_stay(self, name: Name, job_name: Name, was: Job, job: Job, n
     }
   }
 
-  if not job.has_ended(now) { return @check_can_work(name, job_name, job, now) }
+  interpreter = @interpreter(name)
+  if not job.has_ended(now) {
+    @check_can_work(name, interpreter, job_name, job)
+    if job.span.start != was.span.start {
+      return @check_wait(name, interpreter, job_name, job, now)
+    }
 
-  for (other_name, other) in @clashes(name, @interpreter(name).rest, job) {
+    return @check_wait_to_stay(name, interpreter, job_name, job, now)
+  }
+
+  for (other_name, other) in @clashes(name, interpreter.rest, job) {
     // A longer rest or trip may have left two ended jobs too close already.
     is_no_worse = other.has_ended(now) and job.span.gap(other.span) >= was.span.gap(other.span)
     if other_name != job_name and not is_no_worse {
@@ -195,6 +221,7 @@ fn Roster.check_can_stay(self, name: Name, job_name: Name, was: Job, job: Job, n
 pub fn Roster.assign(edit self, job_name: Name, name: Name, now: Minute) {
   claim if succeeds { @has_same_facts(old self) and @has_same_departures(old self) }
   claim if succeeds { @marks_changes(old self) }
+  claim if succeeds { @sends_nobody_early(old self, now) }
   claim if succeeds and (old self).is_sound(now) { @is_sound(now) }
 
   claim if succeeds {
@@ -213,7 +240,9 @@ pub fn Roster.assign(edit self, job_name: Name, name: Name, now: Minute) {
   var job = @job(job_name)
   if job.team.has(name) { fail Rejection(:assigned, "{name} {job_name}") }
   if job.is_covered() { fail Rejection(:covered, job_name) }
-  @check_can_work(name, job_name, job, now)
+  interpreter = @interpreter(name)
+  @check_can_work(name, interpreter, job_name, job)
+  @check_wait(name, interpreter, job_name, job, now)
 
   job.team.push(name)
   @save_job(job_name, job)
