@@ -778,6 +778,57 @@ test "a chain may move someone whom the plan has placed, and then depends on tha
   })
 }
 
+test "a DROP keeps the chain that's being tried, so that COMMIT still applies it" {
+  with_sick_call(() => {
+    send_all("desk", ["CANCEL checkup"])
+    for job in ["a", "x", "b"] {
+      send_all("desk", [
+        "JOB {job} kim court @09:00 @10:00 asl",
+        "COVER {job} 1",
+        "FETCH 1",
+        "TRY 1",
+      ])
+      if job != "b" { send_all("desk", ["KEEP"]) }
+    }
+
+    send_all("desk", ["AGREE ann", "AGREE bob", "AGREE cy"])
+    send_all("other", ["CANCEL x"])
+    expect_replies("desk", [
+      ("COMMIT", "ERR broken x"),
+      ("DROP b", "ERR missing b"),
+      ("DROP x", "OK"),
+      ("PLAN", "OK 2\na ok ann:a:-\nb ok cy:b:-"),
+      ("FETCH 1", "ERR no_session"),
+      ("COMMIT", "OK"),
+    ])
+    expect teams("other", jobs: ["a", "b"]) == "ann cy"
+  })
+}
+
+test "a DROP keeps the chain that's being tried even if that breaks it" {
+  with_sick_call(() => {
+    send_all("desk", [
+      "CANCEL checkup",
+      "JOB x kim court @09:00 @10:00 asl",
+      "JOB b kim court @09:00 @10:00 legal",
+      "COVER x 1",
+      "FETCH 1",
+      "TRY 1",
+      "KEEP",
+    ])
+    expect_replies("desk", [
+      ("COVER b 2", "OK"),
+      ("FETCH 1", "OK 1 more 2\n1 ann:b:x bob:x:-"),
+      ("TRY 1", "OK ann,bob"),
+      ("DROP x", "OK"),
+      ("PLAN", "OK 1\nb broken ann:b:x bob:x:-"),
+      ("COMMIT", "ERR broken b"),
+      ("DROP b", "OK"),
+      ("PLAN", "OK 0"),
+    ])
+  })
+}
+
 test "a search leaves rest around the plan's moves, and a decline of one job spares the others" {
   with_sick_call(() => {
     expect send("desk", "JOB visit kim court @15:10 @15:40 asl") == "OK 1"
@@ -953,16 +1004,29 @@ test "each chain is stale only by changes since its own COVER" {
   })
 }
 
+// Keeps chains for j0 to j15, and leaves one for j16 being tried.
+fn fill_plan() {
+  for i in 0..17 {
+    times = "2040-04-{10 + i}T09:00Z 2040-04-{10 + i}T10:00Z"
+    send_all("desk", ["JOB j{i} - court {times} legal", "COVER j{i} 1", "FETCH 1", "TRY 1"])
+    expect send("desk", "KEEP") == if i < 16 { "OK {i + 1}" } else { "ERR full plan" }
+  }
+}
+
 test "a plan holds 16 chains, and one more can be tried and committed with them" {
   with_sick_call(() => {
-    for i in 0..17 {
-      times = "2040-04-{10 + i}T09:00Z 2040-04-{10 + i}T10:00Z"
-      send_all("desk", ["JOB j{i} - court {times} legal", "COVER j{i} 1", "FETCH 1", "TRY 1"])
-      expect send("desk", "KEEP") == if i < 16 { "OK {i + 1}" } else { "ERR full plan" }
-    }
-
+    fill_plan()
     expect_replies("desk", [("AGREE ann", "OK -"), ("COMMIT", "OK")])
     expect send("other", "SCHEDULE ann 2040-04-01T00:00Z 2040-05-01T00:00Z").starts_with("OK 17\n")
+  })
+}
+
+test "a DROP from a full plan makes room for the chain that's being tried" {
+  with_sick_call(() => {
+    fill_plan()
+    expect send("desk", "DROP j3") == "OK"
+    plan = send("desk", "PLAN")
+    expect plan.starts_with("OK 16\n") and plan.ends_with("\nj16 ok ann:j16:-")
   })
 }
 
