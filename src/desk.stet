@@ -60,8 +60,9 @@ pub fn Desk.run(edit self, request: SessionRequest) -> Text {
     earlier = old @session
     match request {
       :keep if succeeds => earlier is some(was) and later.plan.chains == was.chains()
-      :drop(vacancy) if succeeds =>
-        earlier is some(was) and later.plan.has_dropped(was.plan, vacancy)
+      :drop(vacancy) if succeeds => earlier is some(was)
+        and later.plan.has_begun
+        and later.plan.has_all_but(was.chains(), vacancy)
       else => if earlier is some(was) {
         later.plan.chains == was.plan.chains
       } else {

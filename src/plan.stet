@@ -32,17 +32,17 @@ pub fn Plan.keep(edit self, chain: Chain) {
 
 pub fn Plan.drop(edit self, vacancy: Name) {
   claim succeeds == any chain in old @chains { chain.vacancy == vacancy }
-  claim if succeeds { @has_dropped(old self, vacancy) } else { self == old self }
+  claim if succeeds { @has_begun and @has_all_but(old @chains, vacancy) } else { self == old self }
 
   position =
     @chains.find_where(chain => chain.vacancy == vacancy) else fail Rejection(:missing, vacancy)
   _ = @chains.remove(position)
 }
 
-// One chain for that vacancy has gone, and the others are in the same order.
-pub spec fn Plan.has_dropped(self, before: Plan, vacancy: Name) -> Bool {
-  @has_begun and any i, chain in before.chains {
-    chain.vacancy == vacancy and @chains == before.chains[..i] + before.chains[i + 1..]
+// It has these chains in the same order, apart from one for that vacancy.
+pub spec fn Plan.has_all_but(self, before: [Chain], vacancy: Name) -> Bool {
+  any i, chain in before {
+    chain.vacancy == vacancy and @chains == before[..i] + before[i + 1..]
   }
 }
 

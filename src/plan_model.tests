@@ -159,8 +159,9 @@ fn Planner.keep(edit self) -> Text {
 
 fn Planner.drop(edit self, vacancy: Int) -> Text {
   notes = @notes else fail refusal("missing {vacancy}")
-  kept = notes.kept.filter(idea => idea.vacancy != vacancy)
+  var kept = notes.kept.filter(idea => idea.vacancy != vacancy)
   if kept.size == notes.kept.size { fail refusal("missing {vacancy}") }
+  if notes.trial is some((idea, _)) { kept.push(idea) }
   @notes = Notebook { ..notes, kept, offers: none, trial: none }
   "OK"
 }

@@ -183,10 +183,13 @@ pub fn Session.keep(edit self, roster: Roster, now: Minute) {
 }
 
 pub fn Session.drop(edit self, vacancy: Name) {
+  claim succeeds == any chain in (old @plan).chains { chain.vacancy == vacancy }
+
+  // Of all that a COMMIT would have made, it loses just the chain that it names.
   claim if succeeds {
-    @plan.has_dropped(old @plan, vacancy) and @cursor is none
+    @plan.has_begun and @plan.has_all_but((old self).chains(), vacancy) and @cursor is none
   } else {
-    @plan == old @plan
+    identical(self, old self)
   }
 
   @plan.drop(vacancy)
