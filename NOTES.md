@@ -13,7 +13,8 @@ None.
    the wait's terms.
 4. A plan, with any chain that's being tried, is applied whole or not at all, even if the power fails,
    and never while one of its chains is broken. If a schedule that a chain affects has changed since
-   that chain's COVER, none of it is applied. The plan's own moves don't count as changes.
+   that chain's COVER, none of it is applied. The plan's own moves don't count as changes. A COMMIT
+   applies just those chains, and a DROP loses only the one that it names.
 5. A chain or a plan changes a person's jobs only in the way that they last agreed to, and a move that
    has been declined isn't offered again or made.
 6. Trying or keeping a chain changes nothing that another coordinator can see.

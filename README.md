@@ -137,7 +137,7 @@ A request is one line of words, and the first has to be `AUTH token`. A name has
 |-|-|
 | `KEEP` | Checks the chain that's being tried, adds it to this connection's plan, and replies with the number kept, up to 16. |
 | `PLAN` | Lists the kept chains in order, as `vacancy ok\|broken moves`. |
-| `DROP vacancy` | Removes just that chain. Like KEEP, it ends the search and the trial. |
+| `DROP vacancy` | Removes just that kept chain, and ends the search. Any chain that was being tried goes to the end of the plan, where it's ok or broken like the others. |
 
 COVER searches the roster as if the plan had been applied, so a chain may move someone whom the plan has placed. TRY, PREVIEW, CALLS, AGREE and COMMIT work on the plan followed by any chain that's being tried. From the first KEEP, declines and agreements outlast every COVER, so each person needs one call. An accepted COMMIT, a CLOSE or the connection's end discards the plan.
 
@@ -182,7 +182,7 @@ These rely on the store library doing what it says, and they say what happens if
 - Declines last for the session. They carry over to a new COVER of the same job, and from the first KEEP to any COVER.
 - The people who could fill a seat are ranked by how many of the job's clients prefer them. That the chains follow this order, with ties by name, is only tested.
 - TRY picks a chain that the search has found and given that number. That it's the one that FETCH showed, and that no number is used twice in a search, is only tested.
-- KEEP adds just the chain that's being tried to the end of the plan, and DROP removes just one for that vacancy. Both end the search. An accepted COMMIT or CLOSE discards the plan, and no other request changes it. It never has over 16 chains.
+- KEEP adds just the chain that's being tried to the end of the plan, and DROP does that too, but removes just one chain for the vacancy that it names. Both end the search. A DROP is refused only if no kept chain is for that vacancy, and then it changes nothing. An accepted COMMIT or CLOSE discards the plan, and no other request changes it. It never has over 16 chains.
 - Only AGREE records an agreement, and only for the person whom it names. They agree to what the plan and any chain that's being tried would change for them, going by the jobs as TRY saw them.
 - A COVER forgets every agreement until the first KEEP. From then on, it leaves them as they were.
 - Its cache of who could fill each seat never holds over 200,000 names.

@@ -193,6 +193,9 @@ pub fn Session.drop(edit self, vacancy: Name) {
   }
 
   @plan.drop(vacancy)
+
+  // It isn't checked, so that a chain which can't be made shows as broken instead of vanishing.
+  if @trial is some(trial) { @plan.keep(trial.chain) }
   @end_search()
 }
 
