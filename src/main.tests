@@ -372,6 +372,34 @@ test "agreeing to one move isn't agreeing to another, and can be taken back" {
   })
 }
 
+test "a mistyped TRY leaves no chain to be committed, and the rest of the session as it was" {
+  (typo, refusal) = each(
+    ("TRY 2.", "ERR bad number"),
+    ("TRY 2 bob", "ERR args"),
+    ("TRY", "ERR args"),
+    ("TRY 3", "ERR missing 3"),
+  )
+  with_checkup(() => {
+    send_all("desk", ["UNASSIGN checkup ann", "COVER checkup 1", "FETCH 5", "TRY 1", "AGREE ann"])
+    expect_replies("desk", [(typo, refusal), ("COMMIT", "ERR no_trial"), ("KEEP", "ERR no_trial")])
+    expect teams("other", jobs: ["checkup"]) == "-"
+
+    expect_replies("desk", [("TRY 1", "OK -"), ("COMMIT", "OK")])
+    expect teams("other", jobs: ["checkup"]) == "ann"
+  })
+}
+
+test "a TRY that isn't valid text ends the trial too, and no other mistyped request does" {
+  with_ladder(() => {
+    try_chain("desk", 1)
+    expect_replies("desk", [("PREVIEW TRY 2", "ERR args"), ("DROP", "ERR args")])
+    expect teams("desk", "PREVIEW SHOW") == "ann bob cy"
+
+    expect write_bytes("desk", concat([" TRY 2", [0xff, '\n']]), 1s).bytes() == "ERR unknown\n"
+    expect send("desk", "PREVIEW SHOW talk") == "ERR no_trial"
+  })
+}
+
 test "a new COVER forgets the trial and every agreement, and a rejected one forgets nothing" {
   with_ladder(() => {
     agree_to_chain("desk", 1)
