@@ -21,6 +21,8 @@ pub type Desk { session: Session? = none }
 
 pub fn Desk.new() -> Desk { Desk {} }
 
+pub spec fn Desk.has_trial(self) -> Bool { @session is some(session) and session.has_trial() }
+
 // Returns the reply.
 pub fn Desk.run(edit self, request: SessionRequest) -> Text {
   // Only a COMMIT writes, and only for this connection's session.
@@ -78,6 +80,7 @@ pub fn Desk.run(edit self, request: SessionRequest) -> Text {
     @session is some(session) and session.is_trying(number)
   }
 
+  claim if fails and request is :try_chain(_) { not @has_trial() }
   claim if succeeds and request is :commit { commit returned _ }
 
   now = minute_of(Clock.now())

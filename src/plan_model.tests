@@ -148,6 +148,13 @@ fn Planner.try_offer(edit self, number: Int) -> Text {
   "OK {list_word(notes.waiting(asks))}"
 }
 
+fn Planner.mistype_try(edit self, edit rng: random.Rng) -> Exchange {
+  @notes = @notes.map(notes => Notebook { ..notes, trial: none })
+  typos = [("TRY 1.", "bad number"), ("TRY -1", "bad number"), ("TRY 1 1", "args"), ("TRY", "args")]
+  (request, reason) = typos[rng.below(typos.size)]
+  Exchange { request, reply: "ERR {reason}" }
+}
+
 fn Planner.keep(edit self) -> Text {
   notes = @notes else fail refusal("no_trial")
   _ = @outcome(notes)
@@ -241,7 +248,7 @@ pub fn Planner.step(edit self, edit rng: random.Rng) -> List<Exchange> {
     return @search(rng.choice(open) else job)
   }
 
-  match rng.below(29) {
+  match rng.below(30) {
     0..=3 => @search(job)
     4 | 23 | 24 => [exchange("TRY {who}", () => @try_offer(who))]
     5 => [exchange("KEEP", () => @keep())]
@@ -260,6 +267,7 @@ pub fn Planner.step(edit self, edit rng: random.Rng) -> List<Exchange> {
       + [exchange("COMMIT", () => @commit())]
     15..=19 => @disturb(who, job, edit rng)
     20..=22 => @retime(job, edit rng)
+    29 => [@mistype_try(edit rng)]
     else => [exchange("AGREE {who}", () => @agree(who))]
   }
 }

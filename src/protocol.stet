@@ -95,6 +95,9 @@ pub fn parse(line: [u8]) -> Request {
   }
 }
 
+// The rest of the line needn't be well formed.
+pub fn is_try(line: [u8]) -> Bool { line.words().first() is some(word) and word == "TRY" }
+
 fn parse_query(words: [Str]) -> Query {
   match words {
     ["INTERPRETERS"] => :interpreters

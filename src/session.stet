@@ -48,6 +48,8 @@ spec fn Session.spares_decliners(self, chain: Chain) -> Bool {
   every move in chain.moves { not @declined.rules_out(move.interpreter, move.takes) }
 }
 
+pub spec fn Session.has_trial(self) -> Bool { @trial is not none }
+
 // The chain that's being tried is the one that was offered with this number.
 pub spec fn Session.is_trying(self, number: Int) -> Bool {
   @cursor is some(cursor) and any offer in cursor.offers {

@@ -84,6 +84,9 @@ pub fn send_goodbye(socket: net.Conn, reason: listener.EndReason) {
 }
 
 fn respond(edit desk: Desk, line: [u8], settings: Settings) -> Text {
+  // Whatever a TRY is refused for, no earlier chain is left to be kept or committed in its place.
+  claim if fails and protocol.is_try(line) { not desk.has_trial() }
+
   match protocol.parse(line) {
     :query(query) => queries.run(database.state(), query)
     :session(request) => desk.run(request)
