@@ -53,8 +53,9 @@ None.
 - A decline of one job goes by the job's name, so it still holds if that job is given a new time, or is
   canceled and added again.
 - A declined move breaks its chain even if a later chain would take the person off that job again.
-- A TRY that fails leaves no chain being tried, even if it gets `ERR broken`. A KEEP or a DROP that fails
-  changes nothing.
+- Any refused line whose first word is `TRY` leaves no chain being tried, even if it's malformed or gets
+  `ERR broken`. The search, plan, agreements and declines stay. `try 2` and `TRY2` are unknown commands, and
+  change nothing, like a KEEP or a DROP that fails.
 - `ERR broken` comes before any other refusal of a well-formed request. Next, COMMIT says who has yet to
   agree, and only then what's wrong with the chain that's being tried.
 - A chain that's broken only by a rule is ok again once it keeps that rule. One that was found after a

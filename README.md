@@ -125,7 +125,7 @@ A request is one line of words, and the first has to be `AUTH token`. A name has
 |-|-|
 | `COVER job depth` | Opens this connection's session, for chains of up to `depth` moves. It searches the roster as it is now, so send it again to see later changes. |
 | `FETCH count` | `OK n end` or `OK n more length`, followed by n numbered chains. With `more`, every chain shorter than `length` has been offered. A hard search returns fewer than `count` after a second or so, perhaps none, and the next FETCH goes on with it. |
-| `TRY number` | Checks a chain against the current roster, and replies with who has yet to agree. |
+| `TRY number` | Checks a chain against the current roster, and replies with who has yet to agree. A TRY that's refused, even for a typo, leaves no chain being tried. |
 | `PREVIEW request` | Answers a reading request as if that chain had been applied. |
 | `CALLS` | Lists each person whose jobs would end up different, as `name gains loses agreed\|waiting`, in order of their first move. |
 | `AGREE interpreter` | Records that they agree to their line of CALLS, and replies with who still has to agree. |
@@ -182,6 +182,7 @@ These rely on the store library doing what it says, and they say what happens if
 - Declines last for the session. They carry over to a new COVER of the same job, and from the first KEEP to any COVER.
 - The people who could fill a seat are ranked by how many of the job's clients prefer them. That the chains follow this order, with ties by name, is only tested.
 - TRY picks a chain that the search has found and given that number. That it's the one that FETCH showed, and that no number is used twice in a search, is only tested.
+- A refused TRY leaves no chain being tried. If it couldn't be parsed, the rest of the session stays as it was. Telling that a line is a TRY is only tested.
 - KEEP adds just the chain that's being tried to the end of the plan, and DROP does that too, but removes just one chain for the vacancy that it names. Both end the search. A DROP is refused only if no kept chain is for that vacancy, and then it changes nothing. An accepted COMMIT or CLOSE discards the plan, and no other request changes it. It never has over 16 chains.
 - Only AGREE records an agreement, and only for the person whom it names. They agree to what the plan and any chain that's being tried would change for them, going by the jobs as TRY saw them.
 - A COVER forgets every agreement until the first KEEP. From then on, it leaves them as they were.

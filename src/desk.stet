@@ -80,8 +80,10 @@ pub fn Desk.run(edit self, request: SessionRequest) -> Text {
     @session is some(session) and session.is_trying(number)
   }
 
-  claim if fails and request is :try_chain(_) { not @has_trial() }
   claim if succeeds and request is :commit { commit returned _ }
+
+  // A refused TRY leaves no chain being tried, and no refused request picks one.
+  claim if fails and @has_trial() { (old self).has_trial() and request is not :try_chain(_) }
 
   now = minute_of(Clock.now())
   match request {
@@ -145,6 +147,12 @@ pub fn Desk.run(edit self, request: SessionRequest) -> Text {
   }
 
   "OK"
+}
+
+pub fn Desk.end_trial(edit self) {
+  claim identical(@session, (old @session).map(session => session.without_trial()))
+
+  if edit @session is some(session) { session.end_trial() }
 }
 
 fn Desk.open_session(edit self) -> edit Session fails Rejection {

@@ -50,6 +50,8 @@ spec fn Session.spares_decliners(self, chain: Chain) -> Bool {
 
 pub spec fn Session.has_trial(self) -> Bool { @trial is not none }
 
+pub spec fn Session.without_trial(self) -> Session { Session { ..self, trial: none } }
+
 // The chain that's being tried is the one that was offered with this number.
 pub spec fn Session.is_trying(self, number: Int) -> Bool {
   @cursor is some(cursor) and any offer in cursor.offers {
@@ -163,6 +165,8 @@ pub fn Session.try_chain(edit self, number: Int, roster: Roster, now: Minute) ->
   @trial = Trial { chain, calls }
   calls
 }
+
+pub fn Session.end_trial(edit self) { @trial = none }
 
 // ## The plan
 
