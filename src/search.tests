@@ -1,7 +1,9 @@
 // Days on which a search could try a great many chains that lead nowhere.
+import random
 import ./cursor { Cursor }
 import ./draft { Draft }
 import ./helpers { now, roster_after }
+import ./model { span_words }
 
 // The built server does this much in well under a second.
 const quick = 5_000_000
@@ -18,6 +20,11 @@ fn quick_chains(requests: [Text], vacancy: Name, depth: Depth, count: Int) -> Li
 
 fn booking(job: Str, terms: Str, person: Str) -> List<Text> {
   ["JOB {job} kim {terms}", "ASSIGN {job} {person}"]
+}
+
+// Names decide the order in which people are tried, so each begins with any letter.
+fn draw_name(edit rng: random.Rng, ending: Str) -> Text {
+  "{Char(u8('a' + rng.below(26)))}.{ending}"
 }
 
 // ## Everyone is booked next to the vacancy
@@ -49,4 +56,55 @@ test "those people don't hide a long chain of specialists" {
 
   expect quick_chains(requests, "v", 7, 2)
     == ["r0:v:s1 r1:s1:s2 r2:s2:s3 r3:s3:s4 r4:s4:s5 r5:s5:s6 r6:s6:-"]
+}
+
+// Draws a job on one side of the vacancy, too close to it for anyone who needs 10 minutes of rest.
+// All those on one side overlap.
+fn draw_neighbor(edit rng: random.Rng, place: Str, vacancy: (Int, Int), is_after: Bool) -> Text {
+  (gap, minutes) = (rng.below(if place == "court" { 10 } else { 40 }), 45 + rng.below(16))
+  start = if is_after { vacancy.1 + gap } else { vacancy.0 - gap - minutes }
+  "{place} {span_words(start, start + minutes)}"
+}
+
+test "a search is quick whenever everyone who could help is booked too close to the vacancy" {
+  set_time_limit(120s)
+  var rng = random.new(each(0..40))
+  (start, is_long, is_after) = (8 * 60 + rng.below(600), rng.below(2) == 0, rng.below(2) == 0)
+  vacancy = (start, start + 30 + rng.below(31) + if is_long { 90 } else { 0 })
+  var requests: List<Text> = ["JOB v kim court {span_words(vacancy.0, vacancy.1)} asl"]
+
+  // Some of the crowd are booked on both sides. A bystander needs no rest, but lacks the skill.
+  requests.push("INTERPRETER bystander bsl 0")
+  for i in 0..10 + rng.below(30) {
+    (name, place) = (draw_name(edit rng, "{i}"), if rng.below(2) == 0 { "court" } else { "clinic" })
+    requests.push("INTERPRETER {name} asl {10 + rng.below(21)}")
+    for side in [is_after, not is_after].first_items(1 + rng.below(2)) {
+      terms = draw_neighbor(edit rng, place, vacancy, side)
+      requests.append(booking("{name}.{side}", "{terms} asl", name))
+    }
+  }
+
+  // One of a pair's seats is easy to fill.
+  var moves = List<Text>()
+  if is_long {
+    requests.push("INTERPRETER spare asl 15")
+    moves.push("spare:v:-")
+  }
+
+  // The only way to fill the last seat is by these specialists, if there are any.
+  specialists = rng.below(8)
+  for i in 0..specialists {
+    (name, takes) = (draw_name(edit rng, "r{i}"), if i == 0 { "v" } else { "s{i}" })
+    requests.push("INTERPRETER {name} {if i == 0 { "asl" } else { "k{i}" }},k{i + 1} 15")
+    if i + 1 < specialists {
+      terms = draw_neighbor(edit rng, "clinic", vacancy, is_after)
+      requests.append(booking("s{i + 1}", "{terms} k{i + 1}", name))
+    }
+
+    moves.push("{name}:{takes}:{if i + 1 < specialists { "s{i + 1}" } else { "-" }}")
+  }
+
+  offered = quick_chains(requests, "v", 16, 1)
+  expect offered.flat_map(chain => chain.words().map(move => "{move}")).sorted()
+    == if specialists == 0 { [] } else { moves.sorted() }
 }
