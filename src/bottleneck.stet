@@ -1,54 +1,97 @@
 // A lower bound on the length of a vacancy's chains. Without it, a fully booked hour would have the
 // search shuffle everyone in every order before it could say that there's no chain.
 //
-// It looks at just one minute of the vacancy, the busiest. Nobody can work two jobs in that minute,
-// so a seat can only be filled by someone who is free then, or by someone whose own seat is filled
-// in turn. A job's distance is the fewest such moves that reach a free person. This ignores travel
-// and rest between the jobs that someone is on, which can only add moves.
+// It looks at just one group of jobs, which has the vacancy, and of which nobody can work two. A
+// seat in the group can only be filled by someone who has none of its jobs, and so is free, or by
+// someone whose own seat is filled in turn. A job's distance is the fewest such moves that reach a
+// free person. This ignores the other jobs that are in someone's way, which can only add moves.
 import ./candidates { Pool }
+import ./chains { Move }
 import ./jobs { Job }
-import ./roster { Interpreter }
 import ./spans { Minute, Span }
 import ./values { Depth, Name }
 
 pub type Bottleneck {
-  pub readonly fewest_moves: Int,
-  // For each job in that minute. One that's past the depth is depth + 1.
+  pub readonly fewest_moves: Int,  // In any chain that has the moves that have been counted.
+
+  // For each job in the group. One that's past the depth is depth + 1.
   distances: Map<Name, Int>,
-  busy_with: Map<Name, Name>,  // The job that each interpreter has in that minute, if any.
+
+  // The moves that it takes to release each interpreter. Most free people have no entry.
+  costs: Map<Name, Int>,
 }
 
-pub fn Bottleneck.new(pool: Pool, vacancy: Name, depth: Depth) -> Bottleneck {
-  target = pool.job(vacancy)
-  minute = busiest_minute(pool, target.span)
-  var running = Map.of_pairs([(vacancy, target)]), busy_with = Map<Name, Name>()
+// The group's first job is the vacancy. `could_take` gets a person's position in the pool, and a
+// job's in the group.
+pub fn Bottleneck.new(
+  pool: Pool,
+  group: [(Name, Job)],
+  depth: Depth,
+  could_take: fn(Int, Int) -> Bool,
+) -> Bottleneck {
+  var positions = Map<Name, Int>()
+  for position, (_, job) in group {
+    for name in job.team { positions[name] = position }
+  }
+
+  busy_with = pool.interpreters.map(((name, _)) => positions.get(name))
+  var distances = measure_distances(group.size, busy_with, depth, could_take)
+  var fewest_moves = distances[0], costs = Map<Name, Int>()
+
+  // Nobody can help to fill both of a pair's seats, so one seat has to do without whoever is
+  // hardest to spare. Both are measured as that one is, and the moves that this person saves are
+  // taken off the total once and added to their cost.
+  if group[0].1.open_seats() == 2 and fewest_moves <= depth {
+    options = shortest_way(distances, busy_with, could_take).map(spared => {
+      longer = measure_distances(group.size, busy_with, depth, (person, job) => {
+        person != spared and could_take(person, job)
+      })
+
+      (spared, longer)
+    })
+
+    (scarcest, without) = options.max_by(option => option.1[0]) else panic("a way has a move")
+    saving = without[0] - distances[0]
+    costs[pool.interpreters[scarcest].0] = saving
+    distances = List.filled_by(group.size, job => min(distances[job] + saving, without[job]))
+    fewest_moves += without[0]
+  }
+
+  for name, job in positions { costs.get_or_insert(name, 0) += distances[job] }
+  Bottleneck {
+    fewest_moves,
+    distances: Map.of_pairs(List.filled_by(group.size, job => (group[job].0, distances[job]))),
+    costs,
+  }
+}
+
+// The group is the jobs that are under way in the vacancy's busiest minute.
+pub fn Bottleneck.at_busiest_minute(pool: Pool, vacancy: Name, depth: Depth) -> Bottleneck {
+  var group: List<(Name, Job)> = [(vacancy, pool.job(vacancy))], names = Set.of([vacancy])
+  minute = busiest_minute(pool, group[0].1.span)
   for (name, _) in pool.interpreters {
-    for (job_name, job) in pool.roster.jobs_during(name, Span { start: minute, end: minute + 1 }) {
-      busy_with[name] = job_name
-      running[job_name] = job
+    for running in take pool.roster.jobs_during(name, Span { start: minute, end: minute + 1 }) {
+      if names.add(running.0) { group.push(running) }
     }
   }
 
-  free = pool.interpreters.filter(((name, _)) => not busy_with.has(name))
-  distances = measure_distances(pool, running, busy_with, free, depth)
-
-  // Each open seat needs a free person of its own.
-  open_seats = target.open_seats()
-  useful = free.count(((name, interpreter)) => {
-    running.any((job_name, job) => pool.is_eligible(name, interpreter, job_name, job))
+  Bottleneck(pool, group, depth, (person, job) => {
+    (name, interpreter) = pool.interpreters[person]
+    pool.is_eligible(name, interpreter, group[job].0, group[job].1)
   })
-
-  fewest_moves = if useful < open_seats { depth + 1 } else { open_seats * distances[vacancy] }
-  Bottleneck { fewest_moves, distances, busy_with }
 }
 
-// A chain has at least `fewest_moves` plus the detours of its moves, and no detour is negative.
-// It's 0 for a move that gets one step closer to a free person.
-pub fn Bottleneck.detour(self, interpreter: Name, job_name: Name) -> Int {
-  before = @distances.get(job_name) else return 1
-  after = if @busy_with.get(interpreter) is some(given_up) { @distances[given_up] } else { 0 }
-  1 + after - before
+// What the move adds to `fewest_moves`, which is never negative. It's 0 for one that gets a step
+// closer to a free person. A seat outside the group counts when it opens, and not when it's filled.
+pub fn Bottleneck.detour(self, move: Move) -> Int {
+  outside = move.leaves.count(job_name => not @distances.has(job_name))
+  distance = @distances.get(move.takes) else return outside
+  outside + 1 + (@costs.get(move.interpreter) else 0) - distance
 }
+
+pub fn Bottleneck.count(edit self, move: Move) { @fewest_moves += @detour(move) }
+
+pub fn Bottleneck.forget(edit self, move: Move) { @fewest_moves -= @detour(move) }
 
 fn busiest_minute(pool: Pool, span: Span) -> Minute {
   var booked = List.filled(span.minutes(), 0)
@@ -65,27 +108,44 @@ fn busiest_minute(pool: Pool, span: Span) -> Minute {
 
 // Works outward from the free people, one move at a time.
 fn measure_distances(
-  pool: Pool,
-  running: Map<Name, Job>,
-  busy_with: Map<Name, Name>,
-  free: List<(Name, Interpreter)>,
+  job_count: Size,
+  busy_with: [Int?],
   depth: Depth,
-) -> Map<Name, Int> {
-  var distances = Map.of(running.keys(), name => (name, depth + 1)), available = copy free
+  could_take: fn(Int, Int) -> Bool,
+) -> List<Int> {
+  var distances = List.filled(job_count, depth + 1)
   for distance in 1..=depth {
-    for job_name, job in running {
-      if distances[job_name] < distance { continue }
-      if available.any(
-        ((name, interpreter)) => pool.is_eligible(name, interpreter, job_name, job)
-      ) {
-        distances[job_name] = distance
+    available = released_by(distance - 1, distances, busy_with)
+    if available.is_empty() { break }
+    for job in 0..job_count {
+      if distances[job] > distance and available.any(person => could_take(person, job)) {
+        distances[job] = distance
       }
     }
-
-    available = pool.interpreters.filter(((name, _)) => {
-      busy_with.get(name) is some(job_name) and distances[job_name] == distance
-    })
   }
 
   distances
+}
+
+// Returns the people whom it takes just this many moves to release.
+fn released_by(moves: Int, distances: [Int], busy_with: [Int?]) -> List<Int> {
+  List
+    .filled_by(busy_with.size, person => person)
+    .filter(person => (busy_with[person].map(job => distances[job]) else 0) == moves)
+}
+
+// Returns the people who move on one of the shortest ways from the vacancy to a free person.
+fn shortest_way(
+  distances: [Int],
+  busy_with: [Int?],
+  could_take: fn(Int, Int) -> Bool,
+) -> List<Int> {
+  var way = List<Int>(), job = 0
+  loop {
+    person = released_by(distances[job] - 1, distances, busy_with)
+        .first_where(person => could_take(person, job))
+      else panic("someone gave it its distance")
+    way.push(person)
+    job = busy_with[person] else return way
+  }
 }

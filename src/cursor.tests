@@ -164,6 +164,23 @@ test "when too few people are free, even the deepest search ends at once" {
   expect cursor.fetch(100, plenty).is_empty() and cursor.search.is_finished()
 }
 
+test "a pair's search ends at once when both seats would need the same person to move" {
+  var lines: List<Text> = [
+    "INTERPRETER ann asl,legal 0",
+    "INTERPRETER bob legal 0",
+    "INTERPRETER cy legal 0",
+    "JOB long - hall @08:00 @10:00 asl",
+    "JOB plea - hall @09:00 @10:00 legal",
+    "ASSIGN plea ann",
+  ]
+  for i in 0..30 {
+    lines.push("INTERPRETER p{i} asl 0")
+    lines.extend(["JOB j{i} - hall @09:00 @10:00 asl", "ASSIGN j{i} p{i}"])
+  }
+
+  expect chains_for(roster_after(lines.map(line => line[..])), "long", 16) == []
+}
+
 test "the deepest search also ends at once when the only free person has declined every job" {
   var cursor = Cursor(Draft(crowded_roster(1), now()), "short", 16)
   for job in ["short", "long"] + List.filled_by(59, i => "j{i + 1}") {

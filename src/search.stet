@@ -24,7 +24,6 @@ pub type Search {
   pub readonly length: Int = 1,  // Every shorter chain has been found.
   seats: List<Name>,
   moves: List<Move> = [],
-  detours: Int = 0,            // The total for those moves.
   choices: List<Choice> = [],  // One for each move, and then one for the seat that's being filled.
   steps: Int = 0,
 }
@@ -43,7 +42,7 @@ pub spec fn Search.may_offer(self, chain: Chain) -> Bool {
 
 pub fn Search.new(take pool: Pool, vacancy: Name, depth: Depth, found_at: Revision) -> Search {
   seats = List.filled(pool.job(vacancy).open_seats(), vacancy)
-  bottleneck = Bottleneck(pool, vacancy, depth)
+  bottleneck = Bottleneck.at_busiest_minute(pool, vacancy, depth)
   Search { pool, bottleneck, vacancy, depth, found_at, seats }
 }
 
@@ -57,7 +56,7 @@ pub fn Search.rule_out(edit self, decline: Decline) {
   while not @moves.is_empty() { @undo_move() }
   @choices.clear()
   @pool.rule_out(decline)
-  @bottleneck = Bottleneck(@pool, @vacancy, @depth)
+  @bottleneck = Bottleneck.at_busiest_minute(@pool, @vacancy, @depth)
 }
 
 // Tries one candidate for one seat, and returns the chain if that completes one. The same moves may
@@ -99,14 +98,14 @@ fn Search.make_move(edit self, take move: Move) {
   proved require @pool.may_move(move.interpreter, move.takes, move.leaves)
 
   @seats.extend(move.leaves)
-  @detours += @bottleneck.detour(move.interpreter, move.takes)
+  @bottleneck.count(move)
   @moves.push(move)
 }
 
 fn Search.undo_move(edit self) {
   move = @moves.pop() else panic("there's a move to undo")
   @seats.truncate(@seats.size - move.leaves.size)
-  @detours -= @bottleneck.detour(move.interpreter, move.takes)
+  @bottleneck.forget(move)
 }
 
 // Returns none if the move would make the chain too long, or clashes with an earlier one.
@@ -114,9 +113,10 @@ fn Search.move_onto(self, job_name: Name, candidate: Candidate) -> Move? {
   name = candidate.interpreter
   opened = candidate.clashes.count(other => not @has_left(name, other))
   if @seats.size + opened > @length { return none }
-  if @bottleneck.fewest_moves + @detours + @bottleneck.detour(name, job_name) > @length {
-    return none
-  }
+
+  leaves = candidate.clashes.filter(other => not @has_left(name, other))
+  move = Move { interpreter: name, takes: job_name, leaves }
+  if @bottleneck.fewest_moves + @bottleneck.detour(move) > @length { return none }
 
   for earlier in @moves {
     if earlier.interpreter != name { continue }
@@ -124,8 +124,7 @@ fn Search.move_onto(self, job_name: Name, candidate: Candidate) -> Move? {
     if not @pool.roster.can_work_both(one, other, candidate.rest) { return none }
   }
 
-  leaves = candidate.clashes.filter(other => not @has_left(name, other))
-  Move { interpreter: name, takes: job_name, leaves }
+  move
 }
 
 fn Search.has_left(self, name: Name, job_name: Name) -> Bool {

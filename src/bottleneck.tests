@@ -1,0 +1,35 @@
+import ./declines { Declines }
+import ./helpers { now, roster_after }
+import ./model { World }
+
+fn name_of(index: Int) -> Name { Name.of("{index}") else panic("it's a name") }
+
+// Returns how many of the world's chains are just as long as a bottleneck says.
+fn check_bounds(world: World) -> Int {
+  roster = roster_after(world.requests().map(line => line[..]))
+  pool = Pool(Frozen.of(roster), now(), Declines())
+  bottlenecks = [Bottleneck.at_busiest_minute(pool, "0", 4)]
+
+  var exact = 0
+  for steps in world.ranked(world.solutions(4), 0) {
+    for bottleneck in bottlenecks {
+      var counted = copy bottleneck
+      for step in steps {
+        leaves = step.leaves.map(name_of)
+        move = Move { interpreter: name_of(step.who), takes: name_of(step.job), leaves }
+        expect counted.detour(move) >= 0
+        counted.count(move)
+      }
+
+      expect counted.fewest_moves <= steps.size
+      if bottleneck.fewest_moves == steps.size > world.open_seats(0) { exact += 1 }
+    }
+  }
+
+  exact
+}
+
+test "a bottleneck never rules out a chain of the model's, after any of its moves" {
+  set_time_limit(120s)
+  expect List.filled_by(1_000, seed => check_bounds(World(seed))).sum() >= 20
+}
