@@ -1,14 +1,20 @@
 import ./declines { Declines }
 import ./helpers { now, roster_after }
 import ./model { World }
+import ./survey { Survey }
 
 fn name_of(index: Int) -> Name { Name.of("{index}") else panic("it's a name") }
 
 // Returns how many of the world's chains are just as long as a bottleneck says.
 fn check_bounds(world: World) -> Int {
   roster = roster_after(world.requests().map(line => line[..]))
-  pool = Pool(Frozen.of(roster), now(), Declines())
-  bottlenecks = [Bottleneck.at_busiest_minute(pool, "0", 4)]
+  var pool = Pool(Frozen.of(roster), now(), Declines())
+  var bottlenecks: List<Bottleneck> = [Bottleneck.at_busiest_minute(pool, "0", 4)]
+  for hours in 0..4 {
+    var survey = Survey(edit pool, "0", now() + 60 * hours)
+    while not survey.is_finished() { survey.step(edit pool) }
+    bottlenecks.push(survey.bottleneck(pool, 4))
+  }
 
   var exact = 0
   for steps in world.ranked(world.solutions(4), 0) {

@@ -7,17 +7,21 @@ import ./bottleneck { Bottleneck }
 import ./candidates { Candidate, Pool }
 import ./chains { Chain, Move }
 import ./declines { Decline }
+import ./survey { Survey }
 import ./values { Depth, Name, Revision }
 
 // Reading someone's schedule takes about as long as this many steps.
 const steps_per_schedule = 50
+
+// Each one takes memory, and slows every move.
+const max_bottlenecks = 8
 
 // The candidates for one seat, and how many of them have been tried.
 type Choice { job_name: Name, candidates: Frozen<List<Candidate>>, tried: Size = 0 }
 
 pub type Search {
   pub readonly pool: Pool,
-  bottleneck: Bottleneck,
+  bottlenecks: List<Bottleneck>,  // The busiest minute's, and then those that surveys have found.
   pub readonly vacancy: Name,
   depth: Depth,
   pub readonly found_at: Revision,
@@ -26,6 +30,9 @@ pub type Search {
   moves: List<Move> = [],
   choices: List<Choice> = [],  // One for each move, and then one for the seat that's being filled.
   steps: Int = 0,
+  survey: Survey? = none,
+  stuck_since: Int = 0,  // The work that had been done at the last chain or survey.
+  patience: Int = 1,     // Doubles after each survey that doesn't help.
 }
   claim every move in @moves { @pool.may_move(move.interpreter, move.takes, move.leaves) }
   claim every choice in @choices {
@@ -43,7 +50,7 @@ pub spec fn Search.may_offer(self, chain: Chain) -> Bool {
 pub fn Search.new(take pool: Pool, vacancy: Name, depth: Depth, found_at: Revision) -> Search {
   seats = List.filled(pool.job(vacancy).open_seats(), vacancy)
   bottleneck = Bottleneck.at_busiest_minute(pool, vacancy, depth)
-  Search { pool, bottleneck, vacancy, depth, found_at, seats }
+  Search { pool, bottlenecks: [bottleneck], vacancy, depth, found_at, seats }
 }
 
 pub fn Search.is_finished(self) -> Bool { @length > @depth }
@@ -56,13 +63,31 @@ pub fn Search.rule_out(edit self, decline: Decline) {
   while not @moves.is_empty() { @undo_move() }
   @choices.clear()
   @pool.rule_out(decline)
-  @bottleneck = Bottleneck.at_busiest_minute(@pool, @vacancy, @depth)
+  @bottlenecks = [Bottleneck.at_busiest_minute(@pool, @vacancy, @depth)]
+  @survey = none
+  @stuck_since = @work_done()
+  @patience = 1
 }
 
-// Tries one candidate for one seat, and returns the chain if that completes one. The same moves may
-// be found in more than one order.
+// Does a little more, and returns the chain if that completes one. The same moves may be found in
+// more than one order.
 pub fn Search.step(edit self) -> Chain? {
   require not @is_finished()
+  claim if result is some(chain) { @may_offer(chain) }
+
+  if @is_stuck() {
+    @go_on_surveying()
+    return none
+  }
+
+  chain = try @try_candidate()
+  @stuck_since = @work_done()
+  chain
+}
+
+// ## Filling seats
+
+fn Search.try_candidate(edit self) -> Chain? {
   claim if result is some(chain) { @may_offer(chain) }
 
   @steps += 1
@@ -98,14 +123,14 @@ fn Search.make_move(edit self, take move: Move) {
   proved require @pool.may_move(move.interpreter, move.takes, move.leaves)
 
   @seats.extend(move.leaves)
-  @bottleneck.count(move)
+  for edit bottleneck in @bottlenecks { bottleneck.count(move) }
   @moves.push(move)
 }
 
 fn Search.undo_move(edit self) {
   move = @moves.pop() else panic("there's a move to undo")
   @seats.truncate(@seats.size - move.leaves.size)
-  @bottleneck.forget(move)
+  for edit bottleneck in @bottlenecks { bottleneck.forget(move) }
 }
 
 // Returns none if the move would make the chain too long, or clashes with an earlier one.
@@ -116,7 +141,7 @@ fn Search.move_onto(self, job_name: Name, candidate: Candidate) -> Move? {
 
   leaves = candidate.clashes.filter(other => not @has_left(name, other))
   move = Move { interpreter: name, takes: job_name, leaves }
-  if @bottleneck.fewest_moves + @bottleneck.detour(move) > @length { return none }
+  if @bottlenecks.any(bound => bound.fewest_moves + bound.detour(move) > @length) { return none }
 
   for earlier in @moves {
     if earlier.interpreter != name { continue }
@@ -129,4 +154,39 @@ fn Search.move_onto(self, job_name: Name, candidate: Candidate) -> Move? {
 
 fn Search.has_left(self, name: Name, job_name: Name) -> Bool {
   @moves.any(move => move.interpreter == name and move.leaves.has(job_name))
+}
+
+// ## Finding more bottlenecks
+
+// A survey reads everyone's schedule for each job in its group, and may not help. So it waits until
+// about that much work has found no chain, and an ordinary search doesn't pay for one.
+fn Search.is_stuck(self) -> Bool {
+  people = @pool.interpreters.size
+  @work_done() - @stuck_since > @patience * people * people * steps_per_schedule
+}
+
+// A survey looks around the job that the search is stuck on.
+fn Search.go_on_surveying(edit self) {
+  @steps += @pool.interpreters.size
+  edit survey = @survey else {
+    stuck_on = @pool.job(@choices.last()?.job_name else @vacancy)
+    @survey = Survey(edit @pool, @vacancy, stuck_on.span.start)
+    return
+  }
+
+  if not survey.is_finished() { return survey.step(edit @pool) }
+
+  var found = survey.bottleneck(@pool, @depth)
+  for move in @moves { found.count(move) }
+  @survey = none
+  @stuck_since = @work_done()
+
+  // It's only worth keeping if it gets the search out of where it is.
+  if found.fewest_moves > @length {
+    if @bottlenecks.size == max_bottlenecks { _ = @bottlenecks.remove(1) }
+    @bottlenecks.push(found)
+    @patience = 1
+  } else {
+    @patience *= 2
+  }
 }
