@@ -108,3 +108,35 @@ test "a search is quick whenever everyone who could help is booked too close to 
   expect offered.flat_map(chain => chain.words().map(move => "{move}")).sorted()
     == if specialists == 0 { [] } else { moves.sorted() }
 }
+
+// ## A long job, and someone who can't leave their day for it
+
+const day_times = [
+  "@09:00 @10:00",
+  "@10:15 @11:15",
+  "@11:30 @12:30",
+  "@12:45 @13:45",
+  "@14:00 @15:00",
+  "@15:15 @16:15",
+]
+
+test "a long job's chain comes quickly, whichever of Ann's jobs nobody else can work" {
+  set_time_limit(120s)
+  tactile_job = each(0..6)
+  var requests: List<Text> = [
+    "INTERPRETER ann asl,legal,tactile 15",
+    "INTERPRETER bea asl,legal 15",
+    "INTERPRETER cy asl,legal 15",
+  ]
+  for i in 0..100 { requests.push("INTERPRETER p{i} asl 15") }
+  requests.append(booking("trial", "court @09:00 @17:00 legal", "cy"))
+  for i, times in day_times {
+    skill = if i == tactile_job { "tactile" } else { "asl" }
+    requests.append(booking("ann{i + 1}", "court {times} {skill}", "ann"))
+    requests.append(booking("bea{i + 1}", "court {times} asl", "bea"))
+  }
+
+  by_p0 = "p0:bea1:- p0:bea2:- p0:bea3:- p0:bea4:- p0:bea5:- p0:bea6:-"
+  expect quick_chains(requests, "trial", 7, 1)
+    == ["bea:trial:bea1,bea2,bea3,bea4,bea5,bea6 {by_p0}"]
+}
