@@ -68,7 +68,7 @@ fn draw_neighbor(edit rng: random.Rng, place: Str, vacancy: (Int, Int), is_after
 
 test "a search is quick whenever everyone who could help is booked too close to the vacancy" {
   set_time_limit(120s)
-  var rng = random.new(each(0..40))
+  var rng = random.new(each(0..100))
   (start, is_long, is_after) = (8 * 60 + rng.below(600), rng.below(2) == 0, rng.below(2) == 0)
   vacancy = (start, start + 30 + rng.below(31) + if is_long { 90 } else { 0 })
   var requests: List<Text> = ["JOB v kim court {span_words(vacancy.0, vacancy.1)} asl"]
@@ -139,4 +139,72 @@ test "a long job's chain comes quickly, whichever of Ann's jobs nobody else can 
   by_p0 = "p0:bea1:- p0:bea2:- p0:bea3:- p0:bea4:- p0:bea5:- p0:bea6:-"
   expect quick_chains(requests, "trial", 7, 1)
     == ["bea:trial:bea1,bea2,bea3,bea4,bea5,bea6 {by_p0}"]
+}
+
+// Returns the terms of a day's jobs, which last half an hour and fall within the vacancy.
+fn draw_day(edit rng: random.Rng, start: Int, jobs: Int) -> List<Text> {
+  List.filled_by(jobs, i => {
+    begins = start + 60 * i + rng.below(10)
+    "court {span_words(begins, begins + 30)}"
+  })
+}
+
+// Returns the requests for someone who could take the vacancy, if only their jobs could be covered.
+fn draw_stuck_person(edit rng: random.Rng, name: Str, start: Int) -> List<Text> {
+  (day, rare) = (draw_day(edit rng, start, 3 + rng.below(6)), "rare.{name}")
+  (hard, other) = (rng.below(day.size - 1), draw_name(edit rng, "{name}.other"))
+  var requests: List<Text> = ["INTERPRETER {name} legal,{rare} 15"]
+  var rare_jobs: List<Int> = [hard + 1]
+  match rng.below(5) {
+    0 => {}  // Nobody else has the skill.
+    1 => requests.extend(["INTERPRETER {other} {rare} 15", "ABSENT {other} @00:00 @23:59"])
+    2 => {
+      // Someone has, but is stuck in turn.
+      requests.push("INTERPRETER {other} {rare},rare.{other} 15")
+      requests.append(booking(other, "{day[hard + 1]} rare.{other}", other))
+    }
+    3 => {
+      // Someone has, and could work either of two such jobs, but needs too much rest for both.
+      requests.push("INTERPRETER {other} {rare} 60")
+      rare_jobs.push(hard)
+    }
+    else => for i in 0..12 {
+      // Many have, and they're all booked then.
+      requests.push("INTERPRETER {other}{i} {rare} 15")
+      requests.append(booking("{other}{i}", "{day[hard + 1]} {rare}", "{other}{i}"))
+    }
+  }
+
+  for i, terms in day {
+    requests.append(
+      booking("{name}.{i}", "{terms} {if rare_jobs.has(i) { rare } else { "-" }}", name)
+    )
+  }
+
+  requests
+}
+
+test "a search for a long job is quick whenever some candidates have a job that they can't leave" {
+  set_time_limit(120s)
+  var rng = random.new(each(0..100))
+  start = 7 * 60 + rng.below(360)
+  var requests: List<Text> = ["INTERPRETER partner legal 15"]
+  requests.append(booking("v", "court {span_words(start, start + 600)} legal", "partner"))
+  free = List.filled_by(20 + rng.below(40), i => draw_name(edit rng, "p{i}")).sorted()
+  for name in free { requests.push("INTERPRETER {name} asl 15") }
+  for i in 0..1 + rng.below(3) {
+    requests.append(draw_stuck_person(edit rng, draw_name(edit rng, "stuck{i}"), start))
+  }
+
+  // On most days, there's someone whose jobs any free person could take.
+  var expected = List<Text>()
+  if rng.below(4) > 0 {
+    (name, day) = (draw_name(edit rng, "able"), draw_day(edit rng, start, 1 + rng.below(10)))
+    requests.push("INTERPRETER {name} asl,legal 15")
+    jobs = List.filled_by(day.size, i => "job{i}")
+    for i, job in jobs { requests.append(booking(job, "{day[i]} asl", name)) }
+    expected.push("{name}:v:{jobs.join(",")} {jobs.map(job => "{free[0]}:{job}:-").join(" ")}")
+  }
+
+  expect quick_chains(requests, "v", 16, 1) == expected
 }
