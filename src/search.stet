@@ -3,6 +3,12 @@
 // The vacancy's open seats start a queue. Each move fills the next seat in the queue, and adds the
 // seats that its interpreter gives up, so a chain is complete when it has as many moves as seats.
 // The search is depth first, and is run again for each length, so it holds one chain at a time.
+//
+// Two things keep it from trying every way to begin a chain that can't be finished. Bottlenecks
+// rule out the moves that would make it too long. And a seat that has often been a dead end is
+// filled out of turn, so that it fails before the easy seats have been filled in every way. That
+// only shows whether the chain can be finished. If it can, the search goes back and takes the seats
+// in turn, which is what gives the chains their order.
 import ./bottleneck { Bottleneck }
 import ./candidates { Candidate, Pool }
 import ./chains { Chain, Move }
@@ -17,7 +23,13 @@ const steps_per_schedule = 50
 const max_bottlenecks = 8
 
 // The candidates for one seat, and how many of them have been tried.
-type Choice { job_name: Name, candidates: Frozen<List<Candidate>>, tried: Size = 0 }
+type Choice {
+  job_name: Name,
+  candidates: Frozen<List<Candidate>>,
+  seat: Int,              // Where it was in the queue, before it was swapped to the front.
+  completed_before: Int,  // The search's `completed` when it came to this seat.
+  tried: Size = 0,
+}
 
 pub type Search {
   pub readonly pool: Pool,
@@ -30,6 +42,8 @@ pub type Search {
   moves: List<Move> = [],
   choices: List<Choice> = [],  // One for each move, and then one for the seat that's being filled.
   steps: Int = 0,
+  completed: Int = 0,                 // How often every seat has been filled.
+  dead_ends: Map<Name, Int> = Map(),  // How often no candidate for each job has led to that.
   survey: Survey? = none,
   stuck_since: Int = 0,  // The work that had been done at the last chain or survey.
   patience: Int = 1,     // Doubles after each survey that doesn't help.
@@ -60,8 +74,7 @@ pub fn Search.work_done(self) -> Int { @steps + @pool.schedules_read * steps_per
 
 // Goes back to the start of the current length, so some chains will be found again.
 pub fn Search.rule_out(edit self, decline: Decline) {
-  while not @moves.is_empty() { @undo_move() }
-  @choices.clear()
+  @go_back_to(0)
   @pool.rule_out(decline)
   @bottlenecks = [Bottleneck.at_busiest_minute(@pool, @vacancy, @depth)]
   @survey = none
@@ -92,14 +105,12 @@ fn Search.try_candidate(edit self) -> Chain? {
 
   @steps += 1
   position = @moves.size
-  if @choices.size == position {
-    job_name = @seats[position]
-    @choices.push(Choice { job_name, candidates: @pool.candidates(job_name) })
-  }
+  if @choices.size == position { @open_choice(@hardest_seat()) }
 
   tried = @choices[position].tried
   if tried == @choices[position].candidates.size {
-    _ = @choices.pop()
+    if @choices[position].completed_before == @completed { @dead_ends.increment(@seats[position]) }
+    @close_choice()
     if position == 0 { @length += 1 } else { @undo_move() }
     return none
   }
@@ -109,6 +120,13 @@ fn Search.try_candidate(edit self) -> Chain? {
   @make_move(move)
   if @moves.size < @seats.size { return none }
 
+  @completed += 1
+  if @moves.size == @length and @first_out_of_turn() is some(seat) {
+    @go_back_to(seat)
+    @open_choice(seat)
+    return none
+  }
+
   // A shorter chain was found when that length was searched.
   chain: Chain? = if @moves.size == @length { @chain() } else { none }
   @undo_move()
@@ -117,6 +135,39 @@ fn Search.try_candidate(edit self) -> Chain? {
 
 fn Search.chain(self) -> Chain {
   Chain { vacancy: @vacancy, moves: @moves, found_at: @found_at }
+}
+
+// Returns the open seat with the most dead ends, or the first of them on a tie.
+fn Search.hardest_seat(self) -> Int {
+  hardest = @seats[@moves.size..].find_min_by(job_name => -(@dead_ends.get(job_name) else 0))
+  @moves.size + (hardest else panic("a seat is open"))
+}
+
+fn Search.first_out_of_turn(self) -> Int? {
+  for position, choice in @choices {
+    if choice.seat != position { return position }
+  }
+
+  none
+}
+
+fn Search.open_choice(edit self, seat: Int) {
+  job_name = @seats[seat]
+  candidates = @pool.candidates(job_name)
+  @choices.push(Choice { job_name, candidates, seat, completed_before: @completed })
+  @seats.swap(@moves.size, seat)
+}
+
+fn Search.close_choice(edit self) {
+  choice = @choices.pop() else panic("there's a choice to close")
+  @seats.swap(@moves.size, choice.seat)
+}
+
+// Keeps just this many moves, and their choices.
+fn Search.go_back_to(edit self, position: Size) {
+  while @moves.size > position or @choices.size > position {
+    if @choices.size > @moves.size { @close_choice() } else { @undo_move() }
+  }
 }
 
 fn Search.make_move(edit self, take move: Move) {
