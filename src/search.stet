@@ -210,10 +210,12 @@ fn Search.has_left(self, name: Name, job_name: Name) -> Bool {
 // ## Finding more bottlenecks
 
 // A survey reads everyone's schedule for each job in its group, and may not help. So it waits until
-// about that much work has found no chain, and an ordinary search doesn't pay for one.
+// about that much work has found no chain, and an ordinary search doesn't pay for one. The size of
+// the group is a generous guess.
 fn Search.is_stuck(self) -> Bool {
   people = @pool.interpreters.size
-  @work_done() - @stuck_since > @patience * people * people * steps_per_schedule
+  group_size = min(people, 4 * @dead_ends.size + 32)
+  @work_done() - @stuck_since > @patience * group_size * people * steps_per_schedule
 }
 
 // A survey looks around the job that the search is stuck on.
