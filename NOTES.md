@@ -34,6 +34,9 @@ None.
 - If a job clashes with one that the person is on and with one that they left, `ERR clash` names the
   one that they're on.
 - A chain never takes someone off a job that has begun. A vacancy can be covered until it ends.
+- The first chain, or the end, comes within five seconds of a COVER when everyone is booked just before or
+  after the vacancy, or when a candidate for a long job has one that nobody else can work. README.md says
+  what can still be slow.
 - Among chains of one length, each seat in turn goes first to whoever more of that job's clients prefer,
   and then by name. A preference never makes a longer chain come first.
 - A schedule has changed if the interpreter gained or lost any job, or had an absence set or cleared,

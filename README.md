@@ -155,6 +155,15 @@ Someone who comes off a job that has begun, by CANCEL, UNASSIGN, ABSENT or an ex
 
 A rejected request gets `ERR reason details` and changes nothing in the roster. src/rejection.stet explains each reason. After `ERR stale`, send COVER again. The server closes the connection after `ERR auth`, `ERR bad line` and `ERR down`. After AUTH, a blank line or an unknown command gets `ERR unknown`, and the connection stays open. After `ERR down` or no reply, a write may or may not have been saved, or may still be on its way to the disk, so wait a moment and look before you send it again.
 
+## When a search is slow
+A search usually answers within a second, even if everyone is booked around the vacancy, or some candidates have a job that nobody else can work. These can still take minutes:
+- A long job on a day when nearly everyone is busy, if its shortest chain has more than about ten moves, or it has none.
+- A time when everyone is booked, and the only people who could get free have several jobs in the way.
+- Getting to `end` at a high depth, after the short chains have been offered.
+- Over a thousand people who are all booked around the vacancy. 2,000 with one job each take about six seconds.
+
+FETCH then keeps saying `OK 0 more length`, which means that every shorter chain has been offered. If one of that length would take too many phone calls, stop there, and use a lower depth next time. Otherwise, give the search less to try: DECLINE the people who won't move, or ASSIGN one of a pair's seats and send COVER again. You can also add someone who is free, or UNASSIGN a job that's in the way and cover it separately, which leaves that job open meanwhile.
+
 ## What's proved
 These rely on the store library doing what it says, and they say what happens if a request is accepted. Some steps around all of them are only tested: parsing the request, handing it to the proved code with the current minute and the connection's session, and writing the reply.
 
@@ -183,7 +192,7 @@ These rely on the store library doing what it says, and they say what happens if
 - The people who could fill a seat are ranked by how many of the job's clients prefer them. That the chains follow this order, with ties by name, is only tested.
 - TRY picks a chain that the search has found and given that number. That it's the one that FETCH showed, and that no number is used twice in a search, is only tested.
 - A refused TRY leaves no chain being tried. If it couldn't be parsed, the rest of the session stays as it was. Telling that a line is a TRY is only tested.
-- KEEP adds just the chain that's being tried to the end of the plan, and DROP does that too, but removes just one chain for the vacancy that it names. Both end the search. A DROP is refused only if no kept chain is for that vacancy, and then it changes nothing. An accepted COMMIT or CLOSE discards the plan, and no other request changes it. It never has over 16 chains.
+- KEEP adds just the chain that's being tried to the end of the plan, and DROP does that too, but removes just one chain for the vacancy that it names. Both end the search. A well-formed DROP is refused only if no kept chain is for that vacancy, and then it changes nothing. An accepted COMMIT or CLOSE discards the plan, and no other request changes it. It never has over 16 chains.
 - Only AGREE records an agreement, and only for the person whom it names. They agree to what the plan and any chain that's being tried would change for them, going by the jobs as TRY saw them.
 - A COVER forgets every agreement until the first KEEP. From then on, it leaves them as they were.
 - Its cache of who could fill each seat never holds over 200,000 names.
@@ -194,6 +203,7 @@ These rely on the store library doing what it says, and they say what happens if
 ## What's only tested
 - That valid requests, such as an overrun, are accepted. The commands and the listings of jobs are compared with a plain model.
 - That the cursor offers every chain once and none that breaks a wait, shortest first and then by preference, and that each one can be applied. It's compared with a model that tries every set of moves.
+- That searches are quick when everyone is booked around the vacancy, or a candidate can't leave one of their jobs. Such days are drawn at random with known answers, and test/searches.py times some on the built server.
 - Which kept chains are called broken, which refusal comes first, that COVER searches the roster as the plan would leave it, and the order of CALLS. Random sessions are compared with a plain model of a plan.
 - Parsing and replies, including what CALLS and PREVIEW show.
 - That nothing in a session changes a reply to another coordinator before it's committed.
