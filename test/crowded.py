@@ -47,7 +47,8 @@ def retime_in_a_crowd():
     book(first, ["hall"] * side + [None] * (day + 1) + ["hall"] * side, people=2)
     start = first + side
     load([f"JOB vigil - hall {span(start, day)} -"])
-    load(["ASSIGN vigil p0", "ASSIGN vigil p1"])
+    for person in ("p0", "p1"):  # In turn, since a refusal names the first of the team.
+        load([f"ASSIGN vigil {person}"])
     expect_quickly(f"RETIME vigil {span(start + 1, day)}", "OK 2")
     expect_quickly(f"RETIME vigil {span(start + 2, day)}", f"ERR clash p0 vigil j{start + day + 1}.p0")
     expect_quickly(f"RETIME vigil {span(first, day)}", f"ERR clash p0 vigil j{first}.p0")
