@@ -90,6 +90,7 @@ pub fn Desk.run(edit self, request: SessionRequest) -> Text {
     :cover(vacancy, depth) => {
       roster = database.state()
       @session = prepare(() => Session(roster, vacancy, depth, now, @session))
+      prove @session is some(session) and session.is_searching_for(vacancy)
     }
     :fetch(count) => return fetch(edit @open_session(), count)
     :decline(decline) => {
