@@ -160,7 +160,7 @@ A search usually answers within a second, even if everyone is booked around the 
 - A long job on a day when nearly everyone is busy, if its shortest chain has more than about ten moves, or it has none.
 - A time when everyone is booked, and the only people who could get free have several jobs in the way.
 - Getting to `end` at a high depth, after the short chains have been offered.
-- Over a thousand people who are all booked around the vacancy. 2,000 with one job each take about six seconds.
+- Over a thousand people who are all booked around the vacancy. 2,000 with one job each take five to ten seconds.
 
 FETCH then keeps saying `OK 0 more length`, which means that every shorter chain has been offered. If one of that length would take too many phone calls, stop there, and use a lower depth next time. Otherwise, give the search less to try: DECLINE the people who won't move, or ASSIGN one of a pair's seats and send COVER again. You can also add someone who is free, or UNASSIGN a job that's in the way and cover it separately, which leaves that job open meanwhile.
 
