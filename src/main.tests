@@ -1,27 +1,16 @@
 // These tests run the real main on a simulated network, disk and clock.
 import random
 import tasks
-import time
 import server/scenarios { move_clock, power_loss, set_disk_fault, start, wait, write_bytes }
 import ./helpers { ladder, with_dates }
 import ./model { job_count, World }
 import ./plan_model { Planner }
+import ./scenes {
+  ask, cut_power_and_sign_in, expect_replies, replies_to, restart_with_pair_after, send_all,
+  set_clock, sign_in, teams, with_server,
+}
 
 with scenarios
-
-const token = "0123456789abcdef0123"
-
-fn with_server(scenario: fn()) {
-  scenarios.run(main, settings: ["TOKENS=dana:{token}", "--listen", "127.0.0.1:8090"], scenario)
-}
-
-// Sends a request on the named connection, which stays open. Returns the reply, which is empty if
-// there wasn't one.
-fn send(connection: Str, request: Str) -> Text {
-  write_bytes(connection, "{with_dates(request)}\n", 10s).bytes().utf8_lossy().trim_end()
-}
-
-fn sign_in(connection: Str) { expect send(connection, "AUTH {token}") == "OK dana" }
 
 test "nothing is run without a coordinator's token" {
   with_server(() => {
@@ -31,7 +20,7 @@ test "nothing is run without a coordinator's token" {
     expect reply.is_closed()
 
     sign_in("desk")
-    expect send("desk", "INTERPRETERS") == "OK 0"
+    expect ask("desk", "INTERPRETERS") == "OK 0"
   })
 }
 
@@ -40,7 +29,7 @@ test "only a client that has signed in may stay silent for long" {
     sign_in("desk")
     expect write_bytes("stranger", "", 2m).is_closed()
     wait(3h)
-    expect send("desk", "INTERPRETERS") == "OK 0"
+    expect ask("desk", "INTERPRETERS") == "OK 0"
   })
 }
 
@@ -55,11 +44,9 @@ test "a coordinator's connection is closed after four silent hours" {
 test "confirmed writes survive a power failure" {
   with_server(() => {
     sign_in("before")
-    expect send("before", "INTERPRETER ann asl,legal 15") == "OK"
-    power_loss()
-    start([])
-    sign_in("after")
-    expect send("after", "INTERPRETERS") == "OK 1\nann asl,legal 15"
+    expect ask("before", "INTERPRETER ann asl,legal 15") == "OK"
+    cut_power_and_sign_in("after")
+    expect ask("after", "INTERPRETERS") == "OK 1\nann asl,legal 15"
   })
 }
 
@@ -67,8 +54,8 @@ test "a write that can't be saved isn't visible to later reads" {
   with_server(() => {
     for connection in ["writer", "reader"] { sign_in(connection) }
     set_disk_fault(:full)
-    expect send("writer", "INTERPRETER ann asl 15") == "ERR down"
-    expect send("reader", "INTERPRETERS") == "OK 0"
+    expect ask("writer", "INTERPRETER ann asl 15") == "ERR down"
+    expect ask("reader", "INTERPRETERS") == "OK 0"
   })
 }
 
@@ -78,7 +65,7 @@ test "a typo keeps the connection open, and a line that's too long closes it" {
     typos = concat(["INTERPRETER Ann asl 15\nHELLO\n\n \r\n", [0xff, '\n']])
     reply = write_bytes("desk", concat([typos, "INTERPRETER ann asl 15\n"]), 1s)
     expect reply.bytes() == "ERR bad name\n{"ERR unknown\n".repeat(4)}OK\n"
-    expect send("desk", "INTERPRETERS") == "OK 1\nann asl 15"
+    expect ask("desk", "INTERPRETERS") == "OK 1\nann asl 15"
 
     too_long = write_bytes("desk", "{"x".repeat(9_000)}\n", 1s)
     expect too_long.bytes() == "ERR bad line\n"
@@ -89,19 +76,19 @@ test "a typo keeps the connection open, and a line that's too long closes it" {
 test "a line may have 8,192 bytes" {
   with_server(() => {
     sign_in("desk")
-    expect send("desk", "INTERPRETERS".pad_end(8_192)) == "OK 0"
-    expect send("desk", "INTERPRETERS".pad_end(8_193)) == "ERR bad line"
+    expect ask("desk", "INTERPRETERS".pad_end(8_192)) == "OK 0"
+    expect ask("desk", "INTERPRETERS".pad_end(8_193)) == "ERR bad line"
   })
 }
 
 test "the operator chooses which jobs are long enough to need a pair" {
-  settings = ["TOKENS=dana:{token}", "--listen", "127.0.0.1:8090", "--pair-after", "120"]
-  scenarios.run(main, settings: settings.map(setting => setting[..]), () => {
+  with_server(() => {
+    restart_with_pair_after(120)
     sign_in("desk")
-    expect send("desk", "JOB a - hall 2040-03-01T09:00Z 2040-03-01T11:00Z -") == "OK 1"
-    expect send("desk", "JOB b - hall 2040-03-01T09:00Z 2040-03-01T11:01Z -") == "OK 2"
-    expect send("desk", "RETIME a @09:00 @11:01") == "OK 2"
-    expect send("desk", "RETIME b @09:00 @11:00") == "OK 1"
+    expect ask("desk", "JOB a - hall 2040-03-01T09:00Z 2040-03-01T11:00Z -") == "OK 1"
+    expect ask("desk", "JOB b - hall 2040-03-01T09:00Z 2040-03-01T11:01Z -") == "OK 2"
+    expect ask("desk", "RETIME a @09:00 @11:01") == "OK 2"
+    expect ask("desk", "RETIME b @09:00 @11:00") == "OK 1"
   })
 }
 
@@ -111,7 +98,7 @@ test "the operator chooses which jobs are long enough to need a pair" {
 fn with_ladder(scenario: fn()) {
   with_server(() => {
     for connection in ["desk", "other"] { sign_in(connection) }
-    for request in ladder { expect send("desk", request).starts_with("OK") }
+    for request in ladder { expect ask("desk", request).starts_with("OK") }
     scenario()
   })
 }
@@ -121,31 +108,31 @@ const by_di = "ann:trial:exam bob:exam:talk di:talk:-"
 
 test "a cursor goes on from where it stopped, in the roster as it was when the session began" {
   with_ladder(() => {
-    expect send("desk", "COVER trial 3") == "OK"
-    expect send("desk", "FETCH 1") == "OK 1 more 3\n1 {by_cy}"
-    expect send("other", "INTERPRETER zoe legal 0") == "OK"
-    expect send("desk", "FETCH 5") == "OK 1 end\n2 {by_di}"
-    expect send("desk", "FETCH 5") == "OK 0 end"
+    expect ask("desk", "COVER trial 3") == "OK"
+    expect ask("desk", "FETCH 1") == "OK 1 more 3\n1 {by_cy}"
+    expect ask("other", "INTERPRETER zoe legal 0") == "OK"
+    expect ask("desk", "FETCH 5") == "OK 1 end\n2 {by_di}"
+    expect ask("desk", "FETCH 5") == "OK 0 end"
 
-    expect send("desk", "COVER trial 1") == "OK"
-    expect send("desk", "FETCH 5") == "OK 1 end\n1 zoe:trial:-"
+    expect ask("desk", "COVER trial 1") == "OK"
+    expect ask("desk", "FETCH 5") == "OK 1 end\n1 zoe:trial:-"
   })
 }
 
 test "whoever declines is ruled out for that vacancy, in that session only" {
   with_ladder(() => {
-    for connection in ["desk", "other"] { expect send(connection, "COVER trial 3") == "OK" }
-    expect send("desk", "DECLINE cy") == "OK"
-    expect send("desk", "FETCH 5") == "OK 1 end\n1 {by_di}"
-    expect send("other", "FETCH 5") == "OK 2 end\n1 {by_cy}\n2 {by_di}"
+    for connection in ["desk", "other"] { expect ask(connection, "COVER trial 3") == "OK" }
+    expect ask("desk", "DECLINE cy") == "OK"
+    expect ask("desk", "FETCH 5") == "OK 1 end\n1 {by_di}"
+    expect ask("other", "FETCH 5") == "OK 2 end\n1 {by_cy}\n2 {by_di}"
 
-    expect send("desk", "COVER exam 4") == "ERR covered exam"
-    expect send("desk", "COVER trial 4") == "OK"
-    expect send("desk", "FETCH 5") == "OK 1 end\n1 {by_di}"
+    expect ask("desk", "COVER exam 4") == "ERR covered exam"
+    expect ask("desk", "COVER trial 4") == "OK"
+    expect ask("desk", "FETCH 5") == "OK 1 end\n1 {by_di}"
 
-    expect send("desk", "JOB late - hall @20:00 @21:00 -") == "OK 1"
-    expect send("desk", "COVER late 1") == "OK"
-    expect send("desk", "FETCH 5") == "OK 3 end\n1 bob:late:-\n2 cy:late:-\n3 di:late:-"
+    expect ask("desk", "JOB late - hall @20:00 @21:00 -") == "OK 1"
+    expect ask("desk", "COVER late 1") == "OK"
+    expect ask("desk", "FETCH 5") == "OK 3 end\n1 bob:late:-\n2 cy:late:-\n3 di:late:-"
   })
 }
 
@@ -177,29 +164,18 @@ test "a rejected request about a session is told why" {
       ("CLOSE", "OK"),
       ("FETCH 1", "ERR no_session"),
     ] {
-      expect send("desk", request) == reply
+      expect ask("desk", request) == reply
     }
   })
-}
-
-// Returns the teams of the ladder's three jobs, or of others. The request is SHOW or PREVIEW SHOW.
-fn teams(connection: Str, request: Str = "SHOW", jobs: [Str] = ["trial", "exam", "talk"]) -> Text {
-  jobs
-    .map(job => {
-      reply = send(connection, "{request} {job}")
-      expect reply.starts_with("OK ")
-      "{reply.cut_last(' ').1 else ""}"
-    })
-    .join(" ")
 }
 
 const unchanged = "- ann bob"
 
 // Leaves the connection trying one of the ladder's two chains.
 fn try_chain(connection: Str, number: Int) {
-  expect send(connection, "COVER trial 3") == "OK"
-  expect send(connection, "FETCH 5") == "OK 2 end\n1 {by_cy}\n2 {by_di}"
-  expect send(connection, "TRY {number}").starts_with("OK")
+  expect ask(connection, "COVER trial 3") == "OK"
+  expect ask(connection, "FETCH 5") == "OK 2 end\n1 {by_cy}\n2 {by_di}"
+  expect ask(connection, "TRY {number}").starts_with("OK")
 }
 
 test "a chain that's being tried shows only in its own session's previews, and is never saved" {
@@ -208,45 +184,41 @@ test "a chain that's being tried shows only in its own session's previews, and i
     try_chain("other", 2)
     expect teams("desk", "PREVIEW SHOW") == "ann bob cy"
     expect teams("other", "PREVIEW SHOW") == "ann bob di"
-    expect send("desk", "PREVIEW VACANCIES @00:00 @23:00") == "OK 0"
+    expect ask("desk", "PREVIEW VACANCIES @00:00 @23:00") == "OK 0"
     expect teams("desk") == unchanged and teams("other") == unchanged
 
-    expect send("desk", "CLIENT lee") == "OK"
-    power_loss()
-    start([])
-    sign_in("after")
+    expect ask("desk", "CLIENT lee") == "OK"
+    cut_power_and_sign_in("after")
     expect teams("after") == unchanged
   })
 }
 
-// Returns what a coordinator on a new connection can learn, even from a refusal.
-fn replies_to_onlooker(connection: Str) -> List<Text> {
-  sign_in(connection)
-  [
-    "FETCH 5",
-    "COMMIT",
-    "INTERPRETERS",
-    "VACANCIES @00:00 @23:00",
-    "SCHEDULE cy @00:00 @23:00",
-    "ABSENCES di",
-    "PREFERENCES kim",
-    "SHOW exam",
-    "ASSIGN trial ann",
-    "UNASSIGN talk cy",
-    "COVER trial 3",
-    "FETCH 5",
-    "PREVIEW SHOW trial",
-    "TRY 1",
-    "COMMIT",
-    "TRY 2",
-    "PREVIEW SHOW talk",
-  ].map(request => send(connection, request))
-}
+// Another coordinator might learn something from these, even from a refusal.
+const onlooker_requests: List<Text> = [
+  "FETCH 5",
+  "COMMIT",
+  "INTERPRETERS",
+  "VACANCIES @00:00 @23:00",
+  "SCHEDULE cy @00:00 @23:00",
+  "ABSENCES di",
+  "PREFERENCES kim",
+  "SHOW exam",
+  "ASSIGN trial ann",
+  "UNASSIGN talk cy",
+  "COVER trial 3",
+  "FETCH 5",
+  "PREVIEW SHOW trial",
+  "TRY 1",
+  "COMMIT",
+  "TRY 2",
+  "PREVIEW SHOW talk",
+]
 
 test "until a COMMIT, nothing in a session changes any reply to another coordinator" {
   with_ladder(() => {
     try_chain("other", 1)
-    at_first = replies_to_onlooker("onlooker")
+    sign_in("onlooker")
+    at_first = replies_to("onlooker", onlooker_requests)
     for i, request in [
       "COVER trial 3",
       "FETCH 5",
@@ -258,9 +230,10 @@ test "until a COMMIT, nothing in a session changes any reply to another coordina
       "AGREE cy",
       "CLOSE",
     ] {
-      expect send("desk", request).starts_with("OK")
-      expect replies_to_onlooker("onlooker {i}") == at_first
-      expect send("other", "TRY 1") == "OK ann,bob,cy"
+      expect ask("desk", request).starts_with("OK")
+      sign_in("onlooker {i}")
+      expect replies_to("onlooker {i}", onlooker_requests) == at_first
+      expect ask("other", "TRY 1") == "OK ann,bob,cy"
     }
   })
 }
@@ -268,24 +241,24 @@ test "until a COMMIT, nothing in a session changes any reply to another coordina
 test "a decline ends the trial of a chain that moves that person, and so does a failed TRY" {
   with_ladder(() => {
     try_chain("desk", 1)
-    expect send("desk", "DECLINE cy") == "OK"
-    expect send("desk", "PREVIEW SHOW talk") == "ERR no_trial"
-    expect send("desk", "TRY 1") == "ERR missing 1"
+    expect ask("desk", "DECLINE cy") == "OK"
+    expect ask("desk", "PREVIEW SHOW talk") == "ERR no_trial"
+    expect ask("desk", "TRY 1") == "ERR missing 1"
 
-    expect send("desk", "TRY 2").starts_with("OK")
-    expect send("desk", "DECLINE cy") == "OK"
+    expect ask("desk", "TRY 2").starts_with("OK")
+    expect ask("desk", "DECLINE cy") == "OK"
     expect teams("desk", "PREVIEW SHOW") == "ann bob di"
 
-    expect send("other", "ABSENT di @20:00 @21:00") == "OK 0"
-    expect send("desk", "PREVIEW SHOW talk") == "ERR stale di"
-    expect send("desk", "TRY 2") == "ERR stale di"
-    expect send("desk", "PREVIEW SHOW talk") == "ERR no_trial"
+    expect ask("other", "ABSENT di @20:00 @21:00") == "OK 0"
+    expect ask("desk", "PREVIEW SHOW talk") == "ERR stale di"
+    expect ask("desk", "TRY 2") == "ERR stale di"
+    expect ask("desk", "PREVIEW SHOW talk") == "ERR no_trial"
   })
 }
 
 test "a decline of one job rules out only that job, and lasts like any decline" {
   with_ladder(() => {
-    expect send("desk", "INTERPRETER zoe legal,medical 0") == "OK"
+    expect ask("desk", "INTERPRETER zoe legal,medical 0") == "OK"
     expect_replies("desk", [
       ("COVER trial 2", "OK"),
       ("FETCH 5", "OK 2 end\n1 zoe:trial:-\n2 ann:trial:exam zoe:exam:-"),
@@ -312,33 +285,31 @@ test "a decline of one job rules out only that job, and lasts like any decline" 
 // Leaves the connection ready to commit.
 fn agree_to_chain(connection: Str, number: Int) {
   try_chain(connection, number)
-  for name in ["ann", "bob"] { expect send(connection, "AGREE {name}").starts_with("OK") }
-  expect send(connection, "AGREE {if number == 1 { "cy" } else { "di" }}") == "OK -"
+  for name in ["ann", "bob"] { expect ask(connection, "AGREE {name}").starts_with("OK") }
+  expect ask(connection, "AGREE {if number == 1 { "cy" } else { "di" }}") == "OK -"
 }
 
 test "a chain is committed only once everyone in it has agreed" {
   with_ladder(() => {
     try_chain("desk", 1)
-    expect send("desk", "AGREE di") == "ERR uninvolved di"
-    expect send("desk", "AGREE bob") == "OK ann,cy"
-    expect send("desk", "COMMIT") == "ERR waiting ann,cy"
-    expect send("desk", "AGREE ann") == "OK cy"
+    expect ask("desk", "AGREE di") == "ERR uninvolved di"
+    expect ask("desk", "AGREE bob") == "OK ann,cy"
+    expect ask("desk", "COMMIT") == "ERR waiting ann,cy"
+    expect ask("desk", "AGREE ann") == "OK cy"
 
-    expect send("desk", "DECLINE cy") == "OK"
-    expect send("desk", "COMMIT") == "ERR no_trial"
-    expect send("desk", "TRY 2") == "OK di"
-    expect send("desk", "COMMIT") == "ERR waiting di"
+    expect ask("desk", "DECLINE cy") == "OK"
+    expect ask("desk", "COMMIT") == "ERR no_trial"
+    expect ask("desk", "TRY 2") == "OK di"
+    expect ask("desk", "COMMIT") == "ERR waiting di"
     expect teams("other") == unchanged
 
-    expect send("desk", "AGREE di") == "OK -"
-    expect send("desk", "COMMIT") == "OK"
-    expect send("desk", "COMMIT") == "ERR no_session"
+    expect ask("desk", "AGREE di") == "OK -"
+    expect ask("desk", "COMMIT") == "OK"
+    expect ask("desk", "COMMIT") == "ERR no_session"
 
-    power_loss()
-    start([])
-    sign_in("after")
+    cut_power_and_sign_in("after")
     expect teams("after") == "ann bob di"
-    expect send("after", "SCHEDULE di @00:00 @23:00").starts_with("OK 1\ntalk ")
+    expect ask("after", "SCHEDULE di @00:00 @23:00").starts_with("OK 1\ntalk ")
   })
 }
 
@@ -360,15 +331,15 @@ test "CALLS says what each person gains and loses, even once the chain has gone 
 
 test "agreeing to one move isn't agreeing to another, and can be taken back" {
   with_ladder(() => {
-    expect send("desk", "INTERPRETER zoe legal,medical 0") == "OK"
-    expect send("desk", "COVER trial 2") == "OK"
-    expect send("desk", "FETCH 5") == "OK 2 end\n1 zoe:trial:-\n2 ann:trial:exam zoe:exam:-"
-    expect send("desk", "TRY 1") == "OK zoe"
-    expect send("desk", "AGREE zoe") == "OK -"
-    expect send("desk", "TRY 2") == "OK ann,zoe"
-    expect send("desk", "TRY 1") == "OK -"
-    expect send("desk", "DECLINE zoe") == "OK"
-    expect send("desk", "COMMIT") == "ERR no_trial"
+    expect ask("desk", "INTERPRETER zoe legal,medical 0") == "OK"
+    expect ask("desk", "COVER trial 2") == "OK"
+    expect ask("desk", "FETCH 5") == "OK 2 end\n1 zoe:trial:-\n2 ann:trial:exam zoe:exam:-"
+    expect ask("desk", "TRY 1") == "OK zoe"
+    expect ask("desk", "AGREE zoe") == "OK -"
+    expect ask("desk", "TRY 2") == "OK ann,zoe"
+    expect ask("desk", "TRY 1") == "OK -"
+    expect ask("desk", "DECLINE zoe") == "OK"
+    expect ask("desk", "COMMIT") == "ERR no_trial"
   })
 }
 
@@ -396,21 +367,21 @@ test "a TRY that isn't valid text ends the trial too, and no other mistyped requ
     expect teams("desk", "PREVIEW SHOW") == "ann bob cy"
 
     expect write_bytes("desk", concat([" TRY 2", [0xff, '\n']]), 1s).bytes() == "ERR unknown\n"
-    expect send("desk", "PREVIEW SHOW talk") == "ERR no_trial"
+    expect ask("desk", "PREVIEW SHOW talk") == "ERR no_trial"
   })
 }
 
 test "a new COVER forgets the trial and every agreement, and a rejected one forgets nothing" {
   with_ladder(() => {
     agree_to_chain("desk", 1)
-    expect send("desk", "COVER exam 3") == "ERR covered exam"
-    expect send("desk", "TRY 1") == "OK -"
+    expect ask("desk", "COVER exam 3") == "ERR covered exam"
+    expect ask("desk", "TRY 1") == "OK -"
 
-    expect send("desk", "COVER trial 3") == "OK"
-    expect send("desk", "COMMIT") == "ERR no_trial"
-    expect send("desk", "FETCH 1") == "OK 1 more 3\n1 {by_cy}"
-    expect send("desk", "TRY 1") == "OK ann,bob,cy"
-    expect send("desk", "COMMIT") == "ERR waiting ann,bob,cy"
+    expect ask("desk", "COVER trial 3") == "OK"
+    expect ask("desk", "COMMIT") == "ERR no_trial"
+    expect ask("desk", "FETCH 1") == "OK 1 more 3\n1 {by_cy}"
+    expect ask("desk", "TRY 1") == "OK ann,bob,cy"
+    expect ask("desk", "COMMIT") == "ERR waiting ann,bob,cy"
     expect teams("other") == unchanged
   })
 }
@@ -418,33 +389,27 @@ test "a new COVER forgets the trial and every agreement, and a rejected one forg
 test "agreeing to a job isn't agreeing to another one that's given its name" {
   with_ladder(() => {
     agree_to_chain("desk", 1)
-    expect send("other", "CANCEL trial") == "OK"
-    expect send("other", "JOB trial kim prison @09:00 @10:00 legal") == "OK 1"
-    expect send("desk", "COMMIT") == "ERR stale trial"
+    expect ask("other", "CANCEL trial") == "OK"
+    expect ask("other", "JOB trial kim prison @09:00 @10:00 legal") == "OK 1"
+    expect ask("desk", "COMMIT") == "ERR stale trial"
 
     try_chain("desk", 1)
-    expect send("desk", "COMMIT") == "ERR waiting ann,bob,cy"
+    expect ask("desk", "COMMIT") == "ERR waiting ann,bob,cy"
   })
 }
 
 test "if the last schedule in a chain changes during the phone calls, none of the chain is applied" {
   with_ladder(() => {
     agree_to_chain("desk", 1)
-    expect send("other", "JOB late - hall @20:00 @21:00 -") == "OK 1"
-    expect send("other", "ASSIGN late cy") == "OK"
-    expect send("desk", "COMMIT") == "ERR stale cy"
+    expect ask("other", "JOB late - hall @20:00 @21:00 -") == "OK 1"
+    expect ask("other", "ASSIGN late cy") == "OK"
+    expect ask("desk", "COMMIT") == "ERR stale cy"
     expect teams("other") == unchanged
 
     agree_to_chain("desk", 1)
-    expect send("desk", "COMMIT") == "OK"
+    expect ask("desk", "COMMIT") == "OK"
     expect teams("other") == "ann bob cy"
   })
-}
-
-// Sets the server's clock to this time on the day of the jobs.
-fn set_clock(time_of_day: Str) {
-  moment = time.parse("2040-03-01T{time_of_day}Z") else panic("it's a time")
-  move_clock(moment - Clock.now())
 }
 
 test "from the minute that a job begins, no chain that empties it is offered, tried or previewed" {
@@ -454,16 +419,16 @@ test "from the minute that a job begins, no chain that empties it is offered, tr
     expect teams("desk", "PREVIEW SHOW") == "ann bob cy"
 
     set_clock("09:00:00")
-    expect send("desk", "PREVIEW SHOW trial") == "ERR begun exam"
-    expect send("desk", "TRY 2") == "ERR begun exam"
-    expect send("desk", "COVER trial 3") == "OK"
-    expect send("desk", "FETCH 5") == "OK 0 end"
+    expect ask("desk", "PREVIEW SHOW trial") == "ERR begun exam"
+    expect ask("desk", "TRY 2") == "ERR begun exam"
+    expect ask("desk", "COVER trial 3") == "OK"
+    expect ask("desk", "FETCH 5") == "OK 0 end"
   })
 }
 
 test "a job can be covered or called off until the minute that it ends" {
   with_ladder(() => {
-    expect send("desk", "INTERPRETER zoe legal 0") == "OK"
+    expect ask("desk", "INTERPRETER zoe legal 0") == "OK"
     set_clock("09:59:30")
     for (request, reply) in [
       ("COVER trial 3", "OK"),
@@ -472,7 +437,7 @@ test "a job can be covered or called off until the minute that it ends" {
       ("AGREE zoe", "OK -"),
       ("ABSENT ann @00:00 @23:00", "OK 1\nexam"),
     ] {
-      expect send("desk", request) == reply
+      expect ask("desk", request) == reply
     }
 
     set_clock("10:00:00")
@@ -482,7 +447,7 @@ test "a job can be covered or called off until the minute that it ends" {
       ("ABSENT bob @00:00 @23:00", "OK 0"),
       ("PREFERENCE kim bob excluded", "OK 0"),
     ] {
-      expect send("desk", request) == reply
+      expect ask("desk", request) == reply
     }
 
     expect teams("other") == "- - bob"
@@ -493,7 +458,7 @@ test "a chain isn't applied if one of its jobs begins during the phone calls" {
   with_ladder(() => {
     agree_to_chain("desk", 1)
     set_clock("09:00:00")
-    expect send("desk", "COMMIT") == "ERR begun exam"
+    expect ask("desk", "COMMIT") == "ERR begun exam"
     expect teams("other") == unchanged
   })
 }
@@ -503,7 +468,7 @@ test "when two coordinators commit at once, exactly one chain is applied" {
     agree_to_chain("desk", 1)
     agree_to_chain("other", 2)
     replies = simulate(only: [], () => {
-      tasks.map(["desk", "other"], connection => send(connection, "COMMIT"))
+      tasks.map(["desk", "other"], connection => ask(connection, "COMMIT"))
     })
 
     expect replies.sorted() == ["ERR stale trial", "OK"]
@@ -513,10 +478,10 @@ test "when two coordinators commit at once, exactly one chain is applied" {
 
 test "a commit that races with a booking never gives someone both jobs" {
   with_ladder(() => {
-    expect send("other", "JOB rival - hall @09:00 @10:00 -") == "OK 1"
+    expect ask("other", "JOB rival - hall @09:00 @10:00 -") == "OK 1"
     agree_to_chain("desk", 1)
     replies = simulate(only: [], () => {
-      tasks.all(() => send("desk", "COMMIT"), () => send("other", "ASSIGN rival cy"))
+      tasks.all(() => ask("desk", "COMMIT"), () => ask("other", "ASSIGN rival cy"))
     })
 
     if replies.0 == "OK" {
@@ -531,7 +496,7 @@ test "a commit that races with a booking never gives someone both jobs" {
 test "whatever fails, a chain is saved whole or not at all, and a confirmed one is kept" {
   with_ladder(() => {
     agree_to_chain("desk", 1)
-    reply = simulate(() => send("desk", "COMMIT"))
+    reply = simulate(() => ask("desk", "COMMIT"))
 
     // A commit whose connection was reset may still be syncing, and land between two of the reads.
     wait(30s)
@@ -542,12 +507,6 @@ test "whatever fails, a chain is saved whole or not at all, and a confirmed one 
 }
 
 // ## Coming off a job that has begun
-
-fn expect_replies(connection: Str, exchanges: [(Str, Str)]) {
-  for (request, reply) in exchanges {
-    expect (request, send(connection, request)) == (request, "{reply}")
-  }
-}
 
 // Runs a scene at this time of day. Ann is on a hearing at the court, and nobody is on a checkup at
 // the clinic.
@@ -565,7 +524,7 @@ fn with_hearing(time_of_day: Str, scenario: fn()) {
       "JOB checkup lee clinic @10:05 @10:35 asl",
       "ASSIGN hearing ann",
     ] {
-      expect send("desk", request).starts_with("OK")
+      expect ask("desk", request).starts_with("OK")
     }
 
     scenario()
@@ -589,9 +548,7 @@ test "someone who comes off a job isn't sent to one that they can't reach, even 
     ]
     expect_replies("desk", exchanges)
 
-    power_loss()
-    start([])
-    sign_in("after")
+    cut_power_and_sign_in("after")
     expect_replies("after", exchanges)
   })
 }
@@ -674,7 +631,7 @@ test "a booking that races with a cancellation never sends someone who can't get
   with_hearing("10:00:00", () => {
     sign_in("other")
     replies = simulate(only: [], () => {
-      tasks.all(() => send("desk", "CANCEL hearing"), () => send("other", "ASSIGN checkup ann"))
+      tasks.all(() => ask("desk", "CANCEL hearing"), () => ask("other", "ASSIGN checkup ann"))
     })
 
     expect replies == ("OK", "ERR clash ann checkup hearing")
@@ -701,18 +658,12 @@ fn with_sick_call(scenario: fn()) {
   })
 }
 
-fn send_all(connection: Str, requests: [Str]) {
-  for request in requests {
-    expect (request, send(connection, request).first_bytes(2)) == (request, "OK")
-  }
-}
-
 const first_chain = "ann:hearing:checkup bob:checkup:-"
 const usual_plan = "OK 2\nhearing ok {first_chain}\nlesson ok bob:lesson:-"
 
 fn keep_first_chain(connection: Str = "desk") {
   send_all(connection, ["COVER hearing 3", "FETCH 10", "TRY 1"])
-  expect send(connection, "KEEP") == "OK 1"
+  expect ask(connection, "KEEP") == "OK 1"
 }
 
 fn keep_usual_plan(connection: Str = "desk") {
@@ -746,9 +697,7 @@ test "a plan is private until everyone has agreed once, and is then saved whole"
       ("PLAN", "OK 0"),
     ])
 
-    power_loss()
-    start([])
-    sign_in("after")
+    cut_power_and_sign_in("after")
     expect day("after") == "ann bob bob"
   })
 }
@@ -778,10 +727,10 @@ test "a change to a schedule breaks just the chains that affect it" {
   with_sick_call(() => {
     keep_usual_plan()
     next_day = "2040-03-02T00:00Z 2040-03-03T00:00Z"
-    expect send("other", "ABSENT cy {next_day}") == "OK 0"
-    expect send("desk", "PLAN") == usual_plan
-    expect send("other", "ABSENT ann {next_day}") == "OK 0"
-    expect send("desk", "COMMIT") == "ERR broken hearing"
+    expect ask("other", "ABSENT cy {next_day}") == "OK 0"
+    expect ask("desk", "PLAN") == usual_plan
+    expect ask("other", "ABSENT ann {next_day}") == "OK 0"
+    expect ask("desk", "COMMIT") == "ERR broken hearing"
     expect day("other") == "- ann -"
 
     expect_replies("desk", [("DROP hearing", "OK"), ("AGREE bob", "OK -"), ("COMMIT", "OK")])
@@ -791,7 +740,7 @@ test "a change to a schedule breaks just the chains that affect it" {
 
 test "a chain may move someone whom the plan has placed, and then depends on that chain" {
   with_sick_call(() => {
-    expect send("desk", "JOB intake kim court @09:30 @10:30 medical") == "OK 1"
+    expect ask("desk", "JOB intake kim court @09:30 @10:30 medical") == "OK 1"
     keep_first_chain()
     expect_replies("desk", [
       ("COVER hearing 3", "ERR covered hearing"),
@@ -859,7 +808,7 @@ test "a DROP keeps the chain that's being tried even if that breaks it" {
 
 test "a search leaves rest around the plan's moves, and a decline of one job spares the others" {
   with_sick_call(() => {
-    expect send("desk", "JOB visit kim court @15:10 @15:40 asl") == "OK 1"
+    expect ask("desk", "JOB visit kim court @15:10 @15:40 asl") == "OK 1"
     keep_usual_plan()
     longer = "3 bob:visit:lesson ann:lesson:-\n4 bob:visit:lesson cy:lesson:-"
     expect_replies("desk", [
@@ -900,9 +849,9 @@ test "an agreement counts for a job that's added again only with its clients, pl
   with_sick_call(() => {
     agree_to_usual_plan()
     send_all("other", ["CLIENT lee", "TRAVEL court annex 5", "CANCEL lesson", "JOB lesson {job}"])
-    expect send("desk", "CALLS") == "ERR broken lesson"
+    expect ask("desk", "CALLS") == "ERR broken lesson"
     send_all("desk", ["DROP lesson", "COVER lesson 3", "FETCH 10"])
-    expect send("desk", "TRY 2") == reply
+    expect ask("desk", "TRY 2") == reply
   })
 }
 
@@ -938,7 +887,7 @@ test "a plan that DROP has emptied still has its declines and agreements" {
     keep_first_chain()
     send_all("desk", ["AGREE ann", "DROP hearing", "DECLINE bob"])
     for request in ["CALLS", "AGREE ann", "PREVIEW SHOW lesson", "COMMIT"] {
-      expect send("desk", request) == "ERR no_trial"
+      expect ask("desk", request) == "ERR no_trial"
     }
 
     expect_replies("desk", [
@@ -956,7 +905,7 @@ test "an agreement counts whatever the order of a job's clients" {
     agree_to_usual_plan()
     send_all("other", ["CANCEL lesson", "JOB lesson lee,kim court @14:00 @15:00 -"])
     send_all("desk", ["DROP lesson", "COVER lesson 3", "FETCH 10"])
-    expect send("desk", "TRY 2") == "OK -"
+    expect ask("desk", "TRY 2") == "OK -"
   })
 }
 
@@ -983,9 +932,9 @@ test "while a chain is broken nothing goes on, and one that only broke a rule ca
   with_sick_call(() => {
     agree_to_usual_plan()
     send_all("desk", ["JOB visit kim court @18:00 @19:00 asl", "COVER visit 1", "FETCH 2", "TRY 1"])
-    expect send("other", "PREFERENCE kim bob excluded") == "OK 0"
+    expect ask("other", "PREFERENCE kim bob excluded") == "OK 0"
     for request in ["COVER party 1", "KEEP", "PREVIEW SHOW visit", "CALLS", "AGREE cy", "COMMIT"] {
-      expect send("desk", request) == "ERR broken hearing,lesson"
+      expect ask("desk", request) == "ERR broken hearing,lesson"
     }
 
     expect_replies("desk", [
@@ -1004,13 +953,13 @@ test "a chain breaks in the minute that a job that it empties begins, or that it
     set_clock("08:00:00")
     agree_to_usual_plan()
     set_clock("08:59:30")
-    expect send("desk", "PLAN") == usual_plan
+    expect ask("desk", "PLAN") == usual_plan
     set_clock("09:00:00")
-    expect send("desk", "COMMIT") == "ERR broken hearing"
+    expect ask("desk", "COMMIT") == "ERR broken hearing"
     set_clock("12:00:00")
-    expect send("desk", "COMMIT") == "ERR broken hearing"
+    expect ask("desk", "COMMIT") == "ERR broken hearing"
     set_clock("15:00:00")
-    expect send("desk", "COMMIT") == "ERR broken hearing,lesson"
+    expect ask("desk", "COMMIT") == "ERR broken hearing,lesson"
   })
 }
 
@@ -1037,7 +986,7 @@ fn fill_plan() {
   for i in 0..17 {
     times = "2040-04-{10 + i}T09:00Z 2040-04-{10 + i}T10:00Z"
     send_all("desk", ["JOB j{i} - court {times} legal", "COVER j{i} 1", "FETCH 1", "TRY 1"])
-    expect send("desk", "KEEP") == if i < 16 { "OK {i + 1}" } else { "ERR full plan" }
+    expect ask("desk", "KEEP") == if i < 16 { "OK {i + 1}" } else { "ERR full plan" }
   }
 }
 
@@ -1045,47 +994,44 @@ test "a plan holds 16 chains, and one more can be tried and committed with them"
   with_sick_call(() => {
     fill_plan()
     expect_replies("desk", [("AGREE ann", "OK -"), ("COMMIT", "OK")])
-    expect send("other", "SCHEDULE ann 2040-04-01T00:00Z 2040-05-01T00:00Z").starts_with("OK 17\n")
+    expect ask("other", "SCHEDULE ann 2040-04-01T00:00Z 2040-05-01T00:00Z").starts_with("OK 17\n")
   })
 }
 
 test "a DROP from a full plan makes room for the chain that's being tried" {
   with_sick_call(() => {
     fill_plan()
-    expect send("desk", "DROP j3") == "OK"
-    plan = send("desk", "PLAN")
+    expect ask("desk", "DROP j3") == "OK"
+    plan = ask("desk", "PLAN")
     expect plan.starts_with("OK 16\n") and plan.ends_with("\nj16 ok ann:j16:-")
   })
 }
 
-fn replies_to_rival(connection: Str) -> List<Text> {
-  sign_in(connection)
-  [
-    "PLAN",
-    "CALLS",
-    "VACANCIES @00:00 @23:00",
-    "SCHEDULE bob @00:00 @23:00",
-    "COVER hearing 3",
-    "FETCH 10",
-    "TRY 1",
-    "KEEP",
-    "COVER lesson 3",
-    "FETCH 10",
-    "CALLS",
-  ].map(request => send(connection, request))
-}
+const rival_requests: List<Text> = [
+  "PLAN",
+  "CALLS",
+  "VACANCIES @00:00 @23:00",
+  "SCHEDULE bob @00:00 @23:00",
+  "COVER hearing 3",
+  "FETCH 10",
+  "TRY 1",
+  "KEEP",
+  "COVER lesson 3",
+  "FETCH 10",
+  "CALLS",
+]
 
 test "a plan changes no reply to another coordinator, and isn't saved" {
   with_sick_call(() => {
-    at_first = replies_to_rival("rival")
+    for connection in ["rival", "second rival"] { sign_in(connection) }
+    at_first = replies_to("rival", rival_requests)
     agree_to_usual_plan()
-    expect send("desk", "DECLINE cy lesson") == "OK"
-    expect replies_to_rival("second rival") == at_first
+    expect ask("desk", "DECLINE cy lesson") == "OK"
+    expect replies_to("second rival", rival_requests) == at_first
 
-    expect send("desk", "CLIENT lee") == "OK"
-    power_loss()
-    start([])
-    expect replies_to_rival("after") == at_first
+    expect ask("desk", "CLIENT lee") == "OK"
+    cut_power_and_sign_in("after")
+    expect replies_to("after", rival_requests) == at_first
   })
 }
 
@@ -1094,7 +1040,7 @@ test "when two coordinators commit their plans at once, exactly one is applied" 
     agree_to_usual_plan()
     send_all("other", ["COVER lesson 3", "FETCH 10", "TRY 3", "KEEP", "AGREE cy"])
     replies = simulate(only: [], () => {
-      tasks.map(["desk", "other"], connection => send(connection, "COMMIT"))
+      tasks.map(["desk", "other"], connection => ask(connection, "COMMIT"))
     })
 
     if replies[0] == "OK" {
@@ -1108,7 +1054,7 @@ test "when two coordinators commit their plans at once, exactly one is applied" 
 test "whatever fails, a plan is saved whole or not at all, and a confirmed one is kept" {
   with_sick_call(() => {
     agree_to_usual_plan()
-    reply = simulate(() => send("desk", "COMMIT"))
+    reply = simulate(() => ask("desk", "COMMIT"))
 
     // A commit whose connection was reset may still be syncing.
     wait(30s)
@@ -1132,7 +1078,7 @@ fn compare_with_planner(seed: Int) -> List<Text> {
     var planner = Planner(world)
     for i in 0..100 {
       for exchange in planner.step(edit rng) + planner.views(i % job_count) {
-        reply = send("desk", exchange.request)
+        reply = ask("desk", exchange.request)
         log.push("{exchange.request} -> {reply}")
         if exchange.reply is some(expected) {
           expect (seed, i, exchange.request, reply)
@@ -1188,7 +1134,7 @@ fn job_line(job: Str, times: Str, team: Str) -> Text {
 
 test "a job that's given a new time keeps all the rest, even after a restart" {
   with_checkup(() => {
-    expect send("desk", "RETIME checkup @09:30 @10:30") == "OK 1"
+    expect ask("desk", "RETIME checkup @09:30 @10:30") == "OK 1"
     moved = job_line("checkup", "@09:30 @10:30", "1/1 ann")
     exchanges: List<(Str, Str)> = [
       ("SHOW checkup", "OK {moved}"),
@@ -1197,9 +1143,7 @@ test "a job that's given a new time keeps all the rest, even after a restart" {
     ]
     expect_replies("desk", exchanges)
 
-    power_loss()
-    start([])
-    sign_in("after")
+    cut_power_and_sign_in("after")
     expect_replies("after", exchanges)
   })
 }
@@ -1283,10 +1227,8 @@ test "a refused RETIME is told why, and changes nothing" {
 
 test "when a job is put off after it began, its team can't be sent where they can't get to" {
   with_hearing("10:00:00", () => {
-    expect send("desk", "RETIME hearing @15:00 @16:00") == "OK 1"
-    power_loss()
-    start([])
-    sign_in("after")
+    expect ask("desk", "RETIME hearing @15:00 @16:00") == "OK 1"
+    cut_power_and_sign_in("after")
     expect teams("after", jobs: ["hearing"]) == "ann"
     expect_replies("after", [
       ("COVER checkup 3", "OK"),
@@ -1313,13 +1255,13 @@ test "a new time breaks a kept chain and ends an agreement, but a refused one do
   with_sick_call(() => {
     send_all("other", ["JOB visit kim court @20:00 @21:00 asl", "ASSIGN visit ann"])
     agree_to_usual_plan()
-    expect send("other", "RETIME checkup @19:00 @20:00") == "ERR clash ann checkup visit"
-    expect send("desk", "PLAN") == usual_plan
+    expect ask("other", "RETIME checkup @19:00 @20:00") == "ERR clash ann checkup visit"
+    expect ask("desk", "PLAN") == usual_plan
 
-    expect send("other", "RETIME lesson @16:00 @17:00") == "OK 1"
-    expect send("desk", "COMMIT") == "ERR broken lesson"
+    expect ask("other", "RETIME lesson @16:00 @17:00") == "OK 1"
+    expect ask("desk", "COMMIT") == "ERR broken lesson"
     send_all("desk", ["DROP lesson", "COVER lesson 3", "FETCH 10"])
-    expect send("desk", "TRY 2") == "OK bob"
+    expect ask("desk", "TRY 2") == "OK bob"
   })
 }
 
@@ -1335,12 +1277,12 @@ test "a decline of one job holds at its new time" {
 
 test "a RETIME that races with a booking never gives someone two jobs at once" {
   with_checkup(() => {
-    expect send("desk", "JOB lesson kim court @14:00 @15:00 asl") == "OK 1"
+    expect ask("desk", "JOB lesson kim court @14:00 @15:00 asl") == "OK 1"
     replies = simulate(
       only: [],
       () => tasks.all(
-        () => send("desk", "RETIME checkup @14:00 @15:00"),
-        () => send("other", "ASSIGN lesson ann"),
+        () => ask("desk", "RETIME checkup @14:00 @15:00"),
+        () => ask("other", "ASSIGN lesson ann"),
       ),
     )
 
@@ -1353,7 +1295,7 @@ test "a commit that races with a RETIME comes wholly before it, or is stale" {
   with_ladder(() => {
     agree_to_chain("desk", 1)
     replies = simulate(only: [], () => {
-      tasks.all(() => send("desk", "COMMIT"), () => send("other", "RETIME talk @09:30 @10:30"))
+      tasks.all(() => ask("desk", "COMMIT"), () => ask("other", "RETIME talk @09:30 @10:30"))
     })
 
     expect (replies, teams("desk")) == (("OK", "OK 1"), "ann bob cy")
@@ -1363,12 +1305,12 @@ test "a commit that races with a RETIME comes wholly before it, or is stale" {
 
 test "whatever fails, a RETIME is saved whole or not at all, and a confirmed one is kept" {
   with_checkup(() => {
-    reply = simulate(() => send("desk", "RETIME checkup @09:30 @11:00"))
+    reply = simulate(() => ask("desk", "RETIME checkup @09:30 @11:00"))
 
     // A change whose connection was reset may still be syncing.
     wait(30s)
     sign_in("after")
-    saved = send("after", "SCHEDULE ann @00:00 @23:59")
+    saved = ask("after", "SCHEDULE ann @00:00 @23:59")
     expect saved == "OK 1\n{job_line("checkup", "@09:30 @11:00", "1/2 ann")}"
       or (saved == "OK 1\n{job_line("checkup", "@09:00 @10:00", "1/1 ann")}" and reply != "OK 2")
   })
@@ -1406,9 +1348,7 @@ test "an overrun is recorded once the next job is out of its way, and then keeps
       ("INTERPRETER ann asl,legal 20", "OK"),
     ])
 
-    power_loss()
-    start([])
-    sign_in("after")
+    cut_power_and_sign_in("after")
     expect_replies("after", [
       ("SHOW hearing", "OK {job_line("hearing", "@10:30 @12:30", "1/2 ann")}"),
       ("TRAVEL court clinic 31", "OK"),
