@@ -1,14 +1,11 @@
 import ./declines { Declines }
-import ./helpers { now, roster_after }
-import ./model { World }
+import ./helpers { name_of, now, roster_of }
+import ./chain_model { World }
 import ./survey { Survey }
-
-fn name_of(index: Int) -> Name { Name.of("{index}") else panic("it's a name") }
 
 // Returns how many of the world's chains are just as long as a bottleneck says.
 fn check_bounds(world: World) -> Int {
-  roster = roster_after(world.requests().map(line => line[..]))
-  var pool = Pool(Frozen.of(roster), now(), Declines())
+  var pool = Pool(Frozen.of(roster_of(world)), now(), Declines())
   var bottlenecks: List<Bottleneck> = [Bottleneck.at_busiest_minute(pool, "0", 4)]
   for hours in 0..4 {
     var survey = Survey(edit pool, "0", now() + 60 * hours)

@@ -12,7 +12,7 @@ fn roster_with_short_jobs(people: Int, jobs_each: Int, open_jobs: Int) -> Roster
     }
   }
 
-  roster_after(lines.map(line => line[..]))
+  roster_after(lines)
 }
 
 test "a search remembers only so many names, however many jobs are in each candidate's way" {

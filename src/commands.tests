@@ -426,7 +426,7 @@ fn compare_with_model(seed: Int, steps: Int, has_overruns: Bool = false) -> Map<
   var rng = random.new(seed), model = Model(), outcomes = Map<Text, Int>()
   var requests = roster_model.first_requests()
   if has_overruns { requests.append(model.set_up_overruns(edit rng)) }
-  var roster = roster_after(requests.map(line => line[..]))
+  var roster = roster_after(requests)
   for step in 1..=steps {
     time = now() + 60 * model.hours_passed()
     outcome = play(edit roster, model.command(edit rng), time)

@@ -1,5 +1,5 @@
-import ./helpers { at, ladder_roster, now, roster_after, send }
-import ./model { Placement, World }
+import ./helpers { at, ladder_roster, name_of, now, roster_after, roster_of, send }
+import ./chain_model { Placement, World }
 import ./roster { Roster }
 import ./spans { Minute }
 
@@ -124,7 +124,7 @@ test "one move may give up as many jobs as the deepest chain can fill" {
     lines.extend(["JOB j{i} - hall @09:{i} @09:{i + 1} -", "ASSIGN j{i} ann"])
   }
 
-  offered = chains_for(roster_after(lines.map(line => line[..])), "trial", 16)
+  offered = chains_for(roster_after(lines), "trial", 16)
   expect offered.map(chain => chain.words().count()) == if given_up == 15 { [16] } else { [] }
 }
 
@@ -151,7 +151,7 @@ fn crowded_roster(free: Int) -> Roster {
     }
   }
 
-  roster_after(lines.map(line => line[..]))
+  roster_after(lines)
 }
 
 test "when too few people are free, even the deepest search ends at once" {
@@ -178,7 +178,7 @@ test "a pair's search ends at once when both seats would need the same person to
     lines.extend(["JOB j{i} - hall @09:00 @10:00 asl", "ASSIGN j{i} p{i}"])
   }
 
-  expect chains_for(roster_after(lines.map(line => line[..])), "long", 16) == []
+  expect chains_for(roster_after(lines), "long", 16) == []
 }
 
 test "the deepest search also ends at once when the only free person has declined every job" {
@@ -216,8 +216,6 @@ test "a cursor stops at 10,000 offers, and a decline makes room for more" {
 }
 
 // ## Against the model
-
-fn roster_of(world: World) -> Roster { roster_after(world.requests().map(line => line[..])) }
 
 fn number(name: Name) -> Int { name.to_int() else panic("the model's names are numbers") }
 
@@ -271,8 +269,6 @@ fn has_trade(chain: Chain) -> Bool {
 test "it agrees with the model in other worlds and at other depths" (seed: Int, depth: u8) {
   _ = compare_with_model(seed, 1 + Int(depth) % 4)
 }
-
-fn name_of(index: Int) -> Name { Name.of("{index}") else panic("it's a name") }
 
 test "after a decline, the cursor offers just the remaining chains that have no declined move" {
   set_time_limit(120s)

@@ -1,10 +1,12 @@
 // Helpers for tests that send requests straight to a roster, with no server and no disk.
 import server/saved_state
+import ./chain_model { World }
 import ./commands
 import ./protocol
 import ./queries
 import ./roster { Roster }
 import ./spans { Minute }
+import ./values { Name }
 
 // Most tests take place on one day, and write a time on it as @09:30.
 pub fn with_dates(line: Str) -> Text {
@@ -46,11 +48,16 @@ fn respond(edit roster: Roster, line: Str, time: Minute) -> Text {
   }
 }
 
-pub fn roster_after(lines: [Str]) -> Roster {
+pub fn roster_after(lines: [Text]) -> Roster {
   var roster = Roster()
   for line in lines { expect send(edit roster, line).starts_with("OK") }
   roster
 }
+
+pub fn roster_of(world: World) -> Roster { roster_after(world.requests()) }
+
+// The models name people and jobs by their numbers.
+pub fn name_of(number: Int) -> Name { Name.of("{number}") else panic("it's a name") }
 
 // Only Ann can work the trial, and only Bob can take her exam. Cy and Di can both take his talk.
 pub const ladder: List<Text> = [
@@ -66,4 +73,4 @@ pub const ladder: List<Text> = [
   "ASSIGN talk bob",
 ]
 
-pub fn ladder_roster() -> Roster { roster_after(ladder.map(line => line[..])) }
+pub fn ladder_roster() -> Roster { roster_after(ladder) }

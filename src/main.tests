@@ -3,7 +3,7 @@ import random
 import tasks
 import server/scenarios { move_clock, power_loss, set_disk_fault, start, wait, write_bytes }
 import ./helpers { ladder, with_dates }
-import ./model { job_count, World }
+import ./chain_model { job_count, World }
 import ./plan_model { Planner }
 import ./scenes {
   ask, cut_power_and_sign_in, expect_replies, replies_to, restart_with_pair_after, send_all,
@@ -98,7 +98,7 @@ test "the operator chooses which jobs are long enough to need a pair" {
 fn with_ladder(scenario: fn()) {
   with_server(() => {
     for connection in ["desk", "other"] { sign_in(connection) }
-    for request in ladder { expect ask("desk", request).starts_with("OK") }
+    send_all("desk", ladder)
     scenario()
   })
 }
@@ -1074,7 +1074,7 @@ fn compare_with_planner(seed: Int) -> List<Text> {
   with_server(() => {
     set_clock("06:00:00")
     sign_in("desk")
-    send_all("desk", world.requests().map(request => request[..]))
+    send_all("desk", world.requests())
     var planner = Planner(world)
     for i in 0..100 {
       for exchange in planner.step(edit rng) + planner.views(i % job_count) {

@@ -1,8 +1,9 @@
 // A slow, plain model of one coordinator's plan, written from the rules in README.md and NOTES.md.
-// It works in the worlds of model.tests, and calls nothing of the server's.
+// It works in the worlds of chain_model.tests, and calls nothing of the server's.
 import random
-import ./model { job_count, list_word, now, people, span_words, Step, steps_text, World }
+import ./chain_model { job_count, now, people, Step, steps_text, World }
 import ./roster_model { Exchange }
+import ./wording { list_word, listing, span_words }
 
 const depth = 3
 
@@ -106,8 +107,6 @@ fn Notebook.waiting(self, asks: [Ask]) -> List<Int> {
 
 // ## The requests
 
-fn listing(head: Text, lines: List<Text>) -> Text { (["OK {head}"] + lines).join("\n") }
-
 fn Planner.open_notes(self) -> Notebook { @notes else fail refusal("no_session") }
 
 // Returns the reply to the FETCH that follows it.
@@ -133,7 +132,7 @@ fn Planner.cover(edit self, vacancy: Int) -> Text {
 
   notes.offers = offers
   @notes = notes
-  listing("{found.size} end", offers.map(((number, idea)) => "{number} {steps_text(idea.steps)}"))
+  listing(offers.map(((number, idea)) => "{number} {steps_text(idea.steps)}"), " end")
 }
 
 fn Planner.try_offer(edit self, number: Int) -> Text {
@@ -176,7 +175,7 @@ fn Planner.drop(edit self, vacancy: Int) -> Text {
 fn Planner.plan(self) -> Text {
   notes = @notes else return "OK 0"
   (_, broken) = @review(notes)
-  listing("{notes.kept.size}", notes.kept.map(idea => {
+  listing(notes.kept.map(idea => {
     state = if broken.has(idea.vacancy) { "broken" } else { "ok" }
     "{idea.vacancy} {state} {steps_text(idea.steps)}"
   }))
@@ -185,7 +184,7 @@ fn Planner.plan(self) -> Text {
 fn Planner.calls(self) -> Text {
   notes = @open_notes()
   asks = @asks(notes)
-  listing("{asks.size}", asks.map(ask => {
+  listing(asks.map(ask => {
     "{ask.line} {if notes.waiting(asks).has(ask.who) { "waiting" } else { "agreed" }}"
   }))
 }

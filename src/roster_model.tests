@@ -2,6 +2,7 @@
 // nothing of the server's. The claims say what an accepted command does, and this says which ones
 // have to be accepted.
 import random
+import ./wording { list_word, listing, skill_word }
 
 const people = 3
 const clients = 2
@@ -152,16 +153,6 @@ fn Model.retime(edit self, job: Int, hours: Hours) -> Bool {
 }
 
 // ## Words
-
-fn listing(lines: List<Text>) -> Text { "OK {lines.size}{lines.map(line => "\n{line}").join("")}" }
-
-fn list_word(numbers: [Int]) -> Text {
-  if numbers.is_empty() { "-" } else { numbers.map(number => "{number}").join(",") }
-}
-
-fn skill_word(is_certified: Bool) -> Str {
-  if is_certified { "legal" } else { "-" }
-}
 
 fn Hours.words(self) -> Text {
   days = ["02-28", "02-29", "03-01", "03-02", "03-03"]

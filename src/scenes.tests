@@ -42,7 +42,7 @@ pub fn ask(connection: Str, request: Str) -> Text {
 pub fn sign_in(connection: Str) { expect ask(connection, "AUTH {token}") == "OK dana" }
 
 // Each of them has to be accepted.
-pub fn send_all(connection: Str, requests: [Str]) {
+pub fn send_all(connection: Str, requests: [Text]) {
   for request in requests {
     expect (request, ask(connection, request).first_bytes(2)) == (request, "OK")
   }

@@ -3,7 +3,7 @@ import random
 import ./cursor { Cursor }
 import ./draft { Draft }
 import ./helpers { now, roster_after }
-import ./model { span_words }
+import ./wording { span_words }
 
 // The built server does this much in well under a second.
 const quick = 5_000_000
@@ -11,7 +11,7 @@ const quick = 5_000_000
 // Returns up to `count` chains. The search has to find that many or end, and do so quickly.
 fn quick_chains(requests: [Text], vacancy: Name, depth: Depth, count: Int) -> List<Text> {
   setup: List<Text> = ["CLIENT kim", "TRAVEL court clinic 30"]
-  roster = roster_after((setup + requests).map(line => line[..]))
+  roster = roster_after(setup + requests)
   var cursor = Cursor(Draft(roster, now()), vacancy, depth)
   offers = cursor.fetch(count, quick)
   expect offers.size == count or cursor.search.is_finished()

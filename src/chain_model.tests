@@ -2,6 +2,7 @@
 // and NOTES.md. It tries every set of placements in a small world, and calls nothing of the
 // server's.
 import random
+import ./wording { list_word, skill_word, span_words }
 
 pub const people = 4
 const places = 3
@@ -151,10 +152,6 @@ fn World.steps(self, vacancy: Int, placements: List<Placement>) -> List<Step> {
   steps
 }
 
-pub fn list_word(numbers: [Int]) -> Text {
-  if numbers.is_empty() { "-" } else { numbers.map(number => "{number}").join(",") }
-}
-
 pub fn steps_text(steps: [Step]) -> Text {
   steps.map(step => "{step.who}:{step.job}:{list_word(step.leaves)}").join(" ")
 }
@@ -269,14 +266,6 @@ fn World.try_to_book(edit self, who: Int, job: Int) {
   }
 
   @tasks[job].team.push(who)
-}
-
-pub fn span_words(start: Int, end: Int) -> Text {
-  [start, end].map(time => "@{(time / 60).zero_pad(2)}:{(time % 60).zero_pad(2)}").join(" ")
-}
-
-fn skill_word(is_legal: Bool) -> Str {
-  if is_legal { "legal" } else { "-" }
 }
 
 pub fn World.person_request(self, who: Int) -> Text {
