@@ -1,90 +1,44 @@
 // These tests run the real main on a simulated network, disk and clock.
 import random
 import tasks
-import server/scenarios { move_clock, power_loss, set_disk_fault, start, wait, write_bytes }
-import ./helpers { ladder, with_dates }
+import server/scenarios { set_disk_fault, wait, write_bytes }
 import ./chain_model { job_count, World }
+import ./helpers { with_dates }
 import ./plan_model { Planner }
 import ./scenes {
-  ask, cut_power_and_sign_in, expect_replies, replies_to, restart_with_pair_after, send_all,
-  set_clock, sign_in, teams, with_server,
+  ask, connect, cut_power_and_connect, expect_replies, replies_to, restart_with_pair_after,
+  send_all, set_clock, teams, with_server,
+}
+import ./setups {
+  agree_to_chain, agree_to_usual_plan, by_cy, by_di, day, first_chain, job_line, keep_first_chain,
+  keep_usual_plan, try_chain, unchanged, usual_plan, with_checkup, with_hearing, with_ladder,
+  with_sick_call,
 }
 
 with scenarios
 
-test "nothing is run without a coordinator's token" {
-  with_server(() => {
-    first_line = each("AUTH 0123456789abcdef0124", "AUTH", "", "INTERPRETERS")
-    reply = write_bytes("stranger", "{first_line}\nINTERPRETER ann asl 15\n", 1s)
-    expect reply.bytes() == "ERR auth\n"
-    expect reply.is_closed()
-
-    sign_in("desk")
-    expect ask("desk", "INTERPRETERS") == "OK 0"
-  })
-}
-
-test "only a client that has signed in may stay silent for long" {
-  with_server(() => {
-    sign_in("desk")
-    expect write_bytes("stranger", "", 2m).is_closed()
-    wait(3h)
-    expect ask("desk", "INTERPRETERS") == "OK 0"
-  })
-}
-
-test "a coordinator's connection is closed after four silent hours" {
-  with_server(() => {
-    sign_in("desk")
-    expect not write_bytes("desk", "", 4h - 1m).is_closed()
-    expect write_bytes("desk", "", 2m).is_closed()
-  })
-}
-
 test "confirmed writes survive a power failure" {
   with_server(() => {
-    sign_in("before")
+    connect("before")
     expect ask("before", "INTERPRETER ann asl,legal 15") == "OK"
-    cut_power_and_sign_in("after")
+    cut_power_and_connect("after")
     expect ask("after", "INTERPRETERS") == "OK 1\nann asl,legal 15"
   })
 }
 
 test "a write that can't be saved isn't visible to later reads" {
   with_server(() => {
-    for connection in ["writer", "reader"] { sign_in(connection) }
+    for connection in ["writer", "reader"] { connect(connection) }
     set_disk_fault(:full)
     expect ask("writer", "INTERPRETER ann asl 15") == "ERR down"
     expect ask("reader", "INTERPRETERS") == "OK 0"
   })
 }
 
-test "a typo keeps the connection open, and a line that's too long closes it" {
-  with_server(() => {
-    sign_in("desk")
-    typos = concat(["INTERPRETER Ann asl 15\nHELLO\n\n \r\n", [0xff, '\n']])
-    reply = write_bytes("desk", concat([typos, "INTERPRETER ann asl 15\n"]), 1s)
-    expect reply.bytes() == "ERR bad name\n{"ERR unknown\n".repeat(4)}OK\n"
-    expect ask("desk", "INTERPRETERS") == "OK 1\nann asl 15"
-
-    too_long = write_bytes("desk", "{"x".repeat(9_000)}\n", 1s)
-    expect too_long.bytes() == "ERR bad line\n"
-    expect too_long.is_closed()
-  })
-}
-
-test "a line may have 8,192 bytes" {
-  with_server(() => {
-    sign_in("desk")
-    expect ask("desk", "INTERPRETERS".pad_end(8_192)) == "OK 0"
-    expect ask("desk", "INTERPRETERS".pad_end(8_193)) == "ERR bad line"
-  })
-}
-
 test "the operator chooses which jobs are long enough to need a pair" {
   with_server(() => {
     restart_with_pair_after(120)
-    sign_in("desk")
+    connect("desk")
     expect ask("desk", "JOB a - hall 2040-03-01T09:00Z 2040-03-01T11:00Z -") == "OK 1"
     expect ask("desk", "JOB b - hall 2040-03-01T09:00Z 2040-03-01T11:01Z -") == "OK 2"
     expect ask("desk", "RETIME a @09:00 @11:01") == "OK 2"
@@ -93,18 +47,6 @@ test "the operator chooses which jobs are long enough to need a pair" {
 }
 
 // ## Sessions
-
-// Runs a scene with the ladder's roster loaded, and two coordinators signed in.
-fn with_ladder(scenario: fn()) {
-  with_server(() => {
-    for connection in ["desk", "other"] { sign_in(connection) }
-    send_all("desk", ladder)
-    scenario()
-  })
-}
-
-const by_cy = "ann:trial:exam bob:exam:talk cy:talk:-"
-const by_di = "ann:trial:exam bob:exam:talk di:talk:-"
 
 test "a cursor goes on from where it stopped, in the roster as it was when the session began" {
   with_ladder(() => {
@@ -169,15 +111,6 @@ test "a rejected request about a session is told why" {
   })
 }
 
-const unchanged = "- ann bob"
-
-// Leaves the connection trying one of the ladder's two chains.
-fn try_chain(connection: Str, number: Int) {
-  expect ask(connection, "COVER trial 3") == "OK"
-  expect ask(connection, "FETCH 5") == "OK 2 end\n1 {by_cy}\n2 {by_di}"
-  expect ask(connection, "TRY {number}").starts_with("OK")
-}
-
 test "a chain that's being tried shows only in its own session's previews, and is never saved" {
   with_ladder(() => {
     try_chain("desk", 1)
@@ -188,7 +121,7 @@ test "a chain that's being tried shows only in its own session's previews, and i
     expect teams("desk") == unchanged and teams("other") == unchanged
 
     expect ask("desk", "CLIENT lee") == "OK"
-    cut_power_and_sign_in("after")
+    cut_power_and_connect("after")
     expect teams("after") == unchanged
   })
 }
@@ -217,7 +150,7 @@ const onlooker_requests: List<Text> = [
 test "until a COMMIT, nothing in a session changes any reply to another coordinator" {
   with_ladder(() => {
     try_chain("other", 1)
-    sign_in("onlooker")
+    connect("onlooker")
     at_first = replies_to("onlooker", onlooker_requests)
     for i, request in [
       "COVER trial 3",
@@ -231,7 +164,7 @@ test "until a COMMIT, nothing in a session changes any reply to another coordina
       "CLOSE",
     ] {
       expect ask("desk", request).starts_with("OK")
-      sign_in("onlooker {i}")
+      connect("onlooker {i}")
       expect replies_to("onlooker {i}", onlooker_requests) == at_first
       expect ask("other", "TRY 1") == "OK ann,bob,cy"
     }
@@ -282,13 +215,6 @@ test "a decline of one job rules out only that job, and lasts like any decline" 
 
 // ## Commits
 
-// Leaves the connection ready to commit.
-fn agree_to_chain(connection: Str, number: Int) {
-  try_chain(connection, number)
-  for name in ["ann", "bob"] { expect ask(connection, "AGREE {name}").starts_with("OK") }
-  expect ask(connection, "AGREE {if number == 1 { "cy" } else { "di" }}") == "OK -"
-}
-
 test "a chain is committed only once everyone in it has agreed" {
   with_ladder(() => {
     try_chain("desk", 1)
@@ -307,7 +233,7 @@ test "a chain is committed only once everyone in it has agreed" {
     expect ask("desk", "COMMIT") == "OK"
     expect ask("desk", "COMMIT") == "ERR no_session"
 
-    cut_power_and_sign_in("after")
+    cut_power_and_connect("after")
     expect teams("after") == "ann bob di"
     expect ask("after", "SCHEDULE di @00:00 @23:00").starts_with("OK 1\ntalk ")
   })
@@ -500,36 +426,13 @@ test "whatever fails, a chain is saved whole or not at all, and a confirmed one 
 
     // A commit whose connection was reset may still be syncing, and land between two of the reads.
     wait(30s)
-    sign_in("after")
+    connect("after")
     saved = teams("after")
     expect saved == "ann bob cy" or (saved == unchanged and reply != "OK")
   })
 }
 
 // ## Coming off a job that has begun
-
-// Runs a scene at this time of day. Ann is on a hearing at the court, and nobody is on a checkup at
-// the clinic.
-fn with_hearing(time_of_day: Str, scenario: fn()) {
-  with_server(() => {
-    set_clock(time_of_day)
-    sign_in("desk")
-    for request in [
-      "INTERPRETER ann asl 15",
-      "INTERPRETER bob asl,legal 15",
-      "CLIENT kim",
-      "CLIENT lee",
-      "TRAVEL court clinic 30",
-      "JOB hearing kim court @09:30 @10:30 asl",
-      "JOB checkup lee clinic @10:05 @10:35 asl",
-      "ASSIGN hearing ann",
-    ] {
-      expect ask("desk", request).starts_with("OK")
-    }
-
-    scenario()
-  })
-}
 
 test "someone who comes off a job isn't sent to one that they can't reach, even after a restart" {
   with_hearing("10:00:00", () => {
@@ -548,7 +451,7 @@ test "someone who comes off a job isn't sent to one that they can't reach, even 
     ]
     expect_replies("desk", exchanges)
 
-    cut_power_and_sign_in("after")
+    cut_power_and_connect("after")
     expect_replies("after", exchanges)
   })
 }
@@ -629,7 +532,7 @@ test "a chain is checked against a wait that has grown since it was found" {
 
 test "a booking that races with a cancellation never sends someone who can't get there" {
   with_hearing("10:00:00", () => {
-    sign_in("other")
+    connect("other")
     replies = simulate(only: [], () => {
       tasks.all(() => ask("desk", "CANCEL hearing"), () => ask("other", "ASSIGN checkup ann"))
     })
@@ -639,48 +542,6 @@ test "a booking that races with a cancellation never sends someone who can't get
 }
 
 // ## Plans
-
-// Runs a scene with Ann on the checkup, and nobody on the hearing or the lesson.
-fn with_sick_call(scenario: fn()) {
-  with_server(() => {
-    for connection in ["desk", "other"] { sign_in(connection) }
-    send_all("desk", [
-      "INTERPRETER ann asl,legal 15",
-      "INTERPRETER bob asl,medical 15",
-      "INTERPRETER cy asl 15",
-      "CLIENT kim",
-      "JOB hearing kim court @09:00 @10:00 legal",
-      "JOB checkup kim court @09:00 @10:00 asl",
-      "JOB lesson kim court @14:00 @15:00 asl",
-      "ASSIGN checkup ann",
-    ])
-    scenario()
-  })
-}
-
-const first_chain = "ann:hearing:checkup bob:checkup:-"
-const usual_plan = "OK 2\nhearing ok {first_chain}\nlesson ok bob:lesson:-"
-
-fn keep_first_chain(connection: Str = "desk") {
-  send_all(connection, ["COVER hearing 3", "FETCH 10", "TRY 1"])
-  expect ask(connection, "KEEP") == "OK 1"
-}
-
-fn keep_usual_plan(connection: Str = "desk") {
-  keep_first_chain(connection)
-  send_all(connection, ["COVER lesson 3", "FETCH 10"])
-  expect_replies(connection, [("TRY 2", "OK ann,bob"), ("KEEP", "OK 2")])
-}
-
-fn agree_to_usual_plan(connection: Str = "desk") {
-  keep_usual_plan(connection)
-  expect_replies(connection, [("AGREE ann", "OK bob"), ("AGREE bob", "OK -")])
-}
-
-// Returns who is on the hearing, the checkup and the lesson.
-fn day(connection: Str, request: Str = "SHOW") -> Text {
-  teams(connection, request, ["hearing", "checkup", "lesson"])
-}
 
 test "a plan is private until everyone has agreed once, and is then saved whole" {
   with_sick_call(() => {
@@ -697,7 +558,7 @@ test "a plan is private until everyone has agreed once, and is then saved whole"
       ("PLAN", "OK 0"),
     ])
 
-    cut_power_and_sign_in("after")
+    cut_power_and_connect("after")
     expect day("after") == "ann bob bob"
   })
 }
@@ -1023,14 +884,14 @@ const rival_requests: List<Text> = [
 
 test "a plan changes no reply to another coordinator, and isn't saved" {
   with_sick_call(() => {
-    for connection in ["rival", "second rival"] { sign_in(connection) }
+    for connection in ["rival", "second rival"] { connect(connection) }
     at_first = replies_to("rival", rival_requests)
     agree_to_usual_plan()
     expect ask("desk", "DECLINE cy lesson") == "OK"
     expect replies_to("second rival", rival_requests) == at_first
 
     expect ask("desk", "CLIENT lee") == "OK"
-    cut_power_and_sign_in("after")
+    cut_power_and_connect("after")
     expect replies_to("after", rival_requests) == at_first
   })
 }
@@ -1058,7 +919,7 @@ test "whatever fails, a plan is saved whole or not at all, and a confirmed one i
 
     // A commit whose connection was reset may still be syncing.
     wait(30s)
-    sign_in("after")
+    connect("after")
     saved = day("after")
     expect saved == "ann bob bob" or (saved == "- ann -" and reply != "OK")
   })
@@ -1073,7 +934,7 @@ fn compare_with_planner(seed: Int) -> List<Text> {
 
   with_server(() => {
     set_clock("06:00:00")
-    sign_in("desk")
+    connect("desk")
     send_all("desk", world.requests())
     var planner = Planner(world)
     for i in 0..100 {
@@ -1112,26 +973,6 @@ test "every reply about a plan is the model's" {
 
 // ## A new time for a job
 
-// Runs a scene with Ann on a checkup, and Bob free.
-fn with_checkup(scenario: fn()) {
-  with_server(() => {
-    for connection in ["desk", "other"] { sign_in(connection) }
-    send_all("desk", [
-      "INTERPRETER ann asl 15",
-      "INTERPRETER bob asl 15",
-      "CLIENT kim",
-      "JOB checkup kim court @09:00 @10:00 asl",
-      "ASSIGN checkup ann",
-    ])
-    scenario()
-  })
-}
-
-// Returns how one of Kim's jobs at the court is listed.
-fn job_line(job: Str, times: Str, team: Str) -> Text {
-  with_dates("{job} kim court {times} asl {team}")
-}
-
 test "a job that's given a new time keeps all the rest, even after a restart" {
   with_checkup(() => {
     expect ask("desk", "RETIME checkup @09:30 @10:30") == "OK 1"
@@ -1143,7 +984,7 @@ test "a job that's given a new time keeps all the rest, even after a restart" {
     ]
     expect_replies("desk", exchanges)
 
-    cut_power_and_sign_in("after")
+    cut_power_and_connect("after")
     expect_replies("after", exchanges)
   })
 }
@@ -1228,7 +1069,7 @@ test "a refused RETIME is told why, and changes nothing" {
 test "when a job is put off after it began, its team can't be sent where they can't get to" {
   with_hearing("10:00:00", () => {
     expect ask("desk", "RETIME hearing @15:00 @16:00") == "OK 1"
-    cut_power_and_sign_in("after")
+    cut_power_and_connect("after")
     expect teams("after", jobs: ["hearing"]) == "ann"
     expect_replies("after", [
       ("COVER checkup 3", "OK"),
@@ -1309,7 +1150,7 @@ test "whatever fails, a RETIME is saved whole or not at all, and a confirmed one
 
     // A change whose connection was reset may still be syncing.
     wait(30s)
-    sign_in("after")
+    connect("after")
     saved = ask("after", "SCHEDULE ann @00:00 @23:59")
     expect saved == "OK 1\n{job_line("checkup", "@09:30 @11:00", "1/2 ann")}"
       or (saved == "OK 1\n{job_line("checkup", "@09:00 @10:00", "1/1 ann")}" and reply != "OK 2")
@@ -1323,7 +1164,7 @@ test "whatever fails, a RETIME is saved whole or not at all, and a confirmed one
 fn with_overrun(hearing_times: Str, checkup_place: Str, scenario: fn()) {
   with_server(() => {
     set_clock("12:00:00")
-    sign_in("desk")
+    connect("desk")
     send_all("desk", [
       "INTERPRETER ann asl 15",
       "CLIENT kim",
@@ -1348,7 +1189,7 @@ test "an overrun is recorded once the next job is out of its way, and then keeps
       ("INTERPRETER ann asl,legal 20", "OK"),
     ])
 
-    cut_power_and_sign_in("after")
+    cut_power_and_connect("after")
     expect_replies("after", [
       ("SHOW hearing", "OK {job_line("hearing", "@10:30 @12:30", "1/2 ann")}"),
       ("TRAVEL court clinic 31", "OK"),

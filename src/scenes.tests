@@ -19,10 +19,10 @@ pub fn restart_with_pair_after(minutes: Int) {
 }
 
 // The power fails and the server starts again, so this has to name a new connection.
-pub fn cut_power_and_sign_in(connection: Str) {
+pub fn cut_power_and_connect(connection: Str) {
   power_loss()
   start([])
-  sign_in(connection)
+  connect(connection)
 }
 
 // Sets the server's clock to this time on the day of the jobs.
@@ -39,7 +39,8 @@ pub fn ask(connection: Str, request: Str) -> Text {
   write_bytes(connection, "{with_dates(request)}\n", 10s).bytes().utf8_lossy().trim_end()
 }
 
-pub fn sign_in(connection: Str) { expect ask(connection, "AUTH {token}") == "OK dana" }
+// Opens a connection with this name, and signs in.
+pub fn connect(connection: Str) { expect ask(connection, "AUTH {token}") == "OK dana" }
 
 // Each of them has to be accepted.
 pub fn send_all(connection: Str, requests: [Text]) {
