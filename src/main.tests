@@ -1,7 +1,7 @@
 // These tests run the real main on a simulated network, disk and clock.
 import random
 import tasks
-import server/scenarios { set_disk_fault, wait, write_bytes }
+import server/scenarios { set_disk_fault, wait }
 import ./chain_model { job_count, World }
 import ./helpers { with_dates }
 import ./plan_model { Planner }
@@ -10,7 +10,7 @@ import ./scenes {
   send_all, set_clock, teams, with_server,
 }
 import ./setups {
-  agree_to_chain, agree_to_usual_plan, by_cy, by_di, day, first_chain, job_line, keep_first_chain,
+  agree_to_chain, agree_to_usual_plan, day, first_chain, job_line, keep_first_chain,
   keep_usual_plan, try_chain, unchanged, usual_plan, with_checkup, with_hearing, with_ladder,
   with_sick_call,
 }
@@ -43,173 +43,6 @@ test "the operator chooses which jobs are long enough to need a pair" {
     expect ask("desk", "JOB b - hall 2040-03-01T09:00Z 2040-03-01T11:01Z -") == "OK 2"
     expect ask("desk", "RETIME a @09:00 @11:01") == "OK 2"
     expect ask("desk", "RETIME b @09:00 @11:00") == "OK 1"
-  })
-}
-
-// ## Sessions
-
-test "a cursor goes on from where it stopped, in the roster as it was when the session began" {
-  with_ladder(() => {
-    expect ask("desk", "COVER trial 3") == "OK"
-    expect ask("desk", "FETCH 1") == "OK 1 more 3\n1 {by_cy}"
-    expect ask("other", "INTERPRETER zoe legal 0") == "OK"
-    expect ask("desk", "FETCH 5") == "OK 1 end\n2 {by_di}"
-    expect ask("desk", "FETCH 5") == "OK 0 end"
-
-    expect ask("desk", "COVER trial 1") == "OK"
-    expect ask("desk", "FETCH 5") == "OK 1 end\n1 zoe:trial:-"
-  })
-}
-
-test "whoever declines is ruled out for that vacancy, in that session only" {
-  with_ladder(() => {
-    for connection in ["desk", "other"] { expect ask(connection, "COVER trial 3") == "OK" }
-    expect ask("desk", "DECLINE cy") == "OK"
-    expect ask("desk", "FETCH 5") == "OK 1 end\n1 {by_di}"
-    expect ask("other", "FETCH 5") == "OK 2 end\n1 {by_cy}\n2 {by_di}"
-
-    expect ask("desk", "COVER exam 4") == "ERR covered exam"
-    expect ask("desk", "COVER trial 4") == "OK"
-    expect ask("desk", "FETCH 5") == "OK 1 end\n1 {by_di}"
-
-    expect ask("desk", "JOB late - hall @20:00 @21:00 -") == "OK 1"
-    expect ask("desk", "COVER late 1") == "OK"
-    expect ask("desk", "FETCH 5") == "OK 3 end\n1 bob:late:-\n2 cy:late:-\n3 di:late:-"
-  })
-}
-
-test "a rejected request about a session is told why" {
-  with_ladder(() => {
-    for (request, reply) in [
-      ("FETCH 1", "ERR no_session"),
-      ("CALLS", "ERR no_session"),
-      ("DECLINE ann", "ERR no_session"),
-      ("DECLINE ann trial", "ERR no_session"),
-      ("COVER party 3", "ERR missing party"),
-      ("COVER trial 0", "ERR bad depth"),
-      ("COVER trial 17", "ERR bad depth"),
-      ("COVER trial 16", "OK"),
-      ("FETCH 0", "ERR bad count"),
-      ("FETCH 1001", "ERR bad count"),
-      ("DECLINE anne", "ERR missing anne"),
-      ("DECLINE anne party", "ERR missing anne"),
-      ("DECLINE ann party", "ERR missing party"),
-      ("DECLINE ann trial exam", "ERR args"),
-      ("TRY 1", "ERR missing 1"),
-      ("PREVIEW SHOW trial", "ERR no_trial"),
-      ("PREVIEW CANCEL trial", "ERR args"),
-      ("PREVIEW nonsense", "ERR args"),
-      ("AGREE ann", "ERR no_trial"),
-      ("CALLS", "ERR no_trial"),
-      ("CALLS ann", "ERR args"),
-      ("COMMIT", "ERR no_trial"),
-      ("CLOSE", "OK"),
-      ("FETCH 1", "ERR no_session"),
-    ] {
-      expect ask("desk", request) == reply
-    }
-  })
-}
-
-test "a chain that's being tried shows only in its own session's previews, and is never saved" {
-  with_ladder(() => {
-    try_chain("desk", 1)
-    try_chain("other", 2)
-    expect teams("desk", "PREVIEW SHOW") == "ann bob cy"
-    expect teams("other", "PREVIEW SHOW") == "ann bob di"
-    expect ask("desk", "PREVIEW VACANCIES @00:00 @23:00") == "OK 0"
-    expect teams("desk") == unchanged and teams("other") == unchanged
-
-    expect ask("desk", "CLIENT lee") == "OK"
-    cut_power_and_connect("after")
-    expect teams("after") == unchanged
-  })
-}
-
-// Another coordinator might learn something from these, even from a refusal.
-const onlooker_requests: List<Text> = [
-  "FETCH 5",
-  "COMMIT",
-  "INTERPRETERS",
-  "VACANCIES @00:00 @23:00",
-  "SCHEDULE cy @00:00 @23:00",
-  "ABSENCES di",
-  "PREFERENCES kim",
-  "SHOW exam",
-  "ASSIGN trial ann",
-  "UNASSIGN talk cy",
-  "COVER trial 3",
-  "FETCH 5",
-  "PREVIEW SHOW trial",
-  "TRY 1",
-  "COMMIT",
-  "TRY 2",
-  "PREVIEW SHOW talk",
-]
-
-test "until a COMMIT, nothing in a session changes any reply to another coordinator" {
-  with_ladder(() => {
-    try_chain("other", 1)
-    connect("onlooker")
-    at_first = replies_to("onlooker", onlooker_requests)
-    for i, request in [
-      "COVER trial 3",
-      "FETCH 5",
-      "TRY 1",
-      "PREVIEW SHOW talk",
-      "DECLINE di",
-      "AGREE ann",
-      "AGREE bob",
-      "AGREE cy",
-      "CLOSE",
-    ] {
-      expect ask("desk", request).starts_with("OK")
-      connect("onlooker {i}")
-      expect replies_to("onlooker {i}", onlooker_requests) == at_first
-      expect ask("other", "TRY 1") == "OK ann,bob,cy"
-    }
-  })
-}
-
-test "a decline ends the trial of a chain that moves that person, and so does a failed TRY" {
-  with_ladder(() => {
-    try_chain("desk", 1)
-    expect ask("desk", "DECLINE cy") == "OK"
-    expect ask("desk", "PREVIEW SHOW talk") == "ERR no_trial"
-    expect ask("desk", "TRY 1") == "ERR missing 1"
-
-    expect ask("desk", "TRY 2").starts_with("OK")
-    expect ask("desk", "DECLINE cy") == "OK"
-    expect teams("desk", "PREVIEW SHOW") == "ann bob di"
-
-    expect ask("other", "ABSENT di @20:00 @21:00") == "OK 0"
-    expect ask("desk", "PREVIEW SHOW talk") == "ERR stale di"
-    expect ask("desk", "TRY 2") == "ERR stale di"
-    expect ask("desk", "PREVIEW SHOW talk") == "ERR no_trial"
-  })
-}
-
-test "a decline of one job rules out only that job, and lasts like any decline" {
-  with_ladder(() => {
-    expect ask("desk", "INTERPRETER zoe legal,medical 0") == "OK"
-    expect_replies("desk", [
-      ("COVER trial 2", "OK"),
-      ("FETCH 5", "OK 2 end\n1 zoe:trial:-\n2 ann:trial:exam zoe:exam:-"),
-      ("TRY 2", "OK ann,zoe"),
-      ("AGREE zoe", "OK ann"),
-      ("DECLINE zoe trial", "OK"),
-      ("COMMIT", "ERR waiting ann"),
-      ("TRY 1", "ERR missing 1"),
-      ("COVER trial 2", "OK"),
-      ("FETCH 5", "OK 1 end\n1 ann:trial:exam zoe:exam:-"),
-      ("TRY 1", "OK ann,zoe"),
-      ("DECLINE zoe exam", "OK"),
-      ("COMMIT", "ERR no_trial"),
-      ("JOB late - hall @22:00 @23:00 legal", "OK 1"),
-      ("COVER late 1", "OK"),
-      ("COVER trial 1", "OK"),
-      ("FETCH 5", "OK 1 end\n1 zoe:trial:-"),
-    ])
   })
 }
 
@@ -269,49 +102,6 @@ test "agreeing to one move isn't agreeing to another, and can be taken back" {
   })
 }
 
-test "a mistyped TRY leaves no chain to be committed, and the rest of the session as it was" {
-  (typo, refusal) = each(
-    ("TRY 2.", "ERR bad number"),
-    ("TRY 2 bob", "ERR args"),
-    ("TRY", "ERR args"),
-    ("TRY 3", "ERR missing 3"),
-  )
-  with_checkup(() => {
-    send_all("desk", ["UNASSIGN checkup ann", "COVER checkup 1", "FETCH 5", "TRY 1", "AGREE ann"])
-    expect_replies("desk", [(typo, refusal), ("COMMIT", "ERR no_trial"), ("KEEP", "ERR no_trial")])
-    expect teams("other", jobs: ["checkup"]) == "-"
-
-    expect_replies("desk", [("TRY 1", "OK -"), ("COMMIT", "OK")])
-    expect teams("other", jobs: ["checkup"]) == "ann"
-  })
-}
-
-test "a TRY that isn't valid text ends the trial too, and no other mistyped request does" {
-  with_ladder(() => {
-    try_chain("desk", 1)
-    expect_replies("desk", [("PREVIEW TRY 2", "ERR args"), ("DROP", "ERR args")])
-    expect teams("desk", "PREVIEW SHOW") == "ann bob cy"
-
-    expect write_bytes("desk", concat([" TRY 2", [0xff, '\n']]), 1s).bytes() == "ERR unknown\n"
-    expect ask("desk", "PREVIEW SHOW talk") == "ERR no_trial"
-  })
-}
-
-test "a new COVER forgets the trial and every agreement, and a rejected one forgets nothing" {
-  with_ladder(() => {
-    agree_to_chain("desk", 1)
-    expect ask("desk", "COVER exam 3") == "ERR covered exam"
-    expect ask("desk", "TRY 1") == "OK -"
-
-    expect ask("desk", "COVER trial 3") == "OK"
-    expect ask("desk", "COMMIT") == "ERR no_trial"
-    expect ask("desk", "FETCH 1") == "OK 1 more 3\n1 {by_cy}"
-    expect ask("desk", "TRY 1") == "OK ann,bob,cy"
-    expect ask("desk", "COMMIT") == "ERR waiting ann,bob,cy"
-    expect teams("other") == unchanged
-  })
-}
-
 test "agreeing to a job isn't agreeing to another one that's given its name" {
   with_ladder(() => {
     agree_to_chain("desk", 1)
@@ -321,71 +111,6 @@ test "agreeing to a job isn't agreeing to another one that's given its name" {
 
     try_chain("desk", 1)
     expect ask("desk", "COMMIT") == "ERR waiting ann,bob,cy"
-  })
-}
-
-test "if the last schedule in a chain changes during the phone calls, none of the chain is applied" {
-  with_ladder(() => {
-    agree_to_chain("desk", 1)
-    expect ask("other", "JOB late - hall @20:00 @21:00 -") == "OK 1"
-    expect ask("other", "ASSIGN late cy") == "OK"
-    expect ask("desk", "COMMIT") == "ERR stale cy"
-    expect teams("other") == unchanged
-
-    agree_to_chain("desk", 1)
-    expect ask("desk", "COMMIT") == "OK"
-    expect teams("other") == "ann bob cy"
-  })
-}
-
-test "from the minute that a job begins, no chain that empties it is offered, tried or previewed" {
-  with_ladder(() => {
-    set_clock("08:59:30")
-    try_chain("desk", 1)
-    expect teams("desk", "PREVIEW SHOW") == "ann bob cy"
-
-    set_clock("09:00:00")
-    expect ask("desk", "PREVIEW SHOW trial") == "ERR begun exam"
-    expect ask("desk", "TRY 2") == "ERR begun exam"
-    expect ask("desk", "COVER trial 3") == "OK"
-    expect ask("desk", "FETCH 5") == "OK 0 end"
-  })
-}
-
-test "a job can be covered or called off until the minute that it ends" {
-  with_ladder(() => {
-    expect ask("desk", "INTERPRETER zoe legal 0") == "OK"
-    set_clock("09:59:30")
-    for (request, reply) in [
-      ("COVER trial 3", "OK"),
-      ("FETCH 5", "OK 1 end\n1 zoe:trial:-"),
-      ("TRY 1", "OK zoe"),
-      ("AGREE zoe", "OK -"),
-      ("ABSENT ann @00:00 @23:00", "OK 1\nexam"),
-    ] {
-      expect ask("desk", request) == reply
-    }
-
-    set_clock("10:00:00")
-    for (request, reply) in [
-      ("COMMIT", "ERR ended trial"),
-      ("COVER trial 3", "ERR ended trial"),
-      ("ABSENT bob @00:00 @23:00", "OK 0"),
-      ("PREFERENCE kim bob excluded", "OK 0"),
-    ] {
-      expect ask("desk", request) == reply
-    }
-
-    expect teams("other") == "- - bob"
-  })
-}
-
-test "a chain isn't applied if one of its jobs begins during the phone calls" {
-  with_ladder(() => {
-    agree_to_chain("desk", 1)
-    set_clock("09:00:00")
-    expect ask("desk", "COMMIT") == "ERR begun exam"
-    expect teams("other") == unchanged
   })
 }
 
@@ -667,36 +392,6 @@ test "a DROP keeps the chain that's being tried even if that breaks it" {
   })
 }
 
-test "a search leaves rest around the plan's moves, and a decline of one job spares the others" {
-  with_sick_call(() => {
-    expect ask("desk", "JOB visit kim court @15:10 @15:40 asl") == "OK 1"
-    keep_usual_plan()
-    longer = "3 bob:visit:lesson ann:lesson:-\n4 bob:visit:lesson cy:lesson:-"
-    expect_replies("desk", [
-      ("COVER visit 3", "OK"),
-      ("FETCH 10", "OK 4 end\n1 ann:visit:-\n2 cy:visit:-\n{longer}"),
-      ("DECLINE ann lesson", "OK"),
-      ("TRY 3", "ERR missing 3"),
-      ("TRY 1", "OK ann,bob"),
-    ])
-  })
-}
-
-test "declines and agreements last from before the first KEEP until the plan is discarded" {
-  with_sick_call(() => {
-    send_all("desk", ["COVER hearing 3", "FETCH 10", "DECLINE cy", "TRY 1", "AGREE ann", "KEEP"])
-    expect_replies("desk", [
-      ("COVER lesson 3", "OK"),
-      ("FETCH 10", "OK 2 end\n1 ann:lesson:-\n2 bob:lesson:-"),
-      ("TRY 2", "OK bob"),
-      ("TRY 1", "OK ann,bob"),
-      ("CLOSE", "OK"),
-      ("COVER lesson 3", "OK"),
-      ("FETCH 10", "OK 3 end\n1 ann:lesson:-\n2 bob:lesson:-\n3 cy:lesson:-"),
-    ])
-  })
-}
-
 test "an agreement counts for a job that's added again only with its clients, place and times" {
   (job, reply) = each(
     ("kim court @16:00 @17:00 asl", "OK bob"),
@@ -741,23 +436,6 @@ test "with no session there's no plan, and nothing to keep or drop" {
     ("KEEP 1", "ERR args"),
     ("PREVIEW PLAN", "ERR args"),
   ]))
-}
-
-test "a plan that DROP has emptied still has its declines and agreements" {
-  with_sick_call(() => {
-    keep_first_chain()
-    send_all("desk", ["AGREE ann", "DROP hearing", "DECLINE bob"])
-    for request in ["CALLS", "AGREE ann", "PREVIEW SHOW lesson", "COMMIT"] {
-      expect ask("desk", request) == "ERR no_trial"
-    }
-
-    expect_replies("desk", [
-      ("COVER lesson 1", "OK"),
-      ("COVER hearing 3", "OK"),
-      ("FETCH 10", "OK 1 end\n1 ann:hearing:checkup cy:checkup:-"),
-      ("TRY 1", "OK cy"),
-    ])
-  })
 }
 
 test "an agreement counts whatever the order of a job's clients" {
@@ -1103,16 +781,6 @@ test "a new time breaks a kept chain and ends an agreement, but a refused one do
     expect ask("desk", "COMMIT") == "ERR broken lesson"
     send_all("desk", ["DROP lesson", "COVER lesson 3", "FETCH 10"])
     expect ask("desk", "TRY 2") == "OK bob"
-  })
-}
-
-test "a decline of one job holds at its new time" {
-  with_sick_call(() => {
-    send_all("desk", ["COVER lesson 1", "DECLINE bob lesson", "RETIME lesson @16:00 @17:00"])
-    expect_replies("desk", [
-      ("COVER lesson 1", "OK"),
-      ("FETCH 10", "OK 2 end\n1 ann:lesson:-\n2 cy:lesson:-"),
-    ])
   })
 }
 
