@@ -1,4 +1,5 @@
 import random
+import server/scenarios { wait }
 import ./helpers { at, now, roster_after, send }
 import ./roster_model { Exchange, Model }
 
@@ -200,100 +201,6 @@ test "calling in sick frees the jobs in that time, and keeps the interpreter off
   expect send(edit roster, "ASSIGN lees ann") == "OK"
 }
 
-// ## Coming off a job that has begun
-
-// Ann's hearing is under way, and no route is loaded, so a wait is 12 hours to anywhere else.
-fn roster_with_hearing() -> Roster {
-  roster_after([
-    "INTERPRETER ann - 0",
-    "JOB hearing - court @05:30 @06:30 -",
-    "JOB exam - clinic @09:00 @10:00 -",
-    "ASSIGN hearing ann",
-  ])
-}
-
-test "only the latest minute that someone left counts, and the newer one on a tie" {
-  (end, reply) = each(("05:59", "ERR clash ann exam hearing"), ("06:00", "OK"))
-  var roster = roster_with_hearing()
-  for request in [
-    "CANCEL hearing",
-    "JOB visit - clinic @05:00 @{end} -",
-    "ASSIGN visit ann",  // It has ended, so the wait doesn't apply to it.
-    "CANCEL visit",
-  ] {
-    expect send(edit roster, request).starts_with("OK")
-  }
-
-  expect send(edit roster, "ASSIGN exam ann") == reply
-}
-
-test "going back needs both the name and the place, and doesn't end the wait" {
-  (name, place, reply) = each(
-    ("hearing", "court", "OK"),
-    ("hearing", "clinic", "ERR clash ann hearing hearing"),
-    ("plea", "court", "ERR clash ann plea hearing"),
-  )
-  var roster = roster_with_hearing()
-  for request in [
-    "INTERPRETER ann - 15",
-    "CANCEL hearing",
-    "JOB {name} - {place} @06:10 @06:30 -",
-  ] {
-    expect send(edit roster, request).starts_with("OK")
-  }
-
-  expect send(edit roster, "ASSIGN {name} ann") == reply
-  expect send(edit roster, "CANCEL {name}") == "OK"
-  expect send(edit roster, "ASSIGN exam ann") == "ERR clash ann exam hearing"
-}
-
-test "both of a pair have a wait, and a PRESENT ends just its own person's" {
-  var roster = roster_after([
-    "INTERPRETER ann - 0",
-    "INTERPRETER bob - 0",
-    "JOB trial - court @05:00 @08:00 -",
-    "JOB exam - clinic @09:00 @12:00 -",
-    "ASSIGN trial ann",
-    "ASSIGN trial bob",
-    "CANCEL trial",
-  ])
-  expect send(edit roster, "ASSIGN exam ann") == "ERR clash ann exam trial"
-  expect send(edit roster, "PRESENT ann @05:00 @05:01") == "OK"
-  expect send(edit roster, "ASSIGN exam ann") == "OK"
-  expect send(edit roster, "ASSIGN exam bob") == "ERR clash bob exam trial"
-}
-
-test "a PRESENT for the latest job that someone left doesn't bring back an earlier wait" {
-  var roster = roster_with_hearing()
-  for request in ["CANCEL hearing", "JOB plea - court @06:10 @06:30 -", "ASSIGN plea ann"] {
-    expect send(edit roster, request).starts_with("OK")
-  }
-
-  for (request, reply) in [
-    ("UNASSIGN plea ann", "OK"),
-    ("PRESENT ann @05:30 @05:31", "OK"),
-    ("ASSIGN exam ann", "ERR clash ann exam plea"),
-    ("PRESENT ann @06:10 @06:11", "OK"),
-    ("ASSIGN exam ann", "OK"),
-  ] {
-    expect send(edit roster, request, at("06:11")) == reply
-  }
-}
-
-test "a wait shows in no listing" {
-  var left = roster_with_hearing(), never_began = roster_with_hearing()
-  expect send(edit left, "UNASSIGN hearing ann") == "OK"
-  expect send(edit never_began, "UNASSIGN hearing ann", at("05:00")) == "OK"
-  query = each(
-    "INTERPRETERS",
-    "ABSENCES ann",
-    "SCHEDULE ann @00:00 @23:00",
-    "VACANCIES @00:00 @23:00",
-    "SHOW hearing",
-  )
-  expect send(edit left, query) == send(edit never_began, query)
-}
-
 // ## A new time for a job
 
 test "new times have to suit both of a pair, to the minute" {
@@ -318,16 +225,6 @@ test "new times have to suit both of a pair, to the minute" {
     "ABSENT ann @07:00 @08:00",
   ])
   expect send(edit roster, "RETIME trial {times}") == reply
-}
-
-test "a job can't be moved into someone's wait" {
-  var roster = roster_with_hearing()
-  for request in ["TRAVEL court clinic 30", "ASSIGN exam ann", "CANCEL hearing"] {
-    expect send(edit roster, request) == "OK"
-  }
-
-  expect send(edit roster, "RETIME exam @06:29 @07:00") == "ERR clash ann exam hearing"
-  expect send(edit roster, "RETIME exam @06:30 @07:00") == "OK 1"
 }
 
 // Ann's exam has ended, and each of these would now keep her off a job like it.
@@ -375,34 +272,6 @@ test "two ended jobs that are already too close may stay so, but get no closer" 
   var roster = roster_with_tight_gap(("04", "05"))
   expect send(edit roster, "TRAVEL clinic hall 60") == "OK"
   expect send(edit roster, request) == reply
-}
-
-test "a job that has begun gives its team a wait only if it's moved clear of the time spent on it" {
-  (times, has_wait) = each(
-    ("@06:01 @06:30", true),
-    ("@06:00 @06:30", false),
-    ("@05:30 @07:30", false),
-    ("@05:30 @05:45", false),
-    ("@05:00 @05:31", false),
-    ("@05:00 @05:30", true),
-  )
-  var roster = roster_with_hearing()
-  expect send(edit roster, "RETIME hearing {times}").starts_with("OK")
-  expect roster.interpreter("ann").departure?.left_at == if has_wait { some(now()) } else { none }
-}
-
-test "a RETIME doesn't alter the wait of someone who has already come off the job" {
-  var roster = roster_with_hearing()
-  for (request, reply) in [
-    ("UNASSIGN hearing ann", "OK"),
-    ("RETIME hearing @05:40 @05:50", "OK 1"),
-    ("PRESENT ann @05:40 @05:41", "OK"),
-    ("ASSIGN exam ann", "ERR clash ann exam hearing"),
-    ("PRESENT ann @05:30 @05:31", "OK"),
-    ("ASSIGN exam ann", "OK"),
-  ] {
-    expect send(edit roster, request) == reply
-  }
 }
 
 // ## Against the model

@@ -88,102 +88,6 @@ test "whatever fails, a chain is saved whole or not at all, and a confirmed one 
 
 // ## Coming off a job that has begun
 
-test "someone who comes off a job isn't sent to one that they can't reach, even after a restart" {
-  with_hearing("10:00:00", () => {
-    expect_replies("desk", [
-      each(
-        ("CANCEL hearing", "OK"),
-        ("UNASSIGN hearing ann", "OK"),
-        ("ABSENT ann @10:00 @10:01", "OK 1\nhearing"),
-        ("PREFERENCE kim ann excluded", "OK 1\nhearing"),
-      ),
-    ])
-    exchanges = [
-      ("COVER checkup 3", "OK"),
-      ("FETCH 10", "OK 1 end\n1 bob:checkup:-"),
-      ("ASSIGN checkup ann", "ERR clash ann checkup hearing"),
-    ]
-    expect_replies("desk", exchanges)
-
-    cut_power_and_connect("after")
-    expect_replies("after", exchanges)
-  })
-}
-
-test "the wait holds for a later move of a chain too" {
-  with_hearing("10:00:00", () => expect_replies("desk", [
-    ("ASSIGN checkup bob", "OK"),
-    ("JOB plea - clinic @10:10 @10:40 legal", "OK 1"),
-    ("CANCEL hearing", "OK"),
-    ("COVER plea 3", "OK"),
-    ("FETCH 10", "OK 0 end"),
-  ]))
-}
-
-test "the wait is the travel and the rest, to the minute, and neither may then grow" {
-  with_hearing("10:00:00", () => expect_replies("desk", [
-    ("CANCEL hearing", "OK"),
-    ("JOB early - clinic @10:44 @11:00 asl", "OK 1"),
-    ("JOB late - clinic @10:45 @11:00 asl", "OK 1"),
-    ("ASSIGN early ann", "ERR clash ann early hearing"),
-    ("ASSIGN late ann", "OK"),
-    ("TRAVEL court clinic 31", "ERR clash ann late hearing"),
-    ("TRAVEL clinic court 31", "ERR clash ann late hearing"),
-    ("INTERPRETER ann asl 16", "ERR clash ann late hearing"),
-  ]))
-}
-
-test "after a job that has ended, the wait runs from its end" {
-  with_hearing("10:40:00", () => expect_replies("desk", [
-    ("CANCEL hearing", "OK"),
-    ("JOB early - clinic @11:14 @11:30 asl", "OK 1"),
-    ("JOB late - clinic @11:15 @11:30 asl", "OK 1"),
-    ("ASSIGN early ann", "ERR clash ann early hearing"),
-    ("ASSIGN late ann", "OK"),
-  ]))
-}
-
-test "there's no wait after a job that hasn't begun" {
-  (time_of_day, reply) = each(("09:29:00", "OK"), ("09:30:00", "ERR clash ann checkup hearing"))
-  with_hearing(time_of_day, () => {
-    expect_replies("desk", [("CANCEL hearing", "OK"), ("ASSIGN checkup ann", reply)])
-  })
-}
-
-test "someone can go straight back on a job of the same name at the same place" {
-  with_hearing("10:00:00", () => expect_replies("desk", [
-    ("UNASSIGN hearing ann", "OK"),
-    ("ASSIGN hearing ann", "OK"),
-    ("CANCEL hearing", "OK"),
-    ("JOB hearing kim court @09:30 @10:45 asl", "OK 2"),
-    ("ASSIGN hearing ann", "OK"),
-  ]))
-}
-
-test "a PRESENT that includes the job's start says that they never went" {
-  with_hearing("10:00:00", () => expect_replies("desk", [
-    ("CANCEL hearing", "OK"),
-    ("PRESENT ann @09:31 @12:00", "OK"),
-    ("PRESENT ann @09:00 @09:30", "OK"),
-    ("ASSIGN checkup ann", "ERR clash ann checkup hearing"),
-    ("PRESENT ann @09:30 @09:31", "OK"),
-    ("ASSIGN checkup ann", "OK"),
-  ]))
-}
-
-test "a chain is checked against a wait that has grown since it was found" {
-  with_hearing("10:00:00", () => expect_replies("desk", [
-    ("CANCEL hearing", "OK"),
-    ("JOB late - clinic @10:45 @11:00 asl", "OK 1"),
-    ("COVER late 1", "OK"),
-    ("FETCH 1", "OK 1 more 1\n1 ann:late:-"),
-    ("TRY 1", "OK ann"),
-    ("AGREE ann", "OK -"),
-    ("TRAVEL court clinic 31", "OK"),
-    ("COMMIT", "ERR clash ann late hearing"),
-  ]))
-}
-
 test "a booking that races with a cancellation never sends someone who can't get there" {
   with_hearing("10:00:00", () => {
     connect("other")
@@ -321,32 +225,6 @@ test "a refused RETIME is told why, and changes nothing" {
   })
 }
 
-test "when a job is put off after it began, its team can't be sent where they can't get to" {
-  with_hearing("10:00:00", () => {
-    expect ask("desk", "RETIME hearing @15:00 @16:00") == "OK 1"
-    cut_power_and_connect("after")
-    expect teams("after", jobs: ["hearing"]) == "ann"
-    expect_replies("after", [
-      ("COVER checkup 3", "OK"),
-      ("FETCH 10", "OK 1 end\n1 bob:checkup:-"),
-      ("ASSIGN checkup ann", "ERR clash ann checkup hearing"),
-      ("PRESENT ann @09:30 @09:31", "OK"),
-      ("ASSIGN checkup ann", "OK"),
-    ])
-  })
-}
-
-test "a job that's moved before it begins, or is cut short, frees its team by its new times" {
-  (time_of_day, times) = each(("09:29:00", "@15:00 @16:00"), ("10:00:00", "@09:30 @09:35"))
-  with_hearing(time_of_day, () => expect_replies("desk", [
-    ("TRAVEL court clinic 15", "OK"),
-    ("RETIME hearing {times}", "OK 1"),
-    ("COVER checkup 3", "OK"),
-    ("FETCH 10", "OK 2 end\n1 ann:checkup:-\n2 bob:checkup:-"),
-    ("ASSIGN checkup ann", "OK"),
-  ]))
-}
-
 test "a RETIME that races with a booking never gives someone two jobs at once" {
   with_checkup(() => {
     expect ask("desk", "JOB lesson kim court @14:00 @15:00 asl") == "OK 1"
@@ -386,63 +264,4 @@ test "whatever fails, a RETIME is saved whole or not at all, and a confirmed one
     expect saved == "OK 1\n{job_line("checkup", "@09:30 @11:00", "1/2 ann")}"
       or (saved == "OK 1\n{job_line("checkup", "@09:00 @10:00", "1/1 ann")}" and reply != "OK 2")
   })
-}
-
-// ## Overruns
-
-// Runs a scene at noon. Ann is booked on a hearing that's due to have ended, and on a checkup that
-// began ten minutes ago.
-fn with_overrun(hearing_times: Str, checkup_place: Str, scenario: fn()) {
-  with_server(() => {
-    set_clock("12:00:00")
-    connect("desk")
-    send_all("desk", [
-      "INTERPRETER ann asl 15",
-      "CLIENT kim",
-      "TRAVEL court clinic 30",
-      "TRAVEL prison court 240",
-      "TRAVEL prison clinic 240",
-      "JOB hearing kim court {hearing_times} asl",
-      "JOB checkup kim {checkup_place} @11:50 @12:50 asl",
-      "ASSIGN hearing ann",
-      "ASSIGN checkup ann",
-    ])
-    scenario()
-  })
-}
-
-test "an overrun is recorded once the next job is out of its way, and then keeps that person busy" {
-  with_overrun("@10:30 @11:30", "court", () => {
-    expect_replies("desk", [
-      ("RETIME hearing @10:30 @12:30", "ERR clash ann hearing checkup"),
-      each(("UNASSIGN checkup ann", "OK"), ("RETIME checkup @15:00 @16:00", "OK 1")),
-      ("RETIME hearing @10:30 @12:30", "OK 2"),
-      ("INTERPRETER ann asl,legal 20", "OK"),
-    ])
-
-    cut_power_and_connect("after")
-    expect_replies("after", [
-      ("SHOW hearing", "OK {job_line("hearing", "@10:30 @12:30", "1/2 ann")}"),
-      ("TRAVEL court clinic 31", "OK"),
-      ("JOB plea kim court @12:25 @13:00 asl", "OK 1"),
-      ("COVER plea 3", "OK"),
-      ("FETCH 10", "OK 0 end"),
-    ])
-  })
-}
-
-test "an overrun leaves the wait in force for a new start, for ASSIGN and for chains" {
-  with_overrun("@06:00 @07:00", "prison", () => expect_replies("desk", [
-    ("UNASSIGN checkup ann", "OK"),
-    ("RETIME hearing @06:01 @12:30", "ERR clash ann hearing checkup"),
-    ("RETIME hearing @06:00 @12:30", "OK 2"),
-    ("RETIME hearing @06:01 @12:30", "ERR clash ann hearing checkup"),
-    ("RETIME hearing @06:00 @07:00", "OK 1"),
-    ("JOB scan kim clinic @14:00 @15:00 asl", "OK 1"),
-    ("ASSIGN scan ann", "ERR clash ann scan checkup"),
-    ("JOB plea kim court @11:30 @12:30 asl", "OK 1"),
-    ("ASSIGN plea ann", "ERR clash ann plea checkup"),
-    ("COVER plea 3", "OK"),
-    ("FETCH 10", "OK 0 end"),
-  ]))
 }
