@@ -1,6 +1,6 @@
 import random
 import server/scenarios { wait }
-import ./helpers { at, now, roster_after, send }
+import ./helpers { now, roster_after, roster_with_tight_gap, send }
 import ./roster_model { Exchange, Model }
 
 test "a rejected request is told why" {
@@ -127,18 +127,6 @@ test "the gap between two jobs has to hold the travel and the rest, to the minut
   expect reply == if is_allowed { "OK" } else { "ERR clash ann {second} {first}" }
 }
 
-// Ann has half an hour between a job at the clinic and one at the hall.
-fn roster_with_tight_gap(hours: (Str, Str)) -> Roster {
-  roster_after([
-    "INTERPRETER ann asl 10",
-    "TRAVEL clinic hall 20",
-    "JOB exam - clinic @{hours.0}:00 @{hours.0}:30 asl",
-    "JOB talk - hall @{hours.1}:00 @{hours.1}:30 asl",
-    "ASSIGN exam ann",
-    "ASSIGN talk ann",
-  ])
-}
-
 test "a change to travel, rest or skills is rejected if it breaks a job that hasn't ended" {
   var roster = roster_with_tight_gap(("05", "06"))
   expect send(edit roster, each("TRAVEL clinic hall 21", "TRAVEL hall clinic 21"))
@@ -199,79 +187,6 @@ test "calling in sick frees the jobs in that time, and keeps the interpreter off
 
   expect send(edit roster, "PRESENT ann @09:30 @12:00") == "OK"
   expect send(edit roster, "ASSIGN lees ann") == "OK"
-}
-
-// ## A new time for a job
-
-test "new times have to suit both of a pair, to the minute" {
-  (times, reply) = each(
-    ("@09:00 @12:15", "OK 2"),
-    ("@09:00 @12:16", "ERR clash bob trial exam"),
-    ("@14:45 @15:00", "OK 2"),
-    ("@14:44 @15:00", "ERR clash bob trial exam"),
-    ("@08:00 @11:00", "OK 2"),
-    ("@07:59 @11:00", "ERR absent ann trial"),
-    ("@07:59 @12:16", "ERR absent ann trial"),
-  )
-  var roster = roster_after([
-    "INTERPRETER ann - 0",
-    "INTERPRETER bob - 15",
-    "TRAVEL court clinic 30",
-    "JOB trial - court @09:00 @11:00 -",
-    "JOB exam - clinic @13:00 @14:00 -",
-    "ASSIGN trial ann",
-    "ASSIGN trial bob",
-    "ASSIGN exam bob",
-    "ABSENT ann @07:00 @08:00",
-  ])
-  expect send(edit roster, "RETIME trial {times}") == reply
-}
-
-// Ann's exam has ended, and each of these would now keep her off a job like it.
-const later_obstacles: List<(Text, Text)> = [
-  ("PREFERENCE kim ann excluded", "ERR excluded ann exam"),
-  ("INTERPRETER ann - 0", "ERR unskilled ann exam"),
-  ("ABSENT ann @00:00 @23:00", "ERR absent ann exam"),
-]
-
-fn roster_with_ended_exam(request: Str) -> Roster {
-  roster_after([
-    "INTERPRETER ann asl 0",
-    "CLIENT kim",
-    "JOB exam kim clinic @05:15 @05:45 asl",
-    "ASSIGN exam ann",
-    request,
-  ])
-}
-
-test "a job that had ended isn't brought back with someone who may no longer work it" {
-  (request, refusal) = each(later_obstacles)
-  var roster = roster_with_ended_exam(request)
-  expect send(edit roster, "RETIME exam {each("@05:15 @06:01", "@09:00 @10:00")}") == refusal
-}
-
-test "a job that's over can be corrected, whatever has become of its team since" {
-  var roster = roster_with_ended_exam(each(later_obstacles).0)
-  expect send(edit roster, "RETIME exam @05:15 @06:00") == "OK 1"
-}
-
-test "a job that's over can't run into the next one, whether or not that has ended" {
-  time = at(each("05:40", "06:10", "07:00"))
-  var roster = roster_with_tight_gap(("05", "06"))
-  expect send(edit roster, "RETIME exam @05:00 @05:31", time) == "ERR clash ann exam talk"
-  expect send(edit roster, "RETIME exam @04:50 @05:30", time) == "OK 1"
-}
-
-test "two ended jobs that are already too close may stay so, but get no closer" {
-  (request, reply) = each(
-    ("RETIME talk @05:00 @05:50", "OK 1"),
-    ("RETIME exam @04:00 @04:29", "OK 1"),
-    ("RETIME exam @04:00 @04:31", "ERR clash ann exam talk"),
-    ("RETIME talk @05:00 @06:01", "ERR clash ann talk exam"),  // It would no longer have ended.
-  )
-  var roster = roster_with_tight_gap(("04", "05"))
-  expect send(edit roster, "TRAVEL clinic hall 60") == "OK"
-  expect send(edit roster, request) == reply
 }
 
 // ## Against the model

@@ -74,3 +74,15 @@ pub const ladder: List<Text> = [
 ]
 
 pub fn ladder_roster() -> Roster { roster_after(ladder) }
+
+// Ann has half an hour between a job at the clinic and one at the hall.
+pub fn roster_with_tight_gap(hours: (Str, Str)) -> Roster {
+  roster_after([
+    "INTERPRETER ann asl 10",
+    "TRAVEL clinic hall 20",
+    "JOB exam - clinic @{hours.0}:00 @{hours.0}:30 asl",
+    "JOB talk - hall @{hours.1}:00 @{hours.1}:30 asl",
+    "ASSIGN exam ann",
+    "ASSIGN talk ann",
+  ])
+}
