@@ -1,6 +1,5 @@
 import random
-import server/scenarios { wait }
-import ./helpers { now, roster_after, roster_with_tight_gap, send }
+import ./helpers { now, roster_after, roster_with_tight_gap, send, with_dates }
 import ./roster_model { Exchange, Model }
 
 test "a rejected request is told why" {
@@ -187,6 +186,21 @@ test "calling in sick frees the jobs in that time, and keeps the interpreter off
 
   expect send(edit roster, "PRESENT ann @09:30 @12:00") == "OK"
   expect send(edit roster, "ASSIGN lees ann") == "OK"
+}
+
+test "a new absence replaces what it overlaps, and isn't joined to its neighbors" {
+  var roster = roster_after([
+    "INTERPRETER ann asl 15",
+    "ABSENT ann @09:00 @12:00",
+    "ABSENT ann @11:00 @14:00",
+    "ABSENT ann @14:00 @15:00",
+  ])
+  expect send(edit roster, "ABSENCES ann").lines() == [
+    "OK 3",
+    with_dates("@09:00 @11:00"),
+    with_dates("@11:00 @14:00"),
+    with_dates("@14:00 @15:00"),
+  ]
 }
 
 // ## Against the model

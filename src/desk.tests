@@ -3,7 +3,10 @@ import server/scenarios { write_bytes }
 import ./scenes {
   ask, connect, cut_power_and_connect, expect_replies, replies_to, send_all, set_clock, teams,
 }
-import ./setups { agree_to_chain, by_cy, by_di, try_chain, unchanged, with_checkup, with_ladder }
+import ./setups {
+  agree_to_chain, by_cy, by_di, job_line, try_chain, unchanged, with_ann_and_bob, with_checkup,
+  with_ladder,
+}
 
 with scenarios
 
@@ -70,6 +73,38 @@ test "a new COVER forgets the trial and every agreement, and a rejected one forg
   })
 }
 
+test "a pair's job has no chain if only one person is available, though ASSIGN takes them" {
+  with_ann_and_bob(() => expect_replies("desk", [
+    ("JOB a kim court @09:00 @11:00 asl", "OK 2"),
+    ("ABSENT bob @00:00 2040-03-02T00:00Z", "OK 0"),
+    ("COVER a 3", "OK"),
+    ("FETCH 5", "OK 0 end"),
+    ("ASSIGN a ann", "OK"),
+    ("SHOW a", "OK {job_line("a", "@09:00 @11:00", "1/2 ann")}"),
+  ]))
+}
+
+test "a seat can't be split, so a job that's under way needs someone who is free for all of it" {
+  with_ann_and_bob(() => {
+    set_clock("12:00:00")
+    send_all("desk", [
+      "INTERPRETER cy asl 15",
+      "JOB trial kim court @08:00 @16:00 asl",
+      "JOB plea kim court @08:00 @09:00 asl",
+      "ASSIGN trial ann",
+      "ASSIGN trial cy",
+      "ASSIGN plea bob",
+    ])
+    expect_replies("desk", [
+      ("ABSENT ann @15:00 @16:00", "OK 1\ntrial"),
+      ("COVER trial 3", "OK"),
+      ("FETCH 5", "OK 0 end"),
+      ("ASSIGN trial bob", "ERR clash bob trial plea"),
+      ("ASSIGN trial ann", "ERR absent ann trial"),
+    ])
+  })
+}
+
 // ## A refused TRY
 
 test "a mistyped TRY leaves no chain to be committed, and the rest of the session as it was" {
@@ -98,6 +133,23 @@ test "a TRY that isn't valid text ends the trial too, and no other mistyped requ
     expect write_bytes("desk", concat([" TRY 2", [0xff, '\n']]), 1s).bytes() == "ERR unknown\n"
     expect ask("desk", "PREVIEW SHOW talk") == "ERR no_trial"
   })
+}
+
+test "a line whose first word is only like TRY is unknown, and leaves the trial alone" {
+  with_ann_and_bob(() => {
+    send_all("desk", ["JOB a kim court @09:00 @10:00 asl", "COVER a 1", "FETCH 5"])
+    send_all("desk", ["TRY 1", "AGREE ann"])
+    expect_replies("desk", [("try 2", "ERR unknown"), ("TRY2", "ERR unknown"), ("COMMIT", "OK")])
+    expect teams("other", jobs: ["a"]) == "ann"
+  })
+}
+
+test "a mistyped TRY is told so even when there's no session" {
+  with_ladder(() => expect_replies("desk", [
+    ("TRY 1.", "ERR bad number"),
+    ("TRY", "ERR args"),
+    ("TRY 1", "ERR no_session"),
+  ]))
 }
 
 // ## What other coordinators see

@@ -2,11 +2,12 @@
 import tasks
 import server/scenarios { set_disk_fault, wait }
 import ./scenes {
-  ask, connect, cut_power_and_connect, restart_with_pair_after, send_all, teams, with_server,
+  ask, connect, cut_power_and_connect, expect_replies, restart_with_pair_after, send_all, teams,
+  with_server,
 }
 import ./setups {
-  agree_to_chain, agree_to_usual_plan, day, job_line, unchanged, with_checkup, with_hearing,
-  with_ladder, with_sick_call,
+  agree_to_chain, agree_to_usual_plan, day, job_line, unchanged, with_ann_and_bob, with_checkup,
+  with_hearing, with_ladder, with_sick_call,
 }
 
 with scenarios
@@ -21,6 +22,19 @@ test "the operator chooses which jobs are long enough to need a pair" {
     expect ask("desk", "JOB b - hall 2040-03-01T09:00Z 2040-03-01T11:01Z -") == "OK 2"
     expect ask("desk", "RETIME a @09:00 @11:01") == "OK 2"
     expect ask("desk", "RETIME b @09:00 @11:00") == "OK 1"
+  })
+}
+
+test "a job keeps its seats after a restart with another --pair-after, until its next RETIME" {
+  with_ann_and_bob(() => {
+    expect ask("desk", "JOB a kim court @09:00 @10:30 asl") == "OK 2"
+    restart_with_pair_after(120)
+    connect("after")
+    expect_replies("after", [
+      ("SHOW a", "OK {job_line("a", "@09:00 @10:30", "0/2 -")}"),
+      ("RETIME a @09:00 @10:30", "OK 1"),
+      ("SHOW a", "OK {job_line("a", "@09:00 @10:30", "0/1 -")}"),
+    ])
   })
 }
 

@@ -1,9 +1,9 @@
 // Giving a job new times. waits.tests has what that does to a wait.
 import server/scenarios
 import ./helpers { at, roster_after, roster_with_tight_gap, send }
+import ./roster { Roster }
 import ./scenes { ask, cut_power_and_connect, expect_replies, send_all, set_clock }
 import ./setups { job_line, with_checkup }
-import ./roster
 
 with scenarios
 
@@ -139,7 +139,7 @@ const later_obstacles: List<(Text, Text)> = [
   ("ABSENT ann @00:00 @23:00", "ERR absent ann exam"),
 ]
 
-fn roster_with_ended_exam(request: Str) -> roster.Roster {
+fn roster_with_ended_exam(request: Str) -> Roster {
   roster_after([
     "INTERPRETER ann asl 0",
     "CLIENT kim",

@@ -77,7 +77,24 @@ pub fn day(connection: Str, request: Str = "SHOW") -> Text {
   teams(connection, request, ["hearing", "checkup", "lesson"])
 }
 
-// ## One booked job
+// ## Ann and Bob
+
+// Runs a scene with two interpreters who are alike, a client and no jobs.
+pub fn with_ann_and_bob(scenario: fn()) {
+  with_server(() => {
+    for connection in ["desk", "other"] { connect(connection) }
+    send_all("desk", ["INTERPRETER ann asl 15", "INTERPRETER bob asl 15", "CLIENT kim"])
+    scenario()
+  })
+}
+
+// Runs a scene with Ann on a checkup, and Bob free.
+pub fn with_checkup(scenario: fn()) {
+  with_ann_and_bob(() => {
+    send_all("desk", ["JOB checkup kim court @09:00 @10:00 asl", "ASSIGN checkup ann"])
+    scenario()
+  })
+}
 
 // Runs a scene at this time of day. Ann is on a hearing at the court, and nobody is on a checkup at
 // the clinic.
@@ -94,21 +111,6 @@ pub fn with_hearing(time_of_day: Str, scenario: fn()) {
       "JOB hearing kim court @09:30 @10:30 asl",
       "JOB checkup lee clinic @10:05 @10:35 asl",
       "ASSIGN hearing ann",
-    ])
-    scenario()
-  })
-}
-
-// Runs a scene with Ann on a checkup, and Bob free.
-pub fn with_checkup(scenario: fn()) {
-  with_server(() => {
-    for connection in ["desk", "other"] { connect(connection) }
-    send_all("desk", [
-      "INTERPRETER ann asl 15",
-      "INTERPRETER bob asl 15",
-      "CLIENT kim",
-      "JOB checkup kim court @09:00 @10:00 asl",
-      "ASSIGN checkup ann",
     ])
     scenario()
   })

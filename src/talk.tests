@@ -1,6 +1,7 @@
 // Signing in, and the limits on a connection.
-import server/scenarios { wait, write_bytes }
-import ./scenes { ask, connect, with_server }
+import server/scenarios { start, wait, write_bytes }
+import ./scenes { ask, connect, expect_replies, with_server }
+import ./setups { with_ann_and_bob }
 
 with scenarios
 
@@ -13,6 +14,19 @@ test "nothing is run without a coordinator's token" {
 
     connect("desk")
     expect ask("desk", "INTERPRETERS") == "OK 0"
+  })
+}
+
+test "each coordinator has their own token, and a connection signs in just once" {
+  (danas, lees) = ("d".repeat(20), "e".repeat(20))
+  with_ann_and_bob(() => {
+    start(["TOKENS=dana:{danas},lee:{lees}"])
+    expect_replies("lee", [
+      ("AUTH {lees}", "OK lee"),
+      ("AUTH {lees}", "ERR unknown"),
+      ("AUTH {danas}", "ERR unknown"),
+      ("INTERPRETERS", "OK 2\nann asl 15\nbob asl 15"),
+    ])
   })
 }
 

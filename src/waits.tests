@@ -1,16 +1,16 @@
 // The wait that someone has after they come off a job that has begun.
 import server/scenarios
 import ./helpers { at, now, roster_after, send }
+import ./roster { Roster }
 import ./scenes {
   ask, connect, cut_power_and_connect, expect_replies, send_all, set_clock, teams, with_server,
 }
-import ./setups { job_line, with_hearing }
-import ./roster
+import ./setups { job_line, with_ann_and_bob, with_hearing }
 
 with scenarios
 
 // Ann's hearing is under way, and no route is loaded, so a wait is 12 hours to anywhere else.
-fn roster_with_hearing() -> roster.Roster {
+fn roster_with_hearing() -> Roster {
   roster_after([
     "INTERPRETER ann - 0",
     "JOB hearing - court @05:30 @06:30 -",
@@ -267,6 +267,27 @@ test "a RETIME doesn't alter the wait of someone who has already come off the jo
   ] {
     expect send(edit roster, request) == reply
   }
+}
+
+test "a wrong RETIME can replace a longer wait, and undoing it doesn't bring that back" {
+  with_ann_and_bob(() => {
+    set_clock("12:00:00")
+    send_all("desk", [
+      "TRAVEL prison clinic 240",
+      "JOB visit kim prison @11:50 @12:50 asl",
+      "JOB scan kim clinic @20:00 @20:30 asl",
+      "JOB exam kim clinic @12:20 @12:50 asl",
+      "ASSIGN visit ann",
+      "ASSIGN scan ann",
+    ])
+    expect_replies("desk", [
+      ("CANCEL visit", "OK"),
+      ("ASSIGN exam ann", "ERR clash ann exam visit"),
+      ("RETIME scan @11:30 @12:00", "OK 1"),
+      ("RETIME scan @20:00 @20:30", "OK 1"),
+      ("ASSIGN exam ann", "OK"),
+    ])
+  })
 }
 
 // ## Overruns
