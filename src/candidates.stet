@@ -110,7 +110,7 @@ pub fn Pool.is_eligible(
   not job.team.has(name)
     and not @declined.rules_out(name, job_name)
     and @roster.obstacle(name, interpreter, job) is none
-    and @roster.departure_clash(interpreter, job_name, job, @now) is none
+    and @roster.wait_clash(interpreter, job_name, job, @now) is none
 }
 
 fn Pool.candidate(

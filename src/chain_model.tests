@@ -17,14 +17,14 @@ pub const now = 6 * 60
 pub type Opinion = preferred | neutral | excluded
 
 // Someone came off a job that had begun. It was canceled, so another may have its number.
-pub data Exit { job: Int, place: Int, minute: Int }
+pub data Wait { job: Int, place: Int, minute: Int }
 
 pub data Person {
   rest: Int,
   is_certified: Bool,
   opinions: List<Opinion>,  // What each client thinks of them.
   away_at: Int,
-  exit: Exit? = none,
+  wait: Wait? = none,
 }
 
 pub data Task {
@@ -60,10 +60,10 @@ fn World.trip(self, from: Int, to: Int) -> Int {
   }
 }
 
-fn World.has_waited(self, who: Int, job: Int, exit: Exit) -> Bool {
+fn World.has_waited(self, who: Int, job: Int, wait: Wait) -> Bool {
   task = @tasks[job]
-  (exit.job == job and exit.place == task.place)
-    or task.start >= exit.minute + @trip(exit.place, task.place) + @people[who].rest
+  (wait.job == job and wait.place == task.place)
+    or task.start >= wait.minute + @trip(wait.place, task.place) + @people[who].rest
 }
 
 fn World.is_allowed(self, who: Int, job: Int) -> Bool {
@@ -71,7 +71,7 @@ fn World.is_allowed(self, who: Int, job: Int) -> Bool {
   (person.is_certified or not task.needs_certificate)
     and task.clients.all(client => person.opinions[client] != :excluded)
     and not (task.start <= person.away_at < task.end)
-    and (if person.exit is some(exit) { @has_waited(who, job, exit) } else { true })
+    and (if person.wait is some(wait) { @has_waited(who, job, wait) } else { true })
 }
 
 fn World.is_too_close(self, who: Int, one: Int, other: Int) -> Bool {
@@ -238,24 +238,24 @@ pub fn World.new(seed: Int) -> World {
 
   for _ in 0..40 { world.try_to_book(rng.below(people), rng.below(job_count)) }
   for who in 0..people {
-    exit = Exit {
+    wait = Wait {
       job: rng.below(job_count),
       place: rng.below(places),
       minute: now - 15 * rng.below(2),
     }
 
-    if rng.below(2) == 0 { world.try_to_add_exit(who, exit) }
+    if rng.below(2) == 0 { world.try_to_add_wait(who, wait) }
   }
 
   world
 }
 
-fn World.try_to_add_exit(edit self, who: Int, exit: Exit) {
+fn World.try_to_add_wait(edit self, who: Int, wait: Wait) {
   for job, task in @tasks {
-    if task.team.has(who) and not @has_waited(who, job, exit) { return }
+    if task.team.has(who) and not @has_waited(who, job, wait) { return }
   }
 
-  @people[who].exit = exit
+  @people[who].wait = wait
 }
 
 fn World.try_to_book(edit self, who: Int, job: Int) {
@@ -293,11 +293,11 @@ pub fn World.requests(self) -> List<Text> {
   for (one, other), minutes in @travel { lines.push("TRAVEL {one} {other} {minutes}") }
   for who, person in @people {
     lines.push(@person_request(who))
-    if person.exit is some(exit) {
+    if person.wait is some(wait) {
       // They leave a job that's under way now, and one that has ended at its end.
-      span = span_words(now - 30, if exit.minute == now { now + 30 } else { exit.minute })
-      lines.push("JOB {exit.job} - {exit.place} {span} -")
-      lines.extend(["ASSIGN {exit.job} {who}", "CANCEL {exit.job}"])
+      span = span_words(now - 30, if wait.minute == now { now + 30 } else { wait.minute })
+      lines.push("JOB {wait.job} - {wait.place} {span} -")
+      lines.extend(["ASSIGN {wait.job} {who}", "CANCEL {wait.job}"])
     }
 
     for client, opinion in person.opinions {

@@ -41,7 +41,7 @@ pub spec fn is_current(roster: Roster, move: Move, found_at: Revision) -> Bool {
 pub fn applied(roster: Roster, chain: Chain, now: Minute) -> Roster {
   claim if succeeds and roster.is_sound(now) { result.is_sound(now) }
   claim if succeeds {
-    result.has_same_facts(roster) and result.has_same_departures(roster)
+    result.has_same_facts(roster) and result.has_same_waits(roster)
   }
 
   claim if succeeds { result.marks_changes(roster) }
@@ -98,7 +98,7 @@ fn leave_jobs(edit roster: Roster, moves: [Move], now: Minute) {
     every name in move.leaves { roster.starts_after(name, now) }
   }
 
-  claim if succeeds { roster.has_same_departures(old roster) }
+  claim if succeeds { roster.has_same_waits(old roster) }
   claim if succeeds { roster.has_same_facts(old roster) }
   claim if succeeds { roster.marks_changes(old roster) }
   claim if succeeds and (old roster).is_sound(now) { roster.is_sound(now) }
@@ -125,7 +125,7 @@ fn leave_jobs(edit roster: Roster, moves: [Move], now: Minute) {
 
 fn take_jobs(edit roster: Roster, moves: [Move], now: Minute) {
   claim if succeeds {
-    roster.has_same_facts(old roster) and roster.has_same_departures(old roster)
+    roster.has_same_facts(old roster) and roster.has_same_waits(old roster)
   }
 
   claim if succeeds { roster.marks_changes(old roster) }

@@ -15,7 +15,7 @@ pub fn run(edit roster: Roster, command: Command, now: Minute, pair_after_minute
   claim if succeeds { roster.holds_back_leavers(old roster, now) }
   claim if succeeds { roster.sends_nobody_early(old roster, now) }
   claim if succeeds { changes_teams(command, old roster, roster, now) }
-  claim if succeeds { changes_departures(command, old roster, roster, now) }
+  claim if succeeds { changes_waits(command, old roster, roster, now) }
   claim if succeeds { changes_stances(command, old roster, roster) }
   claim if succeeds { changes_absences(command, old roster, roster) }
   claim if succeeds { changes_terms(command, old roster, roster) }

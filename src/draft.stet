@@ -12,7 +12,7 @@ pub type Draft {
   pub readonly roster: Roster,
 }
   claim if @saved.is_sound(@now) { @roster.is_sound(@now) }
-  claim @roster.has_same_facts(@saved) and @roster.has_same_departures(@saved)
+  claim @roster.has_same_facts(@saved) and @roster.has_same_waits(@saved)
   claim @roster.marks_changes(@saved)
   claim @roster.sends_nobody_early(@saved, @now)
 

@@ -23,15 +23,15 @@ spec fn takes_off(command: Command, roster: Roster, who: Name, job: Name, now: I
   }
 }
 
-spec fn changes_departures(command: Command, before: Roster, after: Roster, now: Int) -> Bool {
+spec fn changes_waits(command: Command, before: Roster, after: Roster, now: Int) -> Bool {
   every who: Name {
     if command is :mark_present(name, span)
         and name == who
-        and before.departure_of(who) is some(left)
-        and span.has(left.job_start) {
-      after.departure_of(who) is none
+        and before.wait_of(who) is some(wait)
+        and span.has(wait.job_start) {
+      after.wait_of(who) is none
     } else {
-      after.records_departure(before, who, now)
+      after.records_wait(before, who, now)
     }
   }
 }

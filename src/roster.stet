@@ -17,9 +17,9 @@ const max_stances = 1_000_000
 const max_jobs = 500_000
 const max_routes = 1_000_000
 
-// Someone came off a job that had begun, or it was moved to another time. The job may since have
-// been canceled.
-pub data Departure {
+// Someone came off a job that had begun, or it was moved to another time, so they have to travel
+// from there and rest before their next. The job may since have been canceled.
+pub data Wait {
   job_name: Name,
   place: Name,
   job_start: Minute,
@@ -30,9 +30,11 @@ pub data Interpreter {
   skills: List<Name>,
   rest: RestMinutes,  // The break that they need between two jobs, on top of the travel.
   absences: List<Span> = [],
-  changed_at: Revision = 0,      // When their jobs or absences last changed.
-  departure: Departure? = none,  // Only the latest counts.
+  changed_at: Revision = 0,  // When their jobs or absences last changed.
+  wait: Wait? = none,        // Only the latest counts.
 }
+
+pub Interpreter is store.Row { wait as "departure" }  // That's its name in the saved data.
 
 // Clients have to be added before they're named, so that a misspelled name is noticed.
 pub data Client {}
@@ -176,7 +178,7 @@ pub fn Roster.set_interpreter(
 pub fn Roster.mark_absent(edit self, name: Name, span: Span, now: Minute) -> List<Name> {
   claim if succeeds and (old self).is_sound(now) { @is_sound(now) }
   claim if succeeds { @has_released(old self, name, result) }
-  claim if succeeds { @records_departures(old self, now) }
+  claim if succeeds { @records_waits(old self, now) }
   claim if succeeds {
     every job_name: Name {
       result.has(job_name)
@@ -219,8 +221,8 @@ pub fn Roster.mark_present(edit self, name: Name, span: Span) {
 
   @set_absences(name, @absences_outside(name, span))
   interpreter = @interpreter(name)
-  if interpreter.departure is some(left) and span.start <= left.job_start < span.end {
-    @interpreters.put(name, Interpreter { ..interpreter, departure: none })
+  if interpreter.wait is some(wait) and span.start <= wait.job_start < span.end {
+    @interpreters.put(name, Interpreter { ..interpreter, wait: none })
   }
 }
 
@@ -283,7 +285,7 @@ pub fn Roster.set_stance(
 ) -> List<Name> {
   claim if succeeds and (old self).is_sound(now) { @is_sound(now) }
   claim if succeeds { @has_released(old self, name, result) }
-  claim if succeeds { @records_departures(old self, now) }
+  claim if succeeds { @records_waits(old self, now) }
   claim if succeeds {
     every job_name: Name {
       result.has(job_name)
@@ -435,7 +437,7 @@ pub fn Roster.retime_job(edit self, name: Name, span: JobSpan, seats: Seats, now
   }
 
   claim if succeeds { @has_same_terms(old self) and @has_same_absences(old self) }
-  claim if succeeds { @records_departures(old self, now) }
+  claim if succeeds { @records_waits(old self, now) }
   claim if succeeds { @marks_changes(old self) }
   claim if succeeds { @sends_nobody_early(old self, now) }
 
@@ -466,7 +468,7 @@ pub fn Roster.cancel_job(edit self, name: Name, now: Minute) {
   }
 
   claim if succeeds { @has_same_terms(old self) and @has_same_absences(old self) }
-  claim if succeeds { @records_departures(old self, now) }
+  claim if succeeds { @records_waits(old self, now) }
   claim if succeeds { @marks_changes(old self) }
 
   job = @job(name)

@@ -14,13 +14,13 @@ const first_hour = 48 + 6
 const hours_in_all = 120
 
 data Hours { start: Int, end: Int }
-data Exit { job: Int, place: Int, began: Int, hour: Int }
+data Wait { job: Int, place: Int, began: Int, hour: Int }
 
 data Person {
   is_certified: Bool = true,
   rest: Int = 0,
   away: Set<Int> = Set(),
-  exits: List<Exit> = [],      // Each time that they came off a job that had begun, oldest first.
+  waits: List<Wait> = [],      // Each time that they came off a job that had begun, oldest first.
   overruns: Set<Int> = Set(),  // The jobs of theirs that a RETIME has let clash with their wait.
 }
 
@@ -75,15 +75,15 @@ fn Model.trip(self, from: Int, to: Int) -> Int {
 }
 
 // The sort is stable, so a tie goes to the newer one.
-fn Person.latest_exit(self) -> Exit? { @exits.sorted_by(exit => exit.hour).last() }
+fn Person.latest_wait(self) -> Wait? { @waits.sorted_by(wait => wait.hour).last() }
 
 fn Model.has_waited(self, who: Int, job: Int) -> Bool {
   (person, task) = (@people[who], @tasks[job])
-  exit = person.latest_exit() else return true
+  wait = person.latest_wait() else return true
   task.hours.end <= @now
     or person.overruns.has(job)
-    or (exit.job == job and exit.place == task.place)
-    or task.hours.start >= exit.hour + @trip(exit.place, task.place) + person.rest
+    or (wait.job == job and wait.place == task.place)
+    or task.hours.start >= wait.hour + @trip(wait.place, task.place) + person.rest
 }
 
 fn Model.can_work(self, who: Int, job: Int) -> Bool {
@@ -118,7 +118,7 @@ fn Model.take_off(edit self, who: Int, job: Int) {
 fn Model.send_away(edit self, who: Int, job: Int) {
   Task { place, hours, .. } = copy @tasks[job]
   if hours.start <= @now {
-    @people[who].exits.push(Exit { job, place, began: hours.start, hour: min(@now, hours.end) })
+    @people[who].waits.push(Wait { job, place, began: hours.start, hour: min(@now, hours.end) })
   }
 }
 
@@ -140,7 +140,7 @@ fn Model.retime(edit self, job: Int, hours: Hours) -> Bool {
     edit person = @people[who]
     if hours.start != was.hours.start {
       person.overruns.swap_remove(job)
-    } else if person.latest_exit() is some(exit) and hours.start < exit.began {
+    } else if person.latest_wait() is some(wait) and hours.start < wait.began {
       person.overruns.add(job)
     }
   }
@@ -254,8 +254,8 @@ fn Model.try_command(edit self, edit rng: random.Rng) -> Exchange {
     }
     3 | 4 => {
       @people[who].away.retain(hour => not (hours.start <= hour < hours.end))
-      if @people[who].latest_exit() is some(exit) and hours.start <= exit.began < hours.end {
-        @people[who].exits.clear()
+      if @people[who].latest_wait() is some(wait) and hours.start <= wait.began < hours.end {
+        @people[who].waits.clear()
       }
 
       answer("PRESENT {who} {hours.words()}", true)

@@ -83,18 +83,19 @@ pub spec fn Roster.can_work(self, name: Name, job_name: Name, job: Job) -> Bool 
   }
 }
 
-// They can travel and rest between their latest departure and this job, or are going back to it.
+// They can travel and rest between the job that they last left and this one, or are going back to
+// it.
 pub spec fn Roster.has_waited(self, name: Name, job_name: Name, job: Job) -> Bool {
-  if @interpreters.row(name) is some(interpreter) and interpreter.departure is some(left) {
-    (left.job_name == job_name and left.place == job.place)
-      or left.left_at + @trip(left.place, job.place) + interpreter.rest <= job.span.start
+  if @interpreters.row(name) is some(interpreter) and interpreter.wait is some(wait) {
+    (wait.job_name == job_name and wait.place == job.place)
+      or wait.left_at + @trip(wait.place, job.place) + interpreter.rest <= job.span.start
   }
 }
 
 // They've waited for this job, or it started before the one that they left.
 spec fn Roster.may_stay(self, name: Name, job_name: Name, job: Job) -> Bool {
   @has_waited(name, job_name, job)
-    or (@departure_of(name) is some(left) and job.span.start < left.job_start)
+    or (@wait_of(name) is some(wait) and job.span.start < wait.job_start)
 }
 
 // Everyone on a job that hasn't ended can work it, and get to it from an earlier job that they
@@ -122,9 +123,7 @@ pub spec fn Roster.sends_nobody_early(self, before: Roster, now: Int) -> Bool {
 
 // ## Coming off a job that has begun
 
-pub spec fn Roster.departure_of(self, name: Name) -> Departure? {
-  @interpreters.row(name)?.departure
-}
+pub spec fn Roster.wait_of(self, name: Name) -> Wait? { @interpreters.row(name)?.wait }
 
 // They were on a job that had begun. They've come off it, or it has been moved to start after now
 // or to end by its old start.
@@ -142,22 +141,16 @@ spec fn Roster.has_left(self, before: Roster, name: Name, job_name: Name, now: I
 pub spec fn Roster.holds_back_leavers(self, before: Roster, now: Int) -> Bool {
   every name: Name, job_name: Name {
     if before.jobs.row(job_name) is some(job) and @has_left(before, name, job_name, now) {
-      @departure_of(name) is some(left) and left.left_at >= min(now, job.span.end)
+      @wait_of(name) is some(wait) and wait.left_at >= min(now, job.span.end)
     }
   }
 }
 
-// The departure that leaving this job has given them, if it had begun.
-spec fn Roster.departure_from(
-  self,
-  before: Roster,
-  name: Name,
-  job_name: Name,
-  now: Int,
-) -> Departure? {
+// The wait that leaving this job has given them, if it had begun.
+spec fn Roster.wait_from(self, before: Roster, name: Name, job_name: Name, now: Int) -> Wait? {
   job = try before.jobs.row(job_name)
   if @has_left(before, name, job_name, now) {
-    Departure {
+    Wait {
       job_name,
       place: job.place,
       job_start: job.span.start,
@@ -168,38 +161,37 @@ spec fn Roster.departure_from(
   }
 }
 
-// Each person has the latest of their earlier departure and their new ones. A new one wins a tie.
-pub spec fn Roster.records_departures(self, before: Roster, now: Int) -> Bool {
-  every name: Name { @records_departure(before, name, now) }
+// Each person has the latest of their earlier wait and their new ones. A new one wins a tie.
+pub spec fn Roster.records_waits(self, before: Roster, now: Int) -> Bool {
+  every name: Name { @records_wait(before, name, now) }
 }
 
-pub spec fn Roster.records_departure(self, before: Roster, name: Name, now: Int) -> Bool {
-  earlier = before.departure_of(name)?.left_at else -1
-  if @departure_of(name) is some(kept)
-      and @departure_from(before, name, kept.job_name, now) == some(kept) {
+pub spec fn Roster.records_wait(self, before: Roster, name: Name, now: Int) -> Bool {
+  earlier = before.wait_of(name)?.left_at else -1
+  if @wait_of(name) is some(kept) and @wait_from(before, name, kept.job_name, now) == some(kept) {
     earlier <= kept.left_at and every job_name: Name {
-      if @departure_from(before, name, job_name, now) is some(left) { left.left_at <= kept.left_at }
+      if @wait_from(before, name, job_name, now) is some(wait) { wait.left_at <= kept.left_at }
     }
   } else {
-    @departure_of(name) == before.departure_of(name) and every job_name: Name {
-      if @departure_from(before, name, job_name, now) is some(left) { left.left_at < earlier }
+    @wait_of(name) == before.wait_of(name) and every job_name: Name {
+      if @wait_from(before, name, job_name, now) is some(wait) { wait.left_at < earlier }
     }
   }
 }
 
-// Each of these people now has this departure, unless they had a later one. Nobody else's changes.
-spec fn Roster.gives_departure(self, before: Roster, names: [Name], left: Departure) -> Bool {
+// Each of these people now has this wait, unless they had a later one. Nobody else's changes.
+spec fn Roster.gives_wait(self, before: Roster, names: [Name], wait: Wait) -> Bool {
   every name: Name {
-    if names.has(name) and (before.departure_of(name)?.left_at else -1) <= left.left_at {
-      @departure_of(name) == some(left)
+    if names.has(name) and (before.wait_of(name)?.left_at else -1) <= wait.left_at {
+      @wait_of(name) == some(wait)
     } else {
-      @departure_of(name) == before.departure_of(name)
+      @wait_of(name) == before.wait_of(name)
     }
   }
 }
 
-pub spec fn Roster.has_same_departures(self, before: Roster) -> Bool {
-  every name: Name { @departure_of(name) == before.departure_of(name) }
+pub spec fn Roster.has_same_waits(self, before: Roster) -> Bool {
+  every name: Name { @wait_of(name) == before.wait_of(name) }
 }
 
 // ## What coordinators have loaded, which soundness is judged by
@@ -237,7 +229,7 @@ spec fn Roster.has_same_bookings(self, before: Roster) -> Bool {
   every job_name: Name { @booking(job_name) == before.booking(job_name) }
 }
 
-// Only teams, departures and marks differ.
+// Only teams, waits and marks differ.
 pub spec fn Roster.has_same_facts(self, before: Roster) -> Bool {
   identical(@stances, before.stances)
     and identical(@routes, before.routes)

@@ -66,17 +66,17 @@ pub fn Roster.clashes(self, name: Name, rest: RestMinutes, job: Job) -> List<(Na
 // ## Coming off a job that has begun
 
 // Returns the job that the interpreter has left, if this one starts too soon after that.
-pub fn Roster.departure_clash(
+pub fn Roster.wait_clash(
   self,
   interpreter: Interpreter,
   job_name: Name,
   job: Job,
   now: Minute,
 ) -> Name? {
-  left = try interpreter.departure
-  is_going_back = left.job_name == job_name and left.place == job.place
+  wait = try interpreter.wait
+  is_going_back = wait.job_name == job_name and wait.place == job.place
   if is_going_back or job.has_ended(now) { return none }
-  if @can_reach(left.place, left.left_at, job, interpreter.rest) { none } else { left.job_name }
+  if @can_reach(wait.place, wait.left_at, job, interpreter.rest) { none } else { wait.job_name }
 }
 
 // For a job that the interpreter is joining, or that's being given a new start.
@@ -91,7 +91,7 @@ fn Roster.check_wait(
   proved require @interpreters.row(name) == some(interpreter)
   claim succeeds == (job.span.end <= now or @has_waited(name, job_name, job))
 
-  if @departure_clash(interpreter, job_name, job, now) is some(left) {
+  if @wait_clash(interpreter, job_name, job, now) is some(left) {
     fail Rejection(:clash, "{name} {job_name} {left}")
   }
 }
@@ -109,7 +109,7 @@ fn Roster.check_wait_to_stay(
   proved require @interpreters.row(name) == some(interpreter)
   claim succeeds == (job.span.end <= now or @may_stay(name, job_name, job))
 
-  is_overrun = interpreter.departure is some(left) and job.span.start < left.job_start
+  is_overrun = interpreter.wait is some(wait) and job.span.start < wait.job_start
   if not is_overrun { @check_wait(name, interpreter, job_name, job, now) }
 }
 
@@ -120,14 +120,14 @@ fn Roster.note_leaving(edit self, name: Name, job_name: Name, job: Job, now: Min
 
   interpreter = @interpreter(name)
   left_at = min(now, job.span.end)
-  if interpreter.departure is some(latest) and latest.left_at > left_at { return }
-  departure = Departure { job_name, place: job.place, job_start: job.span.start, left_at }
-  @interpreters.put(name, Interpreter { ..interpreter, departure })
+  if interpreter.wait is some(latest) and latest.left_at > left_at { return }
+  wait = Wait { job_name, place: job.place, job_start: job.span.start, left_at }
+  @interpreters.put(name, Interpreter { ..interpreter, wait })
 }
 
 // `was` is the job at its old times.
 fn Roster.note_new_times(edit self, job_name: Name, was: Job, is_moved_away: Bool, now: Minute) {
-  spec left = Departure {
+  spec wait = Wait {
     job_name,
     place: was.place,
     job_start: was.span.start,
@@ -142,7 +142,7 @@ fn Roster.note_new_times(edit self, job_name: Name, was: Job, is_moved_away: Boo
   }
 
   claim if succeeds {
-    @gives_departure(old self, if has_wait { was.team } else { [] }, left)
+    @gives_wait(old self, if has_wait { was.team } else { [] }, wait)
   }
 
   for member in was.team {
@@ -219,7 +219,7 @@ fn Roster.check_can_stay(self, name: Name, job_name: Name, was: Job, job: Job, n
 
 // This is the only way onto a job's team.
 pub fn Roster.assign(edit self, job_name: Name, name: Name, now: Minute) {
-  claim if succeeds { @has_same_facts(old self) and @has_same_departures(old self) }
+  claim if succeeds { @has_same_facts(old self) and @has_same_waits(old self) }
   claim if succeeds { @marks_changes(old self) }
   claim if succeeds { @sends_nobody_early(old self, now) }
   claim if succeeds and (old self).is_sound(now) { @is_sound(now) }
@@ -254,7 +254,7 @@ pub fn Roster.unassign(edit self, job_name: Name, name: Name, now: Minute) {
   claim if succeeds { @marks_changes(old self) }
   claim if succeeds and (old self).is_sound(now) { @is_sound(now) }
 
-  claim if succeeds { @records_departures(old self, now) }
+  claim if succeeds { @records_waits(old self, now) }
   claim if succeeds { @jobs.differs_only_at(old @jobs, job_name) }
   claim if succeeds { @seats_on(job_name) == (old self).seats_on(job_name) }
   claim if succeeds {
@@ -284,7 +284,7 @@ pub fn Roster.release(edit self, name: Name, job_names: [Name], now: Minute) {
   }
 
   claim if succeeds { @has_released(old self, name, job_names) }
-  claim if succeeds { @records_departures(old self, now) }
+  claim if succeeds { @records_waits(old self, now) }
 
   for i, job_name in job_names {
     // The jobs keep their places and times, and only this person comes off any.
@@ -293,15 +293,14 @@ pub fn Roster.release(edit self, name: Name, job_names: [Name], now: Minute) {
     spec earlier = self
     @unassign(job_name, name, now)
 
-    // So each departure comes from an earlier turn or from this one.
+    // So each wait comes from an earlier turn or from this one.
     prove every other: Name {
       @span_of(other) == (old self).span_of(other) and earlier.span_of(other) == @span_of(other)
     }
 
     prove every who: Name, other: Name {
-      @departure_from(old self, who, other, now)
-        == (earlier.departure_from(old self, who, other, now)
-          else @departure_from(earlier, who, other, now))
+      @wait_from(old self, who, other, now)
+        == (earlier.wait_from(old self, who, other, now) else @wait_from(earlier, who, other, now))
     }
   }
 }

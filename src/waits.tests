@@ -226,7 +226,7 @@ test "a job that has begun gives its team a wait only if it's moved clear of the
   )
   var roster = roster_with_hearing()
   expect send(edit roster, "RETIME hearing {times}").starts_with("OK")
-  expect roster.interpreter("ann").departure?.left_at == if has_wait { some(now()) } else { none }
+  expect roster.interpreter("ann").wait?.left_at == if has_wait { some(now()) } else { none }
 }
 
 test "when a job is put off after it began, its team can't be sent where they can't get to" {
