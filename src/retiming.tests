@@ -1,7 +1,6 @@
-// Giving a job new times. waits.tests has what that does to a wait.
+// waits.tests has what a RETIME does to a wait.
 import server/scenarios
 import ./helpers { at, roster_after, roster_with_tight_gap, send }
-import ./roster { Roster }
 import ./scenes { ask, cut_power_and_connect, expect_replies, send_all, set_clock }
 import ./setups { job_line, with_checkup }
 

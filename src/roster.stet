@@ -1,7 +1,7 @@
 // The saved data. Other modules can read it, but can only change it through the methods here, and
 // each of those makes its own checks. One that fails may have made some of its edits, so discard
 // the draft that it was called on.
-part soundness, staffing
+part retiming, soundness, staffing, waits
 
 import server/saved_state
 import server/store
@@ -169,8 +169,7 @@ pub fn Roster.set_interpreter(
   interpreter = Interpreter { ..known, skills, rest }
   @interpreters.put(name, interpreter)
   for (job_name, job) in @jobs_ahead(name, now) {
-    @check_can_work(name, interpreter, job_name, job)
-    @check_wait_to_stay(name, interpreter, job_name, job, now)
+    @check_can_work(name, interpreter, job_name, job, :staying, now)
   }
 }
 
@@ -388,7 +387,7 @@ fn Roster.check_trips(
       fail Rejection(:clash, "{name} {second} {first}")
     }
 
-    @check_wait_to_stay(name, interpreter, second, job, now)
+    @check_wait(name, interpreter, second, job, :staying, now)
   }
 }
 
@@ -423,42 +422,6 @@ pub fn Roster.add_job(edit self, name: Name, job: Job) {
   if @jobs.size() >= max_jobs { fail Rejection(:full, "jobs") }
   for client in job.clients { @check_client(client) }
   @save_job(name, job)
-}
-
-// The job keeps its team, even if that takes more seats. Fails if one of them couldn't work the new
-// times.
-pub fn Roster.retime_job(edit self, name: Name, span: JobSpan, seats: Seats, now: Minute) {
-  claim if succeeds and (old self).is_sound(now) { @is_sound(now) }
-  claim if succeeds {
-    (old @jobs).row(name) is some(was)
-      and @jobs.row(name) is some(job)
-      and job == Job { ..was, span, seats: max(seats, was.team.size), changed_at: job.changed_at }
-      and @jobs.differs_only_at(old @jobs, name)
-  }
-
-  claim if succeeds { @has_same_terms(old self) and @has_same_absences(old self) }
-  claim if succeeds { @records_waits(old self, now) }
-  claim if succeeds { @marks_changes(old self) }
-  claim if succeeds { @sends_nobody_early(old self, now) }
-
-  // It never squeezes anyone's travel and rest, even between two jobs that have ended.
-  claim if succeeds and @has_two_way_routes() {
-    every who: Name, other: Name {
-      if other != name and (old self).has_time_between(who, name, other) {
-        @has_time_between(who, name, other)
-      }
-    }
-  }
-
-  was = @job(name)
-  job = Job { ..was, span, seats: max(seats, was.team.size) }
-  if job == was { return }
-
-  // Those who went to the job need a wait, if its new times no longer show that they did.
-  is_moved_away = not job.has_begun(now) or span.end <= was.span.start
-  @note_new_times(name, was, is_moved_away, now)
-  @save_job(name, job)
-  for member in job.team { @check_can_stay(member, name, was, job, now) }
 }
 
 pub fn Roster.cancel_job(edit self, name: Name, now: Minute) {

@@ -98,6 +98,13 @@ spec fn Roster.may_stay(self, name: Name, job_name: Name, job: Job) -> Bool {
     or (@wait_of(name) is some(wait) and job.span.start < wait.job_start)
 }
 
+spec fn Roster.wait_allows(self, name: Name, job_name: Name, job: Job, posting: Posting) -> Bool {
+  match posting {
+    :sent => @has_waited(name, job_name, job)
+    :staying => @may_stay(name, job_name, job)
+  }
+}
+
 // Everyone on a job that hasn't ended can work it, and get to it from an earlier job that they
 // left.
 pub spec fn Roster.is_sound(self, now: Int) -> Bool {

@@ -63,99 +63,6 @@ pub fn Roster.clashes(self, name: Name, rest: RestMinutes, job: Job) -> List<(Na
     .filter(((_, other)) => not @can_work_both(job, other, rest))
 }
 
-// ## Coming off a job that has begun
-
-// Returns the job that the interpreter has left, if this one starts too soon after that.
-pub fn Roster.wait_clash(
-  self,
-  interpreter: Interpreter,
-  job_name: Name,
-  job: Job,
-  now: Minute,
-) -> Name? {
-  wait = try interpreter.wait
-  is_going_back = wait.job_name == job_name and wait.place == job.place
-  if is_going_back or job.has_ended(now) { return none }
-  if @can_reach(wait.place, wait.left_at, job, interpreter.rest) { none } else { wait.job_name }
-}
-
-// For a job that the interpreter is joining, or that's being given a new start.
-fn Roster.check_wait(
-  self,
-  name: Name,
-  interpreter: Interpreter,
-  job_name: Name,
-  job: Job,
-  now: Minute,
-) {
-  proved require @interpreters.row(name) == some(interpreter)
-  claim succeeds == (job.span.end <= now or @has_waited(name, job_name, job))
-
-  if @wait_clash(interpreter, job_name, job, now) is some(left) {
-    fail Rejection(:clash, "{name} {job_name} {left}")
-  }
-}
-
-// For a job that the interpreter stays on, with the start that it had. If that's before the start
-// of the job that they left, it's an overrun: they're already there, and aren't being sent.
-fn Roster.check_wait_to_stay(
-  self,
-  name: Name,
-  interpreter: Interpreter,
-  job_name: Name,
-  job: Job,
-  now: Minute,
-) {
-  proved require @interpreters.row(name) == some(interpreter)
-  claim succeeds == (job.span.end <= now or @may_stay(name, job_name, job))
-
-  is_overrun = interpreter.wait is some(wait) and job.span.start < wait.job_start
-  if not is_overrun { @check_wait(name, interpreter, job_name, job, now) }
-}
-
-// Every way off a job's team calls this.
-fn Roster.note_leaving(edit self, name: Name, job_name: Name, job: Job, now: Minute) {
-  @note_schedule_change(name)
-  if not job.has_begun(now) { return }
-
-  interpreter = @interpreter(name)
-  left_at = min(now, job.span.end)
-  if interpreter.wait is some(latest) and latest.left_at > left_at { return }
-  wait = Wait { job_name, place: job.place, job_start: job.span.start, left_at }
-  @interpreters.put(name, Interpreter { ..interpreter, wait })
-}
-
-// `was` is the job at its old times.
-fn Roster.note_new_times(edit self, job_name: Name, was: Job, is_moved_away: Bool, now: Minute) {
-  spec wait = Wait {
-    job_name,
-    place: was.place,
-    job_start: was.span.start,
-    left_at: min(now, was.span.end),
-  }
-
-  spec has_wait = is_moved_away and was.span.start <= now
-  claim if succeeds { identical(@jobs, old @jobs) and @has_same_facts(old self) }
-  claim if succeeds { @marks_changes(old self) }
-  claim if succeeds {
-    every member in was.team { @is_marked_since(old self, member) }
-  }
-
-  claim if succeeds {
-    @gives_wait(old self, if has_wait { was.team } else { [] }, wait)
-  }
-
-  for member in was.team {
-    invariant identical(@jobs, old @jobs) and @has_same_facts(old self)
-
-    if is_moved_away {
-      @note_leaving(member, job_name, was, now)
-    } else {
-      @note_schedule_change(member)
-    }
-  }
-}
-
 // ## Assignments
 
 // Says why the interpreter couldn't work the job even if they had no others.
@@ -166,10 +73,19 @@ pub fn Roster.obstacle(self, name: Name, interpreter: Interpreter, job: Job) -> 
   none
 }
 
-// Checks all but their wait.
-fn Roster.check_can_work(self, name: Name, interpreter: Interpreter, job_name: Name, job: Job) {
+// Checks their skills, absences and exclusions, then their other jobs, and then their wait.
+fn Roster.check_can_work(
+  self,
+  name: Name,
+  interpreter: Interpreter,
+  job_name: Name,
+  job: Job,
+  posting: Posting,
+  now: Minute,
+) {
   proved require @interpreters.row(name) == some(interpreter)
   claim if succeeds { @can_work(name, job_name, job) }
+  claim if succeeds and now < job.span.end { @wait_allows(name, job_name, job, posting) }
 
   if @obstacle(name, interpreter, job) is some(reason) {
     fail Rejection(reason, "{name} {job_name}")
@@ -178,43 +94,8 @@ fn Roster.check_can_work(self, name: Name, interpreter: Interpreter, job_name: N
   for (other_name, _) in @clashes(name, interpreter.rest, job) {
     if other_name != job_name { fail Rejection(:clash, "{name} {job_name} {other_name}") }
   }
-}
 
-// Checks a member of a job's team against its new times. If those have ended, nobody is being sent,
-// and only the time between their jobs matters.
-fn Roster.check_can_stay(self, name: Name, job_name: Name, was: Job, job: Job, now: Minute) {
-  claim if succeeds and now < job.span.end {
-    @can_work(name, job_name, job)
-      and @may_stay(name, job_name, job)
-      and (job.span.start == was.span.start or @has_waited(name, job_name, job))
-  }
-
-  claim if succeeds {
-    every other_name: Name {
-      if other_name != job_name and @jobs.row(other_name) is some(other) and other.team.has(name) {
-        @has_time(name, job, other)
-          or (other.span.end <= now and job.span.gap(other.span) >= was.span.gap(other.span))
-      }
-    }
-  }
-
-  interpreter = @interpreter(name)
-  if not job.has_ended(now) {
-    @check_can_work(name, interpreter, job_name, job)
-    if job.span.start != was.span.start {
-      return @check_wait(name, interpreter, job_name, job, now)
-    }
-
-    return @check_wait_to_stay(name, interpreter, job_name, job, now)
-  }
-
-  for (other_name, other) in @clashes(name, interpreter.rest, job) {
-    // A longer rest or trip may have left two ended jobs too close already.
-    is_no_worse = other.has_ended(now) and job.span.gap(other.span) >= was.span.gap(other.span)
-    if other_name != job_name and not is_no_worse {
-      fail Rejection(:clash, "{name} {job_name} {other_name}")
-    }
-  }
+  @check_wait(name, interpreter, job_name, job, posting, now)
 }
 
 // This is the only way onto a job's team.
@@ -240,9 +121,7 @@ pub fn Roster.assign(edit self, job_name: Name, name: Name, now: Minute) {
   var job = @job(job_name)
   if job.team.has(name) { fail Rejection(:assigned, "{name} {job_name}") }
   if job.is_covered() { fail Rejection(:covered, job_name) }
-  interpreter = @interpreter(name)
-  @check_can_work(name, interpreter, job_name, job)
-  @check_wait(name, interpreter, job_name, job, now)
+  @check_can_work(name, @interpreter(name), job_name, job, :sent, now)
 
   job.team.push(name)
   @save_job(job_name, job)
@@ -268,6 +147,12 @@ pub fn Roster.unassign(edit self, job_name: Name, name: Name, now: Minute) {
   _ = job.team.remove(seat)
   @save_job(job_name, job)
   @note_leaving(name, job_name, job, now)
+}
+
+// Every way off a job's team calls this.
+fn Roster.note_leaving(edit self, name: Name, job_name: Name, job: Job, now: Minute) {
+  @note_schedule_change(name)
+  @start_wait(name, job_name, job, now)
 }
 
 // Takes the interpreter off these jobs.

@@ -1,7 +1,5 @@
-// The wait that someone has after they come off a job that has begun.
 import server/scenarios
 import ./helpers { at, now, roster_after, send }
-import ./roster { Roster }
 import ./scenes {
   ask, connect, cut_power_and_connect, expect_replies, send_all, set_clock, teams, with_server,
 }
