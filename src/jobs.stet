@@ -30,5 +30,5 @@ pub fn Job.has_begun(self, now: Minute) -> Bool { @span.start <= now }
 
 pub fn Job.has_ended(self, now: Minute) -> Bool { @span.end <= now }
 
-// No job that starts before this can overlap the span.
-pub fn earliest_start(span: Span) -> Minute { max(span.start - max_job_minutes, 0) }
+// No job that starts before this can still be under way in that minute.
+pub fn earliest_start(minute: Int) -> Minute { max(minute - max_job_minutes, 0) }

@@ -71,10 +71,10 @@ fn overlapping<I: store.SavedKey>(
 
 fn vacancies(roster: Roster, span: Span) -> List<(Name, Job)> {
   vacant = roster.jobs.all_by(it => it.vacant)
-  overlapping(vacant.from(jobs.earliest_start(span)).before(span.end), span)
+  overlapping(vacant.from(jobs.earliest_start(span.start)).before(span.end), span)
 }
 
 fn schedule(roster: Roster, name: Name, span: Span) -> List<(Name, Job)> {
   booked = roster.jobs.all_by(it => it.booked)
-  overlapping(booked.from((name, jobs.earliest_start(span))).before((name, span.end)), span)
+  overlapping(booked.from((name, jobs.earliest_start(span.start))).before((name, span.end)), span)
 }

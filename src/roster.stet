@@ -5,7 +5,7 @@ part retiming, soundness, staffing, waits
 
 import server/saved_state
 import server/store
-import ./jobs { Job, JobSpan, max_job_minutes, Seats }
+import ./jobs { earliest_start, Job, JobSpan, Seats }
 import ./rejection { Reason, Rejection }
 import ./spans { Minute, Span }
 import ./values { max_travel_minutes, Name, RestMinutes, Revision, Stance, TravelMinutes }
@@ -50,16 +50,16 @@ pub data JobIndexes {
 pub JobIndexes is store.Indexes<Name, Job> {
   fn add_keys(edit self, _name: Name, job: Job) {
     if not job.is_covered() { @vacant.add(job.span.start) }
-    if job.team.size >= 1 { @booked.add((job.team[0], job.span.start)) }
-    if job.team.size == 2 { @booked.add((job.team[1], job.span.start)) }
-    if job.team.size >= 1 {
-      @located.add((person_at(job.team[0], job.place), job.span.end))
-    }
 
-    if job.team.size == 2 {
-      @located.add((person_at(job.team[1], job.place), job.span.end))
-    }
+    // If this were a loop, the prover wouldn't know which jobs a range of keys has.
+    if job.team.size >= 1 { @add_member(job.team[0], job) }
+    if job.team.size == 2 { @add_member(job.team[1], job) }
   }
+}
+
+fn JobIndexes.add_member(edit self, name: Name, job: Job) {
+  @booked.add((name, job.span.start))
+  @located.add((person_at(name, job.place), job.span.end))
 }
 
 // The two names are joined, because the prover can't follow a range of keys that have three parts.
@@ -97,9 +97,9 @@ pub Roster is saved_state.Stored {
     proved require kept_job_marks
     kept_absence_marks = tx.keeps_rule(
       "a change to an interpreter's absences is marked on them",
-      after.interpreters.all_changes(before.interpreters, (name, was, now) => {
+      after.interpreters.all_changes(before.interpreters, (name, was, person) => {
         was is none
-          or (was?.absences == now?.absences and was?.changed_at == now?.changed_at)
+          or (was?.absences == person?.absences and was?.changed_at == person?.changed_at)
           or after.is_marked_since(before, name)
       }),
     )
@@ -119,12 +119,12 @@ pub Roster is saved_state.Stored {
   }
 }
 
-fn Roster.marks_job_change(self, before: Roster, was: Job?, now: Job?) -> Bool {
-  if now is some(job) and job.changed_at <= before.revision { return false }
+fn Roster.marks_job_change(self, before: Roster, was: Job?, job: Job?) -> Bool {
+  if job is some(saved) and saved.changed_at <= before.revision { return false }
   old_team = was?.team else []
-  new_team = now?.team else []
+  new_team = job?.team else []
   (old_team + new_team).all(name => {
-    (old_team.has(name) == new_team.has(name) and was?.span == now?.span)
+    (old_team.has(name) == new_team.has(name) and was?.span == job?.span)
       or @is_marked_since(before, name)
   })
 }
@@ -195,9 +195,7 @@ pub fn Roster.mark_absent(edit self, name: Name, span: Span, now: Minute) -> Lis
   claim if succeeds { @has_same_terms(old self) and @has_same_bookings(old self) }
   claim if succeeds { @marks_changes(old self) }
 
-  missed = @jobs_starting(name, max(span.start, now) - max_job_minutes, span.end)
-    .filter(found => found.1.span.overlaps(span) and not found.1.has_ended(now))
-    .map(found => found.0)
+  missed = @jobs_between(name, max(span.start, now), span.end).map(found => found.0)
   @release(name, missed, now)
   @set_absences(name, @absences_outside(name, span) + [span])
   missed

@@ -260,9 +260,9 @@ pub spec fn Roster.marks_changes(self, before: Roster) -> Bool {
     })
     and (every name: Name {
       if before.interpreters.row(name) is some(was) {
-        @interpreters.row(name) is some(now)
-          and (now.changed_at > before.revision
-            or (now.changed_at == was.changed_at and now.absences == was.absences))
+        @interpreters.row(name) is some(person)
+          and (person.changed_at > before.revision
+            or (person.changed_at == was.changed_at and person.absences == was.absences))
       }
     })
 }

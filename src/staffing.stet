@@ -9,6 +9,7 @@ fn Roster.jobs_starting(self, name: Name, from: Int, before: Int) -> List<(Name,
     @jobs.row(found.0) == some(found.1) and found.1.team.has(name)
   }
 
+  claim every found in result { found.1.span.start < before }
   claim every job_name: Name {
     if @jobs.row(job_name) is some(job) and job.team.has(name) and from <= job.span.start < before {
       result.has((job_name, job))
@@ -18,9 +19,15 @@ fn Roster.jobs_starting(self, name: Name, from: Int, before: Int) -> List<(Name,
   @jobs.all_by(it => it.booked).from((name, from)).before((name, before)).to_list()
 }
 
+// Returns the interpreter's jobs that end after one minute and start before another, in order.
+fn Roster.jobs_between(self, name: Name, after: Int, before: Int) -> List<(Name, Job)> {
+  var found = @jobs_starting(name, earliest_start(after), before)
+  found.retain(((_, job)) => after < job.span.end)
+  found
+}
+
 pub fn Roster.jobs_during(self, name: Name, span: Span) -> List<(Name, Job)> {
-  @jobs_starting(name, span.start - max_job_minutes, span.end)
-    .filter(((_, job)) => job.span.overlaps(span))
+  @jobs_between(name, span.start, span.end)
 }
 
 // Returns the interpreter's jobs that haven't ended.
@@ -35,8 +42,7 @@ fn Roster.jobs_ahead(self, name: Name, now: Minute) -> List<(Name, Job)> {
     }
   }
 
-  @jobs_starting(name, now - max_job_minutes, Int.max_value())
-    .filter(((_, job)) => not job.has_ended(now))
+  @jobs_between(name, now, Int.max_value())
 }
 
 // ## Travel and rest
@@ -59,7 +65,7 @@ pub fn Roster.can_work_both(self, one: Job, other: Job, rest: RestMinutes) -> Bo
 // if they're on it.
 pub fn Roster.clashes(self, name: Name, rest: RestMinutes, job: Job) -> List<(Name, Job)> {
   reach = max_travel_minutes + rest
-  @jobs_starting(name, job.span.start - reach - max_job_minutes, job.span.end + reach)
+  @jobs_between(name, job.span.start - reach, job.span.end + reach)
     .filter(((_, other)) => not @can_work_both(job, other, rest))
 }
 
