@@ -21,6 +21,9 @@ pub type Bottleneck {
   costs: Map<Name, Int>,
 }
 
+// The vacancy's position in a group.
+const vacancy_job = 0
+
 // The group's first job is the vacancy. `could_take` gets a person's position in the pool, and a
 // job's in the group.
 pub fn Bottleneck.new(
@@ -36,48 +39,38 @@ pub fn Bottleneck.new(
 
   busy_with = pool.interpreters.map(((name, _)) => positions.get(name))
   var distances = measure_distances(group.size, busy_with, depth, could_take)
-  var fewest_moves = distances[0], costs = Map<Name, Int>()
+  var fewest_moves = distances[vacancy_job], costs = Map<Name, Int>()
 
-  // Nobody can help to fill both of a pair's seats, so one seat has to do without whoever is
-  // hardest to spare. Both are measured as that one is, and the moves that this person saves are
-  // taken off the total once and added to their cost.
-  if group[0].1.open_seats() == 2 and fewest_moves <= depth {
-    options = shortest_way(distances, busy_with, could_take).map(spared => {
-      longer = measure_distances(group.size, busy_with, depth, (person, job) => {
-        person != spared and could_take(person, job)
-      })
-
-      (spared, longer)
-    })
-
-    (scarcest, without) = options.max_by(option => option.1[0]) else panic("a way has a move")
-    saving = without[0] - distances[0]
-    costs[pool.interpreters[scarcest].0] = saving
-    distances = List.filled_by(group.size, job => min(distances[job] + saving, without[job]))
-    fewest_moves += without[0]
+  (_, vacancy) = group[vacancy_job]
+  if vacancy.open_seats() == 2 and fewest_moves <= depth {
+    pair = correct_for_pair(distances, busy_with, depth, could_take)
+    costs[pool.name_of(pair.scarcest)] = pair.saving
+    distances = pair.distances
+    fewest_moves = 2 * distances[vacancy_job] - pair.saving
   }
 
   for name, job in positions { costs.get_or_insert(name, 0) += distances[job] }
-  Bottleneck {
-    fewest_moves,
-    distances: Map.of_pairs(List.filled_by(group.size, job => (group[job].0, distances[job]))),
-    costs,
-  }
+  var by_name = Map<Name, Int>()
+  for job, (name, _) in group { by_name[name] = distances[job] }
+  Bottleneck { fewest_moves, distances: by_name, costs }
 }
 
 // The group is the jobs that are under way in the vacancy's busiest minute.
 pub fn Bottleneck.at_busiest_minute(pool: Pool, vacancy: Name, depth: Depth) -> Bottleneck {
-  var group: List<(Name, Job)> = [(vacancy, pool.job(vacancy))], names = Set.of([vacancy])
-  minute = busiest_minute(pool, group[0].1.span)
+  vacant = pool.job(vacancy)
+  minute = busiest_minute(pool, vacant.span)
+  var group: List<(Name, Job)> = [(vacancy, vacant)], names = Set.of([vacancy])
   for (name, _) in pool.interpreters {
-    for running in take pool.roster.jobs_during(name, Span { start: minute, end: minute + 1 }) {
-      if names.add(running.0) { group.push(running) }
+    running = pool.roster.jobs_during(name, Span { start: minute, end: minute + 1 })
+    for (job_name, job) in take running {
+      if names.add(job_name) { group.push((job_name, job)) }
     }
   }
 
-  Bottleneck(pool, group, depth, (person, job) => {
+  Bottleneck(pool, group, depth, (person, position) => {
     (name, interpreter) = pool.interpreters[person]
-    pool.is_eligible(name, interpreter, group[job].0, group[job].1)
+    (job_name, job) = group[position]
+    pool.is_eligible(name, interpreter, job_name, job)
   })
 }
 
@@ -105,6 +98,8 @@ fn busiest_minute(pool: Pool, span: Span) -> Minute {
 
   span.start + (booked.find_max_by(count => count) else panic("a span isn't empty"))
 }
+
+// ## Distances
 
 // Works outward from the free people, one move at a time.
 fn measure_distances(
@@ -134,13 +129,43 @@ fn released_by(moves: Int, distances: [Int], busy_with: [Int?]) -> List<Int> {
     .filter(person => (busy_with[person].map(job => distances[job]) else 0) == moves)
 }
 
+// ## The two seats of a pair
+
+// Nobody can help to fill both of a pair's seats, so one seat has to do without whoever is hardest
+// to spare. Both are measured as that one is, and the moves that this person saves are taken off
+// the total once and added to their cost.
+data PairCorrection {
+  scarcest: Int,         // That person's position in the pool.
+  saving: Int,           // The moves that they save the seat that they help to fill.
+  distances: List<Int>,  // For each job in the group.
+}
+
+fn correct_for_pair(
+  distances: [Int],
+  busy_with: [Int?],
+  depth: Depth,
+  could_take: fn(Int, Int) -> Bool,
+) -> PairCorrection {
+  corrections = shortest_way(distances, busy_with, could_take).map(spared => {
+    without = measure_distances(distances.size, busy_with, depth, (person, job) => {
+      person != spared and could_take(person, job)
+    })
+
+    saving = without[vacancy_job] - distances[vacancy_job]
+    corrected = List.filled_by(distances.size, job => min(distances[job] + saving, without[job]))
+    PairCorrection { scarcest: spared, saving, distances: corrected }
+  })
+
+  corrections.max_by(correction => correction.saving) else panic("a way has a move")
+}
+
 // Returns the people who move on one of the shortest ways from the vacancy to a free person.
 fn shortest_way(
   distances: [Int],
   busy_with: [Int?],
   could_take: fn(Int, Int) -> Bool,
 ) -> List<Int> {
-  var way = List<Int>(), job = 0
+  var way = List<Int>(), job = vacancy_job
   loop {
     person = released_by(distances[job] - 1, distances, busy_with)
         .first_where(person => could_take(person, job))

@@ -65,6 +65,11 @@ pub fn Pool.job(self, name: Name) -> Job {
   @roster.jobs.get(name) else panic("a search only names jobs that are in its roster")
 }
 
+// These two take a position in `interpreters`.
+pub fn Pool.name_of(self, person: Int) -> Name { @interpreters[person].0 }
+
+pub fn Pool.rest_of(self, person: Int) -> RestMinutes { @interpreters[person].1.rest }
+
 pub fn Pool.rule_out(edit self, decline: Decline) {
   _ = @declined.add(decline)
   @interpreters.retain(((name, _)) => not @declined.rules_out_person(name))

@@ -75,11 +75,11 @@ fn Survey.try_to_add(edit self, edit pool: Pool, job_name: Name) {
 }
 
 fn Survey.lets_someone_work_two(self, pool: Pool, job: Job, workers: BitSet) -> Bool {
-  by_rest = workers.list().sorted_by(person => pool.interpreters[person].1.rest)
+  by_rest = workers.list().sorted_by(person => pool.rest_of(person))
   for i, (_, other) in @group {
     // If anyone has time for both, it's whoever needs the least rest.
     person = by_rest.first_where(person => @staffs[i].workers.has(person)) else continue
-    if pool.roster.can_work_both(job, other, pool.interpreters[person].1.rest) { return true }
+    if pool.roster.can_work_both(job, other, pool.rest_of(person)) { return true }
   }
 
   false
