@@ -82,6 +82,8 @@ pub fn Bottleneck.detour(self, move: Move) -> Int {
   outside + 1 + (@costs.get(move.interpreter) else 0) - distance
 }
 
+pub fn Bottleneck.fewest_with(self, move: Move) -> Int { @fewest_moves + @detour(move) }
+
 pub fn Bottleneck.count(edit self, move: Move) { @fewest_moves += @detour(move) }
 
 pub fn Bottleneck.forget(edit self, move: Move) { @fewest_moves -= @detour(move) }

@@ -9,7 +9,7 @@ fn check_bounds(world: World) -> Int {
   var bottlenecks: List<Bottleneck> = [Bottleneck.at_busiest_minute(pool, "0", 4)]
   for hours in 0..4 {
     var survey = Survey(edit pool, "0", now() + 60 * hours)
-    while not survey.is_finished() { survey.step(edit pool) }
+    while not survey.is_finished() { survey.follow_lead(edit pool) }
     bottlenecks.push(survey.bottleneck(pool, 4))
   }
 

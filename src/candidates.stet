@@ -7,6 +7,9 @@ import ./values { max_depth, Name, RestMinutes }
 
 const max_cached_names = 200_000
 
+// Reading someone's schedule counts as this many units of a search's work.
+pub const work_per_schedule = 50
+
 pub data Candidate {
   interpreter: Name,
   rest: RestMinutes,

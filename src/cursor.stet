@@ -35,14 +35,14 @@ pub fn Cursor.new(
 }
 
 // Returns up to `count` more offers. It returns fewer if the search ends, if the cursor is full, or
-// once it has done about `work` steps.
+// once it has done about that much work.
 pub fn Cursor.fetch(edit self, count: Int, work: Int) -> List<Offer> {
   claim every offer in result { @search.may_offer(offer.chain) }
 
   var found = List<Offer>(), comparisons = 0
   limit = @search.work_done() + work
   while found.size < count and @can_go_on() and @search.work_done() + comparisons < limit {
-    chain = @search.step() else continue
+    chain = @search.advance() else continue
 
     // This skips a repeat in another order. Since shorter chains come first, it also skips a chain
     // that would work without some of its moves.

@@ -223,7 +223,7 @@ fn placements(offer: Offer) -> List<Placement> {
   offer.chain.moves.map(move => (number(move.interpreter), number(move.takes))).sorted()
 }
 
-// Fetches with so little work at a time that the search is resumed at every step.
+// Fetches with so little work at a time that the search is resumed after every candidate.
 fn fetch_all(edit cursor: Cursor) -> List<Offer> {
   var offers = List<Offer>()
   while cursor.can_go_on() { offers.append(cursor.fetch(2, 1)) }

@@ -14,7 +14,7 @@ import ./values { list_text }
 
 // A search can take very long, so a FETCH does about a second of it, and lets the other connections
 // run between slices.
-const steps_per_slice = 50_000
+const work_per_slice = 50_000
 const fetch_time = 1s
 
 pub type Desk { session: Session? = none }
@@ -181,7 +181,7 @@ fn fetch(edit session: Session, count: Int) -> Text {
   var offers = List<Offer>()
   deadline = Clock.monotonic() + fetch_time
   loop {
-    offers.append(session.fetch(count - offers.size, steps_per_slice))
+    offers.append(session.fetch(count - offers.size, work_per_slice))
     if offers.size == count or not session.open_cursor().can_go_on() { break }
     if not tasks.yield_now() or Clock.monotonic() >= deadline { break }
   }

@@ -1,4 +1,4 @@
-// Searches for the chains that cover a vacancy, shortest first, one small step at a time.
+// Searches for the chains that cover a vacancy, shortest first, a little at a time.
 //
 // The vacancy's open seats start a queue. Each move fills the next seat in the queue, and adds the
 // seats that its interpreter gives up, so a chain is complete when it has as many moves as seats.
@@ -9,18 +9,12 @@
 // filled out of turn, so that it fails before the easy seats have been filled in every way. That
 // only shows whether the chain can be finished. If it can, the search goes back and takes the seats
 // in turn, which is what gives the chains their order.
-import ./bottleneck { Bottleneck }
-import ./candidates { Candidate, Pool }
+import ./bounds { Bounds }
+import ./candidates { Candidate, Pool, work_per_schedule }
 import ./chains { Chain, Move }
 import ./declines { Decline }
-import ./survey { Survey }
+import ./surveyor { Surveyor }
 import ./values { Depth, Name, Revision }
-
-// Reading someone's schedule takes about as long as this many steps.
-const steps_per_schedule = 50
-
-// Each one takes memory, and slows every move.
-const max_bottlenecks = 8
 
 // The candidates for one seat, and how many of them have been tried.
 type Choice {
@@ -33,7 +27,7 @@ type Choice {
 
 pub type Search {
   pub readonly pool: Pool,
-  bottlenecks: List<Bottleneck>,  // The busiest minute's, and then those that surveys have found.
+  bounds: Bounds,
   pub readonly vacancy: Name,
   depth: Depth,
   pub readonly found_at: Revision,
@@ -41,12 +35,10 @@ pub type Search {
   seats: List<Name>,
   moves: List<Move> = [],
   choices: List<Choice> = [],  // One for each move, and then one for the seat that's being filled.
-  steps: Int = 0,
-  completed: Int = 0,                 // How often every seat has been filled.
+  work: Int = 0,  // Apart from the schedules that the pool has read.
+  completed: Int = 0,  // How often every seat has been filled.
   dead_ends: Map<Name, Int> = Map(),  // How often no candidate for each job has led to that.
-  survey: Survey? = none,
-  stuck_since: Int = 0,  // The work that had been done at the last chain or survey.
-  patience: Int = 1,     // Doubles after each survey that doesn't help.
+  surveyor: Surveyor = Surveyor(0),
 }
   claim every move in @moves { @pool.may_move(move.interpreter, move.takes, move.leaves) }
   claim every choice in @choices {
@@ -63,38 +55,37 @@ pub spec fn Search.may_offer(self, chain: Chain) -> Bool {
 
 pub fn Search.new(take pool: Pool, vacancy: Name, depth: Depth, found_at: Revision) -> Search {
   seats = List.filled(pool.job(vacancy).open_seats(), vacancy)
-  bottleneck = Bottleneck.at_busiest_minute(pool, vacancy, depth)
-  Search { pool, bottlenecks: [bottleneck], vacancy, depth, found_at, seats }
+  bounds = Bounds(pool, vacancy, depth)
+  Search { pool, bounds, vacancy, depth, found_at, seats }
 }
 
 pub fn Search.is_finished(self) -> Bool { @length > @depth }
 
-// Measures the work so far in steps, which take a fraction of a microsecond each.
-pub fn Search.work_done(self) -> Int { @steps + @pool.schedules_read * steps_per_schedule }
+// A unit of work is about what it takes to try one candidate, which is under a microsecond.
+pub fn Search.work_done(self) -> Int { @work + @pool.schedules_read * work_per_schedule }
 
 // Goes back to the start of the current length, so some chains will be found again.
 pub fn Search.rule_out(edit self, decline: Decline) {
   @go_back_to(0)
   @pool.rule_out(decline)
-  @bottlenecks = [Bottleneck.at_busiest_minute(@pool, @vacancy, @depth)]
-  @survey = none
-  @stuck_since = @work_done()
-  @patience = 1
+  @bounds = Bounds(@pool, @vacancy, @depth)
+  @surveyor = Surveyor(@work_done())
 }
 
-// Does a little more, and returns the chain if that completes one. The same moves may be found in
-// more than one order.
-pub fn Search.step(edit self) -> Chain? {
+// Tries one more candidate, or goes on with a survey. Either may read everyone's schedule, which is
+// thousands of units of work. Returns the chain if that completes one. The same moves may be found
+// in more than one order.
+pub fn Search.advance(edit self) -> Chain? {
   require not @is_finished()
   claim if result is some(chain) { @may_offer(chain) }
 
-  if @is_stuck() {
+  if @surveyor.is_due(@work_done(), @pool.interpreters.size, @dead_ends.size) {
     @go_on_surveying()
     return none
   }
 
   chain = try @try_candidate()
-  @stuck_since = @work_done()
+  @surveyor.note_chain(@work_done())
   chain
 }
 
@@ -103,7 +94,7 @@ pub fn Search.step(edit self) -> Chain? {
 fn Search.try_candidate(edit self) -> Chain? {
   claim if result is some(chain) { @may_offer(chain) }
 
-  @steps += 1
+  @work += 1
   position = @moves.size
   if @choices.size == position { @open_choice(@hardest_seat()) }
 
@@ -174,14 +165,14 @@ fn Search.make_move(edit self, take move: Move) {
   proved require @pool.may_move(move.interpreter, move.takes, move.leaves)
 
   @seats.extend(move.leaves)
-  for edit bottleneck in @bottlenecks { bottleneck.count(move) }
+  @bounds.count(move)
   @moves.push(move)
 }
 
 fn Search.undo_move(edit self) {
   move = @moves.pop() else panic("there's a move to undo")
   @seats.truncate(@seats.size - move.leaves.size)
-  for edit bottleneck in @bottlenecks { bottleneck.forget(move) }
+  @bounds.forget(move)
 }
 
 // Returns none if the move would make the chain too long, or clashes with an earlier one.
@@ -192,7 +183,7 @@ fn Search.move_onto(self, job_name: Name, candidate: Candidate) -> Move? {
 
   leaves = candidate.clashes.filter(other => not @has_left(name, other))
   move = Move { interpreter: name, takes: job_name, leaves }
-  if @bottlenecks.any(bound => bound.fewest_moves + bound.detour(move) > @length) { return none }
+  if @bounds.rules_out(move, @length) { return none }
 
   for earlier in @moves {
     if earlier.interpreter != name { continue }
@@ -209,37 +200,14 @@ fn Search.has_left(self, name: Name, job_name: Name) -> Bool {
 
 // ## Finding more bottlenecks
 
-// A survey reads everyone's schedule for each job in its group, and may not help. So it waits until
-// about that much work has found no chain, and an ordinary search doesn't pay for one. The size of
-// the group is a generous guess.
-fn Search.is_stuck(self) -> Bool {
-  people = @pool.interpreters.size
-  group_size = min(people, 4 * @dead_ends.size + 32)
-  @work_done() - @stuck_since > @patience * group_size * people * steps_per_schedule
-}
-
-// A survey looks around the job that the search is stuck on.
 fn Search.go_on_surveying(edit self) {
-  @steps += @pool.interpreters.size
-  edit survey = @survey else {
-    stuck_on = @pool.job(@choices.last()?.job_name else @vacancy)
-    @survey = Survey(edit @pool, @vacancy, stuck_on.span.start)
-    return
-  }
-
-  if not survey.is_finished() { return survey.step(edit @pool) }
-
-  var found = survey.bottleneck(@pool, @depth)
+  @work += @pool.interpreters.size
+  stuck_on = @choices.last()?.job_name else @vacancy
+  var found = @surveyor.advance(edit @pool, @vacancy, stuck_on, @depth) else return
   for move in @moves { found.count(move) }
-  @survey = none
-  @stuck_since = @work_done()
 
   // It's only worth keeping if it gets the search out of where it is.
-  if found.fewest_moves > @length {
-    if @bottlenecks.size == max_bottlenecks { _ = @bottlenecks.remove(1) }
-    @bottlenecks.push(found)
-    @patience = 1
-  } else {
-    @patience *= 2
-  }
+  has_helped = found.fewest_moves > @length
+  if has_helped { @bounds.add(found) }
+  @surveyor.note_survey(has_helped, @work_done())
 }

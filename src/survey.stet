@@ -1,4 +1,4 @@
-// Looks for a bottleneck whose jobs needn't share a minute, one small step at a time. Travel and
+// Looks for a bottleneck whose jobs needn't share a minute, a little at a time. Travel and
 // rest can keep people from working two jobs, and so can their skills.
 //
 // The group starts as the vacancy. Whoever could take one of its jobs brings in one of those that
@@ -37,8 +37,8 @@ pub fn Survey.new(edit pool: Pool, vacancy: Name, minute: Minute) -> Survey {
 
 pub fn Survey.is_finished(self) -> Bool { @leads.is_empty() }
 
-// Follows one lead. It reads each person's schedule at most once.
-pub fn Survey.step(edit self, edit pool: Pool) {
+// It reads each person's schedule at most once.
+pub fn Survey.follow_lead(edit self, edit pool: Pool) {
   require not @is_finished()
 
   lead = @leads.pop(is_nearer) else panic("there's a lead")
