@@ -52,16 +52,58 @@ pub type SessionRequest =
 pub fn parse(line: [u8]) -> Request {
   text = line.utf8() else fail Rejection(:unknown)
   words = text.words().list()
-  match words[..] {
-    ["INTERPRETER", name, skills, rest] =>
-      :command(:set_interpreter(parse_name(name), parse_names(skills), parse_rest(rest)))
-    ["ABSENT", name, start, end] => :command(:mark_absent(parse_name(name), parse_span(start, end)))
-    ["PRESENT", name, start, end] =>
-      :command(:mark_present(parse_name(name), parse_span(start, end)))
-    ["CLIENT", name] => :command(:add_client(parse_name(name)))
-    ["PREFERENCE", client, interpreter, stance] =>
-      :command(:set_stance(parse_name(client), parse_name(interpreter), parse_stance(stance)))
-    ["JOB", name, clients, place, start, end, skills] => :command(
+  verb = words.first() else fail Rejection(:unknown)
+  args = words[1..]
+  if parse_query(verb, args) is some(query) { return :query(query) }
+  if parse_command(verb, args) is some(command) { return :command(command) }
+  :session(parse_session_request(verb, args) else fail Rejection(:unknown))
+}
+
+// The rest of the line needn't be well formed.
+pub fn is_try(line: [u8]) -> Bool { line.words().first() is some(word) and word == "TRY" }
+
+// ## The requests
+
+// Each of these three returns none if the verb isn't one of its own.
+fn parse_query(verb: Str, args: [Str]) -> Query? {
+  match verb {
+    "INTERPRETERS" => without_args(Query.interpreters, args)
+    "SHOW" => :show(parse_name(only(args)))
+    "VACANCIES" => {
+      [start, end] = args else fail Rejection(:args)
+      :vacancies(parse_span(start, end))
+    }
+    "SCHEDULE" => {
+      [interpreter, start, end] = args else fail Rejection(:args)
+      :schedule(parse_name(interpreter), parse_span(start, end))
+    }
+    "ABSENCES" => :absences(parse_name(only(args)))
+    "PREFERENCES" => :preferences(parse_name(only(args)))
+    else => none
+  }
+}
+
+fn parse_command(verb: Str, args: [Str]) -> Command? {
+  match verb {
+    "INTERPRETER" => {
+      [name, skills, rest] = args else fail Rejection(:args)
+      :set_interpreter(parse_name(name), parse_names(skills), parse_rest(rest))
+    }
+    "ABSENT" => {
+      [name, start, end] = args else fail Rejection(:args)
+      :mark_absent(parse_name(name), parse_span(start, end))
+    }
+    "PRESENT" => {
+      [name, start, end] = args else fail Rejection(:args)
+      :mark_present(parse_name(name), parse_span(start, end))
+    }
+    "CLIENT" => :add_client(parse_name(only(args)))
+    "PREFERENCE" => {
+      [client, interpreter, stance] = args else fail Rejection(:args)
+      :set_stance(parse_name(client), parse_name(interpreter), parse_stance(stance))
+    }
+    "JOB" => {
+      [name, clients, place, start, end, skills] = args else fail Rejection(:args)
       :add_job(
         parse_name(name),
         parse_names(clients),
@@ -69,54 +111,70 @@ pub fn parse(line: [u8]) -> Request {
         parse_job_span(start, end),
         parse_names(skills),
       )
-    )
-    ["RETIME", job, start, end] =>
-      :command(:retime_job(parse_name(job), parse_job_span(start, end)))
-    ["CANCEL", job] => :command(:cancel_job(parse_name(job)))
-    ["TRAVEL", one, other, minutes] =>
-      :command(:set_travel(parse_name(one), parse_name(other), parse_travel(minutes)))
-    ["ASSIGN", job, interpreter] => :command(:assign(parse_name(job), parse_name(interpreter)))
-    ["UNASSIGN", job, interpreter] => :command(:unassign(parse_name(job), parse_name(interpreter)))
-    ["COVER", job, depth] => :session(:cover(parse_name(job), parse_depth(depth)))
-    ["FETCH", count] => :session(:fetch(parse_count(count)))
-    ["DECLINE", interpreter] => :session(:decline(Decline { interpreter: parse_name(interpreter) }))
-    ["DECLINE", interpreter, job] =>
-      :session(:decline(Decline { interpreter: parse_name(interpreter), job: parse_name(job) }))
-    ["TRY", number] => :session(:try_chain(parse_number(number)))
-    ["PREVIEW", word, ..] if is_command(word) => :session(:preview(parse_query(words[1..])))
-    ["CALLS"] => :session(:calls)
-    ["AGREE", interpreter] => :session(:agree(parse_name(interpreter)))
-    ["KEEP"] => :session(:keep)
-    ["PLAN"] => :session(:plan)
-    ["DROP", vacancy] => :session(:drop(parse_name(vacancy)))
-    ["COMMIT"] => :session(:commit)
-    ["CLOSE"] => :session(:close)
-    else => :query(parse_query(words))
+    }
+    "RETIME" => {
+      [job, start, end] = args else fail Rejection(:args)
+      :retime_job(parse_name(job), parse_job_span(start, end))
+    }
+    "CANCEL" => :cancel_job(parse_name(only(args)))
+    "TRAVEL" => {
+      [one, other, minutes] = args else fail Rejection(:args)
+      :set_travel(parse_name(one), parse_name(other), parse_travel(minutes))
+    }
+    "ASSIGN" => {
+      [job, interpreter] = args else fail Rejection(:args)
+      :assign(parse_name(job), parse_name(interpreter))
+    }
+    "UNASSIGN" => {
+      [job, interpreter] = args else fail Rejection(:args)
+      :unassign(parse_name(job), parse_name(interpreter))
+    }
+    else => none
   }
 }
 
-// The rest of the line needn't be well formed.
-pub fn is_try(line: [u8]) -> Bool { line.words().first() is some(word) and word == "TRY" }
-
-fn parse_query(words: [Str]) -> Query {
-  match words {
-    ["INTERPRETERS"] => :interpreters
-    ["SHOW", job] => :show(parse_name(job))
-    ["VACANCIES", start, end] => :vacancies(parse_span(start, end))
-    ["SCHEDULE", interpreter, start, end] =>
-      :schedule(parse_name(interpreter), parse_span(start, end))
-    ["ABSENCES", interpreter] => :absences(parse_name(interpreter))
-    ["PREFERENCES", client] => :preferences(parse_name(client))
-    [word, ..] if is_command(word) => fail Rejection(:args)
-    else => fail Rejection(:unknown)
+fn parse_session_request(verb: Str, args: [Str]) -> SessionRequest? {
+  match verb {
+    "COVER" => {
+      [job, depth] = args else fail Rejection(:args)
+      :cover(parse_name(job), parse_depth(depth))
+    }
+    "FETCH" => :fetch(parse_count(only(args)))
+    "DECLINE" => :decline(parse_decline(args))
+    "TRY" => :try_chain(parse_number(only(args)))
+    "PREVIEW" => {
+      inner = args.first() else fail Rejection(:args)
+      :preview(parse_query(inner, args[1..]) else fail Rejection(:args))
+    }
+    "CALLS" => without_args(SessionRequest.calls, args)
+    "AGREE" => :agree(parse_name(only(args)))
+    "KEEP" => without_args(SessionRequest.keep, args)
+    "PLAN" => without_args(SessionRequest.plan, args)
+    "DROP" => :drop(parse_name(only(args)))
+    "COMMIT" => without_args(SessionRequest.commit, args)
+    "CLOSE" => without_args(SessionRequest.close, args)
+    else => none
   }
 }
 
-fn is_command(word: Str) -> Bool {
-  word is "INTERPRETER" | "ABSENT" | "PRESENT" | "CLIENT" | "PREFERENCE" | "JOB" | "CANCEL"
-    | "TRAVEL" | "ASSIGN" | "UNASSIGN" | "INTERPRETERS" | "SHOW" | "VACANCIES" | "SCHEDULE"
-    | "ABSENCES" | "PREFERENCES" | "COVER" | "FETCH" | "DECLINE" | "TRY" | "PREVIEW" | "AGREE"
-    | "CALLS" | "KEEP" | "PLAN" | "DROP" | "COMMIT" | "CLOSE" | "RETIME"
+// ## Their arguments
+
+fn without_args<T>(take request: T, args: [Str]) -> T {
+  if not args.is_empty() { fail Rejection(:args) }
+  request
+}
+
+fn only(args: [Str]) -> Str {
+  [word] = args else fail Rejection(:args)
+  word
+}
+
+fn parse_decline(args: [Str]) -> Decline {
+  match args {
+    [interpreter] => Decline { interpreter: parse_name(interpreter) }
+    [interpreter, job] => Decline { interpreter: parse_name(interpreter), job: parse_name(job) }
+    else => fail Rejection(:args)
+  }
 }
 
 fn parse_name(word: Str) -> Name { Name.of(word) else fail Rejection(:bad, "name") }
