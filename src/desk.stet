@@ -4,12 +4,12 @@ import tasks
 import server/rules
 import server/saved_state
 import ./cursor { Offer }
-import ./protocol { SessionRequest }
+import ./protocol { Pick, SessionRequest }
 import ./queries
 import ./rejection { Rejection }
 import ./roster { database }
 import ./session { Session }
-import ./spans { minute_of }
+import ./spans { Minute, minute_of }
 import ./values { list_text }
 
 // A search can take very long, so a FETCH does about a second of it, and lets the other connections
@@ -76,7 +76,7 @@ pub fn Desk.run(edit self, request: SessionRequest) -> Text {
   claim if succeeds and request is :commit | :close { @session is none }
 
   // TRY picks the chain that was named, and an accepted COMMIT has saved its chains.
-  claim if succeeds and request is :try_chain(number) {
+  claim if succeeds and request is :try_chain(:number(number)) {
     @session is some(session) and session.is_trying(number)
   }
 
@@ -84,6 +84,11 @@ pub fn Desk.run(edit self, request: SessionRequest) -> Text {
 
   // A refused TRY leaves no chain being tried, and no refused request picks one.
   claim if fails and @has_trial() { (old self).has_trial() and request is not :try_chain(_) }
+
+  // A malformed one is refused, and changes nothing else.
+  claim if request is :try_chain(:malformed(_)) {
+    fails and identical(@session, (old @session).map(session => session.without_trial()))
+  }
 
   now = minute_of(Clock.now())
   match request {
@@ -103,11 +108,7 @@ pub fn Desk.run(edit self, request: SessionRequest) -> Text {
         changed
       })
     }
-    :try_chain(number) => {
-      edit session = @open_session()
-      calls = session.try_chain(number, database.state(), now)
-      return "OK {list_text(session.awaited(calls))}"
-    }
+    :try_chain(pick) => return @try_chain(pick, now)
     :preview(query) =>
       return queries.run(@open_session().draft(database.state(), now).roster, query)
     :calls => {
@@ -150,10 +151,19 @@ pub fn Desk.run(edit self, request: SessionRequest) -> Text {
   "OK"
 }
 
-pub fn Desk.end_trial(edit self) {
-  claim identical(@session, (old @session).map(session => session.without_trial()))
-
+fn Desk.try_chain(edit self, pick: Pick, now: Minute) -> Text {
+  // This comes before every refusal, so that later requests can't act on an earlier chain by
+  // mistake.
   if edit @session is some(session) { session.end_trial() }
+
+  number = match pick {
+    :number(number) => number
+    :malformed(rejection) => fail rejection
+  }
+
+  edit session = @open_session()
+  calls = session.try_chain(number, database.state(), now)
+  "OK {list_text(session.awaited(calls))}"
 }
 
 fn Desk.open_session(edit self) -> edit Session fails Rejection {

@@ -39,7 +39,7 @@ pub type SessionRequest =
   | cover(vacancy: Name, depth: Depth)
   | fetch(count: FetchCount)
   | decline(Decline)
-  | try_chain(number: Int)
+  | try_chain(Pick)
   | preview(Query)
   | calls
   | agree(interpreter: Name)
@@ -49,18 +49,24 @@ pub type SessionRequest =
   | commit
   | close
 
+// What follows TRY. A malformed one is passed on to the desk, since it ends the trial all the same.
+pub type Pick = number(Int) | malformed(Rejection)
+
 pub fn parse(line: [u8]) -> Request {
-  text = line.utf8() else fail Rejection(:unknown)
-  words = text.words().list()
-  verb = words.first() else fail Rejection(:unknown)
-  args = words[1..]
+  claim if is_try(line) { succeeds and result is :session(:try_chain(_)) }
+
+  words = line.words().list()
+  first = words.first() else fail Rejection(:unknown)
+  if first == "TRY" { return :session(:try_chain(parse_pick(words[1..]))) }
+
+  (verb, args) = (as_text(first), words[1..].map(word => as_text(word)))
   if parse_query(verb, args) is some(query) { return :query(query) }
   if parse_command(verb, args) is some(command) { return :command(command) }
   :session(parse_session_request(verb, args) else fail Rejection(:unknown))
 }
 
 // The rest of the line needn't be well formed.
-pub fn is_try(line: [u8]) -> Bool { line.words().first() is some(word) and word == "TRY" }
+pub spec fn is_try(line: [u8]) -> Bool { line.words().first() is some(word) and word == "TRY" }
 
 // ## The requests
 
@@ -141,7 +147,6 @@ fn parse_session_request(verb: Str, args: [Str]) -> SessionRequest? {
     }
     "FETCH" => :fetch(parse_count(only(args)))
     "DECLINE" => :decline(parse_decline(args))
-    "TRY" => :try_chain(parse_number(only(args)))
     "PREVIEW" => {
       inner = args.first() else fail Rejection(:args)
       :preview(parse_query(inner, args[1..]) else fail Rejection(:args))
@@ -159,6 +164,8 @@ fn parse_session_request(verb: Str, args: [Str]) -> SessionRequest? {
 
 // ## Their arguments
 
+fn as_text(word: [u8]) -> Str { word.utf8() else fail Rejection(:unknown) }
+
 fn without_args<T>(take request: T, args: [Str]) -> T {
   if not args.is_empty() { fail Rejection(:args) }
   request
@@ -167,6 +174,14 @@ fn without_args<T>(take request: T, args: [Str]) -> T {
 fn only(args: [Str]) -> Str {
   [word] = args else fail Rejection(:args)
   word
+}
+
+fn parse_pick(words: [[u8]]) -> Pick {
+  number = parse_number(only(words.map(word => as_text(word)))) catch rejection {
+    return :malformed(rejection)
+  }
+
+  :number(number)
 }
 
 fn parse_decline(args: [Str]) -> Decline {

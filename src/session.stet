@@ -147,9 +147,9 @@ pub fn Session.decline(edit self, decline: Decline) {
 }
 
 // Checks an offered chain against the plan and the roster as it is now, and makes it the one that's
-// being tried. If that fails, none is, so that later requests can't act on an earlier chain by
-// mistake.
+// being tried. The caller has to end any earlier trial first.
 pub fn Session.try_chain(edit self, number: Int, roster: Roster, now: Minute) -> List<Call> {
+  proved require not @has_trial()
   claim if succeeds { @is_trying(number) } else { @trial is none }
   claim if succeeds {
     @trial?.calls == some(result)
@@ -158,7 +158,6 @@ pub fn Session.try_chain(edit self, number: Int, roster: Roster, now: Minute) ->
       and every call in result { call.describes(call.interpreter, roster, draft.roster) }
   }
 
-  @trial = none
   planned = @planned(roster, now)
   chain = @open_cursor().chain(number)
   calls = calls_for(planned.followed_by(chain))

@@ -139,6 +139,7 @@ fn session_on(roster: Roster, vacancy: Name, depth: Depth) -> Session {
 fn Session.try_text(edit self, roster: Roster, text: Str) -> Text {
   offer = @open_cursor().offers.first_where(offer => offer.chain.text() == text)
     else panic("it's offered")
+  @end_trial()
   calls = @try_chain(offer.number, roster, now())
   list_text(@awaited(calls))
 }

@@ -87,7 +87,6 @@ fn respond(edit desk: Desk, line: [u8], settings: Settings) -> Text {
   // Whatever a TRY is refused for, no earlier chain is left to be kept or committed in its place.
   claim if fails and protocol.is_try(line) { not desk.has_trial() }
 
-  if protocol.is_try(line) { desk.end_trial() }
   match protocol.parse(line) {
     :query(query) => queries.run(database.state(), query)
     :session(request) => desk.run(request)
