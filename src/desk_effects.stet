@@ -36,7 +36,7 @@ spec fn Desk.keeps_session(self, before: Desk, request: SessionRequest, is_accep
 spec fn Desk.keeps_declines(self, before: Desk) -> Bool {
   if before.session is some(earlier)
       and @session is some(later)
-      and (earlier.plan.has_begun
+      and (earlier.plan.has_ever_kept
         or later.cursor?.search.vacancy == earlier.cursor?.search.vacancy) {
     later.declined.includes(earlier.declined)
   }
@@ -49,7 +49,7 @@ spec fn Desk.changes_plan(self, before: Desk, request: SessionRequest, is_accept
     :keep if is_accepted =>
       before.session is some(earlier) and later.plan.chains == earlier.chains()
     :drop(vacancy) if is_accepted => before.session is some(earlier)
-      and later.plan.has_begun
+      and later.plan.has_ever_kept
       and later.plan.has_all_but(earlier.chains(), vacancy)
     else => if before.session is some(earlier) {
       later.plan.chains == earlier.plan.chains

@@ -12,9 +12,9 @@ const max_kept = 16
 // A vacancy names just one chain, since COVER refuses a job that the plan has covered.
 pub type Plan {
   pub readonly chains: List<Chain> = [],
-  pub readonly has_begun: Bool = false,  // A chain has been kept, even if it was then dropped.
+  pub readonly has_ever_kept: Bool = false,  // Even if every chain has since been dropped.
 }
-  claim @chains.size <= 16 and (@has_begun or @chains.is_empty())
+  claim @chains.size <= 16 and (@has_ever_kept or @chains.is_empty())
 
 // The draft has the chains that aren't broken.
 pub data Review { draft: Draft, broken: List<Name> }
@@ -27,12 +27,16 @@ pub fn Plan.keep(edit self, chain: Chain) {
 
   if @chains.size >= max_kept { fail Rejection(:full, "plan") }
   @chains.push(chain)
-  @has_begun = true
+  @has_ever_kept = true
 }
 
 pub fn Plan.drop(edit self, vacancy: Name) {
   claim succeeds == any chain in old @chains { chain.vacancy == vacancy }
-  claim if succeeds { @has_begun and @has_all_but(old @chains, vacancy) } else { self == old self }
+  claim if succeeds {
+    @has_ever_kept and @has_all_but(old @chains, vacancy)
+  } else {
+    self == old self
+  }
 
   position =
     @chains.find_where(chain => chain.vacancy == vacancy) else fail Rejection(:missing, vacancy)

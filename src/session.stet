@@ -82,21 +82,21 @@ pub fn Session.new(
   claim if succeeds { result.is_searching_for(vacancy) }
   claim if succeeds { result.cursor?.search.found_at == roster.revision }
   claim if succeeds {
-    if previous is some(earlier) and earlier.plan.has_begun {
+    if previous is some(earlier) and earlier.plan.has_ever_kept {
       result.plan == earlier.plan and identical(result.agreed, earlier.agreed)
     } else {
-      not result.plan.has_begun and result.agreed.is_empty()
+      not result.plan.has_ever_kept and result.agreed.is_empty()
     }
   }
 
   claim if succeeds
       and previous is some(earlier)
-      and (earlier.plan.has_begun or earlier.is_searching_for(vacancy)) {
+      and (earlier.plan.has_ever_kept or earlier.is_searching_for(vacancy)) {
     identical(result.declined, earlier.declined)
   }
 
   var session = match previous {
-    some(earlier) if earlier.plan.has_begun => Session {
+    some(earlier) if earlier.plan.has_ever_kept => Session {
       cursor: none,
       declined: earlier.declined,
       plan: earlier.plan,
@@ -192,7 +192,7 @@ pub fn Session.drop(edit self, vacancy: Name) {
 
   // Of all that a COMMIT would have made, it loses just the chain that it names.
   claim if succeeds {
-    @plan.has_begun and @plan.has_all_but((old self).chains(), vacancy) and @cursor is none
+    @plan.has_ever_kept and @plan.has_all_but((old self).chains(), vacancy) and @cursor is none
   } else {
     identical(self, old self)
   }
@@ -200,6 +200,7 @@ pub fn Session.drop(edit self, vacancy: Name) {
   @plan.drop(vacancy)
 
   // It isn't checked, so that a chain which can't be made shows as broken instead of vanishing.
+  // `keep` only fails if the plan is full, and the drop has just made room.
   if @trial is some(trial) { @plan.keep(trial.chain) }
   @end_search()
 }
