@@ -65,7 +65,7 @@ pub fn Roster.can_work_both(self, one: Job, other: Job, rest: RestMinutes) -> Bo
 // if they're on it.
 pub fn Roster.clashes(self, name: Name, rest: RestMinutes, job: Job) -> List<(Name, Job)> {
   reach = max_travel_minutes + rest
-  @jobs_between(name, job.span.start - reach, job.span.end + reach)
+  @jobs_starting(name, earliest_start(job.span.start - reach), job.span.end + reach)
     .filter(((_, other)) => not @can_work_both(job, other, rest))
 }
 
