@@ -24,69 +24,55 @@ None.
    one that's refused changes nothing.
 
 ## Other rules
-- A long job is over 60 minutes, unless the server is started with `--pair-after`. A chain fills both of
-  its open seats, or isn't offered. A coordinator who can find only one person uses ASSIGN.
-- A route that isn't loaded counts as 12 hours. Travel counts between any two of a person's jobs, even
-  with another between them, so someone who works at A, B and then C needs time to go from A to C.
-- An exclusion takes the person off that client's jobs that haven't ended, and those become vacancies.
-- Going back on a job doesn't end the wait for other jobs. ASSIGN to a job that has ended ignores it.
-- A PRESENT that ends a wait doesn't bring back an earlier one.
-- If a job clashes with one that the person is on and with one that they left, `ERR clash` names the
-  one that they're on.
-- A chain never takes someone off a job that has begun. A vacancy can be covered until it ends.
+### The roster
+- Every coordinator may do everything. A connection signs in once, so a second AUTH is an unknown command,
+  as is a command in lower case.
+- A name that's repeated in a list counts once. A new absence replaces the parts of others that it overlaps,
+  and isn't joined to them.
+- Interpreters and clients can't be removed, so mark someone who has left as absent. Only a job's times can
+  be edited. For anything else, cancel it and add it again.
+- A job's seats are set by JOB and RETIME alone. So a short job that kept its pair has two until its next
+  RETIME, even if one leaves, and a new `--pair-after` changes no job until then.
+- Travel counts between any two of a person's jobs, even with another between them, so someone who works at
+  A, B and then C needs time to go from A to C.
+- A change to skills, rest or travel is refused only if it would break a job that hasn't ended.
+- A refused RETIME names the first of the team who couldn't work the new times. If those have ended, nobody
+  is being sent, so it checks only the time between their jobs. An overrun into another job is then still
+  refused, but two ended jobs that a longer rest or trip has left too close may stay so if they get no closer.
+- A wait is fixed when it starts, so a later RETIME of that job doesn't move it, and going back on the job
+  doesn't end it. A PRESENT that ends it doesn't bring back an earlier one. It doesn't count for a job that
+  has ended. If a job clashes with both a wait and another job, `ERR clash` names the other job.
+
+### Sessions
+- A session and its plan aren't saved and reserve nobody. Their connection may be idle for 4 hours.
+- Each COVER numbers its chains from 1. Among chains of one length, each seat in turn goes first to whoever
+  more of that job's clients prefer, and then by name. A preference never makes a longer chain come first.
 - The first chain, or the end, comes within five seconds of a COVER when everyone is booked just before or
   after the vacancy, or when a candidate for a long job has one that nobody else can work. README.md says
   what can still be slow.
-- Among chains of one length, each seat in turn goes first to whoever more of that job's clients prefer,
-  and then by name. A preference never makes a longer chain come first.
-- A schedule has changed if the interpreter gained or lost any job, or had an absence set or cleared,
-  or if RETIME changed any job of theirs, or if a job in the chain was canceled or had its team, times
-  or seats changed. That holds even if it was then undone.
-- A change to skills, rest, travel or preferences doesn't make a chain stale, but the chain still has
-  to keep every rule when it's committed.
-- Only those whose jobs would end up different have to agree. Clients and the partners who stay on a job
-  aren't asked.
-- Only a person's latest agreement is kept. It counts whenever they'd gain and lose just the same jobs,
-  with the same clients (in any order), places and times. A job's skills aren't part of it.
-- CALLS and AGREE don't check the chain that's being tried again, so they go by its jobs as TRY saw them.
-- A new COVER numbers its chains from 1. Before the first KEEP, it forgets agreements, and also declines
-  unless it's for the same job. From then on it forgets neither, even if DROP has emptied the plan.
-- A decline rules the person out of every move in that session, or just of those onto the job that it
-  names. They keep the jobs that they have. A decline of one job leaves their agreement standing.
-- A decline of one job goes by the job's name, so it still holds if that job is given a new time, or is
-  canceled and added again.
-- A declined move breaks its chain even if a later chain would take the person off that job again.
-- Any refused line whose first word is `TRY` leaves no chain being tried, even if it's malformed or gets
-  `ERR broken`. The search, plan, agreements and declines stay. `try 2` and `TRY2` are unknown commands, and
-  change nothing, like a KEEP or a DROP that fails.
-- `ERR broken` comes before any other refusal of a well-formed request. Next, COMMIT says who has yet to
-  agree, and only then what's wrong with the chain that's being tried.
+- A chain is stale if someone in it gained or lost any job, had an absence set or cleared, or had any job
+  changed by RETIME, or if a job in it was canceled or had its team, times or seats changed. That holds even
+  if it was then undone, but a RETIME that leaves the times and seats as they were doesn't count. Nor does a
+  change to skills, rest, travel or preferences, though the chain still has to keep every rule.
+- Only a person's latest agreement is kept. It counts whenever they'd gain and lose just the same jobs, with
+  the same clients (in any order), places and times, whatever skills those need. CALLS and AGREE go by the jobs as
+  TRY saw them, and don't check that chain again. Clients and the partners who stay on a job aren't asked.
+- Someone who declines keeps the jobs that they have. Declining one job leaves their agreement standing, and
+  goes by the job's name, so it holds if that job is given a new time, or is canceled and added again. A
+  declined move breaks its chain even if a later chain would take the person off that job again.
+- Until the first KEEP, a COVER forgets agreements, and also declines unless it's for the same job. A plan
+  that DROP has emptied still keeps both, and DECLINE works on it, but COMMIT gives `ERR no_trial`.
 - A chain that's broken only by a rule is ok again once it keeps that rule. One that was found after a
   broken or dropped chain is ok if it can still be made as written.
-- With no session, PLAN gives `OK 0`, DROP gives `ERR missing` and KEEP gives `ERR no_trial`. A plan that
-  DROP has emptied is still a session, so DECLINE works and COMMIT gives `ERR no_trial`.
-- A session and its plan aren't saved and reserve nobody. They end with their connection, which may be
-  idle for 4 hours.
-- A change to skills, rest or travel is rejected if it would break a job that hasn't ended. Jobs that
-  have ended are left as they were, by absences and exclusions too.
-- Only a job's times can be edited. For anything else, cancel it and add it again. Its seats are set by
-  JOB and RETIME alone, so a short job that kept its pair has two until the next RETIME, even if one leaves.
-- RETIME is refused, with ASSIGN's errors, if someone on the job couldn't work it at its new times. It
-  names the first of the team who couldn't.
-- An overrun into another job of the person's is refused until that job is moved or they're taken off it,
-  even if both have ended. Until then the roster has the old end.
-- If the new times have ended, nobody is being sent, so RETIME ignores skills, absences, exclusions and
-  waits. Two ended jobs that a longer rest or trip has left too close may stay so, but get no closer.
-- A RETIME of a job that has begun gives its team a wait if the job would then start after this minute,
-  or end by its old start. If it's only cut short, its new end is believed. A RETIME doesn't alter the wait
-  of someone who had already come off the job.
-- A RETIME that leaves the times and the seats as they were changes nothing, and makes no chain stale.
-- Interpreters and clients can't be removed. Mark someone who has left as absent.
-- Every coordinator may do everything.
-- Sizes: a job lasts up to 24 hours, travel and rest up to 12 hours each, a list has up to 32 names, a
-  line 8,192 bytes, a chain 16 moves, a FETCH 1,000 chains and a listing 10,000 jobs. A plan has up to
-  16 chains, and one more may be tried and committed with them.
-- Quotas: 2,000 interpreters with 1,000 absences each, 100,000 clients, 500,000 jobs (ended ones count
+- `ERR broken` comes before any other refusal of a well-formed request. Next, COMMIT says who has yet to
+  agree, and only then what's wrong with the chain that's being tried. With no session, PLAN gives `OK 0`,
+  DROP gives `ERR missing` and KEEP gives `ERR no_trial`.
+
+### Sizes
+- A job lasts up to 24 hours, travel and rest up to 12 hours each, a list has up to 32 names, a
+  line 8,192 bytes, a chain 16 moves, a FETCH 1,000 chains and a listing 10,000 jobs. One more chain
+  may be tried and committed with a full plan.
+- The quotas are 2,000 interpreters with 1,000 absences each, 100,000 clients, 500,000 jobs (ended ones count
   until they're canceled), a million routes, a million preferences, and 10,000 chains in a search.
 - One person's jobs have no limit of their own. With over 10,000 ahead of them, INTERPRETER can hold up
   other writes for 10 seconds or more.
