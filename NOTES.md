@@ -35,13 +35,13 @@ None.
   RETIME, even if one leaves, and a new `--pair-after` changes no job until then.
 - Travel counts between any two of a person's jobs, even with another between them, so someone who works at
   A, B and then C needs time to go from A to C.
-- A change to skills, rest or travel is refused only if it would break a job that hasn't ended.
+- A change to skills, rest or travel is refused if it would break a job that hasn't ended, but not one that has.
 - A refused RETIME names the first of the team who couldn't work the new times. If those have ended, nobody
   is being sent, so it checks only the time between their jobs. An overrun into another job is then still
   refused, but two ended jobs that a longer rest or trip has left too close may stay so if they get no closer.
-- A wait is fixed when it starts, so a later RETIME of that job doesn't move it, and going back on the job
-  doesn't end it. A PRESENT that ends it doesn't bring back an earlier one. It doesn't count for a job that
-  has ended. If a job clashes with both a wait and another job, `ERR clash` names the other job.
+- Once someone has come off a job, a RETIME of it doesn't move their wait, and going back on it doesn't end
+  the wait for other jobs. A PRESENT that ends a wait doesn't bring back an earlier one. If a job clashes
+  with both a wait and another job, `ERR clash` names the other job.
 
 ### Sessions
 - A session and its plan aren't saved and reserve nobody. Their connection may be idle for 4 hours.
